@@ -1,0 +1,31 @@
+// Flavors and weeks for the tests to share. A rinse takes 10 minutes in them, and a wash 40.
+import ./flavor { Flavor }
+import ./week { Hours, Minutes, Week, Weekday }
+
+pub const lemon = Flavor { name: "Lemon", color: :white, allergens: [] }
+pub const cassis = Flavor { name: "Cassis", color: :purple, allergens: [] }
+pub const vanilla = Flavor { name: "Vanilla", color: :cream, allergens: ["milk"] }
+pub const chocolate = Flavor { name: "Chocolate", color: :brown, allergens: ["milk"] }
+pub const pistachio = Flavor { name: "Pistachio", color: :green, allergens: ["milk", "pistachio"] }
+pub const peanut = Flavor { name: "Peanut", color: :tan, allergens: ["milk", "peanut"] }
+
+// The days begin with Monday, and open at 8:00 for the given minutes. The makers are Ann, Bo, Cy
+// and Di.
+pub fn week_of(day_lengths: [Int], wishes: [List<(Flavor, Minutes)>]) -> Week {
+  var week = Week {}
+  for at, length in day_lengths {
+    week.set_hours(Hours { day: Weekday.all[at], opens: 480, closes: 480 + length })
+  }
+
+  for at, batches in wishes {
+    maker = week.add_maker(["Ann", "Bo", "Cy", "Di"][at])
+    for (flavor, minutes) in batches { week.add_batch(maker, flavor, minutes) }
+  }
+
+  week
+}
+
+pub fn id_of(week: Week, name: Str) -> Int {
+  found = week.requests().first_where(request => request.batch.flavor.name == name)
+  found?.batch.id else panic("no such batch")
+}

@@ -1,0 +1,138 @@
+// All that the manager enters: the makers, their batches, and the freezer's hours.
+import json { Json }
+import ./flavor { Cleaning, Flavor }
+
+const minutes_a_day = 24 * 60
+
+pub type Minutes = Int where 1 <= it <= minutes_a_day, "Enter from 1 to 1,440 minutes."
+
+// Minutes since midnight.
+pub type ClockTime = Int where 0 <= it < minutes_a_day
+
+pub table Weekday | label: Str  | short: Str {
+  monday          | "Monday"    | "Mon"
+  tuesday         | "Tuesday"   | "Tue"
+  wednesday       | "Wednesday" | "Wed"
+  thursday        | "Thursday"  | "Thu"
+  friday          | "Friday"    | "Fri"
+  saturday        | "Saturday"  | "Sat"
+  sunday          | "Sunday"    | "Sun"
+}
+
+pub data Hours { key day: Weekday, opens: ClockTime, closes: ClockTime } where opens < closes
+pub data CleaningTimes { rinse: Minutes, wash: Minutes } where rinse <= wash
+pub data Batch { key id: Int, flavor: Flavor, minutes: Minutes, pin: Weekday? = none }
+
+// The batches are in the maker's order of preference.
+pub data Maker { key id: Int, name: Text, batches: List<Batch> = [] }
+
+pub data Week {
+  makers: List<Maker> = [],
+  open_days: List<Hours> = [],
+  times: CleaningTimes = CleaningTimes { rinse: 10, wash: 40 },
+  next_id: Int = 1,
+}
+
+pub Week is Json
+
+// A batch, with its maker's position in the week and its own position in that maker's list.
+pub data Request { maker: Size, rank: Size, batch: Batch }
+
+pub fn Hours.minutes(self) -> Int { @closes - @opens }
+
+pub fn CleaningTimes.minutes_for(self, cleaning: Cleaning) -> Size {
+  match cleaning {
+    :nothing => 0
+    :rinse => @rinse
+    :wash => @wash
+  }
+}
+
+pub fn Week.requests(self) -> List<Request> {
+  var requests = List<Request>()
+  for position, maker in @makers {
+    for rank, batch in maker.batches { requests.push(Request { maker: position, rank, batch }) }
+  }
+
+  requests
+}
+
+pub fn Week.request(self, batch_id: Int) -> Request? {
+  @requests().first_where(request => request.batch.id == batch_id)
+}
+
+pub fn Week.hours_on(self, day: Weekday) -> Hours? {
+  @open_days.first_where(hours => hours.day == day)
+}
+
+pub fn Week.pinned(self) -> List<Request> {
+  @requests().filter(request => request.batch.pin is not none)
+}
+
+// The functions below all keep this true, but a saved week may have been changed by hand.
+pub fn Week.is_consistent(self) -> Bool {
+  ids = @makers.map(maker => maker.id) + @requests().map(request => request.batch.id)
+  days = @open_days.map(hours => hours.day)
+  Set.of(ids).size == ids.size and ids.all(id => id < @next_id) and Set.of(days).size == days.size
+}
+
+fn Week.new_id(edit self) -> Int {
+  @next_id += 1
+  @next_id - 1
+}
+
+pub fn Week.add_maker(edit self, name: Str) -> ignorable Int {
+  id = @new_id()
+  @makers.push(Maker { id, name })
+  id
+}
+
+// Does nothing if the maker has gone.
+pub fn Week.change_maker(edit self, id: Int, change: fn(edit Maker)) {
+  for edit maker in @makers {
+    if maker.id == id { change(edit maker) }
+  }
+}
+
+pub fn Week.remove_maker(edit self, id: Int) { @makers.retain(maker => maker.id != id) }
+
+pub fn Week.add_batch(edit self, maker_id: Int, flavor: Flavor, minutes: Minutes) -> ignorable Int {
+  id = @new_id()
+  @change_maker(maker_id, maker => maker.batches.push(Batch { id, flavor, minutes }))
+  id
+}
+
+// Does nothing if the batch has gone.
+pub fn Week.change_batch(edit self, id: Int, change: fn(edit Batch)) {
+  for edit maker in @makers {
+    for edit batch in maker.batches {
+      if batch.id == id { change(edit batch) }
+    }
+  }
+}
+
+pub fn Week.remove_batch(edit self, id: Int) {
+  for edit maker in @makers { maker.batches.retain(batch => batch.id != id) }
+}
+
+pub fn Week.remove_all_batches(edit self) {
+  for edit maker in @makers { maker.batches.clear() }
+}
+
+pub fn Week.set_pin(edit self, batch_id: Int, pin: Weekday?) {
+  @change_batch(batch_id, batch => batch.pin = pin)
+}
+
+pub fn Week.unpin_all(edit self) {
+  for edit maker in @makers {
+    for edit batch in maker.batches { batch.pin = none }
+  }
+}
+
+pub fn Week.close_day(edit self, day: Weekday) { @open_days.retain(hours => hours.day != day) }
+
+pub fn Week.set_hours(edit self, hours: Hours) {
+  @close_day(hours.day)
+  @open_days.push(hours)
+  @open_days.sort_by(open => Int(open.day))
+}
