@@ -42,7 +42,10 @@ pub fn tidy_allergens(typed: [Text]) -> List<Text> {
   names
 }
 
+// Each of these does the job of those before it.
 pub type Cleaning = nothing | rinse | wash
+
+pub fn Cleaning.covers(self, other: Cleaning) -> Bool { Int(self) >= Int(other) }
 
 // The allergens that this flavor would carry into `next`, which doesn't have them.
 pub fn Flavor.allergens_foreign_to(self, next: Flavor) -> List<Text> {

@@ -1,0 +1,91 @@
+// One day on the freezer. Any order of batches can be proposed, and this puts in the cleaning that
+// it needs, so that no mistake in a search can make a day unsafe or too long.
+import ./flavor { Cleaning }
+import ./shares { Share, cleaning_needed, first_cause, split_evenly }
+import ./week { CleaningTimes, Hours, Request }
+
+// A batch, and the cleaning that comes after it.
+pub data Slot {
+  request: Request,
+  start: Int,
+  cleaning: Cleaning,
+  cleaning_minutes: Size,
+  shares: List<Share>,
+}
+
+pub fn Slot.cleaning_start(self) -> Int { @start + @request.batch.minutes }
+pub fn Slot.minutes(self) -> Int { @request.batch.minutes + @cleaning_minutes }
+pub fn Slot.end(self) -> Int { @start + @minutes() }
+
+pub type Timetable {
+  pub readonly hours: Hours,
+  pub readonly times: CleaningTimes,
+  pub readonly slots: List<Slot>,
+}
+  // A batch never follows one that has an allergen it lacks without a full wash between them.
+  claim every i in 1..@slots.size {
+    @slots[i - 1].cleaning == :wash
+      or every allergen in @slots[i - 1].request.batch.flavor.allergens {
+        @slots[i].request.batch.flavor.allergens.has(allergen)
+      }
+  }
+  // Nor does it overnight.
+  claim if @slots.last() is some(last) { last.cleaning == :wash }
+  // A wash gets all of its time, and nothing else happens during it.
+  claim every slot in @slots {
+    if slot.cleaning == :wash { slot.cleaning_minutes == @times.wash }
+  }
+  claim every i in 1..@slots.size { @slots[i].start == @slots[i - 1].end() }
+  // Every minute of cleaning is charged to someone, once, and nobody gets time back.
+  claim every slot in @slots {
+    slot.shares.sum(share => share.minutes) == slot.cleaning_minutes
+  }
+  claim every slot in @slots {
+    every share in slot.shares { share.minutes >= 0 }
+  }
+  // It's all within the day's hours.
+  claim every slot in @slots { @hours.opens <= slot.start and slot.end() <= @hours.closes }
+  claim @slots.sum(slot => slot.minutes()) <= @hours.closes - @hours.opens
+
+// How long these batches take in this order, with their cleaning.
+pub fn minutes_needed(order: [Request], times: CleaningTimes) -> Int {
+  var minutes = 0
+  for at, request in order {
+    minutes += request.batch.minutes + times.minutes_for(cleaning_needed(order, at, at + 1))
+  }
+
+  minutes
+}
+
+// Returns none if the batches and their cleaning would run past closing time.
+pub fn Timetable.new(hours: Hours, times: CleaningTimes, order: [Request]) -> Timetable? {
+  claim if result is some(day) { day.hours == hours and day.times == times }
+  claim if result is some(day) { day.slots.map(slot => slot.request) == order }
+
+  var slots = List<Slot>(), clock: Int = hours.opens
+  for at, request in order {
+    cleaning = cleaning_needed(order, at, at + 1)
+    cleaning_minutes = times.minutes_for(cleaning)
+    shares = split_evenly(cleaning_minutes, order[first_cause(order, at)..=at])
+    slot = Slot { request, start: clock, cleaning, cleaning_minutes, shares }
+    clock = slot.end()
+    if clock > hours.closes { return none }
+    slots.push(slot)
+  }
+
+  Timetable { hours, times, slots }
+}
+
+pub fn Timetable.busy_minutes(self) -> Int { @slots.sum(slot => slot.minutes()) }
+pub fn Timetable.spare_minutes(self) -> Int { @hours.minutes() - @busy_minutes() }
+
+// The harm that the rule is there to prevent: an allergen never reaches a batch that doesn't list
+// it, however many others are frozen in between.
+pub proof fn no_allergen_lingers(day: Timetable, earlier: Size, later: Size, allergen: Text) {
+  require earlier <= later < day.slots.size
+  require day.slots[earlier].request.batch.flavor.allergens.has(allergen)
+  require every between in earlier..later { day.slots[between].cleaning != :wash }
+  claim day.slots[later].request.batch.flavor.allergens.has(allergen)
+
+  if earlier < later { no_allergen_lingers(day, earlier, later - 1, allergen) }
+}

@@ -1,0 +1,51 @@
+import ./examples { cassis, chocolate, lemon, peanut, pistachio, vanilla, week_of }
+import ./flavor { Flavor }
+
+// Each batch takes half an hour.
+fn day_of(length: Int, flavors: [Flavor]) -> Timetable? {
+  week = week_of([length], [flavors.map(it => (it, 30))])
+  Timetable(week.open_days[0], week.times, week.requests())
+}
+
+// For each cleaning, the positions of the batches that pay for it, and what each pays.
+fn bills(flavors: [Flavor]) -> List<List<(Int, Int)>> {
+  day = day_of(600, flavors) else panic("it should fit")
+  first_id = day.slots[0].request.batch.id
+  cleaned = day.slots.filter(slot => slot.cleaning != :nothing)
+  cleaned.map(slot => slot.shares.map(share => (share.batch_id - first_id, share.minutes)))
+}
+
+test "a day has the cleaning that its order needs, and ends with a wash" {
+  day = day_of(240, [cassis, vanilla, pistachio, lemon]) else panic("it should fit")
+  expect day.slots.map(slot => slot.start) == [480, 520, 550, 620]
+  expect day.slots.map(slot => slot.cleaning) == [:rinse, :nothing, :wash, :wash]
+  expect day.spare_minutes() == 30
+}
+
+test "the closing wash has to fit too" {
+  expect day_of(70, [vanilla]) is not none
+  expect day_of(69, [vanilla]) is none
+  expect day_of(1, [])?.busy_minutes() == 0
+}
+
+test "a wash is charged to the batches that have the allergen" {
+  expect bills([vanilla, pistachio, pistachio, peanut]) == [[(1, 20), (2, 20)], [(3, 40)]]
+}
+
+test "a rinse doesn't let a batch off the next wash" {
+  expect bills([chocolate, vanilla, lemon]) == [[(0, 10)], [(0, 20), (1, 20)], [(2, 40)]]
+}
+
+test "the closing wash is shared, to the minute, by the batches since the last one" {
+  expect bills([peanut, lemon, vanilla, chocolate]) == [[(0, 40)], [(1, 14), (2, 13), (3, 13)]]
+}
+
+test "a rinse is charged to the batches whose color would show" {
+  expect bills([lemon, cassis, cassis, lemon])[0] == [(1, 5), (2, 5)]
+}
+
+test "a day is refused only if it's too long" (flavors: List<Flavor>, length: u8) {
+  week = week_of([], [flavors.map(it => (it, 30))])
+  is_too_long = minutes_needed(week.requests(), week.times) > Int(length) * 3 + 1
+  expect (day_of(Int(length) * 3 + 1, flavors) is none) == is_too_long
+}
