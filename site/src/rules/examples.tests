@@ -1,5 +1,5 @@
 // Flavors and weeks for the tests to share. A rinse takes 10 minutes in them, and a wash 40.
-import ./flavor { Flavor }
+import ./flavor { Color, Flavor }
 import ./week { Hours, Minutes, Week, Weekday }
 
 pub const lemon = Flavor { name: "Lemon", color: :white, allergens: [] }
@@ -28,4 +28,16 @@ pub fn week_of(day_lengths: [Int], wishes: [List<(Flavor, Minutes)>]) -> Week {
 pub fn id_of(week: Week, name: Str) -> Int {
   found = week.requests().first_where(request => request.batch.flavor.name == name)
   found?.batch.id else panic("no such batch")
+}
+
+// A flavor for a test to generate. With so few allergens, flavors often share them.
+pub data Recipe { color: Color, has_milk: Bool, has_egg: Bool, has_pecan: Bool, size: BatchSize }
+pub type BatchSize = Int where 1 <= it <= 12
+
+pub fn Recipe.batch(self) -> (Flavor, Minutes) {
+  var allergens = List<Text>()
+  if @has_milk { allergens.push("milk") }
+  if @has_egg { allergens.push("egg") }
+  if @has_pecan { allergens.push("pecan") }
+  (Flavor { name: @color.name, color: @color, allergens }, @size * 7)
 }
