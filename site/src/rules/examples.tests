@@ -1,5 +1,6 @@
 // Flavors and weeks for the tests to share. A rinse takes 10 minutes in them, and a wash 40.
 import ./flavor { Color, Flavor }
+import ./schedule { Schedule }
 import ./week { Hours, Minutes, Week, Weekday }
 
 pub const lemon = Flavor { name: "Lemon", color: :white, allergens: [] }
@@ -40,4 +41,8 @@ pub fn Recipe.batch(self) -> (Flavor, Minutes) {
   if @has_egg { allergens.push("egg") }
   if @has_pecan { allergens.push("pecan") }
   (Flavor { name: @color.name, color: @color, allergens }, @size * 7)
+}
+
+pub fn flavors_by_day(schedule: Schedule) -> List<Text> {
+  schedule.days.map(day => day.slots.map(slot => slot.request.batch.flavor.name).join(" "))
 }

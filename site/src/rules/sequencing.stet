@@ -21,8 +21,6 @@ pub fn Sequencer.new(requests: [Request], times: CleaningTimes) -> Sequencer {
   }
 }
 
-pub fn Sequencer.freezing_of(self, batch: Size) -> Int { @freezing[batch] }
-
 fn Sequencer.cleaning_after(self, batch: Size, next: Size?) -> Int {
   if next is some(following) { @cleaning[batch][following] } else { @closing_wash }
 }
@@ -44,15 +42,22 @@ fn Sequencer.cleaning_added(self, order: [Size], at: Size, batch: Size) -> Int {
   @cleaning[previous][batch] + after - @cleaning_after(previous, order.get(at))
 }
 
-// Puts the batch where it adds the least cleaning, and leaves the others in their order.
-pub fn Sequencer.insert(self, edit order: Order, batch: Size) {
+// A place for one more batch, and how much longer it makes the day.
+pub data Insertion { at: Size, minutes: Int }
+
+// Finds where the batch adds the least cleaning, if the others stay in their order.
+pub fn Sequencer.best_insertion(self, order: [Size], batch: Size) -> Insertion {
   var best: Size = order.size, least = @cleaning_added(order, order.size, batch)
   for at in reverse 0..order.size {
     added = @cleaning_added(order, at, batch)
     if added < least { (best, least) = (at, added) }
   }
 
-  order.insert(best, batch)
+  Insertion { at: best, minutes: @freezing[batch] + least }
+}
+
+pub fn Sequencer.insert(self, edit order: Order, batch: Size) {
+  order.insert(@best_insertion(order, batch).at, batch)
 }
 
 // The same batches in the shortest order that can be found. If none is shorter, they stay put.

@@ -1,0 +1,134 @@
+// Decides which day each batch goes on.
+import ./schedule { Schedule }
+import ./sequencing { Order, Sequencer }
+import ./timetable { Timetable }
+import ./week { Request, Week }
+
+data Problem { week: Week, requests: List<Request>, sequencer: Sequencer }
+
+// `orders` has an entry for each of the week's open days.
+pub type Packing { problem: Frozen<Problem>, orders: List<Order> }
+
+// What trading batches between days is for. No trade ever adds cleaning.
+pub type Aim = less_cleaning | one_long_gap
+
+pub fn Packing.new(week: Week) -> Packing {
+  requests = week.requests()
+  sequencer = Sequencer(requests, week.times)
+  Packing {
+    problem: Frozen.of(Problem { week, requests, sequencer }),
+    orders: week.open_days.map(_ => Order()),
+  }
+}
+
+fn Packing.length(self, order: [Size]) -> Int { @problem.sequencer.length(order) }
+fn Packing.capacity(self, day: Size) -> Int { @problem.week.open_days[day].minutes() }
+
+// This is negative if the day is overbooked.
+pub fn Packing.spare(self, day: Size) -> Int { @capacity(day) - @length(@orders[day]) }
+
+fn Packing.order_with(self, day: Size, request: Request) -> Order {
+  position = @problem.requests.find_where(other => other.batch.id == request.batch.id)
+  var order = copy @orders[day]
+  @problem.sequencer.insert(edit order, position else panic("the request is from another week"))
+  @problem.sequencer.shortest(order)
+}
+
+// How much longer the day would be with this batch, and with any cleaning that it brings.
+pub fn Packing.minutes_added(self, day: Size, request: Request) -> Int {
+  @length(@order_with(day, request)) - @length(@orders[day])
+}
+
+// Of the days with room, this is where the batch adds least, and then the emptiest.
+pub fn Packing.best_day(self, request: Request) -> Size? {
+  var choices = List<(Int, Int, Size)>()
+  for day in 0..@orders.size {
+    spare = @spare(day)
+    if spare < request.batch.minutes { continue }
+    added = @minutes_added(day, request)
+    if added <= spare { choices.push((added, -spare, day)) }
+  }
+
+  choices.min()?.2
+}
+
+pub fn Packing.add(edit self, day: Size, request: Request) {
+  @orders[day] = @order_with(day, request)
+}
+
+// Moves and swaps unpinned batches between days, until no one trade would help.
+pub fn Packing.rearrange(edit self, aim: Aim) {
+  var has_traded = true
+  while has_traded {
+    has_traded = false
+    for first in 0..@orders.size {
+      for second in (first + 1)..@orders.size {
+        while @trade(first, second, aim) { has_traded = true }
+      }
+    }
+  }
+}
+
+// A day's side of a trade: the batch that it gives up, if any, and those that it keeps.
+data Offer { gives: Size?, keeps: Order, length: Int }
+
+fn Packing.offers(self, day: Size) -> List<Offer> {
+  order = @orders[day]
+  var offers: List<Offer> = [Offer { gives: none, keeps: order, length: @length(order) }]
+  for batch in order {
+    if @problem.requests[batch].batch.pin is not none { continue }
+    keeps = order.filter(other => other != batch)
+    offers.push(Offer { gives: batch, length: @length(keeps), keeps })
+  }
+
+  offers
+}
+
+fn Packing.spare_after(self, day: Size, own: Offer, other: Offer) -> Int {
+  added = other.gives.map(batch => @problem.sequencer.best_insertion(own.keeps, batch).minutes)
+  @capacity(day) - own.length - (added else 0)
+}
+
+fn Packing.accept(edit self, day: Size, own: Offer, other: Offer) {
+  var order = copy own.keeps
+  if other.gives is some(batch) { @problem.sequencer.insert(edit order, batch) }
+  @orders[day] = @problem.sequencer.shortest(order)
+}
+
+// Makes the first trade between two days that serves the aim, and returns whether there was one.
+fn Packing.trade(edit self, first: Size, second: Size, aim: Aim) -> Bool {
+  before = (@spare(first), @spare(second))
+  (first_offers, second_offers) = (@offers(first), @offers(second))
+  for ours in first_offers {
+    for theirs in second_offers {
+      after = (@spare_after(first, ours, theirs), @spare_after(second, theirs, ours))
+      if not is_better(after, before, aim) { continue }
+      @accept(first, ours, theirs)
+      @accept(second, theirs, ours)
+      return true
+    }
+  }
+
+  false
+}
+
+// Compares two days' spare minutes. Each trade frees time, or moves it toward one day, so trading
+// comes to an end.
+fn is_better(after: (Int, Int), before: (Int, Int), aim: Aim) -> Bool {
+  if after.0 < 0 or after.1 < 0 { return false }
+  freed = after.0 + after.1 - before.0 - before.1
+  if freed != 0 { return freed > 0 }
+  aim == :one_long_gap and max(after.0, after.1) > max(before.0, before.1)
+}
+
+// No day may be overbooked.
+pub fn Packing.schedule(self) -> Schedule {
+  week = @problem.week
+  var days = List<Timetable>()
+  for day, order in @orders {
+    timetable = Timetable(week.open_days[day], week.times, order.map(at => @problem.requests[at]))
+    days.push(timetable else panic("a day was overbooked"))
+  }
+
+  Schedule(days, week.makers.size)
+}
