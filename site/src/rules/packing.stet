@@ -52,6 +52,8 @@ pub fn Packing.best_day(self, request: Request) -> Size? {
   choices.min()?.2
 }
 
+pub fn Packing.has_room_for(self, request: Request) -> Bool { @best_day(request) is not none }
+
 pub fn Packing.add(edit self, day: Size, request: Request) {
   @orders[day] = @order_with(day, request)
 }

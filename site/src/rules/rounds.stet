@@ -1,0 +1,56 @@
+// Awards the freezer one batch at a time, until nothing more fits.
+import ./packing { Packing }
+import ./schedule { Account, Schedule }
+import ./turns { goes_before, next_award }
+import ./week { Request }
+
+// `used` is what every maker had been charged when the round began.
+pub data Round { winner: Request, used: List<Account>, schedule: Frozen<Schedule> }
+
+// The first round in which a batch would have won, had there been room for it. It counts from 1.
+pub data MissedTurn { round: Int, used: Account }
+
+pub type Rounds {
+  pub readonly packing: Packing,
+  pub readonly schedule: Frozen<Schedule>,
+  pub readonly waiting: List<Request>,
+  pub readonly played: List<Round> = [],
+  pub readonly missed_turns: Map<Int, MissedTurn> = Map(),
+}
+
+// Whatever is packed already counts toward its maker's share.
+pub fn play_rounds(take packing: Packing, take waiting: List<Request>) -> Rounds {
+  var rounds = Rounds { schedule: Frozen.of(packing.schedule()), packing, waiting }
+  while rounds.play_one() {}
+  rounds
+}
+
+// Returns false if nothing fits. A batch that missed its turn is tried again in every round, since
+// trades between days can make room.
+fn Rounds.play_one(edit self) -> Bool {
+  used = copy @schedule.accounts
+  var gathered = copy @packing
+  gathered.rearrange(:one_long_gap)
+  award = next_award(@waiting, used, it => @packing.has_room_for(it) or gathered.has_room_for(it))
+  @note_missed_turns(award, used)
+  winner = award else return false
+
+  if not @packing.has_room_for(winner) { @packing = gathered }
+  @packing.add(@packing.best_day(winner) else panic("the winner was found to fit"), winner)
+  @packing.rearrange(:less_cleaning)
+  @schedule = Frozen.of(@packing.schedule())
+  @waiting.retain(request => request.batch.id != winner.batch.id)
+  @played.push(Round { winner, used, schedule: @schedule })
+  true
+}
+
+fn Rounds.note_missed_turns(edit self, award: Request?, used: [Account]) {
+  for request in @waiting {
+    if award is some(winner) and not goes_before(request, winner, used) { continue }
+    if @missed_turns.has(request.batch.id) { continue }
+    @missed_turns[request.batch.id] = MissedTurn {
+      round: @played.size + 1,
+      used: used[request.maker],
+    }
+  }
+}
