@@ -10,17 +10,64 @@ pub data NearMiss { day: Weekday, needed: Int, spare: Int }
 // There's no `near_miss` in a week that has no open days.
 pub data LeftOut { request: Request, turn: MissedTurn, near_miss: NearMiss? }
 
+// Why a day can't hold the batches that are pinned to it.
+pub type PinRefusal = closed(day: Weekday) | overbooked(day: Weekday, needed: Int, available: Int)
+
 pub type Plan {
   pub readonly week: Week,
+  pub readonly pins_alone: Frozen<Schedule>,
   pub readonly rounds: List<Round>,
   pub readonly schedule: Frozen<Schedule>,
   pub readonly left_out: List<LeftOut>,
 }
 
-pub fn Plan.new(take week: Week) -> Plan {
-  rounds = play_rounds(Packing(week), week.requests())
+pub fn Plan.new(take week: Week) -> Plan fails PinRefusal {
+  claim if succeeds { result.week == old week }
+
+  packing = pack_pins(week)
+  pins_alone = Frozen.of(packing.schedule())
+  rounds = play_rounds(packing, week.requests().filter(request => request.batch.pin is none))
   left_out = rounds.waiting.map(request => explain(request, rounds, week))
-  Plan { week, rounds: rounds.played, schedule: rounds.schedule, left_out }
+  Plan { week, pins_alone, rounds: rounds.played, schedule: rounds.schedule, left_out }
+}
+
+// Every change goes through here, since a shorter day or a longer batch can break a pin just as a
+// new pin can.
+pub fn Plan.revise(edit self, week: Week) fails PinRefusal {
+  // A pin that can't fit is refused with the plan left intact.
+  claim if fails { identical(self, old self) } else { @week == week }
+
+  self = Plan(week)
+}
+
+// What the plan would be if this batch had this pin, or none.
+pub fn Plan.with_pin(self, batch_id: Int, pin: Weekday?) -> Plan fails PinRefusal {
+  var week = copy @week
+  week.set_pin(batch_id, pin)
+  Plan(week)
+}
+
+pub fn plan_without_pins(take week: Week) -> Plan {
+  week.unpin_all()
+  Plan(week) catch _ { panic("only a pin can be refused") }
+}
+
+fn pack_pins(week: Week) -> Packing fails PinRefusal {
+  var packing = Packing(week)
+  for request in week.requests() {
+    day = request.batch.pin else continue
+    position = week.open_days.find_where(hours => hours.day == day)
+    packing.add(position else fail PinRefusal.closed(day), request)
+  }
+
+  for position, hours in week.open_days {
+    spare = packing.spare(position)
+    if spare < 0 {
+      fail PinRefusal.overbooked(hours.day, hours.minutes() - spare, hours.minutes())
+    }
+  }
+
+  packing
 }
 
 fn explain(request: Request, rounds: Rounds, week: Week) -> LeftOut {

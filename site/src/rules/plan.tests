@@ -1,4 +1,5 @@
-import ./examples { flavors_by_day, lemon, peanut, pistachio, vanilla, week_of }
+import ./examples { Recipe, flavors_by_day, id_of, lemon, peanut, pistachio, vanilla, week_of }
+import ./timetable { minutes_needed }
 
 fn winners(plan: Plan) -> Text {
   plan.rounds.map(round => plan.week.makers[round.winner.maker].name).join(" ")
@@ -29,4 +30,88 @@ test "a favorite that doesn't fit gives way to the next choice, and gets a note"
 test "with no open days, everything is left out" {
   plan = Plan(week_of([], [[(lemon, 5)]]))
   expect plan.rounds.is_empty() and plan.left_out[0].near_miss is none
+}
+
+test "a pin is placed first, and counts toward its maker's share" {
+  before = Plan(week_of([100], [[(lemon, 30), (pistachio, 30)], [(vanilla, 30)]]))
+  expect flavors_by_day(before.schedule) == ["Lemon Vanilla"]
+  after = before.with_pin(id_of(before.week, "Pistachio"), :monday)
+  expect flavors_by_day(after.pins_alone) == ["Pistachio"]
+  expect flavors_by_day(after.schedule) == ["Vanilla Pistachio"]
+  expect plan_without_pins(after.week) == before
+}
+
+test "a pin is refused if its wash doesn't fit, or its day is closed" {
+  free = Plan(week_of([139], [[(peanut, 30)], [(pistachio, 30), (vanilla, 69)]]))
+  plan = free.with_pin(id_of(free.week, "Peanut"), :monday)
+  second = id_of(plan.week, "Pistachio")
+  expect plan.with_pin(second, :monday) fails PinRefusal.overbooked(:monday, 140, 139)
+  expect plan.with_pin(second, :sunday) fails PinRefusal.closed(:sunday)
+  exact_fit = plan.with_pin(id_of(plan.week, "Vanilla"), :monday)
+  expect flavors_by_day(exact_fit.schedule) == ["Vanilla Peanut"]
+}
+
+type OneOfThree = Int where 0 <= it < 3
+data Wish { recipe: Recipe, maker: OneOfThree, pin: OneOfThree? }
+
+// Enters the wishes one at a time, as the manager would, and goes without any pin that's refused.
+fn plan_for(wishes: [Wish], day_lengths: [u8]) -> Plan {
+  var plan = Plan(week_of(day_lengths.map(length => Int(length) + 60), [[], [], []]))
+  for at, wish in wishes[..min(wishes.size, 14)] {
+    var entered = copy plan.week
+    (flavor, minutes) = wish.recipe.batch()
+    id = entered.add_batch(entered.makers[wish.maker].id, flavor, minutes)
+    plan.revise(entered)
+    if at % 2 == 0 and wish.pin is some(day) {
+      entered.set_pin(id, Weekday.all[day])
+      plan.revise(entered) catch _ {}
+    }
+  }
+
+  plan
+}
+
+fn could_slip_in(request: Request, day: timetable.Timetable) -> Bool {
+  order = day.slots.map(slot => slot.request)
+  tries = List.filled_by(order.size + 1, at => order[..at] + [request] + order[at..])
+  tries.any(longer => minutes_needed(longer, day.times) <= day.hours.minutes())
+}
+
+test "each batch is frozen once, on its pinned day, or else has a true note" (
+  wishes: List<Wish>,
+  day_lengths: [u8; 3],
+) {
+  plan = plan_for(wishes, day_lengths)
+  for request in plan.week.requests() {
+    frozen = plan.schedule.slots().count(slot => slot.request == request)
+    expect frozen + plan.left_out.count(note => note.request == request) == 1
+    if request.batch.pin is some(day) { expect plan.schedule.find(request.batch.id)?.0 == day }
+  }
+
+  for note in plan.left_out {
+    expect not plan.schedule.days.any(day => could_slip_in(note.request, day))
+    miss = note.near_miss else panic("there are open days")
+    expect miss.needed > miss.spare
+    expect miss.spare == plan.schedule.days[Int(miss.day)].spare_minutes()
+  }
+}
+
+test "nobody who has used less is passed over while there's room" (
+  wishes: List<Wish>,
+  day_lengths: [u8; 3],
+) {
+  plan = plan_for(wishes, day_lengths)
+  var before = plan.pins_alone
+  for round in plan.rounds {
+    expect round.used == before.accounts
+    for other in plan.week.requests() {
+      if before.has(other.batch.id) { continue }
+      if round.used[other.maker].total() >= round.used[round.winner.maker].total() { continue }
+      expect not before.days.any(day => could_slip_in(other, day))
+    }
+
+    before = round.schedule
+  }
+
+  expect before == plan.schedule
 }
