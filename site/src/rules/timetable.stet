@@ -1,6 +1,6 @@
 // One day on the freezer. Any order of batches can be proposed, and this puts in the cleaning that
 // it needs, so that no mistake in a search can make a day unsafe or too long.
-import ./flavor { Cleaning }
+import ./flavor { Cleaning, Flavor }
 import ./shares { Share, cleaning_needed, first_cause, split_evenly }
 import ./week { CleaningTimes, Hours, Request }
 
@@ -13,6 +13,7 @@ pub data Slot {
   shares: List<Share>,
 }
 
+pub fn Slot.flavor(self) -> read Flavor { @request.batch.flavor }
 pub fn Slot.cleaning_start(self) -> Int { @start + @request.batch.minutes }
 pub fn Slot.minutes(self) -> Int { @request.batch.minutes + @cleaning_minutes }
 pub fn Slot.end(self) -> Int { @start + @minutes() }
@@ -78,6 +79,11 @@ pub fn Timetable.new(hours: Hours, times: CleaningTimes, order: [Request]) -> Ti
 
 pub fn Timetable.busy_minutes(self) -> Int { @slots.sum(slot => slot.minutes()) }
 pub fn Timetable.spare_minutes(self) -> Int { @hours.minutes() - @busy_minutes() }
+
+pub fn Timetable.flavor_of(self, batch_id: Int) -> Flavor {
+  slot = @slots.first_where(it => it.request.batch.id == batch_id)
+  slot?.request.batch.flavor else panic("the batch isn't on this day")
+}
 
 // The harm that the rule is there to prevent: an allergen never reaches a batch that doesn't list
 // it, however many others are frozen in between.
