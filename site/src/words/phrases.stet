@@ -2,6 +2,8 @@
 
 pub fn clock(minutes: Int) -> Text { "{minutes / 60}:{(minutes % 60).zero_pad(2)}" }
 
+pub fn clock_range(from: Int, to: Int) -> Text { "{clock(from)}–{clock(to)}" }
+
 pub fn in_minutes(count: Int) -> Text { count.with_noun("minute", "minutes") }
 
 pub fn in_batches(count: Int) -> Text { count.with_noun("batch", "batches") }

@@ -1,0 +1,108 @@
+.ribbons {
+  --label-width: 7.5rem;
+  margin-top: 1rem;
+}
+
+.axis {
+  position: relative;
+  height: 1.6rem;
+  margin-left: var(--label-width);
+  color: var(--muted-foreground);
+  font-size: 0.75rem;
+}
+
+.axis span {
+  height: 100%;
+  translate: -50%;
+  background: linear-gradient(currentColor, currentColor) bottom / 1px 6px no-repeat;
+}
+
+.axis span,
+.piece {
+  position: absolute;
+  left: calc((var(--start) - var(--dawn)) / var(--span) * 100%);
+}
+
+.day {
+  display: grid;
+  grid-template-columns: var(--label-width) 1fr;
+  align-items: center;
+  padding-block: 0.45rem 0.85rem;
+}
+
+.day h2 { margin: 0; font-size: 1.15rem; }
+.day p { margin: 0; color: var(--muted-foreground); font-size: 0.78rem; }
+.ribbon { position: relative; height: 4.1rem; }
+
+.piece {
+  top: 0;
+  display: flex;
+  flex-direction: column;
+  justify-content: center;
+  gap: 0.15rem;
+  width: calc(var(--length) / var(--span) * 100%);
+  min-width: 0;
+  height: 100%;
+  min-height: 0;
+  padding: 0;
+  border-radius: 0;
+  container-type: size;
+  font-size: 0.78rem;
+  line-height: 1.15;
+}
+
+.piece > * { max-width: 100%; padding-inline: 0.55rem; overflow: hidden; text-overflow: ellipsis; }
+
+.scoop {
+  align-items: start;
+  background: linear-gradient(#fff3, #fff0 45%) var(--flavor);
+  box-shadow: inset -1px 0 var(--background);
+  color: #2a211b;
+  text-align: left;
+  white-space: normal;
+  cursor: pointer;
+  transition: left 0.3s, translate 0.15s;
+}
+
+/* This is the scalloped edge, like the rim of a scoop. */
+.scoop::after {
+  content: "";
+  position: absolute;
+  inset: calc(100% - 0.5px) 1px auto 0;
+  height: 7px;
+  background: radial-gradient(50% 100% at top, var(--flavor) 92%, transparent) 0 0 / 15px 100% round;
+}
+
+.scoop:hover, .scoop:focus-visible { z-index: 1; translate: 0 -3px; }
+.scoop.on-dark { color: #fff; }
+.scoop strong { font-size: 0.84rem; }
+.scoop small { flex: none; color: inherit; font-size: 0.74rem; white-space: nowrap; }
+
+.gap, .spare { top: 14%; height: 72%; text-align: center; }
+.gap { background: var(--rinse); }
+.gap.wash { background: var(--wash); }
+.gap b { display: block; }
+.spare { border: 1px dashed var(--gray-edge); color: var(--muted-foreground); }
+
+/* A piece that's too small for its words still has its tooltip. */
+@container (max-width: 3.2rem) or (max-height: 0.8rem) {
+  .piece > * { opacity: 0; }
+}
+
+/* On a phone, the ribbons hang down the page. */
+@media screen and (max-width: 46rem) {
+  .ribbons { display: grid; grid-template-columns: 1fr 1fr; gap: 0.5rem 1rem; }
+  .axis, .scoop::after { display: none; }
+  .day { display: block; }
+  .ribbon { height: auto; margin-top: 0.4rem; }
+  .piece { position: relative; inset: auto; width: 100%; height: calc(var(--length) * 1.15px); }
+  .scoop { box-shadow: inset 0 -1px var(--background); }
+}
+
+.legend { display: flex; flex-wrap: wrap; gap: 0.3rem 1rem; margin: 0; padding: 0; font-size: 0.8rem; }
+.legend li { display: flex; align-items: center; gap: 0.4rem; margin: 0; }
+.legend li::before { content: ""; width: 1.3rem; height: 0.8rem; }
+.freezing::before { background: linear-gradient(90deg, #b3c96d 33%, #f5a9b8 0 67%, #6b3f2a 0); }
+.washing::before { background: var(--wash); }
+.rinsing::before { background: var(--rinse); }
+.idle::before { border: 1px dashed var(--gray-edge); }

@@ -1,0 +1,98 @@
+// The days, drawn as ribbons of flavor along one clock.
+import ../rules/schedule { Schedule }
+import ../rules/timetable { Slot, Timetable }
+import ../rules/week { Week }
+import ../words/phrases { clock, clock_range }
+import ../words/steps { allergen_list, cleaning_name, payers, residue }
+
+const most_ticks = 12
+
+// Each piece gives its start and length in minutes, and the style sheet scales them.
+pub view Ribbons(week: Week, schedule: Schedule) {
+  first_hour = week.open_days.map(hours => hours.opens / 60).min() else return
+  last_hour = week.open_days.map(hours => hours.closes.ceil_div(60)).max() else return
+  hours_a_tick = (last_hour - first_hour).ceil_div(most_ticks)
+
+  <div class="ribbons" style.--dawn={first_hour * 60} style.--span={(last_hour - first_hour) * 60}>
+    <div class="axis" aria-hidden="true">
+      for hour in first_hour..=last_hour {
+        if (hour - first_hour) % hours_a_tick == 0 {
+          <span style.--start={hour * 60}>{clock(hour * 60)}</span>
+        }
+      }
+    </div>
+    for day in schedule.days key day.hours.day {
+      <section class="day" data-day={day.hours.day.name} aria-label={day.hours.day.label}>
+        <header>
+          <h2>{day.hours.day.label}</h2>
+          <p>"{day.busy_minutes()} of {day.hours.minutes()} min"</p>
+        </header>
+        <Ribbon week={week} day={day}/>
+      </section>
+    }
+  </div>
+}
+
+view Ribbon(week: Week, day: Timetable) {
+  <div class="ribbon">
+    for at, slot in day.slots key slot.request.batch.id {
+      <Scoop slot={slot} maker={week.makers[slot.request.maker].name}/>
+      if slot.cleaning != :nothing { <Gap week={week} day={day} at={at}/> }
+    }
+    spare = day.spare_minutes()
+    if spare > 0 {
+      <div class="piece spare" style.--start={day.hours.closes - spare} style.--length={spare}>
+        <span>"{spare} min free"</span>
+      </div>
+    }
+  </div>
+}
+
+view Scoop(slot: Slot, maker: Str) {
+  (batch, flavor) = (slot.request.batch, slot.flavor())
+  summary = "{flavor.name} by {maker}, {clock_range(slot.start, slot.cleaning_start())}"
+
+  <button
+    class="plain piece scoop"
+    class.on-dark={flavor.color.is_dark}
+    style.--start={slot.start}
+    style.--length={batch.minutes}
+    style.--flavor={flavor.color.fill}
+    aria-label={summary}
+    data-tip="{summary}. Contains {allergen_list(flavor)}."
+  >
+    <strong>{flavor.name}</strong>
+    <small>{maker}</small>
+  </button>
+}
+
+view Gap(week: Week, day: Timetable, at: Size) {
+  slot = day.slots.get(at) else return
+  summary = "{cleaning_name(day, at)}. Charged to {payers(slot, week)}."
+
+  <div
+    class="piece gap"
+    class.wash={slot.cleaning == :wash}
+    style.--start={slot.cleaning_start()}
+    style.--length={slot.cleaning_minutes}
+    role="img"
+    aria-label={summary}
+    data-tip={summary}
+  >
+    <span>
+      match residue(day, at) {
+        none => "closing wash"
+        some(removed) => { "{slot.cleaning.name} out " <b>{removed}</b> }
+      }
+    </span>
+  </div>
+}
+
+pub view Legend() {
+  <ul class="legend" aria-label="Key">
+    <li class="freezing">"Freezing"</li>
+    <li class="washing">"Full wash"</li>
+    <li class="rinsing">"Color rinse"</li>
+    <li class="idle">"Free"</li>
+  </ul>
+}
