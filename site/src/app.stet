@@ -7,6 +7,11 @@ view Page() {
   <div class="paper">
     <header class="masthead"><p class="nameplate">"Sharing the Batch Freezer"</p></header>
     <main>
+      if creamery.is_save_unreadable {
+        <p class="alert warning" role="alert">
+          "The saved week couldn’t be read, so this is the sample."
+        </p>
+      }
       <hgroup class="story">
         <h1>{headline(creamery.current)}</h1>
         <p class="standfirst">{standfirst(creamery.current)}</p>

@@ -52,6 +52,11 @@ pub fn plan_without_pins(take week: Week) -> Plan {
   Plan(week) catch _ { panic("only a pin can be refused") }
 }
 
+pub fn pins_fit(week: Week) -> Bool {
+  _ = pack_pins(week) catch _ { return false }
+  true
+}
+
 fn pack_pins(week: Week) -> Packing fails PinRefusal {
   var packing = Packing(week)
   for request in week.requests() {

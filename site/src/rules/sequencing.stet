@@ -1,5 +1,5 @@
 // Finds the order of one day's batches that needs the least cleaning.
-import ./flavor { cleaning_between }
+import ./flavor { Flavor, cleaning_between }
 import ./week { CleaningTimes, Request }
 
 // The exact search doubles in cost with each batch, so a longer day gets an estimate.
@@ -8,21 +8,34 @@ pub const most_searched_exactly = 10
 // Batches in the order that they're frozen, as positions among the week's requests.
 pub type Order = List<Size>
 
-// The search compares each pair of flavors many times, so their cleaning is worked out once.
-pub type Sequencer { freezing: List<Int>, cleaning: List<List<Int>>, closing_wash: Int }
+// What it takes to go from one batch to another. `cost` ranks by minutes, and then by how many
+// allergens are washed out. So if lemon can go first at no cost, vanilla isn't made to share the
+// wash after pistachio.
+data Changeover { minutes: Int, cost: Int }
+
+const most_allergens_counted = 20
+const cost_of_a_minute = most_allergens_counted * most_searched_exactly
+
+fn changeover(first: Flavor, next: Flavor, times: CleaningTimes) -> Changeover {
+  minutes: Int = times.minutes_for(cleaning_between(first, next))
+  allergens = min(first.allergens_foreign_to(next).size, most_allergens_counted)
+  Changeover { minutes, cost: minutes * cost_of_a_minute + allergens }
+}
+
+// The search compares each pair of flavors many times, so their changeovers are worked out once.
+pub type Sequencer { freezing: List<Int>, changeovers: List<List<Changeover>>, closing_wash: Int }
 
 pub fn Sequencer.new(requests: [Request], times: CleaningTimes) -> Sequencer {
+  flavors = requests.map(request => request.batch.flavor)
   Sequencer {
     freezing: requests.map(request => request.batch.minutes),
-    cleaning: requests.map(first => requests.map(next => {
-      times.minutes_for(cleaning_between(first.batch.flavor, next.batch.flavor))
-    })),
+    changeovers: flavors.map(first => flavors.map(next => changeover(first, next, times))),
     closing_wash: times.wash,
   }
 }
 
 fn Sequencer.cleaning_after(self, batch: Size, next: Size?) -> Int {
-  if next is some(following) { @cleaning[batch][following] } else { @closing_wash }
+  if next is some(following) { @changeovers[batch][following].minutes } else { @closing_wash }
 }
 
 // The minutes from the first batch's start to the end of the closing wash.
@@ -39,7 +52,7 @@ fn Sequencer.cleaning_added(self, order: [Size], at: Size, batch: Size) -> Int {
   after = @cleaning_after(batch, order.get(at))
   if at == 0 { return after }
   previous = order[at - 1]
-  @cleaning[previous][batch] + after - @cleaning_after(previous, order.get(at))
+  @changeovers[previous][batch].minutes + after - @cleaning_after(previous, order.get(at))
 }
 
 // A place for one more batch, and how much longer it makes the day.
@@ -60,22 +73,22 @@ pub fn Sequencer.insert(self, edit order: Order, batch: Size) {
   order.insert(@best_insertion(order, batch).at, batch)
 }
 
-// The same batches in the shortest order that can be found. If none is shorter, they stay put.
+// The same batches in the shortest order that can be found. It's never longer than `order`.
 pub fn Sequencer.shortest(self, order: [Size]) -> Order {
   searched = min(order.size, most_searched_exactly)
   var found = @search(order[..searched])
   for batch in order[searched..] { @insert(edit found, batch) }
-  if @length(found) < @length(order) { found } else { order }
+  if @length(found) <= @length(order) { found } else { order }
 }
 
-// The least cleaning with which some batches can end a day, and the second of them.
-data Ending { cleaning: Int, second: Size }
+// The least cost with which some batches can end a day, and the second of them.
+data Ending { cost: Int, second: Size }
 
 // This is the Held-Karp algorithm. The bits of `set` pick some of the batches, and the entry at
 // `set * count + first` is the best ending that has just those, and begins with `first`.
 fn Sequencer.best_endings(self, batches: [Size]) -> List<Ending> {
   count = batches.size
-  var endings = List.filled((1 << count) * count, Ending { cleaning: @closing_wash, second: 0 })
+  var endings = List.filled((1 << count) * count, Ending { cost: @closing_wash, second: 0 })
   for set in 1..(1 << count) {
     for first in 0..count {
       if not has_bit(set, first) { continue }
@@ -83,11 +96,11 @@ fn Sequencer.best_endings(self, batches: [Size]) -> List<Ending> {
       var least = Int.max_value()
       for second in 0..count {
         if not has_bit(rest, second) { continue }
-        cleaning =
-          @cleaning[batches[first]][batches[second]] + endings[rest * count + second].cleaning
-        if cleaning < least {
-          least = cleaning
-          endings[set * count + first] = Ending { cleaning, second }
+        cost =
+          @changeovers[batches[first]][batches[second]].cost + endings[rest * count + second].cost
+        if cost < least {
+          least = cost
+          endings[set * count + first] = Ending { cost, second }
         }
       }
     }
@@ -102,7 +115,7 @@ fn Sequencer.search(self, batches: [Size]) -> Order {
   (count, endings) = (batches.size, @best_endings(batches))
   var set = (1 << count) - 1, order = Order()
   starts = List.filled_by(count, first => first)
-  var next = starts.min_by(first => endings[set * count + first].cleaning) else return order
+  var next = starts.min_by(first => endings[set * count + first].cost) else return order
   while set != 0 {
     order.push(batches[next])
     (set, next) = (set - (1 << next), endings[set * count + next].second)

@@ -33,3 +33,8 @@ test "no order is shorter than the one that's found" (recipes: List<Recipe>, tim
   expect minutes_needed(order.map(at => requests[at]), times) == least
   expect sequencer.length(order) == least
 }
+
+test "of two orders that are as short, the one that blames fewer allergens is taken" {
+  week = week_of([], [[(vanilla, 30), (pistachio, 30), (lemon, 30), (examples.peanut, 30)]])
+  expect Sequencer(week.requests(), week.times).shortest([0, 1, 2, 3]) == [2, 0, 1, 3]
+}

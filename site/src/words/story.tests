@@ -20,7 +20,12 @@ test "the paragraph compares the makers, and says what the order saves" {
 
 test "a long list of allergens is counted" {
   loaded = Flavor { ..vanilla, allergens: ["milk", "egg", "soy", "wheat", "pecan"] }
-  plan = Plan(week_of([300], [[(loaded, 40)], [(peanut, 40)]]))
+  nutty = Flavor {
+    ..vanilla,
+    allergens: ["milk", "almond", "cashew", "hazelnut", "peanut", "walnut"],
+  }
+
+  plan = Plan(week_of([300], [[(loaded, 40)], [(nutty, 40)]]))
   expect headline(plan) == "Washing out 4 allergens costs Ann 40 minutes"
 }
 

@@ -1,0 +1,33 @@
+// Helpers for the page tests.
+import json
+import test_tabs { BrowserTab, css, open_tab }
+import ./rules/examples { cassis, chocolate, lemon, peanut, pistachio, vanilla, week_of }
+import ./rules/week { Week }
+
+// This is small enough to plan by hand. Monday has 240 minutes, and Tuesday has 80.
+//   Round 1: Ann's pistachio goes on Monday, and she owes 50 + 40.
+//   Round 2: Bo's vanilla goes before it, and they split the wash. Ann owes 70, and Bo 60.
+//   Round 3: Cy's peanut needs a second wash, so Monday has 25 minutes left.
+//   Round 4: Bo's chocolate doesn't fit, but his cassis does, with a rinse. Monday is full.
+//   Round 5: Ann's lemon goes on Tuesday, with 10 minutes left. It is too long to swap with cassis.
+pub fn small_week() -> Week {
+  week_of(
+    [240, 80],
+    [
+      [(pistachio, 50), (lemon, 30)],
+      [(vanilla, 40), (chocolate, 45), (cassis, 15)],
+      [(peanut, 45)],
+    ],
+  )
+}
+
+pub fn open_week(week: Week) -> BrowserTab {
+  tab = open_tab("/")
+  tab.store(:local, "week", json.encode(week))
+  tab.reload()
+  tab
+}
+
+pub fn flavors_on(tab: BrowserTab, day: Str) -> List<Text> {
+  tab.texts(css("[data-day={day}] .scoop strong"))
+}
