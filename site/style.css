@@ -45,3 +45,17 @@
   color: var(--muted-foreground);
   font: 1.2rem / 1.35 var(--font-heading);
 }
+
+.findings { display: grid; grid-template-columns: 3fr 2fr; gap: 2rem 3rem; margin-top: 2rem; }
+.findings > * { min-width: 0; }
+
+.rubric {
+  margin: 0 0 0.4rem;
+  padding-top: 0.5rem;
+  border-top: 2px solid var(--foreground);
+  font: 700 1.35rem var(--font-heading);
+}
+
+@media screen and (max-width: 60rem) {
+  .findings { grid-template-columns: 1fr; }
+}

@@ -1,5 +1,6 @@
 import widgets/tooltips
 import ./creamery
+import ./views/left_out { LeftOutNotes }
 import ./views/ribbons { Legend, Ribbons }
 import ./words/story { headline, standfirst }
 
@@ -18,6 +19,9 @@ view Page() {
       </hgroup>
       <Legend/>
       <Ribbons week={creamery.current.week} schedule={creamery.current.schedule}/>
+      <div class="findings">
+        <LeftOutNotes plan={creamery.current}/>
+      </div>
     </main>
     <tooltips.Tooltips/>
   </div>

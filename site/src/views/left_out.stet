@@ -1,0 +1,23 @@
+import ../rules/plan { Plan }
+import ../words/notes { why_left_out }
+import ./swatch { Swatch }
+
+pub view LeftOutNotes(plan: Plan) {
+  <section class="left-out">
+    <h2 class="rubric">"Left out, and why"</h2>
+    if plan.left_out.is_empty() { <p class="muted">"Nothing is left out this week."</p> }
+    <ul>
+      for note in plan.left_out key note.request.batch.id {
+        request = note.request
+        <li>
+          <h3>
+            <Swatch color={request.batch.flavor.color}/>
+            <strong>{request.batch.flavor.name}</strong>
+            <small>"{plan.week.makers[request.maker].name}, choice {request.rank + 1}"</small>
+          </h3>
+          <p>{why_left_out(note, plan.week)}</p>
+        </li>
+      }
+    </ul>
+  </section>
+}

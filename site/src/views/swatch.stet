@@ -1,0 +1,5 @@
+import ../rules/flavor { Color }
+
+pub view Swatch(color: Color) {
+  <span class="swatch" style.background-color={color.fill}></span>
+}
