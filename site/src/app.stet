@@ -1,5 +1,6 @@
 import widgets/tooltips
 import ./creamery
+import ./views/ledger { Ledger }
 import ./views/left_out { LeftOutNotes }
 import ./views/ribbons { Legend, Ribbons }
 import ./words/story { headline, standfirst }
@@ -20,6 +21,7 @@ view Page() {
       <Legend/>
       <Ribbons week={creamery.current.week} schedule={creamery.current.schedule}/>
       <div class="findings">
+        <Ledger week={creamery.current.week} schedule={creamery.current.schedule}/>
         <LeftOutNotes plan={creamery.current}/>
       </div>
     </main>

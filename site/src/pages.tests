@@ -31,3 +31,13 @@ pub fn open_week(week: Week) -> BrowserTab {
 pub fn flavors_on(tab: BrowserTab, day: Str) -> List<Text> {
   tab.texts(css("[data-day={day}] .scoop strong"))
 }
+
+// Each maker's name, and their minutes of freezing, of cleaning and in all.
+pub fn ledger_lines(tab: BrowserTab) -> List<Text> { table_lines(tab, ".ledger", 4, " ") }
+
+pub fn table_lines(tab: BrowserTab, section: Str, columns: Size, separator: Str) -> List<Text> {
+  cells = tab.texts(css("{section} tbody td"))
+  var lines = List<Text>()
+  for row in cells.chunks(columns) { lines.push(row.join(separator)) }
+  lines
+}

@@ -1,0 +1,22 @@
+import test_tabs { css }
+import ../pages { ledger_lines, open_week, small_week }
+
+with test_tabs
+
+test "the ledger has each maker's minutes, and they add up" {
+  tab = open_week(small_week())
+  expect ledger_lines(tab) == ["Ann 80 80 160", "Bo 55 10 65", "Cy 45 40 85"]
+  expect tab.texts(css(".balance"))
+    == ["180 freezing + 130 cleaning = 310 minutes charged, of 320 open."]
+}
+
+test "the bars are to scale, and stay with their makers when the table is sorted" {
+  tab = open_week(small_week())
+  tab.resize(1280, 1200)
+  tab.click("Total")
+  expect tab.texts(css(".ledger td b")) == ["Bo", "Cy", "Ann"]
+  full_width = tab.bounding_boxes(css(".bar"))[0].width
+  drawn =
+    tab.bounding_boxes(css(".bar span")).map(box => (box.width * 160.0 / full_width).to_fixed(0))
+  expect drawn.join(" ") == "40 15 10 45 40 50 30 80"
+}
