@@ -15,7 +15,7 @@ pub view LeftOutNotes(plan: Plan) {
             <strong>{request.batch.flavor.name}</strong>
             <small>"{plan.week.makers[request.maker].name}, choice {request.rank + 1}"</small>
           </h3>
-          <p>{why_left_out(note, plan.week)}</p>
+          <p>{why_left_out(note, plan)}</p>
         </li>
       }
     </ul>
