@@ -59,3 +59,9 @@
 @media screen and (max-width: 60rem) {
   .findings { grid-template-columns: 1fr; }
 }
+
+dialog h2 { font: 700 1.6rem var(--font-heading); overflow-wrap: anywhere; }
+
+@media print {
+  .screen-only { display: none !important; }
+}

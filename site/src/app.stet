@@ -1,5 +1,7 @@
+import widgets/toasts
 import widgets/tooltips
 import ./creamery
+import ./views/dialogs { Dialogs }
 import ./views/ledger { Ledger }
 import ./views/left_out { LeftOutNotes }
 import ./views/ribbons { Legend, Ribbons }
@@ -25,6 +27,8 @@ view Page() {
         <LeftOutNotes plan={creamery.current}/>
       </div>
     </main>
+    <Dialogs/>
+    <toasts.ToastList/>
     <tooltips.Tooltips/>
   </div>
 }

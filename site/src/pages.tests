@@ -41,3 +41,5 @@ pub fn table_lines(tab: BrowserTab, section: Str, columns: Size, separator: Str)
   for row in cells.chunks(columns) { lines.push(row.join(separator)) }
   lines
 }
+
+pub fn scoop(flavor: Str) -> Text { css(".scoop[aria-label^='{flavor} by']") }

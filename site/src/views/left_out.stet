@@ -1,5 +1,7 @@
+import icons { Icon }
 import ../rules/plan { Plan }
 import ../words/notes { why_left_out }
+import ./dialogs
 import ./swatch { Swatch }
 
 pub view LeftOutNotes(plan: Plan) {
@@ -15,6 +17,13 @@ pub view LeftOutNotes(plan: Plan) {
             <strong>{request.batch.flavor.name}</strong>
             <small>"{plan.week.makers[request.maker].name}, choice {request.rank + 1}"</small>
           </h3>
+          <button
+            class="small screen-only"
+            aria-label="Pin {request.batch.flavor.name}"
+            on.click={dialogs.show(:pin(request.batch.id))}
+          >
+            <Icon name={icons.pin}/>"Pin"
+          </button>
           <p>{why_left_out(note, plan)}</p>
         </li>
       }

@@ -30,7 +30,7 @@
   padding-block: 0.45rem 0.85rem;
 }
 
-.day h2 { margin: 0; font-size: 1.15rem; }
+.day h2 { margin: 0; font: 700 1.25rem var(--font-heading); }
 .day p { margin: 0; color: var(--muted-foreground); font-size: 0.78rem; }
 .ribbon { position: relative; height: 4.1rem; }
 
@@ -51,7 +51,7 @@
   line-height: 1.15;
 }
 
-.piece > * { max-width: 100%; padding-inline: 0.55rem; overflow: hidden; text-overflow: ellipsis; }
+.piece > :not(.tack) { max-width: 100%; padding-inline: 0.55rem; overflow: hidden; text-overflow: ellipsis; }
 
 .scoop {
   align-items: start;
@@ -78,6 +78,21 @@
 .scoop strong { font-size: 0.84rem; }
 .scoop small { flex: none; color: inherit; font-size: 0.74rem; white-space: nowrap; }
 
+.tack {
+  position: absolute;
+  top: -0.5rem;
+  right: 0.2rem;
+  display: grid;
+  place-items: center;
+  width: 1.35rem;
+  height: 1.35rem;
+  border-radius: 50%;
+  background: var(--foreground);
+  box-shadow: 0 0 0 2px var(--background);
+  color: var(--background);
+  rotate: 30deg;
+}
+
 .gap, .spare { top: 14%; height: 72%; text-align: center; }
 .gap { background: var(--rinse); }
 .gap.wash { background: var(--wash); }
@@ -86,7 +101,7 @@
 
 /* A piece that's too small for its words still has its tooltip. */
 @container (max-width: 3.2rem) or (max-height: 0.8rem) {
-  .piece > * { opacity: 0; }
+  .piece > :not(.tack) { opacity: 0; }
 }
 
 /* On a phone, the ribbons hang down the page. */

@@ -1,9 +1,11 @@
 // The days, drawn as ribbons of flavor along one clock.
+import icons { Icon }
 import ../rules/schedule { Schedule }
 import ../rules/timetable { Slot, Timetable }
 import ../rules/week { Week }
 import ../words/phrases { clock, clock_range }
 import ../words/steps { allergen_list, cleaning_name, payers, residue }
+import ./dialogs
 
 const most_ticks = 12
 
@@ -50,7 +52,8 @@ view Ribbon(week: Week, day: Timetable) {
 
 view Scoop(slot: Slot, maker: Str) {
   (batch, flavor) = (slot.request.batch, slot.flavor())
-  summary = "{flavor.name} by {maker}, {clock_range(slot.start, slot.cleaning_start())}"
+  pinned = if batch.pin is none { "" } else { ", pinned" }
+  summary = "{flavor.name} by {maker}, {clock_range(slot.start, slot.cleaning_start())}{pinned}"
 
   <button
     class="plain piece scoop"
@@ -60,9 +63,11 @@ view Scoop(slot: Slot, maker: Str) {
     style.--flavor={flavor.color.fill}
     aria-label={summary}
     data-tip="{summary}. Contains {allergen_list(flavor)}."
+    on.click={dialogs.show(:pin(batch.id))}
   >
     <strong>{flavor.name}</strong>
     <small>{maker}</small>
+    if batch.pin is not none { <i class="tack"><Icon name={icons.pin}/></i> }
   </button>
 }
 

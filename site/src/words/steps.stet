@@ -5,7 +5,7 @@ import ../rules/week { Week }
 import ./phrases { listed }
 
 pub fn allergen_list(flavor: Flavor) -> Text {
-  if flavor.allergens.is_empty() { "no allergens" } else { flavor.allergens.join(", ") }
+  if flavor.allergens.is_empty() { "no allergens" } else { listed(flavor.allergens) }
 }
 
 // What the cleaning after the slot at this position has to remove. It's none at closing time.
