@@ -7,6 +7,7 @@
   --font-sans: "Helvetica Neue", Helvetica, Arial, "Liberation Sans", sans-serif;
   --radius: 4px;
   --background: light-dark(#fffdf8, #1b1816);
+  --panel: light-dark(#f7f2e7, #26221f);
   --gray: light-dark(#d3d2d0, #4b4a49);
   --gray-edge: light-dark(#a9a7a4, #74716e);
   --rinse: light-dark(#e2e1df, #3a3938);

@@ -4,6 +4,7 @@ import ./creamery
 import ./views/dialogs { Dialogs }
 import ./views/ledger { Ledger }
 import ./views/left_out { LeftOutNotes }
+import ./views/pin_effects { PinEffects }
 import ./views/ribbons { Legend, Ribbons }
 import ./words/story { headline, standfirst }
 
@@ -22,6 +23,7 @@ view Page() {
       </hgroup>
       <Legend/>
       <Ribbons week={creamery.current.week} schedule={creamery.current.schedule}/>
+      if not creamery.current.week.pinned().is_empty() { <PinEffects plan={creamery.current}/> }
       <div class="findings">
         <Ledger week={creamery.current.week} schedule={creamery.current.schedule}/>
         <LeftOutNotes plan={creamery.current}/>

@@ -8,6 +8,10 @@ pub fn in_minutes(count: Int) -> Text { count.with_noun("minute", "minutes") }
 
 pub fn in_batches(count: Int) -> Text { count.with_noun("batch", "batches") }
 
+pub fn signed(number: Int) -> Text {
+  if number > 0 { "+{number}" } else if number < 0 { "−{number.abs()}" } else { "±0" }
+}
+
 pub fn percent(part: Int, whole: Int) -> Int { (part * 200 + whole) / (whole * 2) }
 
 pub fn listed(items: [Text]) -> Text {

@@ -1,0 +1,18 @@
+import test_tabs { css }
+import ../pages { ledger_lines, open_week, scoop, small_week }
+
+test "gains and losses are measured from the plan with no pins" with test_tabs {
+  tab = open_week(small_week())
+  tab.click("Pin Chocolate")
+  tab.click("Pin to Monday")
+  tab.click(scoop("Peanut"))
+  tab.click("Pin to Monday")
+  expect ledger_lines(tab) == ["Ann 50 40 90", "Bo 85 50 135", "Cy 45 40 85"]
+  expect tab.texts(css(".pin-effects li p"))
+    == ["Bo gains Chocolate but loses Cassis", "Ann loses Lemon"]
+  expect tab.texts(css(".gain strong")) == ["+30"] and tab.texts(css(".loss strong")) == ["−30"]
+  expect tab.texts(css(".pin-effects small")) == ["+40 min cleaning", "−40 min cleaning"]
+
+  tab.click("Unpin all")
+  expect tab.count(css(".pin-effects, .tack")) == 0
+}
