@@ -26,6 +26,7 @@
   border-bottom: 3px double var(--foreground);
 }
 
+.tools { display: flex; align-items: center; gap: 0.25rem; }
 .nameplate { margin: 0; font: italic 700 clamp(1.05rem, 3vw, 1.4rem) var(--font-heading); }
 
 .story { margin-block: 1.6rem 1.2rem; }

@@ -1,16 +1,29 @@
+import widgets/shortcuts
 import widgets/toasts
 import widgets/tooltips
-import ./creamery
+import ./creamery { Direction }
 import ./views/dialogs { Dialogs }
 import ./views/ledger { Ledger }
 import ./views/left_out { LeftOutNotes }
+import ./views/masthead { Masthead }
 import ./views/pin_effects { PinEffects }
 import ./views/ribbons { Legend, Ribbons }
 import ./words/story { headline, standfirst }
 
 view Page() {
-  <div class="paper">
-    <header class="masthead"><p class="nameplate">"Sharing the Batch Freezer"</p></header>
+  var listener = shortcuts.Listener()
+  live commands = [
+    shortcuts.Command { id: Direction.back, label: "Undo", keys: "mod+z" },
+    shortcuts.Command { id: Direction.forward, label: "Redo", keys: "mod+shift+z" },
+  ]
+
+  <div
+    class="paper"
+    on.keydown={
+      if @listener.press(event, @commands) is some(way) { creamery.step_through_history(way) }
+    }
+  >
+    <Masthead/>
     <main>
       if creamery.is_save_unreadable {
         <p class="alert warning" role="alert">

@@ -1,5 +1,6 @@
 // The page's state: the current plan, whose week is saved in the browser.
 import storage
+import extra/undo
 import widgets/toasts
 import ./rules/plan { PinRefusal, Plan }
 import ./rules/sample { sample_week }
@@ -10,6 +11,10 @@ import ./words/pins { outcome, why_refused }
 live saved = storage.slot("week", sample_week(), from_text: read_week, on.outside_change: reload())
 
 pub var current = plan_again(@saved.value)
+var history = undo.History<Week>.new(max_steps: 200)
+
+pub live can_undo = @history.can_undo()
+pub live can_redo = @history.can_redo()
 pub live is_save_unreadable = @saved.is_unreadable
 
 // This is for a week whose pins are known to fit.
@@ -17,14 +22,30 @@ fn plan_again(week: Week) -> Plan {
   Plan(week) catch _ { panic("a week that was accepted before has been refused") }
 }
 
-fn reload() { @current = plan_again(@saved.value) }
+// Another tab has saved, and Undo here would erase its work.
+fn reload() {
+  @current = plan_again(@saved.value)
+  @history.clear()
+}
+
+pub type Direction = back | forward
+
+pub fn step_through_history(direction: Direction) {
+  var week = copy @current.week
+  has_moved = if direction == :back { @history.undo(edit week) } else { @history.redo(edit week) }
+  if not has_moved { return }
+  @current = plan_again(week)
+  @saved.set(week)
+}
 
 // Changes the week, plans it afresh and saves it. If that fails, nothing has changed.
 pub fn try_change(make_change: fn(edit Week)) fails PinRefusal {
-  var week = copy @current.week
+  before = copy @current.week
+  var week = copy before
   make_change(edit week)
-  if week == @current.week { return }
+  if week == before { return }
   @current.revise(week)
+  @history.record(before)
   @saved.set(week)
 }
 
