@@ -2,6 +2,7 @@ import widgets/shortcuts
 import widgets/toasts
 import widgets/tooltips
 import ./creamery { Direction }
+import ./views/carrying
 import ./views/dialogs { Dialogs }
 import ./views/ledger { Ledger }
 import ./views/left_out { LeftOutNotes }
@@ -19,6 +20,7 @@ view Page() {
 
   <div
     class="paper"
+    on.keydown.escape={carrying.call_off()}
     on.keydown={
       if @listener.press(event, @commands) is some(way) { creamery.step_through_history(way) }
     }

@@ -30,6 +30,7 @@
   padding-block: 0.45rem 0.85rem;
 }
 
+.day.aimed-at { border-radius: 4px; outline: 2px dashed var(--foreground); outline-offset: 3px; }
 .day h2 { margin: 0; font: 700 1.25rem var(--font-heading); }
 .day p { margin: 0; color: var(--muted-foreground); font-size: 0.78rem; }
 .ribbon { position: relative; height: 4.1rem; }
@@ -60,6 +61,7 @@
   color: #2a211b;
   text-align: left;
   white-space: normal;
+  user-select: none;
   cursor: pointer;
   transition: left 0.3s, translate 0.15s;
 }
@@ -74,6 +76,7 @@
 }
 
 .scoop:hover, .scoop:focus-visible { z-index: 1; translate: 0 -3px; }
+.scoop.lifted { opacity: 0.35; }
 .scoop.on-dark { color: #fff; }
 .scoop strong { font-size: 0.84rem; }
 .scoop small { flex: none; color: inherit; font-size: 0.74rem; white-space: nowrap; }

@@ -5,6 +5,7 @@ import ../rules/timetable { Slot, Timetable }
 import ../rules/week { Week }
 import ../words/phrases { clock, clock_range }
 import ../words/steps { allergen_list, cleaning_name, payers, residue }
+import ./carrying { Carried }
 import ./dialogs
 
 const most_ticks = 12
@@ -24,7 +25,12 @@ pub view Ribbons(week: Week, schedule: Schedule) {
       }
     </div>
     for day in schedule.days key day.hours.day {
-      <section class="day" data-day={day.hours.day.name} aria-label={day.hours.day.label}>
+      <section
+        class="day"
+        class.aimed-at={carrying.target == day.hours.day}
+        data-day={day.hours.day.name}
+        aria-label={day.hours.day.label}
+      >
         <header>
           <h2>{day.hours.day.label}</h2>
           <p>"{day.busy_minutes()} of {day.hours.minutes()} min"</p>
@@ -32,11 +38,12 @@ pub view Ribbons(week: Week, schedule: Schedule) {
         <Ribbon week={week} day={day}/>
       </section>
     }
+    <Carried/>
   </div>
 }
 
 view Ribbon(week: Week, day: Timetable) {
-  <div class="ribbon">
+  <div class="ribbon" on.touchmove={if carrying.held is not none { event.prevent_default() }}>
     for at, slot in day.slots key slot.request.batch.id {
       <Scoop slot={slot} maker={week.makers[slot.request.maker].name}/>
       if slot.cleaning != :nothing { <Gap week={week} day={day} at={at}/> }
@@ -57,12 +64,14 @@ view Scoop(slot: Slot, maker: Str) {
 
   <button
     class="plain piece scoop"
+    class.lifted={carrying.held?.id == batch.id}
     class.on-dark={flavor.color.is_dark}
     style.--start={slot.start}
     style.--length={batch.minutes}
     style.--flavor={flavor.color.fill}
     aria-label={summary}
     data-tip="{summary}. Contains {allergen_list(flavor)}."
+    on.pointerdown={carrying.press(batch, event.handle)}
     on.click={dialogs.show(:pin(batch.id))}
   >
     <strong>{flavor.name}</strong>

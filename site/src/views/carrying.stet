@@ -1,0 +1,56 @@
+// Dragging a batch onto a day pins it there.
+import page
+import extra/sortable/dragging
+import ../creamery
+import ../rules/week { Batch, Weekday }
+import ./swatch { Swatch }
+
+pub var held: Batch? = none
+pub var target: Weekday? = none
+
+live drag = dragging.drag<Batch>(
+  on.lift: @held = value,
+  on.follow: @target = day_under_pointer(),
+  on.drop: put_down(),
+  on.cancel: let_go(),
+)
+
+pub fn press(batch: Batch, handle: EventHandle) { @drag.begin(batch, handle) }
+
+pub fn call_off() {
+  @drag.stop()
+  let_go()
+}
+
+fn day_under_pointer() -> Weekday? {
+  (x, y) = (@drag.pointer.x, @drag.pointer.y)
+  for day in Weekday.all {
+    box = page.rect("[data-day={day.name}]") else continue
+    if box.x <= x <= box.x + box.width and box.y <= y <= box.y + box.height { return day }
+  }
+
+  none
+}
+
+fn put_down() {
+  if @held is some(batch) and day_under_pointer() is some(day) { creamery.set_pin(batch.id, day) }
+  let_go()
+}
+
+fn let_go() { (@held, @target) = (none, none) }
+
+// This covers the page during a drag, so that letting go doesn't also click the batch.
+pub view Carried() {
+  batch = @held else return
+
+  <div class="cover">
+    <p class="carried" style.left="{@drag.pointer.x}px" style.top="{@drag.pointer.y}px">
+      <Swatch color={batch.flavor.color}/>
+      if @target is some(day) {
+        "Pin {batch.flavor.name} to {day.label}"
+      } else {
+        "Let go to cancel"
+      }
+    </p>
+  </div>
+}

@@ -1,0 +1,51 @@
+import test_tabs { BrowserTab, css }
+import ../pages { flavors_on, open_week, scoop, small_week }
+
+with test_tabs
+
+// Leaves the pointer down, over the target.
+fn carry(flavor: Str, to: Str) -> BrowserTab {
+  tab = open_week(small_week())
+  tab.resize(1280, 900)
+  tab.point_at(scoop(flavor), 5.0, 30.0)
+  tab.pointer_down()
+  tab.point_at(to, 30.0, 20.0)
+  tab.point_at(to, 40.0, 20.0)
+  tab
+}
+
+test "a batch is pinned to the day that it's dropped on" {
+  tab = carry("Vanilla", css("[data-day=tuesday]"))
+  expect tab.texts(css(".carried")) == ["Pin Vanilla to Tuesday"]
+  tab.pointer_up()
+  expect flavors_on(tab, "tuesday") == ["Vanilla"]
+  expect tab.count(css(".carried, .aimed-at")) == 0
+}
+
+test "a drop that can't fit is refused, with the plan left intact" {
+  tab = carry("Peanut", css("[data-day=tuesday]"))
+  before = (tab.texts(css(".day, .findings")), tab.stored(:local, "week"))
+  tab.pointer_up()
+  expect tab.has_text(css(".toast"), "would need 85 minutes with cleaning, and it has 80.")
+  expect (tab.texts(css(".day, .findings")), tab.stored(:local, "week")) == before
+  expect tab.is_disabled("Undo")
+}
+
+test "a drop outside the days does nothing" {
+  tab = carry("Vanilla", css("h1"))
+  tab.pointer_up()
+  expect tab.count(css(".tack, .carried")) == 0
+}
+
+test "Escape calls off a drag" {
+  tab = carry("Vanilla", css("[data-day=tuesday]"))
+  tab.press("escape")
+  tab.pointer_up()
+  expect tab.count(css(".tack, .carried, .aimed-at")) == 0
+}
+
+test "a short drag pins a batch where it is, and isn't also a click" {
+  tab = carry("Vanilla", scoop("Vanilla"))
+  tab.pointer_up()
+  expect tab.count(css(".tack")) == 1 and tab.count(css("dialog")) == 0
+}
