@@ -48,6 +48,8 @@
   font: 1.2rem / 1.35 var(--font-heading);
 }
 
+.hint { margin-block: 0; color: var(--muted-foreground); font-size: 0.85rem; }
+
 .findings { display: grid; grid-template-columns: 3fr 2fr; gap: 2rem 3rem; margin-top: 2rem; }
 .findings > * { min-width: 0; }
 

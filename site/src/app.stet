@@ -4,12 +4,8 @@ import widgets/tooltips
 import ./creamery { Direction }
 import ./views/carrying
 import ./views/dialogs { Dialogs }
-import ./views/ledger { Ledger }
-import ./views/left_out { LeftOutNotes }
+import ./views/graphic { Graphic }
 import ./views/masthead { Masthead }
-import ./views/pin_effects { PinEffects }
-import ./views/ribbons { Legend, Ribbons }
-import ./words/story { headline, standfirst }
 
 view Page() {
   var listener = shortcuts.Listener()
@@ -32,17 +28,7 @@ view Page() {
           "The saved week couldn’t be read, so this is the sample."
         </p>
       }
-      <hgroup class="story">
-        <h1>{headline(creamery.current)}</h1>
-        <p class="standfirst">{standfirst(creamery.current)}</p>
-      </hgroup>
-      <Legend/>
-      <Ribbons week={creamery.current.week} schedule={creamery.current.schedule}/>
-      if not creamery.current.week.pinned().is_empty() { <PinEffects plan={creamery.current}/> }
-      <div class="findings">
-        <Ledger week={creamery.current.week} schedule={creamery.current.schedule}/>
-        <LeftOutNotes plan={creamery.current}/>
-      </div>
+      <Graphic plan={creamery.current}/>
     </main>
     <Dialogs/>
     <toasts.ToastList/>

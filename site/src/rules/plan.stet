@@ -47,6 +47,12 @@ pub fn Plan.with_pin(self, batch_id: Int, pin: Weekday?) -> Plan fails PinRefusa
   Plan(week)
 }
 
+// The schedule as it stood when this many rounds had been played.
+pub fn Plan.after_round(self, count: Int) -> Frozen<Schedule> {
+  if count <= 0 { return @pins_alone }
+  if count >= @rounds.size { @schedule } else { @rounds[count - 1].schedule }
+}
+
 pub fn plan_without_pins(take week: Week) -> Plan {
   week.unpin_all()
   Plan(week) catch _ { panic("only a pin can be refused") }

@@ -1,0 +1,37 @@
+import test_tabs { css, wait }
+import ../pages { flavors_on, ledger_lines, open_week, small_week }
+
+with test_tabs
+
+test "the slider shows the days and the charges as they stood after a round" {
+  tab = open_week(small_week())
+  tab.type("Round", "2")
+  expect flavors_on(tab, "monday") == ["Vanilla", "Pistachio"]
+  expect ledger_lines(tab) == ["Ann 50 20 70", "Bo 40 20 60", "Cy 0 0 0"]
+  tab.type("Round", "4")
+  expect tab.has_text(css(".replay p"), "Bo has used least, 40 minutes, and gets Cassis.")
+  tab.click("Skip to the end")
+  expect tab.count(css(".scoop")) == 5 and tab.value("Round") == "5"
+}
+
+test "the rounds play, pause and go on to the finished plan" {
+  tab = open_week(small_week())
+  tab.click("Watch the rounds")
+  expect tab.count(css(".scoop")) == 0
+  wait(3s)
+  tab.click("Pause")
+  wait(10s)
+  expect tab.count(css(".scoop")) == 2
+  tab.click("Watch the rounds")
+  wait(6s)
+  expect tab.count(css(".scoop")) == 5 and tab.has_text(css(".replay p"), "in 5 rounds")
+}
+
+test "a change during a replay ends it, and shows the whole new plan" {
+  tab = open_week(small_week())
+  tab.click("Watch the rounds")
+  tab.click("Pin Chocolate")
+  tab.click("Pin to Monday")
+  wait(2s)
+  expect tab.count(css(".scoop")) == 4 and tab.is_visible("Watch the rounds")
+}
