@@ -6,6 +6,7 @@ import ./views/carrying
 import ./views/dialogs { Dialogs }
 import ./views/graphic { Graphic }
 import ./views/masthead { Masthead }
+import ./views/requests { Requests }
 
 view Page() {
   var listener = shortcuts.Listener()
@@ -29,6 +30,7 @@ view Page() {
         </p>
       }
       <Graphic plan={creamery.current}/>
+      <Requests plan={creamery.current}/>
     </main>
     <Dialogs/>
     <toasts.ToastList/>

@@ -1,0 +1,59 @@
+// Each maker's batches, in order of preference.
+import icons { Icon }
+import extra/sortable { Sortable }
+import ../creamery
+import ../rules/plan { Plan }
+import ../rules/week { Batch, Maker, Weekday }
+import ../words/steps { allergen_list }
+import ./swatch { Swatch }
+
+pub view Requests(plan: Plan) {
+  <section id="requests" class="requests">
+    <h2 class="rubric">"This week’s requests"</h2>
+    <div class="row">
+      <p class="hint">"Favorites come first. Drag a batch to reorder it."</p>
+    </div>
+    <div class="makers">
+      for maker in plan.week.makers { <WishList plan={plan} maker={maker}/> }
+    </div>
+  </section>
+}
+
+view WishList(plan: Plan, maker: Maker) {
+  fn reorder(move: sortable.Move<Int>) {
+    creamery.change(
+      week => week.change_maker(maker.id, it => move.apply(edit it.batches, batch => batch.id))
+    )
+  }
+
+  <article class="wish-list">
+    <header>
+      <h3>{maker.name}</h3>
+    </header>
+    <Sortable
+      items={maker.batches}
+      id={batch => batch.id}
+      name={batch => batch.flavor.name}
+      label="Batches for {maker.name}"
+      on.move={reorder(value)}
+    >
+      view row(batch) {
+        <Wish batch={batch} day={plan.schedule.find(batch.id)?.0}/>
+      }
+    </Sortable>
+  </article>
+}
+
+view Wish(batch: Batch, day: Weekday?) {
+  <div class="wish">
+    <Swatch color={batch.flavor.color}/>
+    <div>
+      <b>{batch.flavor.name}</b>
+      <small>"{batch.minutes} min · {allergen_list(batch.flavor)}"</small>
+    </div>
+    <span class="badge" class.danger={day is none}>
+      if batch.pin is not none { <Icon name={icons.pin}/> }
+      {day?.short else "Left out"}
+    </span>
+  </div>
+}
