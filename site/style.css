@@ -65,6 +65,7 @@
 }
 
 dialog h2 { font: 700 1.6rem var(--font-heading); overflow-wrap: anywhere; }
+.pair { display: grid; grid-template-columns: 1fr 1fr; align-items: end; gap: 1rem; }
 
 @media print {
   .screen-only { display: none !important; }

@@ -61,6 +61,8 @@ pub fn Week.request(self, batch_id: Int) -> Request? {
   @requests().first_where(request => request.batch.id == batch_id)
 }
 
+pub fn Week.maker(self, id: Int) -> Maker? { @makers.first_where(maker => maker.id == id) }
+
 pub fn Week.hours_on(self, day: Weekday) -> Hours? {
   @open_days.first_where(hours => hours.day == day)
 }

@@ -1,8 +1,9 @@
 // Which dialog is open, if any.
 import ../creamery
+import ./batch_form { BatchForm }
 import ./pin_dialog { PinDialog }
 
-pub type Dialog = pin(batch_id: Int)
+pub type Dialog = pin(batch_id: Int) | new_batch(maker_id: Int) | batch(batch_id: Int)
 
 var open: Dialog? = none
 
@@ -17,6 +18,12 @@ pub view Dialogs() {
     none => {}
     some(:pin(batch_id)) => if week.request(batch_id) is some(request) {
       <PinDialog plan={creamery.current} request={request}/>
+    }
+    some(:new_batch(maker_id)) => if week.maker(maker_id) is some(maker) {
+      <BatchForm key={maker_id} maker={maker} existing={none}/>
+    }
+    some(:batch(batch_id)) => if week.request(batch_id) is some(request) {
+      <BatchForm key={batch_id} maker={week.makers[request.maker]} existing={request.batch}/>
     }
   }
 }

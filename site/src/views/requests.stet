@@ -5,6 +5,7 @@ import ../creamery
 import ../rules/plan { Plan }
 import ../rules/week { Batch, Maker, Weekday }
 import ../words/steps { allergen_list }
+import ./dialogs
 import ./swatch { Swatch }
 
 pub view Requests(plan: Plan) {
@@ -41,6 +42,13 @@ view WishList(plan: Plan, maker: Maker) {
         <Wish batch={batch} day={plan.schedule.find(batch.id)?.0}/>
       }
     </Sortable>
+    <button
+      class="ghost small add"
+      aria-label="Add a batch for {maker.name}"
+      on.click={dialogs.show(:new_batch(maker.id))}
+    >
+      <Icon name={icons.plus}/>"Add a batch"
+    </button>
   </article>
 }
 
@@ -55,5 +63,12 @@ view Wish(batch: Batch, day: Weekday?) {
       if batch.pin is not none { <Icon name={icons.pin}/> }
       {day?.short else "Left out"}
     </span>
+    <EditButton name={batch.flavor.name} opens={:batch(batch.id)}/>
   </div>
+}
+
+view EditButton(name: Str, opens: dialogs.Dialog) {
+  <button class="ghost icon small" aria-label="Edit {name}" on.click={dialogs.show(opens)}>
+    <Icon name={icons.pencil}/>
+  </button>
 }

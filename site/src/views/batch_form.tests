@@ -1,0 +1,56 @@
+import test_tabs { css, role }
+import ../pages { flavors_on, open_week, scoop, small_week }
+
+with test_tabs
+
+test "a new batch goes to the end of its maker's list, and into the plan" {
+  tab = open_week(small_week())
+  tab.click("Add a batch for Ann")
+  expect tab.is_disabled("Save")
+  tab.type("Flavor", " Rose ")
+  tab.type("Minutes in the freezer", "10")
+  tab.click("pink")
+  tab.click("Save")
+  expect tab.texts(css(".wish b"))[2] == "Rose"
+  expect flavors_on(tab, "tuesday") == ["Lemon", "Rose"]
+  tab.click("Edit Rose")
+  expect tab.is_checked("pink") and tab.value("Minutes in the freezer") == "10"
+}
+
+test "an allergen that's typed but never entered is still saved, and forces a wash" {
+  test_tabs.browser_only()
+  tab = open_week(small_week())
+  tab.click("Edit Vanilla")
+  tab.type(css("#allergens"), "Lupin")
+  tab.click("Save")
+  expect tab.texts(css(".wish small"))[2] == "40 min · milk and lupin"
+  expect tab.texts(css(".left-out strong")).has("Peanut")
+}
+
+test "bad minutes aren't saved, and a canceled form leaves nothing behind" {
+  tab = open_week(small_week())
+  tab.click("Edit Lemon")
+  tab.type("Flavor", "Lime")
+  for minutes in ["", "0", "soon", "1441"] {
+    tab.type("Minutes in the freezer", minutes)
+    tab.click("Save")
+  }
+
+  tab.click("Cancel")
+  expect tab.is_disabled("Undo")
+  tab.click("Edit Lemon")
+  expect tab.value("Flavor") == "Lemon"
+}
+
+test "a pinned batch can't outgrow its day, but can be removed" {
+  tab = open_week(small_week())
+  tab.click(scoop("Lemon"))
+  tab.click("Pin to Tuesday")
+  tab.click("Edit Lemon")
+  tab.type("Minutes in the freezer", "41")
+  tab.click("Save")
+  expect tab.has_text(css("form .alert"), "would need 81 minutes with cleaning, and it has 80.")
+  expect tab.texts(css(".wish small"))[1] == "30 min · no allergens"
+  tab.click(role(:button, "Remove"))
+  expect not tab.texts(css(".wish b")).has("Lemon")
+}
