@@ -17,14 +17,13 @@ test "a new batch goes to the end of its maker's list, and into the plan" {
   expect tab.is_checked("pink") and tab.value("Minutes in the freezer") == "10"
 }
 
-test "an allergen that's typed but never entered is still saved, and forces a wash" {
-  test_tabs.browser_only()
+test "an allergen that's typed but never entered is still saved, so nothing follows it" {
   tab = open_week(small_week())
   tab.click("Edit Vanilla")
   tab.type(css("#allergens"), "Lupin")
   tab.click("Save")
   expect tab.texts(css(".wish small"))[2] == "40 min · milk and lupin"
-  expect tab.texts(css(".left-out strong")).has("Peanut")
+  expect flavors_on(tab, "tuesday") == ["Vanilla"]
 }
 
 test "bad minutes aren't saved, and a canceled form leaves nothing behind" {
