@@ -1,9 +1,15 @@
 // Which dialog is open, if any.
 import ../creamery
 import ./batch_form { BatchForm }
+import ./maker_form { MakerForm }
 import ./pin_dialog { PinDialog }
 
-pub type Dialog = pin(batch_id: Int) | new_batch(maker_id: Int) | batch(batch_id: Int)
+pub type Dialog =
+  | pin(batch_id: Int)
+  | new_batch(maker_id: Int)
+  | batch(batch_id: Int)
+  | new_maker
+  | maker(maker_id: Int)
 
 var open: Dialog? = none
 
@@ -24,6 +30,10 @@ pub view Dialogs() {
     }
     some(:batch(batch_id)) => if week.request(batch_id) is some(request) {
       <BatchForm key={batch_id} maker={week.makers[request.maker]} existing={request.batch}/>
+    }
+    some(:new_maker) => <MakerForm key="new" makers={week.makers} existing={none}/>
+    some(:maker(maker_id)) => if week.maker(maker_id) is some(maker) {
+      <MakerForm key={maker_id} makers={week.makers} existing={maker}/>
     }
   }
 }

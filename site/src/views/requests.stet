@@ -12,7 +12,16 @@ pub view Requests(plan: Plan) {
   <section id="requests" class="requests">
     <h2 class="rubric">"This week’s requests"</h2>
     <div class="row">
-      <p class="hint">"Favorites come first. Drag a batch to reorder it."</p>
+      <p class="hint">
+        if plan.week.makers.is_empty() {
+          "Begin by adding a maker."
+        } else {
+          "Favorites come first. Drag a batch to reorder it."
+        }
+      </p>
+      <button class="primary end" on.click={dialogs.show(:new_maker)}>
+        <Icon name={icons.plus}/>"Add a maker"
+      </button>
     </div>
     <div class="makers">
       for maker in plan.week.makers { <WishList plan={plan} maker={maker}/> }
@@ -30,6 +39,7 @@ view WishList(plan: Plan, maker: Maker) {
   <article class="wish-list">
     <header>
       <h3>{maker.name}</h3>
+      <EditButton name={maker.name} opens={:maker(maker.id)}/>
     </header>
     <Sortable
       items={maker.batches}
