@@ -1,6 +1,7 @@
 // Which dialog is open, if any.
 import ../creamery
 import ./batch_form { BatchForm }
+import ./hours_form { HoursForm }
 import ./maker_form { MakerForm }
 import ./pin_dialog { PinDialog }
 
@@ -10,6 +11,7 @@ pub type Dialog =
   | batch(batch_id: Int)
   | new_maker
   | maker(maker_id: Int)
+  | hours
 
 var open: Dialog? = none
 
@@ -35,5 +37,6 @@ pub view Dialogs() {
     some(:maker(maker_id)) => if week.maker(maker_id) is some(maker) {
       <MakerForm key={maker_id} makers={week.makers} existing={maker}/>
     }
+    some(:hours) => <HoursForm key="hours" week={week}/>
   }
 }

@@ -19,7 +19,10 @@ pub view Requests(plan: Plan) {
           "Favorites come first. Drag a batch to reorder it."
         }
       </p>
-      <button class="primary end" on.click={dialogs.show(:new_maker)}>
+      <button class="end" on.click={dialogs.show(:hours)}>
+        <Icon name={icons.clock}/>"Hours and cleaning"
+      </button>
+      <button class="primary" on.click={dialogs.show(:new_maker)}>
         <Icon name={icons.plus}/>"Add a maker"
       </button>
     </div>

@@ -1,0 +1,2 @@
+.days { display: grid; grid-template-columns: auto 1fr 1fr; align-items: center; gap: 0.4rem 0.6rem; }
+.days [type="time"] { min-width: 0; }

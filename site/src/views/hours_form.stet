@@ -1,0 +1,103 @@
+// The form for the freezer's open days, and how long its cleaning takes.
+import time { TimeOfDay }
+import widgets/dialog
+import ../creamery
+import ../rules/plan { PinRefusal }
+import ../rules/week { CleaningTimes, ClockTime, Hours, Minutes, Week, Weekday }
+import ../words/pins { why_refused }
+import ./dialogs
+
+data DayDraft { key day: Weekday, is_open: Bool, opens: TimeOfDay?, closes: TimeOfDay? }
+data Mistake { message: Text }
+
+fn to_field(minutes: ClockTime) -> TimeOfDay? { TimeOfDay.of(minutes / 60, minutes % 60, 0) }
+
+fn from_field(entry: TimeOfDay?) -> ClockTime? {
+  entry.map(it => ClockTime(it.hour * 60 + it.minute))
+}
+
+fn draft_of(week: Week, day: Weekday) -> DayDraft {
+  saved = week.hours_on(day)
+  shown = saved else Hours { day, opens: 8 * 60, closes: 14 * 60 }
+  DayDraft {
+    day,
+    is_open: saved is not none,
+    opens: to_field(shown.opens),
+    closes: to_field(shown.closes),
+  }
+}
+
+fn DayDraft.hours(self) -> Hours {
+  (some(opens), some(closes)) = (from_field(@opens), from_field(@closes))
+    else fail Mistake { message: "{@day.label} needs both of its times." }
+  if opens >= closes {
+    fail Mistake { message: "{@day.label} has to open before it closes." }
+  }
+
+  Hours { day: @day, opens, closes }
+}
+
+fn cleaning_times(rinse: Minutes, wash: Minutes) -> CleaningTimes {
+  if rinse > wash {
+    fail Mistake { message: "A rinse can’t take longer than a full wash." }
+  }
+
+  CleaningTimes { rinse, wash }
+}
+
+pub view HoursForm(week: Week) {
+  var days = Weekday.all.map(day => draft_of(week, day))
+  var wash: Minutes? = week.times.wash
+  var rinse: Minutes? = week.times.rinse
+  var problem: Text? = none
+
+  fn save() {
+    (some(rinse_minutes), some(wash_minutes)) = (@rinse, @wash) else return
+    times = cleaning_times(rinse_minutes, wash_minutes)
+    open_days = @days.filter(draft => draft.is_open).map(draft => draft.hours())
+    creamery.try_change(it => (it.open_days, it.times) = (open_days, times))
+    dialogs.close()
+  }
+
+  fn submit() {
+    save() catch failure {
+      @problem = match failure {
+        Mistake(mistake) => mistake.message
+        PinRefusal(refusal) => why_refused(refusal)
+      }
+    }
+  }
+
+  <dialog.AlertDialog aria-label="The freezer’s hours" on.close={dialogs.close()}>
+    <form on.submit={submit()}>
+      <h2>"The freezer’s hours"</h2>
+      <div class="days">
+        for at, draft in @days key draft.day { <DayFields draft={edit @days[at]}/> }
+      </div>
+      <div class="pair">
+        <label>
+          "Minutes for a full wash" <input required inputmode="numeric" value={edit @wash}/>
+        </label>
+        <label>
+          "Minutes for a color rinse" <input required inputmode="numeric" value={edit @rinse}/>
+        </label>
+      </div>
+      if @problem is some(problem) { <p class="alert warning" role="alert">{problem}</p> }
+      <footer>
+        <button type="button" class="end" on.click={dialogs.close()}>"Cancel"</button>
+        <button class="primary">"Save"</button>
+      </footer>
+    </form>
+  </dialog.AlertDialog>
+}
+
+view DayFields(edit draft: DayDraft) {
+  (name, is_closed) = (@draft.day.label, not @draft.is_open)
+
+  <label>
+    <input type="checkbox" aria-label="Open on {name}" checked={edit @draft.is_open}/>
+    {@draft.day.short}
+  </label>
+  <input type="time" aria-label="{name} opens" disabled={is_closed} value={edit @draft.opens}/>
+  <input type="time" aria-label="{name} closes" disabled={is_closed} value={edit @draft.closes}/>
+}
