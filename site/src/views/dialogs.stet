@@ -4,6 +4,7 @@ import ./batch_form { BatchForm }
 import ./hours_form { HoursForm }
 import ./maker_form { MakerForm }
 import ./pin_dialog { PinDialog }
+import ./run_sheet { RunSheet }
 
 pub type Dialog =
   | pin(batch_id: Int)
@@ -12,6 +13,7 @@ pub type Dialog =
   | new_maker
   | maker(maker_id: Int)
   | hours
+  | run_sheet
 
 var open: Dialog? = none
 
@@ -38,5 +40,6 @@ pub view Dialogs() {
       <MakerForm key={maker_id} makers={week.makers} existing={maker}/>
     }
     some(:hours) => <HoursForm key="hours" week={week}/>
+    some(:run_sheet) => <RunSheet plan={creamery.current}/>
   }
 }

@@ -1,10 +1,15 @@
 import icons { Icon }
+import widgets/menus
 import ../creamery
+import ./dialogs
 
 pub view Masthead() {
   <header class="masthead">
     <p class="nameplate">"Sharing the Batch Freezer"</p>
     <div class="tools screen-only">
+      <a class="button wide-only" href="#requests">
+        <Icon name={icons.pencil}/>"Edit the requests"
+      </a>
       <button
         class="ghost icon"
         aria-label="Undo"
@@ -23,6 +28,20 @@ pub view Masthead() {
       >
         <Icon name={icons.redo_2}/>
       </button>
+      <WeekMenu/>
     </div>
   </header>
+}
+
+view WeekMenu() {
+  <menus.Menu class="ghost icon" aria-label="More">
+    view label() { <Icon name={icons.ellipsis}/> }
+    <menus.MenuItem
+      disabled={creamery.current.schedule.slots().is_empty()}
+      on.click={dialogs.show(:run_sheet)}
+    >
+      "Show the run sheet"
+    </menus.MenuItem>
+    <menus.MenuItem on.click={Window.print()}>"Print the graphic"</menus.MenuItem>
+  </menus.Menu>
 }

@@ -1,0 +1,20 @@
+import test_tabs
+import ../pages { open_week, small_week, table_lines }
+
+test "the run sheet lists every step of the finished plan, even during a replay" with test_tabs {
+  tab = open_week(small_week())
+  tab.type("Round", "1")
+  tab.click("More")
+  tab.click("Show the run sheet")
+  expect table_lines(tab, ".run-sheet", 3, " | ") == [
+    "8:00–8:15 | Cassis (no allergens) | Bo 15 min",
+    "8:15–8:25 | Rinse for color | Bo 10 min",
+    "8:25–9:05 | Vanilla (milk) | Bo 40 min",
+    "9:05–9:55 | Pistachio (milk and pistachio) | Ann 50 min",
+    "9:55–10:35 | Full wash for pistachio | Ann 40 min",
+    "10:35–11:20 | Peanut (milk and peanut) | Cy 45 min",
+    "11:20–12:00 | Closing wash | Cy 40 min",
+    "8:00–8:30 | Lemon (no allergens) | Ann 30 min",
+    "8:30–9:10 | Closing wash | Ann 40 min",
+  ]
+}
