@@ -4,15 +4,15 @@ import test_tabs { BrowserTab, css, open_tab }
 import ./rules/examples { cassis, chocolate, lemon, peanut, pistachio, vanilla, week_of }
 import ./rules/week { Week }
 
-// This is small enough to plan by hand. Monday has 240 minutes, and Tuesday has 80.
+// This is small enough to plan by hand. Monday has 240 minutes, and Tuesday has 75.
 //   Round 1: Ann's pistachio goes on Monday, and she owes 50 + 40.
 //   Round 2: Bo's vanilla goes before it, and they split the wash. Ann owes 70, and Bo 60.
 //   Round 3: Cy's peanut needs a second wash, so Monday has 25 minutes left.
 //   Round 4: Bo's chocolate doesn't fit, but his cassis does, with a rinse. Monday is full.
-//   Round 5: Ann's lemon goes on Tuesday, with 10 minutes left. It is too long to swap with cassis.
+//   Round 5: Ann's lemon goes on Tuesday, with 5 minutes left. It is too long to swap with cassis.
 pub fn small_week() -> Week {
   week_of(
-    [240, 80],
+    [240, 75],
     [
       [(pistachio, 50), (lemon, 30)],
       [(vanilla, 40), (chocolate, 45), (cassis, 15)],

@@ -9,9 +9,6 @@ data Problem { week: Week, requests: List<Request>, sequencer: Sequencer }
 // `orders` has an entry for each of the week's open days.
 pub type Packing { problem: Frozen<Problem>, orders: List<Order> }
 
-// What trading batches between days is for. No trade ever adds cleaning.
-pub type Aim = less_cleaning | one_long_gap
-
 pub fn Packing.new(week: Week) -> Packing {
   requests = week.requests()
   sequencer = Sequencer(requests, week.times)
@@ -27,6 +24,8 @@ fn Packing.capacity(self, day: Size) -> Int { @problem.week.open_days[day].minut
 // This is negative if the day is overbooked.
 pub fn Packing.spare(self, day: Size) -> Int { @capacity(day) - @length(@orders[day]) }
 
+fn Packing.spare_by_day(self) -> List<Int> { List.filled_by(@orders.size, day => @spare(day)) }
+
 fn Packing.order_with(self, day: Size, request: Request) -> Order {
   position = @problem.requests.find_where(other => other.batch.id == request.batch.id)
   var order = copy @orders[day]
@@ -39,33 +38,44 @@ pub fn Packing.minutes_added(self, day: Size, request: Request) -> Int {
   @length(@order_with(day, request)) - @length(@orders[day])
 }
 
-// Of the days with room, this is where the batch adds least, and then the emptiest.
-pub fn Packing.best_day(self, request: Request) -> Size? {
-  var choices = List<(Int, Int, Size)>()
+// Days with room come first, then those where the batch adds least, and then the emptiest.
+fn Packing.days_to_try(self, request: Request) -> List<Size> {
+  var choices = List<(Bool, Int, Int, Size)>()
   for day in 0..@orders.size {
-    spare = @spare(day)
-    if spare < request.batch.minutes { continue }
-    added = @minutes_added(day, request)
-    if added <= spare { choices.push((added, -spare, day)) }
+    if @capacity(day) < request.batch.minutes + @problem.week.times.wash { continue }
+    (added, spare) = (@minutes_added(day, request), @spare(day))
+    choices.push((added > spare, added, -spare, day))
   }
 
-  choices.min()?.2
+  choices.sorted().map(choice => choice.3)
 }
 
-pub fn Packing.has_room_for(self, request: Request) -> Bool { @best_day(request) is not none }
+// The packing with one more batch, or none if no room can be found. A day that's full still takes
+// the batch if it can trade its way back within its hours.
+pub fn Packing.fit_in(self, request: Request) -> Packing? {
+  if @spare_by_day().sum() < request.batch.minutes { return none }
+  for day in @days_to_try(request) {
+    var attempt = copy self
+    attempt.add(day, request)
+    attempt.rearrange()
+    if attempt.spare_by_day().all(spare => spare >= 0) { return attempt }
+  }
+
+  none
+}
 
 pub fn Packing.add(edit self, day: Size, request: Request) {
   @orders[day] = @order_with(day, request)
 }
 
 // Moves and swaps unpinned batches between days, until no one trade would help.
-pub fn Packing.rearrange(edit self, aim: Aim) {
+fn Packing.rearrange(edit self) {
   var has_traded = true
   while has_traded {
     has_traded = false
     for first in 0..@orders.size {
       for second in (first + 1)..@orders.size {
-        while @trade(first, second, aim) { has_traded = true }
+        while @trade(first, second) { has_traded = true }
       }
     }
   }
@@ -97,14 +107,14 @@ fn Packing.accept(edit self, day: Size, own: Offer, other: Offer) {
   @orders[day] = @problem.sequencer.shortest(order)
 }
 
-// Makes the first trade between two days that serves the aim, and returns whether there was one.
-fn Packing.trade(edit self, first: Size, second: Size, aim: Aim) -> Bool {
-  before = (@spare(first), @spare(second))
+// Makes the first trade between two days that helps, and returns whether there was one.
+fn Packing.trade(edit self, first: Size, second: Size) -> Bool {
+  before = merit(@spare(first), @spare(second))
   (first_offers, second_offers) = (@offers(first), @offers(second))
   for ours in first_offers {
     for theirs in second_offers {
-      after = (@spare_after(first, ours, theirs), @spare_after(second, theirs, ours))
-      if not is_better(after, before, aim) { continue }
+      after = merit(@spare_after(first, ours, theirs), @spare_after(second, theirs, ours))
+      if after <= before { continue }
       @accept(first, ours, theirs)
       @accept(second, theirs, ours)
       return true
@@ -114,14 +124,9 @@ fn Packing.trade(edit self, first: Size, second: Size, aim: Aim) -> Bool {
   false
 }
 
-// Compares two days' spare minutes. Each trade frees time, or moves it toward one day, so trading
-// comes to an end.
-fn is_better(after: (Int, Int), before: (Int, Int), aim: Aim) -> Bool {
-  if after.0 < 0 or after.1 < 0 { return false }
-  freed = after.0 + after.1 - before.0 - before.1
-  if freed != 0 { return freed > 0 }
-  aim == :one_long_gap and max(after.0, after.1) > max(before.0, before.1)
-}
+// Rates two days by their spare minutes. Less overtime counts first, and then less cleaning. Every
+// trade has to raise this, so trading comes to an end.
+fn merit(first: Int, second: Int) -> (Int, Int) { (min(first, 0) + min(second, 0), first + second) }
 
 // No day may be overbooked.
 pub fn Packing.schedule(self) -> Schedule {

@@ -1,4 +1,6 @@
-import ./examples { Recipe, flavors_by_day, id_of, lemon, peanut, pistachio, vanilla, week_of }
+import ./examples {
+  Recipe, chocolate, flavors_by_day, id_of, lemon, peanut, pistachio, vanilla, week_of,
+}
 import ./timetable { minutes_needed }
 
 fn winners(plan: Plan) -> Text {
@@ -25,6 +27,17 @@ test "a favorite that doesn't fit gives way to the next choice, and gets a note"
   expect plan.left_out.map(note => note.request.batch.flavor) == [peanut, lemon]
   expect plan.left_out.map(note => (note.turn.round, note.turn.used.total())) == [(2, 0), (3, 65)]
   expect plan.left_out[0].near_miss == NearMiss { day: :monday, needed: 60, spare: 5 }
+}
+
+test "another batch moves to make room for the maker whose turn it is" {
+  plan = Plan(
+    week_of(
+      [240, 80],
+      [[(pistachio, 50), (lemon, 30)], [(vanilla, 40), (chocolate, 45)], [(peanut, 45)]],
+    )
+  )
+  expect winners(plan) == "Ann Bo Cy Bo"
+  expect flavors_by_day(plan.schedule)[1] == "Vanilla"
 }
 
 test "with no open days, everything is left out" {

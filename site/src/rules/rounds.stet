@@ -29,15 +29,15 @@ pub fn play_rounds(take packing: Packing, take waiting: List<Request>) -> Rounds
 // trades between days can make room.
 fn Rounds.play_one(edit self) -> Bool {
   used = copy @schedule.accounts
-  var gathered = copy @packing
-  gathered.rearrange(:one_long_gap)
-  award = next_award(@waiting, used, it => @packing.has_room_for(it) or gathered.has_room_for(it))
+
+  // Looking for room is slow, and in this order nobody after the winner has to be tried.
+  var queue = copy @waiting
+  queue.sort_with((first, second) => goes_before(first, second, used))
+  award = next_award(queue, used, request => @packing.fit_in(request) is not none)
   @note_missed_turns(award, used)
   winner = award else return false
 
-  if not @packing.has_room_for(winner) { @packing = gathered }
-  @packing.add(@packing.best_day(winner) else panic("the winner was found to fit"), winner)
-  @packing.rearrange(:less_cleaning)
+  @packing = @packing.fit_in(winner) else panic("the winner was found to fit")
   @schedule = Frozen.of(@packing.schedule())
   @waiting.retain(request => request.batch.id != winner.batch.id)
   @played.push(Round { winner, used, schedule: @schedule })

@@ -8,22 +8,22 @@ test "a new batch goes to the end of its maker's list, and into the plan" {
   tab.click("Add a batch for Ann")
   expect tab.is_disabled("Save")
   tab.type("Flavor", " Rose ")
-  tab.type("Minutes in the freezer", "10")
+  tab.type("Minutes in the freezer", "5")
   tab.click("pink")
   tab.click("Save")
   expect tab.texts(css(".wish b"))[2] == "Rose"
   expect flavors_on(tab, "tuesday") == ["Lemon", "Rose"]
   tab.click("Edit Rose")
-  expect tab.is_checked("pink") and tab.value("Minutes in the freezer") == "10"
+  expect tab.is_checked("pink") and tab.value("Minutes in the freezer") == "5"
 }
 
-test "an allergen that's typed but never entered is still saved, so nothing follows it" {
+test "an allergen that's typed but never entered is still saved, and its wash crowds out peanut" {
   tab = open_week(small_week())
   tab.click("Edit Vanilla")
   tab.type(css("#allergens"), "Lupin")
   tab.click("Save")
   expect tab.texts(css(".wish small"))[2] == "40 min · milk and lupin"
-  expect flavors_on(tab, "tuesday") == ["Vanilla"]
+  expect tab.texts(css(".left-out strong")).has("Peanut")
 }
 
 test "bad minutes aren't saved, and a canceled form leaves nothing behind" {
@@ -46,9 +46,9 @@ test "a pinned batch can't outgrow its day, but can be removed" {
   tab.click(scoop("Lemon"))
   tab.click("Pin to Tuesday")
   tab.click("Edit Lemon")
-  tab.type("Minutes in the freezer", "41")
+  tab.type("Minutes in the freezer", "36")
   tab.click("Save")
-  expect tab.has_text(css("form .alert"), "would need 81 minutes with cleaning, and it has 80.")
+  expect tab.has_text(css("form .alert"), "would need 76 minutes with cleaning, and it has 75.")
   expect tab.texts(css(".wish small"))[1] == "30 min · no allergens"
   tab.click(role(:button, "Remove"))
   expect not tab.texts(css(".wish b")).has("Lemon")

@@ -15,10 +15,10 @@ fn carry(flavor: Str, to: Str) -> BrowserTab {
 }
 
 test "a batch is pinned to the day that it's dropped on" {
-  tab = carry("Vanilla", css("[data-day=tuesday]"))
-  expect tab.texts(css(".carried")) == ["Pin Vanilla to Tuesday"]
+  tab = carry("Cassis", css("[data-day=tuesday]"))
+  expect tab.texts(css(".carried")) == ["Pin Cassis to Tuesday"]
   tab.pointer_up()
-  expect flavors_on(tab, "tuesday") == ["Vanilla"]
+  expect flavors_on(tab, "tuesday") == ["Cassis"]
   expect tab.count(css(".carried, .aimed-at")) == 0
 }
 
@@ -26,19 +26,19 @@ test "a drop that can't fit is refused, with the plan left intact" {
   tab = carry("Peanut", css("[data-day=tuesday]"))
   before = (tab.texts(css(".day, .findings")), tab.stored(:local, "week"))
   tab.pointer_up()
-  expect tab.has_text(css(".toast"), "would need 85 minutes with cleaning, and it has 80.")
+  expect tab.has_text(css(".toast"), "would need 85 minutes with cleaning, and it has 75.")
   expect (tab.texts(css(".day, .findings")), tab.stored(:local, "week")) == before
   expect tab.is_disabled("Undo")
 }
 
 test "a drop outside the days does nothing" {
-  tab = carry("Vanilla", css("h1"))
+  tab = carry("Cassis", css("h1"))
   tab.pointer_up()
   expect tab.count(css(".tack, .carried")) == 0
 }
 
 test "Escape calls off a drag" {
-  tab = carry("Vanilla", css("[data-day=tuesday]"))
+  tab = carry("Cassis", css("[data-day=tuesday]"))
   tab.press("escape")
   tab.pointer_up()
   expect tab.count(css(".tack, .carried, .aimed-at")) == 0

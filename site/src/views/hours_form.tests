@@ -11,7 +11,7 @@ fn problem_on_saving(tab: BrowserTab) -> Text {
 test "new hours and cleaning times make a new plan" {
   tab = open_week(small_week())
   tab.click("Hours and cleaning")
-  expect tab.value("Tuesday closes") == "09:20"
+  expect tab.value("Tuesday closes") == "09:15"
   for day in ["Monday", "Tuesday", "Sunday"] { tab.click("Open on {day}") }
   tab.type("Sunday opens", "09:15")
   tab.type("Minutes for a full wash", "20")

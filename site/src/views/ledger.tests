@@ -7,7 +7,7 @@ test "the ledger has each maker's minutes, and they add up" {
   tab = open_week(small_week())
   expect ledger_lines(tab) == ["Ann 80 80 160", "Bo 55 10 65", "Cy 45 40 85"]
   expect tab.texts(css(".balance"))
-    == ["180 freezing + 130 cleaning = 310 minutes charged, of 320 open."]
+    == ["180 freezing + 130 cleaning = 310 minutes charged, of 315 open."]
 }
 
 test "the bars are to scale, and stay with their makers when the table is sorted" {

@@ -7,10 +7,10 @@ test "gains and losses are measured from the plan with no pins" with test_tabs {
   tab.click("Pin to Monday")
   tab.click(scoop("Peanut"))
   tab.click("Pin to Monday")
-  expect ledger_lines(tab) == ["Ann 50 40 90", "Bo 85 50 135", "Cy 45 40 85"]
+  expect ledger_lines(tab) == ["Ann 50 40 90", "Bo 60 50 110", "Cy 45 40 85"]
   expect tab.texts(css(".pin-effects li p"))
-    == ["Bo gains Chocolate but loses Cassis", "Ann loses Lemon"]
-  expect tab.texts(css(".gain strong")) == ["+30"] and tab.texts(css(".loss strong")) == ["−30"]
+    == ["Bo gains Chocolate but loses Vanilla", "Ann loses Lemon"]
+  expect tab.texts(css(".gain strong")) == ["+5"] and tab.texts(css(".loss strong")) == ["−30"]
   expect tab.texts(css(".pin-effects small")) == ["+40 min cleaning", "−40 min cleaning"]
 
   tab.click("Unpin all")

@@ -8,7 +8,7 @@ test "the ribbons show each batch and cleaning, and who pays" {
   expect flavors_on(tab, "monday") == ["Cassis", "Vanilla", "Pistachio", "Peanut"]
   expect flavors_on(tab, "tuesday") == ["Lemon"]
   expect tab.texts(css(".scoop small")) == ["Bo", "Bo", "Ann", "Cy", "Ann"]
-  expect tab.texts(css(".day header p")) == ["240 of 240 min", "70 of 80 min"]
+  expect tab.texts(css(".day header p")) == ["240 of 240 min", "70 of 75 min"]
   expect tab.is_visible("Pistachio by Ann, 9:05–9:55")
   expect tab.name_of(css(".gap:not(.wash)")) == "Rinse for color. Charged to Bo 10 min."
   expect tab.name_of(css(".wash:has(b)")) == "Full wash for pistachio. Charged to Ann 40 min."
@@ -16,7 +16,7 @@ test "the ribbons show each batch and cleaning, and who pays" {
 
 test "the ribbons are drawn to scale, on one clock, in each flavor's color" {
   var late_tuesday = small_week()
-  late_tuesday.set_hours(week.Hours { day: :tuesday, opens: 600, closes: 680 })
+  late_tuesday.set_hours(week.Hours { day: :tuesday, opens: 600, closes: 675 })
   tab = open_week(late_tuesday)
   tab.resize(1280, 900)
   track = tab.bounding_box(css("[data-day=monday] .ribbon"))
@@ -24,6 +24,6 @@ test "the ribbons are drawn to scale, on one clock, in each flavor's color" {
     [box.x - track.x, box.width].map(pixels => (pixels * 240.0 / track.width).to_fixed(0)).join("+")
   })
 
-  expect drawn.join(" ") == "0+15 15+10 25+40 65+50 115+40 155+45 200+40 120+30 150+40 190+10"
+  expect drawn.join(" ") == "0+15 15+10 25+40 65+50 115+40 155+45 200+40 120+30 150+40 190+5"
   expect tab.attribute("Pistachio by Ann, 9:05–9:55", "style")?.contains("#b3c96d") == true
 }
