@@ -58,10 +58,19 @@ pub fn Packing.fit_in(self, request: Request) -> Packing? {
     var attempt = copy self
     attempt.add(day, request)
     attempt.rearrange()
-    if attempt.spare_by_day().all(spare => spare >= 0) { return attempt }
+    if attempt.spare_by_day().any(spare => spare < 0) { continue }
+    attempt.resequence_changed_days(self)
+    return attempt
   }
 
   none
+}
+
+// A trade only slots a batch in, since the exact search is too slow to run for each one.
+fn Packing.resequence_changed_days(edit self, before: Packing) {
+  for day, order in before.orders {
+    if @orders[day] != order { @orders[day] = @problem.sequencer.shortest(@orders[day]) }
+  }
 }
 
 pub fn Packing.add(edit self, day: Size, request: Request) {
@@ -102,9 +111,8 @@ fn Packing.spare_after(self, day: Size, own: Offer, other: Offer) -> Int {
 }
 
 fn Packing.accept(edit self, day: Size, own: Offer, other: Offer) {
-  var order = copy own.keeps
-  if other.gives is some(batch) { @problem.sequencer.insert(edit order, batch) }
-  @orders[day] = @problem.sequencer.shortest(order)
+  @orders[day] = own.keeps
+  if other.gives is some(batch) { @problem.sequencer.insert(edit @orders[day], batch) }
 }
 
 // Makes the first trade between two days that helps, and returns whether there was one.

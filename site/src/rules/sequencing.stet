@@ -81,44 +81,42 @@ pub fn Sequencer.shortest(self, order: [Size]) -> Order {
   if @length(found) <= @length(order) { found } else { order }
 }
 
-// The least cost with which some batches can end a day, and the second of them.
-data Ending { cost: Int, second: Size }
+// This is the Held-Karp algorithm. The bits of `set` pick some of the batches, and the entries at
+// `set * count + first` are for the cheapest way to end a day with just those, from `first` on.
+data Endings { costs: List<Int>, seconds: List<Size> }
 
-// This is the Held-Karp algorithm. The bits of `set` pick some of the batches, and the entry at
-// `set * count + first` is the best ending that has just those, and begins with `first`.
-fn Sequencer.best_endings(self, batches: [Size]) -> List<Ending> {
+fn Sequencer.best_endings(self, batches: [Size]) -> Endings {
+  require batches.size <= most_searched_exactly
+
   count = batches.size
-  var endings = List.filled((1 << count) * count, Ending { cost: @closing_wash, second: 0 })
+  step_costs = batches.flat_map(first => batches.map(next => @changeovers[first][next].cost))
+  var costs = List.filled((1 << count) * count, 0), seconds = List.filled(costs.size, Size(0))
   for set in 1..(1 << count) {
     for first in 0..count {
-      if not has_bit(set, first) { continue }
-      rest = set - (1 << first)
-      var least = Int.max_value()
+      rest = set & ~(1 << first)
+      if rest == set or rest == 0 { continue }
+      (entry, rest_entries) = (set * count + first, rest * count)
+      var is_first_try = true
       for second in 0..count {
-        if not has_bit(rest, second) { continue }
-        cost =
-          @changeovers[batches[first]][batches[second]].cost + endings[rest * count + second].cost
-        if cost < least {
-          least = cost
-          endings[set * count + first] = Ending { cost, second }
-        }
+        if (rest & (1 << second)) == 0 { continue }
+        cost = step_costs[first * count + second] + costs[rest_entries + second]
+        if is_first_try or cost < costs[entry] { (costs[entry], seconds[entry]) = (cost, second) }
+        is_first_try = false
       }
     }
   }
 
-  endings
+  Endings { costs, seconds }
 }
-
-fn has_bit(set: Int, bit: Size) -> Bool { ((set >> bit) & 1) == 1 }
 
 fn Sequencer.search(self, batches: [Size]) -> Order {
   (count, endings) = (batches.size, @best_endings(batches))
   var set = (1 << count) - 1, order = Order()
   starts = List.filled_by(count, first => first)
-  var next = starts.min_by(first => endings[set * count + first].cost) else return order
+  var next = starts.min_by(first => endings.costs[set * count + first]) else return order
   while set != 0 {
     order.push(batches[next])
-    (set, next) = (set - (1 << next), endings[set * count + next].second)
+    (set, next) = (set - (1 << next), endings.seconds[set * count + next])
   }
 
   order
