@@ -66,3 +66,14 @@ pub fn set_pin(batch_id: Int, pin: Weekday?) {
   state = if pin is some(day) { "pinned to {day.label}" } else { "unpinned" }
   toasts.show("{request.batch.flavor.name} is {state}. {outcome(before, @current)}", duration: 8s)
 }
+
+// This is for a change that throws much away, so it says how to get that back.
+pub fn start_over(news: Str, make_change: fn(edit Week)) {
+  before = copy @current.week
+  change(make_change)
+  if @current.week != before { toasts.show("{news} Undo brings back what was here.") }
+}
+
+pub fn remove_all_makers() {
+  start_over("The makers are cleared.", week => week.makers.clear())
+}

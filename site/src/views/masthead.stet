@@ -1,6 +1,7 @@
 import icons { Icon }
 import widgets/menus
 import ../creamery
+import ../rules/sample { sample_week }
 import ./dialogs
 
 pub view Masthead() {
@@ -43,5 +44,17 @@ view WeekMenu() {
       "Show the run sheet"
     </menus.MenuItem>
     <menus.MenuItem on.click={Window.print()}>"Print the graphic"</menus.MenuItem>
+    <hr/>
+    <menus.MenuItem
+      on.click={creamery.start_over("The batches are cleared.", week => week.remove_all_batches())}
+    >
+      "Start next week, with the same makers"
+    </menus.MenuItem>
+    <menus.MenuItem on.click={creamery.remove_all_makers()}>"Start with no makers"</menus.MenuItem>
+    <menus.MenuItem
+      on.click={creamery.start_over("This is the sample week.", week => week = sample_week())}
+    >
+      "Bring back the sample"
+    </menus.MenuItem>
   </menus.Menu>
 }

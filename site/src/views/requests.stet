@@ -3,6 +3,7 @@ import icons { Icon }
 import extra/sortable { Sortable }
 import ../creamery
 import ../rules/plan { Plan }
+import ../rules/sample { sample_week }
 import ../rules/week { Batch, Maker, Weekday }
 import ../words/steps { allergen_list }
 import ./dialogs
@@ -17,6 +18,12 @@ pub view Requests(plan: Plan) {
           "Begin by adding a maker."
         } else {
           "Favorites come first. Drag a batch to reorder it."
+        }
+        if plan.week == sample_week() {
+          " These makers are invented. "
+          <button class="link" on.click={creamery.remove_all_makers()}>
+            "Start with your own"
+          </button>
         }
       </p>
       <button class="end" on.click={dialogs.show(:hours)}>
