@@ -6,6 +6,7 @@ import ./views/carrying
 import ./views/dialogs { Dialogs }
 import ./views/graphic { Graphic }
 import ./views/masthead { Masthead }
+import ./views/method { Method }
 import ./views/requests { Requests }
 
 view Page() {
@@ -31,6 +32,7 @@ view Page() {
       }
       <Graphic plan={creamery.current}/>
       <Requests plan={creamery.current}/>
+      <Method times={creamery.current.week.times}/>
     </main>
     <Dialogs/>
     <toasts.ToastList/>

@@ -18,6 +18,8 @@ test "new hours and cleaning times make a new plan" {
   tab.type("Minutes for a color rinse", "5")
   tab.click("Save")
   expect tab.texts(css(".day h2")) == ["Sunday"]
+  expect tab.has_text(css(".method"), "a 20-minute wash")
+  expect tab.has_text(css(".method"), "a 5-minute rinse")
   expect tab.texts(css(".balance"))
     == ["225 freezing + 45 cleaning = 270 minutes charged, of 285 open."]
 }

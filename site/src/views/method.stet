@@ -1,0 +1,33 @@
+// The small print, for settling arguments.
+import ../rules/week { CleaningTimes }
+
+pub view Method(times: CleaningTimes) {
+  <section class="method">
+    <h2 class="rubric">"How the time is shared"</h2>
+    <div>
+      <p>
+        <b>"Cleaning. "</b>
+        "A batch that lacks an allergen of the one before waits for a {times.wash}-minute wash, "
+        "and each day’s work ends with one. A color gets a {times.rinse}-minute rinse unless the "
+        "next is the same or darker. White and cream need none."
+      </p>
+      <p>
+        <b>"Who pays. "</b>
+        "A cleaning is split evenly among the batches whose traces the next batch can’t have. "
+        "The closing wash is split among all those frozen since the last wash. Odd minutes go "
+        "to the earliest."
+      </p>
+      <p>
+        <b>"Rounds. "</b>
+        "The maker who has been charged least gets their favorite batch that fits, and sits out "
+        "if none does. A tie goes to whoever is listed first. The days are then rearranged to "
+        "save cleaning, so charges can shift."
+      </p>
+      <p>
+        <b>"Pins. "</b>
+        "A pinned batch gets its day first, and counts toward its maker’s share. The rounds are "
+        "then played afresh, so even pinning a batch where it is can move others."
+      </p>
+    </div>
+  </section>
+}
