@@ -45,7 +45,7 @@
   max-width: 62rem;
   margin: 0.8rem 0 0;
   color: var(--muted-foreground);
-  font: 1.2rem / 1.35 var(--font-heading);
+  font: clamp(1.05rem, 2.5vw, 1.2rem) / 1.35 var(--font-heading);
 }
 
 .hint { margin-block: 0; color: var(--muted-foreground); font-size: 0.85rem; }
@@ -66,6 +66,11 @@
 
 dialog h2 { font: 700 1.6rem var(--font-heading); overflow-wrap: anywhere; }
 .pair { display: grid; grid-template-columns: 1fr 1fr; align-items: end; gap: 1rem; }
+
+@media screen {
+  :root { scrollbar-gutter: stable; }
+  :root:has(:modal) { overflow: hidden; }
+}
 
 @media print {
   .screen-only { display: none !important; }

@@ -1,4 +1,5 @@
 import test_tabs { css, open_tab }
+import ./pages
 
 with test_tabs
 
@@ -15,4 +16,20 @@ test "a damaged save is reported" {
   tab.store(:local, "week", "not a week")
   tab.reload()
   expect tab.texts(css(".alert")) == ["The saved week couldn’t be read, so this is the sample."]
+}
+
+test "the page fits a phone and a tablet" {
+  tab = open_tab("/")
+  tab.click("Pin Banana")
+  tab.click("Pin to Friday")
+  for width in [360, 760] {
+    tab.resize(width, 800)
+    expect not tab.overflows_horizontally(css("html"))
+  }
+}
+
+test "no run of clicks and keys makes the page panic" {
+  set_time_limit(120s)
+  tab = pages.open_week(pages.small_week())
+  tab.run_random_steps(200)
 }

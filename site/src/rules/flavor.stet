@@ -4,7 +4,7 @@ import unicode
 
 // A color hides any trace of one that has less `depth`.
 pub table Color | depth: Int | fill: Literal | is_dark: Bool {
-  white         | 0          | "#f7f0dc"     | false
+  white         | 0          | "#f3ecd9"     | false
   cream         | 0          | "#f6e2ab"     | false
   yellow        | 1          | "#f7d44c"     | false
   pink          | 1          | "#f5a9b8"     | false
@@ -16,7 +16,7 @@ pub table Color | depth: Int | fill: Literal | is_dark: Bool {
   red           | 3          | "#bf2c4f"     | true
   purple        | 3          | "#6f4394"     | true
   brown         | 4          | "#6b3f2a"     | true
-  black         | 5          | "#332c30"     | true
+  black         | 5          | "#3d3340"     | true
 }
 
 pub Color is Json

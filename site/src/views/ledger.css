@@ -11,10 +11,12 @@
 .cleaning { background: var(--wash); }
 .balance { margin: 0.7rem 0 0; font: 1rem var(--font-heading); text-align: right; }
 .ledger :global(table) { min-width: 0; }
-.ledger :global(th + th) { width: 4.6rem; }
+.ledger :global(th + th) { width: 5.9rem; }
+.ledger :global(th:last-child) { width: 4.2rem; }
 .ledger :global(td:last-child) { font-weight: 700; }
 
 @media (max-width: 46rem) {
   .maker { grid-template-columns: 1fr; }
   .bar { height: 0.8rem; }
+  .ledger :global(th + th) { width: 5.5rem; }
 }

@@ -37,6 +37,7 @@ pub view Masthead() {
 view WeekMenu() {
   <menus.Menu class="ghost icon" aria-label="More">
     view label() { <Icon name={icons.ellipsis}/> }
+    <menus.MenuLink class="narrow-only" href="#requests">"Go to the requests"</menus.MenuLink>
     <menus.MenuItem
       disabled={creamery.current.schedule.slots().is_empty()}
       on.click={dialogs.show(:run_sheet)}

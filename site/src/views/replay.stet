@@ -45,7 +45,7 @@ pub view Replay() {
   last = creamery.current.rounds.size
   shown = @round else last
 
-  <div class="replay screen-only">
+  <div class="replay">
     <button on.click={if play.running { play.stop() } else { play() }}>
       if play.running {
         <Icon name={icons.pause}/>"Pause"

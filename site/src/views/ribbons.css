@@ -102,8 +102,16 @@
 .gap b { display: block; }
 .spare { border: 1px dashed var(--gray-edge); color: var(--muted-foreground); }
 
+@container (max-width: 5.6rem) {
+  .ribbon .piece > :not(.tack) {
+    padding-inline: 5cqw;
+    font-size: clamp(0.55rem, 16cqw, 0.75rem);
+    white-space: normal;
+  }
+}
+
 /* A piece that's too small for its words still has its tooltip. */
-@container (max-width: 3.2rem) or (max-height: 0.8rem) {
+@container (max-width: 2.2rem) or (max-height: 0.8rem) {
   .piece > :not(.tack) { opacity: 0; }
 }
 

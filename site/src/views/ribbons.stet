@@ -50,7 +50,12 @@ view Ribbon(week: Week, day: Timetable) {
     }
     spare = day.spare_minutes()
     if spare > 0 {
-      <div class="piece spare" style.--start={day.hours.closes - spare} style.--length={spare}>
+      <div
+        class="piece spare"
+        style.--start={day.hours.closes - spare}
+        style.--length={spare}
+        data-tip="{spare} min free"
+      >
         <span>"{spare} min free"</span>
       </div>
     }

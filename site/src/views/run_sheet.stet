@@ -58,7 +58,7 @@ view DaySheet(day: Timetable, week: Week) {
   live table = data_table.table(@rows, step => step.time, @columns, is_paged: false)
 
   <h3>{day.hours.day.label}</h3>
-  <data_table.Table table={@table} label="Run sheet for {day.hours.day.label}" cards={false}>
+  <data_table.Table table={@table} label="Run sheet for {day.hours.day.label}">
     view cell(step, field) {
       <span class.cleaning={step.is_cleaning}>"{@table.cell_text(step, field)}"</span>
     }
