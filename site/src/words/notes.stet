@@ -14,18 +14,24 @@ pub fn why_left_out(note: LeftOut, plan: Plan) -> Text {
 }
 
 fn its_turn(note: LeftOut, plan: Plan) -> Text {
+  if note.turn.round > plan.rounds.size { return how_the_rounds_ended(note.request.maker, plan) }
   (maker, used) = (plan.week.makers[note.request.maker].name, note.turn.used.total())
-  opening = if note.turn.round > plan.rounds.size {
-    "It was still waiting at the end"
-  } else {
-    "Its turn came in round {note.turn.round}"
+  "It didn’t fit in round {note.turn.round}, when {maker} had used {in_minutes(used)}."
+}
+
+fn how_the_rounds_ended(maker: Size, plan: Plan) -> Text {
+  last = plan.rounds.last() else return "The pins took the room before the first round."
+  (name, winner) = (plan.week.makers[maker].name, last.winner.maker)
+  if winner == maker {
+    return "{name} spent the last round on {last.winner.batch.flavor.name}, a higher choice."
   }
 
-  if used == 0 { "{opening}." } else { "{opening}, when {maker} had used {in_minutes(used)}." }
+  "The last round went to {plan.week.makers[winner].name}, who had then used "
+    + "{in_minutes(last.used[winner].total())} to {name}’s {last.used[maker].total()}."
 }
 
 fn shortfall(miss: NearMiss, freezing: Int) -> Text {
   (cleaning, short) = (miss.needed - freezing, miss.needed - miss.spare)
   extra = if cleaning > 0 { " plus {cleaning} of cleaning" } else { "" }
-  "It needs {in_minutes(freezing)}{extra}, and the nearest fit, {miss.day.label}, is {short} short."
+  "This batch needs {in_minutes(freezing)}{extra}, and the nearest fit, {miss.day.label}, is {short} short."
 }
