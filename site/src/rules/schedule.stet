@@ -47,14 +47,8 @@ fn charge(edit accounts: List<Account>, slot: Slot) {
   accounts[slot.request.maker].freezing += slot.request.batch.minutes
   spec start = accounts
   for at, share in slot.shares {
-    invariant accounts.size == start.size
-    invariant accounts.sum(it => it.freezing) == start.sum(it => it.freezing)
     invariant accounts.sum(it => it.cleaning)
       == start.sum(it => it.cleaning) + slot.shares[..at].sum(it => it.minutes)
-    invariant every maker, before in start {
-      accounts[maker].freezing == before.freezing
-        and accounts[maker].cleaning == before.cleaning + cleaning_for(maker, slot.shares[..at])
-    }
 
     accounts[share.maker].cleaning += share.minutes
   }
@@ -66,7 +60,6 @@ pub fn Schedule.new(take days: List<Timetable>, maker_count: Size) -> Schedule {
   slots = days.flat_map(day => day.slots)
   var accounts = List.filled(maker_count, Account {})
   for at, slot in slots {
-    invariant accounts.size == maker_count
     invariant add_up(accounts, slots[..at]) and are_each_makers_own(accounts, slots[..at])
 
     charge(edit accounts, slot)

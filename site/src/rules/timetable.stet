@@ -81,8 +81,8 @@ pub fn Timetable.busy_minutes(self) -> Int { @slots.sum(slot => slot.minutes()) 
 pub fn Timetable.spare_minutes(self) -> Int { @hours.minutes() - @busy_minutes() }
 
 pub fn Timetable.flavor_of(self, batch_id: Int) -> Flavor {
-  slot = @slots.first_where(it => it.request.batch.id == batch_id)
-  slot?.request.batch.flavor else panic("the batch isn't on this day")
+  at = @slots.find_where(slot => slot.request.batch.id == batch_id)
+  @slots[at else panic("the batch isn't on this day")].flavor()
 }
 
 // The harm that the rule is there to prevent: an allergen never reaches a batch that doesn't list

@@ -16,6 +16,7 @@ pub fn next_award(waiting: [Request], used: [Account], fits: pure fn(Request) ->
 
   var winner: Request? = none
   for at, request in waiting {
+    // Nobody who has been looked at so far has a grievance against the leader.
     invariant every other in waiting[..at] {
       not fits(other) or (winner is some(leader) and has_no_grievance(other, leader, used))
     }
