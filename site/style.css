@@ -74,4 +74,5 @@ dialog h2 { font: 700 1.6rem var(--font-heading); overflow-wrap: anywhere; }
 
 @media print {
   .screen-only { display: none !important; }
+  .paper:has(:modal) > :is(header, main) { display: none; }
 }

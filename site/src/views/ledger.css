@@ -18,5 +18,7 @@
 @media (max-width: 46rem) {
   .maker { grid-template-columns: 1fr; }
   .bar { height: 0.8rem; }
-  .ledger :global(th + th) { width: 5.5rem; }
+  .ledger :global(th + th) { width: 4.8rem; padding-inline: 0; }
+  .ledger :global(th button) { font-size: 0.7rem; }
+  .ledger :global(td + td) { padding-inline: 0; }
 }
