@@ -34,7 +34,7 @@ These hold for every input. The claims are in site/src/rules.
 
 - **A batch never follows one that has an allergen it lacks without a full wash between them,** however many batches come in between. A day's last batch is followed by a wash, and every wash gets its full time (timetable.stet).
 - **The minutes charged to makers add up exactly to freezing plus cleaning.** Each maker is charged for just their own batches and their own shares of cleaning (schedule.stet). The shares of a cleaning differ by a minute at most (shares.stet). Choosing which batches share it is only tested.
-- **A day's batches and cleaning don't overlap, and are within its hours** (timetable.stet). The hours are checked each time that a day is laid out, and it's proved that no day gets past that check. That the search never proposes a day that's too long is only tested.
+- **A day's batches and cleaning don't overlap, and are within its hours** (timetable.stet). The hours are checked each time that a day is laid out, and it's proved that no day gets past that check. That each day is given the hours and cleaning times that were entered, and that the search never proposes one that's too long, are only tested.
 - **A pin or an edit that's refused leaves the plan exactly as it was** (plan.stet). That the right pins are refused, and that the rest land on their days, is only tested.
 - **A turn goes to the maker who has used least,** among those with a batch that fits, and to their favorite such batch (turns.stet). Finding what fits, and giving each round the right charges, are only tested.
 

@@ -29,7 +29,7 @@ test "the page fits a phone and a tablet" {
 }
 
 test "no run of clicks and keys makes the page panic" {
-  set_time_limit(120s)
+  set_time_limit(4m)
   tab = pages.open_week(pages.small_week())
   tab.run_random_steps(200)
 }

@@ -1,5 +1,6 @@
 import test_tabs { css }
 import ../pages { flavors_on, open_week, small_week }
+import ../rules/examples { lemon, pistachio, vanilla, week_of }
 
 with test_tabs
 
@@ -26,4 +27,9 @@ test "the ribbons are drawn to scale, on one clock, in each flavor's color" {
 
   expect drawn.join(" ") == "0+15 15+10 25+40 65+50 115+40 155+45 200+40 120+30 150+40 190+5"
   expect tab.attribute("Pistachio by Ann, 9:05–9:55", "style")?.contains("#b3c96d") == true
+}
+
+test "a shared wash lists each maker once, with all of their shares" {
+  tab = open_week(week_of([200], [[(lemon, 30), (pistachio, 30)], [(vanilla, 30)]]))
+  expect tab.name_of(css(".wash")) == "Closing wash. Charged to Ann 27 min, Bo 13 min."
 }
