@@ -65,7 +65,7 @@
 }
 
 /* The usual corner would cover the buttons, which are mostly down the right side. */
-.toasts { --toasts-inset: 0.25rem 0 auto; margin-inline: auto; }
+.toasts { --toasts-inset: auto 0 0.25rem; margin-inline: auto; }
 
 dialog h2 { font: 700 1.6rem var(--font-heading); overflow-wrap: anywhere; }
 .pair { display: grid; grid-template-columns: 1fr 1fr; align-items: end; gap: 1rem; }
