@@ -1,7 +1,11 @@
+import random
 import ./examples {
   Recipe, chocolate, flavors_by_day, id_of, lemon, peanut, pistachio, vanilla, week_of,
 }
+import ./model
+import ./random_weeks { crowded_week }
 import ./timetable { minutes_needed }
+import ./week { Batch, CleaningTimes, Hours }
 
 fn winners(plan: Plan) -> Text {
   plan.rounds.map(round => plan.week.makers[round.winner.maker].name).join(" ")
@@ -127,4 +131,63 @@ test "nobody who has used less is passed over while there's room" (
   }
 
   expect before == plan.schedule
+}
+
+// A crowded week of one to four days, with up to three pins.
+fn crowded_plan(seed: u32, batch_count: Size) -> Plan {
+  var rng = random.stream(seed, 1)
+  var plan = Plan(crowded_week(seed, batch_count, rng.between(1, 4)))
+  for request in rng.sample(plan.week.requests(), rng.below(4)) {
+    day = plan.week.open_days[rng.below(plan.week.open_days.size)].day
+    plan = plan.with_pin(request.batch.id, day) catch _ { continue }
+  }
+
+  plan
+}
+
+// Every schedule that the page can show, including those in the replay.
+fn schedules_of(plan: Plan) -> List<Frozen<Schedule>> {
+  List.filled_by(plan.rounds.size + 1, count => plan.after_round(count)) + [plan.schedule]
+}
+
+fn batches_on(day: timetable.Timetable) -> List<Batch> { day.slots.map(slot => slot.request.batch) }
+
+// Takes just the order of each day from the schedule, and works out the rest from the week.
+fn expect_times_and_charges(schedule: Schedule, entered: Week) {
+  var charged = Map<Int, Int>()
+  expect schedule.days.map(day => day.hours) == entered.open_days
+  for day in schedule.days {
+    order = day.slots.map(slot => entered.makers[slot.request.maker].batches[slot.request.rank])
+    expect batches_on(day) == order
+    bills = model.bills(order, entered.times)
+    var clock: Int = day.hours.opens
+    for at, slot in day.slots {
+      cleaning = model.cleaning_after(order[at].flavor, order.get(at + 1)?.flavor)
+      expect (slot.start, slot.cleaning) == (clock, cleaning)
+      expect slot.shares.map(share => (share.batch_id, share.minutes)) == bills[at]
+      clock += order[at].minutes + model.minutes_of(cleaning, entered.times)
+      charged.get_or_insert(order[at].id, 0) += order[at].minutes
+      for (id, minutes) in bills[at] { charged.get_or_insert(id, 0) += minutes }
+    }
+
+    expect clock <= day.hours.closes
+  }
+
+  expect schedule.accounts.map(account => account.total())
+    == entered.makers.map(maker => maker.batches.sum(batch => charged.get(batch.id) else 0))
+}
+
+test "a crowded week is timed and charged as the model says, after every round" (seed: u32) {
+  plan = crowded_plan(seed, 14)
+  for schedule in schedules_of(plan) { expect_times_and_charges(schedule, plan.week) }
+}
+
+test "so is a week with extreme hours and cleaning times" (
+  wishes: List<Wish>,
+  open_days: List<Hours>,
+  times: CleaningTimes,
+) {
+  var entered = Week { ..plan_for(wishes, []).week, times }
+  for hours in open_days { entered.set_hours(hours) }
+  expect_times_and_charges(Plan(entered).schedule, entered)
 }

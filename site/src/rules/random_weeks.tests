@@ -1,0 +1,37 @@
+// Crowded weeks, with any days, hours and cleaning times. They come from a seed, because generated
+// values lean small, and a week with room to spare has nothing to settle.
+import random
+import ./flavor { Color, Flavor }
+import ./week { CleaningTimes, Hours, Week, Weekday }
+
+fn random_flavor(edit rng: random.Rng) -> Flavor {
+  var allergens = List<Text>()
+  for (allergen, odds) in [("milk", 0.7), ("egg", 0.25), ("pecan", 0.15), ("wheat", 0.15)] {
+    if rng.chance(odds) { allergens.push(allergen) }
+  }
+
+  color = Color.all[rng.below(Color.all.size)]
+  Flavor { name: color.name, color, allergens }
+}
+
+// It has no pins. Half of these weeks use only a few round numbers, so that makers often tie and
+// batches often fit to the minute.
+pub fn crowded_week(seed: Int, batch_count: Size, day_count: Size) -> Week {
+  var rng = random.new(seed)
+  step = if rng.chance(0.5) { 20 } else { 1 }
+  wash = rng.between(1, 60 / step)
+  var week = Week { times: CleaningTimes { rinse: rng.between(1, wash) * step, wash: wash * step } }
+  makers = List.filled_by(rng.between(2, 4), at => week.add_maker("Maker {at + 1}"))
+  for _ in 0..batch_count {
+    minutes = rng.between(20 / step, 60 / step) * step
+    week.add_batch(makers[rng.below(makers.size)], random_flavor(edit rng), minutes)
+  }
+
+  for day in rng.sample(Weekday.all, day_count) {
+    length = week.times.wash + batch_count * rng.between(20, 70) / day_count / step * step
+    opens = rng.below(24 * 60 - length)
+    week.set_hours(Hours { day, opens, closes: opens + length })
+  }
+
+  week
+}
