@@ -40,3 +40,31 @@ pub fn bills(order: [Batch], times: CleaningTimes) -> List<List<(Int, Int)>> {
 
   all
 }
+
+// Whether `rest` can follow `last` in some order, with no more than this much cleaning to come.
+fn can_follow(last: Flavor, rest: [Flavor], allowed: Int, times: CleaningTimes) -> Bool {
+  if allowed < times.wash { return false }
+  for at, next in rest {
+    left = allowed - minutes_of(cleaning_after(last, next), times)
+    if left >= times.wash and can_follow(next, rest[..at] + rest[at + 1..], left, times) {
+      return true
+    }
+  }
+
+  rest.is_empty()
+}
+
+// Whether any order of the batches takes no longer than this, with its cleaning.
+pub fn can_run_in(batches: [Batch], minutes: Int, times: CleaningTimes) -> Bool {
+  flavors = batches.map(batch => batch.flavor)
+  allowed = minutes - batches.sum(batch => batch.minutes)
+  for at, first in flavors {
+    if can_follow(first, flavors[..at] + flavors[at + 1..], allowed, times) { return true }
+  }
+
+  batches.is_empty() and minutes >= 0
+}
+
+pub fn is_least_time(batches: [Batch], minutes: Int, times: CleaningTimes) -> Bool {
+  can_run_in(batches, minutes, times) and not can_run_in(batches, minutes - 1, times)
+}

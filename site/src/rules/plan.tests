@@ -191,3 +191,54 @@ test "so is a week with extreme hours and cleaning times" (
   for hours in open_days { entered.set_hours(hours) }
   expect_times_and_charges(Plan(entered).schedule, entered)
 }
+
+test "every day of up to ten batches is in its shortest order, whatever was traded" {
+  set_time_limit(2m)
+  var sizes_seen = Set<Size>()
+  for seed in 0..60 {
+    plan = crowded_plan(u32(seed), 18)
+    for day in Set.of(schedules_of(plan).flat_map(schedule => schedule.days)) {
+      if day.slots.size > 10 { continue }
+      expect model.is_least_time(batches_on(day), day.busy_minutes(), plan.week.times)
+      sizes_seen.add(day.slots.size)
+    }
+  }
+
+  expect sizes_seen.has(10)
+}
+
+// Sets the pin, and expects it to be kept if any order of that day's pins fits, and refused if not.
+fn expect_pin_to_be_judged_right(edit plan: Plan, batch_id: Int, day: Weekday) {
+  before = copy plan
+  var entered = copy plan.week
+  entered.set_pin(batch_id, day)
+  pins = entered.makers.flat_map(maker => maker.batches).filter(batch => batch.pin == day)
+  open = entered.open_days.first_where(hours => hours.day == day).map(it => it.closes - it.opens)
+  plan.revise(entered) catch refusal {
+    expect plan == before
+    match refusal {
+      :closed(named) => expect named == day and open is none
+      :overbooked(named, needed, available) => {
+        expect named == day and open == available and needed > available
+        expect model.is_least_time(pins, needed, entered.times)
+      }
+    }
+
+    return
+  }
+
+  expect plan.week == entered
+  expect_times_and_charges(plan.schedule, entered)
+  for request in entered.pinned() {
+    expect schedules_of(plan).all(it => it.find(request.batch.id)?.0 == request.batch.pin)
+  }
+}
+
+test "a pin is refused only if its day is closed, or no order of that day's pins fits" (seed: u32) {
+  var rng = random.stream(seed, 2)
+  var plan = Plan(crowded_week(seed, 10, rng.between(1, 3)))
+  for request in rng.sample(plan.week.requests(), 10) {
+    days = Weekday.all.filter(day => plan.week.hours_on(day) is not none or rng.chance(0.05))
+    expect_pin_to_be_judged_right(edit plan, request.batch.id, days[rng.below(days.size)])
+  }
+}

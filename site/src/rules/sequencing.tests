@@ -1,4 +1,6 @@
 import ./examples { Recipe, chocolate, lemon, pistachio, vanilla, week_of }
+import ./model
+import ./random_weeks { crowded_week }
 import ./timetable { minutes_needed }
 
 // Tries every order of `rest` after `start`.
@@ -32,6 +34,15 @@ test "no order is shorter than the one that's found" (recipes: List<Recipe>, tim
   least = least_minutes([], requests, times)
   expect minutes_needed(order.map(at => requests[at]), times) == least
   expect sequencer.length(order) == least
+}
+
+test "nor is one with six to ten batches" (seed: u32) {
+  week = crowded_week(seed, 6 + Int(seed) % 5, 0)
+  (requests, sequencer) = (week.requests(), Sequencer(week.requests(), week.times))
+  entered: Order = List.filled_by(requests.size, at => at)
+  order = sequencer.shortest(entered)
+  expect order.sorted() == entered
+  expect model.is_least_time(requests.map(it => it.batch), sequencer.length(order), week.times)
 }
 
 test "of two orders that are as short, the one that blames fewer allergens is taken" {
