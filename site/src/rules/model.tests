@@ -1,7 +1,7 @@
 // README.md's rules, written the slow and obvious way, for the tests to compare plans with. It
 // calls none of the planner's functions, so that one slip can't be in both.
 import ./flavor { Cleaning, Flavor }
-import ./week { Batch, CleaningTimes }
+import ./week { Batch, CleaningTimes, Week }
 
 // There's no `next` at closing time.
 pub fn cleaning_after(first: Flavor, next: Flavor?) -> Cleaning {
@@ -67,4 +67,25 @@ pub fn can_run_in(batches: [Batch], minutes: Int, times: CleaningTimes) -> Bool 
 
 pub fn is_least_time(batches: [Batch], minutes: Int, times: CleaningTimes) -> Bool {
   can_run_in(batches, minutes, times) and not can_run_in(batches, minutes - 1, times)
+}
+
+// `days` has the batches that are on each open day already. A day that's too long isn't pursued,
+// since another batch can't shorten it (see no_batch_stands_in_for_cleaning).
+fn can_place(rest: [Batch], days: [List<Batch>], entered: Week) -> Bool {
+  batch = rest.first() else return true
+  for at, hours in entered.open_days {
+    if batch.pin is some(day) and day != hours.day { continue }
+    var fuller: List<List<Batch>> = days
+    fuller[at].push(batch)
+    if not can_run_in(fuller[at], hours.closes - hours.opens, entered.times) { continue }
+    if can_place(rest[1..], fuller, entered) { return true }
+  }
+
+  false
+}
+
+// Whether any arrangement holds all these batches within the week's hours, and keeps their pins.
+pub fn can_fit(batches: [Batch], entered: Week) -> Bool {
+  longest_first = batches.sorted_by(batch => -batch.minutes)
+  can_place(longest_first, entered.open_days.map(_ => List<Batch>()), entered)
 }

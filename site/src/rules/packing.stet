@@ -1,6 +1,7 @@
 // Decides which day each batch goes on.
+import ./dealing { Room, deal, holder_of }
 import ./schedule { Schedule }
-import ./sequencing { Order, Sequencer }
+import ./sequencing { Order, Sequencer, most_searched_exactly }
 import ./timetable { Timetable }
 import ./week { Request, Week }
 
@@ -26,10 +27,16 @@ pub fn Packing.spare(self, day: Size) -> Int { @capacity(day) - @length(@orders[
 
 fn Packing.spare_by_day(self) -> List<Int> { List.filled_by(@orders.size, day => @spare(day)) }
 
-fn Packing.order_with(self, day: Size, request: Request) -> Order {
+fn Packing.position_of(self, request: Request) -> Size {
   position = @problem.requests.find_where(other => other.batch.id == request.batch.id)
+  position else panic("the request is from another week")
+}
+
+fn Packing.is_pinned(self, batch: Size) -> Bool { @problem.requests[batch].batch.pin is not none }
+
+fn Packing.order_with(self, day: Size, request: Request) -> Order {
   var order = copy @orders[day]
-  @problem.sequencer.insert(edit order, position else panic("the request is from another week"))
+  @problem.sequencer.insert(edit order, @position_of(request))
   @problem.sequencer.shortest(order)
 }
 
@@ -50,11 +57,17 @@ fn Packing.days_to_try(self, request: Request) -> List<Size> {
   choices.sorted().map(choice => choice.3)
 }
 
-// The packing with one more batch, or none if no room can be found. A day that's full still takes
-// the batch if it can trade its way back within its hours.
+// The packing with one more batch, or none if no room can be found.
 pub fn Packing.fit_in(self, request: Request) -> Packing? {
   if @spare_by_day().sum() < request.batch.minutes { return none }
-  for day in @days_to_try(request) {
+  days = @days_to_try(request)
+  if days.is_empty() { return none }
+  @fit_by_trading(request, days) else @fit_by_dealing(request)
+}
+
+// A day that's full still takes the batch if it can trade its way back within its hours.
+fn Packing.fit_by_trading(self, request: Request, days: [Size]) -> Packing? {
+  for day in days {
     var attempt = copy self
     attempt.add(day, request)
     attempt.rearrange()
@@ -64,6 +77,32 @@ pub fn Packing.fit_in(self, request: Request) -> Packing? {
   }
 
   none
+}
+
+// Trading misses room that takes several moves at once. This tries every arrangement, as long as
+// there are few enough batches.
+fn Packing.fit_by_dealing(self, request: Request) -> Packing? {
+  if @orders.sum(order => order.size) >= most_searched_exactly { return none }
+  batches = @orders.flat_map(order => order) + [@position_of(request)]
+  rooms = List.filled_by(@orders.size, day => @room_on(day, batches))
+  hands = try deal(@problem.sequencer.shortest_lengths(batches), rooms)
+  var orders = @orders.map(order => order.filter(batch => @is_pinned(batch)))
+  for at, batch in batches {
+    if not @is_pinned(batch) { orders[holder_of(at, hands)].push(batch) }
+  }
+
+  var dealt = Packing { problem: @problem, orders }
+  dealt.resequence_changed_days(self)
+  dealt
+}
+
+fn Packing.room_on(self, day: Size, batches: [Size]) -> Room {
+  var barred = 0
+  for at, batch in batches {
+    if @is_pinned(batch) and not @orders[day].has(batch) { barred |= 1 << at }
+  }
+
+  Room { minutes: @capacity(day), barred }
 }
 
 // A trade only slots a batch in, since the exact search is too slow to run for each one.
@@ -97,7 +136,7 @@ fn Packing.offers(self, day: Size) -> List<Offer> {
   order = @orders[day]
   var offers: List<Offer> = [Offer { gives: none, keeps: order, length: @length(order) }]
   for batch in order {
-    if @problem.requests[batch].batch.pin is not none { continue }
+    if @is_pinned(batch) { continue }
     keeps = order.filter(other => other != batch)
     offers.push(Offer { gives: batch, length: @length(keeps), keeps })
   }

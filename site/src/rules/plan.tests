@@ -2,6 +2,7 @@ import random
 import ./examples {
   Recipe, chocolate, flavors_by_day, id_of, lemon, peanut, pistachio, vanilla, week_of,
 }
+import ./flavor { Flavor }
 import ./model
 import ./random_weeks { crowded_week }
 import ./timetable { minutes_needed }
@@ -240,5 +241,31 @@ test "a pin is refused only if its day is closed, or no order of that day's pins
   for request in rng.sample(plan.week.requests(), 10) {
     days = Weekday.all.filter(day => plan.week.hours_on(day) is not none or rng.chance(0.05))
     expect_pin_to_be_judged_right(edit plan, request.batch.id, days[rng.below(days.size)])
+  }
+}
+
+// Whether a batch was left out that some arrangement could hold, beside all that were frozen.
+fn has_missed_room(plan: Plan) -> Bool {
+  frozen = plan.schedule.days.flat_map(batches_on)
+  plan.left_out.any(note => model.can_fit(frozen + [note.request.batch], plan.week))
+}
+
+test "room is found that no one move or swap would make" {
+  mint = Flavor { name: "Mint", color: :mint, allergens: ["milk"] }
+  banana = Flavor { name: "Banana", color: :yellow, allergens: ["milk"] }
+  ube = Flavor { name: "Ube", color: :purple, allergens: ["milk"] }
+  rhubarb = Flavor { name: "Rhubarb", color: :pink, allergens: ["milk", "egg"] }
+  brownie = Flavor { name: "Brownie", color: :brown, allergens: ["milk", "egg", "wheat"] }
+  plan = Plan(
+    week_of([180, 120], [[(mint, 30), (banana, 30)], [(ube, 40), (rhubarb, 60), (brownie, 35)]])
+  )
+  expect plan.left_out.is_empty()
+  expect plan.schedule.days.map(day => day.busy_minutes()) == [180, 105]
+}
+
+test "a week of up to ten batches leaves out only what no arrangement could hold" {
+  set_time_limit(2m)
+  for seed in 0..300 {
+    expect not has_missed_room(crowded_plan(u32(seed), 10 - seed % 4))
   }
 }
