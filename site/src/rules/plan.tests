@@ -114,24 +114,55 @@ test "each batch is frozen once, on its pinned day, or else has a true note" (
   }
 }
 
-test "nobody who has used less is passed over while there's room" (
-  wishes: List<Wish>,
-  day_lengths: [u8; 3],
-) {
-  plan = plan_for(wishes, day_lengths)
-  var before = plan.pins_alone
-  for round in plan.rounds {
-    expect round.used == before.accounts
-    for other in plan.week.requests() {
-      if before.has(other.batch.id) { continue }
-      if round.used[other.maker].total() >= round.used[round.winner.maker].total() { continue }
-      expect not before.days.any(day => could_slip_in(other, day))
+// Every arrangement counts for the first ten batches. After those, the planner only promises to
+// find a gap in a day as it stands.
+fn has_room(schedule: Schedule, request: Request, entered: Week) -> Bool {
+  frozen = schedule.days.flat_map(batches_on)
+  if frozen.size < 10 { return model.can_fit(frozen + [request.batch], entered) }
+  schedule.days.any(day => could_slip_in(request, day))
+}
+
+// The batches that are waiting, from the one with the best claim on the next turn. The sort is
+// stable, so makers who tie stay as they're listed, and so do each maker's batches.
+fn queue_after(schedule: Schedule, entered: Week) -> List<Request> {
+  waiting = entered.requests().filter(request => not schedule.has(request.batch.id))
+  waiting.sorted_by(request => schedule.accounts[request.maker].total())
+}
+
+fn frozen_ids(schedule: Schedule) -> List<Int> { schedule.slots().map(it => it.request.batch.id) }
+
+// Replays the rounds, and then the last try, in which nothing fits.
+fn expect_fair_turns(plan: Plan) {
+  var before = plan.pins_alone, first_misses = Map<Int, MissedTurn>()
+  for count in 0..=plan.rounds.size {
+    for request in queue_after(before, plan.week) {
+      if request == plan.rounds.get(count)?.winner { break }
+      expect not has_room(before, request, plan.week)
+      miss = MissedTurn { round: count + 1, used: before.accounts[request.maker] }
+      if not first_misses.has(request.batch.id) { first_misses[request.batch.id] = miss }
     }
 
+    round = plan.rounds.get(count) else break
+    expect round.used == before.accounts
+    expect frozen_ids(round.schedule).sorted()
+      == (frozen_ids(before) + [round.winner.batch.id]).sorted()
     before = round.schedule
   }
 
   expect before == plan.schedule
+  for note in plan.left_out { expect first_misses.get(note.request.batch.id) == note.turn }
+}
+
+test "nobody with a better claim is passed over while there's room" (
+  wishes: List<Wish>,
+  day_lengths: [u8; 3],
+) {
+  expect_fair_turns(plan_for(wishes, day_lengths))
+}
+
+test "nor are they in a crowded week, with its ties and second choices" (seed: u32) {
+  set_time_limit(2m)
+  expect_fair_turns(crowded_plan(seed, 6 + Int(seed) % 9))
 }
 
 // A crowded week of one to four days, with up to three pins.
