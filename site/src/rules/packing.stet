@@ -1,7 +1,7 @@
 // Decides which day each batch goes on.
 import ./dealing { Room, deal, holder_of }
 import ./schedule { Schedule }
-import ./sequencing { Order, Sequencer, most_searched_exactly }
+import ./sequencing { Order, Sequencer, most_pins_searched_exactly, most_searched_exactly }
 import ./timetable { Timetable }
 import ./week { Request, Week }
 
@@ -59,15 +59,13 @@ fn Packing.days_to_try(self, request: Request) -> List<Size> {
 
 // The packing with one more batch, or none if no room can be found.
 pub fn Packing.fit_in(self, request: Request) -> Packing? {
-  if @spare_by_day().sum() < request.batch.minutes { return none }
-  days = @days_to_try(request)
-  if days.is_empty() { return none }
-  @fit_by_trading(request, days) else @fit_by_dealing(request)
+  @fit_by_trading(request) else @fit_by_dealing(request)
 }
 
 // A day that's full still takes the batch if it can trade its way back within its hours.
-fn Packing.fit_by_trading(self, request: Request, days: [Size]) -> Packing? {
-  for day in days {
+fn Packing.fit_by_trading(self, request: Request) -> Packing? {
+  if @spare_by_day().sum() < request.batch.minutes { return none }
+  for day in @days_to_try(request) {
     var attempt = copy self
     attempt.add(day, request)
     attempt.rearrange()
@@ -84,6 +82,7 @@ fn Packing.fit_by_trading(self, request: Request, days: [Size]) -> Packing? {
 fn Packing.fit_by_dealing(self, request: Request) -> Packing? {
   if @orders.sum(order => order.size) >= most_searched_exactly { return none }
   batches = @orders.flat_map(order => order) + [@position_of(request)]
+  if @is_hopeless(batches) { return none }
   rooms = List.filled_by(@orders.size, day => @room_on(day, batches))
   hands = try deal(@problem.sequencer.shortest_lengths(batches), rooms)
   var orders = @orders.map(order => order.filter(batch => @is_pinned(batch)))
@@ -94,6 +93,14 @@ fn Packing.fit_by_dealing(self, request: Request) -> Packing? {
   var dealt = Packing { problem: @problem, orders }
   dealt.resequence_changed_days(self)
   dealt
+}
+
+// Whether the batches would be too long even with no cleaning but the closing washes.
+fn Packing.is_hopeless(self, batches: [Size]) -> Bool {
+  week = @problem.week
+  usable = week.open_days.map(hours => max(hours.minutes() - week.times.wash, 0))
+  freezing = batches.map(batch => Int(@problem.requests[batch].batch.minutes))
+  freezing.sum() > usable.sum() or freezing.any(minutes => usable.all(day => day < minutes))
 }
 
 fn Packing.room_on(self, day: Size, batches: [Size]) -> Room {
@@ -114,6 +121,11 @@ fn Packing.resequence_changed_days(edit self, before: Packing) {
 
 pub fn Packing.add(edit self, day: Size, request: Request) {
   @orders[day] = @order_with(day, request)
+}
+
+pub fn Packing.search_harder(edit self, day: Size) {
+  @orders[day] =
+    @problem.sequencer.shortest(@orders[day], most_searched: most_pins_searched_exactly)
 }
 
 // Moves and swaps unpinned batches between days, until no one trade would help.

@@ -72,6 +72,7 @@ fn pack_pins(week: Week) -> Packing fails PinRefusal {
   }
 
   for position, hours in week.open_days {
+    if packing.spare(position) < 0 { packing.search_harder(position) }
     spare = packing.spare(position)
     if spare < 0 {
       fail PinRefusal.overbooked(hours.day, hours.minutes() - spare, hours.minutes())

@@ -275,6 +275,26 @@ test "a pin is refused only if its day is closed, or no order of that day's pins
   }
 }
 
+// An estimated order depends on which batches are listed first. So in these weeks, it used to
+// refuse a new order of preference, or even the removal of a pin.
+test "a day that's just full with thirteen pins can be reordered, or lose one" {
+  set_time_limit(2m)
+  var full = crowded_week(each(22, 103), 13, 0)
+  for request in full.requests() { full.set_pin(request.batch.id, :monday) }
+  full.set_hours(Hours { day: :monday, opens: 0, closes: 1439 })
+  full.set_hours(Hours {
+    day: :monday,
+    opens: 0,
+    closes: Plan(full).schedule.days[0].busy_minutes(),
+  })
+
+  plan = Plan(full)
+  for request in full.requests() { expect plan.with_pin(request.batch.id, none) succeeds }
+  full.makers[0].batches.reverse()
+  full.makers[full.makers.size - 1].batches.reverse()
+  expect Plan(full) succeeds
+}
+
 // Whether a batch was left out that some arrangement could hold, beside all that were frozen.
 fn has_missed_room(plan: Plan) -> Bool {
   frozen = plan.schedule.days.flat_map(batches_on)
@@ -299,4 +319,13 @@ test "a week of up to ten batches leaves out only what no arrangement could hold
   for seed in 0..300 {
     expect not has_missed_room(crowded_plan(u32(seed), 10 - seed % 4))
   }
+}
+
+test "room is found even if it takes saving a cleaning to have enough spare minutes" {
+  (mint, red) = (Flavor { ..lemon, color: :mint }, Flavor { ..lemon, color: :red })
+  custard = Flavor { ..mint, allergens: ["egg"] }
+  flavors = [mint, red, custard, mint, mint, red, lemon, mint, red, lemon]
+  var entered = week_of([60, 68, 134], [flavors.map(flavor => (flavor, 7))])
+  entered.makers[0].batches[5].minutes = 70
+  expect Plan(entered).left_out.is_empty()
 }

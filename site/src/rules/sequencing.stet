@@ -5,6 +5,9 @@ import ./week { CleaningTimes, Request }
 // The exact search doubles in cost with each batch, so a longer day gets an estimate.
 pub const most_searched_exactly = 10
 
+// A pin's refusal is rare enough to be worth a slower search.
+pub const most_pins_searched_exactly = 16
+
 // Batches in the order that they're frozen, as positions among the week's requests.
 pub type Order = List<Size>
 
@@ -14,7 +17,7 @@ pub type Order = List<Size>
 data Changeover { minutes: Int, cost: Int }
 
 const most_allergens_counted = 20
-const cost_of_a_minute = most_allergens_counted * most_searched_exactly
+const cost_of_a_minute = most_allergens_counted * most_pins_searched_exactly
 
 fn changeover(first: Flavor, next: Flavor, times: CleaningTimes) -> Changeover {
   minutes: Int = times.minutes_for(cleaning_between(first, next))
@@ -74,8 +77,12 @@ pub fn Sequencer.insert(self, edit order: Order, batch: Size) {
 }
 
 // The same batches in the shortest order that can be found. It's never longer than `order`.
-pub fn Sequencer.shortest(self, order: [Size]) -> Order {
-  searched = min(order.size, most_searched_exactly)
+pub fn Sequencer.shortest(
+  self,
+  order: [Size],
+  most_searched: Size = most_searched_exactly,
+) -> Order {
+  searched = min(order.size, most_searched)
   var found = @search(order[..searched])
   for batch in order[searched..] { @insert(edit found, batch) }
   if @length(found) <= @length(order) { found } else { order }
@@ -86,7 +93,7 @@ pub fn Sequencer.shortest(self, order: [Size]) -> Order {
 data Endings { costs: List<Int>, seconds: List<Size> }
 
 fn Sequencer.best_endings(self, batches: [Size]) -> Endings {
-  require batches.size <= most_searched_exactly
+  require batches.size <= most_pins_searched_exactly
 
   count = batches.size
   step_costs = batches.flat_map(first => batches.map(next => @changeovers[first][next].cost))
