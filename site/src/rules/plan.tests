@@ -329,3 +329,11 @@ test "room is found even if it takes saving a cleaning to have enough spare minu
   entered.makers[0].batches[5].minutes = 70
   expect Plan(entered).left_out.is_empty()
 }
+
+// Past ten batches the search is only local. This counts what that costs, for README.md, and so
+// that it can't grow unnoticed.
+test "five in a hundred crowded weeks of thirteen batches miss room" {
+  set_time_limit(4m)
+  seeds = List.filled_by(100, seed => u32(seed))
+  expect seeds.count(seed => has_missed_room(crowded_plan(seed, 13))) == 5
+}

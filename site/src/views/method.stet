@@ -21,7 +21,8 @@ pub view Method(times: CleaningTimes) {
         <b>"Rounds. "</b>
         "The maker who has been charged least gets their favorite batch that fits, and sits out "
         "if none does. A tie goes to whoever is listed first. The days are then rearranged to "
-        "save cleaning, so charges can shift."
+        "save cleaning, so charges can shift. Every arrangement is tried for the first ten "
+        "batches. After those the search is quicker, and can miss a way to fit one more."
       </p>
       <p>
         <b>"Pins. "</b>
