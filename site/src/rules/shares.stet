@@ -1,5 +1,5 @@
 // Who pays for a cleaning. It's split evenly among the batches whose traces it has to remove.
-import ./flavor { Cleaning, cleaning_between }
+import ./flavor { Cleaning, cleaning_between, no_batch_stands_in_for_cleaning }
 import ./week { Request }
 
 pub data Share { maker: Size, batch_id: Int, minutes: Int }
@@ -11,14 +11,56 @@ pub fn cleaning_needed(order: [Request], from: Size, to: Size) -> Cleaning {
   cleaning_between(order[from].batch.flavor, next.batch.flavor)
 }
 
+spec fn would_need(order: [Request], from: Int, to: Int) -> Cleaning {
+  if not (0 <= from < to < order.size) { return :wash }
+  cleaning_between(order[from].batch.flavor, order[to].batch.flavor)
+}
+
+// A batch is a cause of the cleaning after the one at `last` if it would have needed that cleaning
+// even by itself, and hasn't been cleaned up after already.
+spec fn is_cause(order: [Request], batch: Int, last: Int) -> Bool {
+  cleaning = would_need(order, last, last + 1)
+  would_need(order, batch, last + 1) == cleaning and every between in batch..last {
+    Int(would_need(order, between, between + 1)) < Int(cleaning)
+  }
+}
+
+// Each cause of the cleaning has one share, in its own maker's name, and no other batch has any.
+pub spec fn go_to_the_causes(shares: [Share], order: [Request], last: Int) -> Bool {
+  opaque
+
+  first = last + 1 - shares.size
+  0 <= first <= last < order.size
+    and every batch in 0..=last { is_cause(order, batch, last) == (batch >= first) }
+    and every i, share in shares {
+      share.maker == order[first + i].maker and share.batch_id == order[first + i].batch.id
+    }
+}
+
+// Shares out the minutes of the cleaning after the batch at `last`.
+pub fn share_out(minutes: Size, order: [Request], last: Size) -> List<Share> {
+  require last < order.size
+  claim go_to_the_causes(result, order, last)
+
+  split_evenly(minutes, order[first_cause(order, last)..=last])
+}
+
 // The cleaning after the batch at `last` is caused by the batches from this position to that one.
-// They haven't been cleaned up after already, and each would have needed it even by itself.
-pub fn first_cause(order: [Request], last: Size) -> Size {
+fn first_cause(order: [Request], last: Size) -> Size {
   require last < order.size
   claim result <= last
+  claim every batch in 0..=last { is_cause(order, batch, last) == (batch >= result) }
 
   cleaning = cleaning_needed(order, last, last + 1)
   for earlier in reverse 0..last {
+    invariant every batch in earlier..=last { is_cause(order, batch, last) }
+
+    prove every batch in 0..=earlier {
+      if is_cause(order, batch, last) { is_cause(order, earlier, last) }
+    } by {
+      causes_are_consecutive(order, batch, earlier, last)
+    }
+
     was_cleaned = cleaning_needed(order, earlier, earlier + 1).covers(cleaning)
     if was_cleaned or cleaning_needed(order, earlier, last + 1) != cleaning { return earlier + 1 }
   }
@@ -26,12 +68,43 @@ pub fn first_cause(order: [Request], last: Size) -> Size {
   0
 }
 
+// This is why the search can stop at the first batch that's blameless.
+proof fn causes_are_consecutive(order: [Request], cause: Int, later: Int, last: Int) {
+  require 0 <= cause <= later <= last < order.size and is_cause(order, cause, last)
+  claim is_cause(order, later, last)
+
+  if cause < later {
+    causes_are_consecutive(order, cause, later - 1, last)
+    needs_no_more(order, later, last)
+    if last + 1 < order.size {
+      no_batch_stands_in_for_cleaning(
+        order[later - 1].batch.flavor,
+        order[later].batch.flavor,
+        order[last + 1].batch.flavor,
+      )
+    }
+  }
+}
+
+// If there's no wash from this batch to the one after `last`, it didn't need one.
+proof fn needs_no_more(order: [Request], batch: Int, last: Int) {
+  require 0 <= batch <= last < order.size
+  claim if every between in batch..=last { would_need(order, between, between + 1) != :wash } {
+    would_need(order, batch, last + 1) != :wash
+  }
+
+  if batch < last { needs_no_more(order, batch + 1, last) }
+}
+
 // The minutes that don't divide evenly go to the earliest batches, one each.
-pub fn split_evenly(minutes: Size, causes: [Request]) -> List<Share> {
+fn split_evenly(minutes: Size, causes: [Request]) -> List<Share> {
   require not causes.is_empty()
   claim result.sum(share => share.minutes) == minutes
   claim result.size == causes.size
-  claim every i, share in result { share.maker == causes[i].maker }
+  claim every i, share in result {
+    share.maker == causes[i].maker and share.batch_id == causes[i].batch.id
+  }
+
   claim every share in result {
     minutes / causes.size <= share.minutes <= minutes / causes.size + 1
   }

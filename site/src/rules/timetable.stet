@@ -1,7 +1,7 @@
 // One day on the freezer. Any order of batches can be proposed, and this puts in the cleaning that
 // it needs, so that no mistake in a search can make a day unsafe or too long.
-import ./flavor { Cleaning, Flavor }
-import ./shares { Share, cleaning_needed, first_cause, split_evenly }
+import ./flavor { Cleaning, Flavor, cleaning_between }
+import ./shares { Share, cleaning_needed, go_to_the_causes, share_out }
 import ./week { CleaningTimes, Hours, Request }
 
 // A batch, and the cleaning that comes after it.
@@ -37,12 +37,31 @@ pub type Timetable {
     if slot.cleaning == :wash { slot.cleaning_minutes == @times.wash }
   }
   claim every i in 1..@slots.size { @slots[i].start == @slots[i - 1].end() }
+  // There's no more cleaning than the flavors call for, so nobody pays for a needless one.
+  claim every i in 1..@slots.size {
+    @slots[i - 1].cleaning
+      == cleaning_between(@slots[i - 1].request.batch.flavor, @slots[i].request.batch.flavor)
+  }
+  claim every slot in @slots {
+    if slot.cleaning != :wash {
+      slot.cleaning_minutes == if slot.cleaning == :rinse { @times.rinse } else { 0 }
+    }
+  }
   // Every minute of cleaning is charged to someone, once, and nobody gets time back.
   claim every slot in @slots {
     slot.shares.sum(share => share.minutes) == slot.cleaning_minutes
   }
   claim every slot in @slots {
     every share in slot.shares { share.minutes >= 0 }
+  }
+  // It's charged to the batches that caused it, and their shares differ by a minute at most.
+  claim every at, slot in @slots {
+    go_to_the_causes(slot.shares, @slots.map(it => it.request), at)
+  }
+  claim every slot in @slots {
+    every share in slot.shares {
+      every other in slot.shares { share.minutes <= other.minutes + 1 }
+    }
   }
   // It's all within the day's hours.
   claim every slot in @slots { @hours.opens <= slot.start and slot.end() <= @hours.closes }
@@ -65,15 +84,18 @@ pub fn Timetable.new(hours: Hours, times: CleaningTimes, order: [Request]) -> Ti
 
   var slots = List<Slot>(), clock: Int = hours.opens
   for at, request in order {
+    invariant every earlier, done in slots { go_to_the_causes(done.shares, order, earlier) }
+
     cleaning = cleaning_needed(order, at, at + 1)
     cleaning_minutes = times.minutes_for(cleaning)
-    shares = split_evenly(cleaning_minutes, order[first_cause(order, at)..=at])
+    shares = share_out(cleaning_minutes, order, at)
     slot = Slot { request, start: clock, cleaning, cleaning_minutes, shares }
     clock = slot.end()
     if clock > hours.closes { return none }
     slots.push(slot)
   }
 
+  prove slots.map(it => it.request) == order
   Timetable { hours, times, slots }
 }
 
@@ -94,4 +116,21 @@ pub proof fn no_allergen_lingers(day: Timetable, earlier: Size, later: Size, all
   claim day.slots[later].request.batch.flavor.allergens.has(allergen)
 
   if earlier < later { no_allergen_lingers(day, earlier, later - 1, allergen) }
+}
+
+// The grievance that the page is there to settle: nobody pays toward a wash between two batches
+// unless they have frozen something with an allergen that the second one lacks.
+pub proof fn nobody_pays_for_anothers_allergen(day: Timetable, at: Size, payer: Size) {
+  require at + 1 < day.slots.size and day.slots[at].cleaning == :wash
+  require payer < day.slots[at].shares.size
+  claim any own in 0..=at {
+    day.slots[own].request.maker == day.slots[at].shares[payer].maker
+      and any allergen in day.slots[own].request.batch.flavor.allergens {
+        not day.slots[at + 1].request.batch.flavor.allergens.has(allergen)
+      }
+  }
+
+  spec cause = day.slots[at + 1 - day.slots[at].shares.size + payer].request
+  prove cause.maker == day.slots[at].shares[payer].maker
+  prove cleaning_between(cause.batch.flavor, day.slots[at + 1].request.batch.flavor) == :wash
 }
