@@ -5,12 +5,18 @@ import ./sequencing { Order, Sequencer, most_pins_searched_exactly, most_searche
 import ./timetable { Timetable }
 import ./week { Request, Week }
 
-data Problem { week: Week, requests: List<Request>, sequencer: Sequencer }
+type Problem { week: Week, requests: List<Request>, sequencer: Sequencer }
+  claim every request in @requests { @week.lists(request) }
 
 // `orders` has an entry for each of the week's open days.
 pub type Packing { problem: Frozen<Problem>, orders: List<Order> }
+  claim @orders.size == @problem.week.open_days.size
+
+pub spec fn Packing.week(self) -> Week { @problem.week }
 
 pub fn Packing.new(week: Week) -> Packing {
+  claim result.week() == week
+
   requests = week.requests()
   sequencer = Sequencer(requests, week.times)
   Packing {
@@ -59,6 +65,8 @@ fn Packing.days_to_try(self, request: Request) -> List<Size> {
 
 // The packing with one more batch, or none if no room can be found.
 pub fn Packing.fit_in(self, request: Request) -> Packing? {
+  claim if result is some(fuller) { fuller.week() == @week() }
+
   @fit_by_trading(request) else @fit_by_dealing(request)
 }
 
@@ -189,6 +197,8 @@ fn merit(first: Int, second: Int) -> (Int, Int) { (min(first, 0) + min(second, 0
 
 // No day may be overbooked.
 pub fn Packing.schedule(self) -> Schedule {
+  claim result.is_for(@week())
+
   week = @problem.week
   var days = List<Timetable>()
   for day, order in @orders {

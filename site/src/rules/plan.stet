@@ -20,6 +20,9 @@ pub type Plan {
   pub readonly schedule: Frozen<Schedule>,
   pub readonly left_out: List<LeftOut>,
 }
+  // So what's proved of a timetable holds for the week that was entered, in the replay too.
+  claim @schedule.is_for(@week) and @pins_alone.is_for(@week)
+  claim every round in @rounds { round.schedule.is_for(@week) }
 
 pub fn Plan.new(take week: Week) -> Plan fails PinRefusal {
   claim if succeeds { result.week == old week }

@@ -17,9 +17,13 @@ pub type Rounds {
   pub readonly played: List<Round> = [],
   pub readonly missed_turns: Map<Int, MissedTurn> = Map(),
 }
+  claim @schedule.is_for(@packing.week())
+  claim every round in @played { round.schedule.is_for(@packing.week()) }
 
 // Whatever is packed already counts toward its maker's share.
 pub fn play_rounds(take packing: Packing, take waiting: List<Request>) -> Rounds {
+  claim result.packing.week() == old packing.week()
+
   var rounds = Rounds { schedule: Frozen.of(packing.schedule()), packing, waiting }
   while rounds.play_one() {}
   rounds
@@ -28,6 +32,8 @@ pub fn play_rounds(take packing: Packing, take waiting: List<Request>) -> Rounds
 // Returns false if nothing fits. A batch that missed its turn is tried again in every round, since
 // trades between days can make room.
 fn Rounds.play_one(edit self) -> Bool {
+  claim @packing.week() == old @packing.week()
+
   used = copy @schedule.accounts
 
   // Looking for room is slow, and in this order nobody after the winner has to be tried.

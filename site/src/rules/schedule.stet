@@ -1,7 +1,7 @@
 // A week's timetables, and what they cost each maker.
 import ./shares { Share }
 import ./timetable { Slot, Timetable }
-import ./week { Weekday }
+import ./week { Week, Weekday }
 
 pub data Account { freezing: Int = 0, cleaning: Int = 0 }
 
@@ -10,6 +10,19 @@ pub fn Account.total(self) -> Int { @freezing + @cleaning }
 pub type Schedule { pub readonly days: List<Timetable>, pub readonly accounts: List<Account> }
   claim add_up(@accounts, @days.flat_map(day => day.slots))
   claim are_each_makers_own(@accounts, @days.flat_map(day => day.slots))
+
+// Its days, hours, cleaning times, makers and batches are the ones that were entered.
+pub spec fn Schedule.is_for(self, week: Week) -> Bool {
+  opaque
+
+  @accounts.size == week.makers.size
+    and @days.size == week.open_days.size
+    and every at, day in @days {
+      day.hours == week.open_days[at]
+        and day.times == week.times
+        and every slot in day.slots { week.lists(slot.request) }
+    }
+}
 
 // The minutes charged to makers add up exactly to freezing plus cleaning.
 spec fn add_up(accounts: [Account], slots: [Slot]) -> Bool {

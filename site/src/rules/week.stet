@@ -48,7 +48,14 @@ pub fn CleaningTimes.minutes_for(self, cleaning: Cleaning) -> Size {
   }
 }
 
+// The request is just as it was entered, with the same maker, flavor, minutes and pin.
+pub spec fn Week.lists(self, request: Request) -> Bool {
+  request.maker < @makers.size and @makers[request.maker].batches.get(request.rank) == request.batch
+}
+
 pub fn Week.requests(self) -> List<Request> {
+  claim every request in result { @lists(request) }
+
   var requests = List<Request>()
   for position, maker in @makers {
     for rank, batch in maker.batches { requests.push(Request { maker: position, rank, batch }) }
