@@ -2,6 +2,9 @@
 import ./flavor { Flavor, cleaning_between }
 import ./week { CleaningTimes, Request }
 
+part proofs/lengths
+part proofs/search
+
 // The exact search doubles in cost with each batch, so a longer day gets an estimate.
 pub const most_searched_exactly = 10
 
@@ -27,6 +30,12 @@ fn changeover(first: Flavor, next: Flavor, times: CleaningTimes) -> Changeover {
 
 // The search compares each pair of flavors many times, so their changeovers are worked out once.
 pub type Sequencer { freezing: List<Int>, changeovers: List<List<Changeover>>, closing_wash: Int }
+  // The allergens of a whole day count for less than a minute.
+  claim every row in @changeovers {
+    every step in row {
+      0 <= step.cost - step.minutes * cost_of_a_minute <= most_allergens_counted
+    }
+  }
 
 pub fn Sequencer.new(requests: [Request], times: CleaningTimes) -> Sequencer {
   flavors = requests.map(request => request.batch.flavor)
@@ -42,9 +51,27 @@ fn Sequencer.cleaning_after(self, batch: Size, next: Size?) -> Int {
 }
 
 // The minutes from the first batch's start to the end of the closing wash.
+pub spec fn Sequencer.takes(self, order: [Size]) -> Int {
+  first = order.first() else return 0
+  cleaning = if order.size > 1 { @step(first, order[1]).minutes } else { @closing_wash }
+  (@freezing.get(first) else 0) + cleaning + @takes(order[1..])
+}
+
+pub spec fn Sequencer.is_shortest(self, order: [Size]) -> Bool {
+  opaque
+
+  every other: Order {
+    if is_permutation(other, order) { @takes(order) <= @takes(other) }
+  }
+}
+
 pub fn Sequencer.length(self, order: [Size]) -> Int {
+  claim result == @takes(order)
+
   var minutes = 0
   for at, batch in order {
+    invariant minutes + @takes(order[at..]) == @takes(order)
+
     minutes += @freezing[batch] + @cleaning_after(batch, order.get(at + 1))
   }
 
@@ -73,6 +100,10 @@ pub fn Sequencer.best_insertion(self, order: [Size], batch: Size) -> Insertion {
 }
 
 pub fn Sequencer.insert(self, edit order: Order, batch: Size) {
+  claim every other: Size {
+    order.count_of(other) == (old order).count_of(other) + Int(other == batch)
+  }
+
   order.insert(@best_insertion(order, batch).at, batch)
 }
 
@@ -82,11 +113,42 @@ pub fn Sequencer.shortest(
   order: [Size],
   most_searched: Size = most_searched_exactly,
 ) -> Order {
+  claim every batch: Size { result.count_of(batch) == order.count_of(batch) }
+  claim @takes(result) <= @takes(order)
+  claim if order.size <= most_searched { @is_shortest(result) }
+
   searched = min(order.size, most_searched)
   var found = @search(order[..searched])
-  for batch in order[searched..] { @insert(edit found, batch) }
+  prove if order.size <= most_searched {
+    every other: Order {
+      if is_permutation(other, order) { @takes(found) <= @takes(other) }
+    }
+  } by {
+    prove order[..searched] == order
+    prove every other: Order {
+      if is_permutation(other, order) { @takes(found) <= @takes(other) }
+    } by {
+      @cheaper_is_no_longer(found, other, order)
+    }
+  }
+
+  spec exact = found
+  for at in searched..order.size {
+    invariant every batch: Size { found.count_of(batch) == order[..at].count_of(batch) }
+    invariant at > searched or found == exact
+
+    @insert(edit found, order[at])
+  }
+
   if @length(found) <= @length(order) { found } else { order }
 }
+
+// Some of the batches that are being searched, with a bit for each.
+type Picked = Int where 0 <= it < (1 << most_pins_searched_exactly)
+type Bit = Int where 0 <= it < most_pins_searched_exactly
+
+fn is_in(set: Picked, bit: Bit) -> Bool { (set & (1 << bit)) != 0 }
+fn without(set: Picked, bit: Bit) -> Picked { set & ~(1 << bit) }
 
 // This is the Held-Karp algorithm. The bits of `set` pick some of the batches, and the entries at
 // `set * count + first` are for the cheapest way to end a day with just those, from `first` on.
@@ -94,22 +156,44 @@ data Endings { costs: List<Int>, seconds: List<Size> }
 
 fn Sequencer.best_endings(self, batches: [Size]) -> Endings {
   require batches.size <= most_pins_searched_exactly
+  claim @is_filled(batches, result.costs, result.seconds, 1 << batches.size, 0)
 
   count = batches.size
-  step_costs = batches.flat_map(first => batches.map(next => @changeovers[first][next].cost))
+  step_costs = batches.map(first => batches.map(next => @changeovers[first][next].cost))
   var costs = List.filled((1 << count) * count, 0), seconds = List.filled(costs.size, Size(0))
-  for set in 1..(1 << count) {
+  for set in 0..(1 << count) {
+    invariant @is_filled(batches, costs, seconds, set, 0)
+
     for first in 0..count {
-      rest = set & ~(1 << first)
-      if rest == set or rest == 0 { continue }
-      (entry, rest_entries) = (set * count + first, rest * count)
-      var is_first_try = true
+      invariant @is_filled(batches, costs, seconds, set, first)
+
+      if not is_in(set, first) { continue }
+      rest = without(set, first)
+      proof removing(set, first)
+      var least = 0, best = Size(0), is_first_try = true
       for second in 0..count {
-        if (rest & (1 << second)) == 0 { continue }
-        cost = step_costs[first * count + second] + costs[rest_entries + second]
-        if is_first_try or cost < costs[entry] { (costs[entry], seconds[entry]) = (cost, second) }
+        invariant @cheapest(batches, first, rest, second)
+          == if is_first_try { none } else { some(least) }
+        invariant if is_first_try {
+          least == 0 and every tried in 0..second { not is_in(rest, tried) }
+        } else {
+          best < count and is_in(rest, best) and least == @by_way_of(batches, first, rest, best)
+        }
+
+        if not is_in(rest, second) { continue }
+        cost = step_costs[first][second] + costs[rest * count + second]
+        proof @reading(batches, costs, seconds, set, first, rest, second)
+        prove cost == @by_way_of(batches, first, rest, second)
+        if is_first_try or cost < least { (least, best) = (cost, second) }
         is_first_try = false
       }
+
+      proof emptied(rest, count)
+      prove @is_best(batches, first, rest, least, best)
+      spec (old_costs, old_seconds) = (costs, seconds)
+      costs[set * count + first] = least
+      seconds[set * count + first] = best
+      proof @filling(batches, old_costs, old_seconds, set, first, least, best)
     }
   }
 
@@ -117,13 +201,60 @@ fn Sequencer.best_endings(self, batches: [Size]) -> Endings {
 }
 
 fn Sequencer.search(self, batches: [Size]) -> Order {
+  require batches.size <= most_pins_searched_exactly
+  claim is_permutation(result, batches)
+  claim every other: Order {
+    if is_permutation(other, batches) { @cost_of(result) <= @cost_of(other) }
+  }
+
   (count, endings) = (batches.size, @best_endings(batches))
-  var set = (1 << count) - 1, order = Order()
+  all = (1 << count) - 1
   starts = List.filled_by(count, first => first)
-  var next = starts.min_by(first => endings.costs[set * count + first]) else return order
+  start = starts.min_by(first => endings.costs[all * count + first]) else return []
+  proof all_are_picked(batches)
+  spec least = @onward(batches, start, without(all, start))
+  prove every first in 0..count {
+    endings.costs.get(all * count + first) == @onward(batches, first, without(all, first))
+  } by {
+    @reading(batches, endings.costs, endings.seconds, all + 1, 0, all, first)
+  }
+
+  prove every first in 0..count { least <= @onward(batches, first, without(all, first)) } by {
+    prove starts[first] == first
+  }
+
+  prove every other: Order {
+    if is_permutation(other, batches) { least <= @cost_of(other) }
+  } by {
+    @no_order_is_cheaper(batches, least, other)
+  }
+
+  var set = all, next = start, order = Order()
   while set != 0 {
+    invariant 0 <= set <= all
+    invariant every batch: Size {
+      order.count_of(batch) + times_picked(batches, set, batch, count) == batches.count_of(batch)
+    }
+
+    invariant if set == 0 {
+      @cost_of(order) == least
+    } else {
+      0 <= next < count
+        and is_in(set, next)
+        and @cost_of(order + [batches[next]]) + @onward(batches, next, without(set, next)) == least
+    }
+
     order.push(batches[next])
-    (set, next) = (set - (1 << next), endings.seconds[set * count + next])
+    proof @reading(batches, endings.costs, endings.seconds, all + 1, 0, set, next)
+    proof removing(set, next)
+    proof unpicking(batches, set, next, count)
+    (set, next) = (without(set, next), endings.seconds[set * count + next])
+    prove if set != 0 {
+      @cost_of(order + [batches[next]])
+        == @cost_of(order) + @step(order[order.size - 1], batches[next]).cost
+    } by {
+      @appending(order, batches[next])
+    }
   }
 
   order

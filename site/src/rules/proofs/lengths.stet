@@ -1,0 +1,30 @@
+// Why the cheapest order is also the shortest.
+part of sequencing
+
+// The cost is the cleaning between batches, and a little more for the allergens.
+proof fn Sequencer.cost_follows_minutes(self, order: [Size]) {
+  require order.size > 0
+
+  spec cleaning = @takes(order) - order.sum(batch => @freezing.get(batch) else 0) - @closing_wash
+  claim 0
+    <= @cost_of(order) - cleaning * cost_of_a_minute
+    <= most_allergens_counted * (order.size - 1)
+
+  prove order == [order[0]] + order[1..]
+  if order.size > 1 { @cost_follows_minutes(order[1..]) }
+}
+
+proof fn Sequencer.cheaper_is_no_longer(self, cheaper: [Size], other: [Size], batches: [Size]) {
+  require is_permutation(cheaper, batches) and is_permutation(other, batches)
+  require batches.size <= most_pins_searched_exactly and @cost_of(cheaper) <= @cost_of(other)
+  claim @takes(cheaper) <= @takes(other)
+
+  prove cheaper.size == batches.size and other.size == batches.size
+
+  permutation_sum(cheaper, batches, batch => @freezing.get(batch) else 0)
+  permutation_sum(other, batches, batch => @freezing.get(batch) else 0)
+  if batches.size > 0 {
+    @cost_follows_minutes(cheaper)
+    @cost_follows_minutes(other)
+  }
+}
