@@ -5,8 +5,11 @@ import ./sequencing { Order, Sequencer, most_pins_searched_exactly, most_searche
 import ./timetable { Timetable }
 import ./week { Request, Week }
 
+part proofs/positions
+
 type Problem { week: Week, requests: List<Request>, sequencer: Sequencer }
   claim every request in @requests { @week.lists(request) }
+  claim every request: Request { @requests.count_of(request) == Int(@week.lists(request)) }
 
 // `orders` has an entry for each of the week's open days.
 pub type Packing { problem: Frozen<Problem>, orders: List<Order> }
@@ -14,8 +17,35 @@ pub type Packing { problem: Frozen<Problem>, orders: List<Order> }
 
 pub spec fn Packing.week(self) -> Week { @problem.week }
 
+pub spec fn Packing.times_on(self, day: Int, request: Request) -> Int {
+  if 0 <= day < @orders.size { @orders[day].count_of(@problem.position(request)) } else { 0 }
+}
+
+pub spec fn Packing.keeps_pins(self) -> Bool {
+  opaque
+
+  every request: Request {
+    if @week().lists(request) and request.batch.pin is not none {
+      @week().pinned_day(request) is some(day) and @times_on(day, request) > 0
+    }
+  }
+}
+
+spec fn Packing.moves_no_pin_of(self, before: Packing) -> Bool {
+  identical(@problem, before.problem) and every day in 0..@orders.size {
+    every batch, request in @problem.requests {
+      if request.batch.pin is not none and before.orders[day].count_of(batch) > 0 {
+        @orders[day].count_of(batch) > 0
+      }
+    }
+  }
+}
+
 pub fn Packing.new(week: Week) -> Packing {
   claim result.week() == week
+  claim every day: Size {
+    every request: Request { result.times_on(day, request) == 0 }
+  }
 
   requests = week.requests()
   sequencer = Sequencer(requests, week.times)
@@ -34,13 +64,20 @@ pub fn Packing.spare(self, day: Size) -> Int { @capacity(day) - @length(@orders[
 fn Packing.spare_by_day(self) -> List<Int> { List.filled_by(@orders.size, day => @spare(day)) }
 
 fn Packing.position_of(self, request: Request) -> Size {
-  position = @problem.requests.find_where(other => other.batch.id == request.batch.id)
-  position else panic("the request is from another week")
+  claim result == @problem.position(request) and result < @problem.requests.size
+
+  @problem.requests.find(request) else panic("the request is from another week")
 }
 
 fn Packing.is_pinned(self, batch: Size) -> Bool { @problem.requests[batch].batch.pin is not none }
 
 fn Packing.order_with(self, day: Size, request: Request) -> Order {
+  claim day < @orders.size and @problem.position(request) < @problem.requests.size
+  claim every batch: Size {
+    result.count_of(batch)
+      == @orders[day].count_of(batch) + Int(batch == @problem.position(request))
+  }
+
   var order = copy @orders[day]
   @problem.sequencer.insert(edit order, @position_of(request))
   @problem.sequencer.shortest(order)
@@ -66,12 +103,15 @@ fn Packing.days_to_try(self, request: Request) -> List<Size> {
 // The packing with one more batch, or none if no room can be found.
 pub fn Packing.fit_in(self, request: Request) -> Packing? {
   claim if result is some(fuller) { fuller.week() == @week() }
+  claim if result is some(fuller) and @keeps_pins() { fuller.keeps_pins() }
 
   @fit_by_trading(request) else @fit_by_dealing(request)
 }
 
 // A day that's full still takes the batch if it can trade its way back within its hours.
 fn Packing.fit_by_trading(self, request: Request) -> Packing? {
+  claim if result is some(fuller) { fuller.moves_no_pin_of(self) }
+
   if @spare_by_day().sum() < request.batch.minutes { return none }
   for day in @days_to_try(request) {
     var attempt = copy self
@@ -88,6 +128,8 @@ fn Packing.fit_by_trading(self, request: Request) -> Packing? {
 // Trading misses room that takes several moves at once. This tries every arrangement, as long as
 // there are few enough batches.
 fn Packing.fit_by_dealing(self, request: Request) -> Packing? {
+  claim if result is some(fuller) { fuller.moves_no_pin_of(self) }
+
   if @orders.sum(order => order.size) >= most_searched_exactly { return none }
   batches = @orders.flat_map(order => order) + [@position_of(request)]
   if @is_hopeless(batches) { return none }
@@ -122,22 +164,44 @@ fn Packing.room_on(self, day: Size, batches: [Size]) -> Room {
 
 // A trade only slots a batch in, since the exact search is too slow to run for each one.
 fn Packing.resequence_changed_days(edit self, before: Packing) {
+  claim identical(@problem, old @problem)
+  claim every day, order in @orders {
+    every batch: Size { order.count_of(batch) == (old @orders)[day].count_of(batch) }
+  }
+
   for day, order in before.orders {
     if @orders[day] != order { @orders[day] = @problem.sequencer.shortest(@orders[day]) }
   }
 }
 
 pub fn Packing.add(edit self, day: Size, request: Request) {
+  claim @week() == old @week()
+  claim every other_day: Size {
+    every other: Request {
+      @times_on(other_day, other)
+        == (old self).times_on(other_day, other) + Int(other_day == day and other == request)
+    }
+  }
+
   @orders[day] = @order_with(day, request)
 }
 
 pub fn Packing.search_harder(edit self, day: Size) {
+  claim @week() == old @week()
+  claim every any_day: Size {
+    every request: Request {
+      @times_on(any_day, request) == (old self).times_on(any_day, request)
+    }
+  }
+
   @orders[day] =
     @problem.sequencer.shortest(@orders[day], most_searched: most_pins_searched_exactly)
 }
 
 // Moves and swaps unpinned batches between days, until no one trade would help.
 fn Packing.rearrange(edit self) {
+  claim @moves_no_pin_of(old self)
+
   var has_traded = true
   while has_traded {
     has_traded = false
@@ -152,12 +216,28 @@ fn Packing.rearrange(edit self) {
 // A day's side of a trade: the batch that it gives up, if any, and those that it keeps.
 data Offer { gives: Size?, keeps: Order, length: Int }
 
+// No pin is offered, and the day keeps all but what it gives.
+spec fn Offer.is_from(self, order: [Size], problem: Problem) -> Bool {
+  opaque
+
+  (@gives is none
+      or (@gives is some(given)
+        and given < problem.requests.size
+        and problem.requests[given].batch.pin is none))
+    and every batch: Size {
+      @keeps.count_of(batch) + Int(@gives == batch) == order.count_of(batch)
+    }
+}
+
 fn Packing.offers(self, day: Size) -> List<Offer> {
+  claim day < @orders.size and every offer in result { offer.is_from(@orders[day], @problem) }
+
   order = @orders[day]
   var offers: List<Offer> = [Offer { gives: none, keeps: order, length: @length(order) }]
-  for batch in order {
+  for at, batch in order {
     if @is_pinned(batch) { continue }
-    keeps = order.filter(other => other != batch)
+    var keeps = copy order
+    keeps.remove(at)
     offers.push(Offer { gives: batch, length: @length(keeps), keeps })
   }
 
@@ -170,12 +250,21 @@ fn Packing.spare_after(self, day: Size, own: Offer, other: Offer) -> Int {
 }
 
 fn Packing.accept(edit self, day: Size, own: Offer, other: Offer) {
+  claim identical(@problem, old @problem) and day < @orders.size
+  claim @orders == (old @orders).with_item_at(day, @orders[day])
+  claim every batch: Size {
+    @orders[day].count_of(batch) == own.keeps.count_of(batch) + Int(other.gives == batch)
+  }
+
   @orders[day] = own.keeps
   if other.gives is some(batch) { @problem.sequencer.insert(edit @orders[day], batch) }
 }
 
 // Makes the first trade between two days that helps, and returns whether there was one.
 fn Packing.trade(edit self, first: Size, second: Size) -> Bool {
+  require first != second
+  claim @moves_no_pin_of(old self)
+
   before = merit(@spare(first), @spare(second))
   (first_offers, second_offers) = (@offers(first), @offers(second))
   for ours in first_offers {
@@ -198,11 +287,18 @@ fn merit(first: Int, second: Int) -> (Int, Int) { (min(first, 0) + min(second, 0
 // No day may be overbooked.
 pub fn Packing.schedule(self) -> Schedule {
   claim result.is_for(@week())
+  claim if @keeps_pins() { result.keeps_pins(@week()) }
 
   week = @problem.week
   var days = List<Timetable>()
   for day, order in @orders {
-    timetable = Timetable(week.open_days[day], week.times, order.map(at => @problem.requests[at]))
+    invariant every at, done in days {
+      every request: Request { done.order().count_of(request) == @times_on(at, request) }
+    }
+
+    requests = order.map(at => @problem.requests[at])
+    proof @problem.counting(order, requests)
+    timetable = Timetable(week.open_days[day], week.times, requests)
     days.push(timetable else panic("a day was overbooked"))
   }
 

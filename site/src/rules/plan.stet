@@ -23,6 +23,7 @@ pub type Plan {
   // So what's proved of a timetable holds for the week that was entered, in the replay too.
   claim @schedule.is_for(@week) and @pins_alone.is_for(@week)
   claim every round in @rounds { round.schedule.is_for(@week) }
+  claim @schedule.keeps_pins(@week)
 
 pub fn Plan.new(take week: Week) -> Plan fails PinRefusal {
   claim if succeeds { result.week == old week }
@@ -67,14 +68,20 @@ pub fn pins_fit(week: Week) -> Bool {
 }
 
 fn pack_pins(week: Week) -> Packing fails PinRefusal {
+  claim if succeeds { result.week() == week and result.keeps_pins() }
+
   var packing = Packing(week)
-  for request in week.requests() {
+  requests = week.requests()
+  for at, request in requests {
+    invariant has_the_pins_among(requests[..at], packing, week)
+
     day = request.batch.pin else continue
-    position = week.open_days.find_where(hours => hours.day == day)
-    packing.add(position else fail PinRefusal.closed(day), request)
+    packing.add(week.pinned_day(request) else fail PinRefusal.closed(day), request)
   }
 
   for position, hours in week.open_days {
+    invariant has_the_pins_among(requests, packing, week)
+
     if packing.spare(position) < 0 { packing.search_harder(position) }
     spare = packing.spare(position)
     if spare < 0 {
@@ -83,6 +90,19 @@ fn pack_pins(week: Week) -> Packing fails PinRefusal {
   }
 
   packing
+}
+
+spec fn has_the_pins_among(requests: [Request], packing: Packing, week: Week) -> Bool {
+  packing.week() == week
+    and every request in requests {
+      request.batch.pin is none or week.pinned_day(request) is not none
+    }
+    and every day: Size {
+      every request: Request {
+        packing.times_on(day, request)
+          == if week.pinned_day(request) == day { requests.count_of(request) } else { 0 }
+      }
+    }
 }
 
 fn explain(request: Request, rounds: Rounds, week: Week) -> LeftOut {

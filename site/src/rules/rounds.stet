@@ -19,9 +19,11 @@ pub type Rounds {
 }
   claim @schedule.is_for(@packing.week())
   claim every round in @played { round.schedule.is_for(@packing.week()) }
+  claim @packing.keeps_pins() and @schedule.keeps_pins(@packing.week())
 
 // Whatever is packed already counts toward its maker's share.
 pub fn play_rounds(take packing: Packing, take waiting: List<Request>) -> Rounds {
+  proved require packing.keeps_pins()
   claim result.packing.week() == old packing.week()
 
   var rounds = Rounds { schedule: Frozen.of(packing.schedule()), packing, waiting }

@@ -1,7 +1,7 @@
 // A week's timetables, and what they cost each maker.
 import ./shares { Share }
 import ./timetable { Slot, Timetable }
-import ./week { Week, Weekday }
+import ./week { Request, Week, Weekday }
 
 pub data Account { freezing: Int = 0, cleaning: Int = 0 }
 
@@ -22,6 +22,17 @@ pub spec fn Schedule.is_for(self, week: Week) -> Bool {
         and day.times == week.times
         and every slot in day.slots { week.lists(slot.request) }
     }
+}
+
+// Every pinned batch is frozen on the day that it's pinned to.
+pub spec fn Schedule.keeps_pins(self, week: Week) -> Bool {
+  opaque
+
+  every request: Request {
+    if week.lists(request) and request.batch.pin is some(pin) {
+      any day in @days { day.hours.day == pin and day.order().has(request) }
+    }
+  }
 }
 
 // The minutes charged to makers add up exactly to freezing plus cleaning.

@@ -67,6 +67,8 @@ pub type Timetable {
   claim every slot in @slots { @hours.opens <= slot.start and slot.end() <= @hours.closes }
   claim @slots.sum(slot => slot.minutes()) <= @hours.closes - @hours.opens
 
+pub spec fn Timetable.order(self) -> [Request] { @slots.map(slot => slot.request) }
+
 // How long these batches take in this order, with their cleaning.
 pub fn minutes_needed(order: [Request], times: CleaningTimes) -> Int {
   var minutes = 0

@@ -55,10 +55,22 @@ pub spec fn Week.lists(self, request: Request) -> Bool {
 
 pub fn Week.requests(self) -> List<Request> {
   claim every request in result { @lists(request) }
+  claim every request: Request { result.count_of(request) == Int(@lists(request)) }
 
   var requests = List<Request>()
   for position, maker in @makers {
-    for rank, batch in maker.batches { requests.push(Request { maker: position, rank, batch }) }
+    invariant every it: Request {
+      requests.count_of(it) == Int(@lists(it) and it.maker < position)
+    }
+
+    for rank, batch in maker.batches {
+      invariant every it: Request {
+        is_done = it.maker < position or (it.maker == position and it.rank < rank)
+        requests.count_of(it) == Int(@lists(it) and is_done)
+      }
+
+      requests.push(Request { maker: position, rank, batch })
+    }
   }
 
   requests
@@ -72,6 +84,17 @@ pub fn Week.maker(self, id: Int) -> Maker? { @makers.first_where(maker => maker.
 
 pub fn Week.hours_on(self, day: Weekday) -> Hours? {
   @open_days.first_where(hours => hours.day == day)
+}
+
+// The position among the open days of the one that the batch is pinned to.
+pub fn Week.pinned_day(self, request: Request) -> Size? {
+  claim if result is some(at) {
+    at < @open_days.size and request.batch.pin == @open_days[at].day
+  }
+
+  claim (result is none) == every hours in @open_days { request.batch.pin != hours.day }
+
+  @open_days.find_where(hours => request.batch.pin == hours.day)
 }
 
 pub fn Week.pinned(self) -> List<Request> {
