@@ -21,6 +21,19 @@ pub spec fn Packing.times_on(self, day: Int, request: Request) -> Int {
   if 0 <= day < @orders.size { @orders[day].count_of(@problem.position(request)) } else { 0 }
 }
 
+spec fn times_in(orders: [Order], batch: Size) -> Int { orders.sum(order => order.count_of(batch)) }
+
+pub spec fn Packing.times_placed(self, request: Request) -> Int {
+  times_in(@orders, @problem.position(request))
+}
+
+spec fn Packing.has_just_gained(self, request: Request, before: Packing) -> Bool {
+  gained = before.problem.position(request)
+  gained < before.problem.requests.size and every batch: Size {
+    times_in(@orders, batch) == times_in(before.orders, batch) + Int(batch == gained)
+  }
+}
+
 pub spec fn Packing.keeps_pins(self) -> Bool {
   opaque
 
@@ -43,6 +56,7 @@ spec fn Packing.moves_no_pin_of(self, before: Packing) -> Bool {
 
 pub fn Packing.new(week: Week) -> Packing {
   claim result.week() == week
+  claim every request: Request { result.times_placed(request) == 0 }
   claim every day: Size {
     every request: Request { result.times_on(day, request) == 0 }
   }
@@ -69,7 +83,7 @@ fn Packing.position_of(self, request: Request) -> Size {
   @problem.requests.find(request) else panic("the request is from another week")
 }
 
-fn Packing.is_pinned(self, batch: Size) -> Bool { @problem.requests[batch].batch.pin is not none }
+fn Problem.has_pin(self, batch: Size) -> Bool { @requests.get(batch)?.batch.pin is not none }
 
 fn Packing.order_with(self, day: Size, request: Request) -> Order {
   claim day < @orders.size and @problem.position(request) < @problem.requests.size
@@ -102,8 +116,14 @@ fn Packing.days_to_try(self, request: Request) -> List<Size> {
 
 // The packing with one more batch, or none if no room can be found.
 pub fn Packing.fit_in(self, request: Request) -> Packing? {
+  require request.batch.pin is none
   claim if result is some(fuller) { fuller.week() == @week() }
   claim if result is some(fuller) and @keeps_pins() { fuller.keeps_pins() }
+  claim if result is some(fuller) {
+    every other: Request {
+      fuller.times_placed(other) == @times_placed(other) + Int(other == request)
+    }
+  }
 
   @fit_by_trading(request) else @fit_by_dealing(request)
 }
@@ -111,6 +131,7 @@ pub fn Packing.fit_in(self, request: Request) -> Packing? {
 // A day that's full still takes the batch if it can trade its way back within its hours.
 fn Packing.fit_by_trading(self, request: Request) -> Packing? {
   claim if result is some(fuller) { fuller.moves_no_pin_of(self) }
+  claim if result is some(fuller) { fuller.has_just_gained(request, self) }
 
   if @spare_by_day().sum() < request.batch.minutes { return none }
   for day in @days_to_try(request) {
@@ -128,21 +149,63 @@ fn Packing.fit_by_trading(self, request: Request) -> Packing? {
 // Trading misses room that takes several moves at once. This tries every arrangement, as long as
 // there are few enough batches.
 fn Packing.fit_by_dealing(self, request: Request) -> Packing? {
+  require request.batch.pin is none
   claim if result is some(fuller) { fuller.moves_no_pin_of(self) }
+  claim if result is some(fuller) { fuller.has_just_gained(request, self) }
 
   if @orders.sum(order => order.size) >= most_searched_exactly { return none }
   batches = @orders.flat_map(order => order) + [@position_of(request)]
+  prove every other: Size {
+    batches.count_of(other) == times_in(@orders, other) + Int(other == @problem.position(request))
+  } by {
+    joining(@orders, other)
+  }
+
   if @is_hopeless(batches) { return none }
   rooms = List.filled_by(@orders.size, day => @room_on(day, batches))
   hands = try deal(@problem.sequencer.shortest_lengths(batches), rooms)
-  var orders = @orders.map(order => order.filter(batch => @is_pinned(batch)))
+  var orders = @pins_by_day()
   for at, batch in batches {
-    if not @is_pinned(batch) { orders[holder_of(at, hands)].push(batch) }
+    invariant every other: Size {
+      times_in(orders, other)
+        == if @problem.has_pin(other) {
+          times_in(@orders, other)
+        } else {
+          batches[..at].count_of(other)
+        }
+    }
+
+    if not @problem.has_pin(batch) { orders[holder_of(at, hands)].push(batch) }
   }
 
   var dealt = Packing { problem: @problem, orders }
   dealt.resequence_changed_days(self)
   dealt
+}
+
+fn Packing.pins_by_day(self) -> List<Order> {
+  claim result.size == @orders.size
+  claim every day, pins in result {
+    every batch: Size {
+      pins.count_of(batch) == if @problem.has_pin(batch) { @orders[day].count_of(batch) } else { 0 }
+    }
+  }
+
+  claim every batch: Size {
+    times_in(result, batch) == if @problem.has_pin(batch) { times_in(@orders, batch) } else { 0 }
+  }
+
+  var pins = List<Order>()
+  for day, order in @orders {
+    invariant every batch: Size {
+      times_in(pins, batch)
+        == if @problem.has_pin(batch) { times_in(@orders[..day], batch) } else { 0 }
+    }
+
+    pins.push(order.filter(batch => @problem.has_pin(batch)))
+  }
+
+  pins
 }
 
 // Whether the batches would be too long even with no cleaning but the closing washes.
@@ -156,7 +219,7 @@ fn Packing.is_hopeless(self, batches: [Size]) -> Bool {
 fn Packing.room_on(self, day: Size, batches: [Size]) -> Room {
   var barred = 0
   for at, batch in batches {
-    if @is_pinned(batch) and not @orders[day].has(batch) { barred |= 1 << at }
+    if @problem.has_pin(batch) and not @orders[day].has(batch) { barred |= 1 << at }
   }
 
   Room { minutes: @capacity(day), barred }
@@ -165,6 +228,7 @@ fn Packing.room_on(self, day: Size, batches: [Size]) -> Room {
 // A trade only slots a batch in, since the exact search is too slow to run for each one.
 fn Packing.resequence_changed_days(edit self, before: Packing) {
   claim identical(@problem, old @problem)
+  claim every batch: Size { times_in(@orders, batch) == times_in(old @orders, batch) }
   claim every day, order in @orders {
     every batch: Size { order.count_of(batch) == (old @orders)[day].count_of(batch) }
   }
@@ -176,6 +240,11 @@ fn Packing.resequence_changed_days(edit self, before: Packing) {
 
 pub fn Packing.add(edit self, day: Size, request: Request) {
   claim @week() == old @week()
+  claim @has_just_gained(request, old self)
+  claim every other: Request {
+    @times_placed(other) == (old self).times_placed(other) + Int(other == request)
+  }
+
   claim every other_day: Size {
     every other: Request {
       @times_on(other_day, other)
@@ -188,6 +257,7 @@ pub fn Packing.add(edit self, day: Size, request: Request) {
 
 pub fn Packing.search_harder(edit self, day: Size) {
   claim @week() == old @week()
+  claim every request: Request { @times_placed(request) == (old self).times_placed(request) }
   claim every any_day: Size {
     every request: Request {
       @times_on(any_day, request) == (old self).times_on(any_day, request)
@@ -201,6 +271,7 @@ pub fn Packing.search_harder(edit self, day: Size) {
 // Moves and swaps unpinned batches between days, until no one trade would help.
 fn Packing.rearrange(edit self) {
   claim @moves_no_pin_of(old self)
+  claim every batch: Size { times_in(@orders, batch) == times_in(old @orders, batch) }
 
   var has_traded = true
   while has_traded {
@@ -220,13 +291,10 @@ data Offer { gives: Size?, keeps: Order, length: Int }
 spec fn Offer.is_from(self, order: [Size], problem: Problem) -> Bool {
   opaque
 
-  (@gives is none
-      or (@gives is some(given)
-        and given < problem.requests.size
-        and problem.requests[given].batch.pin is none))
-    and every batch: Size {
-      @keeps.count_of(batch) + Int(@gives == batch) == order.count_of(batch)
-    }
+  if @gives is some(given) and problem.has_pin(given) { return false }
+  every batch: Size {
+    @keeps.count_of(batch) + Int(@gives == batch) == order.count_of(batch)
+  }
 }
 
 fn Packing.offers(self, day: Size) -> List<Offer> {
@@ -235,7 +303,7 @@ fn Packing.offers(self, day: Size) -> List<Offer> {
   order = @orders[day]
   var offers: List<Offer> = [Offer { gives: none, keeps: order, length: @length(order) }]
   for at, batch in order {
-    if @is_pinned(batch) { continue }
+    if @problem.has_pin(batch) { continue }
     var keeps = copy order
     keeps.remove(at)
     offers.push(Offer { gives: batch, length: @length(keeps), keeps })
@@ -264,6 +332,7 @@ fn Packing.accept(edit self, day: Size, own: Offer, other: Offer) {
 fn Packing.trade(edit self, first: Size, second: Size) -> Bool {
   require first != second
   claim @moves_no_pin_of(old self)
+  claim every batch: Size { times_in(@orders, batch) == times_in(old @orders, batch) }
 
   before = merit(@spare(first), @spare(second))
   (first_offers, second_offers) = (@offers(first), @offers(second))
@@ -287,11 +356,17 @@ fn merit(first: Int, second: Int) -> (Int, Int) { (min(first, 0) + min(second, 0
 // No day may be overbooked.
 pub fn Packing.schedule(self) -> Schedule {
   claim result.is_for(@week())
+  claim every request: Request { result.times_frozen(request) == @times_placed(request) }
   claim if @keeps_pins() { result.keeps_pins(@week()) }
 
   week = @problem.week
   var days = List<Timetable>()
   for day, order in @orders {
+    invariant every request: Request {
+      days.sum(done => done.order().count_of(request))
+        == times_in(@orders[..day], @problem.position(request))
+    }
+
     invariant every at, done in days {
       every request: Request { done.order().count_of(request) == @times_on(at, request) }
     }

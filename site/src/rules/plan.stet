@@ -24,6 +24,11 @@ pub type Plan {
   claim @schedule.is_for(@week) and @pins_alone.is_for(@week)
   claim every round in @rounds { round.schedule.is_for(@week) }
   claim @schedule.keeps_pins(@week)
+  // Each batch that was entered is either frozen once, or has one note.
+  claim every request: Request {
+    notes = @left_out.map(note => note.request).count_of(request)
+    @schedule.times_frozen(request) + notes == Int(@week.lists(request))
+  }
 
 pub fn Plan.new(take week: Week) -> Plan fails PinRefusal {
   claim if succeeds { result.week == old week }
@@ -32,6 +37,7 @@ pub fn Plan.new(take week: Week) -> Plan fails PinRefusal {
   pins_alone = Frozen.of(packing.schedule())
   rounds = play_rounds(packing, week.requests().filter(request => request.batch.pin is none))
   left_out = rounds.waiting.map(request => explain(request, rounds, week))
+  prove left_out.map(note => note.request) == rounds.waiting
   Plan { week, pins_alone, rounds: rounds.played, schedule: rounds.schedule, left_out }
 }
 
@@ -69,6 +75,11 @@ pub fn pins_fit(week: Week) -> Bool {
 
 fn pack_pins(week: Week) -> Packing fails PinRefusal {
   claim if succeeds { result.week() == week and result.keeps_pins() }
+  claim if succeeds {
+    every request: Request {
+      result.times_placed(request) == Int(week.lists(request) and request.batch.pin is not none)
+    }
+  }
 
   var packing = Packing(week)
   requests = week.requests()
@@ -97,6 +108,10 @@ spec fn has_the_pins_among(requests: [Request], packing: Packing, week: Week) ->
     and every request in requests {
       request.batch.pin is none or week.pinned_day(request) is not none
     }
+    and every request: Request {
+      packing.times_placed(request)
+        == if request.batch.pin is none { 0 } else { requests.count_of(request) }
+    }
     and every day: Size {
       every request: Request {
         packing.times_on(day, request)
@@ -106,6 +121,8 @@ spec fn has_the_pins_among(requests: [Request], packing: Packing, week: Week) ->
 }
 
 fn explain(request: Request, rounds: Rounds, week: Week) -> LeftOut {
+  claim result.request == request
+
   misses = List.filled_by(week.open_days.size, at => NearMiss {
     day: week.open_days[at].day,
     needed: rounds.packing.minutes_added(at, request),

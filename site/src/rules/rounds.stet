@@ -20,10 +20,20 @@ pub type Rounds {
   claim @schedule.is_for(@packing.week())
   claim every round in @played { round.schedule.is_for(@packing.week()) }
   claim @packing.keeps_pins() and @schedule.keeps_pins(@packing.week())
+  claim are_all_accounted_for(@packing, @waiting)
+  claim every request: Request {
+    @schedule.times_frozen(request) == @packing.times_placed(request)
+  }
+
+spec fn are_all_accounted_for(packing: Packing, waiting: [Request]) -> Bool {
+  every request: Request {
+    packing.times_placed(request) + waiting.count_of(request) == Int(packing.week().lists(request))
+  }
+}
 
 // Whatever is packed already counts toward its maker's share.
 pub fn play_rounds(take packing: Packing, take waiting: List<Request>) -> Rounds {
-  proved require packing.keeps_pins()
+  proved require packing.keeps_pins() and are_all_accounted_for(packing, waiting)
   claim result.packing.week() == old packing.week()
 
   var rounds = Rounds { schedule: Frozen.of(packing.schedule()), packing, waiting }
@@ -45,9 +55,13 @@ fn Rounds.play_one(edit self) -> Bool {
   @note_missed_turns(award, used)
   winner = award else return false
 
+  prove @waiting.count_of(winner) == 1 by {
+    prove queue.count_of(winner) > 0 and @packing.times_placed(winner) >= 0
+  }
+
   @packing = @packing.fit_in(winner) else panic("the winner was found to fit")
   @schedule = Frozen.of(@packing.schedule())
-  @waiting.retain(request => request.batch.id != winner.batch.id)
+  @waiting.retain(request => request != winner)
   @played.push(Round { winner, used, schedule: @schedule })
   true
 }

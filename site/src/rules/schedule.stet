@@ -35,6 +35,10 @@ pub spec fn Schedule.keeps_pins(self, week: Week) -> Bool {
   }
 }
 
+pub spec fn Schedule.times_frozen(self, request: Request) -> Int {
+  @days.sum(day => day.order().count_of(request))
+}
+
 // The minutes charged to makers add up exactly to freezing plus cleaning.
 spec fn add_up(accounts: [Account], slots: [Slot]) -> Bool {
   accounts.sum(it => it.freezing) == slots.sum(it => it.request.batch.minutes)

@@ -28,3 +28,9 @@ proof fn Problem.counting(self, order: [Size], requests: [Request]) {
     @counting(order[..order.size - 1], requests[..order.size - 1])
   }
 }
+
+proof fn joining(orders: [Order], batch: Size) {
+  claim orders.flat_map(order => order).count_of(batch) == times_in(orders, batch)
+
+  if orders.size > 0 { joining(orders[..orders.size - 1], batch) }
+}
