@@ -2,7 +2,7 @@
 import ./dealing { Room, deal, holder_of }
 import ./schedule { Schedule }
 import ./sequencing { Order, Sequencer, most_pins_searched_exactly, most_searched_exactly }
-import ./timetable { Timetable }
+import ./timetable { Timetable, time_taken }
 import ./week { Request, Week }
 
 part proofs/positions
@@ -10,6 +10,7 @@ part proofs/positions
 type Problem { week: Week, requests: List<Request>, sequencer: Sequencer }
   claim every request in @requests { @week.lists(request) }
   claim every request: Request { @requests.count_of(request) == Int(@week.lists(request)) }
+  claim @sequencer.is_for(@requests, @week.times)
 
 // `orders` has an entry for each of the week's open days.
 pub type Packing { problem: Frozen<Problem>, orders: List<Order> }
@@ -40,6 +41,16 @@ pub spec fn Packing.keeps_pins(self) -> Bool {
   every request: Request {
     if @week().lists(request) and request.batch.pin is not none {
       @week().pinned_day(request) is some(day) and @times_on(day, request) > 0
+    }
+  }
+}
+
+// No order of the day's batches would leave more time, unless there are too many to search.
+pub spec fn Packing.leaves_most_spare(self, day: Size) -> Bool {
+  day < @orders.size and every other: List<Request> {
+    is_same_batches = every request: Request { other.count_of(request) == @times_on(day, request) }
+    if is_same_batches and other.size <= most_pins_searched_exactly {
+      @problem.sequencer.takes(@orders[day]) <= time_taken(other, @week().times)
     }
   }
 }
@@ -256,6 +267,7 @@ pub fn Packing.add(edit self, day: Size, request: Request) {
 }
 
 pub fn Packing.search_harder(edit self, day: Size) {
+  claim @leaves_most_spare(day)
   claim @week() == old @week()
   claim every request: Request { @times_placed(request) == (old self).times_placed(request) }
   claim every any_day: Size {
@@ -266,6 +278,7 @@ pub fn Packing.search_harder(edit self, day: Size) {
 
   @orders[day] =
     @problem.sequencer.shortest(@orders[day], most_searched: most_pins_searched_exactly)
+  proof @leaving_most_spare(day)
 }
 
 // Moves and swaps unpinned batches between days, until no one trade would help.

@@ -2,6 +2,7 @@
 import ./packing { Packing }
 import ./rounds { MissedTurn, Round, Rounds, play_rounds }
 import ./schedule { Schedule }
+import ./timetable { time_taken }
 import ./week { Request, Week, Weekday }
 
 // The day that comes closest to holding a batch. `needed` counts the cleaning that it would add.
@@ -12,6 +13,37 @@ pub data LeftOut { request: Request, turn: MissedTurn, near_miss: NearMiss? }
 
 // Why a day can't hold the batches that are pinned to it.
 pub type PinRefusal = closed(day: Weekday) | overbooked(day: Weekday, needed: Int, available: Int)
+
+// A pin is refused only if its day is closed, or no order of that day's pins would fit. With more
+// than sixteen on the day, `needed` is an estimate.
+pub spec fn PinRefusal.is_true_of(self, week: Week) -> Bool {
+  opaque
+
+  match self {
+    :closed(day) => {
+      (every hours in week.open_days { hours.day != day })
+        and any request: Request { week.lists(request) and request.batch.pin == day }
+    }
+    :overbooked(day, needed, available) => any at, hours in week.open_days {
+      hours.day == day
+        and available == hours.closes - hours.opens
+        and needed > available
+        and pins_take_at_least(needed, at, week)
+    }
+  }
+}
+
+spec fn pins_take_at_least(minutes: Int, day: Size, week: Week) -> Bool {
+  opaque
+
+  every order: List<Request> {
+    has_the_pins = every request: Request {
+      order.count_of(request) == Int(week.lists(request) and week.pinned_day(request) == day)
+    }
+
+    if has_the_pins and order.size <= 16 { minutes <= time_taken(order, week.times) }
+  }
+}
 
 pub type Plan {
   pub readonly week: Week,
@@ -32,6 +64,7 @@ pub type Plan {
 
 pub fn Plan.new(take week: Week) -> Plan fails PinRefusal {
   claim if succeeds { result.week == old week }
+  claim if fails PinRefusal(refusal) { refusal.is_true_of(old week) }
 
   packing = pack_pins(week)
   pins_alone = Frozen.of(packing.schedule())
@@ -46,6 +79,7 @@ pub fn Plan.new(take week: Week) -> Plan fails PinRefusal {
 pub fn Plan.revise(edit self, week: Week) fails PinRefusal {
   // A pin that can't fit is refused with the plan left intact.
   claim if fails { identical(self, old self) } else { @week == week }
+  claim if fails PinRefusal(refusal) { refusal.is_true_of(week) }
 
   self = Plan(week)
 }
@@ -74,6 +108,7 @@ pub fn pins_fit(week: Week) -> Bool {
 }
 
 fn pack_pins(week: Week) -> Packing fails PinRefusal {
+  claim if fails PinRefusal(refusal) { refusal.is_true_of(week) }
   claim if succeeds { result.week() == week and result.keeps_pins() }
   claim if succeeds {
     every request: Request {
@@ -96,6 +131,7 @@ fn pack_pins(week: Week) -> Packing fails PinRefusal {
     if packing.spare(position) < 0 { packing.search_harder(position) }
     spare = packing.spare(position)
     if spare < 0 {
+      prove pins_take_at_least(hours.closes - hours.opens - spare, position, week)
       fail PinRefusal.overbooked(hours.day, hours.minutes() - spare, hours.minutes())
     }
   }

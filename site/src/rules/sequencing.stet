@@ -1,5 +1,6 @@
 // Finds the order of one day's batches that needs the least cleaning.
 import ./flavor { Flavor, cleaning_between }
+import ./timetable { time_taken }
 import ./week { CleaningTimes, Request }
 
 part proofs/lengths
@@ -37,7 +38,23 @@ pub type Sequencer { freezing: List<Int>, changeovers: List<List<Changeover>>, c
     }
   }
 
+pub spec fn Sequencer.is_for(self, requests: [Request], times: CleaningTimes) -> Bool {
+  opaque
+
+  @closing_wash == times.wash
+    and @freezing.size == requests.size
+    and every at, request in requests { @freezing.get(at) == request.batch.minutes }
+    and every from, first in requests {
+      every to, next in requests {
+        @step(from, to).minutes
+          == times.minutes_for(cleaning_between(first.batch.flavor, next.batch.flavor))
+      }
+    }
+}
+
 pub fn Sequencer.new(requests: [Request], times: CleaningTimes) -> Sequencer {
+  claim result.is_for(requests, times)
+
   flavors = requests.map(request => request.batch.flavor)
   Sequencer {
     freezing: requests.map(request => request.batch.minutes),
@@ -57,6 +74,10 @@ pub spec fn Sequencer.takes(self, order: [Size]) -> Int {
   (@freezing.get(first) else 0) + cleaning + @takes(order[1..])
 }
 
+pub spec fn Sequencer.knows(self, order: [Size]) -> Bool {
+  every batch in order { batch < @freezing.size }
+}
+
 pub spec fn Sequencer.is_shortest(self, order: [Size]) -> Bool {
   opaque
 
@@ -66,7 +87,7 @@ pub spec fn Sequencer.is_shortest(self, order: [Size]) -> Bool {
 }
 
 pub fn Sequencer.length(self, order: [Size]) -> Int {
-  claim result == @takes(order)
+  claim result == @takes(order) and @knows(order)
 
   var minutes = 0
   for at, batch in order {
@@ -114,7 +135,7 @@ pub fn Sequencer.shortest(
   most_searched: Size = most_searched_exactly,
 ) -> Order {
   claim every batch: Size { result.count_of(batch) == order.count_of(batch) }
-  claim @takes(result) <= @takes(order)
+  claim @knows(result) and @takes(result) <= @takes(order)
   claim if order.size <= most_searched { @is_shortest(result) }
 
   searched = min(order.size, most_searched)

@@ -70,9 +70,35 @@ pub type Timetable {
 pub spec fn Timetable.order(self) -> [Request] { @slots.map(slot => slot.request) }
 
 // How long these batches take in this order, with their cleaning.
+pub spec fn time_taken(order: [Request], times: CleaningTimes) -> Int {
+  first = order.first() else return 0
+  cleaning: Cleaning = if order.size == 1 {
+    :wash
+  } else {
+    cleaning_between(first.batch.flavor, order[1].batch.flavor)
+  }
+
+  first.batch.minutes + times.minutes_for(cleaning) + time_taken(order[1..], times)
+}
+
+// No other order of its batches would take less time.
+pub spec fn Timetable.is_shortest(self) -> Bool {
+  opaque
+
+  every other: List<Request> {
+    if is_permutation(other, @order()) {
+      @slots.sum(slot => slot.minutes()) <= time_taken(other, @times)
+    }
+  }
+}
+
 pub fn minutes_needed(order: [Request], times: CleaningTimes) -> Int {
+  claim result == time_taken(order, times)
+
   var minutes = 0
   for at, request in order {
+    invariant minutes + time_taken(order[at..], times) == time_taken(order, times)
+
     minutes += request.batch.minutes + times.minutes_for(cleaning_needed(order, at, at + 1))
   }
 
@@ -83,9 +109,14 @@ pub fn minutes_needed(order: [Request], times: CleaningTimes) -> Int {
 pub fn Timetable.new(hours: Hours, times: CleaningTimes, order: [Request]) -> Timetable? {
   claim if result is some(day) { day.hours == hours and day.times == times }
   claim if result is some(day) { day.slots.map(slot => slot.request) == order }
+  claim if result is some(day) {
+    day.slots.sum(slot => slot.minutes()) == time_taken(order, times)
+  }
 
   var slots = List<Slot>(), clock: Int = hours.opens
   for at, request in order {
+    invariant clock - hours.opens + time_taken(order[at..], times) == time_taken(order, times)
+    invariant clock - hours.opens == slots.sum(slot => slot.minutes())
     invariant every earlier, done in slots { go_to_the_causes(done.shares, order, earlier) }
 
     cleaning = cleaning_needed(order, at, at + 1)

@@ -28,3 +28,18 @@ proof fn Sequencer.cheaper_is_no_longer(self, cheaper: [Size], other: [Size], ba
     @cost_follows_minutes(other)
   }
 }
+
+// The sequencer's tables agree with a timetable.
+pub proof fn Sequencer.timing(
+  self,
+  all: [Request],
+  times: CleaningTimes,
+  order: [Size],
+  requests: [Request],
+) {
+  require @is_for(all, times) and order.size == requests.size
+  require every at, batch in order { batch < all.size and requests[at] == all[batch] }
+  claim @takes(order) == time_taken(requests, times)
+
+  if order.size > 0 { @timing(all, times, order[1..], requests[1..]) }
+}

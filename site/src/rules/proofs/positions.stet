@@ -34,3 +34,48 @@ proof fn joining(orders: [Order], batch: Size) {
 
   if orders.size > 0 { joining(orders[..orders.size - 1], batch) }
 }
+
+proof fn Problem.comparing(self, order: [Size], other: List<Request>) {
+  require every batch in order { batch < @requests.size }
+  require every request: Request {
+    other.count_of(request) == order.count_of(@position(request))
+  }
+
+  claim other.size == order.size
+  claim if @sequencer.is_shortest(order) {
+    @sequencer.takes(order) <= time_taken(other, @week.times)
+  }
+
+  positions = other.map(request => @position(request))
+  prove every request in other { @position(request) < @requests.size } by {
+    prove other.count_of(request) > 0
+  }
+
+  @counting(positions, other)
+  @sequencer.timing(@requests, @week.times, positions, other)
+  prove every batch, request in @requests {
+    positions.count_of(batch) == order.count_of(batch)
+  } by {
+    prove @position(request) == batch and other.count_of(request) == order.count_of(batch)
+  }
+
+  prove is_permutation(positions, order)
+}
+
+proof fn Packing.leaving_most_spare(self, day: Size) {
+  require day < @orders.size and @problem.sequencer.knows(@orders[day])
+  require @orders[day].size > most_pins_searched_exactly
+    or @problem.sequencer.is_shortest(@orders[day])
+  claim @leaves_most_spare(day)
+
+  prove every other: List<Request> {
+    is_same_batches = every request: Request { other.count_of(request) == @times_on(day, request) }
+    if is_same_batches and other.size <= most_pins_searched_exactly {
+      @problem.sequencer.takes(@orders[day]) <= time_taken(other, @week().times)
+    }
+  } by {
+    if every request: Request { other.count_of(request) == @times_on(day, request) } {
+      @problem.comparing(@orders[day], other)
+    }
+  }
+}
