@@ -45,6 +45,12 @@ pub spec fn Packing.keeps_pins(self) -> Bool {
   }
 }
 
+pub spec fn Packing.is_sequenced(self) -> Bool {
+  every order in @orders {
+    order.size > most_searched_exactly or @problem.sequencer.is_shortest(order)
+  }
+}
+
 // No order of the day's batches would leave more time, unless there are too many to search.
 pub spec fn Packing.leaves_most_spare(self, day: Size) -> Bool {
   day < @orders.size and every other: List<Request> {
@@ -66,7 +72,7 @@ spec fn Packing.moves_no_pin_of(self, before: Packing) -> Bool {
 }
 
 pub fn Packing.new(week: Week) -> Packing {
-  claim result.week() == week
+  claim result.week() == week and result.is_sequenced()
   claim every request: Request { result.times_placed(request) == 0 }
   claim every day: Size {
     every request: Request { result.times_on(day, request) == 0 }
@@ -130,6 +136,7 @@ pub fn Packing.fit_in(self, request: Request) -> Packing? {
   require request.batch.pin is none
   claim if result is some(fuller) { fuller.week() == @week() }
   claim if result is some(fuller) and @keeps_pins() { fuller.keeps_pins() }
+  claim if result is some(fuller) and @is_sequenced() { fuller.is_sequenced() }
   claim if result is some(fuller) {
     every other: Request {
       fuller.times_placed(other) == @times_placed(other) + Int(other == request)
@@ -142,6 +149,7 @@ pub fn Packing.fit_in(self, request: Request) -> Packing? {
 // A day that's full still takes the batch if it can trade its way back within its hours.
 fn Packing.fit_by_trading(self, request: Request) -> Packing? {
   claim if result is some(fuller) { fuller.moves_no_pin_of(self) }
+  claim if result is some(fuller) and @is_sequenced() { fuller.is_sequenced() }
   claim if result is some(fuller) { fuller.has_just_gained(request, self) }
 
   if @spare_by_day().sum() < request.batch.minutes { return none }
@@ -162,6 +170,7 @@ fn Packing.fit_by_trading(self, request: Request) -> Packing? {
 fn Packing.fit_by_dealing(self, request: Request) -> Packing? {
   require request.batch.pin is none
   claim if result is some(fuller) { fuller.moves_no_pin_of(self) }
+  claim if result is some(fuller) and @is_sequenced() { fuller.is_sequenced() }
   claim if result is some(fuller) { fuller.has_just_gained(request, self) }
 
   if @orders.sum(order => order.size) >= most_searched_exactly { return none }
@@ -238,6 +247,7 @@ fn Packing.room_on(self, day: Size, batches: [Size]) -> Room {
 
 // A trade only slots a batch in, since the exact search is too slow to run for each one.
 fn Packing.resequence_changed_days(edit self, before: Packing) {
+  claim if before.is_sequenced() and identical(before.problem, @problem) { @is_sequenced() }
   claim identical(@problem, old @problem)
   claim every batch: Size { times_in(@orders, batch) == times_in(old @orders, batch) }
   claim every day, order in @orders {
@@ -245,12 +255,19 @@ fn Packing.resequence_changed_days(edit self, before: Packing) {
   }
 
   for day, order in before.orders {
+    invariant if before.is_sequenced() and identical(before.problem, @problem) {
+      every done in 0..day {
+        @orders[done].size > most_searched_exactly or @problem.sequencer.is_shortest(@orders[done])
+      }
+    }
+
     if @orders[day] != order { @orders[day] = @problem.sequencer.shortest(@orders[day]) }
   }
 }
 
 pub fn Packing.add(edit self, day: Size, request: Request) {
   claim @week() == old @week()
+  claim if old @is_sequenced() { @is_sequenced() }
   claim @has_just_gained(request, old self)
   claim every other: Request {
     @times_placed(other) == (old self).times_placed(other) + Int(other == request)
@@ -269,6 +286,7 @@ pub fn Packing.add(edit self, day: Size, request: Request) {
 pub fn Packing.search_harder(edit self, day: Size) {
   claim @leaves_most_spare(day)
   claim @week() == old @week()
+  claim if old @is_sequenced() { @is_sequenced() }
   claim every request: Request { @times_placed(request) == (old self).times_placed(request) }
   claim every any_day: Size {
     every request: Request {
@@ -369,6 +387,7 @@ fn merit(first: Int, second: Int) -> (Int, Int) { (min(first, 0) + min(second, 0
 // No day may be overbooked.
 pub fn Packing.schedule(self) -> Schedule {
   claim result.is_for(@week())
+  claim if @is_sequenced() { result.has_shortest_days() }
   claim every request: Request { result.times_frozen(request) == @times_placed(request) }
   claim if @keeps_pins() { result.keeps_pins(@week()) }
 
@@ -380,6 +399,10 @@ pub fn Packing.schedule(self) -> Schedule {
         == times_in(@orders[..day], @problem.position(request))
     }
 
+    invariant if @is_sequenced() {
+      every done in days { done.slots.size > 10 or done.is_shortest() }
+    }
+
     invariant every at, done in days {
       every request: Request { done.order().count_of(request) == @times_on(at, request) }
     }
@@ -388,6 +411,7 @@ pub fn Packing.schedule(self) -> Schedule {
     proof @problem.counting(order, requests)
     timetable = Timetable(week.open_days[day], week.times, requests)
     days.push(timetable else panic("a day was overbooked"))
+    proof @problem.laying_out(order, days[day])
   }
 
   Schedule(days, week.makers.size)

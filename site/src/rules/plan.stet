@@ -56,6 +56,7 @@ pub type Plan {
   claim @schedule.is_for(@week) and @pins_alone.is_for(@week)
   claim every round in @rounds { round.schedule.is_for(@week) }
   claim @schedule.keeps_pins(@week)
+  claim @schedule.has_shortest_days()
   // Each batch that was entered is either frozen once, or has one note.
   claim every request: Request {
     notes = @left_out.map(note => note.request).count_of(request)
@@ -109,7 +110,10 @@ pub fn pins_fit(week: Week) -> Bool {
 
 fn pack_pins(week: Week) -> Packing fails PinRefusal {
   claim if fails PinRefusal(refusal) { refusal.is_true_of(week) }
-  claim if succeeds { result.week() == week and result.keeps_pins() }
+  claim if succeeds {
+    result.week() == week and result.keeps_pins() and result.is_sequenced()
+  }
+
   claim if succeeds {
     every request: Request {
       result.times_placed(request) == Int(week.lists(request) and request.batch.pin is not none)
@@ -141,6 +145,7 @@ fn pack_pins(week: Week) -> Packing fails PinRefusal {
 
 spec fn has_the_pins_among(requests: [Request], packing: Packing, week: Week) -> Bool {
   packing.week() == week
+    and packing.is_sequenced()
     and every request in requests {
       request.batch.pin is none or week.pinned_day(request) is not none
     }

@@ -20,6 +20,7 @@ pub type Rounds {
   claim @schedule.is_for(@packing.week())
   claim every round in @played { round.schedule.is_for(@packing.week()) }
   claim @packing.keeps_pins() and @schedule.keeps_pins(@packing.week())
+  claim @packing.is_sequenced() and @schedule.has_shortest_days()
   claim are_all_accounted_for(@packing, @waiting)
   claim every request: Request {
     @schedule.times_frozen(request) == @packing.times_placed(request)
@@ -33,7 +34,8 @@ spec fn are_all_accounted_for(packing: Packing, waiting: [Request]) -> Bool {
 
 // Whatever is packed already counts toward its maker's share.
 pub fn play_rounds(take packing: Packing, take waiting: List<Request>) -> Rounds {
-  proved require packing.keeps_pins() and are_all_accounted_for(packing, waiting)
+  proved require packing.keeps_pins() and packing.is_sequenced()
+  proved require are_all_accounted_for(packing, waiting)
   claim result.packing.week() == old packing.week()
 
   var rounds = Rounds { schedule: Frozen.of(packing.schedule()), packing, waiting }

@@ -35,6 +35,10 @@ pub spec fn Schedule.keeps_pins(self, week: Week) -> Bool {
   }
 }
 
+pub spec fn Schedule.has_shortest_days(self) -> Bool {
+  every day in @days { day.slots.size > 10 or day.is_shortest() }
+}
+
 pub spec fn Schedule.times_frozen(self, request: Request) -> Int {
   @days.sum(day => day.order().count_of(request))
 }

@@ -135,6 +135,7 @@ pub fn Sequencer.shortest(
   most_searched: Size = most_searched_exactly,
 ) -> Order {
   claim every batch: Size { result.count_of(batch) == order.count_of(batch) }
+  claim result.size == order.size
   claim @knows(result) and @takes(result) <= @takes(order)
   claim if order.size <= most_searched { @is_shortest(result) }
 

@@ -79,3 +79,23 @@ proof fn Packing.leaving_most_spare(self, day: Size) {
     }
   }
 }
+
+proof fn Problem.laying_out(self, order: [Size], day: Timetable) {
+  require day.times == @week.times and order.size == day.slots.size
+  require every at, batch in order {
+    batch < @requests.size and day.order()[at] == @requests[batch]
+  }
+
+  require day.slots.sum(slot => slot.minutes()) == time_taken(day.order(), day.times)
+  claim if @sequencer.is_shortest(order) { day.is_shortest() }
+
+  @sequencer.timing(@requests, @week.times, order, day.order())
+  @counting(order, day.order())
+  prove every other: List<Request> {
+    if is_permutation(other, day.order()) and @sequencer.is_shortest(order) {
+      @sequencer.takes(order) <= time_taken(other, day.times)
+    }
+  } by {
+    @comparing(order, other)
+  }
+}
