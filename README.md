@@ -25,22 +25,37 @@ The brief leaves these choices to the builder.
 - **Cleaning.** A full wash comes before any batch that lacks an allergen of the one before, and after each day's last batch. A color is rinsed out unless it's white or cream, or the next is the same or darker. Allergens are compared by name, so each nut is its own.
 - **Shared washes.** A cleaning is split evenly among the batches that haven't been cleaned up after, and that would each have needed it alone. So two pistachio batches share a wash, and the vanilla before them pays only if the next batch has no milk. The closing wash is split among the batches since the last wash.
 - **Rounds.** The maker who has been charged least gets their favorite batch that fits, and sits out if none does. Ties go to the maker who's listed first. Later batches can change the cleaning, so a turn goes by the charges when its round begins.
-- **Sequencing.** A day of up to ten batches gets its shortest order, and a longer day gets an estimate. Batches are moved and swapped between days while that helps. That's a local search, so it can miss a way to fit one more.
-- **Pins.** A pin holds a batch to a day. Pins are placed first and count toward their maker's share, and then the rounds are played afresh, so even pinning a batch where it is can move others. An edit that would break a pin is refused too. With over ten pins on one day, a refusal goes by the estimated order.
+- **Sequencing.** A day of up to ten batches gets its shortest order, and a longer day gets an estimate. Batches are moved and swapped between days while that helps. If that finds no room and fewer than ten are placed, every arrangement is tried. After the week's tenth batch, it can miss a way to fit one more.
+- **Pins.** A pin holds a batch to a day. Pins are placed first and count toward their maker's share, and then the rounds are played afresh, so even pinning a batch where it is can move others. An edit that would break a pin is refused too. With over sixteen pins on one day, a refusal goes by an estimated order.
 
 ## What's proved
 
-These hold for every input. The claims are in site/src/rules.
+These hold for every input, whenever planning finishes. That it always does, without a panic, is only tested. The claims are in site/src/rules, and those on `Plan` in plan.stet are the place to start.
 
-- **A batch never follows one that has an allergen it lacks without a full wash between them,** however many batches come in between. A day's last batch is followed by a wash, and every wash gets its full time (timetable.stet).
-- **The minutes charged to makers add up exactly to freezing plus cleaning.** Each maker is charged for just their own batches and their own shares of cleaning (schedule.stet). The shares of a cleaning differ by a minute at most (shares.stet). Choosing which batches share it is only tested.
-- **A day's batches and cleaning don't overlap, and are within its hours** (timetable.stet). The hours are checked each time that a day is laid out, and it's proved that no day gets past that check. That each day is given the hours and cleaning times that were entered, and that the search never proposes one that's too long, are only tested.
-- **A pin or an edit that's refused leaves the plan exactly as it was** (plan.stet). That the right pins are refused, and that the rest land on their days, is only tested.
-- **A turn goes to the maker who has used least,** among those with a batch that fits, and to their favorite such batch (turns.stet). Finding what fits, and giving each round the right charges, are only tested.
+- **A plan is for the week that was entered.** Its days, hours, cleaning times and batches are that week's, in every round of the replay too. Each batch is either frozen once or has one note (plan.stet).
+- **A batch never follows one that has an allergen it lacks without a full wash between them,** however many batches come in between. A day's last batch is followed by a wash, there are no other washes, and each gets its full time (timetable.stet).
+- **The minutes charged to makers add up exactly to freezing plus cleaning.** Each maker is charged for just their own batches and their own shares of cleaning (schedule.stet).
+- **A cleaning is charged to just the batches that caused it,** in shares that differ by a minute at most (shares.stet, timetable.stet). So nobody pays toward a wash between two batches unless they froze an allergen that the second one lacks.
+- **A day's batches and cleaning don't overlap, and are within its hours** (timetable.stet). The hours are checked each time that a day is laid out, and it's proved that no day gets past that check. That the search never proposes one that's too long is only tested.
+- **A pin that's accepted is frozen on its day, and a pin or an edit that's refused leaves the plan exactly as it was** (plan.stet).
+- **A pin is refused only if its day is closed, or no order of that day's pins fits,** for up to sixteen pins on a day (plan.stet).
+- **Each day of up to ten batches in a finished plan is in its shortest order** (plan.stet, sequencing.stet). That says nothing of how batches are divided among the days.
+- **A turn goes to the maker who has used least,** or the first listed if they tie, among those with a batch that fits, and to their favorite such batch (turns.stet). Finding what fits, and giving each round the right charges, are only tested.
+
+The proofs take as given which colors need a rinse. That rule, and who gets a cleaning's odd minutes, are only tested.
 
 ## What's only tested
 
-Generated weeks check that each batch is either frozen once or has a note, that pins are kept, and that nobody is passed over whose batch could be slotted into a day. The sequencing is compared with trying every order, for up to five batches. Examples check the rinses, the headline, the notes, and who gains or loses.
+model.tests has the rules again, written the slow way, with none of the planner's functions. Crowded weeks, with varied days, hours and cleaning times, are compared with it for:
+
+- each batch's start, its cleaning, and who pays how much, after every round;
+- each day's length and each refused pin, against every order of up to ten batches;
+- each turn, including ties and a maker's own choices, and the round that each note names;
+- each "it doesn't fit". For a week's first ten batches that's against every arrangement, and after those, against slotting the batch into a day as it stands.
+
+**Larger weeks do miss room.** Of 100 crowded weeks of thirteen batches, 5 leave out one that some arrangement could hold, and a test keeps that count. Weeks as large as the sample are too slow for the model, so their rate isn't known.
+
+Examples check the rinses, the headline, the notes' words, and who gains or loses.
 
 Nothing that the page draws is proved. Page tests read back the ribbons, bars, totals and run sheet of a week that was planned by hand, and try the forms, dragging, Undo, and two tabs at once.
 
@@ -48,6 +63,6 @@ The sample is planned in about 15 ms. A week of 100 batches takes about a third 
 
 ## The code
 
-In site/src, rules/ has the planning, words/ turns a plan into sentences, creamery.stet has the state, and views/ draws it.
+In site/src, rules/ has the planning, with its lemmas in rules/proofs/. words/ turns a plan into sentences, creamery.stet has the state, and views/ draws it.
 
 It uses Stet's look, data_table, sortable and its dragging, undo, icons, dialog, toasts, menus, tooltips, shortcuts and MultiSelect. Two parts that might have fit are left out. The ribbons aren't a sortable board, because the planner chooses a batch's place in its day. There are no tabs, because the page is meant to be read, and printed, from top to bottom.
