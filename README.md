@@ -42,7 +42,7 @@ These hold for every input, whenever planning finishes. That it always does, wit
 - **Each day of up to ten batches in a finished plan is in its shortest order** (plan.stet, sequencing.stet). That says nothing of how batches are divided among the days.
 - **A turn goes to the maker who has used least,** or the first listed if they tie, among those with a batch that fits, and to their favorite such batch (turns.stet). Finding what fits, and giving each round the right charges, are only tested.
 
-The proofs take as given which colors need a rinse. That rule, and who gets a cleaning's odd minutes, are only tested.
+The proofs begin with the week that's passed to the planner, so the forms, clicks and saves that make it are only tested. Which colors need a rinse, and who gets a cleaning's odd minutes, are only tested too.
 
 ## What's only tested
 

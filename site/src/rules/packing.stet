@@ -28,6 +28,7 @@ pub spec fn Packing.times_placed(self, request: Request) -> Int {
   times_in(@orders, @problem.position(request))
 }
 
+// It has all that it had before, and this one batch more.
 spec fn Packing.has_just_gained(self, request: Request, before: Packing) -> Bool {
   gained = before.problem.position(request)
   gained < before.problem.requests.size and every batch: Size {
@@ -45,6 +46,7 @@ pub spec fn Packing.keeps_pins(self) -> Bool {
   }
 }
 
+// Each day that's short enough to search is in its shortest order.
 pub spec fn Packing.is_sequenced(self) -> Bool {
   every order in @orders {
     order.size > most_searched_exactly or @problem.sequencer.is_shortest(order)
@@ -152,6 +154,7 @@ fn Packing.fit_by_trading(self, request: Request) -> Packing? {
   claim if result is some(fuller) and @is_sequenced() { fuller.is_sequenced() }
   claim if result is some(fuller) { fuller.has_just_gained(request, self) }
 
+  // Trading seldom saves enough cleaning to make up for too few spare minutes.
   if @spare_by_day().sum() < request.batch.minutes { return none }
   for day in @days_to_try(request) {
     var attempt = copy self
@@ -216,14 +219,7 @@ fn Packing.pins_by_day(self) -> List<Order> {
   }
 
   var pins = List<Order>()
-  for day, order in @orders {
-    invariant every batch: Size {
-      times_in(pins, batch)
-        == if @problem.has_pin(batch) { times_in(@orders[..day], batch) } else { 0 }
-    }
-
-    pins.push(order.filter(batch => @problem.has_pin(batch)))
-  }
+  for order in @orders { pins.push(order.filter(batch => @problem.has_pin(batch))) }
 
   pins
 }
@@ -255,12 +251,6 @@ fn Packing.resequence_changed_days(edit self, before: Packing) {
   }
 
   for day, order in before.orders {
-    invariant if before.is_sequenced() and identical(before.problem, @problem) {
-      every done in 0..day {
-        @orders[done].size > most_searched_exactly or @problem.sequencer.is_shortest(@orders[done])
-      }
-    }
-
     if @orders[day] != order { @orders[day] = @problem.sequencer.shortest(@orders[day]) }
   }
 }

@@ -55,6 +55,7 @@ pub type Plan {
   // So what's proved of a timetable holds for the week that was entered, in the replay too.
   claim @schedule.is_for(@week) and @pins_alone.is_for(@week)
   claim every round in @rounds { round.schedule.is_for(@week) }
+  // Each pin is on its day, and each day of up to ten batches is in its shortest order.
   claim @schedule.keeps_pins(@week)
   claim @schedule.has_shortest_days()
   // Each batch that was entered is either frozen once, or has one note.
@@ -143,6 +144,7 @@ fn pack_pins(week: Week) -> Packing fails PinRefusal {
   packing
 }
 
+// Just the pinned ones of these requests are packed, each on its own day.
 spec fn has_the_pins_among(requests: [Request], packing: Packing, week: Week) -> Bool {
   packing.week() == week
     and packing.is_sequenced()

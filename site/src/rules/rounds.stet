@@ -57,10 +57,6 @@ fn Rounds.play_one(edit self) -> Bool {
   @note_missed_turns(award, used)
   winner = award else return false
 
-  prove @waiting.count_of(winner) == 1 by {
-    prove queue.count_of(winner) > 0 and @packing.times_placed(winner) >= 0
-  }
-
   @packing = @packing.fit_in(winner) else panic("the winner was found to fit")
   @schedule = Frozen.of(@packing.schedule())
   @waiting.retain(request => request != winner)

@@ -77,13 +77,7 @@ fn charge(edit accounts: List<Account>, slot: Slot) {
   }
 
   accounts[slot.request.maker].freezing += slot.request.batch.minutes
-  spec start = accounts
-  for at, share in slot.shares {
-    invariant accounts.sum(it => it.cleaning)
-      == start.sum(it => it.cleaning) + slot.shares[..at].sum(it => it.minutes)
-
-    accounts[share.maker].cleaning += share.minutes
-  }
+  for share in slot.shares { accounts[share.maker].cleaning += share.minutes }
 }
 
 pub fn Schedule.new(take days: List<Timetable>, maker_count: Size) -> Schedule {

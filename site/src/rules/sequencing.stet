@@ -38,6 +38,7 @@ pub type Sequencer { freezing: List<Int>, changeovers: List<List<Changeover>>, c
     }
   }
 
+// Its tables are those of these requests and cleaning times.
 pub spec fn Sequencer.is_for(self, requests: [Request], times: CleaningTimes) -> Bool {
   opaque
 
@@ -67,7 +68,6 @@ fn Sequencer.cleaning_after(self, batch: Size, next: Size?) -> Int {
   if next is some(following) { @changeovers[batch][following].minutes } else { @closing_wash }
 }
 
-// The minutes from the first batch's start to the end of the closing wash.
 pub spec fn Sequencer.takes(self, order: [Size]) -> Int {
   first = order.first() else return 0
   cleaning = if order.size > 1 { @step(first, order[1]).minutes } else { @closing_wash }
@@ -86,13 +86,12 @@ pub spec fn Sequencer.is_shortest(self, order: [Size]) -> Bool {
   }
 }
 
+// The minutes from the first batch's start to the end of the closing wash.
 pub fn Sequencer.length(self, order: [Size]) -> Int {
   claim result == @takes(order) and @knows(order)
 
   var minutes = 0
   for at, batch in order {
-    invariant minutes + @takes(order[at..]) == @takes(order)
-
     minutes += @freezing[batch] + @cleaning_after(batch, order.get(at + 1))
   }
 
@@ -146,7 +145,6 @@ pub fn Sequencer.shortest(
       if is_permutation(other, order) { @takes(found) <= @takes(other) }
     }
   } by {
-    prove order[..searched] == order
     prove every other: Order {
       if is_permutation(other, order) { @takes(found) <= @takes(other) }
     } by {
@@ -154,13 +152,7 @@ pub fn Sequencer.shortest(
     }
   }
 
-  spec exact = found
-  for at in searched..order.size {
-    invariant every batch: Size { found.count_of(batch) == order[..at].count_of(batch) }
-    invariant at > searched or found == exact
-
-    @insert(edit found, order[at])
-  }
+  for at in searched..order.size { @insert(edit found, order[at]) }
 
   if @length(found) <= @length(order) { found } else { order }
 }
@@ -184,14 +176,12 @@ fn Sequencer.best_endings(self, batches: [Size]) -> Endings {
   step_costs = batches.map(first => batches.map(next => @changeovers[first][next].cost))
   var costs = List.filled((1 << count) * count, 0), seconds = List.filled(costs.size, Size(0))
   for set in 0..(1 << count) {
-    invariant @is_filled(batches, costs, seconds, set, 0)
-
     for first in 0..count {
+      // Every entry before this one is right, and it's worked out from those of a smaller set.
       invariant @is_filled(batches, costs, seconds, set, first)
 
       if not is_in(set, first) { continue }
       rest = without(set, first)
-      proof removing(set, first)
       var least = 0, best = Size(0), is_first_try = true
       for second in 0..count {
         invariant @cheapest(batches, first, rest, second)
@@ -205,13 +195,11 @@ fn Sequencer.best_endings(self, batches: [Size]) -> Endings {
         if not is_in(rest, second) { continue }
         cost = step_costs[first][second] + costs[rest * count + second]
         proof @reading(batches, costs, seconds, set, first, rest, second)
-        prove cost == @by_way_of(batches, first, rest, second)
         if is_first_try or cost < least { (least, best) = (cost, second) }
         is_first_try = false
       }
 
       proof emptied(rest, count)
-      prove @is_best(batches, first, rest, least, best)
       spec (old_costs, old_seconds) = (costs, seconds)
       costs[set * count + first] = least
       seconds[set * count + first] = best
@@ -237,8 +225,6 @@ fn Sequencer.search(self, batches: [Size]) -> Order {
   spec least = @onward(batches, start, without(all, start))
   prove every first in 0..count {
     endings.costs.get(all * count + first) == @onward(batches, first, without(all, first))
-  } by {
-    @reading(batches, endings.costs, endings.seconds, all + 1, 0, all, first)
   }
 
   prove every first in 0..count { least <= @onward(batches, first, without(all, first)) } by {
@@ -253,7 +239,6 @@ fn Sequencer.search(self, batches: [Size]) -> Order {
 
   var set = all, next = start, order = Order()
   while set != 0 {
-    invariant 0 <= set <= all
     invariant every batch: Size {
       order.count_of(batch) + times_picked(batches, set, batch, count) == batches.count_of(batch)
     }
@@ -268,7 +253,6 @@ fn Sequencer.search(self, batches: [Size]) -> Order {
 
     order.push(batches[next])
     proof @reading(batches, endings.costs, endings.seconds, all + 1, 0, set, next)
-    proof removing(set, next)
     proof unpicking(batches, set, next, count)
     (set, next) = (without(set, next), endings.seconds[set * count + next])
     prove if set != 0 {
@@ -288,7 +272,7 @@ pub fn Sequencer.shortest_lengths(self, batches: [Size]) -> List<Int> {
   List.filled_by(1 << count, set => {
     var freezing = 0, least: Int? = none
     for first, batch in batches {
-      if (set & (1 << first)) == 0 { continue }
+      if not is_in(set, first) { continue }
       cost = endings.costs[set * count + first]
       freezing += @freezing[batch]
       least = min(cost, least else cost)

@@ -53,6 +53,7 @@ fn first_cause(order: [Request], last: Size) -> Size {
 
   cleaning = cleaning_needed(order, last, last + 1)
   for earlier in reverse 0..last {
+    // Every batch that has been passed is a cause.
     invariant every batch in earlier..=last { is_cause(order, batch, last) }
 
     prove every batch in 0..=earlier {
@@ -76,13 +77,6 @@ proof fn causes_are_consecutive(order: [Request], cause: Int, later: Int, last: 
   if cause < later {
     causes_are_consecutive(order, cause, later - 1, last)
     needs_no_more(order, later, last)
-    if last + 1 < order.size {
-      no_batch_stands_in_for_cleaning(
-        order[later - 1].batch.flavor,
-        order[later].batch.flavor,
-        order[last + 1].batch.flavor,
-      )
-    }
   }
 }
 

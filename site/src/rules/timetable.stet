@@ -92,6 +92,7 @@ pub spec fn Timetable.is_shortest(self) -> Bool {
   }
 }
 
+// This is `time_taken`, for code to call.
 pub fn minutes_needed(order: [Request], times: CleaningTimes) -> Int {
   claim result == time_taken(order, times)
 
@@ -128,7 +129,6 @@ pub fn Timetable.new(hours: Hours, times: CleaningTimes, order: [Request]) -> Ti
     slots.push(slot)
   }
 
-  prove slots.map(it => it.request) == order
   Timetable { hours, times, slots }
 }
 

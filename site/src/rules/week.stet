@@ -59,10 +59,6 @@ pub fn Week.requests(self) -> List<Request> {
 
   var requests = List<Request>()
   for position, maker in @makers {
-    invariant every it: Request {
-      requests.count_of(it) == Int(@lists(it) and it.maker < position)
-    }
-
     for rank, batch in maker.batches {
       invariant every it: Request {
         is_done = it.maker < position or (it.maker == position and it.rank < rank)

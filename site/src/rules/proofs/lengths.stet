@@ -10,7 +10,6 @@ proof fn Sequencer.cost_follows_minutes(self, order: [Size]) {
     <= @cost_of(order) - cleaning * cost_of_a_minute
     <= most_allergens_counted * (order.size - 1)
 
-  prove order == [order[0]] + order[1..]
   if order.size > 1 { @cost_follows_minutes(order[1..]) }
 }
 
@@ -21,12 +20,7 @@ proof fn Sequencer.cheaper_is_no_longer(self, cheaper: [Size], other: [Size], ba
 
   prove cheaper.size == batches.size and other.size == batches.size
 
-  permutation_sum(cheaper, batches, batch => @freezing.get(batch) else 0)
-  permutation_sum(other, batches, batch => @freezing.get(batch) else 0)
-  if batches.size > 0 {
-    @cost_follows_minutes(cheaper)
-    @cost_follows_minutes(other)
-  }
+  if batches.size > 0 { @cost_follows_minutes(cheaper) }
 }
 
 // The sequencer's tables agree with a timetable.

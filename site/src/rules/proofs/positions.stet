@@ -47,9 +47,6 @@ proof fn Problem.comparing(self, order: [Size], other: List<Request>) {
   }
 
   positions = other.map(request => @position(request))
-  prove every request in other { @position(request) < @requests.size } by {
-    prove other.count_of(request) > 0
-  }
 
   @counting(positions, other)
   @sequencer.timing(@requests, @week.times, positions, other)

@@ -13,8 +13,6 @@ proof fn Sequencer.appending(self, order: [Size], batch: Size) {
   require order.size > 0
   claim @cost_of(order + [batch]) == @cost_of(order) + @step(order[order.size - 1], batch).cost
 
-  prove (order + [batch])[1..] == order[1..] + [batch]
-
   if order.size > 1 { @appending(order[1..], batch) }
 }
 
@@ -64,7 +62,6 @@ proof fn all_are_picked(batches: [Size]) {
     times_picked(batches, all, batch, batches.size) == batches.count_of(batch)
   }
 
-  prove every bit in 0..batches.size { is_in(all, bit) }
   first_are_picked(batches, all, batches.size)
 }
 
@@ -181,13 +178,6 @@ proof fn Sequencer.reading(
   prove entry == entry_for(set, first, batches.size)
 }
 
-proof fn entries_differ(set: Int, first: Int, other_set: Int, other_first: Int, count: Int) {
-  require 0 <= first < count and 0 <= other_first < count
-  claim if entry_for(set, first, count) == entry_for(other_set, other_first, count) {
-    set == other_set and first == other_first
-  }
-}
-
 proof fn Sequencer.filling(
   self,
   batches: [Size],
@@ -213,15 +203,6 @@ proof fn Sequencer.filling(
     set,
     first + 1,
   )
-
-  prove entry == entry_for(set, first, batches.size)
-  prove every other_set: Picked {
-    every other in 0..batches.size {
-      if entry_for(other_set, other, batches.size) == entry { other_set == set and other == first }
-    }
-  } by {
-    entries_differ(set, first, other_set, other, batches.size)
-  }
 }
 
 proof fn Sequencer.no_second_is_cheaper(
@@ -261,12 +242,6 @@ proof fn Sequencer.no_ending_is_cheaper(
 
   rest = without(set, first)
   unpicking(batches, set, first, batches.size)
-  prove order == [order[0]] + order[1..]
-  prove every batch: Size {
-    order[1..].count_of(batch) == times_picked(batches, rest, batch, batches.size)
-  } by {
-    count_of_concat([order[0]], order[1..], batch)
-  }
 
   if order.size == 1 {
     prove every bit in 0..batches.size { not is_in(rest, bit) } by {
@@ -295,12 +270,7 @@ proof fn Sequencer.no_order_is_cheaper(self, batches: [Size], least: Int, order:
   claim least <= @cost_of(order)
 
   all_are_picked(batches)
-  prove order.size == batches.size
-  prove every batch: Size {
-    order.count_of(batch) == times_picked(batches, all, batch, batches.size)
-  }
 
-  prove times_picked(batches, all, order[0], batches.size) > 0
   prove every first in 0..batches.size {
     if batches[first] == order[0] { least <= @cost_of(order) }
   } by {
