@@ -59,7 +59,7 @@ Examples check the rinses, the headline, the notes' words, and who gains or lose
 
 Nothing that the page draws is proved. Page tests read back the ribbons, bars, totals and run sheet of a week that was planned by hand, and try the forms, dragging, Undo, and two tabs at once.
 
-The sample is planned in about 15 ms. A week of 100 batches takes about a third of a second, and its pin preview about three seconds.
+The sample is planned in about 15 ms. A week of 100 batches takes about a third of a second, and its pin preview about three seconds. Crowded into seven days, 100 batches take about two seconds to plan. Trying every arrangement costs most when 100 compete for about ten places, where it adds under a tenth of a second.
 
 ## The code
 
