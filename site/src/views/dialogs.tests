@@ -1,4 +1,5 @@
-import test_tabs { css, open_tab }
+import json
+import test_tabs { BrowserTab, css, open_tab }
 import ../pages { open_week, small_week }
 
 with test_tabs
@@ -12,4 +13,66 @@ test "a form that was left open keeps an allergen that another tab has added" {
   first.type("Minutes in the freezer", "35")
   first.click("Save")
   expect second.texts(css(".wish small"))[2] == "35 min · milk and egg"
+}
+
+type Entry = typing(field: Text, text: Text) | click(target: Text)
+
+fn enter(tab: BrowserTab, entry: Entry) {
+  match entry {
+    :typing(field, text) => tab.type(field, text)
+    :click(target) => tab.click(target)
+  }
+}
+
+// Two tabs have the form open at once, and make each pair of different entries.
+fn expect_both_entries_to_be_kept(form: Str, entries: [Entry]) {
+  (first, second) = (open_week(small_week()), open_tab("/"))
+  for ours in entries {
+    for theirs in entries.filter(entry => entry != ours) {
+      first.store(:local, "week", json.encode(small_week()))
+      first.click(form)
+      for entry in [theirs, ours] { enter(first, entry) }
+      first.click("Save")
+      with_both = first.stored(:local, "week")
+
+      first.store(:local, "week", json.encode(small_week()))
+      first.click(form)
+      enter(first, ours)
+      second.click(form)
+      enter(second, theirs)
+      second.click("Save")
+      expect first.stored(:local, "week") != with_both
+      first.click("Save")
+      expect first.stored(:local, "week") == with_both
+    }
+  }
+}
+
+test "two tabs can change a batch at once" {
+  set_time_limit(3m)
+  expect_both_entries_to_be_kept("Edit Vanilla", [
+    :typing("Flavor", "Custard"),
+    :typing("Minutes in the freezer", "35"),
+    :typing(css("#allergens"), "egg,"),
+    :click("Remove milk"),
+    :click("yellow"),
+  ])
+}
+
+test "two tabs can change the hours at once" {
+  set_time_limit(3m)
+  expect_both_entries_to_be_kept("Hours and cleaning", [
+    :click("Open on Sunday"),
+    :typing("Monday opens", "07:00"),
+    :typing("Monday closes", "13:00"),
+    :typing("Minutes for a full wash", "50"),
+    :typing("Minutes for a color rinse", "5"),
+  ])
+}
+
+test "two tabs can change a maker at once" {
+  expect_both_entries_to_be_kept("Edit Bo", [
+    :typing("Name", "Bob"),
+    :click("List first, so that ties go their way"),
+  ])
 }
