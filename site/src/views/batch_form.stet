@@ -4,6 +4,7 @@ import widgets/combobox
 import widgets/dialog
 import ../creamery
 import ../rules/flavor { Color, Flavor, common_allergens, tidy_allergens }
+import ../rules/merging { merged, merged_allergens }
 import ../rules/week { Batch, Maker, Minutes }
 import ../words/pins { why_refused }
 import ./dialogs
@@ -14,6 +15,19 @@ pub view BatchForm(maker: Maker, existing: Batch?) {
   var draft = existing?.flavor else Flavor { name: "", color: :cream, allergens: ["milk"] }
   var minutes: Minutes? = existing?.minutes else 40
   var problem: Text? = none
+  var last_seen = existing
+
+  task follow_other_tabs {
+    restart on existing
+
+    (some(was), some(now)) = (replace(edit @last_seen, existing), existing) else return
+    @minutes = merged(some(was.minutes), @minutes, some(now.minutes))
+    @draft = Flavor {
+      name: merged(was.flavor.name, @draft.name, now.flavor.name),
+      color: merged(was.flavor.color, @draft.color, now.flavor.color),
+      allergens: merged_allergens(was.flavor.allergens, @draft.allergens, now.flavor.allergens),
+    }
+  }
 
   fn save() {
     length = @minutes else return

@@ -54,7 +54,7 @@ test "two tabs can change a batch at once" {
     :typing("Flavor", "Custard"),
     :typing("Minutes in the freezer", "35"),
     :typing(css("#allergens"), "egg,"),
-    :click("Remove milk"),
+    :click("Remove: milk"),
     :click("yellow"),
   ])
 }

@@ -2,6 +2,7 @@
 import time { TimeOfDay }
 import widgets/dialog
 import ../creamery
+import ../rules/merging { merged }
 import ../rules/plan { PinRefusal }
 import ../rules/week { CleaningTimes, ClockTime, Hours, Minutes, Week, Weekday }
 import ../words/pins { why_refused }
@@ -27,6 +28,12 @@ fn draft_of(week: Week, day: Weekday) -> DayDraft {
   }
 }
 
+fn DayDraft.follow(edit self, was: DayDraft, now: DayDraft) {
+  @is_open = merged(was.is_open, @is_open, now.is_open)
+  @opens = merged(was.opens, @opens, now.opens)
+  @closes = merged(was.closes, @closes, now.closes)
+}
+
 fn DayDraft.hours(self) -> Hours {
   (some(opens), some(closes)) = (from_field(@opens), from_field(@closes))
     else fail Mistake { message: "{@day.label} needs both of its times." }
@@ -50,6 +57,18 @@ pub view HoursForm(week: Week) {
   var wash: Minutes? = week.times.wash
   var rinse: Minutes? = week.times.rinse
   var problem: Text? = none
+  var last_seen = week
+
+  task follow_other_tabs {
+    restart on week
+
+    was = replace(edit @last_seen, week)
+    @wash = merged(some(was.times.wash), @wash, some(week.times.wash))
+    @rinse = merged(some(was.times.rinse), @rinse, some(week.times.rinse))
+    for edit draft in @days {
+      draft.follow(draft_of(was, draft.day), draft_of(week, draft.day))
+    }
+  }
 
   fn save() {
     (some(rinse_minutes), some(wash_minutes)) = (@rinse, @wash) else return

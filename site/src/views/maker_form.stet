@@ -2,16 +2,25 @@
 import unicode
 import widgets/dialog
 import ../creamery
+import ../rules/merging { merged }
 import ../rules/week { Maker }
 import ./dialogs
 
 pub view MakerForm(makers: List<Maker>, existing: Maker?) {
   var name = existing?.name else ""
   var moves_to_front = false
+  var last_seen = existing
   live typed: Text = unicode.trim(@name)
   live is_taken = makers.any(other => {
     other.id != existing?.id and unicode.name_key(other.name) == unicode.name_key(@typed)
   })
+
+  task follow_other_tabs {
+    restart on existing
+
+    (some(was), some(now)) = (replace(edit @last_seen, existing), existing) else return
+    @name = merged(was.name, @name, now.name)
+  }
 
   fn save() {
     creamery.change(week => {

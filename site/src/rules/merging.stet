@@ -1,0 +1,24 @@
+// Brings another tab's change into a form that's open, so that saving the form doesn't undo it.
+// `was` is what had been saved before, `ours` is in the form, and `theirs` is what's saved now.
+
+// A field that hasn't been changed here follows the other tab.
+pub fn merged<T: Equal + Copy>(was: T, ours: T, theirs: T) -> T {
+  if ours == was { theirs } else { ours }
+}
+
+pub fn merged_allergens(was: [Text], ours: [Text], theirs: [Text]) -> List<Text> {
+  // An allergen goes only if someone took it off, and comes if anyone put it on.
+  claim every name: Text {
+    if was.has(name) {
+      result.has(name) == (ours.has(name) and theirs.has(name))
+    } else {
+      result.has(name) == (ours.has(name) or theirs.has(name))
+    }
+  }
+
+  kept = theirs.filter(name => ours.has(name) or not was.has(name))
+  kept + ours.filter(name => not was.has(name) and not theirs.has(name))
+}
+
+expect merged_allergens(["milk", "soy"], ["milk", "egg"], ["milk", "soy", "egg", "pecan"])
+  == ["milk", "egg", "pecan"]
