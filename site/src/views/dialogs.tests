@@ -76,3 +76,16 @@ test "two tabs can change a maker at once" {
     :click("List first, so that ties go their way"),
   ])
 }
+
+test "a form whose batch has gone doesn't come back for the next one that's added" {
+  (first, second) = (open_week(small_week()), open_tab("/"))
+  second.click("Add a batch for Ann")
+  second.type("Flavor", "Rose")
+  second.click("Save")
+  first.click("Edit Rose")
+  second.click("Undo")
+  second.click("Add a batch for Cy")
+  second.type("Flavor", "Fig")
+  second.click("Save")
+  expect first.count(css("dialog")) == 0
+}
