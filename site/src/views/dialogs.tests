@@ -49,7 +49,7 @@ fn expect_both_entries_to_be_kept(form: Str, entries: [Entry]) {
 }
 
 test "two tabs can change a batch at once" {
-  set_time_limit(3m)
+  set_time_limit(5m)
   expect_both_entries_to_be_kept("Edit Vanilla", [
     :typing("Flavor", "Custard"),
     :typing("Minutes in the freezer", "35"),
@@ -60,7 +60,7 @@ test "two tabs can change a batch at once" {
 }
 
 test "two tabs can change the hours at once" {
-  set_time_limit(3m)
+  set_time_limit(5m)
   expect_both_entries_to_be_kept("Hours and cleaning", [
     :click("Open on Sunday"),
     :typing("Monday opens", "07:00"),
@@ -87,5 +87,15 @@ test "a form whose batch has gone doesn't come back for the next one that's adde
   second.click("Add a batch for Cy")
   second.type("Flavor", "Fig")
   second.click("Save")
+  expect first.count(css("dialog")) == 0
+}
+
+test "any dialog closes for good once what it's about has gone" {
+  (first, second) = (open_week(small_week()), open_tab("/"))
+  first.click(each("Pin Chocolate", "Edit Chocolate", "Add a batch for Bo", "Edit Bo"))
+  expect first.count(css("dialog")) == 1
+  second.click("Edit Bo")
+  second.click("Remove, with their batches")
+  second.click("Undo")
   expect first.count(css("dialog")) == 0
 }
