@@ -1,5 +1,6 @@
 // Which dialog is open, if any.
 import ../creamery
+import ../rules/week { Week }
 import ./batch_form { BatchForm }
 import ./hours_form { HoursForm }
 import ./maker_form { MakerForm }
@@ -20,7 +21,21 @@ var open: Dialog? = none
 pub fn show(dialog: Dialog) { @open = dialog }
 pub fn close() { @open = none }
 
-// If another tab removes what a dialog is about, the dialog goes too.
+fn Dialog.has_lost_its_subject(self, week: Week) -> Bool {
+  match self {
+    :pin(id) | :batch(id) => week.request(id) is none
+    :new_batch(id) | :maker(id) => week.maker(id) is none
+    :new_maker | :hours | :run_sheet => false
+  }
+}
+
+// Another tab can remove what a dialog is about, and later give its id to something else.
+task close_if_removed {
+  restart on creamery.current.week
+
+  if @open is some(dialog) and dialog.has_lost_its_subject(creamery.current.week) { close() }
+}
+
 pub view Dialogs() {
   week = creamery.current.week
 
