@@ -4,7 +4,7 @@ import ./examples {
 }
 import ./flavor { Flavor }
 import ./model
-import ./random_weeks { crowded_week }
+import ./random_weeks { crowded_week, made_to_measure }
 import ./timetable { minutes_needed }
 import ./week { Batch, CleaningTimes, Hours }
 
@@ -330,10 +330,14 @@ test "room is found even if it takes saving a cleaning to have enough spare minu
   expect Plan(entered).left_out.is_empty()
 }
 
-// Past ten batches the search is only local. This counts what that costs, for README.md, and so
-// that it can't grow unnoticed.
-test "five in a hundred crowded weeks of thirteen batches miss room" {
+test "a crowded week of thirteen batches leaves out only what no arrangement could hold" {
   set_time_limit(4m)
   seeds = List.filled_by(100, seed => u32(seed))
-  expect seeds.count(seed => has_missed_room(crowded_plan(seed, 13))) == 5
+  expect seeds.count(seed => has_missed_room(crowded_plan(seed, 13))) == 0
+}
+
+test "a week of 18 to 30 batches that fits to the minute has nothing left out" {
+  set_time_limit(4m)
+  weeks = List.filled_by(150, seed => made_to_measure(seed / 3, 3 + seed % 3))
+  expect weeks.count(entered => not Plan(entered).left_out.is_empty()) == 0
 }

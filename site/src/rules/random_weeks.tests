@@ -2,6 +2,7 @@
 // values lean small, and a week with room to spare has nothing to settle.
 import random
 import ./flavor { Color, Flavor }
+import ./model
 import ./week { CleaningTimes, Hours, Week, Weekday }
 
 fn random_flavor(edit rng: random.Rng) -> Flavor {
@@ -31,6 +32,21 @@ pub fn crowded_week(seed: Int, batch_count: Size, day_count: Size) -> Week {
     length = week.times.wash + batch_count * rng.between(20, 70) / day_count / step * step
     opens = rng.below(24 * 60 - length)
     week.set_hours(Hours { day, opens, closes: opens + length })
+  }
+
+  week
+}
+
+// Each day is just long enough for its own six batches, so the whole week is known to fit, however
+// hard that is to find.
+pub fn made_to_measure(seed: Int, day_count: Size) -> Week {
+  var week = crowded_week(seed, day_count * 6, 0)
+  batches = week.requests().map(it => it.batch).sorted_by(batch => batch.flavor.allergens)
+  for at in 0..day_count {
+    own = batches[at * 6..at * 6 + 6]
+    var minutes: Int = own.sum(batch => batch.minutes)
+    while not model.can_run_in(own, minutes, week.times) { minutes += 1 }
+    week.set_hours(Hours { day: Weekday.all[at], opens: 0, closes: minutes })
   }
 
   week
