@@ -5,9 +5,9 @@ with test_tabs
 
 test "the page opens on the sample week" {
   tab = open_tab("/")
-  expect tab.texts(css("h1")) == ["Washing out hazelnut and almond costs Nonna Verde 80 minutes"]
+  expect tab.texts(css("h1")) == ["Washing out almond costs Nonna Verde 40 minutes"]
   expect tab.texts(css(".day h2")) == ["Tuesday", "Wednesday", "Thursday", "Friday"]
-  expect tab.count(css(".scoop")) == 22
+  expect tab.count(css(".scoop")) == 23
 }
 
 test "a damaged save is reported" {
@@ -20,7 +20,7 @@ test "a damaged save is reported" {
 
 test "the page fits a phone and a tablet" {
   tab = open_tab("/")
-  tab.click("Pin Banana")
+  tab.click("Pin Amarena Cherry")
   tab.click("Pin to Friday")
   for width in [360, 760] {
     tab.resize(width, 800)

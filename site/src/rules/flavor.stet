@@ -67,6 +67,18 @@ pub fn cleaning_between(first: Flavor, next: Flavor) -> Cleaning {
   if first.color.tints(next.color) { :rinse } else { :nothing }
 }
 
+// No order of these flavors has fewer washes than this, counting the last, since two that
+// contaminate each other can't share one.
+pub fn fewest_washes(take flavors: List<Flavor>) -> Size {
+  var apart = List<Flavor>()
+  flavors.sort_by(flavor => -flavor.allergens.size)
+  for flavor in take flavors {
+    if apart.all(it => it.contaminates(flavor) and flavor.contaminates(it)) { apart.push(flavor) }
+  }
+
+  apart.size
+}
+
 // Taking a batch out from between two others never calls for more cleaning than there was.
 pub proof fn no_batch_stands_in_for_cleaning(first: Flavor, middle: Flavor, last: Flavor) {
   spec before = cleaning_between(first, middle)

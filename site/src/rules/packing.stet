@@ -1,10 +1,13 @@
 // Decides which day each batch goes on.
 import ./dealing { Room, deal, holder_of }
+import ./dice { Dice }
+import ./flavor { fewest_washes }
 import ./schedule { Schedule }
 import ./sequencing { Order, Sequencer, most_pins_searched_exactly, most_searched_exactly }
 import ./timetable { Timetable, time_taken }
 import ./week { Request, Week }
 
+part shuffling
 part proofs/positions
 
 type Problem { week: Week, requests: List<Request>, sequencer: Sequencer }
@@ -96,6 +99,14 @@ pub fn Packing.spare(self, day: Size) -> Int { @capacity(day) - @length(@orders[
 
 fn Packing.spare_by_day(self) -> List<Int> { List.filled_by(@orders.size, day => @spare(day)) }
 
+fn Packing.is_overbooked(self) -> Bool {
+  for day in 0..@orders.size {
+    if @spare(day) < 0 { return true }
+  }
+
+  false
+}
+
 fn Packing.position_of(self, request: Request) -> Size {
   claim result == @problem.position(request) and result < @problem.requests.size
 
@@ -133,8 +144,9 @@ fn Packing.days_to_try(self, request: Request) -> List<Size> {
   choices.sorted().map(choice => choice.3)
 }
 
-// The packing with one more batch, or none if no room can be found.
-pub fn Packing.fit_in(self, request: Request) -> Packing? {
+// The packing with one more batch, or none if no room can be found. With no `shuffles` to spend,
+// it only tries trading.
+pub fn Packing.fit_in(self, request: Request, shuffles: Size = most_shuffles) -> Packing? {
   require request.batch.pin is none
   claim if result is some(fuller) { fuller.week() == @week() }
   claim if result is some(fuller) and @keeps_pins() { fuller.keeps_pins() }
@@ -145,7 +157,11 @@ pub fn Packing.fit_in(self, request: Request) -> Packing? {
     }
   }
 
-  @fit_by_trading(request) else @fit_by_dealing(request)
+  if @is_hopeless(request) { return none }
+  if @fit_by_trading(request) is some(fuller) { return fuller }
+  if shuffles == 0 { return none }
+  are_few = @orders.sum(order => order.size) < most_searched_exactly
+  if are_few { @fit_by_dealing(request) } else { @fit_by_shuffling(request, shuffles) }
 }
 
 // A day that's full still takes the batch if it can trade its way back within its hours.
@@ -160,7 +176,7 @@ fn Packing.fit_by_trading(self, request: Request) -> Packing? {
     var attempt = copy self
     attempt.add(day, request)
     attempt.rearrange()
-    if attempt.spare_by_day().any(spare => spare < 0) { continue }
+    if attempt.is_overbooked() { continue }
     attempt.resequence_changed_days(self)
     return attempt
   }
@@ -168,15 +184,14 @@ fn Packing.fit_by_trading(self, request: Request) -> Packing? {
   none
 }
 
-// Trading misses room that takes several moves at once. This tries every arrangement, as long as
-// there are few enough batches.
+// Trading misses room that takes several moves at once. This tries every arrangement, so it's only
+// for a few batches.
 fn Packing.fit_by_dealing(self, request: Request) -> Packing? {
   require request.batch.pin is none
   claim if result is some(fuller) { fuller.moves_no_pin_of(self) }
   claim if result is some(fuller) and @is_sequenced() { fuller.is_sequenced() }
   claim if result is some(fuller) { fuller.has_just_gained(request, self) }
 
-  if @orders.sum(order => order.size) >= most_searched_exactly { return none }
   batches = @orders.flat_map(order => order) + [@position_of(request)]
   prove every other: Size {
     batches.count_of(other) == times_in(@orders, other) + Int(other == @problem.position(request))
@@ -184,7 +199,6 @@ fn Packing.fit_by_dealing(self, request: Request) -> Packing? {
     joining(@orders, other)
   }
 
-  if @is_hopeless(batches) { return none }
   rooms = List.filled_by(@orders.size, day => @room_on(day, batches))
   hands = try deal(@problem.sequencer.shortest_lengths(batches), rooms)
   var orders = @pins_by_day()
@@ -224,12 +238,15 @@ fn Packing.pins_by_day(self) -> List<Order> {
   pins
 }
 
-// Whether the batches would be too long even with no cleaning but the closing washes.
-fn Packing.is_hopeless(self, batches: [Size]) -> Bool {
+// Whether the week would be too long with this batch, even with the fewest washes and no rinses.
+fn Packing.is_hopeless(self, request: Request) -> Bool {
   week = @problem.week
   usable = week.open_days.map(hours => max(hours.minutes() - week.times.wash, 0))
-  freezing = batches.map(batch => Int(@problem.requests[batch].batch.minutes))
-  freezing.sum() > usable.sum() or freezing.any(minutes => usable.all(day => day < minutes))
+  if usable.all(day => day < request.batch.minutes) { return true }
+  batches =
+    @orders.flat_map(order => order).map(at => @problem.requests[at].batch) + [request.batch]
+  washes_between = max(fewest_washes(batches.map(batch => batch.flavor)) - usable.size, 0)
+  batches.sum(batch => batch.minutes) + washes_between * week.times.wash > usable.sum()
 }
 
 fn Packing.room_on(self, day: Size, batches: [Size]) -> Room {

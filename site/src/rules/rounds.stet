@@ -1,5 +1,5 @@
 // Awards the freezer one batch at a time, until nothing more fits.
-import ./packing { Packing }
+import ./packing { Packing, most_shuffles }
 import ./schedule { Account, Schedule }
 import ./turns { goes_before, next_award }
 import ./week { Request }
@@ -43,8 +43,15 @@ pub fn play_rounds(take packing: Packing, take waiting: List<Request>) -> Rounds
   rounds
 }
 
-// Returns false if nothing fits. A batch that missed its turn is tried again in every round, since
-// trades between days can make room.
+// A search that fails is slow, so the three best claims get the longest ones. A batch that has
+// missed its turn gets a quick try in each later round, in case room was overlooked.
+fn Rounds.shuffles_for(self, request: Request, queue: [Request]) -> Size {
+  if @missed_turns.has(request.batch.id) { return 0 }
+  ahead = queue.find(request) else panic("the request is waiting")
+  most_shuffles / (1 + ahead / 3).pow(2)
+}
+
+// Returns false if nothing fits.
 fn Rounds.play_one(edit self) -> Bool {
   claim @packing.week() == old @packing.week()
 
@@ -53,13 +60,23 @@ fn Rounds.play_one(edit self) -> Bool {
   // Looking for room is slow, and in this order nobody after the winner has to be tried.
   var queue = copy @waiting
   queue.sort_with((first, second) => goes_before(first, second, used))
-  award = next_award(queue, used, request => @packing.fit_in(request) is not none)
+  award = next_award(
+    queue,
+    used,
+    request => @packing.fit_in(request, shuffles: @shuffles_for(request, queue)) is not none,
+  )
   @note_missed_turns(award, used)
   winner = award else return false
 
-  @packing = @packing.fit_in(winner) else panic("the winner was found to fit")
+  shuffles = @shuffles_for(winner, queue)
+  prove @waiting.count_of(winner) == 1
+  @packing = @packing.fit_in(winner, shuffles: shuffles) else panic("the winner was found to fit")
   @schedule = Frozen.of(@packing.schedule())
   @waiting.retain(request => request != winner)
+  prove every request: Request {
+    @waiting.count_of(request) + Int(request == winner) == (old @waiting).count_of(request)
+  }
+
   @played.push(Round { winner, used, schedule: @schedule })
   true
 }

@@ -22,7 +22,7 @@ pub view Method(times: CleaningTimes) {
         "The maker who has been charged least gets their favorite batch that fits, and sits out "
         "if none does. A tie goes to whoever is listed first. The days are then rearranged to "
         "save cleaning, so charges can shift. Every arrangement is tried for the first ten "
-        "batches. After those the search is quicker, and can miss a way to fit one more."
+        "batches. After those there are too many, so the search can miss a tight fit."
       </p>
       <p>
         <b>"Pins. "</b>

@@ -1,0 +1,60 @@
+// Trading stops when no one trade helps, so it misses room that takes several moves at once. This
+// is simulated annealing: it trades at random, and puts up with setbacks, though less and less.
+part of packing
+
+pub const most_shuffles = 80_000
+
+fn Packing.fit_by_shuffling(self, request: Request, shuffles: Size) -> Packing? {
+  claim if result is some(fuller) { fuller.moves_no_pin_of(self) }
+  claim if result is some(fuller) and @is_sequenced() { fuller.is_sequenced() }
+  claim if result is some(fuller) { fuller.has_just_gained(request, self) }
+
+  var attempt = copy self
+  attempt.add(try @days_to_try(request).first(), request)
+
+  var dice = Dice()
+  for left in reverse 0..shuffles {
+    // Most setbacks are small, which fits days to the minute, but a few can add a whole wash.
+    ceiling = 2 + 3 * @problem.week.times.wash * left / shuffles
+    tolerance = dice.below(1 + dice.below(1 + dice.below(ceiling)))
+    if attempt.trade_at_random(edit dice, tolerance) and not attempt.is_overbooked() {
+      attempt.resequence_changed_days(self)
+      return attempt
+    }
+  }
+
+  none
+}
+
+// Returns whether the trade was made. A day that trades with itself puts a batch in its best place.
+fn Packing.trade_at_random(edit self, edit dice: Dice, tolerance: Int) -> Bool {
+  claim @moves_no_pin_of(old self)
+  claim every batch: Size { times_in(@orders, batch) == times_in(old @orders, batch) }
+
+  (first, second) = (dice.below(@orders.size), dice.below(@orders.size))
+  ours = @offer(first, dice.below(@orders[first].size + 1))
+  if first == second {
+    @accept(first, ours, ours)
+    return true
+  }
+
+  theirs = @offer(second, dice.below(@orders[second].size + 1))
+  before = comfort(@spare(first), @spare(second))
+  after = comfort(@spare_after(first, ours, theirs), @spare_after(second, theirs, ours))
+  if before - after > tolerance { return false }
+  @accept(first, ours, theirs)
+  @accept(second, theirs, ours)
+  true
+}
+
+// The day gives up nothing if there's a pin at this position, or no batch.
+fn Packing.offer(self, day: Size, at: Size) -> Offer {
+  claim day < @orders.size and result.is_from(@orders[day], @problem)
+
+  var keeps = copy @orders[day], gives: Size? = none
+  if keeps.get(at) is some(batch) and not @problem.has_pin(batch) { gives = keeps.remove(at) }
+  Offer { gives, length: @length(keeps), keeps }
+}
+
+// The spare minutes of two days, with any overtime counted twice.
+fn comfort(first: Int, second: Int) -> Int { first + second + min(first, 0) + min(second, 0) }
