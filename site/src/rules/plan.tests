@@ -276,12 +276,13 @@ test "a pin is refused only if its day is closed, or no order of that day's pins
   }
 }
 
-// An estimated order depends on which batches are listed first. So in these weeks, it used to
-// refuse a new order of preference, or even the removal of a pin.
-test "a day that's just full with thirteen pins can be reordered, or lose one" {
-  set_time_limit(2m)
-  var full = crowded_week(each(22, 103), 13, 0)
-  for request in full.requests() { full.set_pin(request.batch.id, :monday) }
+// Every batch is pinned to Monday, which closes as soon as they're done.
+fn full_of_pins(seed: Int, count: Size) -> Week {
+  var full = crowded_week(seed, count, 0)
+  for request in full.requests() {
+    full.change_batch(request.batch.id, batch => (batch.pin, batch.minutes) = (:monday, 15))
+  }
+
   full.set_hours(Hours { day: :monday, opens: 0, closes: 1439 })
   full.set_hours(Hours {
     day: :monday,
@@ -289,11 +290,24 @@ test "a day that's just full with thirteen pins can be reordered, or lose one" {
     closes: Plan(full).schedule.days[0].busy_minutes(),
   })
 
+  full
+}
+
+// An estimated order depends on which batches are listed first. So in these weeks, it used to
+// refuse a new order of preference, or even the removal of a pin.
+test "a day that's just full with thirteen pins can be reordered, or lose one" {
+  set_time_limit(2m)
+  var full = full_of_pins(each(22, 103), 13)
   plan = Plan(full)
   for request in full.requests() { expect plan.with_pin(request.batch.id, none) succeeds }
   full.makers[0].batches.reverse()
   full.makers[full.makers.size - 1].batches.reverse()
   expect Plan(full) succeeds
+}
+
+test "a day that's just full with 22 pins can lose one" {
+  plan = Plan(full_of_pins(8, 22))
+  for request in plan.week.requests() { expect plan.with_pin(request.batch.id, none) succeeds }
 }
 
 // Whether a batch was left out that some arrangement could hold, beside all that were frozen.
