@@ -5,6 +5,7 @@ import ./examples {
 import ./flavor { Flavor }
 import ./model
 import ./random_weeks { crowded_week, made_to_measure }
+import ./sequencing { Sequencer }
 import ./timetable { minutes_needed }
 import ./week { Batch, CleaningTimes, Hours }
 
@@ -308,6 +309,34 @@ test "a day that's just full with thirteen pins can be reordered, or lose one" {
 test "a day that's just full with 22 pins can lose one" {
   plan = Plan(full_of_pins(8, 22))
   for request in plan.week.requests() { expect plan.with_pin(request.batch.id, none) succeeds }
+}
+
+test "a day that's just full with 17 to 26 pins can be reordered, or lose any batch" {
+  set_time_limit(4m)
+  for seed in 0..30 {
+    var full = full_of_pins(seed, 17 + seed % 10)
+    full.makers.reverse()
+    expect pins_fit(full)
+    for request in full.requests() {
+      var fewer = copy full
+      fewer.remove_batch(request.batch.id)
+      expect pins_fit(fewer)
+    }
+  }
+}
+
+// The exact search is proved, but too slow for the planner to use on days this long.
+fn minutes_wasted(day: timetable.Timetable) -> Int {
+  sequencer = Sequencer(day.slots.map(slot => slot.request), day.times)
+  best = sequencer.shortest(List.filled_by(day.slots.size, at => at), most_searched: 16)
+  day.busy_minutes() - sequencer.length(best)
+}
+
+test "a day of up to sixteen batches has no needless cleaning" {
+  set_time_limit(4m)
+  days = List.filled_by(100, seed => Plan(crowded_week(seed, 16, 1)).schedule.days[0])
+  expect days.count(day => day.slots.size > 10) > 50
+  expect days.map(minutes_wasted).filter(minutes => minutes > 0) == []
 }
 
 // Whether a batch was left out that some arrangement could hold, beside all that were frozen.
