@@ -3,7 +3,9 @@ import ./dealing { Room, deal, holder_of }
 import ./dice { Dice }
 import ./flavor { fewest_washes }
 import ./schedule { Schedule }
-import ./sequencing { Order, Sequencer, most_pins_searched_exactly, most_searched_exactly }
+import ./sequencing {
+  Order, Sequencer, most_pins_searched_exactly, most_searched_exactly, tries_for_pins,
+}
 import ./timetable { Timetable, time_taken }
 import ./week { Request, Week }
 
@@ -301,8 +303,11 @@ pub fn Packing.search_harder(edit self, day: Size) {
     }
   }
 
-  @orders[day] =
-    @problem.sequencer.shortest(@orders[day], most_searched: most_pins_searched_exactly)
+  @orders[day] = @problem.sequencer.shortest(
+    @orders[day],
+    most_searched: most_pins_searched_exactly,
+    tries: tries_for_pins,
+  )
   proof @leaving_most_spare(day)
 }
 

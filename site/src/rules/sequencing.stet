@@ -1,4 +1,5 @@
 // Finds the order of one day's batches that needs the least cleaning.
+import ./dice { Dice }
 import ./flavor { Flavor, cleaning_between }
 import ./timetable { time_taken }
 import ./week { CleaningTimes, Request }
@@ -8,9 +9,11 @@ part proofs/search
 
 // The exact search doubles in cost with each batch, so a longer day gets an estimate.
 pub const most_searched_exactly = 10
+const tries_for_an_estimate = 100
 
 // A pin's refusal is rare enough to be worth a slower search.
 pub const most_pins_searched_exactly = 16
+pub const tries_for_pins = 5_000
 
 // Batches in the order that they're frozen, as positions among the week's requests.
 pub type Order = List<Size>
@@ -132,29 +135,64 @@ pub fn Sequencer.shortest(
   self,
   order: [Size],
   most_searched: Size = most_searched_exactly,
+  tries: Size = tries_for_an_estimate,
 ) -> Order {
   claim every batch: Size { result.count_of(batch) == order.count_of(batch) }
   claim result.size == order.size
   claim @knows(result) and @takes(result) <= @takes(order)
   claim if order.size <= most_searched { @is_shortest(result) }
 
-  searched = min(order.size, most_searched)
-  var found = @search(order[..searched])
-  prove if order.size <= most_searched {
-    every other: Order {
-      if is_permutation(other, order) { @takes(found) <= @takes(other) }
-    }
+  if order.size > most_searched { return @estimate(order, tries) }
+  found = @search(order)
+  prove every other: Order {
+    if is_permutation(other, order) { @takes(found) <= @takes(other) }
   } by {
-    prove every other: Order {
-      if is_permutation(other, order) { @takes(found) <= @takes(other) }
-    } by {
-      @cheaper_is_no_longer(found, other, order)
-    }
+    @cheaper_is_no_longer(found, other, order)
   }
 
-  for at in searched..order.size { @insert(edit found, order[at]) }
-
   if @length(found) <= @length(order) { found } else { order }
+}
+
+fn Sequencer.estimate(self, order: [Size], tries: Size) -> Order {
+  claim is_permutation(result, order)
+  claim @knows(result) and @takes(result) <= @takes(order)
+
+  var best: Order = order, least = @length(order), dice = Dice()
+  for _ in 0..tries {
+    other = @stirred(best, edit dice)
+    length = @length(other)
+
+    // An order that's only as short is taken too, since it may lead to a shorter one.
+    if length <= least { (best, least) = (other, length) }
+  }
+
+  best
+}
+
+// Cuts the order like a pack of cards, and takes some batches off the end. Each is then put back in
+// its best place, starting with any.
+fn Sequencer.stirred(self, order: [Size], edit dice: Dice) -> Order {
+  claim every batch: Size { result.count_of(batch) == order.count_of(batch) }
+
+  cut = dice.below(order.size)
+  var rest: Order = order[cut..] + order[..cut], taken = Order()
+  for _ in 0..dice.below(order.size) {
+    invariant every batch: Size {
+      rest.count_of(batch) + taken.count_of(batch) == order.count_of(batch)
+    }
+
+    taken.insert(dice.below(taken.size + 1), rest.remove(rest.size - 1))
+  }
+
+  for at, batch in taken {
+    invariant every other: Size {
+      rest.count_of(other) + taken[at..].count_of(other) == order.count_of(other)
+    }
+
+    @insert(edit rest, batch)
+  }
+
+  rest
 }
 
 // Some of the batches that are being searched, with a bit for each.
