@@ -28,6 +28,21 @@ test "the page fits a phone and a tablet" {
   }
 }
 
+// Chromium scrolls in real time, so it takes many tries to catch it in the act.
+test "the End key in a dialog doesn't spoil the click that follows it" {
+  set_time_limit(4m)
+  tab = pages.open_week(pages.small_week())
+  for _ in 0..20 {
+    tab.click(pages.scoop("Peanut"))
+    tab.press("end")
+    tab.click("Pin to Monday")
+    tab.click("Hours and cleaning")
+    expect tab.is_visible("The freezer’s hours")
+    tab.press("escape")
+    tab.click("Undo")
+  }
+}
+
 test "no run of clicks and keys makes the page panic" {
   set_time_limit(4m)
   tab = pages.open_week(pages.small_week())
