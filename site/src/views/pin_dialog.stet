@@ -28,7 +28,13 @@ fn whereabouts(plan: Plan, batch_id: Int) -> Text {
 pub view PinDialog(plan: Plan, request: Request) {
   batch = request.batch
 
-  <dialog.Dialog class="pin-dialog" aria-label="Pin a batch" on.close={dialogs.close()}>
+  // End starts a scroll in Chromium that can outlast the dialog, and make the next click miss.
+  <dialog.Dialog
+    class="pin-dialog"
+    aria-label="Pin a batch"
+    on.keydown={if event.key == "End" { event.prevent_default() }}
+    on.close={dialogs.close()}
+  >
     <h2><Swatch color={batch.flavor.color}/>{batch.flavor.name}</h2>
     <p class="about">
       "Choice {request.rank + 1} for {plan.week.makers[request.maker].name} takes "
