@@ -53,3 +53,12 @@ test "a pinned batch can't outgrow its day, but can be removed" {
   tab.click(role(:button, "Remove"))
   expect not tab.texts(css(".wish b")).has("Lemon")
 }
+
+test "pea isn't taken for peanut" {
+  tab = open_week(small_week())
+  tab.click("Edit Lemon")
+  tab.type(css("#allergens"), "pea")
+  tab.press("enter")
+  tab.click("Save")
+  expect tab.texts(css(".wish small"))[1] == "30 min · pea"
+}
