@@ -1,5 +1,6 @@
 import test_tabs { css, role }
 import ../pages { flavors_on, open_week, scoop, small_week }
+import ../words/phrases { listed }
 
 with test_tabs
 
@@ -61,4 +62,31 @@ test "pea isn't taken for peanut" {
   tab.press("enter")
   tab.click("Save")
   expect tab.texts(css(".wish small"))[1] == "30 min · pea"
+}
+
+test "an allergen is saved as it's typed, even if it's part of a suggestion" {
+  set_time_limit(3m)
+  names = common_allergens.flat_map(name => ["{name[..name.size - 1]}", "{name[1..]}", name])
+  tab = open_week(small_week())
+  tab.click("Edit Lemon")
+  last_key = each("enter", "tab", ",")
+  for name in names {
+    tab.type(css("#allergens"), name)
+    tab.press(last_key)
+  }
+
+  tab.click("Save")
+  expect tab.texts(css(".wish small"))[1] == "30 min · {listed(names)}"
+}
+
+test "a suggestion is taken if it's picked, by the arrow keys or a click" {
+  tab = open_week(small_week())
+  tab.click("Edit Lemon")
+  tab.type(css("#allergens"), "pist")
+  tab.press("down")
+  tab.press("enter")
+  tab.type(css("#allergens"), "nut")
+  tab.click(role(:option, "walnut"))
+  tab.press_in("Flavor", "enter")
+  expect tab.texts(css(".wish small"))[1] == "30 min · pistachio and walnut"
 }
