@@ -82,13 +82,16 @@ view AllergenField(edit allergens: List<Text>) {
   live in_use = creamery.current.week.requests().flat_map(it => it.batch.flavor.allergens)
   live matches = tidy_allergens(common_allergens + @in_use).filter(name => name.contains(@search))
 
+  // Enter takes the first one that isn't chosen yet, so that can only be what was typed.
+  live offered = if @allergens.has(@search) { [] } else { tidy_allergens([@search] + @matches) }
+
   <div class="allergens">
     <label for="allergens">"Allergens"</label>
     <combobox.MultiSelect
       id="allergens"
       allows_custom={true}
       chosen={options(@allergens)}
-      options={options(@matches)}
+      options={options(@offered)}
       on.search={@search = unicode.lower(unicode.trim(value))}
       on.change={@allergens = tidy_allergens(value.map(option => option.value))}
     />

@@ -58,8 +58,11 @@ test "a pinned batch can't outgrow its day, but can be removed" {
 test "pea isn't taken for peanut" {
   tab = open_week(small_week())
   tab.click("Edit Lemon")
-  tab.type(css("#allergens"), "pea")
-  tab.press("enter")
+  for _ in 0..2 {
+    tab.type(css("#allergens"), "pea")
+    tab.press("enter")
+  }
+
   tab.click("Save")
   expect tab.texts(css(".wish small"))[1] == "30 min · pea"
 }
