@@ -35,3 +35,10 @@ test "a change during a replay ends it, and shows the whole new plan" {
   wait(2s)
   expect tab.count(css(".scoop")) == 4 and tab.is_visible("Watch the rounds")
 }
+
+test "the rounds can be watched with the slider at its end" {
+  tab = open_week(small_week())
+  for round in ["2", "5"] { tab.type("Round", round) }
+  tab.click("Watch the rounds")
+  expect tab.value("Round") == "0"
+}
