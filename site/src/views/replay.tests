@@ -36,9 +36,14 @@ test "a change during a replay ends it, and shows the whole new plan" {
   expect tab.count(css(".scoop")) == 4 and tab.is_visible("Watch the rounds")
 }
 
-test "the rounds can be watched with the slider at its end" {
+test "wherever the slider is left, even at its end, there's a round to watch" {
   tab = open_week(small_week())
-  for round in ["2", "5"] { tab.type("Round", round) }
-  tab.click("Watch the rounds")
-  expect tab.value("Round") == "0"
+  for round in 0..=5 {
+    tab.type("Round", "{round}")
+    tab.click("Watch the rounds")
+    before = tab.count(css(".scoop"))
+    wait(2s)
+    expect tab.count(css(".scoop")) == before + 1
+    tab.type("Round", "0")
+  }
 }
