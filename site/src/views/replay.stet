@@ -14,7 +14,9 @@ pub live schedule = creamery.current.after_round(@round else creamery.current.ro
 action play() {
   restart if running
 
-  for number in (@round else 0)..=creamery.current.rounds.size {
+  last = creamery.current.rounds.size
+  first = if @round is some(paused) and paused < last { paused } else { 0 }
+  for number in first..=last {
     @round = number
     await sleep(time_per_round)
   }
