@@ -1,6 +1,6 @@
 // A week's plan, with the story of how it came about.
 import ./packing { Packing }
-import ./rounds { MissedTurn, Round, Rounds, play_rounds }
+import ./rounds { MissedTurn, Round, Rounds, charges_carry_over, play_rounds }
 import ./schedule { Schedule }
 import ./timetable { time_taken }
 import ./week { Request, Week, Weekday }
@@ -55,6 +55,7 @@ pub type Plan {
   // So what's proved of a timetable holds for the week that was entered, in the replay too.
   claim @schedule.is_for(@week) and @pins_alone.is_for(@week)
   claim every round in @rounds { round.schedule.is_for(@week) }
+  claim charges_carry_over(@pins_alone, @rounds, @schedule)
   // Each pin is on its day, and each day of up to ten batches is in its shortest order.
   claim @schedule.keeps_pins(@week)
   claim @schedule.has_shortest_days()
@@ -69,11 +70,16 @@ pub fn Plan.new(take week: Week) -> Plan fails PinRefusal {
   claim if fails PinRefusal(refusal) { refusal.is_true_of(old week) }
 
   packing = pack_pins(week)
-  pins_alone = Frozen.of(packing.schedule())
   rounds = play_rounds(packing, week.requests().filter(request => request.batch.pin is none))
   left_out = rounds.waiting.map(request => explain(request, rounds, week))
   prove left_out.map(note => note.request) == rounds.waiting
-  Plan { week, pins_alone, rounds: rounds.played, schedule: rounds.schedule, left_out }
+  Plan {
+    week,
+    pins_alone: rounds.pins_alone,
+    rounds: rounds.played,
+    schedule: rounds.schedule,
+    left_out,
+  }
 }
 
 // Every change goes through here, since a shorter day or a longer batch can break a pin just as a
@@ -95,8 +101,11 @@ pub fn Plan.with_pin(self, batch_id: Int, pin: Weekday?) -> Plan fails PinRefusa
 
 // The schedule as it stood when this many rounds had been played.
 pub fn Plan.after_round(self, count: Int) -> Frozen<Schedule> {
-  if count <= 0 { return @pins_alone }
-  if count >= @rounds.size { @schedule } else { @rounds[count - 1].schedule }
+  // So what's proved of the finished plan holds for what's drawn, even with no rounds.
+  claim if count >= @rounds.size { result == @schedule }
+
+  if count >= @rounds.size { return @schedule }
+  if count <= 0 { @pins_alone } else { @rounds[count - 1].schedule }
 }
 
 pub fn plan_without_pins(take week: Week) -> Plan {

@@ -12,19 +12,30 @@ pub data MissedTurn { round: Int, used: Account }
 
 pub type Rounds {
   pub readonly packing: Packing,
+  pub readonly pins_alone: Frozen<Schedule>,
   pub readonly schedule: Frozen<Schedule>,
   pub readonly waiting: List<Request>,
   pub readonly played: List<Round> = [],
   pub readonly missed_turns: Map<Int, MissedTurn> = Map(),
 }
-  claim @schedule.is_for(@packing.week())
+  claim @schedule.is_for(@packing.week()) and @pins_alone.is_for(@packing.week())
   claim every round in @played { round.schedule.is_for(@packing.week()) }
   claim @packing.keeps_pins() and @schedule.keeps_pins(@packing.week())
   claim @packing.is_sequenced() and @schedule.has_shortest_days()
   claim are_all_accounted_for(@packing, @waiting)
+  claim charges_carry_over(@pins_alone, @played, @schedule)
   claim every request: Request {
     @schedule.times_frozen(request) == @packing.times_placed(request)
   }
+
+// Each round goes by the charges that the one before left, and the last leaves the final ones.
+pub spec fn charges_carry_over(start: Schedule, rounds: [Round], end: Schedule) -> Bool {
+  end.accounts
+      == (if rounds.last() is some(last) { last.schedule.accounts } else { start.accounts })
+    and every at, round in rounds {
+      round.used == if at == 0 { start.accounts } else { rounds[at - 1].schedule.accounts }
+    }
+}
 
 spec fn are_all_accounted_for(packing: Packing, waiting: [Request]) -> Bool {
   every request: Request {
@@ -38,7 +49,8 @@ pub fn play_rounds(take packing: Packing, take waiting: List<Request>) -> Rounds
   proved require are_all_accounted_for(packing, waiting)
   claim result.packing.week() == old packing.week()
 
-  var rounds = Rounds { schedule: Frozen.of(packing.schedule()), packing, waiting }
+  pins_alone = Frozen.of(packing.schedule())
+  var rounds = Rounds { pins_alone, schedule: pins_alone, packing, waiting }
   while rounds.play_one() {}
   rounds
 }

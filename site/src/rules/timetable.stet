@@ -36,7 +36,10 @@ pub type Timetable {
   claim every slot in @slots {
     if slot.cleaning == :wash { slot.cleaning_minutes == @times.wash }
   }
-  claim every i in 1..@slots.size { @slots[i].start == @slots[i - 1].end() }
+  claim every i in 1..@slots.size {
+    @slots[i].start
+      == @slots[i - 1].start + @slots[i - 1].request.batch.minutes + @slots[i - 1].cleaning_minutes
+  }
   // There's no more cleaning than the flavors call for, so nobody pays for a needless one.
   claim every i in 1..@slots.size {
     @slots[i - 1].cleaning
@@ -64,7 +67,10 @@ pub type Timetable {
     }
   }
   // It's all within the day's hours.
-  claim every slot in @slots { @hours.opens <= slot.start and slot.end() <= @hours.closes }
+  claim every slot in @slots {
+    @hours.opens <= slot.start
+      and slot.start + slot.request.batch.minutes + slot.cleaning_minutes <= @hours.closes
+  }
   claim @slots.sum(slot => slot.minutes()) <= @hours.closes - @hours.opens
 
 pub spec fn Timetable.order(self) -> [Request] { @slots.map(slot => slot.request) }
