@@ -18,6 +18,14 @@ test "a damaged save is reported" {
   expect tab.texts(css(".alert")) == ["The saved week couldn’t be read, so this is the sample."]
 }
 
+test "a save that's damaged while the page is open doesn't make her own week the sample" {
+  tab = pages.open_week(pages.small_week())
+  tab.store(:local, "week", "not a week")
+  expect tab.texts(css(".wish-list h3")) == ["Ann", "Bo", "Cy"]
+  expect tab.texts(css(".alert"))
+    == ["The saved week couldn’t be read, so this is the last one that could."]
+}
+
 test "the page fits a phone and a tablet" {
   tab = open_tab("/")
   tab.click("Pin Amarena Cherry")
