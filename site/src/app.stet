@@ -2,6 +2,7 @@ import widgets/shortcuts
 import widgets/toasts
 import widgets/tooltips
 import ./creamery { Direction }
+import ./rules/sample { sample_week }
 import ./views/carrying
 import ./views/dialogs { Dialogs }
 import ./views/graphic { Graphic }
@@ -27,7 +28,12 @@ view Page() {
     <main>
       if creamery.is_save_unreadable {
         <p class="alert warning" role="alert">
-          "The saved week couldn’t be read, so this is the sample."
+          "The saved week couldn’t be read, so this is "
+          if creamery.current.week == sample_week() {
+            "the sample."
+          } else {
+            "the last one that could."
+          }
         </p>
       }
       <Graphic plan={creamery.current}/>
