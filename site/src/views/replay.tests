@@ -47,3 +47,12 @@ test "wherever the slider is left, even at its end, there's a round to watch" {
     tab.type("Round", "0")
   }
 }
+
+test "the keyboard can find who paid for a wash in an earlier round" {
+  tab = open_week(small_week())
+  tab.type("Round", "2")
+  tab.focus(pages.scoop("Pistachio"))
+  tab.press("tab")
+  wait(1s)
+  expect tab.texts(css("[role=tooltip]")) == ["Closing wash. Charged to Bo 20 min, Ann 20 min."]
+}
