@@ -33,3 +33,10 @@ test "a shared wash lists each maker once, with all of their shares" {
   tab = open_week(week_of([200], [[(lemon, 30), (pistachio, 30)], [(vanilla, 30)]]))
   expect tab.name_of(css(".wash")) == "Closing wash. Charged to Ann 27 min, Bo 13 min."
 }
+
+// Free time and the ledger's bars only repeat figures that are printed on the page.
+test "whatever has a tooltip can take the focus" {
+  tab = open_week(small_week())
+  expect tab.count(css(".gap[data-tip]")) == 4
+  expect tab.count(css("[data-tip]:not(button, [tabindex='0'], .spare, .bar span)")) == 0
+}
