@@ -99,6 +99,7 @@
 .gap, .spare { top: 14%; height: 72%; text-align: center; }
 .gap { background: var(--rinse); }
 .gap.wash { background: var(--wash); }
+.gap:focus-visible { z-index: 1; }
 .gap b { display: block; }
 .spare { border: 1px dashed var(--gray-edge); color: var(--muted-foreground); }
 

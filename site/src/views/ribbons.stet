@@ -95,6 +95,7 @@ view Gap(week: Week, day: Timetable, at: Size) {
     style.--start={slot.cleaning_start()}
     style.--length={slot.cleaning_minutes}
     role="img"
+    tabindex="0"
     aria-label={summary}
     data-tip={summary}
   >
