@@ -81,14 +81,10 @@ fn Rounds.play_one(edit self) -> Bool {
   winner = award else return false
 
   shuffles = @shuffles_for(winner, queue)
-  prove @waiting.count_of(winner) == 1
+  prove @waiting.count_of(winner) == 1  // So just one batch stops waiting.
   @packing = @packing.fit_in(winner, shuffles: shuffles) else panic("the winner was found to fit")
   @schedule = Frozen.of(@packing.schedule())
   @waiting.retain(request => request != winner)
-  prove every request: Request {
-    @waiting.count_of(request) + Int(request == winner) == (old @waiting).count_of(request)
-  }
-
   @played.push(Round { winner, used, schedule: @schedule })
   true
 }

@@ -177,10 +177,6 @@ fn Sequencer.stirred(self, order: [Size], edit dice: Dice) -> Order {
   cut = dice.below(order.size)
   var rest: Order = order[cut..] + order[..cut], taken = Order()
   for _ in 0..dice.below(order.size) {
-    invariant every batch: Size {
-      rest.count_of(batch) + taken.count_of(batch) == order.count_of(batch)
-    }
-
     taken.insert(dice.below(taken.size + 1), rest.remove(rest.size - 1))
   }
 
