@@ -9,6 +9,14 @@ It's written in Stet, whose pages are experimental, and has been tried only in C
     stet prove          # proves the claims
     stet release        # writes the site to site/dist
 
+## Questions for the owner
+
+1. **Should pinning a batch where it already is leave the plan alone?** Today the rounds are played afresh, which changes who's left out for 22 of the sample's 23 batches. For five of them, that's only because the search then misses the room for Banana. The alternative is to save the plan and keep it until it has to change, so that the same requests could have different plans.
+2. **How long may the page look for room?** About one crowded week in thirteen, at the sample's size, still leaves out a batch that could fit. A longer search would miss fewer, but the page doesn't respond while it runs. The figures are under "What's only tested".
+3. **Is a day with over sixteen pins likely?** Its order is an estimate, so a pin that could fit, or even an unpinning, might be refused. No test has found one. Ruling that out would take a limit on pins. **Unpin all** always works.
+4. **Should a nut that goes last pay more of the closing wash?** Today it pays the same as the sorbets before it, since any day ends with a wash. So of two nuts on a day, the one that the planner puts first pays for a whole wash, and the other may pay for a small part of one. They could pool their washes instead.
+5. **Does a week need a backup?** Its only copy is in the browser, which can lose the last minute's changes if it's killed. The menu clears or replaces a week without asking, and Undo is gone after a reload, or a change in another tab. The alternatives are to ask first, or to keep past weeks.
+
 ## Using it
 
 It opens on six invented makers. **Start with your own** clears them.
@@ -16,6 +24,7 @@ It opens on six invented makers. **Start with your own** clears them.
 - **Enter the requests** under the graphic, each with its minutes, color and allergens, and drag them into order of preference. **Hours and cleaning** sets the open days.
 - **Pin a batch** by clicking it, which previews who would gain or lose on each day, or by dragging it onto a day.
 - **Watch the rounds** replays how the time was awarded.
+- With two tabs open, each follows the other, even in an open form. If both change one field, the later save wins.
 - The menu has a run sheet to print, and starts the next week. Changes can be undone until the page is reloaded.
 
 ## The method
@@ -25,7 +34,7 @@ The brief leaves these choices to the builder.
 - **Cleaning.** A full wash comes before any batch that lacks an allergen of the one before, and after each day's last batch. A color is rinsed out unless it's white or cream, or the next is the same or darker. Allergens are compared by name, so each nut is its own.
 - **Shared washes.** A cleaning is split evenly among the batches that haven't been cleaned up after, and that would each have needed it alone. So two pistachio batches share a wash, and the vanilla before them pays only if the next batch has no milk. The closing wash is split among the batches since the last wash.
 - **Rounds.** The maker who has been charged least gets their favorite batch that fits, and sits out if none does. Ties go to the maker who's listed first. Later batches can change the cleaning, so a turn goes by the charges when its round begins.
-- **Sequencing.** A day of up to ten batches gets its shortest order, and a longer day gets an estimate. Batches are moved and swapped between days while that helps. If that finds no room and fewer than ten are placed, every arrangement is tried. After the week's tenth batch, it can miss a way to fit one more.
+- **Sequencing.** A day of up to ten batches gets its shortest order, and a longer day gets an estimate. Batches are moved and swapped between days while that helps. If that finds no room and fewer than ten are placed, every arrangement is tried. After the week's tenth batch, the whole week is shuffled for a while instead, which can miss a tight fit. The three batches with the best claim on a round get the longest search.
 - **Pins.** A pin holds a batch to a day. Pins are placed first and count toward their maker's share, and then the rounds are played afresh, so even pinning a batch where it is can move others. An edit that would break a pin is refused too. With over sixteen pins on one day, a refusal goes by an estimated order.
 
 ## What's proved
@@ -40,9 +49,9 @@ These hold for every input, whenever planning finishes. That it always does, wit
 - **A pin that's accepted is frozen on its day, and a pin or an edit that's refused leaves the plan exactly as it was** (plan.stet).
 - **A pin is refused only if its day is closed, or no order of that day's pins fits,** for up to sixteen pins on a day (plan.stet).
 - **Each day of up to ten batches in a finished plan is in its shortest order** (plan.stet, sequencing.stet). That says nothing of how batches are divided among the days.
-- **A turn goes to the maker who has used least,** or the first listed if they tie, among those with a batch that fits, and to their favorite such batch (turns.stet). Finding what fits, and giving each round the right charges, are only tested.
+- **A turn goes to the maker who has used least,** or the first listed if they tie, among those with a batch that fits, and to their favorite such batch (turns.stet). Each round records the charges that the one before left (rounds.stet). That each round's winner is picked by that rule and those charges is only tested, and so is finding what fits. A planner that found no room for any unpinned batch would meet every claim.
 
-The proofs begin with the week that's passed to the planner, so the forms, clicks and saves that make it are only tested. Which colors need a rinse, and who gets a cleaning's odd minutes, are only tested too.
+The proofs begin with the week that's passed to the planner, so the forms, clicks and saves that make it are only tested. An open form's allergens are proved to merge with another tab's without losing either's change (merging.stet), but that the form does so is only tested. Which colors need a rinse, and who gets a cleaning's odd minutes, are only tested too.
 
 ## What's only tested
 
@@ -53,13 +62,15 @@ model.tests has the rules again, written the slow way, with none of the planner'
 - each turn, including ties and a maker's own choices, and the round that each note names;
 - each "it doesn't fit". For a week's first ten batches that's against every arrangement, and after those, against slotting the batch into a day as it stands.
 
-**Larger weeks do miss room.** Of 100 crowded weeks of thirteen batches, 5 leave out one that some arrangement could hold, and a test keeps that count. Weeks as large as the sample are too slow for the model, so their rate isn't known.
+**Larger weeks can miss room.** None of 100 crowded weeks of thirteen batches does, against every arrangement. Of 150 weeks of 18 to 30 batches that are made to fit to the minute, one does, and a test keeps that count. A much slower search, run once outside the project, found room in 15 of 200 crowded weeks of 25 batches.
+
+Days of 11 to 16 batches are compared with the exact search, and days that are full with 17 to 26 pins are reordered, and lose each batch in turn.
 
 Examples check the rinses, the headline, the notes' words, and who gains or loses.
 
 Nothing that the page draws is proved. Page tests read back the ribbons, bars, totals and run sheet of a week that was planned by hand, and try the forms, dragging, Undo, and two tabs at once.
 
-The sample is planned in about 15 ms. A week of 100 batches takes about a third of a second, and its pin preview about three seconds. Crowded into seven days, 100 batches take about two seconds to plan. Trying every arrangement costs most when 100 compete for about ten places, where it adds under a tenth of a second.
+In Chromium, the sample is planned in about 0.15 s, and a pin's preview, which plans it once for each day, takes 0.6 s. With 100 batches competing for the same hours, those are about 0.6 s and 2.5 s. With 100 crowded into seven days, they're about 1 s and 6 s.
 
 ## The code
 
