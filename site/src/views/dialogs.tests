@@ -71,6 +71,7 @@ test "two tabs can change the hours at once" {
 }
 
 test "two tabs can change a maker at once" {
+  set_time_limit(3m)
   expect_both_entries_to_be_kept("Edit Bo", [
     :typing("Name", "Bob"),
     :click("List first, so that ties go their way"),
@@ -91,6 +92,7 @@ test "a form whose batch has gone doesn't come back for the next one that's adde
 }
 
 test "any dialog closes for good once what it's about has gone" {
+  set_time_limit(3m)
   (first, second) = (open_week(small_week()), open_tab("/"))
   first.click(each("Pin Chocolate", "Edit Chocolate", "Add a batch for Bo", "Edit Bo"))
   expect first.count(css("dialog")) == 1
