@@ -43,3 +43,14 @@ pub fn table_lines(tab: BrowserTab, section: Str, columns: Size, separator: Str)
 }
 
 pub fn scoop(flavor: Str) -> Text { css(".scoop[aria-label^='{flavor} by']") }
+
+pub fn pin(tab: BrowserTab, flavor: Str, day: Str) {
+  is_left_out = tab.count(scoop(flavor)) == 0
+  tab.click(if is_left_out { "Pin {flavor}" } else { scoop(flavor) })
+  tab.click("Pin to {day}")
+}
+
+// All that the graphic says of the plan, apart from which batches are pinned.
+pub fn plan_shown(tab: BrowserTab) -> List<Text> {
+  tab.texts(css(".story, .day, .replay p, .findings"))
+}

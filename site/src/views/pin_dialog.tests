@@ -1,5 +1,5 @@
-import test_tabs { css }
-import ../pages { flavors_on, ledger_lines, open_week, scoop, small_week }
+import test_tabs { css, open_tab }
+import ../pages { flavors_on, ledger_lines, open_week, plan_shown, scoop, small_week }
 
 with test_tabs
 
@@ -36,4 +36,29 @@ test "a day that can't hold the pin isn't offered, and says why" {
   )
   tab.press("escape")
   expect tab.texts(css("main")) == before
+}
+
+test "promising Sweet Cream its Friday costs nobody a batch" {
+  set_time_limit(2m)
+  tab = open_tab("/")
+  before = plan_shown(tab)
+  tab.click(scoop("Sweet Cream"))
+  expect tab.texts(css("dialog li p"))[3] == "Nobody gains or loses."
+  tab.click("Pin to Friday")
+  expect plan_shown(tab) == before
+  for batch in [
+    "Sweet Cream by Plain Jane, 8:00–8:40, pinned",
+    "Matcha by Kōri Kōri, 8:40–9:25",
+    "Sicilian Pistachio by Nonna Verde, 9:25–10:20",
+  ] {
+    expect tab.is_visible(batch)
+  }
+
+  tab.reload()
+  expect plan_shown(tab) == before and plan_shown(open_tab("/")) == before
+  tab.click("Edit Plain Jane")
+  tab.type("Name", "Jane")
+  tab.click("Save")
+  expect plan_shown(tab) == before.map(text => text.replace("Plain Jane", "Jane"))
+  expect tab.texts(css(".scoop:has(.tack) strong")) == ["Sweet Cream"]
 }
