@@ -5,6 +5,7 @@ import ./examples {
 import ./flavor { Flavor }
 import ./model
 import ./random_weeks { crowded_week, made_to_measure }
+import ./sample { sample_week }
 import ./sequencing { Sequencer }
 import ./timetable { minutes_needed }
 import ./week { Batch, CleaningTimes, Hours }
@@ -275,6 +276,58 @@ test "a pin is refused only if its day is closed, or no order of that day's pins
     days = Weekday.all.filter(day => plan.week.hours_on(day) is not none or rng.chance(0.05))
     expect_pin_to_be_judged_right(edit plan, request.batch.id, days[rng.below(days.size)])
   }
+}
+
+// All that the page tells of a plan, but for its names and pins.
+fn told(plan: Plan) -> List<Text> {
+  var facts = List<Text>()
+  for schedule in schedules_of(plan) {
+    for day in schedule.days {
+      for slot in day.slots {
+        facts.push("{slot.request.batch.id} on {day.hours.day.name} at {slot.start}")
+        facts += slot.shares.map(share => "{share.batch_id} pays {share.minutes}")
+      }
+    }
+
+    facts += schedule.accounts.map(account => "{account.freezing} + {account.cleaning}")
+  }
+
+  facts += plan.rounds.map(round => "{round.winner.batch.id} wins")
+  for note in plan.left_out {
+    facts.push("{note.request.batch.id} misses round {note.turn.round} at {note.turn.used.total()}")
+    if note.near_miss is some(miss) { facts.push("{miss.day.name}: {miss.needed} > {miss.spare}") }
+  }
+
+  facts
+}
+
+// Pins each frozen batch where it is, and then takes out the pins that are new, both in any order.
+fn expect_pins_in_place_to_move_nothing(start: Plan, seed: u32) {
+  var rng = random.stream(seed, 3), plan = copy start
+  frozen = frozen_ids(start.schedule)
+  for id in rng.sample(frozen, frozen.size) {
+    day = start.schedule.find(id)?.0
+    plan = plan.with_pin(id, day)
+    expect plan.week.request(id)?.batch.pin == day
+    expect told(plan) == told(start) and Plan(plan.week) == plan
+  }
+
+  for id in rng.sample(frozen, frozen.size) {
+    plan = plan.with_pin(id, start.week.request(id)?.batch.pin)
+    expect told(plan) == told(start) and Plan(plan.week) == plan
+  }
+
+  expect plan == start
+}
+
+test "pinning batches where they are moves nothing, and nor does unpinning them" (seed: u32) {
+  set_time_limit(2m)
+  expect_pins_in_place_to_move_nothing(crowded_plan(seed, 6 + Int(seed) % 9), seed)
+}
+
+test "that goes for all 23 of the sample's batches at once" {
+  set_time_limit(2m)
+  expect_pins_in_place_to_move_nothing(Plan(sample_week()), 1)
 }
 
 // Every batch is pinned to Monday, which closes as soon as they're done.
