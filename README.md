@@ -11,11 +11,10 @@ It's written in Stet, whose pages are experimental, and has been tried only in C
 
 ## Questions for the owner
 
-1. **Should pinning a batch where it already is leave the plan alone?** Today the rounds are played afresh, which changes who's left out for 22 of the sample's 23 batches. For five of them, that's only because the search then misses the room for Banana. The alternative is to save the plan and keep it until it has to change, so that the same requests could have different plans.
-2. **How long may the page look for room?** About one crowded week in thirteen, at the sample's size, still leaves out a batch that could fit. A longer search would miss fewer, but the page doesn't respond while it runs. The figures are under "What's only tested".
-3. **Is a day with over sixteen pins likely?** Its order is an estimate, so a pin that could fit, or even an unpinning, might be refused. No test has found one. Ruling that out would take a limit on pins. **Unpin all** always works.
-4. **Should a nut that goes last pay more of the closing wash?** Today it pays the same as the sorbets before it, since any day ends with a wash. So of two nuts on a day, the one that the planner puts first pays for a whole wash, and the other may pay for a small part of one. They could pool their washes instead.
-5. **Does a week need a backup?** Its only copy is in the browser, which can lose the last minute's changes if it's killed. The menu clears or replaces a week without asking, and Undo is gone after a reload, or a change in another tab. The alternatives are to ask first, or to keep past weeks.
+1. **How long may the page look for room?** About one crowded week in thirteen, at the sample's size, still leaves out a batch that could fit. A longer search would miss fewer, but the page doesn't respond while it runs. The figures are under "What's only tested".
+2. **Is a day with over sixteen pins likely?** Its order is an estimate, so a pin that could fit, or even an unpinning, might be refused. No test has found one. Ruling that out would take a limit on pins. **Unpin all** always works.
+3. **Should a nut that goes last pay more of the closing wash?** Today it pays the same as the sorbets before it, since any day ends with a wash. So of two nuts on a day, the one that the planner puts first pays for a whole wash, and the other may pay for a small part of one. They could pool their washes instead.
+4. **Does a week need a backup?** Its only copy is in the browser, which can lose the last minute's changes if it's killed. The menu clears or replaces a week without asking, and Undo is gone after a reload, or a change in another tab. The alternatives are to ask first, or to keep past weeks.
 
 ## Using it
 
@@ -35,7 +34,8 @@ The brief leaves these choices to the builder.
 - **Shared washes.** A cleaning is split evenly among the batches that haven't been cleaned up after, and that would each have needed it alone. So two pistachio batches share a wash, and the vanilla before them pays only if the next batch has no milk. The closing wash is split among the batches since the last wash.
 - **Rounds.** The maker who has been charged least gets their favorite batch that fits, and sits out if none does. Ties go to the maker who's listed first. Later batches can change the cleaning, so a turn goes by the charges when its round begins.
 - **Sequencing.** A day of up to ten batches gets its shortest order, and a longer day gets an estimate. Batches are moved and swapped between days while that helps. If that finds no room and fewer than ten are placed, every arrangement is tried. After the week's tenth batch, the whole week is shuffled for a while instead, which can miss a tight fit. The three batches with the best claim on a round get the longest search.
-- **Pins.** A pin holds a batch to a day. Pins are placed first and count toward their maker's share, and then the rounds are played afresh, so even pinning a batch where it is can move others. An edit that would break a pin is refused too. With over sixteen pins on one day, a refusal goes by an estimated order.
+- **Pins.** A pin holds a batch to a day. Pinning a batch to the day that it's on changes only the pin, and is never refused. Taking that pin out moves nothing either, unless the rounds have been played since, and nor does renaming a maker or a flavor. Every other change plays the rounds afresh, with all pins placed first and counted toward their makers' shares. An edit that would break a pin is refused too. With over sixteen pins on one day, a refusal goes by an estimated order.
+- **Saving.** Only the week is saved, with a mark on each pin that was put in place since the rounds were played. They're played again without those pins, which gives the same plan, so the replay can show such a batch on another day at first. If a save has been edited so that they don't end with it on its day, they're played with all pins first.
 
 ## What's proved
 
@@ -46,7 +46,8 @@ These hold for every input, whenever planning finishes. That it always does, wit
 - **The minutes charged to makers add up exactly to freezing plus cleaning.** Each maker is charged for just their own batches and their own shares of cleaning (schedule.stet).
 - **A cleaning is charged to just the batches that caused it,** in shares that differ by a minute at most (shares.stet, timetable.stet). So nobody pays toward a wash between two batches unless they froze an allergen that the second one lacks.
 - **A day's batches and cleaning don't overlap, and are within its hours** (timetable.stet). The hours are checked each time that a day is laid out, and it's proved that no day gets past that check. That the search never proposes one that's too long is only tested.
-- **A pin that's accepted is frozen on its day, and a pin or an edit that's refused leaves the plan exactly as it was** (plan.stet).
+- **A pinned batch is frozen on its day, however it was pinned, and a pin or an edit that's refused leaves the plan exactly as it was** (plan.stet).
+- **Pinning a batch where it is, or taking such a pin out, is never refused, and changes no time, charge, note or round** (plan.stet). That a reload or a new name gives the same plan, and that every other change plays the rounds afresh, is only tested.
 - **A pin is refused only if its day is closed, or no order of that day's pins fits,** for up to sixteen pins on a day (plan.stet).
 - **Each day of up to ten batches in a finished plan is in its shortest order** (plan.stet, sequencing.stet). That says nothing of how batches are divided among the days.
 - **A turn goes to the maker who has used least,** or the first listed if they tie, among those with a batch that fits, and to their favorite such batch (turns.stet). Each round records the charges that the one before left (rounds.stet). That each round's winner is picked by that rule and those charges is only tested, and so is finding what fits. A planner that found no room for any unpinned batch would meet every claim.
@@ -63,6 +64,8 @@ model.tests has the rules again, written the slow way, with none of the planner'
 - each "it doesn't fit". For a week's first ten batches that's against every arrangement, and after those, against slotting the batch into a day as it stands.
 
 **Larger weeks can miss room.** None of 100 crowded weeks of thirteen batches does, against every arrangement. Of 150 weeks of 18 to 30 batches that are made to fit to the minute, one does, and a test keeps that count. A much slower search, run once outside the project, found room in 15 of 200 crowded weeks of 25 batches.
+
+Runs of pins, unpinnings, new names and other edits are compared with a model of when the rounds are played afresh, and each plan is saved and read back.
 
 Days of 11 to 16 batches are compared with the exact search, and days that are full with 17 to 26 pins are reordered, and lose each batch in turn.
 

@@ -38,21 +38,30 @@ pub fn step_through_history(direction: Direction) {
   @saved.set(week)
 }
 
-// Changes the week, plans it afresh and saves it. If that fails, nothing has changed.
+fn save_change_from(before: Week) {
+  if @current.week == before { return }
+  @history.record(before)
+  @saved.set(@current.week)
+}
+
+fn refuse(refusal: PinRefusal) {
+  toasts.show("{why_refused(refusal)} The plan is unchanged.", kind: :warning, duration: 10s)
+}
+
+// Changes the week, plans it and saves it. If that fails, nothing has changed.
 pub fn try_change(make_change: fn(edit Week)) fails PinRefusal {
   before = copy @current.week
   var week = copy before
   make_change(edit week)
   if week == before { return }
   @current.revise(week)
-  @history.record(before)
-  @saved.set(week)
+  save_change_from(before)
 }
 
 // The same, but it shows a refusal to the manager, and then returns false.
 pub fn change(make_change: fn(edit Week)) -> ignorable Bool {
   try_change(make_change) catch refusal {
-    toasts.show("{why_refused(refusal)} The plan is unchanged.", kind: :warning, duration: 10s)
+    refuse(refusal)
     return false
   }
 
@@ -62,7 +71,8 @@ pub fn change(make_change: fn(edit Week)) -> ignorable Bool {
 pub fn set_pin(batch_id: Int, pin: Weekday?) {
   before = copy @current
   request = before.week.request(batch_id) else return
-  if not change(week => week.set_pin(batch_id, pin)) { return }
+  @current = before.with_pin(batch_id, pin) catch refusal { return refuse(refusal) }
+  save_change_from(before.week)
   state = if pin is some(day) { "pinned to {day.label}" } else { "unpinned" }
   toasts.show("{request.batch.flavor.name} is {state}. {outcome(before, @current)}", duration: 8s)
 }

@@ -1,17 +1,12 @@
 import test_tabs { css, open_tab }
-import ./pages { open_week, scoop, small_week }
+import ./pages { open_week, pin, plan_shown, scoop, small_week }
 
 with test_tabs
-
-fn pin_to_monday(tab: test_tabs.BrowserTab, flavor: Str) {
-  tab.click(scoop(flavor))
-  tab.click("Pin to Monday")
-}
 
 test "a change can be undone and redone, and that's saved too" {
   tab = open_week(small_week())
   expect tab.is_disabled("Undo")
-  pin_to_monday(tab, "Peanut")
+  pin(tab, "Peanut", "Monday")
   tab.click("Undo")
   expect tab.count(css(".tack")) == 0
   tab.click("Redo")
@@ -21,11 +16,36 @@ test "a change can be undone and redone, and that's saved too" {
   expect tab.count(css(".tack")) == 0
 }
 
+test "a pin in place holds the plan that an earlier pin made, through Undo, Redo and a refusal" {
+  set_time_limit(2m)
+  tab = open_tab("/")
+  sample = plan_shown(tab)
+  pin(tab, "Amarena Cherry", "Wednesday")
+  expect tab.texts(css(".left-out strong")) == ["Almond Granita", "Cookie Dough"]
+  expect tab.texts(css(".ledger td:last-child")) == ["169", "253", "196", "198", "202", "212"]
+  expect tab.texts(css("[data-day=friday] [aria-label*='Jane, 8:50–'] strong")) == ["Banana"]
+  held = plan_shown(tab)
+  pin(tab, "Banana", "Friday")
+  expect plan_shown(tab) == held
+
+  for _ in 0..2 { tab.click("Undo") }
+  expect plan_shown(tab) == sample
+  for _ in 0..2 { tab.click("Redo") }
+  expect plan_shown(tab) == held and tab.count(css(".tack")) == 2
+
+  tab.click("Hours and cleaning")
+  tab.click("Open on Friday")
+  tab.click("Save")
+  expect tab.is_visible("A batch is pinned to Friday, so that day has to stay open.")
+  tab.press("escape")
+  expect plan_shown(tab) == held and tab.count(css(".tack")) == 2
+}
+
 test "two tabs keep each other's work" {
   first = open_week(small_week())
   second = open_tab("/")
   second.click(scoop("Pistachio"))
-  pin_to_monday(first, "Peanut")
+  pin(first, "Peanut", "Monday")
   second.click("Pin to Monday")
   expect first.count(css(".tack")) == 2 and second.count(css(".tack")) == 2
   expect first.is_disabled("Undo")

@@ -45,6 +45,7 @@ spec fn pins_take_at_least(minutes: Int, day: Size, week: Week) -> Bool {
   }
 }
 
+// Its rounds, schedules and notes have each batch as it was played. So look in `week` for a pin.
 pub type Plan {
   pub readonly week: Week,
   pub readonly pins_alone: Frozen<Schedule>,
@@ -53,22 +54,53 @@ pub type Plan {
   pub readonly left_out: List<LeftOut>,
 }
   // So what's proved of a timetable holds for the week that was entered, in the replay too.
-  claim @schedule.is_for(@week) and @pins_alone.is_for(@week)
-  claim every round in @rounds { round.schedule.is_for(@week) }
+  claim @schedule.is_for(@week.as_played()) and @pins_alone.is_for(@week.as_played())
+  claim every round in @rounds { round.schedule.is_for(@week.as_played()) }
   claim charges_carry_over(@pins_alone, @rounds, @schedule)
-  // Each pin is on its day, and each day of up to ten batches is in its shortest order.
-  claim @schedule.keeps_pins(@week)
+  // A pinned batch is frozen on its day, however it was pinned.
+  claim every request: Request {
+    if @week.lists(request) and request.batch.pin is some(day) {
+      @schedule.runs(request.as_played(), day)
+    }
+  }
+  // Each day of up to ten batches is in its shortest order.
   claim @schedule.has_shortest_days()
   // Each batch that was entered is either frozen once, or has one note.
   claim every request: Request {
     notes = @left_out.map(note => note.request).count_of(request)
-    @schedule.times_frozen(request) + notes == Int(@week.lists(request))
+    @schedule.times_frozen(request) + notes == Int(@week.as_played().lists(request))
   }
 
+// Only the week is saved, so this has to give the plan that the week had.
 pub fn Plan.new(take week: Week) -> Plan fails PinRefusal {
-  claim if succeeds { result.week == old week }
-  claim if fails PinRefusal(refusal) { refusal.is_true_of(old week) }
+  claim if succeeds {
+    result.week == old week or result.week == (old week).with_pins_first()
+  }
 
+  claim if fails PinRefusal(refusal) { refusal.is_true_of((old week).with_pins_first()) }
+
+  if week.as_played() != week and play_as_before(week) is some(plan) { return plan }
+  play_afresh(week)
+}
+
+// It's none if the rounds don't put a batch where it's pinned, as in a save that's been edited.
+fn play_as_before(week: Week) -> Plan? {
+  claim if result is some(plan) { plan.week == week }
+
+  plan = play_afresh(week.as_played()) catch _ { return none }
+  prove identical(plan.week.as_played(), week.as_played())
+  are_pins_kept = week.requests().all(request => {
+    request.batch.pin is not some(day) or plan.schedule.runs(request.as_played(), day)
+  })
+
+  if are_pins_kept { Plan { ..plan, week } } else { none }
+}
+
+fn play_afresh(entered: Week) -> Plan fails PinRefusal {
+  claim if succeeds { result.week == entered.with_pins_first() }
+  claim if fails PinRefusal(refusal) { refusal.is_true_of(entered.with_pins_first()) }
+
+  week = entered.with_pins_first()
   packing = pack_pins(week)
   rounds = play_rounds(packing, week.requests().filter(request => request.batch.pin is none))
   left_out = rounds.waiting.map(request => explain(request, rounds, week))
@@ -82,21 +114,54 @@ pub fn Plan.new(take week: Week) -> Plan fails PinRefusal {
   }
 }
 
-// Every change goes through here, since a shorter day or a longer batch can break a pin just as a
-// new pin can.
+// Every edit goes through here, since a shorter day or a longer batch can break a pin just as a new
+// pin can. All but a new name play the rounds afresh.
 pub fn Plan.revise(edit self, week: Week) fails PinRefusal {
-  // A pin that can't fit is refused with the plan left intact.
-  claim if fails { identical(self, old self) } else { @week == week }
-  claim if fails PinRefusal(refusal) { refusal.is_true_of(week) }
+  // An edit that breaks a pin is refused with the plan left intact.
+  claim if fails {
+    identical(self, old self)
+  } else {
+    @week == week or @week == week.with_pins_first()
+  }
 
-  self = Plan(week)
+  claim if fails PinRefusal(refusal) { refusal.is_true_of(week.with_pins_first()) }
+
+  self = if week.without_names() == @week.without_names() { Plan(week) } else { play_afresh(week) }
+}
+
+spec fn Plan.is_there_already(self, request: Request, pin: Weekday?) -> Bool {
+  day = pin else return request.batch.is_pinned_in_place
+  request.batch.pin == day
+    or (request.batch.pin is none and @schedule.runs(request.as_played(), day))
 }
 
 // What the plan would be if this batch had this pin, or none.
 pub fn Plan.with_pin(self, batch_id: Int, pin: Weekday?) -> Plan fails PinRefusal {
-  var week = copy @week
-  week.set_pin(batch_id, pin)
-  Plan(week)
+  // Pinning a batch where it is, or taking such a pin out, is never refused and moves nothing.
+  claim if @week.request(batch_id) is some(request) and @is_there_already(request, pin) {
+    succeeds
+      and identical(result, Plan { ..self, week: result.week })
+      and result.week.as_played() == @week.as_played()
+  }
+
+  // The batch gets the pin, and nothing else that was entered changes.
+  claim if succeeds and @week.request(batch_id) is some(request) {
+    result.week.with_pins_first() == @week.with_pin(request, pin).with_pins_first()
+  }
+
+  claim if fails PinRefusal(refusal) {
+    @week.request(batch_id) is some(request)
+      and refusal.is_true_of(@week.with_pin(request, pin).with_pins_first())
+  }
+
+  request = @week.request(batch_id) else return self
+  if request.batch.pin == pin { return self }
+  var week = @week.with_pin(request, pin)
+  played = request.as_played()
+  stays = played.batch.pin is none and (pin is not some(day) or @schedule.runs(played, day))
+  if not stays { return play_afresh(week) }
+  week.makers[request.maker].batches[request.rank].is_pinned_in_place = pin is not none
+  Plan { ..self, week }
 }
 
 // The schedule as it stood when this many rounds had been played.

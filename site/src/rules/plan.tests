@@ -1,3 +1,4 @@
+import json
 import random
 import ./examples {
   Recipe, chocolate, flavors_by_day, id_of, lemon, peanut, pistachio, vanilla, week_of,
@@ -6,6 +7,7 @@ import ./flavor { Flavor }
 import ./model
 import ./random_weeks { crowded_week, made_to_measure }
 import ./sample { sample_week }
+import ./saving { read_week }
 import ./sequencing { Sequencer }
 import ./timetable { minutes_needed }
 import ./week { Batch, CleaningTimes, Hours }
@@ -137,7 +139,7 @@ fn frozen_ids(schedule: Schedule) -> List<Int> { schedule.slots().map(it => it.r
 fn expect_fair_turns(plan: Plan) {
   var before = plan.pins_alone, first_misses = Map<Int, MissedTurn>()
   for count in 0..=plan.rounds.size {
-    for request in queue_after(before, plan.week) {
+    for request in queue_after(before, plan.week.as_played()) {
       if request == plan.rounds.get(count)?.winner { break }
       expect not has_room(before, request, plan.week)
       miss = MissedTurn { round: count + 1, used: before.accounts[request.maker] }
@@ -214,7 +216,7 @@ fn expect_times_and_charges(schedule: Schedule, entered: Week) {
 test "a crowded week is timed and charged as the model says, after every round" (seed: u32) {
   set_time_limit(2m)
   plan = crowded_plan(seed, 14)
-  for schedule in schedules_of(plan) { expect_times_and_charges(schedule, plan.week) }
+  for schedule in schedules_of(plan) { expect_times_and_charges(schedule, plan.week.as_played()) }
 }
 
 test "so is a week with extreme hours and cleaning times" (
@@ -328,6 +330,75 @@ test "pinning batches where they are moves nothing, and nor does unpinning them"
 test "that goes for all 23 of the sample's batches at once" {
   set_time_limit(2m)
   expect_pins_in_place_to_move_nothing(Plan(sample_week()), 1)
+}
+
+type Edit = rename_flavor | rename_maker | lengthen | add_allergen | add_maker | slow_the_wash
+
+fn Edit.apply(self, edit entered: Week, batch_id: Int) {
+  match self {
+    :rename_flavor => entered.change_batch(batch_id, batch => batch.flavor.name += "!")
+    :rename_maker => entered.makers[0].name += "!"
+    :lengthen => entered.change_batch(batch_id, batch => batch.minutes += 1)
+    :add_allergen => entered.change_batch(batch_id, batch => batch.flavor.allergens.push("soy"))
+    :add_maker => entered.add_maker("Newcomer")
+    :slow_the_wash => entered.times.wash += 1
+  }
+}
+
+// `entered` has every pin as a plain one, and `played` is what it was when the rounds last had to
+// be played.
+test "the rounds are played afresh for just the changes that call for it" (seed: u32) {
+  set_time_limit(2m)
+  var rng = random.stream(seed, 4)
+  var entered = crowded_week(seed, 8, rng.between(1, 3)), played = entered, plan = Plan(entered)
+  for _ in 0..30 {
+    batch = entered.requests()[rng.below(8)].batch
+    var next = copy entered, moves_nothing = false
+    if rng.chance(0.7) {
+      day = plan.schedule.find(batch.id)?.0
+      pin = [
+        none,
+        day,
+        day,
+        some(entered.open_days[rng.below(entered.open_days.size)].day),
+      ][rng.below(4)]
+      moves_nothing = if pin is none {
+        played.request(batch.id)?.batch.pin is none
+      } else {
+        pin == day
+      }
+
+      next.set_pin(batch.id, pin)
+      plan = plan.with_pin(batch.id, pin) catch _ {
+        expect not moves_nothing and not pins_fit(next)
+        continue
+      }
+    } else {
+      change = Edit.all[rng.below(Edit.all.size)]
+      moves_nothing = change is :rename_flavor | :rename_maker
+      var edited = copy plan.week
+      change.apply(edit edited, batch.id)
+      change.apply(edit next, batch.id)
+      plan.revise(edited) catch _ {
+        expect not moves_nothing and not pins_fit(next)
+        continue
+      }
+    }
+
+    entered = next
+    if not moves_nothing { played = entered }
+    expect told(plan) == told(Plan(played)) and plan.week.with_pins_first() == entered
+    expect entered.pinned().all(it => plan.schedule.find(it.batch.id)?.0 == it.batch.pin)
+    expect Plan(read_week(json.encode(plan.week)) else panic("it can't be read")) == plan
+  }
+}
+
+test "a save whose pin isn't really in place is played afresh, so that the pin is kept" {
+  var edited = week_of([100], [[(lemon, 30), (pistachio, 30)], [(vanilla, 30)]])
+  edited.set_pin(id_of(edited, "Pistachio"), :monday)
+  expected = Plan(edited)
+  edited.makers[0].batches[1].is_pinned_in_place = true
+  expect Plan(edited) == expected
 }
 
 // Every batch is pinned to Monday, which closes as soon as they're done.

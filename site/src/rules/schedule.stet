@@ -106,4 +106,10 @@ pub fn Schedule.find(self, batch_id: Int) -> (Weekday, Slot)? {
   none
 }
 
+pub fn Schedule.runs(self, request: Request, weekday: Weekday) -> Bool {
+  claim result == any day in @days { day.hours.day == weekday and day.order().has(request) }
+
+  @days.any(day => day.hours.day == weekday and day.slots.any(slot => slot.request == request))
+}
+
 pub fn Schedule.has(self, batch_id: Int) -> Bool { @find(batch_id) is not none }

@@ -21,7 +21,16 @@ pub table Weekday | label: Str  | short: Str {
 
 pub data Hours { key day: Weekday, opens: ClockTime, closes: ClockTime } where opens < closes
 pub data CleaningTimes { rinse: Minutes, wash: Minutes } where rinse <= wash
-pub data Batch { key id: Int, flavor: Flavor, minutes: Minutes, pin: Weekday? = none }
+
+// A pin is placed before the rounds. But one that's "in place" came after them, on the day that
+// they had given the batch.
+pub data Batch {
+  key id: Int,
+  flavor: Flavor,
+  minutes: Minutes,
+  pin: Weekday? = none,
+  is_pinned_in_place: Bool = false,
+}
 
 // The batches are in the maker's order of preference.
 pub data Maker { key id: Int, name: Text, batches: List<Batch> = [] }
@@ -73,6 +82,8 @@ pub fn Week.requests(self) -> List<Request> {
 }
 
 pub fn Week.request(self, batch_id: Int) -> Request? {
+  claim if result is some(request) { @lists(request) and request.batch.id == batch_id }
+
   @requests().first_where(request => request.batch.id == batch_id)
 }
 
@@ -95,6 +106,64 @@ pub fn Week.pinned_day(self, request: Request) -> Size? {
 
 pub fn Week.pinned(self) -> List<Request> {
   @requests().filter(request => request.batch.pin is not none)
+}
+
+pub fn Batch.with_pin(take self, pin: Weekday?) -> Batch {
+  Batch { ..self, pin, is_pinned_in_place: false }
+}
+
+pub fn Week.with_pin(self, request: Request, pin: Weekday?) -> Week {
+  var week = copy self
+  week.makers[request.maker].batches[request.rank] = request.batch.with_pin(pin)
+  week
+}
+
+// The rounds were played without any pin that's in place.
+pub fn Batch.as_played(self) -> Batch {
+  if @is_pinned_in_place { @with_pin(none) } else { self }
+}
+
+pub fn Request.as_played(self) -> Request { Request { ..self, batch: @batch.as_played() } }
+
+pub fn Week.as_played(self) -> Week {
+  claim result.differs_only_in_pins(self)
+
+  @map_batches(batch => batch.as_played())
+}
+
+// The same pins, all to be placed before the rounds.
+pub fn Week.with_pins_first(self) -> Week {
+  claim result.differs_only_in_pins(self)
+  claim every at, maker in @makers {
+    every rank, batch in maker.batches { result.makers[at].batches[rank].pin == batch.pin }
+  }
+
+  @map_batches(batch => batch.with_pin(batch.pin))
+}
+
+spec fn Week.differs_only_in_pins(self, other: Week) -> Bool {
+  (@open_days, @times, @makers.size) == (other.open_days, other.times, other.makers.size)
+    and every at, maker in @makers {
+      theirs = other.makers[at]
+      (maker.id, maker.name, maker.batches.size) == (theirs.id, theirs.name, theirs.batches.size)
+        and every rank, batch in maker.batches {
+          twin = theirs.batches[rank]
+          (batch.id, batch.flavor, batch.minutes) == (twin.id, twin.flavor, twin.minutes)
+        }
+    }
+}
+
+pub fn Week.without_names(self) -> Week {
+  var week = @map_batches(batch => Batch { ..batch, flavor: Flavor { ..batch.flavor, name: "" } })
+  for edit maker in week.makers { maker.name = "" }
+  week
+}
+
+fn Week.map_batches(self, change: pure fn(Batch) -> Batch) -> Week {
+  Week {
+    ..self,
+    makers: @makers.map(maker => Maker { ..maker, batches: maker.batches.map(change) }),
+  }
 }
 
 // The functions below all keep this true, but a saved week may have been changed by hand.
@@ -148,12 +217,12 @@ pub fn Week.remove_all_batches(edit self) {
 }
 
 pub fn Week.set_pin(edit self, batch_id: Int, pin: Weekday?) {
-  @change_batch(batch_id, batch => batch.pin = pin)
+  @change_batch(batch_id, batch => batch = batch.with_pin(pin))
 }
 
 pub fn Week.unpin_all(edit self) {
   for edit maker in @makers {
-    for edit batch in maker.batches { batch.pin = none }
+    for edit batch in maker.batches { batch = batch.with_pin(none) }
   }
 }
 

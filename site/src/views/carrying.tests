@@ -1,5 +1,5 @@
 import test_tabs { BrowserTab, css }
-import ../pages { flavors_on, open_week, scoop, small_week }
+import ../pages { flavors_on, open_week, plan_shown, scoop, small_week }
 
 with test_tabs
 
@@ -46,6 +46,10 @@ test "Escape calls off a drag" {
 
 test "a short drag pins a batch where it is, and isn't also a click" {
   tab = carry("Vanilla", scoop("Vanilla"))
+  before = plan_shown(tab)
   tab.pointer_up()
   expect tab.count(css(".tack")) == 1 and tab.count(css("dialog")) == 0
+
+  // Had the pin been placed first, Bo would have had no round for his vanilla.
+  expect plan_shown(tab) == before and tab.has_text(css(".replay"), "5 rounds")
 }

@@ -26,8 +26,9 @@ pub view Method(times: CleaningTimes) {
       </p>
       <p>
         <b>"Pins. "</b>
-        "A pinned batch gets its day first, and counts toward its maker’s share. The rounds are "
-        "then played afresh, so even pinning a batch where it is can move others."
+        "Pinning a batch to the day that it’s already on moves nothing. Nor does taking that pin "
+        "out, unless the rounds have been played since. Any other change but a new name plays them "
+        "afresh. Every pinned batch then gets its day first, and counts toward its maker’s share."
       </p>
     </div>
   </section>

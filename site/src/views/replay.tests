@@ -1,5 +1,5 @@
-import test_tabs { css, wait }
-import ../pages { flavors_on, ledger_lines, open_week, small_week }
+import test_tabs { css, open_tab, wait }
+import ../pages { flavors_on, ledger_lines, open_week, pin, small_week }
 
 with test_tabs
 
@@ -55,4 +55,13 @@ test "the keyboard can find who paid for a wash in an earlier round" {
   tab.press("tab")
   wait(1s)
   expect tab.texts(css("[role=tooltip]")) == ["Closing wash. Charged to Bo 20 min, Ann 20 min."]
+}
+
+test "a pin in place doesn't show on the day that its batch had in an early round" {
+  tab = open_tab("/")
+  pin(tab, "Sicilian Pistachio", "Friday")
+  tab.type("Round", "1")
+  expect flavors_on(tab, "tuesday") == ["Sicilian Pistachio"] and tab.count(css(".tack")) == 0
+  tab.click("Skip to the end")
+  expect tab.count(css("[data-day=friday] .tack")) == 1
 }

@@ -45,7 +45,11 @@ pub view Ribbons(week: Week, schedule: Schedule) {
 view Ribbon(week: Week, day: Timetable) {
   <div class="ribbon" on.touchmove={if carrying.held is not none { event.prevent_default() }}>
     for at, slot in day.slots key slot.request.batch.id {
-      <Scoop slot={slot} maker={week.makers[slot.request.maker].name}/>
+      maker = week.makers[slot.request.maker]
+
+      // In an early round, a batch that was later pinned in place may still be on another day.
+      is_pinned = maker.batches[slot.request.rank].pin == day.hours.day
+      <Scoop slot={slot} maker={maker.name} is_pinned={is_pinned}/>
       if slot.cleaning != :nothing { <Gap week={week} day={day} at={at}/> }
     }
     spare = day.spare_minutes()
@@ -62,9 +66,9 @@ view Ribbon(week: Week, day: Timetable) {
   </div>
 }
 
-view Scoop(slot: Slot, maker: Str) {
+view Scoop(slot: Slot, maker: Str, is_pinned: Bool) {
   (batch, flavor) = (slot.request.batch, slot.flavor())
-  pinned = if batch.pin is none { "" } else { ", pinned" }
+  pinned = if is_pinned { ", pinned" } else { "" }
   summary = "{flavor.name} by {maker}, {clock_range(slot.start, slot.cleaning_start())}{pinned}"
 
   <button
@@ -81,7 +85,7 @@ view Scoop(slot: Slot, maker: Str) {
   >
     <strong>{flavor.name}</strong>
     <small>{maker}</small>
-    if batch.pin is not none { <i class="tack"><Icon name={icons.pin}/></i> }
+    if is_pinned { <i class="tack"><Icon name={icons.pin}/></i> }
   </button>
 }
 
