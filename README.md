@@ -14,7 +14,6 @@ It's written in Stet, whose pages are experimental, and has been tried only in C
 1. **How long may the page look for room?** About one crowded week in thirteen, at the sample's size, still leaves out a batch that could fit. A longer search would miss fewer, but the page doesn't respond while it runs. The figures are under "What's only tested".
 2. **Is a day with over sixteen pins likely?** Its order is an estimate, so a pin that could fit, or even an unpinning, might be refused. No test has found one. Ruling that out would take a limit on pins. **Unpin all** always works.
 3. **Should a nut that goes last pay more of the closing wash?** Today it pays the same as the sorbets before it, since any day ends with a wash. So of two nuts on a day, the one that the planner puts first pays for a whole wash, and the other may pay for a small part of one. They could pool their washes instead.
-4. **Does a week need a backup?** Its only copy is in the browser, which can lose the last minute's changes if it's killed. The menu clears or replaces a week without asking, and Undo is gone after a reload, or a change in another tab. The alternatives are to ask first, or to keep past weeks.
 
 ## Using it
 
@@ -24,7 +23,8 @@ It opens on six invented makers. **Start with your own** clears them.
 - **Pin a batch** by clicking it, which previews who would gain or lose on each day, or by dragging it onto a day.
 - **Watch the rounds** replays how the time was awarded.
 - With two tabs open, each follows the other, even in an open form. If both change one field, the later save wins.
-- The menu has a run sheet to print, and starts the next week. Changes can be undone until the page is reloaded.
+- The menu has a run sheet to print, and starts the next week. Before it clears or replaces a week it asks, and says how many makers and batches would go, unless none would or the week is the untouched sample. Bringing back the sample counts them all, even in a week that began as the sample.
+- Changes can be undone until the page is reloaded, or another tab makes one. There's no backup: the week's only copy is in the browser, which can lose the last minute's changes if it's killed.
 
 ## The method
 

@@ -2,6 +2,7 @@
 import storage
 import extra/undo
 import widgets/toasts
+import ./rules/fresh_start { FreshStart }
 import ./rules/plan { PinRefusal, Plan }
 import ./rules/sample { sample_week }
 import ./rules/saving { read_week }
@@ -78,12 +79,8 @@ pub fn set_pin(batch_id: Int, pin: Weekday?) {
 }
 
 // This is for a change that throws much away, so it says how to get that back.
-pub fn start_over(news: Str, make_change: fn(edit Week)) {
+pub fn start_over(start: FreshStart) {
   before = copy @current.week
-  change(make_change)
-  if @current.week != before { toasts.show("{news} Undo brings back what was here.") }
-}
-
-pub fn remove_all_makers() {
-  start_over("The makers are cleared.", week => week.makers.clear())
+  change(week => start.apply(edit week))
+  if @current.week != before { toasts.show("{start.news} Undo brings back what was here.") }
 }

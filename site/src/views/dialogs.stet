@@ -1,11 +1,13 @@
 // Which dialog is open, if any.
 import ../creamery
+import ../rules/fresh_start { FreshStart }
 import ../rules/week { Week }
 import ./batch_form { BatchForm }
 import ./hours_form { HoursForm }
 import ./maker_form { MakerForm }
 import ./pin_dialog { PinDialog }
 import ./run_sheet { RunSheet }
+import ./starting_over { StartOverDialog }
 
 pub type Dialog =
   | pin(batch_id: Int)
@@ -15,6 +17,7 @@ pub type Dialog =
   | maker(maker_id: Int)
   | hours
   | run_sheet
+  | start_over(FreshStart)
 
 var open: Dialog? = none
 
@@ -25,6 +28,7 @@ fn Dialog.has_lost_its_subject(self, week: Week) -> Bool {
   match self {
     :pin(id) | :batch(id) => week.request(id) is none
     :new_batch(id) | :maker(id) => week.maker(id) is none
+    :start_over(start) => start.loss(week) is none
     :new_maker | :hours | :run_sheet => false
   }
 }
@@ -56,5 +60,8 @@ pub view Dialogs() {
     }
     some(:hours) => <HoursForm key="hours" week={week}/>
     some(:run_sheet) => <RunSheet plan={creamery.current}/>
+    some(:start_over(start)) => if start.loss(week) is some(loss) {
+      <StartOverDialog start={start} loss={loss}/>
+    }
   }
 }

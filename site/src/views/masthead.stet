@@ -1,8 +1,8 @@
 import icons { Icon }
 import widgets/menus
 import ../creamery
-import ../rules/sample { sample_week }
 import ./dialogs
+import ./starting_over
 
 pub view Masthead() {
   <header class="masthead">
@@ -46,16 +46,12 @@ view WeekMenu() {
     </menus.MenuItem>
     <menus.MenuItem on.click={Window.print()}>"Print the graphic"</menus.MenuItem>
     <hr/>
-    <menus.MenuItem
-      on.click={creamery.start_over("The batches are cleared.", week => week.remove_all_batches())}
-    >
+    <menus.MenuItem on.click={starting_over.offer(:next_week)}>
       "Start next week, with the same makers"
     </menus.MenuItem>
-    <menus.MenuItem on.click={creamery.remove_all_makers()}>"Start with no makers"</menus.MenuItem>
-    <menus.MenuItem
-      on.click={creamery.start_over("This is the sample week.", week => week = sample_week())}
-    >
-      "Bring back the sample"
+    <menus.MenuItem on.click={starting_over.offer(:no_makers)}>
+      "Start with no makers"
     </menus.MenuItem>
+    <menus.MenuItem on.click={starting_over.offer(:sample)}>"Bring back the sample"</menus.MenuItem>
   </menus.Menu>
 }

@@ -1,9 +1,14 @@
 import test_tabs { BrowserTab, css, open_tab, role }
 import ../pages { ledger_lines, open_week, small_week }
 import ../rules/examples { id_of, lemon, week_of }
+import ../rules/sample { sample_week }
 import ../rules/week { Week }
 
 with test_tabs
+
+const next_week = "Start next week, with the same makers"
+const no_makers = "Start with no makers"
+const the_sample = "Bring back the sample"
 
 fn choose(tab: BrowserTab, command: Str) {
   tab.click("More")
@@ -12,8 +17,8 @@ fn choose(tab: BrowserTab, command: Str) {
 
 test "next week keeps the makers, and Undo brings the batches back" {
   tab = open_week(small_week())
-  tab.click("More")
-  tab.click("Start next week, with the same makers")
+  choose(tab, next_week)
+  tab.click("Start next week")
   expect tab.texts(css(".wish-list h3")) == ["Ann", "Bo", "Cy"] and tab.count(css(".wish")) == 0
   expect tab.is_visible("The freezer is free, and nobody has asked for it yet")
   tab.click("Undo")
@@ -30,7 +35,7 @@ test "a manager goes from the sample to her own first batch, and back" {
   tab.type("Flavor", "Honey")
   tab.click("Save")
   expect ledger_lines(tab) == ["Di 40 40 80"]
-  tab.click("More")
+  choose(tab, the_sample)
   tab.click("Bring back the sample")
   expect tab.count(css(".wish")) == 25
 }
@@ -75,10 +80,6 @@ test "no command in the menu changes her week unless she agrees" {
     expect tab.stored(:local, "week") == saved and tab.count(css("dialog")) == 0
   }
 }
-
-const next_week = "Start next week, with the same makers"
-const no_makers = "Start with no makers"
-const the_sample = "Bring back the sample"
 
 fn pinned_sample() -> Week {
   var pinned = sample_week()

@@ -7,6 +7,7 @@ import ../rules/sample { sample_week }
 import ../rules/week { Batch, Maker, Weekday }
 import ../words/steps { allergen_list }
 import ./dialogs
+import ./starting_over
 import ./swatch { Swatch }
 
 pub view Requests(plan: Plan) {
@@ -21,7 +22,7 @@ pub view Requests(plan: Plan) {
         }
         if plan.week == sample_week() {
           " These makers are invented. "
-          <button class="link" on.click={creamery.remove_all_makers()}>
+          <button class="link" on.click={starting_over.offer(:no_makers)}>
             "Start with your own"
           </button>
         }
