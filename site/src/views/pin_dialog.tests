@@ -62,3 +62,14 @@ test "promising Sweet Cream its Friday costs nobody a batch" {
   expect plan_shown(tab) == before.map(text => text.replace("Plain Jane", "Jane"))
   expect tab.texts(css(".scoop:has(.tack) strong")) == ["Sweet Cream"]
 }
+
+test "pinning by keyboard keeps her place" {
+  set_time_limit(2m)
+  tab = open_tab("/")
+  tab.press_in("Pin Amarena Cherry", "enter")
+  tab.press_in("Pin to Wednesday", "enter")
+  expect tab.texts(css("[data-day=wednesday] .scoop:focus strong")) == ["Amarena Cherry"]
+  tab.press("enter")
+  tab.press_in("Unpin from Wednesday", "enter")
+  expect tab.is_focused("Pin Amarena Cherry")
+}
