@@ -101,3 +101,22 @@ test "any dialog closes for good once what it's about has gone" {
   second.click("Undo")
   expect first.count(css("dialog")) == 0
 }
+
+test "no dialog leaves her without the focus, whichever button ends it" {
+  set_time_limit(4m)
+  tab = open_week(small_week())
+  for opener in [
+    "Pin Chocolate", "Edit Vanilla", "Add a batch for Bo", "Edit Bo", "Add a maker",
+    "Hours and cleaning",
+  ] {
+    tab.press_in(opener, "enter")
+    buttons = tab.texts(css("dialog :is(footer, li) > button:enabled"))
+    tab.press("escape")
+    for button in buttons {
+      tab.press_in(opener, "enter")
+      tab.press_in(css("dialog button", text: button), "enter")
+      expect (button, tab.count(css("dialog")), tab.count(css("button:focus"))) == (button, 0, 1)
+      if tab.is_enabled("Undo") { tab.press("ctrl+z") }
+    }
+  }
+}
