@@ -20,7 +20,7 @@ It's written in Stet, whose pages are experimental, and has been tried only in C
 It opens on six invented makers. **Start with your own** clears them.
 
 - **Enter the requests** under the graphic, each with its minutes, color and allergens, and drag them into order of preference. **Hours and cleaning** sets the open days.
-- **Pin a batch** by clicking it, which previews who would gain or lose on each day, or by dragging it onto a day.
+- **Pin a batch** by clicking it, which previews who would gain or lose on each day, or by dragging it onto a day. After the dialog, the focus is on that batch, or on its Pin button if it's left out.
 - **Watch the rounds** replays how the time was awarded.
 - With two tabs open, each follows the other, even in an open form. If both change one field, the later save wins.
 - The menu has a run sheet to print, and starts the next week. Before it clears or replaces a week it asks, and says how many makers and batches would go, unless none would or the week is the untouched sample. Bringing back the sample counts them all, even in a week that began as the sample.

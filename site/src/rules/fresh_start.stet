@@ -2,10 +2,10 @@
 import ./sample { sample_week }
 import ./week { Week }
 
-pub table FreshStart | command: Str | news: Str {
-  next_week | "Start next week" | "The batches are cleared."
-  no_makers | "Start with no makers" | "The makers are cleared."
-  sample | "Bring back the sample" | "This is the sample week."
+pub table FreshStart | command: Str            | news: Str {
+  next_week          | "Start next week"       | "The batches are cleared."
+  no_makers          | "Start with no makers"  | "The makers are cleared."
+  sample             | "Bring back the sample" | "This is the sample week."
 }
 
 pub fn FreshStart.apply(self, edit week: Week) {

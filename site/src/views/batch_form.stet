@@ -44,7 +44,9 @@ pub view BatchForm(maker: Maker, existing: Batch?) {
   }
 
   fn remove(batch_id: Int) {
-    if creamery.change(week => week.remove_batch(batch_id)) { dialogs.close() }
+    if creamery.change(week => week.remove_batch(batch_id)) {
+      dialogs.close_and_focus("add-batch-{maker.id}")
+    }
   }
 
   <dialog.AlertDialog aria-label="Batch" on.close={dialogs.close()}>

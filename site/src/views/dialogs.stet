@@ -24,6 +24,15 @@ var open: Dialog? = none
 pub fn show(dialog: Dialog) { @open = dialog }
 pub fn close() { @open = none }
 
+// The focus goes back to the button that opened a dialog, so use this if that may have gone.
+pub fn close_and_focus(id: Str) {
+  close()
+  Window.focus(id)
+}
+
+// A batch's pin dialog opens from its ribbon, or else from its note, so just one button has this.
+pub fn pin_button_id(batch_id: Int) -> HtmlName { "pin-{batch_id}" }
+
 fn Dialog.has_lost_its_subject(self, week: Week) -> Bool {
   match self {
     :pin(id) | :batch(id) => week.request(id) is none

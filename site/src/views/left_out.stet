@@ -18,6 +18,7 @@ pub view LeftOutNotes(plan: Plan) {
             <small>"{plan.week.makers[request.maker].name}, choice {request.rank + 1}"</small>
           </h3>
           <button
+            id={dialogs.pin_button_id(request.batch.id)}
             class="small screen-only"
             aria-label="Pin {request.batch.flavor.name}"
             on.click={dialogs.show(:pin(request.batch.id))}

@@ -33,7 +33,7 @@ pub view MakerForm(makers: List<Maker>, existing: Maker?) {
   }
 
   fn remove(id: Int) {
-    if creamery.change(week => week.remove_maker(id)) { dialogs.close() }
+    if creamery.change(week => week.remove_maker(id)) { dialogs.close_and_focus("add-maker") }
   }
 
   <dialog.AlertDialog aria-label="Maker" on.close={dialogs.close()}>

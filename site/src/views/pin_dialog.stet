@@ -57,7 +57,7 @@ view Choice(plan: Plan, batch: Batch, day: Weekday) {
 
   fn choose() {
     creamery.set_pin(batch.id, @pin)
-    dialogs.close()
+    dialogs.close_and_focus(dialogs.pin_button_id(batch.id))
   }
 
   <li>

@@ -78,26 +78,25 @@ fn control_for(tab: BrowserTab, flavor: Str) -> Text {
   if tab.count(scoop(flavor)) == 1 { scoop(flavor) } else { "Pin {flavor}" }
 }
 
-fn expect_focus_to_follow(tab: BrowserTab, flavor: Str, choice: Str) {
+fn expect_focus_to_follow(tab: BrowserTab, flavor: Str, choice: Str, round: Int?) {
+  if round is some(number) { tab.type("Round", "{number}") }
+  if tab.count(control_for(tab, flavor)) == 0 { tab.click("Skip to the end") }
   tab.press_in(control_for(tab, flavor), "enter")
   tab.press_in(choice, "enter")
   expect tab.count(css("dialog")) == 0 and tab.is_focused(control_for(tab, flavor))
 }
 
-// Between them, these stay put, move along a day, change days, come in and drop out. In round 4 of
+// Between them, these stay put, move along a day, change days, come in and drop out. In round 3 of
 // the replay, the ribbons aren't yet the ones that she ends up with.
 test "the focus follows any batch that's pinned to any day, or unpinned" {
   set_time_limit(4m)
-  is_replaying = each(false, true)
+  round = each(none, some(3))
   tab = open_week(small_week())
   for flavor in ["Pistachio", "Lemon", "Vanilla", "Chocolate", "Cassis", "Peanut"] {
     for day in ["Monday", "Tuesday"] {
       if day == "Tuesday" and flavor is not "Lemon" | "Cassis" { continue }
-      if is_replaying and flavor != "Lemon" { tab.type("Round", "4") }
-      expect_focus_to_follow(tab, flavor, "Pin to {day}")
-      if is_replaying { tab.type("Round", "4") }
-      if tab.count(scoop(flavor)) == 0 { tab.click("Skip to the end") }
-      expect_focus_to_follow(tab, flavor, "Unpin from {day}")
+      expect_focus_to_follow(tab, flavor, "Pin to {day}", round)
+      expect_focus_to_follow(tab, flavor, "Unpin from {day}", round)
     }
   }
 }

@@ -30,7 +30,7 @@ pub view Requests(plan: Plan) {
       <button class="end" on.click={dialogs.show(:hours)}>
         <Icon name={icons.clock}/>"Hours and cleaning"
       </button>
-      <button class="primary" on.click={dialogs.show(:new_maker)}>
+      <button id="add-maker" class="primary" on.click={dialogs.show(:new_maker)}>
         <Icon name={icons.plus}/>"Add a maker"
       </button>
     </div>
@@ -64,6 +64,7 @@ view WishList(plan: Plan, maker: Maker) {
       }
     </Sortable>
     <button
+      id="add-batch-{maker.id}"
       class="ghost small add"
       aria-label="Add a batch for {maker.name}"
       on.click={dialogs.show(:new_batch(maker.id))}

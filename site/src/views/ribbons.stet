@@ -72,6 +72,7 @@ view Scoop(slot: Slot, maker: Str, is_pinned: Bool) {
   summary = "{flavor.name} by {maker}, {clock_range(slot.start, slot.cleaning_start())}{pinned}"
 
   <button
+    id={dialogs.pin_button_id(batch.id)}
     class="plain piece scoop"
     class.lifted={carrying.held?.id == batch.id}
     class.on-dark={flavor.color.is_dark}
