@@ -1,6 +1,6 @@
 import json
 import test_tabs { BrowserTab, css, open_tab }
-import ../pages { open_week, small_week }
+import ../pages { open_week, pin, small_week }
 
 with test_tabs
 
@@ -119,4 +119,22 @@ test "no dialog leaves her without the focus, whichever button ends it" {
       if tab.is_enabled("Undo") { tab.press("ctrl+z") }
     }
   }
+}
+
+fn expect_no_message_over_the_dialog(tab: BrowserTab) {
+  if tab.texts(css(".toast")).is_empty() { return }
+  covered = tab.bounding_box(css("dialog"))
+  expect tab.bounding_boxes(css(".toast")).filter(box => box.overlaps(covered)) == []
+}
+
+test "two pins' messages don't hide the Cancel button of the hours" {
+  set_time_limit(2m)
+  tab = open_tab("/")
+  tab.resize(each(1280, 390), 800)
+  pin(tab, "Amarena Cherry", "Wednesday")
+  pin(tab, "Cookie Dough", "Tuesday")
+  expect tab.texts(css(".toast")).size == 2
+  tab.press_in("Hours and cleaning", "enter")
+  expect_no_message_over_the_dialog(tab)
+  tab.click("Cancel")
 }
