@@ -1,6 +1,6 @@
 import json
 import test_tabs { BrowserTab, css, open_tab }
-import ../pages { open_week, pin, small_week }
+import ../pages { open_week, pin, scoop, small_week }
 
 with test_tabs
 
@@ -137,4 +137,54 @@ test "two pins' messages don't hide the Cancel button of the hours" {
   tab.press_in("Hours and cleaning", "enter")
   expect_no_message_over_the_dialog(tab)
   tab.click("Cancel")
+}
+
+// This goes by keyboard, since a message may be over the page's own buttons.
+fn open_dialog(tab: BrowserTab, opener: Str) {
+  if not tab.is_visible(opener) { tab.press_in("More", "enter") }
+  tab.press_in(opener, "enter")
+  expect tab.count(css("dialog")) == 1
+}
+
+test "no pile of messages covers any dialog, and the latest refusal can still be read" {
+  set_time_limit(5m)
+  (width, height) = each((1280, 800), (390, 800), (320, 560), (740, 360))
+  tab = open_week(small_week())
+  for flavor in ["Pistachio", "Vanilla", "Cassis"] { pin(tab, flavor, "Monday") }
+  for refusals in 0..3 {
+    tab.resize(1280, 800)
+    if refusals > 0 {
+      tab.drag(scoop(["Peanut", "Pistachio"][refusals - 1]), css("[data-day=tuesday]"))
+    }
+
+    tab.resize(width, height)
+    expect tab.texts(css(".toast")).size == 3 + refusals
+    for opener in [
+      "Pin Chocolate",
+      "Edit Vanilla",
+      "Edit Bo",
+      "Hours and cleaning",
+      "Show the run sheet",
+      "Start with no makers",
+    ] {
+      open_dialog(tab, opener)
+      expect_no_message_over_the_dialog(tab)
+      if refusals > 0 {
+        expect tab.has_text(css(".toast"), "would need {[85, 90][refusals - 1]} minutes")
+        expect tab.bounding_boxes(css(".toast")).all(box => box.y + box.height <= F64(height))
+      }
+
+      tab.press("escape")
+    }
+  }
+}
+
+test "nor does the message that a save has failed" {
+  tab = open_week(small_week())
+  tab.set_storage_full(true)
+  pin(tab, "Vanilla", "Monday")
+  tab.resize(740, 360)
+  open_dialog(tab, "Hours and cleaning")
+  expect not tab.bounding_box(css("#notices [role=alert]"))
+    .overlaps(tab.bounding_box(css("dialog")))
 }
