@@ -22,6 +22,7 @@ It opens on six invented makers. **Start with your own** clears them.
 - **Enter the requests** under the graphic, each with its minutes, color and allergens, and drag them into order of preference. **Hours and cleaning** sets the open days.
 - **Pin a batch** by clicking it, which previews who would gain or lose on each day, or by dragging it onto a day. After the dialog, the focus is on that batch, or on its Pin button if it's left out.
 - **Watch the rounds** replays how the time was awarded.
+- While a dialog is open, messages are hidden, except that the latest refusal or a failed save shows below it.
 - With two tabs open, each follows the other, even in an open form. If both change one field, the later save wins.
 - The menu has a run sheet to print, and starts the next week. Before it clears or replaces a week it asks, and says how many makers and batches would go, unless none would or the week is the untouched sample. Bringing back the sample counts them all, even in a week that began as the sample.
 - Changes can be undone until the page is reloaded, or another tab makes one. There's no backup: the week's only copy is in the browser, which can lose the last minute's changes if it's killed.

@@ -73,6 +73,19 @@ dialog h2 { font: 700 1.6rem var(--font-heading); overflow-wrap: anywhere; }
 @media screen {
   :root { scrollbar-gutter: stable; }
   :root:has(:modal) { overflow: hidden; }
+
+  /* Toasts are drawn above a dialog, so all are hidden but the latest refusal. */
+  :root:has(:modal) :is(.toast:not([data-kind="warning"]), [data-kind="warning"] ~ .toast) {
+    display: none;
+  }
+
+  /* A dialog leaves a strip free for that, or for a failed save. It moves up only as far as it has
+     to, since it moves back when the message goes. */
+  :root:has(.toast[data-kind="warning"], #notices [role="alert"]) :modal {
+    --strip: 6.5rem;
+    max-height: calc(100dvh - var(--strip) - 0.5rem);
+    translate: 0 min(0px, 50dvh - 50% - var(--strip));
+  }
 }
 
 @media print {

@@ -37,7 +37,7 @@ test "a pin in place holds the plan that an earlier pin made, through Undo, Redo
   tab.click("Open on Friday")
   tab.click("Save")
   expect tab.is_visible("A batch is pinned to Friday, so that day has to stay open.")
-  tab.press("escape")
+  tab.click("Cancel")
   expect plan_shown(tab) == held and tab.count(css(".tack")) == 2
 }
 
