@@ -20,7 +20,7 @@ It's written in Stet, whose pages are experimental, and has been tried only in C
 It opens on six invented makers. **Start with your own** clears them.
 
 - **Enter the requests** under the graphic, each with its minutes, color and allergens, and drag them into order of preference. **Hours and cleaning** sets the open days.
-- **Pin a batch** by clicking it, which previews who would gain or lose on each day, or by dragging it onto a day. After the dialog, the focus is on that batch, or on its Pin button if it's left out.
+- **Pin a batch** by clicking it, which previews who would gain or lose on each day, or by dragging it onto a day. If only the cleaning would change, it names the makers whose shares would fall and rise most. After the dialog, the focus is on that batch, or on its Pin button if it's left out.
 - **Watch the rounds** replays how the time was awarded.
 - While a dialog is open, messages are hidden, except that the latest refusal or a failed save shows below it.
 - With two tabs open, each follows the other, even in an open form. If both change one field, the later save wins.

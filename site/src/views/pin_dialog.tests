@@ -63,6 +63,20 @@ test "promising Sweet Cream its Friday costs nobody a batch" {
   expect tab.texts(css(".scoop:has(.tack) strong")) == ["Sweet Cream"]
 }
 
+test "a pin that only changes the cleaning says who pays" {
+  set_time_limit(2m)
+  tab = open_tab("/")
+  cleaning = css(".ledger td:nth-child(3)")
+  expect tab.texts(cleaning)[0] == "66" and tab.texts(cleaning)[2] == "18"
+  tab.click(scoop("Sweet Cream"))
+  promise = "Everyone keeps their batches. "
+    + "Nonna Verde pays 11 minutes less for cleaning, and Sol Sorbet 8 more."
+  expect tab.texts(css("dialog li p"))[1] == promise
+  tab.click("Pin to Wednesday")
+  expect tab.has_text(css(".toast"), "Sweet Cream is pinned to Wednesday. {promise}")
+  expect tab.texts(cleaning)[0] == "55" and tab.texts(cleaning)[2] == "26"
+}
+
 test "pinning by keyboard keeps her place" {
   set_time_limit(2m)
   tab = open_tab("/")

@@ -1,6 +1,7 @@
 // Words for what a pin does, or why it's refused.
 import ../rules/plan { PinRefusal, Plan }
 import ../rules/shifts { Shift, shifts_between }
+import ../rules/week { Maker }
 import ./phrases { in_minutes, listed }
 
 pub fn why_refused(refusal: PinRefusal) -> Text {
@@ -29,8 +30,28 @@ pub fn outcome(before: Plan, after: Plan) -> Text {
   if shifts.is_empty() { return "Nobody gains or loses." }
   moved = shifts.filter(shift => shift.changes_batches())
   if moved.is_empty() {
-    return "Everyone keeps their batches, but the cleaning is shared differently."
+    return "Everyone keeps their batches. {who_pays(shifts, after.week.makers)}."
   }
 
   moved.map(shift => "{after.week.makers[shift.maker].name} {batch_changes(shift)}.").join(" ")
+}
+
+// Names the maker whose cleaning falls most, and the one whose cleaning rises most.
+fn who_pays(shifts: [Shift], makers: [Maker]) -> Text {
+  fall = shifts.filter(it => it.cleaning < 0).min_by(it => (it.cleaning, it.maker))
+  rise = shifts.filter(it => it.cleaning > 0).min_by(it => (-it.cleaning, it.maker))
+  var halves = List<Text>()
+  for (biggest, way) in [(fall, "less"), (rise, "more")] {
+    shift = biggest else continue
+    (name, minutes) = (makers[shift.maker].name, shift.cleaning.abs())
+    halves.push(
+      if halves.is_empty() {
+        "{name} pays {in_minutes(minutes)} {way} for cleaning"
+      } else {
+        "{name} {minutes} {way}"
+      }
+    )
+  }
+
+  halves.join(", and ")
 }

@@ -10,4 +10,27 @@ expect outcome_of([100], "Pistachio", :monday)
   == "Bo gains Pistachio but loses Vanilla. Ann loses Lemon."
 
 expect outcome_of([100], "Lemon", :monday) == "Nobody gains or loses."
-expect outcome_of([200, 70], "Lemon", :tuesday).starts_with("Everyone keeps their batches")
+
+// Lemon leaves a wash that was shared 14, 13 and 13, and has one to itself.
+expect outcome_of([200, 70], "Lemon", :tuesday)
+  == "Everyone keeps their batches. Ann pays 26 minutes more for cleaning."
+
+// These are how many more minutes Ann, Bo, Cy and Di pay. The shifts come in reverse.
+fn who_pays_for(changes: [Int]) -> Text {
+  shifts = List.filled_by(changes.size, maker => Shift {
+    maker,
+    freezing: 0,
+    cleaning: changes[maker],
+    gained: [],
+    lost: [],
+  })
+
+  who_pays(shifts.reversed(), week_of([], [[], [], [], []]).makers)
+}
+
+test who_pays_for {
+  [3, -2, 9, -7] => "Di pays 7 minutes less for cleaning, and Cy 9 more"
+  [4, -5, -5, 4] => "Bo pays 5 minutes less for cleaning, and Ann 4 more"
+  [0, -1, 0, -1] => "Bo pays 1 minute less for cleaning"
+  [0, 0, 1, 0]   => "Cy pays 1 minute more for cleaning"
+}
