@@ -73,7 +73,19 @@ fn contrast(plan: Plan) -> Text? {
 
 fn tally(plan: Plan) -> Text {
   requested = plan.week.requests().size
-  "There’s room for {requested - plan.left_out.size} of the {in_batches(requested)} requested."
+  "There’s {room_for(requested - plan.left_out.size, requested)} requested."
+}
+
+fn room_for(placed: Int, requested: Int) -> Text {
+  match (placed, requested) {
+    (0, 1) => "no room for the one batch"
+    (1, 1) => "room for the one batch"
+    (0, 2) => "no room for either of the 2 batches"
+    (2, 2) => "room for both batches"
+    (0, _) => "no room for any of the {requested} batches"
+    _ if placed == requested => "room for all {requested} batches"
+    else => "room for {placed} of the {requested} batches"
+  }
 }
 
 fn saving(plan: Plan) -> Text? {

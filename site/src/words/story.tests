@@ -18,6 +18,22 @@ test "the paragraph compares the makers, and says what the order saves" {
     ].join(" ")
 }
 
+// After its closing wash, the day has room for `room` of the batches.
+fn tally_of(room: Int, requested: Size) -> Text {
+  tally(Plan(week_of([40 + room * 5], [List.filled(requested, (lemon, 5))])))
+}
+
+test tally_of {
+  0, 1 => "There’s no room for the one batch requested."
+  1, 1 => "There’s room for the one batch requested."
+  0, 2 => "There’s no room for either of the 2 batches requested."
+  1, 2 => "There’s room for 1 of the 2 batches requested."
+  2, 2 => "There’s room for both batches requested."
+  0, 6 => "There’s no room for any of the 6 batches requested."
+  5, 6 => "There’s room for 5 of the 6 batches requested."
+  6, 6 => "There’s room for all 6 batches requested."
+}
+
 test "a long list of allergens is counted" {
   loaded = Flavor { ..vanilla, allergens: ["milk", "egg", "soy", "wheat", "pecan"] }
   nutty = Flavor {
