@@ -21,6 +21,7 @@ It opens on six invented makers. **Start with your own** clears them.
 
 - **Enter the requests** under the graphic, each with its minutes, color and allergens, and drag them into order of preference. **Hours and cleaning** sets the open days.
 - **Pin a batch** by clicking it, which previews who would gain or lose on each day, or by dragging it onto a day. If only the cleaning would change, it names the makers whose shares would fall and rise most. After the dialog, the focus is on that batch, or on its Pin button if it's left out.
+- A batch that's too narrow for its flavor and maker gets a number, and a caption under its ribbon, in print too. On a phone it's stretched to hold them instead, so it isn't to scale.
 - **Watch the rounds** replays how the time was awarded.
 - While a dialog is open, messages are hidden, except that the latest refusal or a failed save shows below it.
 - With two tabs open, each follows the other, even in an open form. If both change one field, the later save wins.

@@ -28,6 +28,8 @@
   grid-template-columns: var(--label-width) 1fr;
   align-items: center;
   padding-block: 0.45rem 0.85rem;
+  container: day / inline-size;
+  break-inside: avoid;
 }
 
 .day.aimed-at { border-radius: 4px; outline: 2px dashed var(--foreground); outline-offset: 3px; }
@@ -52,7 +54,7 @@
   line-height: 1.15;
 }
 
-.piece > :not(.tack) { max-width: 100%; padding-inline: 0.55rem; overflow: hidden; text-overflow: ellipsis; }
+.piece > :not(.tack, .numeral) { max-width: 100%; padding-inline: 0.55rem; overflow: hidden; text-overflow: ellipsis; }
 
 .scoop {
   align-items: start;
@@ -79,7 +81,7 @@
 .scoop.lifted { opacity: 0.35; }
 .scoop.on-dark { color: #fff; }
 .scoop strong { font-size: 0.84rem; }
-.scoop small { flex: none; color: inherit; font-size: 0.74rem; white-space: nowrap; }
+.scoop small { flex: none; color: inherit; font-size: 0.74rem; }
 
 .tack {
   position: absolute;
@@ -103,27 +105,64 @@
 .gap b { display: block; }
 .spare { border: 1px dashed var(--gray-edge); color: var(--muted-foreground); }
 
-@container (max-width: 5.6rem) {
-  .ribbon .piece > :not(.tack) {
+@container (max-width: 5.9rem) {
+  .ribbon .piece > :not(.tack, .numeral) {
     padding-inline: 5cqw;
     font-size: clamp(0.55rem, 16cqw, 0.75rem);
     white-space: normal;
   }
 }
 
-/* A piece that's too small for its words still has its tooltip. */
+/* A piece that's too small for its words still has its tooltip, and a batch has its caption. */
 @container (max-width: 2.2rem) or (max-height: 0.8rem) {
-  .piece > :not(.tack) { opacity: 0; }
+  .piece > :not(.tack, .numeral) { opacity: 0; }
 }
 
-/* On a phone, the ribbons hang down the page. */
+.numeral {
+  position: absolute;
+  inset: auto 1px 0 auto;
+  width: min(100% - 1px, 1.1rem);
+  background: var(--flavor);
+  font-size: min(0.75rem, 85cqw);
+  font-weight: 700;
+  text-align: center;
+}
+
+.captions {
+  --swatch-size: 0.7rem;
+  grid-column: 2;
+  display: flex;
+  flex-wrap: wrap;
+  gap: 0 1.1rem;
+  margin: 0;
+  padding: 0;
+  font-size: 0.78rem;
+  list-style: none;
+  translate: 0 0.7rem;
+}
+
+.captions li { margin: 0 0 0.15rem; overflow-wrap: anywhere; }
+
+/* These are the lengths in labels.stet, plus --label-width. */
+@container day (min-width: 41.5rem) { .fits-narrow { display: none; } }
+@container day (min-width: 55.5rem) { .fits-medium { display: none; } }
+@container day (min-width: 69.5rem) { .fits-wide { display: none; } }
+
+/* On a phone, the ribbons hang down the page, and a short batch is stretched to hold its label. */
 @media screen and (max-width: 46rem) {
   .ribbons { display: grid; grid-template-columns: 1fr 1fr; gap: 0.5rem 1rem; }
-  .axis, .scoop::after { display: none; }
+  .axis, .scoop::after, .numeral, .captions { display: none; }
   .day { display: block; }
   .ribbon { height: auto; margin-top: 0.4rem; }
   .piece { position: relative; inset: auto; width: 100%; height: calc(var(--length) * 1.15px); }
-  .scoop { box-shadow: inset 0 -1px var(--background); }
+
+  .scoop {
+    height: auto;
+    min-height: calc(var(--length) * 1.15px);
+    container-type: inline-size;
+    box-shadow: inset 0 -1px var(--background);
+    overflow-wrap: anywhere;
+  }
 }
 
 .legend { display: flex; flex-wrap: wrap; gap: 0.3rem 1rem; margin: 0; padding: 0; font-size: 0.8rem; }

@@ -7,6 +7,8 @@ import ../words/phrases { clock, clock_range }
 import ../words/steps { allergen_list, cleaning_name, payers, residue }
 import ./carrying { Carried }
 import ./dialogs
+import ./labels { narrowest_fit }
+import ./swatch { Swatch }
 
 const most_ticks = 12
 
@@ -15,8 +17,9 @@ pub view Ribbons(week: Week, schedule: Schedule) {
   first_hour = week.open_days.map(hours => hours.opens / 60).min() else return
   last_hour = week.open_days.map(hours => hours.closes.ceil_div(60)).max() else return
   hours_a_tick = (last_hour - first_hour).ceil_div(most_ticks)
+  span = (last_hour - first_hour) * 60
 
-  <div class="ribbons" style.--dawn={first_hour * 60} style.--span={(last_hour - first_hour) * 60}>
+  <div class="ribbons" style.--dawn={first_hour * 60} style.--span={span}>
     <div class="axis" aria-hidden="true">
       for hour in first_hour..=last_hour {
         if (hour - first_hour) % hours_a_tick == 0 {
@@ -35,21 +38,44 @@ pub view Ribbons(week: Week, schedule: Schedule) {
           <h2>{day.hours.day.label}</h2>
           <p>"{day.busy_minutes()} of {day.hours.minutes()} min"</p>
         </header>
-        <Ribbon week={week} day={day}/>
+        <Ribbon week={week} day={day} span={span}/>
+        <Captions week={week} day={day} span={span}/>
       </section>
     }
     <Carried/>
   </div>
 }
 
-view Ribbon(week: Week, day: Timetable) {
+// The style sheet hides a batch's number and caption wherever its label fits.
+fn fit_class(slot: Slot, week: Week, span: Int) -> HtmlName {
+  share = F64(slot.request.batch.minutes) / F64(span)
+  layout = narrowest_fit(slot.flavor().name, week.makers[slot.request.maker].name, share)
+  if layout is some(narrowest) { "fits-{narrowest.name}" } else { "never-fits" }
+}
+
+view Captions(week: Week, day: Timetable, span: Int) {
+  <ul class="captions">
+    for at, slot in day.slots key slot.request.batch.id {
+      <li class={fit_class(slot, week, span)}>
+        <b>"{at + 1} "</b>
+        <Swatch color={slot.flavor().color}/>
+        <b>" {slot.flavor().name}"</b>
+        " by {week.makers[slot.request.maker].name}, {clock(slot.start)}"
+      </li>
+    }
+  </ul>
+}
+
+view Ribbon(week: Week, day: Timetable, span: Int) {
   <div class="ribbon" on.touchmove={if carrying.held is not none { event.prevent_default() }}>
     for at, slot in day.slots key slot.request.batch.id {
       maker = week.makers[slot.request.maker]
 
       // In an early round, a batch that was later pinned in place may still be on another day.
       is_pinned = maker.batches[slot.request.rank].pin == day.hours.day
-      <Scoop slot={slot} maker={maker.name} is_pinned={is_pinned}/>
+      <Scoop slot={slot} maker={maker.name} is_pinned={is_pinned}>
+        <span class="numeral {fit_class(slot, week, span)}">"{at + 1}"</span>
+      </Scoop>
       if slot.cleaning != :nothing { <Gap week={week} day={day} at={at}/> }
     }
     spare = day.spare_minutes()
@@ -66,7 +92,7 @@ view Ribbon(week: Week, day: Timetable) {
   </div>
 }
 
-view Scoop(slot: Slot, maker: Str, is_pinned: Bool) {
+view Scoop(slot: Slot, maker: Str, is_pinned: Bool, children: view()) {
   (batch, flavor) = (slot.request.batch, slot.flavor())
   pinned = if is_pinned { ", pinned" } else { "" }
   summary = "{flavor.name} by {maker}, {clock_range(slot.start, slot.cleaning_start())}{pinned}"
@@ -86,6 +112,7 @@ view Scoop(slot: Slot, maker: Str, is_pinned: Bool) {
   >
     <strong>{flavor.name}</strong>
     <small>{maker}</small>
+    children()
     if is_pinned { <i class="tack"><Icon name={icons.pin}/></i> }
   </button>
 }

@@ -1,8 +1,13 @@
-import test_tabs { css }
+import test_tabs { BrowserTab, css, open_tab }
 import ../pages { flavors_on, open_week, small_week }
 import ../rules/examples { lemon, pistachio, vanilla, week_of }
+import ../rules/flavor { Flavor }
+import ../rules/week { Minutes, Week }
 
 with test_tabs
+
+// In pixels, between Chromium's margins.
+const a4_width = 717
 
 test "the ribbons show each batch and cleaning, and who pays" {
   tab = open_week(small_week())
@@ -32,6 +37,72 @@ test "the ribbons are drawn to scale, on one clock, in each flavor's color" {
 test "a shared wash lists each maker once, with all of their shares" {
   tab = open_week(week_of([200], [[(lemon, 30), (pistachio, 30)], [(vanilla, 30)]]))
   expect tab.name_of(css(".wash")) == "Closing wash. Charged to Ann 27 min, Bo 13 min."
+}
+
+fn long_monday(wishes: [List<(Flavor, Minutes)>]) -> Week {
+  var entered = week_of([], wishes)
+  entered.set_hours(week.Hours { day: :monday, opens: 6 * 60, closes: 20 * 60 })
+  entered
+}
+
+fn sorbet(name: Str, minutes: Minutes) -> (Flavor, Minutes) { (Flavor { ..lemon, name }, minutes) }
+
+fn six_sorbets() -> Week {
+  long_monday([
+    [sorbet("Lemon", 15), sorbet("Lychee", 20), sorbet("Pear", 25)],
+    [sorbet("Lime", 15), sorbet("Coconut", 20), sorbet("White Peach", 25)],
+  ])
+}
+
+test "short batches on a long day are numbered and named, on screen and in print" {
+  tab = open_week(six_sorbets())
+  tab.set_printing(each(false, true))
+  expect tab.has_text(css(".standfirst"), "There’s room for all 6 batches requested.")
+  expect tab.texts(css(".numeral")) == ["1", "2", "3", "4", "5", "6"]
+  expect tab.texts(css(".captions li")) == [
+    "1 Lemon by Ann, 6:00", "2 Lime by Bo, 6:15", "3 Lychee by Ann, 6:30", "4 Coconut by Bo, 6:50",
+    "5 Pear by Ann, 7:10", "6 White Peach by Bo, 7:35",
+  ]
+}
+
+test "the sample needs no captions, on screen or in print" {
+  tab = open_tab("/")
+  expect tab.texts(css(".numeral, .captions li")) == []
+  tab.resize(a4_width, 1000)
+  tab.set_printing(true)
+  expect tab.texts(css(".numeral, .captions li")) == []
+}
+
+// Words that are cut off at the foot leave the label as tall as its piece, with no room to spare.
+fn is_label_whole(tab: BrowserTab, scoop: Str, is_hanging: Bool) -> Bool {
+  (piece, words) = (tab.bounding_box(css(scoop)), css("{scoop} :is(strong, small)"))
+  height = tab.bounding_boxes(words).sum(box => box.height)
+  piece.width > 36.0
+    and not tab.overflows_horizontally(words)
+    and height <= piece.height - if is_hanging { 0.0 } else { 2.6 }
+}
+
+test "whatever its length and its names, a batch has a whole label or else a caption" {
+  set_time_limit(5m)
+  (width, is_printing) =
+    each((1280, false), (1000, false), (760, false), (390, false), (a4_width, true))
+  names = ["Fig", "Marshmallow", "RUM RAISIN", "Brown Butter and Sour Cherry Crumble", "抹茶小豆"]
+  for name in names {
+    lengths: List<Minutes> = [1, 12, 28, 35, 50, 65, 85, 110, 150]
+    var entered =
+      long_monday([lengths.map(it => sorbet(name, it)), [sorbet(name, 45), sorbet(name, 80)]])
+    entered.makers[1].name = "Midnight Churn Cooperative"
+    tab = open_week(entered)
+    tab.resize(width, 900)
+    tab.set_printing(is_printing)
+    expect tab.count(css(".scoop")) == 11
+    for place in 1..=11 {
+      has_caption = tab.texts(css(".captions li:nth-child({place})")).any(it => it.contains(name))
+      expect has_caption or is_label_whole(tab, ".scoop:nth-of-type({place})", width == 390)
+    }
+
+    tab.close()
+  }
 }
 
 // Free time and the ledger's bars only repeat figures that are printed on the page.
