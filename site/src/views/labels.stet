@@ -3,9 +3,9 @@
 
 // How long a ribbon is at least, in rem. Paper is narrow.
 pub table Layout | rem: F64 {
-  narrow | 34.0
-  medium | 48.0
-  wide | 62.0
+  narrow         | 34.0
+  medium         | 48.0
+  wide           | 62.0
 }
 
 const most_lines = 4

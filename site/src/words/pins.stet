@@ -38,12 +38,11 @@ pub fn outcome(before: Plan, after: Plan) -> Text {
 
 // Names the maker whose cleaning falls most, and the one whose cleaning rises most.
 fn who_pays(shifts: [Shift], makers: [Maker]) -> Text {
-  fall = shifts.filter(it => it.cleaning < 0).min_by(it => (it.cleaning, it.maker))
-  rise = shifts.filter(it => it.cleaning > 0).min_by(it => (-it.cleaning, it.maker))
   var halves = List<Text>()
-  for (biggest, way) in [(fall, "less"), (rise, "more")] {
-    shift = biggest else continue
-    (name, minutes) = (makers[shift.maker].name, shift.cleaning.abs())
+  for (sign, way) in [(-1, "less"), (1, "more")] {
+    shift = shifts.min_by(it => (-sign * it.cleaning, it.maker)) else continue
+    (name, minutes) = (makers[shift.maker].name, sign * shift.cleaning)
+    if minutes <= 0 { continue }
     halves.push(
       if halves.is_empty() {
         "{name} pays {in_minutes(minutes)} {way} for cleaning"
