@@ -9,12 +9,6 @@ It's written in Stet, whose pages are experimental, and has been tried only in C
     stet prove          # proves the claims
     stet release        # writes the site to site/dist
 
-## Questions for the owner
-
-1. **How long may the page look for room?** About one crowded week in thirteen, at the sample's size, still leaves out a batch that could fit. A longer search would miss fewer, but the page doesn't respond while it runs. The figures are under "What's only tested".
-2. **Is a day with over sixteen pins likely?** Its order is an estimate, so a pin that could fit, or even an unpinning, might be refused. No test has found one. Ruling that out would take a limit on pins. **Unpin all** always works.
-3. **Should a nut that goes last pay more of the closing wash?** Today it pays the same as the sorbets before it, since any day ends with a wash. So of two nuts on a day, the one that the planner puts first pays for a whole wash, and the other may pay for a small part of one. They could pool their washes instead.
-
 ## Using it
 
 It opens on six invented makers. **Start with your own** clears them.
@@ -26,7 +20,7 @@ It opens on six invented makers. **Start with your own** clears them.
 - While a dialog is open, messages are hidden, except that the latest refusal or a failed save shows below it.
 - With two tabs open, each follows the other, even in an open form. If both change one field, the later save wins.
 - The menu has a run sheet to print, and starts the next week. Before it clears or replaces a week it asks, and says how many makers and batches would go, unless none would or the week is the untouched sample. Bringing back the sample counts them all, even in a week that began as the sample.
-- Changes can be undone until the page is reloaded, or another tab makes one. There's no backup: the week's only copy is in the browser, which can lose the last minute's changes if it's killed.
+- Changes can be undone until the page is reloaded, or another tab makes one.
 
 ## The method
 
@@ -36,14 +30,23 @@ The brief leaves these choices to the builder.
 - **Shared washes.** A cleaning is split evenly among the batches that haven't been cleaned up after, and that would each have needed it alone. So two pistachio batches share a wash, and the vanilla before them pays only if the next batch has no milk. The closing wash is split among the batches since the last wash.
 - **Rounds.** The maker who has been charged least gets their favorite batch that fits, and sits out if none does. Ties go to the maker who's listed first. Later batches can change the cleaning, so a turn goes by the charges when its round begins.
 - **Sequencing.** A day of up to ten batches gets its shortest order, and a longer day gets an estimate. Batches are moved and swapped between days while that helps. If that finds no room and fewer than ten are placed, every arrangement is tried. After the week's tenth batch, the whole week is shuffled for a while instead, which can miss a tight fit. The three batches with the best claim on a round get the longest search.
-- **Pins.** A pin holds a batch to a day. Pinning a batch to the day that it's on changes only the pin, and is never refused. Taking that pin out moves nothing either, unless the rounds have been played since, and nor does renaming a maker or a flavor. Every other change plays the rounds afresh, with all pins placed first and counted toward their makers' shares. An edit that would break a pin is refused too. With over sixteen pins on one day, a refusal goes by an estimated order.
+- **Pins.** A pin holds a batch to a day. Pinning a batch to the day that it's on changes only the pin, and is never refused. Taking that pin out moves nothing either, unless the rounds have been played since, and nor does renaming a maker or a flavor. Every other change plays the rounds afresh, with all pins placed first and counted toward their makers' shares. An edit that would break a pin is refused too.
 - **Saving.** Only the week is saved, with a mark on each pin that was put in place since the rounds were played. They're played again without those pins, which gives the same plan, so the replay can show such a batch on another day at first. If a save has been edited so that they don't end with it on its day, they're played with all pins first.
+
+## Limits
+
+The owner has accepted these.
+
+- **The search for room can miss a tight fit.** About one crowded week in thirteen, at the sample's size, leaves out a batch that could fit. The page doesn't respond while it searches, so the search is to get no slower. The figures are under "What's only tested".
+- **A day with over sixteen pins has an estimated order,** and there's no limit on pins. So a pin that could fit, an edit, or even an unpinning might be refused, though no test has found one. Pinning a batch where it is and **Unpin all** always work.
+- **A nut that goes last pays the same share of the closing wash as the sorbets before it,** since any day ends with one. So of two nuts on a day, the first may pay for a whole wash, and the other for a small part of one.
+- **There's no backup.** The week's only copy is in the browser, which can lose the last minute's changes if it's killed.
 
 ## What's proved
 
 These hold for every input, whenever planning finishes. That it always does, without a panic, is only tested. The claims are in site/src/rules, and those on `Plan` in plan.stet are the place to start.
 
-- **A plan is for the week that was entered.** Its days, hours, cleaning times and batches are that week's, in every round of the replay too. Each batch is either frozen once or has one note (plan.stet).
+- **A plan is for the week that was entered.** Its days, hours, cleaning times and batches are that week's, in every round of the replay too, apart from the pins that came after the rounds. Each batch is either frozen once or has one note (plan.stet).
 - **A batch never follows one that has an allergen it lacks without a full wash between them,** however many batches come in between. A day's last batch is followed by a wash, there are no other washes, and each gets its full time (timetable.stet).
 - **The minutes charged to makers add up exactly to freezing plus cleaning.** Each maker is charged for just their own batches and their own shares of cleaning (schedule.stet).
 - **A cleaning is charged to just the batches that caused it,** in shares that differ by a minute at most (shares.stet, timetable.stet). So nobody pays toward a wash between two batches unless they froze an allergen that the second one lacks.
@@ -73,12 +76,12 @@ Days of 11 to 16 batches are compared with the exact search, and days that are f
 
 Examples check the rinses, the headline, the notes' words, and who gains or loses.
 
-Nothing that the page draws is proved. Page tests read back the ribbons, bars, totals and run sheet of a week that was planned by hand, and try the forms, dragging, Undo, and two tabs at once.
+Nothing that the page draws is proved. Page tests read back the ribbons, bars, totals and run sheet of a week that was planned by hand, and try the forms, dragging, Undo, and two tabs at once. They check that a pin does what its preview said, where the focus goes, that the menu asks first, that no message covers a dialog, and that each batch has a whole label or a caption. Whether a label fits is estimated for Helvetica and Arial.
 
-In Chromium, the sample is planned in about 0.15 s, and a pin's preview, which plans it once for each day, takes 0.6 s. With 100 batches competing for the same hours, those are about 0.6 s and 2.5 s. With 100 crowded into seven days, they're about 1 s and 6 s.
+In Chromium, the sample is planned in about 0.15 s, and a pin's preview, which plans it once for each day that the batch could move to, takes up to 0.6 s. With 100 batches competing for the same hours, those are about 0.6 s and 2.5 s. With 100 crowded into seven days, they're about 1 s and 7 s.
 
 ## The code
 
 In site/src, rules/ has the planning, with its lemmas in rules/proofs/. words/ turns a plan into sentences, creamery.stet has the state, and views/ draws it.
 
-It uses Stet's look, data_table, sortable and its dragging, undo, icons, dialog, toasts, menus, tooltips, shortcuts and MultiSelect. Two parts that might have fit are left out. The ribbons aren't a sortable board, because the planner chooses a batch's place in its day. There are no tabs, because the page is meant to be read, and printed, from top to bottom.
+It uses Stet's look, data_table, sortable and its dragging, undo, icons, dialog, toasts, menus, tooltips, shortcuts and MultiSelect. Three parts that might have fit are left out. The question before starting over is an AlertDialog and not dialog's `confirm`, so that its counts can follow another tab. The ribbons aren't a sortable board, because the planner chooses a batch's place in its day. There are no tabs, because the page is meant to be read, and printed, from top to bottom.
