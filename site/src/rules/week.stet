@@ -83,6 +83,9 @@ pub fn Week.requests(self) -> List<Request> {
 
 pub fn Week.request(self, batch_id: Int) -> Request? {
   claim if result is some(request) { @lists(request) and request.batch.id == batch_id }
+  claim if result is none {
+    every request: Request { not @lists(request) or request.batch.id != batch_id }
+  }
 
   @requests().first_where(request => request.batch.id == batch_id)
 }
@@ -113,6 +116,14 @@ pub fn Batch.with_pin(take self, pin: Weekday?) -> Batch {
 }
 
 pub fn Week.with_pin(self, request: Request, pin: Weekday?) -> Week {
+  claim if @lists(request) { result.differs_only_in_pins(self) }
+  claim every at, maker in @makers {
+    every rank, batch in maker.batches {
+      is_the_one = at == request.maker and rank == request.rank
+      result.makers[at].batches[rank].pin == if is_the_one { pin } else { batch.pin }
+    }
+  }
+
   var week = copy self
   week.makers[request.maker].batches[request.rank] = request.batch.with_pin(pin)
   week
