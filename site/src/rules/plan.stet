@@ -161,9 +161,6 @@ pub fn Plan.with_pin(self, batch_id: Int, pin: Weekday?) -> Plan fails PinRefusa
   stays = played.batch.pin is none and (pin is not some(day) or @schedule.runs(played, day))
   if not stays { return play_afresh(week) }
   week.makers[request.maker].batches[request.rank].is_pinned_in_place = pin is not none
-  prove every at, maker in week.as_played().makers {
-    identical(maker.batches, @week.as_played().makers[at].batches)
-  }
 
   prove identical(week.as_played(), @week.as_played())
   Plan { ..self, week }
