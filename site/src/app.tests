@@ -51,6 +51,29 @@ test "the End key in a dialog doesn't spoil the click that follows it" {
   }
 }
 
+test "nor does End or Home on the page, which go all the way" {
+  set_time_limit(4m)
+  tab = pages.open_week(pages.small_week())
+  for key in ["end", "home", "end", "home"] {
+    pages.pin(tab, "Chocolate", "Monday")
+    tab.click("Edit the requests")
+    tab.press(key)
+    paper = tab.bounding_box(css(".paper"))
+    tab.click("Unpin all")
+    expect tab.count(css(".tack")) == 0
+    expect (if key == "home" { paper.y } else { paper.y + paper.height - 800.0 }).abs() < 1.0
+  }
+}
+
+test "the slider and the menu keep those keys" {
+  tab = pages.open_week(pages.small_week())
+  tab.press_in("Round", "home")
+  expect tab.value("Round") == "0"
+  tab.click("More")
+  tab.press("end")
+  expect tab.is_focused("Bring back the sample") and tab.bounding_box(css(".paper")).y == 0.0
+}
+
 test "no run of clicks and keys makes the page panic" {
   set_time_limit(4m)
   tab = pages.open_week(pages.small_week())
