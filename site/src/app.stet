@@ -1,3 +1,5 @@
+import browser
+import page
 import widgets/shortcuts
 import widgets/toasts
 import widgets/tooltips
@@ -10,6 +12,16 @@ import ./views/masthead { Masthead }
 import ./views/method { Method }
 import ./views/requests { Requests }
 
+// Chromium would glide there, and a click on the way would miss its button.
+fn jump_to_either_end(event: KeyEvent) {
+  if event.key is not "Home" | "End" or event.shift or event.alt { return }
+  is_taken = page.exists("input:focus") or browser.event_of(event.handle)?.default_prevented == true
+  if is_taken { return }
+  event.prevent_default()
+  height = page.rect("html")?.height else return
+  Window.scroll("html", 0, if event.key == "Home" { 0 } else { height.ceil().to_int() else return })
+}
+
 view Page() {
   var listener = shortcuts.Listener()
   live commands = [
@@ -21,6 +33,7 @@ view Page() {
     class="paper"
     on.keydown.escape={carrying.call_off()}
     on.keydown={
+      jump_to_either_end(event)
       if @listener.press(event, @commands) is some(way) { creamery.step_through_history(way) }
     }
   >
