@@ -52,7 +52,7 @@ These hold for every input, whenever planning finishes. That it always does, wit
 - **A cleaning is charged to just the batches that caused it,** in shares that differ by a minute at most (shares.stet, timetable.stet). So nobody pays toward a wash between two batches unless they froze an allergen that the second one lacks.
 - **A day's batches and cleaning don't overlap, and are within its hours** (timetable.stet). The hours are checked each time that a day is laid out, and it's proved that no day gets past that check. That the search never proposes one that's too long is only tested.
 - **A pinned batch is frozen on its day, however it was pinned, and a pin or an edit that's refused leaves the plan exactly as it was** (plan.stet).
-- **Pinning a batch where it is, or taking such a pin out, is never refused, and changes no time, charge, note or round** (plan.stet). That a reload or a new name gives the same plan, and that every other change plays the rounds afresh, is only tested.
+- **Pinning a batch where it is, or taking such a pin out before the rounds are next played, is never refused, and changes no time, charge, note or round** (plan.stet). That a reload or a new name gives the same plan, and that every other change plays the rounds afresh, is only tested.
 - **A pin is refused only if its day is closed, or no order of that day's pins fits,** for up to sixteen pins on a day (plan.stet).
 - **Each day of up to ten batches in a finished plan is in its shortest order** (plan.stet, sequencing.stet). That says nothing of how batches are divided among the days.
 - **A turn goes to the maker who has used least,** or the first listed if they tie, among those with a batch that fits, and to their favorite such batch (turns.stet). Each round records the charges that the one before left (rounds.stet). That each round's winner is picked by that rule and those charges is only tested, and so is finding what fits. A planner that found no room for any unpinned batch would meet every claim.
