@@ -9,11 +9,16 @@ It's written in Stet, whose pages are experimental, and has been tried only in C
     stet prove          # proves the claims
     stet release        # writes the site to site/dist
 
+## An open question
+
+Should a note's nearest fit skip the days that are too short for the batch alone, even in a week where no maker's hours cut into an open day? The ticket on makers' hours says to skip them, but also that weeks without limits keep their plans. For now those weeks keep their notes too, so they may still name such a day.
+
 ## Using it
 
 It opens on six invented makers. **Start with your own** clears them.
 
 - **Enter the requests** under the graphic, each with its minutes, color and allergens, and drag them into order of preference. **Hours and cleaning** sets the open days.
+- **Say when a maker can come** in their form. Each open day is any time, can't come, or one stretch, of which only the part within the freezer's hours counts. Their card shows these limits, which outlast a closed day and **Start next week**.
 - **Pin a batch** by clicking it, which previews who would gain or lose on each day, or by dragging it onto a day. If only the cleaning would change, it names the makers whose shares would fall and rise most. After the dialog, the focus is on that batch, or on its Pin button if it's left out.
 - A batch that's too narrow for its flavor and maker gets a number, and a caption under its ribbon, in print too. On a phone it's stretched to hold them instead, so it isn't to scale.
 - **Watch the rounds** replays how the time was awarded.
@@ -28,9 +33,11 @@ The brief leaves these choices to the builder.
 
 - **Cleaning.** A full wash comes before any batch that lacks an allergen of the one before, and after each day's last batch. A color is rinsed out unless it's white or cream, or the next is the same or darker. Allergens are compared by name, so each nut is its own.
 - **Shared washes.** A cleaning is split evenly among the batches that haven't been cleaned up after, and that would each have needed it alone. So two pistachio batches share a wash, and the vanilla before them pays only if the next batch has no milk. The closing wash is split among the batches since the last wash.
-- **Rounds.** The maker who has been charged least gets their favorite batch that fits, and sits out if none does. Ties go to the maker who's listed first. Later batches can change the cleaning, so a turn goes by the charges when its round begins.
-- **Sequencing.** A day of up to ten batches gets its shortest order, and a longer day gets an estimate. Batches are moved and swapped between days while that helps. If that finds no room and fewer than ten are placed, every arrangement is tried. After the week's tenth batch, the whole week is shuffled for a while instead, which can miss a tight fit. The three batches with the best claim on a round get the longest search.
-- **Pins.** A pin holds a batch to a day. Pinning a batch to the day that it's on changes only the pin, and is never refused. Taking that pin out moves nothing either, unless the rounds have been played since, and nor does renaming a maker or a flavor. Every other change plays the rounds afresh, with all pins placed first and counted toward their makers' shares. A pin that can't fit is refused, and so is an edit that would break one.
+- **Makers' hours.** A batch is frozen wholly within its maker's hours, and as early as its order allows. Its cleaning follows at once, even if they've left, and is split as usual. The freezer may then wait for the next maker, which is free time, is charged to nobody, and replaces no cleaning.
+- **Rounds.** The maker who has been charged least gets their favorite batch that fits with everyone's hours kept, and sits out if none does. Ties go to the maker who's listed first. Later batches can change the cleaning, so a turn goes by the charges when its round begins.
+- **Sequencing.** Of the orders that keep everyone's hours, a day of up to ten batches gets the one with least cleaning, then the earliest end, then the fewest allergens washed out. A longer day gets an estimate. Batches are moved and swapped between days while that helps. If that finds no room and fewer than ten are placed, every arrangement is tried. After the week's tenth batch, the whole week is shuffled for a while instead, which can miss a tight fit. The three batches with the best claim on a round get the longest search.
+- **Pins.** A pin holds a batch to a day. Pinning a batch to the day that it's on changes only the pin, and is never refused. Taking that pin out moves nothing either, unless the rounds have been played since, and nor does renaming a maker or a flavor. Every other change plays the rounds afresh, with all pins placed first and counted toward their makers' shares. A pin is refused if it can't fit, if its maker can't come that day, or if no order of that day's pins keeps everyone's hours, and so is an edit that would break one. The refusal names the makers whose hours are in the way.
+- **Notes.** A note says if a batch's maker can't come on any open day, or if their hours couldn't hold it even alone. Otherwise it gives the nearest fit among the days where it could run alone. If that day would hold it but for the makers' hours, it says whose, and gives no shortfall.
 - **Saving.** Only the week is saved, with a mark on each pin that was put in place since the rounds were played. They're played again without those pins, which gives the same plan, so the replay can show such a batch on another day at first. If a save has been edited so that they don't end with it on its day, they're played with all pins first.
 
 ## Limits
@@ -39,6 +46,7 @@ The owner has accepted these.
 
 - **The search for room can miss a tight fit.** About one crowded week in thirteen, at the sample's size, leaves out a batch that could fit. The page doesn't respond while it searches, so the search is to get no slower. The figures are under "What's only tested".
 - **A day with over sixteen pins has an estimated order,** and there's no limit on pins. So a pin that could fit, an edit, or even an unpinning might be refused, though no test has found one. Pinning a batch where it is and **Unpin all** always work.
+- **Where a pinned maker's hours cut into a day, refusals are exact only up to ten pins.** Past that, the same goes as past sixteen.
 - **A nut that goes last pays the same share of the closing wash as the sorbets before it,** since any day ends with one. So of two nuts on a day, the first may pay for a whole wash, and the other for a small part of one.
 - **There's no backup.** The week's only copy is in the browser, which can lose the last minute's changes if it's killed.
 
