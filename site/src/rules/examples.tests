@@ -1,7 +1,7 @@
 // Flavors and weeks for the tests to share. A rinse takes 10 minutes in them, and a wash 40.
 import ./flavor { Color, Flavor }
 import ./schedule { Schedule }
-import ./week { Hours, Minutes, Week, Weekday }
+import ./week { ClockTime, Hours, Limit, Minutes, Stretch, Week, Weekday }
 
 pub const lemon = Flavor { name: "Lemon", color: :white, allergens: [] }
 pub const cassis = Flavor { name: "Cassis", color: :purple, allergens: [] }
@@ -24,6 +24,26 @@ pub fn week_of(day_lengths: [Int], wishes: [List<(Flavor, Minutes)>]) -> Week {
   }
 
   week
+}
+
+// A time of day, as in `oclock(9, 50)`.
+pub fn oclock(hour: Int, minute: Int) -> ClockTime { hour * 60 + minute }
+
+pub fn only(day: Weekday, from: ClockTime, until: ClockTime) -> Limit {
+  Limit { day, stretch: Stretch { from, until } }
+}
+
+pub fn away(day: Weekday) -> Limit { Limit { day, stretch: none } }
+
+// Gives the first makers these limits.
+pub fn limited(take week: Week, limits: [List<Limit>]) -> Week {
+  for maker, own in limits { week.makers[maker].limits = own }
+  week
+}
+
+// Monday is open from 8:00 to 12:00, for Ann's vanilla and Bo's pistachio.
+pub fn ann_and_bo(anns: List<Limit>, bos: List<Limit>) -> Week {
+  limited(week_of([240], [[(vanilla, 40)], [(pistachio, 50)]]), [anns, bos])
 }
 
 pub fn id_of(week: Week, name: Str) -> Int {

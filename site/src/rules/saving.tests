@@ -1,4 +1,4 @@
-import ./examples { id_of }
+import ./examples { ann_and_bo, away, id_of, only }
 import ./sample { sample_week }
 
 test "a week reads back, unless it has a pin that can't fit" {
@@ -19,6 +19,18 @@ test "a pin that was saved before any could be in place is still placed first" {
   plan = Plan(read_week(old_text) else panic("it can't be read"))
   expect plan.left_out.map(note => note.request.batch.flavor.name)
     == ["Amarena Cherry", "Banana", "Cookie Dough"]
+}
+
+test "a week that was saved before makers had limits has none" {
+  old_text = json.encode(sample_week()).replace(`,"limits":[]`, "")
+  expect not old_text.contains("limits") and read_week(old_text) == sample_week()
+}
+
+test "limits read back, unless a day has two, or a stretch ends as it starts" {
+  saved = json.encode(ann_and_bo([only(:monday, 600, 720), away(:sunday)], []))
+  expect read_week(saved)?.makers[0].limits == [only(:monday, 600, 720), away(:sunday)]
+  expect read_week(saved.replace("sunday", "monday")) is none
+  expect read_week(saved.replace(`"until":720`, `"until":600`)) is none
 }
 
 expect read_week(`{"times":{"rinse":10,"wash":0}}`) is none

@@ -32,8 +32,13 @@ pub data Batch {
   is_pinned_in_place: Bool = false,
 }
 
-// The batches are in the maker's order of preference.
-pub data Maker { key id: Int, name: Text, batches: List<Batch> = [] }
+pub data Stretch { from: ClockTime, until: ClockTime } where from < until
+
+// On this day a maker can come for just one stretch, or else not at all.
+pub data Limit { key day: Weekday, stretch: Stretch? }
+
+// The batches are in the maker's order of preference. On a day with no limit, any time will do.
+pub data Maker { key id: Int, name: Text, batches: List<Batch> = [], limits: List<Limit> = [] }
 
 pub data Week {
   makers: List<Maker> = [],
@@ -44,8 +49,9 @@ pub data Week {
 
 pub Week is Json
 
-// A batch, with its maker's position in the week and its own position in that maker's list.
-pub data Request { maker: Size, rank: Size, batch: Batch }
+// A batch, with its maker's position in the week, its own position in that maker's list, and that
+// maker's limits.
+pub data Request { maker: Size, rank: Size, batch: Batch, limits: List<Limit> }
 
 pub fn Hours.minutes(self) -> Int { @closes - @opens }
 
@@ -57,9 +63,11 @@ pub fn CleaningTimes.minutes_for(self, cleaning: Cleaning) -> Size {
   }
 }
 
-// The request is just as it was entered, with the same maker, flavor, minutes and pin.
+// The request is just as it was entered, with the same maker, limits, flavor, minutes and pin.
 pub spec fn Week.lists(self, request: Request) -> Bool {
-  request.maker < @makers.size and @makers[request.maker].batches.get(request.rank) == request.batch
+  request.maker < @makers.size
+    and @makers[request.maker].batches.get(request.rank) == request.batch
+    and @makers[request.maker].limits == request.limits
 }
 
 pub fn Week.requests(self) -> List<Request> {
@@ -74,7 +82,7 @@ pub fn Week.requests(self) -> List<Request> {
         requests.count_of(it) == Int(@lists(it) and is_done)
       }
 
-      requests.push(Request { maker: position, rank, batch })
+      requests.push(Request { maker: position, rank, batch, limits: maker.limits })
     }
   }
 
@@ -157,6 +165,7 @@ spec fn Week.differs_only_in_pins(self, other: Week) -> Bool {
     and every at, maker in @makers {
       theirs = other.makers[at]
       (maker.id, maker.name, maker.batches.size) == (theirs.id, theirs.name, theirs.batches.size)
+        and maker.limits == theirs.limits
         and every rank, batch in maker.batches {
           twin = theirs.batches[rank]
           (batch.id, batch.flavor, batch.minutes) == (twin.id, twin.flavor, twin.minutes)
@@ -181,7 +190,10 @@ fn Week.map_batches(self, change: pure fn(Batch) -> Batch) -> Week {
 pub fn Week.is_consistent(self) -> Bool {
   ids = @makers.map(maker => maker.id) + @requests().map(request => request.batch.id)
   days = @open_days.map(hours => hours.day)
-  Set.of(ids).size == ids.size and ids.all(id => id < @next_id) and Set.of(days).size == days.size
+  Set.of(ids).size == ids.size
+    and ids.all(id => id < @next_id)
+    and Set.of(days).size == days.size
+    and @makers.all(maker => Set.of(maker.limits.map(limit => limit.day)).size == maker.limits.size)
 }
 
 fn Week.new_id(edit self) -> Int {

@@ -1,0 +1,49 @@
+// When a maker can use the freezer.
+import ./week { ClockTime, Hours, Limit, Request, Week, Weekday }
+
+// The part of a day's hours in which a maker can come. It's empty unless `from` is before `until`.
+pub data Window { from: ClockTime, until: ClockTime }
+
+// Someone with these limits can be there for the whole of this time.
+pub spec fn can_be_there(limits: [Limit], day: Weekday, start: Int, end: Int) -> Bool {
+  every limit in limits {
+    if limit.day == day {
+      limit.stretch is some(stretch) and stretch.from <= start and end <= stretch.until
+    }
+  }
+}
+
+pub fn Window.new(limits: [Limit], hours: Hours) -> Window {
+  claim hours.opens <= result.from and result.until <= hours.closes
+  claim every start: Int {
+    every end: Int {
+      if hours.opens <= start < end <= hours.closes {
+        (result.from <= start and end <= result.until)
+          == can_be_there(limits, hours.day, start, end)
+      }
+    }
+  }
+
+  var window = Window { from: hours.opens, until: hours.closes }
+  for limit in limits {
+    if limit.day != hours.day { continue }
+    stretch = limit.stretch else return Window { from: hours.opens, until: hours.opens }
+    window = Window {
+      from: max(window.from, stretch.from),
+      until: min(window.until, stretch.until),
+    }
+  }
+
+  window
+}
+
+pub fn Window.is_empty(self) -> Bool { @until <= @from }
+
+pub fn Window.cuts_into(self, hours: Hours) -> Bool { @from > hours.opens or @until < hours.closes }
+
+// The closing wash has to end by closing time, but the maker needn't stay for it.
+pub fn can_run_alone(request: Request, hours: Hours, week: Week) -> Bool {
+  window = Window(request.limits, hours)
+  end = window.from + request.batch.minutes
+  end <= window.until and end + week.times.wash <= hours.closes
+}
