@@ -1,12 +1,16 @@
-// One day on the freezer. Any order of batches can be proposed, and this puts in the cleaning that
-// it needs, so that no mistake in a search can make a day unsafe or too long.
+// One day on the freezer. Any order of batches can be proposed, and this puts in the cleaning and
+// the waits that it needs, so that no mistake in a search can make a day unsafe or too long, or
+// call a maker in when they can't come.
 import ./flavor { Cleaning, Flavor, cleaning_between }
 import ./shares { Share, cleaning_needed, go_to_the_causes, share_out }
 import ./week { CleaningTimes, Hours, Request }
+import ./windows { Window, can_be_there }
 
-// A batch, and the cleaning that comes after it.
+// A batch, with the minutes that the freezer waits for its maker, and the cleaning that comes
+// after.
 pub data Slot {
   request: Request,
+  wait: Size,
   start: Int,
   cleaning: Cleaning,
   cleaning_minutes: Size,
@@ -14,6 +18,7 @@ pub data Slot {
 }
 
 pub fn Slot.flavor(self) -> read Flavor { @request.batch.flavor }
+pub fn Slot.wait_start(self) -> Int { @start - @wait }
 pub fn Slot.cleaning_start(self) -> Int { @start + @request.batch.minutes }
 pub fn Slot.minutes(self) -> Int { @request.batch.minutes + @cleaning_minutes }
 pub fn Slot.end(self) -> Int { @start + @minutes() }
@@ -37,8 +42,22 @@ pub type Timetable {
     if slot.cleaning == :wash { slot.cleaning_minutes == @times.wash }
   }
   claim every i in 1..@slots.size {
-    @slots[i].start
+    @slots[i].start - @slots[i].wait
       == @slots[i - 1].start + @slots[i - 1].request.batch.minutes + @slots[i - 1].cleaning_minutes
+  }
+  // No batch is frozen when its maker can't be there.
+  claim every slot in @slots {
+    can_be_there(
+      slot.request.limits,
+      @hours.day,
+      slot.start,
+      slot.start + slot.request.batch.minutes,
+    )
+  }
+  // Each starts as early as its order allows, so a wait ends as its maker arrives.
+  claim if @slots.first() is some(first) { first.start - first.wait == @hours.opens }
+  claim every slot in @slots {
+    slot.wait == 0 or slot.start == Window(slot.request.limits, @hours).from
   }
   // There's no more cleaning than the flavors call for, so nobody pays for a needless one.
   claim every i in 1..@slots.size {
@@ -87,6 +106,24 @@ pub spec fn time_taken(order: [Request], times: CleaningTimes) -> Int {
   first.batch.minutes + times.minutes_for(cleaning) + time_taken(order[1..], times)
 }
 
+// When these batches and their cleaning would end, if the freezer is ready for them at `ready`.
+// It's none if this order can't keep everyone's hours, and the freezer's.
+pub spec fn end_time(order: [Request], ready: Int, hours: Hours, times: CleaningTimes) -> Int? {
+  claim if result is some(end) { ready <= end <= hours.closes }
+
+  first = order.first() else return if ready <= hours.closes { some(ready) } else { none }
+  window = Window(first.limits, hours)
+  frozen = max(ready, window.from) + first.batch.minutes
+  if frozen > window.until { return none }
+  cleaning: Cleaning = if order.size == 1 {
+    :wash
+  } else {
+    cleaning_between(first.batch.flavor, order[1].batch.flavor)
+  }
+
+  end_time(order[1..], frozen + times.minutes_for(cleaning), hours, times)
+}
+
 // No other order of its batches would take less time.
 pub spec fn Timetable.is_shortest(self) -> Bool {
   opaque
@@ -112,8 +149,10 @@ pub fn minutes_needed(order: [Request], times: CleaningTimes) -> Int {
   minutes
 }
 
-// Returns none if the batches and their cleaning would run past closing time.
+// Returns none if a batch would run past its maker's hours, or its cleaning past closing time.
 pub fn Timetable.new(hours: Hours, times: CleaningTimes, order: [Request]) -> Timetable? {
+  claim (result is none) == (end_time(order, hours.opens, hours, times) is none)
+  claim if result is some(day) { end_time(order, hours.opens, hours, times) == day.end() }
   claim if result is some(day) { day.hours == hours and day.times == times }
   claim if result is some(day) { day.slots.map(slot => slot.request) == order }
   claim if result is some(day) {
@@ -122,22 +161,33 @@ pub fn Timetable.new(hours: Hours, times: CleaningTimes, order: [Request]) -> Ti
 
   var slots = List<Slot>(), clock: Int = hours.opens
   for at, request in order {
-    invariant clock - hours.opens + time_taken(order[at..], times) == time_taken(order, times)
-    invariant clock - hours.opens == slots.sum(slot => slot.minutes())
+    invariant slots.sum(slot => slot.minutes()) + time_taken(order[at..], times)
+      == time_taken(order, times)
+    invariant end_time(order[at..], clock, hours, times)
+      == end_time(order, hours.opens, hours, times)
+    invariant slots.sum(slot => slot.minutes()) <= clock - hours.opens
+    invariant clock == if slots.last() is some(last) { last.end() } else { hours.opens }
     invariant every earlier, done in slots { go_to_the_causes(done.shares, order, earlier) }
 
     cleaning = cleaning_needed(order, at, at + 1)
     cleaning_minutes = times.minutes_for(cleaning)
     shares = share_out(cleaning_minutes, order, at)
-    slot = Slot { request, start: clock, cleaning, cleaning_minutes, shares }
+    window = Window(request.limits, hours)
+    start = max(clock, window.from)
+    slot = Slot { request, wait: start - clock, start, cleaning, cleaning_minutes, shares }
     clock = slot.end()
-    if clock > hours.closes { return none }
+    if slot.cleaning_start() > window.until or clock > hours.closes { return none }
     slots.push(slot)
   }
 
   Timetable { hours, times, slots }
 }
 
+pub fn Timetable.end(self) -> Int {
+  if @slots.last() is some(last) { last.end() } else { @hours.opens }
+}
+
+// Waits count as spare.
 pub fn Timetable.busy_minutes(self) -> Int { @slots.sum(slot => slot.minutes()) }
 pub fn Timetable.spare_minutes(self) -> Int { @hours.minutes() - @busy_minutes() }
 

@@ -1,5 +1,8 @@
-import ./examples { cassis, chocolate, lemon, peanut, pistachio, vanilla, week_of }
+import ./examples {
+  ann_and_bo, away, cassis, chocolate, lemon, oclock, only, peanut, pistachio, vanilla, week_of,
+}
 import ./flavor { Flavor }
+import ./week { Limit }
 
 // Each batch takes half an hour.
 fn day_of(length: Int, flavors: [Flavor]) -> Timetable? {
@@ -48,4 +51,28 @@ test "a day is refused only if it's too long" (flavors: List<Flavor>, length: u8
   week = week_of([], [flavors.map(it => (it, 30))])
   is_too_long = minutes_needed(week.requests(), week.times) > Int(length) * 3 + 1
   expect (day_of(Int(length) * 3 + 1, flavors) is none) == is_too_long
+}
+
+fn pistachio_then_vanilla(anns: List<Limit>, bos: List<Limit>) -> Timetable? {
+  entered = ann_and_bo(anns, bos)
+  Timetable(entered.open_days[0], entered.times, entered.requests().reversed())
+}
+
+test "the freezer is washed at once, and then waits for the next maker at nobody's cost" {
+  day = pistachio_then_vanilla([only(:monday, oclock(10, 0), oclock(12, 0))], [])
+    else panic("it should fit")
+  expect day.slots.map(slot => (slot.wait, slot.start)) == [(0, oclock(8, 0)), (30, oclock(10, 0))]
+  expect day.slots.map(slot => slot.cleaning_minutes) == [40, 40]
+  expect (day.busy_minutes(), day.end()) == (170, oclock(11, 20))
+}
+
+test "a maker has to be there for their batch, but not for its cleaning" {
+  expect pistachio_then_vanilla([], [only(:monday, oclock(7, 0), oclock(8, 50))]) is not none
+  expect pistachio_then_vanilla([], [only(:monday, oclock(7, 0), oclock(8, 49))]) is none
+  expect pistachio_then_vanilla([], [away(:monday)]) is none
+}
+
+test "a wait can push the closing wash past closing time" {
+  expect pistachio_then_vanilla([only(:monday, oclock(10, 40), oclock(15, 0))], []) is not none
+  expect pistachio_then_vanilla([only(:monday, oclock(10, 41), oclock(15, 0))], []) is none
 }
