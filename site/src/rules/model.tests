@@ -1,7 +1,7 @@
 // README.md's rules, written the slow and obvious way, for the tests to compare plans with. It
 // calls none of the planner's functions, so that one slip can't be in both.
 import ./flavor { Cleaning, Flavor }
-import ./week { Batch, CleaningTimes, Week }
+import ./week { Batch, CleaningTimes, Hours, Week }
 
 // There's no `next` at closing time.
 pub fn cleaning_after(first: Flavor, next: Flavor?) -> Cleaning {
@@ -67,6 +67,57 @@ pub fn can_run_in(batches: [Batch], minutes: Int, times: CleaningTimes) -> Bool 
 
 pub fn is_least_time(batches: [Batch], minutes: Int, times: CleaningTimes) -> Bool {
   can_run_in(batches, minutes, times) and not can_run_in(batches, minutes - 1, times)
+}
+
+// The first minute from `ready` on at which the batch's maker can be there for all of it.
+pub fn first_start(batch: Batch, ready: Int, hours: Hours, entered: Week) -> Int? {
+  for maker in entered.makers {
+    for limit in maker.limits {
+      if limit.day != hours.day or not maker.batches.any(own => own.id == batch.id) { continue }
+      stretch = try limit.stretch
+      start = if ready < stretch.from { Int(stretch.from) } else { ready }
+      return if start + batch.minutes <= stretch.until { some(start) } else { none }
+    }
+  }
+
+  ready
+}
+
+// The start of an order. `clock` is when its last batch comes out.
+data Begun { order: List<Batch> = [], clock: Int, cleaning: Int = 0, allergens: Int = 0 }
+
+fn Begun.then(self, next: Batch, hours: Hours, entered: Week) -> Begun? {
+  last = @order.last()?.flavor else next.flavor
+  cleaning = minutes_of(cleaning_after(last, next.flavor), entered.times)
+  clock = (try first_start(next, @clock + cleaning, hours, entered)) + next.minutes
+  Begun {
+    order: @order + [next],
+    clock,
+    cleaning: @cleaning + cleaning,
+    allergens: @allergens + last.allergens.count(it => not next.flavor.allergens.has(it)),
+  }
+}
+
+fn Begun.rank(self) -> (Int, Int, Int) { (@cleaning, @clock, @allergens) }
+
+// An order isn't pursued once it's too late for some batch, or is already no better than the best.
+fn try_endings(begun: Begun, rest: [Batch], hours: Hours, entered: Week, edit best: Begun?) {
+  if begun.clock + rest.sum(batch => batch.minutes) + entered.times.wash > hours.closes { return }
+  if rest.any(batch => first_start(batch, begun.clock, hours, entered) is none) { return }
+  if best is some(known) and known.rank() <= begun.rank() { return }
+  if rest.is_empty() { best = begun }
+  for at, next in rest {
+    longer = begun.then(next, hours, entered) else continue
+    try_endings(longer, rest[..at] + rest[at + 1..], hours, entered, edit best)
+  }
+}
+
+// Of the orders that keep everyone's hours, the first with the least cleaning, then the earliest
+// end, and then the fewest allergens washed out.
+pub fn best_order(batches: [Batch], hours: Hours, entered: Week) -> List<Batch>? {
+  var best: Begun? = none
+  try_endings(Begun { clock: hours.opens }, batches, hours, entered, edit best)
+  if batches.is_empty() { List<Batch>() } else { best?.order }
 }
 
 // `days` has the batches that are on each open day already. A day that's too long isn't pursued,

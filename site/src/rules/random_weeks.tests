@@ -3,7 +3,7 @@
 import random
 import ./flavor { Color, Flavor }
 import ./model
-import ./week { CleaningTimes, Hours, Week, Weekday }
+import ./week { CleaningTimes, Hours, Limit, Stretch, Week, Weekday }
 
 fn random_flavor(edit rng: random.Rng) -> Flavor {
   var allergens = List<Text>()
@@ -47,6 +47,25 @@ pub fn made_to_measure(seed: Int, day_count: Size) -> Week {
     var minutes: Int = own.sum(batch => batch.minutes)
     while not model.can_run_in(own, minutes, week.times) { minutes += 1 }
     week.set_hours(Hours { day: Weekday.all[at], opens: 0, closes: minutes })
+  }
+
+  week
+}
+
+// Each maker can come at any time on some days, and not at all on a few. On the rest they have a
+// stretch, which may begin or end outside the freezer's hours. Half of these weeks use round numbers.
+pub fn with_limits(take week: Week, seed: Int) -> Week {
+  var rng = random.stream(seed, 5)
+  step = if rng.chance(0.5) { 20 } else { 1 }
+  for edit maker in week.makers {
+    for hours in week.open_days {
+      if rng.chance(0.3) { continue }
+      steps = hours.minutes() / step
+      from = max(hours.opens + rng.between(-steps / 2, steps * 2 / 3) * step, 0)
+      until = min(from + rng.between(steps / 3 + 1, steps * 3 / 2 + 1) * step, 1439)
+      stretch: Stretch? = if rng.chance(0.15) { none } else { Stretch { from, until } }
+      maker.limits.push(Limit { day: hours.day, stretch })
+    }
   }
 
   week

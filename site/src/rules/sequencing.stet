@@ -2,8 +2,11 @@
 import ./dice { Dice }
 import ./flavor { Flavor, cleaning_between }
 import ./timetable { time_taken }
-import ./week { CleaningTimes, Request }
+import ./week { CleaningTimes, Hours, Request }
+import ./windows { Window }
 
+part keeping_hours
+part branching
 part proofs/lengths
 part proofs/search
 

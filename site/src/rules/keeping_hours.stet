@@ -1,0 +1,193 @@
+// Orders a day's batches around their makers' hours.
+part of sequencing
+
+// An open day, with a window for each of the week's requests.
+pub type Opening { hours: Hours, windows: List<Window>, has_limits: Bool }
+  claim @has_limits == any window in @windows { window.cuts_into(@hours) }
+  claim every window in @windows {
+    @hours.opens <= window.from and window.until <= @hours.closes
+  }
+
+pub spec fn Opening.is_for(self, requests: [Request], hours: Hours) -> Bool {
+  @hours == hours
+    and @windows.size == requests.size
+    and every at, request in requests { @windows[at] == Window(request.limits, hours) }
+}
+
+pub fn Opening.new(requests: [Request], hours: Hours) -> Opening {
+  claim result.is_for(requests, hours)
+
+  windows = requests.map(request => Window(request.limits, hours))
+  Opening { hours, has_limits: windows.any(window => window.cuts_into(hours)), windows }
+}
+
+spec fn Opening.window(self, batch: Size) -> Window {
+  @windows.get(batch) else Window { from: @hours.opens, until: @hours.closes }
+}
+
+// Whether any of these batches can't have the whole day.
+pub fn Opening.limits(self, order: [Size]) -> Bool {
+  claim result == any batch in order { @window(batch).cuts_into(@hours) }
+
+  @has_limits and order.any(batch => @windows[batch].cuts_into(@hours))
+}
+
+// This is `end_time`, for positions.
+pub spec fn Sequencer.ends(self, order: [Size], ready: Int, day: Opening) -> Int? {
+  first = order.first() else return if ready <= day.hours.closes { some(ready) } else { none }
+  frozen = max(ready, day.window(first).from) + (@freezing.get(first) else 0)
+  if frozen > day.window(first).until { return none }
+  cleaning = if order.size > 1 { @step(first, order[1]).minutes } else { @closing_wash }
+  @ends(order[1..], frozen + cleaning, day)
+}
+
+pub spec fn Sequencer.keeps_hours(self, order: [Size], day: Opening) -> Bool {
+  @ends(order, day.hours.opens, day) is not none
+}
+
+// If `other` keeps everyone's hours, so does `order`, with less cleaning, or as much and no later
+// end.
+spec fn Sequencer.is_as_good(self, order: [Size], other: [Size], day: Opening) -> Bool {
+  other_end = @ends(other, day.hours.opens, day) else return true
+  end = @ends(order, day.hours.opens, day) else return false
+  @takes(order) < @takes(other) or (@takes(order) == @takes(other) and end <= other_end)
+}
+
+pub spec fn Sequencer.is_best_order(self, order: [Size], day: Opening) -> Bool {
+  opaque
+
+  every other: Order {
+    if is_permutation(other, order) { @is_as_good(order, other, day) }
+  }
+}
+
+// `overrun` is how many minutes an order runs past its makers' hours and the freezer's. The clock
+// is put back after each batch that's late, so that no minute is counted twice.
+pub data Run { overrun: Int, end: Int }
+
+pub fn Sequencer.run(self, order: [Size], day: Opening) -> Run {
+  claim result.overrun >= 0 and (result.overrun == 0) == @keeps_hours(order, day)
+
+  var clock: Int = day.hours.opens, overrun = 0
+  for at, batch in order {
+    window = day.windows[batch]
+    frozen = max(clock, window.from) + @freezing[batch]
+    overrun += max(frozen - window.until, 0)
+    clock = min(frozen, window.until) + @cleaning_after(batch, order.get(at + 1))
+  }
+
+  Run { overrun: overrun + max(clock - day.hours.closes, 0), end: clock }
+}
+
+// A place for one more batch, how much longer it makes the day's work, and the day's overrun then.
+pub data Placing { at: Size, minutes: Int, overrun: Int }
+
+// Finds where the batch leaves the least overrun, and then adds the least cleaning.
+pub fn Sequencer.best_placing(self, order: [Size], batch: Size, day: Opening) -> Placing {
+  // The batches from each place on overrun by this much, and by more if they begin after `latest`.
+  var latest = List.filled(order.size + 1, Int(day.hours.closes))
+  var overruns = List.filled(order.size + 1, 0)
+  for at in reverse 0..order.size {
+    window = day.windows[order[at]]
+    cleaning = @cleaning_after(order[at], order.get(at + 1))
+    start = min(window.until, latest[at + 1] - cleaning) - @freezing[order[at]]
+    latest[at] = max(start, window.from)
+    overruns[at] = overruns[at + 1] + max(window.from - start, 0)
+  }
+
+  own = day.windows[batch]
+  var clock: Int = day.hours.opens, so_far = 0
+  var best = Size(0), least_overrun = 0, least_added = 0
+  for at in 0..=order.size {
+    ready = if at == 0 { clock } else { clock + @changeovers[order[at - 1]][batch].minutes }
+    frozen = max(ready, own.from) + @freezing[batch]
+    deadline = min(own.until, latest[at] - @cleaning_after(batch, order.get(at)))
+    overrun = so_far + max(frozen - deadline, 0) + overruns[at]
+    added = @cleaning_added(order, at, batch)
+    if at == 0 or (overrun, added) <= (least_overrun, least_added) {
+      (best, least_overrun, least_added) = (at, overrun, added)
+    }
+
+    next = order.get(at) else break
+    if at > 0 { clock += @changeovers[order[at - 1]][next].minutes }
+    end = max(clock, day.windows[next].from) + @freezing[next]
+    so_far += max(end - day.windows[next].until, 0)
+    clock = min(end, day.windows[next].until)
+  }
+
+  Placing { at: best, minutes: @freezing[batch] + least_added, overrun: least_overrun }
+}
+
+pub fn Sequencer.place(self, edit order: Order, batch: Size, day: Opening) {
+  claim every other: Size {
+    order.count_of(other) == (old order).count_of(other) + Int(other == batch)
+  }
+
+  if not day.has_limits { return @insert(edit order, batch) }
+  order.insert(@best_placing(order, batch, day).at, batch)
+}
+
+// The same batches in the best order that can be found. If `order` keeps everyone's hours, so does
+// that. `most_searched` only counts if nobody's hours cut into the day.
+pub fn Sequencer.best_order(
+  self,
+  order: [Size],
+  day: Opening,
+  most_searched: Size = most_searched_exactly,
+  tries: Size = tries_for_an_estimate,
+) -> Order {
+  require most_searched >= most_searched_exactly
+  claim every batch: Size { result.count_of(batch) == order.count_of(batch) }
+  claim result.size == order.size and @knows(result)
+  claim if order.size <= most_searched_exactly { @is_best_order(result, day) }
+  claim if order.size <= most_searched and not day.limits(order) { @is_shortest(result) }
+
+  if not day.limits(order) {
+    return @shortest(order, most_searched: most_searched, tries: tries)
+  }
+
+  if order.size > most_searched_exactly { return @estimate_within(order, day, tries) }
+  @search_within(order, day) else order
+}
+
+fn Sequencer.rating(self, order: [Size], day: Opening) -> (Int, Int, Int) {
+  run = @run(order, day)
+  (run.overrun, @length(order), run.end)
+}
+
+// The hours may not be in the way of the shortest order, so this starts from that if it's better.
+fn Sequencer.estimate_within(self, order: [Size], day: Opening, tries: Size) -> Order {
+  claim every batch: Size { result.count_of(batch) == order.count_of(batch) }
+
+  var best: Order = order, least = @rating(order, day), dice = Dice()
+  for attempt in 0..=tries {
+    other = if attempt == 0 {
+      @estimate(order, tries)
+    } else {
+      @stirred_within(best, day, edit dice)
+    }
+
+    rating = @rating(other, day)
+    if rating <= least { (best, least) = (other, rating) }
+  }
+
+  best
+}
+
+// Cutting the order would move every batch away from its hours, so this takes some out from
+// anywhere.
+fn Sequencer.stirred_within(self, order: [Size], day: Opening, edit dice: Dice) -> Order {
+  claim every batch: Size { result.count_of(batch) == order.count_of(batch) }
+
+  var rest: Order = order, taken = Order()
+  for _ in 0..=dice.below(order.size) { taken.push(rest.remove(dice.below(rest.size))) }
+  for at, batch in taken {
+    invariant every other: Size {
+      rest.count_of(other) + taken[at..].count_of(other) == order.count_of(other)
+    }
+
+    @place(edit rest, batch, day)
+  }
+
+  rest
+}
