@@ -2,7 +2,7 @@
 part of sequencing
 
 // An open day, with a window for each of the week's requests.
-pub type Opening { hours: Hours, windows: List<Window>, has_limits: Bool }
+pub type Opening { hours: Hours, windows: List<Window>, pub readonly has_limits: Bool }
   claim @has_limits == any window in @windows { window.cuts_into(@hours) }
   claim every window in @windows {
     @hours.opens <= window.from and window.until <= @hours.closes
@@ -30,6 +30,13 @@ pub fn Opening.limits(self, order: [Size]) -> Bool {
   claim result == any batch in order { @window(batch).cuts_into(@hours) }
 
   @has_limits and order.any(batch => @windows[batch].cuts_into(@hours))
+}
+
+// Whether its maker's hours keep the batch off this day, whatever else is on it.
+pub fn Sequencer.is_shut_out(self, batch: Size, day: Opening) -> Bool {
+  if not day.has_limits { return false }
+  window = day.windows[batch]
+  window.cuts_into(day.hours) and not window.holds(@freezing[batch], @closing_wash, day.hours)
 }
 
 // This is `end_time`, for positions.
@@ -190,4 +197,33 @@ fn Sequencer.stirred_within(self, order: [Size], day: Opening, edit dice: Dice) 
   }
 
   rest
+}
+
+// Each set of these batches that some order can fit into the day, with a bit for each batch.
+pub fn Sequencer.sets_that_fit(self, batches: [Size], day: Opening) -> List<Int> {
+  (count, deadline) = (batches.size, day.hours.closes - @closing_wash)
+
+  // The entry at `set * count + last` is the soonest that the set can be frozen, ending with
+  // `last`.
+  var soonest = List.filled((1 << count) * count, deadline + 1), sets: List<Int> = [0]
+  for set in 1..(1 << count) {
+    for last, batch in batches {
+      if not is_in(set, last) { continue }
+      (rest, window) = (without(set, last), day.windows[batch])
+      var ready: Int = if rest == 0 { day.hours.opens } else { deadline }
+      for previous, other in batches {
+        frozen = soonest[rest * count + previous]
+        if frozen < ready {
+          ready = min(ready, frozen + @changeovers[other][batch].minutes)
+        }
+      }
+
+      end = max(ready, window.from) + @freezing[batch]
+      if end > min(window.until, deadline) { continue }
+      soonest[set * count + last] = end
+      if sets.last() != set { sets.push(set) }
+    }
+  }
+
+  sets
 }

@@ -120,6 +120,20 @@ pub fn best_order(batches: [Batch], hours: Hours, entered: Week) -> List<Batch>?
   if batches.is_empty() { List<Batch>() } else { best?.order }
 }
 
+// Whether any order of the batches keeps the day's hours, and their makers'.
+pub fn can_run_on(batches: [Batch], hours: Hours, entered: Week) -> Bool {
+  if not can_run_in(batches, hours.closes - hours.opens, entered.times) { return false }
+  entered.makers.all(maker => maker.limits.is_empty())
+    or best_order(batches, hours, entered) is not none
+}
+
+// Whether just this order does.
+pub fn keeps_hours(order: [Batch], hours: Hours, entered: Week) -> Bool {
+  var begun = Begun { clock: hours.opens }
+  for batch in order { begun = begun.then(batch, hours, entered) else return false }
+  begun.clock + entered.times.wash <= hours.closes
+}
+
 // `days` has the batches that are on each open day already. A day that's too long isn't pursued,
 // since another batch can't shorten it (see no_batch_stands_in_for_cleaning).
 fn can_place(rest: [Batch], days: [List<Batch>], entered: Week) -> Bool {
@@ -128,14 +142,14 @@ fn can_place(rest: [Batch], days: [List<Batch>], entered: Week) -> Bool {
     if batch.pin is some(day) and day != hours.day { continue }
     var fuller: List<List<Batch>> = days
     fuller[at].push(batch)
-    if not can_run_in(fuller[at], hours.closes - hours.opens, entered.times) { continue }
+    if not can_run_on(fuller[at], hours, entered) { continue }
     if can_place(rest[1..], fuller, entered) { return true }
   }
 
   false
 }
 
-// Whether any arrangement holds all these batches within the week's hours, and keeps their pins.
+// Whether any arrangement holds all these batches within everyone's hours, and keeps their pins.
 pub fn can_fit(batches: [Batch], entered: Week) -> Bool {
   longest_first = batches.sorted_by(batch => -batch.minutes)
   can_place(longest_first, entered.open_days.map(_ => List<Batch>()), entered)

@@ -1,21 +1,24 @@
 // Decides which day each batch goes on.
-import ./dealing { Room, deal, holder_of }
+import ./dealing { Hand, deal, holder_of }
 import ./dice { Dice }
 import ./flavor { fewest_washes }
 import ./schedule { Schedule }
 import ./sequencing {
-  Order, Sequencer, most_pins_searched_exactly, most_searched_exactly, tries_for_pins,
+  Opening, Order, Sequencer, most_pins_searched_exactly, most_searched_exactly, tries_for_pins,
 }
 import ./timetable { Timetable, time_taken }
 import ./week { Request, Week }
+import ./windows { can_run_alone }
 
 part shuffling
 part proofs/positions
 
-type Problem { week: Week, requests: List<Request>, sequencer: Sequencer }
+type Problem { week: Week, requests: List<Request>, sequencer: Sequencer, days: List<Opening> }
   claim every request in @requests { @week.lists(request) }
   claim every request: Request { @requests.count_of(request) == Int(@week.lists(request)) }
   claim @sequencer.is_for(@requests, @week.times)
+  claim @days.size == @week.open_days.size
+  claim every at, day in @days { day.is_for(@requests, @week.open_days[at]) }
 
 // `orders` has an entry for each of the week's open days.
 pub type Packing { problem: Frozen<Problem>, orders: List<Order> }
@@ -51,10 +54,11 @@ pub spec fn Packing.keeps_pins(self) -> Bool {
   }
 }
 
-// Each day that's short enough to search is in its shortest order.
+// Each day that's short enough to search is in its best order.
 pub spec fn Packing.is_sequenced(self) -> Bool {
-  every order in @orders {
-    order.size > most_searched_exactly or @problem.sequencer.is_shortest(order)
+  every day, order in @orders {
+    order.size > most_searched_exactly
+      or @problem.sequencer.is_best_order(order, @problem.days[day])
   }
 }
 
@@ -87,8 +91,9 @@ pub fn Packing.new(week: Week) -> Packing {
 
   requests = week.requests()
   sequencer = Sequencer(requests, week.times)
+  days = week.open_days.map(hours => Opening(requests, hours))
   Packing {
-    problem: Frozen.of(Problem { week, requests, sequencer }),
+    problem: Frozen.of(Problem { week, requests, sequencer, days }),
     orders: week.open_days.map(_ => Order()),
   }
 }
@@ -96,14 +101,25 @@ pub fn Packing.new(week: Week) -> Packing {
 fn Packing.length(self, order: [Size]) -> Int { @problem.sequencer.length(order) }
 fn Packing.capacity(self, day: Size) -> Int { @problem.week.open_days[day].minutes() }
 
-// This is negative if the day is overbooked.
+// This counts waits as spare, and is negative if there's more work than the day is long.
 pub fn Packing.spare(self, day: Size) -> Int { @capacity(day) - @length(@orders[day]) }
 
 fn Packing.spare_by_day(self) -> List<Int> { List.filled_by(@orders.size, day => @spare(day)) }
 
+// How a day stands. It's overbooked if it runs past anyone's hours, even with minutes to spare.
+data Fit { spare: Int, overrun: Int }
+
+fn Packing.fit_of(self, order: [Size], day: Size) -> Fit {
+  (spare, opening) = (@capacity(day) - @length(order), @problem.days[day])
+  if not opening.has_limits { return Fit { spare, overrun: max(-spare, 0) } }
+  Fit { spare, overrun: @problem.sequencer.run(order, opening).overrun }
+}
+
+fn Packing.fit(self, day: Size) -> Fit { @fit_of(@orders[day], day) }
+
 fn Packing.is_overbooked(self) -> Bool {
   for day in 0..@orders.size {
-    if @spare(day) < 0 { return true }
+    if @fit(day).overrun > 0 { return true }
   }
 
   false
@@ -125,8 +141,8 @@ fn Packing.order_with(self, day: Size, request: Request) -> Order {
   }
 
   var order = copy @orders[day]
-  @problem.sequencer.insert(edit order, @position_of(request))
-  @problem.sequencer.shortest(order)
+  @problem.sequencer.place(edit order, @position_of(request), @problem.days[day])
+  @problem.sequencer.best_order(order, @problem.days[day])
 }
 
 // How much longer the day would be with this batch, and with any cleaning that it brings.
@@ -137,10 +153,10 @@ pub fn Packing.minutes_added(self, day: Size, request: Request) -> Int {
 // Days with room come first, then those where the batch adds least, and then the emptiest.
 fn Packing.days_to_try(self, request: Request) -> List<Size> {
   var choices = List<(Bool, Int, Int, Size)>()
-  for day in 0..@orders.size {
-    if @capacity(day) < request.batch.minutes + @problem.week.times.wash { continue }
-    (added, spare) = (@minutes_added(day, request), @spare(day))
-    choices.push((added > spare, added, -spare, day))
+  for day, hours in @problem.week.open_days {
+    if not can_run_alone(request, hours, @problem.week) { continue }
+    (after, spare) = (@fit_of(@order_with(day, request), day), @spare(day))
+    choices.push((after.overrun > 0, spare - after.spare, -spare, day))
   }
 
   choices.sorted().map(choice => choice.3)
@@ -201,8 +217,7 @@ fn Packing.fit_by_dealing(self, request: Request) -> Packing? {
     joining(@orders, other)
   }
 
-  rooms = List.filled_by(@orders.size, day => @room_on(day, batches))
-  hands = try deal(@problem.sequencer.shortest_lengths(batches), rooms)
+  hands = try deal(batches.size, List.filled_by(@orders.size, day => @hands_for(day, batches)))
   var orders = @pins_by_day()
   for at, batch in batches {
     invariant every other: Size {
@@ -240,24 +255,26 @@ fn Packing.pins_by_day(self) -> List<Order> {
   pins
 }
 
-// Whether the week would be too long with this batch, even with the fewest washes and no rinses.
+// Whether no day could hold this batch alone, or the week would be too long with it, even with the
+// fewest washes and no rinses.
 fn Packing.is_hopeless(self, request: Request) -> Bool {
   week = @problem.week
+  if not week.open_days.any(hours => can_run_alone(request, hours, week)) { return true }
   usable = week.open_days.map(hours => max(hours.minutes() - week.times.wash, 0))
-  if usable.all(day => day < request.batch.minutes) { return true }
   batches =
     @orders.flat_map(order => order).map(at => @problem.requests[at].batch) + [request.batch]
   washes_between = max(fewest_washes(batches.map(batch => batch.flavor)) - usable.size, 0)
   batches.sum(batch => batch.minutes) + washes_between * week.times.wash > usable.sum()
 }
 
-fn Packing.room_on(self, day: Size, batches: [Size]) -> Room {
+// The sets of these batches that fit the day, and have none that's pinned to another.
+fn Packing.hands_for(self, day: Size, batches: [Size]) -> List<Hand> {
   var barred = 0
   for at, batch in batches {
     if @problem.has_pin(batch) and not @orders[day].has(batch) { barred |= 1 << at }
   }
 
-  Room { minutes: @capacity(day), barred }
+  @problem.sequencer.sets_that_fit(batches, @problem.days[day]).filter(hand => (hand & barred) == 0)
 }
 
 // A trade only slots a batch in, since the exact search is too slow to run for each one.
@@ -270,7 +287,9 @@ fn Packing.resequence_changed_days(edit self, before: Packing) {
   }
 
   for day, order in before.orders {
-    if @orders[day] != order { @orders[day] = @problem.sequencer.shortest(@orders[day]) }
+    if @orders[day] != order {
+      @orders[day] = @problem.sequencer.best_order(@orders[day], @problem.days[day])
+    }
   }
 }
 
@@ -303,8 +322,9 @@ pub fn Packing.search_harder(edit self, day: Size) {
     }
   }
 
-  @orders[day] = @problem.sequencer.shortest(
+  @orders[day] = @problem.sequencer.best_order(
     @orders[day],
+    @problem.days[day],
     most_searched: most_pins_searched_exactly,
     tries: tries_for_pins,
   )
@@ -355,9 +375,21 @@ fn Packing.offers(self, day: Size) -> List<Offer> {
   offers
 }
 
-fn Packing.spare_after(self, day: Size, own: Offer, other: Offer) -> Int {
-  added = other.gives.map(batch => @problem.sequencer.best_insertion(own.keeps, batch).minutes)
-  @capacity(day) - own.length - (added else 0)
+// No day is given a batch that its maker's hours keep off it.
+fn Packing.can_take(self, day: Size, other: Offer) -> Bool {
+  other.gives is not some(batch) or not @problem.sequencer.is_shut_out(batch, @problem.days[day])
+}
+
+fn Packing.fit_after(self, day: Size, own: Offer, other: Offer) -> Fit {
+  batch = other.gives else return @fit_of(own.keeps, day)
+  (spare, opening) = (@capacity(day) - own.length, @problem.days[day])
+  if opening.has_limits {
+    placing = @problem.sequencer.best_placing(own.keeps, batch, opening)
+    return Fit { spare: spare - placing.minutes, overrun: placing.overrun }
+  }
+
+  added = @problem.sequencer.best_insertion(own.keeps, batch).minutes
+  Fit { spare: spare - added, overrun: max(added - spare, 0) }
 }
 
 fn Packing.accept(edit self, day: Size, own: Offer, other: Offer) {
@@ -368,7 +400,9 @@ fn Packing.accept(edit self, day: Size, own: Offer, other: Offer) {
   }
 
   @orders[day] = own.keeps
-  if other.gives is some(batch) { @problem.sequencer.insert(edit @orders[day], batch) }
+  if other.gives is some(batch) {
+    @problem.sequencer.place(edit @orders[day], batch, @problem.days[day])
+  }
 }
 
 // Makes the first trade between two days that helps, and returns whether there was one.
@@ -377,11 +411,12 @@ fn Packing.trade(edit self, first: Size, second: Size) -> Bool {
   claim @moves_no_pin_of(old self)
   claim every batch: Size { times_in(@orders, batch) == times_in(old @orders, batch) }
 
-  before = merit(@spare(first), @spare(second))
+  before = merit(@fit(first), @fit(second))
   (first_offers, second_offers) = (@offers(first), @offers(second))
   for ours in first_offers {
     for theirs in second_offers {
-      after = merit(@spare_after(first, ours, theirs), @spare_after(second, theirs, ours))
+      if not @can_take(first, theirs) or not @can_take(second, ours) { continue }
+      after = merit(@fit_after(first, ours, theirs), @fit_after(second, theirs, ours))
       if after <= before { continue }
       @accept(first, ours, theirs)
       @accept(second, theirs, ours)
@@ -392,14 +427,16 @@ fn Packing.trade(edit self, first: Size, second: Size) -> Bool {
   false
 }
 
-// Rates two days by their spare minutes. Less overtime counts first, and then less cleaning. Every
-// trade has to raise this, so trading comes to an end.
-fn merit(first: Int, second: Int) -> (Int, Int) { (min(first, 0) + min(second, 0), first + second) }
+// Rates two days. Less overrun counts first, and then less cleaning. Every trade has to raise this,
+// so trading comes to an end.
+fn merit(first: Fit, second: Fit) -> (Int, Int) {
+  (-first.overrun - second.overrun, first.spare + second.spare)
+}
 
 // No day may be overbooked.
 pub fn Packing.schedule(self) -> Schedule {
   claim result.is_for(@week())
-  claim if @is_sequenced() { result.has_shortest_days() }
+  claim if @is_sequenced() { result.has_best_orders() }
   claim every request: Request { result.times_frozen(request) == @times_placed(request) }
   claim if @keeps_pins() { result.keeps_pins(@week()) }
 
@@ -412,7 +449,7 @@ pub fn Packing.schedule(self) -> Schedule {
     }
 
     invariant if @is_sequenced() {
-      every done in days { done.slots.size > 10 or done.is_shortest() }
+      every done in days { done.slots.size > 10 or done.is_in_best_order() }
     }
 
     invariant every at, done in days {

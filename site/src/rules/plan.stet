@@ -57,14 +57,18 @@ pub type Plan {
   claim @schedule.is_for(@week.as_played()) and @pins_alone.is_for(@week.as_played())
   claim every round in @rounds { round.schedule.is_for(@week.as_played()) }
   claim charges_carry_over(@pins_alone, @rounds, @schedule)
+  // No batch is frozen when its maker can't be there, pinned or not, in any round of the replay.
+  claim @schedule.keeps_makers_hours(@week) and @pins_alone.keeps_makers_hours(@week)
+  claim every round in @rounds { round.schedule.keeps_makers_hours(@week) }
   // A pinned batch is frozen on its day, however it was pinned.
   claim every request: Request {
     if @week.lists(request) and request.batch.pin is some(day) {
       @schedule.runs(request.as_played(), day)
     }
   }
-  // Each day of up to ten batches is in its shortest order.
-  claim @schedule.has_shortest_days()
+  // Each day of up to ten batches has the least cleaning that everyone's hours allow, and then
+  // the earliest end.
+  claim @schedule.has_best_orders()
   // Each batch that was entered is either frozen once, or has one note.
   claim every request: Request {
     notes = @left_out.map(note => note.request).count_of(request)

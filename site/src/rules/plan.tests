@@ -1,16 +1,16 @@
 import json
 import random
 import ./examples {
-  Recipe, chocolate, flavors_by_day, id_of, lemon, peanut, pistachio, vanilla, week_of,
+  Recipe, ann_and_bo, away, chocolate, flavors_by_day, id_of, lemon, limited, oclock, only, peanut,
+  pistachio, vanilla, week_of,
 }
 import ./flavor { Flavor }
 import ./model
-import ./random_weeks { crowded_week, made_to_measure }
+import ./random_weeks { crowded_week, made_to_measure, with_limits }
 import ./sample { sample_week }
 import ./saving { read_week }
 import ./sequencing { Sequencer }
-import ./timetable { minutes_needed }
-import ./week { Batch, CleaningTimes, Hours }
+import ./week { Batch, CleaningTimes, Hours, Limit }
 
 fn winners(plan: Plan) -> Text {
   plan.rounds.map(round => plan.week.makers[round.winner.maker].name).join(" ")
@@ -93,10 +93,10 @@ fn plan_for(wishes: [Wish], day_lengths: [u8]) -> Plan {
   plan
 }
 
-fn could_slip_in(request: Request, day: timetable.Timetable) -> Bool {
-  order = day.slots.map(slot => slot.request)
-  tries = List.filled_by(order.size + 1, at => order[..at] + [request] + order[at..])
-  tries.any(longer => minutes_needed(longer, day.times) <= day.hours.minutes())
+fn could_slip_in(request: Request, day: timetable.Timetable, entered: Week) -> Bool {
+  order = batches_on(day)
+  tries = List.filled_by(order.size + 1, at => order[..at] + [request.batch] + order[at..])
+  tries.any(longer => model.keeps_hours(longer, day.hours, entered))
 }
 
 test "each batch is frozen once, on its pinned day, or else has a true note" (
@@ -111,7 +111,7 @@ test "each batch is frozen once, on its pinned day, or else has a true note" (
   }
 
   for note in plan.left_out {
-    expect not plan.schedule.days.any(day => could_slip_in(note.request, day))
+    expect not plan.schedule.days.any(day => could_slip_in(note.request, day, plan.week))
     miss = note.near_miss else panic("there are open days")
     expect miss.needed > miss.spare
     expect miss.spare == plan.schedule.days[Int(miss.day)].spare_minutes()
@@ -123,7 +123,7 @@ test "each batch is frozen once, on its pinned day, or else has a true note" (
 fn has_room(schedule: Schedule, request: Request, entered: Week) -> Bool {
   frozen = schedule.days.flat_map(batches_on)
   if frozen.size < 10 { return model.can_fit(frozen + [request.batch], entered) }
-  schedule.days.any(day => could_slip_in(request, day))
+  schedule.days.any(day => could_slip_in(request, day, entered))
 }
 
 // The batches that are waiting, from the one with the best claim on the next turn. The sort is
@@ -199,9 +199,10 @@ fn expect_times_and_charges(schedule: Schedule, entered: Week) {
     var clock: Int = day.hours.opens
     for at, slot in day.slots {
       cleaning = model.cleaning_after(order[at].flavor, order.get(at + 1)?.flavor)
-      expect (slot.start, slot.cleaning) == (clock, cleaning)
+      start = model.first_start(order[at], clock, day.hours, entered)
+      expect (some(slot.start), slot.wait, slot.cleaning) == (start, slot.start - clock, cleaning)
       expect slot.shares.map(share => (share.batch_id, share.minutes)) == bills[at]
-      clock += order[at].minutes + model.minutes_of(cleaning, entered.times)
+      clock = slot.start + order[at].minutes + model.minutes_of(cleaning, entered.times)
       charged.get_or_insert(order[at].id, 0) += order[at].minutes
       for (id, minutes) in bills[at] { charged.get_or_insert(id, 0) += minutes }
     }
@@ -509,4 +510,99 @@ test "of 150 weeks of 18 to 30 batches that fit to the minute, just one has a ba
   set_time_limit(4m)
   weeks = List.filled_by(150, seed => made_to_measure(seed / 3, 3 + seed % 3))
   expect weeks.count(entered => not Plan(entered).left_out.is_empty()) == 1
+}
+
+// When each batch starts, and then what each maker is charged.
+fn summary(entered: Week) -> Text {
+  schedule = Plan(entered).schedule
+  starts = schedule.slots()
+    .map(slot => "{slot.flavor().name} {slot.start / 60}:{(slot.start % 60).zero_pad(2)}")
+  "{starts.join(", ")}; {schedule.accounts.map(account => "{account.total()}").join(" ")}"
+}
+
+fn on_monday(from: Int, until: Int) -> List<Limit> { [only(:monday, from, until)] }
+
+test "a late arrival goes last, unless waiting for her leaves time to save a wash" {
+  expect summary(ann_and_bo([], [])) == "Vanilla 8:00, Pistachio 8:40; 60 70"
+  expect summary(ann_and_bo(on_monday(oclock(10, 0), oclock(12, 0)), []))
+    == "Pistachio 8:00, Vanilla 10:00; 80 90"
+  expect summary(ann_and_bo(on_monday(oclock(9, 50), oclock(15, 0)), []))
+    == "Vanilla 9:50, Pistachio 10:30; 60 70"
+  expect summary(ann_and_bo(on_monday(oclock(9, 51), oclock(15, 0)), []))
+    == "Pistachio 8:00, Vanilla 9:51; 80 90"
+}
+
+test "a maker who leaves early goes first, and is cleaned up after" {
+  expect summary(ann_and_bo([], on_monday(oclock(7, 0), oclock(8, 50))))
+    == "Pistachio 8:00, Vanilla 9:30; 80 90"
+  expect summary(ann_and_bo([], on_monday(oclock(7, 0), oclock(8, 49)))) == "Vanilla 8:00; 80 0"
+}
+
+test "of two orders with the same cleaning, the one that ends earlier is taken" {
+  var entered = ann_and_bo(on_monday(oclock(9, 0), oclock(12, 0)), [])
+  entered.makers[1].batches[0].flavor = Flavor { ..vanilla, name: "Sweet Cream", color: :white }
+  expect summary(entered) == "Sweet Cream 8:00, Vanilla 9:00; 60 70"
+}
+
+test "a wait doesn't replace a rinse" {
+  var entered =
+    ann_and_bo(on_monday(oclock(10, 0), oclock(12, 0)), on_monday(oclock(8, 0), oclock(9, 0)))
+  entered.makers[1].batches[0].flavor = chocolate
+  expect summary(entered) == "Chocolate 8:00, Vanilla 10:00; 60 80"
+  expect Plan(entered).schedule.slots().map(it => (it.wait, it.cleaning))
+    == [(0, :rinse), (60, :wash)]
+}
+
+test "an earlier batch moves to the day that the next maker can't come" {
+  two_days = week_of([90, 90], [[(vanilla, 40)], [(pistachio, 50)]])
+  expect flavors_by_day(Plan(limited(two_days, [[], [away(:tuesday)]])).schedule)
+    == ["Pistachio", "Vanilla"]
+  expect flavors_by_day(Plan(limited(two_days, [[], [away(:monday)]])).schedule)
+    == ["Vanilla", "Pistachio"]
+}
+
+// The same as crowded_plan, but its makers have limits.
+fn limited_plan(seed: u32, batch_count: Size) -> Plan {
+  Plan(with_limits(crowded_week(seed, batch_count, 1 + Int(seed) % 4), seed))
+}
+
+test "around the makers' hours, turns, times and charges are as the model says" (seed: u32) {
+  set_time_limit(3m)
+  plan = limited_plan(seed, 6 + Int(seed) % 9)
+  expect_fair_turns(plan)
+  for schedule in schedules_of(plan) { expect_times_and_charges(schedule, plan.week.as_played()) }
+}
+
+test "and each day of up to ten batches is in its best order, whatever was traded" {
+  set_time_limit(3m)
+  var sizes_seen = Set<Size>()
+  for seed in 0..60 {
+    plan = limited_plan(u32(seed), 16)
+    for day in Set.of(schedules_of(plan).flat_map(schedule => schedule.days)) {
+      if day.slots.size > 10 { continue }
+      expect model.best_order(batches_on(day), day.hours, plan.week) == batches_on(day)
+      sizes_seen.add(day.slots.size)
+    }
+  }
+
+  expect sizes_seen.has(10)
+}
+
+test "limits that don't cut into an open day change nothing" (seed: u32) {
+  set_time_limit(2m)
+  var entered = crowded_week(seed, 12, 1 + Int(seed) % 4)
+  before = told(Plan(entered))
+  entered.makers[0].limits = Weekday.all.map(day => if entered.hours_on(day) is some(hours) {
+    only(day, 0, hours.closes)
+  } else {
+    away(day)
+  })
+
+  expect told(Plan(entered)) == before
+}
+
+test "and no crowded week of thirteen batches leaves out what some arrangement could hold" {
+  set_time_limit(4m)
+  seeds = List.filled_by(100, seed => u32(seed))
+  expect seeds.count(seed => has_missed_room(limited_plan(seed, 13))) == 0
 }

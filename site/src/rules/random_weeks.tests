@@ -53,7 +53,8 @@ pub fn made_to_measure(seed: Int, day_count: Size) -> Week {
 }
 
 // Each maker can come at any time on some days, and not at all on a few. On the rest they have a
-// stretch, which may begin or end outside the freezer's hours. Half of these weeks use round numbers.
+// stretch, which may begin or end outside the freezer's hours. Half of these weeks use round
+// numbers.
 pub fn with_limits(take week: Week, seed: Int) -> Week {
   var rng = random.stream(seed, 5)
   step = if rng.chance(0.5) { 20 } else { 1 }

@@ -21,7 +21,7 @@ pub type Rounds {
   claim @schedule.is_for(@packing.week()) and @pins_alone.is_for(@packing.week())
   claim every round in @played { round.schedule.is_for(@packing.week()) }
   claim @packing.keeps_pins() and @schedule.keeps_pins(@packing.week())
-  claim @packing.is_sequenced() and @schedule.has_shortest_days()
+  claim @packing.is_sequenced() and @schedule.has_best_orders()
   claim are_all_accounted_for(@packing, @waiting)
   claim charges_carry_over(@pins_alone, @played, @schedule)
   claim every request: Request {

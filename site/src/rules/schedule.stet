@@ -2,6 +2,7 @@
 import ./shares { Share }
 import ./timetable { Slot, Timetable }
 import ./week { Request, Week, Weekday }
+import ./windows { can_be_there }
 
 pub data Account { freezing: Int = 0, cleaning: Int = 0 }
 
@@ -24,6 +25,23 @@ pub spec fn Schedule.is_for(self, week: Week) -> Bool {
     }
 }
 
+// Every batch is frozen while its maker can be there, by the limits that were entered for them.
+pub spec fn Schedule.keeps_makers_hours(self, week: Week) -> Bool {
+  opaque
+
+  every day in @days {
+    every slot in day.slots {
+      week.makers.get(slot.request.maker) is some(maker)
+        and can_be_there(
+          maker.limits,
+          day.hours.day,
+          slot.start,
+          slot.start + slot.request.batch.minutes,
+        )
+    }
+  }
+}
+
 // Every pinned batch is frozen on the day that it's pinned to.
 pub spec fn Schedule.keeps_pins(self, week: Week) -> Bool {
   opaque
@@ -35,8 +53,8 @@ pub spec fn Schedule.keeps_pins(self, week: Week) -> Bool {
   }
 }
 
-pub spec fn Schedule.has_shortest_days(self) -> Bool {
-  every day in @days { day.slots.size > 10 or day.is_shortest() }
+pub spec fn Schedule.has_best_orders(self) -> Bool {
+  every day in @days { day.slots.size > 10 or day.is_in_best_order() }
 }
 
 pub spec fn Schedule.times_frozen(self, request: Request) -> Int {

@@ -302,19 +302,3 @@ fn Sequencer.search(self, batches: [Size]) -> Order {
 
   order
 }
-
-// The length of the shortest order of each set of these batches, as picked by its position's bits.
-pub fn Sequencer.shortest_lengths(self, batches: [Size]) -> List<Int> {
-  (count, endings) = (batches.size, @best_endings(batches))
-  List.filled_by(1 << count, set => {
-    var freezing = 0, least: Int? = none
-    for first, batch in batches {
-      if not is_in(set, first) { continue }
-      cost = endings.costs[set * count + first]
-      freezing += @freezing[batch]
-      least = min(cost, least else cost)
-    }
-
-    if least is some(cost) { freezing + cost / cost_of_a_minute + @closing_wash } else { 0 }
-  })
-}

@@ -39,8 +39,9 @@ fn Packing.trade_at_random(edit self, edit dice: Dice, tolerance: Int) -> Bool {
   }
 
   theirs = @offer(second, dice.below(@orders[second].size + 1))
-  before = comfort(@spare(first), @spare(second))
-  after = comfort(@spare_after(first, ours, theirs), @spare_after(second, theirs, ours))
+  if not @can_take(first, theirs) or not @can_take(second, ours) { return false }
+  before = comfort(@fit(first), @fit(second))
+  after = comfort(@fit_after(first, ours, theirs), @fit_after(second, theirs, ours))
   if before - after > tolerance { return false }
   @accept(first, ours, theirs)
   @accept(second, theirs, ours)
@@ -56,5 +57,7 @@ fn Packing.offer(self, day: Size, at: Size) -> Offer {
   Offer { gives, length: @length(keeps), keeps }
 }
 
-// The spare minutes of two days, with any overtime counted twice.
-fn comfort(first: Int, second: Int) -> Int { first + second + min(first, 0) + min(second, 0) }
+// The spare minutes of two days, less their overrun. So time past closing counts twice.
+fn comfort(first: Fit, second: Fit) -> Int {
+  first.spare + second.spare - first.overrun - second.overrun
+}

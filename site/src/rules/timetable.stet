@@ -124,13 +124,16 @@ pub spec fn end_time(order: [Request], ready: Int, hours: Hours, times: Cleaning
   end_time(order[1..], frozen + times.minutes_for(cleaning), hours, times)
 }
 
-// No other order of its batches would take less time.
-pub spec fn Timetable.is_shortest(self) -> Bool {
+// No other order of its batches that keeps everyone's hours has less cleaning, or has as much and
+// ends sooner.
+pub spec fn Timetable.is_in_best_order(self) -> Bool {
   opaque
 
   every other: List<Request> {
-    if is_permutation(other, @order()) {
-      @slots.sum(slot => slot.minutes()) <= time_taken(other, @times)
+    if is_permutation(other, @order())
+        and end_time(other, @hours.opens, @hours, @times) is some(end) {
+      busy = @slots.sum(slot => slot.minutes())
+      busy < time_taken(other, @times) or (busy == time_taken(other, @times) and @end() <= end)
     }
   }
 }

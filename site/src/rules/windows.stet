@@ -42,8 +42,10 @@ pub fn Window.is_empty(self) -> Bool { @until <= @from }
 pub fn Window.cuts_into(self, hours: Hours) -> Bool { @from > hours.opens or @until < hours.closes }
 
 // The closing wash has to end by closing time, but the maker needn't stay for it.
+pub fn Window.holds(self, freezing: Int, wash: Int, hours: Hours) -> Bool {
+  @from + freezing <= min(@until, hours.closes - wash)
+}
+
 pub fn can_run_alone(request: Request, hours: Hours, week: Week) -> Bool {
-  window = Window(request.limits, hours)
-  end = window.from + request.batch.minutes
-  end <= window.until and end + week.times.wash <= hours.closes
+  Window(request.limits, hours).holds(request.batch.minutes, week.times.wash, hours)
 }

@@ -84,7 +84,7 @@ proof fn Problem.laying_out(self, order: [Size], day: Timetable) {
   }
 
   require day.slots.sum(slot => slot.minutes()) == time_taken(day.order(), day.times)
-  claim if @sequencer.is_shortest(order) { day.is_shortest() }
+  claim if @sequencer.is_shortest(order) { day.is_in_best_order() }
 
   @sequencer.timing(@requests, @week.times, order, day.order())
   @counting(order, day.order())
