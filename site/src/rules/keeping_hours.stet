@@ -89,40 +89,53 @@ pub fn Sequencer.run(self, order: [Size], day: Opening) -> Run {
 // A place for one more batch, how much longer it makes the day's work, and the day's overrun then.
 pub data Placing { at: Size, minutes: Int, overrun: Int }
 
+// The batches from some place on. They overrun by this much, and by more if they begin after
+// `latest`. `cleaning` is what comes before them.
+data Remainder { latest: Int, overrun: Int, cleaning: Int }
+
 // Finds where the batch leaves the least overrun, and then adds the least cleaning.
 pub fn Sequencer.best_placing(self, order: [Size], batch: Size, day: Opening) -> Placing {
-  // The batches from each place on overrun by this much, and by more if they begin after `latest`.
-  var latest = List.filled(order.size + 1, Int(day.hours.closes))
-  var overruns = List.filled(order.size + 1, 0)
-  for at in reverse 0..order.size {
-    window = day.windows[order[at]]
-    cleaning = @cleaning_after(order[at], order.get(at + 1))
-    start = min(window.until, latest[at + 1] - cleaning) - @freezing[order[at]]
-    latest[at] = max(start, window.from)
-    overruns[at] = overruns[at + 1] + max(window.from - start, 0)
+  var rest = Remainder {
+    latest: day.hours.closes,
+    overrun: 0,
+    cleaning: if order.is_empty() { 0 } else { @closing_wash },
   }
 
-  own = day.windows[batch]
-  var clock: Int = day.hours.opens, so_far = 0
+  var remainders = List<Remainder>()
+  for at in reverse 0..order.size {
+    remainders.push(rest)
+    next = order[at]
+    window = day.windows[next]
+    start = min(window.until, rest.latest - rest.cleaning) - @freezing[next]
+    rest = Remainder {
+      latest: max(start, window.from),
+      overrun: rest.overrun + max(window.from - start, 0),
+      cleaning: if at == 0 { 0 } else { @changeovers[order[at - 1]][next].minutes },
+    }
+  }
+
+  (own, freezing, onward) = (day.windows[batch], @freezing[batch], @changeovers[batch])
+  var clock: Int = day.hours.opens, so_far = 0, before = 0
   var best = Size(0), least_overrun = 0, least_added = 0
   for at in 0..=order.size {
-    ready = if at == 0 { clock } else { clock + @changeovers[order[at - 1]][batch].minutes }
-    frozen = max(ready, own.from) + @freezing[batch]
-    deadline = min(own.until, latest[at] - @cleaning_after(batch, order.get(at)))
-    overrun = so_far + max(frozen - deadline, 0) + overruns[at]
-    added = @cleaning_added(order, at, batch)
-    if at == 0 or (overrun, added) <= (least_overrun, least_added) {
+    after = if at < order.size { onward[order[at]].minutes } else { @closing_wash }
+    late = max(clock + before, own.from) + freezing - min(own.until, rest.latest - after)
+    (overrun, added) = (so_far + max(late, 0) + rest.overrun, before + after - rest.cleaning)
+    if at == 0 or overrun < least_overrun or (overrun == least_overrun and added <= least_added) {
       (best, least_overrun, least_added) = (at, overrun, added)
     }
 
-    next = order.get(at) else break
-    if at > 0 { clock += @changeovers[order[at - 1]][next].minutes }
-    end = max(clock, day.windows[next].from) + @freezing[next]
-    so_far += max(end - day.windows[next].until, 0)
-    clock = min(end, day.windows[next].until)
+    if at == order.size { break }
+    next = order[at]
+    window = day.windows[next]
+    frozen = max(clock + rest.cleaning, window.from) + @freezing[next]
+    so_far += max(frozen - window.until, 0)
+    clock = min(frozen, window.until)
+    before = @changeovers[next][batch].minutes
+    rest = remainders[order.size - 1 - at]
   }
 
-  Placing { at: best, minutes: @freezing[batch] + least_added, overrun: least_overrun }
+  Placing { at: best, minutes: freezing + least_added, overrun: least_overrun }
 }
 
 pub fn Sequencer.place(self, edit order: Order, batch: Size, day: Opening) {

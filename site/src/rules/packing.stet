@@ -179,8 +179,14 @@ pub fn Packing.fit_in(self, request: Request, shuffles: Size = most_shuffles) ->
   if @fit_by_trading(request) is some(fuller) { return fuller }
   if shuffles == 0 { return none }
   are_few = @orders.sum(order => order.size) < most_searched_exactly
-  if are_few { @fit_by_dealing(request) } else { @fit_by_shuffling(request, shuffles) }
+  if are_few { return @fit_by_dealing(request) }
+
+  // Around the makers' hours, each shuffle takes twice as long.
+  @fit_by_shuffling(request, if @has_limits() { shuffles / 2 } else { shuffles })
 }
+
+// Whether the hours of anyone who has a batch cut into an open day.
+pub fn Packing.has_limits(self) -> Bool { @problem.days.any(day => day.has_limits) }
 
 // A day that's full still takes the batch if it can trade its way back within its hours.
 fn Packing.fit_by_trading(self, request: Request) -> Packing? {

@@ -606,3 +606,35 @@ test "and no crowded week of thirteen batches leaves out what some arrangement c
   seeds = List.filled_by(100, seed => u32(seed))
   expect seeds.count(seed => has_missed_room(limited_plan(seed, 13))) == 0
 }
+
+// Just the batches that a crowded week's plan had room for. Each maker can then come only around
+// the times that it gave them, so the whole week is known to fit.
+fn fitted_around(seed: Int, batch_count: Size, margin: Int) -> Week {
+  plan = Plan(crowded_week(seed, batch_count, 2 + seed % 3))
+  var entered = copy plan.week
+  for note in plan.left_out { entered.remove_batch(note.request.batch.id) }
+  for day in plan.schedule.days {
+    for maker in 0..entered.makers.size {
+      own = day.slots.filter(slot => slot.request.maker == maker)
+      entered.makers[maker].limits.push(match (own.first(), own.last()) {
+        (some(first), some(last)) => {
+          only(
+            day.hours.day,
+            max(first.start - margin, 0),
+            min(last.cleaning_start() + margin, 1439),
+          )
+        }
+        else => away(day.hours.day)
+      })
+    }
+  }
+
+  entered
+}
+
+// This too is a count of what the search misses, so that it can't grow unnoticed.
+test "of 30 weeks that only just fit their makers' hours, four have a batch left out" {
+  set_time_limit(4m)
+  weeks = List.filled_by(30, seed => fitted_around(seed, 25, 10))
+  expect weeks.count(entered => not Plan(entered).left_out.is_empty()) == 4
+}

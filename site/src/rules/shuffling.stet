@@ -12,12 +12,13 @@ fn Packing.fit_by_shuffling(self, request: Request, shuffles: Size) -> Packing? 
   var attempt = copy self
   attempt.add(try @days_to_try(request).first(), request)
 
-  var dice = Dice()
+  var dice = Dice(), fits = List.filled_by(@orders.size, day => attempt.fit(day))
   for left in reverse 0..shuffles {
     // Most setbacks are small, which fits days to the minute, but a few can add a whole wash.
     ceiling = 2 + 3 * @problem.week.times.wash * left / shuffles
     tolerance = dice.below(1 + dice.below(1 + dice.below(ceiling)))
-    if attempt.trade_at_random(edit dice, tolerance) and not attempt.is_overbooked() {
+    if attempt.trade_at_random(edit fits, edit dice, tolerance)
+        and fits.all(fit => fit.overrun == 0) {
       attempt.resequence_changed_days(self)
       return attempt
     }
@@ -27,22 +28,30 @@ fn Packing.fit_by_shuffling(self, request: Request, shuffles: Size) -> Packing? 
 }
 
 // Returns whether the trade was made. A day that trades with itself puts a batch in its best place.
-fn Packing.trade_at_random(edit self, edit dice: Dice, tolerance: Int) -> Bool {
+// `fits` has how each day stands, and is kept up to date.
+fn Packing.trade_at_random(
+  edit self,
+  edit fits: List<Fit>,
+  edit dice: Dice,
+  tolerance: Int,
+) -> Bool {
   claim @moves_no_pin_of(old self)
   claim every batch: Size { times_in(@orders, batch) == times_in(old @orders, batch) }
 
   (first, second) = (dice.below(@orders.size), dice.below(@orders.size))
   ours = @offer(first, dice.below(@orders[first].size + 1))
   if first == second {
+    if ours.gives is none { return true }
     @accept(first, ours, ours)
+    fits[first] = @fit(first)
     return true
   }
 
   theirs = @offer(second, dice.below(@orders[second].size + 1))
   if not @can_take(first, theirs) or not @can_take(second, ours) { return false }
-  before = comfort(@fit(first), @fit(second))
-  after = comfort(@fit_after(first, ours, theirs), @fit_after(second, theirs, ours))
-  if before - after > tolerance { return false }
+  (our_fit, their_fit) = (@fit_after(first, ours, theirs), @fit_after(second, theirs, ours))
+  if comfort(fits[first], fits[second]) - comfort(our_fit, their_fit) > tolerance { return false }
+  (fits[first], fits[second]) = (our_fit, their_fit)
   @accept(first, ours, theirs)
   @accept(second, theirs, ours)
   true
