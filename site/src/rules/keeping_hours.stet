@@ -21,6 +21,13 @@ pub fn Opening.new(requests: [Request], hours: Hours) -> Opening {
   Opening { hours, has_limits: windows.any(window => window.cuts_into(hours)), windows }
 }
 
+// The same day, if these batches could run at any time.
+pub fn Opening.freeing(self, batches: [Size]) -> Opening {
+  var windows = copy @windows
+  for batch in batches { windows[batch] = Window([], @hours) }
+  Opening { hours: @hours, has_limits: windows.any(window => window.cuts_into(@hours)), windows }
+}
+
 spec fn Opening.window(self, batch: Size) -> Window {
   @windows.get(batch) else Window { from: @hours.opens, until: @hours.closes }
 }

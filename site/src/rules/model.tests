@@ -1,7 +1,7 @@
 // README.md's rules, written the slow and obvious way, for the tests to compare plans with. It
 // calls none of the planner's functions, so that one slip can't be in both.
 import ./flavor { Cleaning, Flavor }
-import ./week { Batch, CleaningTimes, Hours, Week }
+import ./week { Batch, CleaningTimes, Hours, Maker, Week }
 
 // There's no `next` at closing time.
 pub fn cleaning_after(first: Flavor, next: Flavor?) -> Cleaning {
@@ -81,6 +81,13 @@ pub fn first_start(batch: Batch, ready: Int, hours: Hours, entered: Week) -> Int
   }
 
   ready
+}
+
+// Whether there's no minute of the day's hours in which the maker can come.
+pub fn is_away(maker: Maker, hours: Hours) -> Bool {
+  limit = maker.limits.first_where(it => it.day == hours.day) else return false
+  stretch = limit.stretch else return true
+  stretch.until <= hours.opens or stretch.from >= hours.closes
 }
 
 // The start of an order. `clock` is when its last batch comes out.

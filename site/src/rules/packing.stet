@@ -11,6 +11,7 @@ import ./week { Request, Week }
 import ./windows { can_run_alone }
 
 part shuffling
+part blaming
 part proofs/positions
 
 type Problem { week: Week, requests: List<Request>, sequencer: Sequencer, days: List<Opening> }
@@ -117,9 +118,11 @@ fn Packing.fit_of(self, order: [Size], day: Size) -> Fit {
 
 fn Packing.fit(self, day: Size) -> Fit { @fit_of(@orders[day], day) }
 
+pub fn Packing.overruns(self, day: Size) -> Bool { @fit(day).overrun > 0 }
+
 fn Packing.is_overbooked(self) -> Bool {
   for day in 0..@orders.size {
-    if @fit(day).overrun > 0 { return true }
+    if @overruns(day) { return true }
   }
 
   false

@@ -2,8 +2,9 @@
 import ./packing { Packing }
 import ./rounds { MissedTurn, Round, Rounds, charges_carry_over, play_rounds }
 import ./schedule { Schedule }
-import ./timetable { time_taken }
+import ./timetable { end_time, time_taken }
 import ./week { Request, Week, Weekday }
+import ./windows { Window }
 
 // The day that comes closest to holding a batch. `needed` counts the cleaning that it would add.
 pub data NearMiss { day: Weekday, needed: Int, spare: Int }
@@ -12,10 +13,15 @@ pub data NearMiss { day: Weekday, needed: Int, spare: Int }
 pub data LeftOut { request: Request, turn: MissedTurn, near_miss: NearMiss? }
 
 // Why a day can't hold the batches that are pinned to it.
-pub type PinRefusal = closed(day: Weekday) | overbooked(day: Weekday, needed: Int, available: Int)
+pub type PinRefusal =
+  | closed(day: Weekday)
+  | away(day: Weekday, maker: Text, flavor: Text)
+  | overbooked(day: Weekday, needed: Int, available: Int)
+  | clash(day: Weekday, makers: List<Text>)
 
-// A pin is refused only if its day is closed, or no order of that day's pins would fit. With more
-// than sixteen on the day, `needed` is an estimate.
+// A pin is refused only if its day is closed, its maker can't come, or no order of that day's pins
+// would fit. With more than sixteen on the day, `needed` is an estimate, and with more than ten, so
+// is a clash with the makers' hours.
 pub spec fn PinRefusal.is_true_of(self, week: Week) -> Bool {
   opaque
 
@@ -30,7 +36,39 @@ pub spec fn PinRefusal.is_true_of(self, week: Week) -> Bool {
         and needed > available
         and pins_take_at_least(needed, at, week)
     }
+    :away(day, maker, flavor) => any at, hours in week.open_days {
+      hours.day == day and any request: Request {
+        is_pinned_to(at, request, week)
+          and week.makers[request.maker].name == maker
+          and request.batch.flavor.name == flavor
+          and Window(request.limits, hours).is_empty()
+      }
+    }
+    :clash(day, _) => any at, hours in week.open_days { hours.day == day and pins_clash(at, week) }
   }
+}
+
+spec fn is_pinned_to(day: Size, request: Request, week: Week) -> Bool {
+  week.lists(request) and week.pinned_day(request) == day
+}
+
+// The hours of someone who has a pin cut into the day, and no order of its pins keeps everyone's.
+spec fn pins_clash(day: Size, week: Week) -> Bool {
+  opaque
+
+  hours = week.open_days.get(day) else return false
+  (any request: Request {
+    is_pinned_to(day, request, week) and Window(request.limits, hours).cuts_into(hours)
+  })
+    and every order: List<Request> {
+      has_the_pins = every request: Request {
+        order.count_of(request) == Int(is_pinned_to(day, request, week))
+      }
+
+      if has_the_pins and order.size <= 10 {
+        end_time(order, hours.opens, hours, week.times) is none
+      }
+    }
 }
 
 spec fn pins_take_at_least(minutes: Int, day: Size, week: Week) -> Bool {
@@ -207,18 +245,27 @@ fn pack_pins(week: Week) -> Packing fails PinRefusal {
     invariant has_the_pins_among(requests[..at], packing, week)
 
     day = request.batch.pin else continue
-    packing.add(week.pinned_day(request) else fail PinRefusal.closed(day), request)
+    position = week.pinned_day(request) else fail PinRefusal.closed(day)
+    if Window(request.limits, week.open_days[position]).is_empty() {
+      fail PinRefusal.away(day, week.makers[request.maker].name, request.batch.flavor.name)
+    }
+
+    packing.add(position, request)
   }
 
   for position, hours in week.open_days {
     invariant has_the_pins_among(requests, packing, week)
 
-    if packing.spare(position) < 0 { packing.search_harder(position) }
-    spare = packing.spare(position)
-    if spare < 0 {
-      prove pins_take_at_least(hours.closes - hours.opens - spare, position, week)
-      fail PinRefusal.overbooked(hours.day, hours.minutes() - spare, hours.minutes())
+    if packing.overruns(position) { packing.search_harder(position) }
+    if not packing.overruns(position) { continue }
+    needed = packing.least_minutes(position)
+    prove pins_take_at_least(needed, position, week)
+    if needed > hours.minutes() {
+      fail PinRefusal.overbooked(hours.day, needed, hours.minutes())
     }
+
+    names = packing.makers_in_the_way(position).map(maker => week.makers[maker].name)
+    fail PinRefusal.clash(hours.day, names)
   }
 
   packing

@@ -171,8 +171,12 @@ test "nor are they in a crowded week, with its ties and second choices" (seed: u
 
 // A crowded week of one to four days, with up to three pins.
 fn crowded_plan(seed: u32, batch_count: Size) -> Plan {
+  with_a_few_pins(seed, days => crowded_week(seed, batch_count, days))
+}
+
+fn with_a_few_pins(seed: u32, week_with_days: fn(Size) -> Week) -> Plan {
   var rng = random.stream(seed, 1)
-  var plan = Plan(crowded_week(seed, batch_count, rng.between(1, 4)))
+  var plan = Plan(week_with_days(rng.between(1, 4)))
   for request in rng.sample(plan.week.requests(), rng.below(4)) {
     day = plan.week.open_days[rng.below(plan.week.open_days.size)].day
     plan = plan.with_pin(request.batch.id, day) catch _ { continue }
@@ -245,6 +249,27 @@ test "every day of up to ten batches is in its shortest order, whatever was trad
   expect sizes_seen.has(10)
 }
 
+fn with_limits_of_only(names: [Text], take entered: Week) -> Week {
+  for edit maker in entered.makers {
+    if not names.has(maker.name) { maker.limits.clear() }
+  }
+
+  entered
+}
+
+// Their hours are enough to keep the batches off the day, and wouldn't be without any one of them.
+fn expect_just_these_in_the_way(names: [Text], batches: [Batch], hours: Hours, entered: Week) {
+  expect not names.is_empty()
+  expect not model.can_run_on(batches, hours, with_limits_of_only(names, entered))
+  for name in names {
+    expect model.can_run_on(
+      batches,
+      hours,
+      with_limits_of_only(names.filter(it => it != name), entered),
+    )
+  }
+}
+
 // Sets the pin, and expects it to be kept if any order of that day's pins fits, and refused if not.
 fn expect_pin_to_be_judged_right(edit plan: Plan, batch_id: Int, day: Weekday) {
   before = copy plan
@@ -259,6 +284,24 @@ fn expect_pin_to_be_judged_right(edit plan: Plan, batch_id: Int, day: Weekday) {
       :overbooked(named, needed, available) => {
         expect named == day and open == available and needed > available
         expect model.is_least_time(pins, needed, entered.times)
+      }
+      :away(named, maker, flavor) => {
+        request = entered.request(batch_id) else panic("it was entered")
+        expect (named, maker, flavor)
+          == (day, entered.makers[request.maker].name, request.batch.flavor.name)
+        expect model.is_away(
+          entered.makers[request.maker],
+          entered.hours_on(day) else panic("it's open"),
+        )
+      }
+      :clash(named, makers) => {
+        expect named == day
+        expect_just_these_in_the_way(
+          makers,
+          pins,
+          entered.hours_on(day) else panic("it's open"),
+          entered,
+        )
       }
     }
 
@@ -563,7 +606,7 @@ test "an earlier batch moves to the day that the next maker can't come" {
 
 // The same as crowded_plan, but its makers have limits.
 fn limited_plan(seed: u32, batch_count: Size) -> Plan {
-  Plan(with_limits(crowded_week(seed, batch_count, 1 + Int(seed) % 4), seed))
+  with_a_few_pins(seed, days => with_limits(crowded_week(seed, batch_count, days), seed))
 }
 
 test "around the makers' hours, turns, times and charges are as the model says" (seed: u32) {
@@ -602,15 +645,15 @@ test "limits that don't cut into an open day change nothing" (seed: u32) {
 }
 
 test "and no crowded week of thirteen batches leaves out what some arrangement could hold" {
-  set_time_limit(4m)
+  set_time_limit(6m)
   seeds = List.filled_by(100, seed => u32(seed))
   expect seeds.count(seed => has_missed_room(limited_plan(seed, 13))) == 0
 }
 
 // Just the batches that a crowded week's plan had room for. Each maker can then come only around
 // the times that it gave them, so the whole week is known to fit.
-fn fitted_around(seed: Int, batch_count: Size, margin: Int) -> Week {
-  plan = Plan(crowded_week(seed, batch_count, 2 + seed % 3))
+fn fitted_around(crowded: Week, margin: Int) -> Week {
+  plan = Plan(crowded)
   var entered = copy plan.week
   for note in plan.left_out { entered.remove_batch(note.request.batch.id) }
   for day in plan.schedule.days {
@@ -635,6 +678,70 @@ fn fitted_around(seed: Int, batch_count: Size, margin: Int) -> Week {
 // This too is a count of what the search misses, so that it can't grow unnoticed.
 test "of 30 weeks that only just fit their makers' hours, four have a batch left out" {
   set_time_limit(4m)
-  weeks = List.filled_by(30, seed => fitted_around(seed, 25, 10))
+  weeks = List.filled_by(30, seed => fitted_around(crowded_week(seed, 25, 2 + seed % 3), 10))
   expect weeks.count(entered => not Plan(entered).left_out.is_empty()) == 4
+}
+
+test "of two makers who share one hour, only one can be pinned" {
+  hour = on_monday(oclock(8, 0), oclock(9, 0))
+  free = Plan(ann_and_bo(hour, hour))
+  expect flavors_by_day(free.schedule) == ["Vanilla"]
+  plan = free.with_pin(id_of(free.week, "Pistachio"), :monday)
+  expect plan.schedule.accounts.map(account => account.total()) == [0, 90]
+  expect plan.with_pin(id_of(plan.week, "Vanilla"), :monday) fails PinRefusal.clash(:monday, [
+    "Ann", "Bo",
+  ])
+}
+
+test "an edit can't take a maker's hours from under a pin that's in place" {
+  free = Plan(ann_and_bo(on_monday(oclock(10, 0), oclock(12, 0)), []))
+  var plan = free.with_pin(id_of(free.week, "Vanilla"), :monday)
+  expect told(plan) == told(free)
+  expect plan.revise(limited(plan.week, [[away(:monday)]])) fails PinRefusal.away(
+    :monday,
+    "Ann",
+    "Vanilla",
+  )
+  var shorter = copy plan.week
+  shorter.open_days[0].closes = oclock(11, 19)
+  expect plan.revise(shorter) fails PinRefusal.clash(:monday, ["Ann"])
+  shorter.open_days[0].closes = oclock(11, 20)
+  expect summary(shorter) == "Pistachio 8:00, Vanilla 10:00; 80 90"
+}
+
+test "around the makers' hours, a pin is refused only if no order keeps them, and names whose" (
+  seed: u32,
+) {
+  set_time_limit(2m)
+  var rng = random.stream(seed, 6)
+  var plan = Plan(with_limits(crowded_week(seed, 10, rng.between(1, 2)), seed))
+  for request in rng.sample(plan.week.requests(), 10) {
+    day = plan.week.open_days[rng.below(plan.week.open_days.size)].day
+    expect_pin_to_be_judged_right(edit plan, request.batch.id, day)
+  }
+}
+
+test "and pinning batches where they are still moves nothing" (seed: u32) {
+  set_time_limit(2m)
+  expect_pins_in_place_to_move_nothing(limited_plan(seed, 6 + Int(seed) % 6), seed)
+}
+
+test "a change to a maker's limits plays the rounds afresh, even for a day that's closed" {
+  free = Plan(ann_and_bo([], []))
+  var plan = free.with_pin(id_of(free.week, "Pistachio"), :monday)
+  expect winners(plan) == "Ann Bo"
+  plan.revise(limited(plan.week, [[away(:sunday)]]))
+  expect winners(plan) == "Ann"
+}
+
+// Past ten pins the order is an estimate. This counts how often that refuses pins that could fit.
+test "a day whose 11 to 20 pins only just fit their makers' hours takes them all" {
+  set_time_limit(4m)
+  weeks = List.filled_by(40, seed => {
+    var pinned = fitted_around(full_of_pins(seed, 11 + seed % 10), 0)
+    pinned.makers.reverse()
+    pinned
+  })
+
+  expect weeks.count(pinned => not pins_fit(pinned)) == 0
 }

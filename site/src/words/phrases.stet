@@ -19,6 +19,8 @@ pub fn listed(items: [Text]) -> Text {
   "{items[..items.size - 1].join(", ")} and {items[items.size - 1]}"
 }
 
+pub fn whose(names: [Text]) -> Text { listed(names.map(name => "{name}’s")) }
+
 expect clock(485) == "8:05" and clock(840) == "14:00"
 expect percent(2, 3) == 67 and percent(1, 3) == 33
 expect listed(["milk"]) == "milk" and listed(["milk", "egg", "soy"]) == "milk, egg and soy"

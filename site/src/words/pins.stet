@@ -2,7 +2,7 @@
 import ../rules/plan { PinRefusal, Plan }
 import ../rules/shifts { Shift, shifts_between }
 import ../rules/week { Maker }
-import ./phrases { in_minutes, listed }
+import ./phrases { in_minutes, listed, whose }
 
 pub fn why_refused(refusal: PinRefusal) -> Text {
   match refusal {
@@ -10,6 +10,10 @@ pub fn why_refused(refusal: PinRefusal) -> Text {
     :overbooked(day, needed, available) => {
       "{day.label}’s pins would need {in_minutes(needed)} with cleaning, and it has {available}."
     }
+    :away(day, maker, flavor) =>
+      "{flavor} can’t be pinned to {day.label} if {maker} can’t come that day."
+    :clash(day, makers) =>
+      "{day.label}’s pins and their cleaning wouldn’t fit around {whose(makers)} hours."
   }
 }
 

@@ -34,3 +34,9 @@ test who_pays_for {
   [0, -1, 0, -1] => "Bo pays 1 minute less for cleaning"
   [0, 0, 1, 0]   => "Cy pays 1 minute more for cleaning"
 }
+
+expect why_refused(:away(:monday, "Bo", "Pistachio"))
+  == "Pistachio can’t be pinned to Monday if Bo can’t come that day."
+
+expect why_refused(:clash(:friday, ["Ann", "Bo"]))
+  == "Friday’s pins and their cleaning wouldn’t fit around Ann’s and Bo’s hours."
