@@ -13,7 +13,7 @@ pub fn Packing.least_minutes(self, day: Size) -> Int {
 
 // The makers whose hours keep this day from holding its batches, and any `newcomer`. Each is let
 // off if it wouldn't fit even without their limits, so nobody is named needlessly.
-pub fn Packing.makers_in_the_way(self, day: Size, newcomer: Request? = none) -> List<Size> {
+pub fn Packing.makers_in_the_way(self, day: Size, newcomer: read Request? = none) -> List<Size> {
   var order = copy @orders[day], opening = copy @problem.days[day], blamed = List<Size>()
   sequencer = @problem.sequencer
   if newcomer is some(request) { sequencer.place(edit order, @position_of(request), opening) }

@@ -148,9 +148,12 @@ fn Packing.order_with(self, day: Size, request: Request) -> Order {
   @problem.sequencer.best_order(order, @problem.days[day])
 }
 
-// How much longer the day would be with this batch, and with any cleaning that it brings.
+// How much longer the day would be with this batch, and with any cleaning that it brings, if the
+// makers could come at any time.
 pub fn Packing.minutes_added(self, day: Size, request: Request) -> Int {
-  @length(@order_with(day, request)) - @length(@orders[day])
+  var order = @order_with(day, request)
+  if @problem.days[day].limits(order) { order = @problem.sequencer.shortest(order) }
+  @length(order) - @length(@orders[day])
 }
 
 // Days with room come first, then those where the batch adds least, and then the emptiest.

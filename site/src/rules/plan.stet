@@ -4,12 +4,13 @@ import ./rounds { MissedTurn, Round, Rounds, charges_carry_over, play_rounds }
 import ./schedule { Schedule }
 import ./timetable { end_time, time_taken }
 import ./week { Request, Week, Weekday }
-import ./windows { Window }
+import ./windows { Window, can_run_alone }
 
 // The day that comes closest to holding a batch. `needed` counts the cleaning that it would add.
-pub data NearMiss { day: Weekday, needed: Int, spare: Int }
+// If the day has those minutes, `in_the_way` has the makers whose hours keep the batch out.
+pub data NearMiss { day: Weekday, needed: Int, spare: Int, in_the_way: List<Size> = [] }
 
-// There's no `near_miss` in a week that has no open days.
+// If there's no `near_miss`, no open day could hold the batch even alone.
 pub data LeftOut { request: Request, turn: MissedTurn, near_miss: NearMiss? }
 
 // Why a day can't hold the batches that are pinned to it.
@@ -293,12 +294,24 @@ spec fn has_the_pins_among(requests: [Request], packing: Packing, week: Week) ->
 fn explain(request: Request, rounds: Rounds, week: Week) -> LeftOut {
   claim result.request == request
 
-  misses = List.filled_by(week.open_days.size, at => NearMiss {
-    day: week.open_days[at].day,
-    needed: rounds.packing.minutes_added(at, request),
-    spare: rounds.packing.spare(at),
-  })
-
   turn = rounds.missed_turns.get(request.batch.id) else panic("the last round notes every batch")
-  LeftOut { request, turn, near_miss: misses.min_by(miss => miss.needed - miss.spare) }
+  LeftOut { request, turn, near_miss: nearest_fit(request, rounds.packing, week) }
+}
+
+fn nearest_fit(request: Request, packing: Packing, week: Week) -> NearMiss? {
+  var misses = List<(Size, Int, Int)>()
+  for at, hours in week.open_days {
+    // A week without limits keeps the notes that it had, which can name a day that's too short.
+    if packing.has_limits() and not can_run_alone(request, hours, week) { continue }
+    misses.push((at, packing.minutes_added(at, request), packing.spare(at)))
+  }
+
+  (at, needed, spare) = try misses.min_by(miss => miss.1 - miss.2)
+  in_the_way: List<Size> = if needed > spare {
+    []
+  } else {
+    packing.makers_in_the_way(at, newcomer: request)
+  }
+
+  NearMiss { day: week.open_days[at].day, needed, spare, in_the_way }
 }

@@ -745,3 +745,38 @@ test "a day whose 11 to 20 pins only just fit their makers' hours takes them all
 
   expect weeks.count(pinned => not pins_fit(pinned)) == 0
 }
+
+// How many minutes too short the day would be with this batch, if the makers could come at any
+// time.
+fn minutes_short(request: Request, day: timetable.Timetable) -> Int {
+  batches = batches_on(day) + [request.batch]
+  var minutes: Int = batches.sum(batch => batch.minutes) + day.times.wash
+  while not model.can_run_in(batches, minutes, day.times) { minutes += 1 }
+  minutes - day.hours.minutes()
+}
+
+test "around the makers' hours, each note has the nearest fit, and what's in its way" (seed: u32) {
+  set_time_limit(3m)
+  plan = limited_plan(seed, 8)
+  is_limited = plan.week.requests().any(
+    request => plan.week.open_days.any(hours => Window(request.limits, hours).cuts_into(hours))
+  )
+  for note in plan.left_out {
+    days = plan.schedule.days.filter(
+      day => not is_limited or model.keeps_hours([note.request.batch], day.hours, plan.week)
+    )
+    nearest = days.min_by(day => minutes_short(note.request, day))
+    expect note.near_miss?.day == nearest?.hours.day
+    (some(miss), some(day)) = (note.near_miss, nearest) else continue
+    expect miss.needed - miss.spare == minutes_short(note.request, day)
+    expect miss.in_the_way.is_empty() == (miss.needed > miss.spare)
+    if miss.in_the_way.is_empty() { continue }
+    names = miss.in_the_way.map(maker => plan.week.makers[maker].name)
+    expect_just_these_in_the_way(
+      names,
+      batches_on(day) + [note.request.batch],
+      day.hours,
+      plan.week,
+    )
+  }
+}

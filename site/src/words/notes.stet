@@ -1,16 +1,49 @@
 // The note that explains why a batch was left out.
 import ../rules/plan { LeftOut, NearMiss, Plan }
-import ./phrases { in_minutes }
+import ../rules/week { Week }
+import ../rules/windows { Window }
+import ./phrases { in_minutes, whose }
 
-pub fn why_left_out(note: LeftOut, plan: Plan) -> Text {
-  miss = note.near_miss else return "The freezer has no open days."
-  freezing = note.request.batch.minutes
-  alone = freezing + plan.week.times.wash
-  if plan.week.open_days.all(hours => hours.minutes() < alone) {
-    return "With the closing wash it takes {in_minutes(alone)}, which is longer than any day."
+type Obstacle =
+  | no_open_days
+  | maker_away
+  | longer_than_any_day(minutes: Int)
+  | own_hours
+  | hours_in_the_way(NearMiss)
+  | too_few_minutes(NearMiss)
+
+fn obstacle_to(note: LeftOut, week: Week) -> Obstacle {
+  if week.open_days.is_empty() { return :no_open_days }
+  if week.open_days.all(hours => Window(note.request.limits, hours).is_empty()) {
+    return :maker_away
   }
 
-  "{its_turn(note, plan)} {shortfall(miss, freezing)}"
+  alone = note.request.batch.minutes + week.times.wash
+  if week.open_days.all(hours => hours.minutes() < alone) { return :longer_than_any_day(alone) }
+  miss = note.near_miss else return :own_hours
+  if miss.in_the_way.is_empty() { :too_few_minutes(miss) } else { :hours_in_the_way(miss) }
+}
+
+pub fn blames_makers_hours(note: LeftOut, week: Week) -> Bool {
+  obstacle_to(note, week) is :maker_away | :own_hours | :hours_in_the_way(_)
+}
+
+pub fn why_left_out(note: LeftOut, plan: Plan) -> Text {
+  name = plan.week.makers[note.request.maker].name
+  match obstacle_to(note, plan.week) {
+    :no_open_days => "The freezer has no open days."
+    :maker_away => "{name} can’t come on any open day."
+    :longer_than_any_day(minutes) => {
+      "With the closing wash it takes {in_minutes(minutes)}, which is longer than any day."
+    }
+    :own_hours => "{name}’s hours couldn’t hold it, even alone."
+    :hours_in_the_way(miss) => {
+      names = miss.in_the_way.map(maker => plan.week.makers[maker].name)
+      "{its_turn(note, plan)} The nearest fit, {miss.day.label}, has the minutes, "
+        + "but {whose(names)} hours are in the way."
+    }
+    :too_few_minutes(miss) => "{its_turn(note, plan)} {shortfall(miss, note.request.batch.minutes)}"
+  }
 }
 
 fn its_turn(note: LeftOut, plan: Plan) -> Text {

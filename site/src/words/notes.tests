@@ -1,4 +1,6 @@
-import ../rules/examples { lemon, peanut, pistachio, week_of }
+import ../rules/examples {
+  ann_and_bo, away, lemon, limited, oclock, only, peanut, pistachio, vanilla, week_of,
+}
 import ../rules/week { Week }
 
 fn first_note(week: Week) -> Text { why_left_out(Plan(week).left_out[0], Plan(week)) }
@@ -19,4 +21,33 @@ test "a note says so if a maker's own favorite or a pin took the room" {
   expect first_note(week).starts_with("Ann spent the last round on Lemon, a higher choice.")
   week.makers[0].batches[0].pin = :monday
   expect first_note(week).starts_with("The pins took the room")
+}
+
+test "a note says if a maker can't come, or if their hours couldn't hold the batch alone" {
+  for limit in [away(:monday), only(:monday, oclock(13, 0), oclock(15, 0))] {
+    expect first_note(ann_and_bo([], [limit])) == "Bo can’t come on any open day."
+  }
+
+  for limit in [
+    only(:monday, oclock(7, 0), oclock(8, 49)),
+    only(:monday, oclock(10, 31), oclock(15, 0)),
+  ] {
+    expect first_note(ann_and_bo([], [limit])) == "Bo’s hours couldn’t hold it, even alone."
+  }
+}
+
+test "if the nearest day has the minutes, a note names the hours in the way, and gives no shortfall" {
+  hour = only(:monday, oclock(8, 0), oclock(9, 0))
+  expect first_note(ann_and_bo([hour], [hour]))
+    == "The last round went to Ann, who had then used 0 minutes to Bo’s 0. "
+      + "The nearest fit, Monday, has the minutes, but Ann’s and Bo’s hours are in the way."
+}
+
+// Tuesday is empty, but first it's 5 minutes too short, and then Bo can't come.
+test "the nearest fit is among the days where the batch could run alone" {
+  for (minutes, absent) in [(85, 1), (240, 2)] {
+    two_days = week_of([100, minutes], [[(vanilla, 40)], [(pistachio, 50)]])
+    expect first_note(limited(two_days, List.filled(absent, [away(:tuesday)])))
+      .ends_with("This batch needs 50 minutes, and the nearest fit, Monday, is 30 short.")
+  }
 }

@@ -1,6 +1,7 @@
 // The headline, which states the week's finding, and the paragraph under it.
 import ../rules/plan { Plan }
 import ../rules/timetable { Timetable, minutes_needed }
+import ./notes { blames_makers_hours }
 import ./phrases { in_batches, in_minutes, listed, percent }
 
 // What a maker pays for washes between batches, and the allergens of theirs that are the reason.
@@ -31,7 +32,11 @@ pub fn headline(plan: Plan) -> Text {
   }
 
   if plan.week.open_days.is_empty() { return "The freezer is closed all week" }
-  if missing == requested { return "Nothing fits in the freezer’s hours this week" }
+  is_down_to_makers = plan.left_out.all(note => blames_makers_hours(note, plan.week))
+  if missing == requested {
+    return "Nothing fits in the {if is_down_to_makers { "makers’" } else { "freezer’s" }} hours this week"
+  }
+
   if wash_bills(plan).min_by(bill => -bill.minutes) is some(top) and top.minutes > 0 {
     culprits = if top.allergens.size > 3 {
       "{top.allergens.size} allergens"
@@ -46,6 +51,7 @@ pub fn headline(plan: Plan) -> Text {
     return "Everything fits, with no washdown until the day is done"
   }
 
+  if is_down_to_makers { return "The makers’ hours leave {in_batches(missing)} out" }
   "The freezer runs out of hours, with {in_batches(missing)} left out"
 }
 

@@ -51,3 +51,10 @@ test "a quiet week has a headline too" {
   expect headline(Plan(week_of([44], [[(lemon, 5)]]))).starts_with("Nothing fits")
   expect headline(Plan(week_of([45], [[(lemon, 5)]]))).starts_with("Everything fits")
 }
+
+test "the headline doesn't blame the freezer's hours for what the makers' leave out" {
+  gone = examples.away(:monday)
+  expect headline(Plan(examples.ann_and_bo([], [gone]))) == "The makers’ hours leave 1 batch out"
+  expect headline(Plan(examples.ann_and_bo([gone], [gone])))
+    == "Nothing fits in the makers’ hours this week"
+}
