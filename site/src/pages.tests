@@ -1,6 +1,6 @@
 // Helpers for the page tests.
 import json
-import test_tabs { BrowserTab, css, open_tab }
+import test_tabs { BrowserTab, css, open_tab, role }
 import ./rules/examples { cassis, chocolate, lemon, peanut, pistachio, vanilla, week_of }
 import ./rules/week { Week }
 
@@ -53,4 +53,17 @@ pub fn pin(tab: BrowserTab, flavor: Str, day: Str) {
 // All that the graphic says of the plan, apart from which batches are pinned.
 pub fn plan_shown(tab: BrowserTab) -> List<Text> {
   tab.texts(css(".story, .day, .replay p, .findings"))
+}
+
+// These two fill in a maker's form, which has to be open.
+pub fn enter_stretch(tab: BrowserTab, day: Str, from: Str, until: Str) {
+  tab.type(role(:field, day), "Only from … until …")
+  tab.type("{day} from", from)
+  tab.type("{day} until", until)
+}
+
+pub fn enter_away(tab: BrowserTab, day: Str) { tab.type(role(:field, day), "Can’t come") }
+
+pub fn limits_shown(tab: BrowserTab, maker: Str) -> List<Text> {
+  tab.texts(css("[aria-label='When {maker} can come'] li"))
 }

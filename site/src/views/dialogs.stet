@@ -63,9 +63,9 @@ pub view Dialogs() {
     some(:batch(batch_id)) => if week.request(batch_id) is some(request) {
       <BatchForm key={batch_id} maker={week.makers[request.maker]} existing={request.batch}/>
     }
-    some(:new_maker) => <MakerForm key="new" makers={week.makers} existing={none}/>
+    some(:new_maker) => <MakerForm key="new" week={week} existing={none}/>
     some(:maker(maker_id)) => if week.maker(maker_id) is some(maker) {
-      <MakerForm key={maker_id} makers={week.makers} existing={maker}/>
+      <MakerForm key={maker_id} week={week} existing={maker}/>
     }
     some(:hours) => <HoursForm key="hours" week={week}/>
     some(:run_sheet) => <RunSheet plan={creamery.current}/>

@@ -4,18 +4,12 @@ import widgets/dialog
 import ../creamery
 import ../rules/merging { merged }
 import ../rules/plan { PinRefusal }
-import ../rules/week { CleaningTimes, ClockTime, Hours, Minutes, Week, Weekday }
+import ../rules/week { CleaningTimes, Hours, Minutes, Week, Weekday }
 import ../words/pins { why_refused }
 import ./dialogs
+import ./time_fields { Mistake, from_field, to_field }
 
 data DayDraft { key day: Weekday, is_open: Bool, opens: TimeOfDay?, closes: TimeOfDay? }
-data Mistake { message: Text }
-
-fn to_field(minutes: ClockTime) -> TimeOfDay? { TimeOfDay.of(minutes / 60, minutes % 60, 0) }
-
-fn from_field(entry: TimeOfDay?) -> ClockTime? {
-  entry.map(it => ClockTime(it.hour * 60 + it.minute))
-}
 
 fn draft_of(week: Week, day: Weekday) -> DayDraft {
   saved = week.hours_on(day)

@@ -3,52 +3,96 @@ import unicode
 import widgets/dialog
 import ../creamery
 import ../rules/merging { merged }
-import ../rules/week { Maker }
+import ../rules/plan { PinRefusal }
+import ../rules/week { Limit, Maker, Week, Weekday }
+import ../words/pins { why_refused }
 import ./dialogs
+import ./limit_fields { LimitDraft, LimitFields }
+import ./time_fields { Mistake }
 
-pub view MakerForm(makers: List<Maker>, existing: Maker?) {
+fn drafts_of(maker: Maker?, week: Week) -> List<LimitDraft> {
+  Weekday.all.map(day => LimitDraft(maker?.limits else [], day, week))
+}
+
+// A day that's closed isn't in the form, and keeps the limit that it had.
+fn limits_from(drafts: [LimitDraft], maker: Maker?, week: Week) -> List<Limit> fails Mistake {
+  saved = drafts_of(maker, week)
+  var limits = List<Limit>()
+  for at, draft in drafts {
+    entry = if week.hours_on(draft.day) is none { saved[at] } else { draft }
+    if entry.limit() is some(limit) { limits.push(limit) }
+  }
+
+  limits
+}
+
+pub view MakerForm(week: Week, existing: Maker?) {
   var name = existing?.name else ""
+  var days = drafts_of(existing, week)
   var moves_to_front = false
-  var last_seen = existing
+  var problem: Text? = none
+  var last_seen = (existing, week)
   live typed: Text = unicode.trim(@name)
-  live is_taken = makers.any(other => {
+  live is_taken = week.makers.any(other => {
     other.id != existing?.id and unicode.name_key(other.name) == unicode.name_key(@typed)
   })
 
   task follow_other_tabs {
-    restart on existing
+    restart on existing, week
 
-    (some(was), some(now)) = (replace(edit @last_seen, existing), existing) else return
+    (old_maker, old_week) = replace(edit @last_seen, (existing, week))
+    (before, after) = (drafts_of(old_maker, old_week), drafts_of(existing, week))
+    for at, edit draft in @days { draft.follow(before[at], after[at]) }
+    (some(was), some(now)) = (old_maker, existing) else return
     @name = merged(was.name, @name, now.name)
   }
 
   fn save() {
-    creamery.change(week => {
-      id = existing?.id else week.add_maker(@typed)
-      week.change_maker(id, maker => maker.name = @typed)
-      if @moves_to_front { week.makers.sort_by(maker => maker.id != id) }
+    limits = limits_from(@days, existing, week)
+    creamery.try_change(it => {
+      id = existing?.id else it.add_maker(@typed)
+      it.change_maker(id, maker => (maker.name, maker.limits) = (@typed, limits))
+      if @moves_to_front { it.makers.sort_by(maker => maker.id != id) }
     })
 
     dialogs.close()
   }
 
+  fn submit() {
+    save() catch failure {
+      @problem = match failure {
+        Mistake(mistake) => mistake.message
+        PinRefusal(refusal) => why_refused(refusal)
+      }
+    }
+  }
+
   fn remove(id: Int) {
-    if creamery.change(week => week.remove_maker(id)) { dialogs.close_and_focus("add-maker") }
+    if creamery.change(it => it.remove_maker(id)) { dialogs.close_and_focus("add-maker") }
   }
 
   <dialog.AlertDialog aria-label="Maker" on.close={dialogs.close()}>
-    <form on.submit={save()}>
+    <form on.submit={submit()}>
       <h2>{existing?.name else "A new maker"}</h2>
       <label>"Name" <input autofocus value={edit @name}/></label>
       if @is_taken {
         <p class="alert warning" role="alert">"Another maker has that name."</p>
       }
-      if makers.first()?.id != existing?.id {
+      if not week.open_days.is_empty() {
+        <fieldset>
+          <legend>"When they can come"</legend>
+          for at, draft in @days key draft.day {
+            if week.hours_on(draft.day) is not none { <LimitFields draft={edit @days[at]}/> }
+          }
+        </fieldset>
+      }
+      if week.makers.first()?.id != existing?.id {
         <label>
           <input type="checkbox" checked={edit @moves_to_front}/>
           "List first, so that ties go their way"
         </label>
       }
+      if @problem is some(problem) { <p class="alert warning" role="alert">{problem}</p> }
       <footer>
         if existing is some(maker) {
           <button type="button" class="ghost danger" on.click={remove(maker.id)}>

@@ -1,6 +1,11 @@
-import test_tabs
-import ../pages { flavors_on, ledger_lines, open_week, small_week }
-import ../rules/examples { lemon, vanilla, week_of }
+import test_tabs { BrowserTab, css, open_tab, role }
+import ../pages {
+  enter_away, enter_stretch, flavors_on, ledger_lines, limits_shown, open_week, pin, plan_shown,
+  small_week,
+}
+import ../rules/examples {
+  ann_and_bo, away, lemon, limited, oclock, only, pistachio, vanilla, week_of,
+}
 
 with test_tabs
 
@@ -25,4 +30,128 @@ test "the maker who's listed first wins a tie, until they're removed" {
   tab.click("Edit Bob")
   tab.click("Remove, with their batches")
   expect ledger_lines(tab) == ["Ann 30 40 70"]
+}
+
+test "a maker's hours are shown, planned around, saved and undone" {
+  tab = open_week(ann_and_bo([], []))
+  tab.click("Edit Ann")
+  expect tab.texts(css("dialog .limit > label")) == ["Monday"]
+  enter_stretch(tab, "Monday", "10:00", "12:00")
+  tab.click("Save")
+  expect limits_shown(tab, "Ann") == ["Mon 10:00–12:00"] and limits_shown(tab, "Bo") == []
+  expect ledger_lines(tab) == ["Ann 40 40 80", "Bo 50 40 90"]
+  tab.click("Undo")
+  expect limits_shown(tab, "Ann") == [] and ledger_lines(tab) == ["Ann 40 20 60", "Bo 50 20 70"]
+  tab.click("Redo")
+
+  tab.reload()
+  tab.click("Edit Ann")
+  expect tab.value("Monday from") == "10:00"
+  tab.type(role(:field, "Monday"), "Any time")
+  tab.click("Save")
+  expect limits_shown(tab, "Ann") == [] and flavors_on(tab, "monday") == ["Vanilla", "Pistachio"]
+}
+
+test "a new maker can have limits, and the card says if a stretch misses the freezer's hours" {
+  tab = open_week(small_week())
+  tab.click("Add a maker")
+  tab.type("Name", "Di")
+  enter_stretch(tab, "Monday", "13:00", "15:00")
+  enter_away(tab, "Tuesday")
+  tab.click("Save")
+  expect limits_shown(tab, "Di")
+    == ["Mon 13:00–15:00 (outside the freezer’s hours)", "Tue can’t come"]
+}
+
+test "a stretch that doesn't end after it starts isn't saved" {
+  tab = open_week(ann_and_bo([], []))
+  tab.click("Edit Ann")
+  for (until, problem) in [
+    ("10:00", "Monday’s stretch has to end after it starts."),
+    ("", "Monday needs both of its times."),
+    ("09:59", "Monday’s stretch has to end after it starts."),
+  ] {
+    enter_stretch(tab, "Monday", "10:00", until)
+    tab.click("Save")
+    expect tab.texts(css("form .alert")) == [problem]
+  }
+
+  tab.click("Cancel")
+  expect tab.is_disabled("Undo")
+}
+
+fn open_or_close(tab: BrowserTab, day: Str) {
+  tab.click("Hours and cleaning")
+  tab.click("Open on {day}")
+  if tab.is_checked("Open on {day}") { tab.type("{day} closes", "09:30") }
+  tab.click("Save")
+}
+
+test "a limit outlasts its day being closed, even if the maker is edited meanwhile" {
+  tab = open_week(limited(week_of([90, 90], [[(vanilla, 40)], [(pistachio, 50)]]), [
+    [],
+    [away(:monday)],
+  ]))
+  open_or_close(tab, "Monday")
+  tab.click("Edit Bo")
+  tab.type("Name", "Bob")
+  tab.click("Save")
+  expect limits_shown(tab, "Bob") == ["Mon can’t come (freezer closed)"]
+  open_or_close(tab, "Monday")
+  expect limits_shown(tab, "Bob") == ["Mon can’t come"]
+  expect flavors_on(tab, "monday") == ["Vanilla"] and flavors_on(tab, "tuesday") == ["Pistachio"]
+}
+
+test "an edit that would break a pin leaves the form open, with the reason and what was typed" {
+  tab = open_week(ann_and_bo([only(:monday, oclock(10, 0), oclock(12, 0))], []))
+  before = plan_shown(tab)
+  pin(tab, "Vanilla", "Monday")
+  saved = tab.stored(:local, "week")
+  tab.click("Edit Ann")
+  enter_away(tab, "Monday")
+  tab.click("Save")
+  expect tab.texts(css("form .alert"))
+    == ["Vanilla can’t be pinned to Monday if Ann can’t come that day."]
+  tab.type("Name", "Anna")
+  enter_stretch(tab, "Monday", "10:41", "12:00")
+  tab.click("Save")
+  expect tab.texts(css("form .alert"))
+    == ["Monday’s pins and their cleaning wouldn’t fit around Anna’s hours."]
+  expect (tab.value("Name"), tab.value("Monday from")) == ("Anna", "10:41")
+  tab.click("Cancel")
+
+  tab.click("Hours and cleaning")
+  tab.type("Monday closes", "11:19")
+  tab.click("Save")
+  expect tab.texts(css("form .alert"))
+    == ["Monday’s pins and their cleaning wouldn’t fit around Ann’s hours."]
+  expect plan_shown(tab) == before and tab.stored(:local, "week") == saved
+  tab.type("Monday closes", "11:20")
+  tab.click("Save")
+  expect tab.is_visible("Pistachio by Bo, 8:00–8:50")
+    and tab.is_visible("Vanilla by Ann, 10:00–10:40, pinned")
+  expect ledger_lines(tab) == ["Ann 40 40 80", "Bo 50 40 90"]
+}
+
+test "two tabs can change a maker's hours at once, even the two ends of one stretch" {
+  set_time_limit(2m)
+  first = open_week(limited(small_week(), [[only(:monday, oclock(9, 0), oclock(11, 0))]]))
+  second = open_tab("/")
+  for tab in [first, second] { tab.click("Edit Ann") }
+  first.type("Monday from", "08:30")
+  second.type("Monday until", "11:30")
+  enter_away(second, "Tuesday")
+  second.click("Save")
+  expect limits_shown(first, "Ann") == ["Mon 9:00–11:30", "Tue can’t come"]
+  open_or_close(second, "Sunday")
+  enter_away(first, "Sunday")
+  first.click("Save")
+  expect limits_shown(second, "Ann") == ["Mon 8:30–11:30", "Tue can’t come", "Sun can’t come"]
+
+  // If one takes a stretch out while the other changes it, the later save wins.
+  for tab in [first, second] { tab.click("Edit Ann") }
+  first.type("Monday from", "08:45")
+  second.type(role(:field, "Monday"), "Any time")
+  for tab in [second, first] { tab.click("Save") }
+  expect limits_shown(second, "Ann")[0] == "Mon 8:45–11:30"
 }

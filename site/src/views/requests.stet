@@ -5,6 +5,7 @@ import ../creamery
 import ../rules/plan { Plan }
 import ../rules/sample { sample_week }
 import ../rules/week { Batch, Maker, Weekday }
+import ../words/limits { limit_in_words }
 import ../words/steps { allergen_list }
 import ./dialogs
 import ./starting_over
@@ -52,6 +53,11 @@ view WishList(plan: Plan, maker: Maker) {
       <h3>{maker.name}</h3>
       <EditButton name={maker.name} opens={:maker(maker.id)}/>
     </header>
+    if not maker.limits.is_empty() {
+      <ul class="limits" aria-label="When {maker.name} can come">
+        for limit in maker.limits { <li>{limit_in_words(limit, plan.week)}</li> }
+      </ul>
+    }
     <Sortable
       items={maker.batches}
       id={batch => batch.id}
