@@ -114,7 +114,8 @@ test "each batch is frozen once, on its pinned day, or else has a true note" (
     expect not plan.schedule.days.any(day => could_slip_in(note.request, day, plan.week))
     miss = note.near_miss else panic("there are open days")
     expect miss.needed > miss.spare
-    expect miss.spare == plan.schedule.days[Int(miss.day)].spare_minutes()
+    nearest = plan.schedule.days[Int(miss.day)]
+    expect miss.spare == nearest.hours.minutes() - nearest.busy_minutes()
   }
 }
 

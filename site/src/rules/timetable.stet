@@ -190,9 +190,8 @@ pub fn Timetable.end(self) -> Int {
   if @slots.last() is some(last) { last.end() } else { @hours.opens }
 }
 
-// Waits count as spare.
+// Waits don't count.
 pub fn Timetable.busy_minutes(self) -> Int { @slots.sum(slot => slot.minutes()) }
-pub fn Timetable.spare_minutes(self) -> Int { @hours.minutes() - @busy_minutes() }
 
 pub fn Timetable.flavor_of(self, batch_id: Int) -> Flavor {
   at = @slots.find_where(slot => slot.request.batch.id == batch_id)

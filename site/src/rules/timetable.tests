@@ -22,7 +22,7 @@ test "a day has the cleaning that its order needs, and ends with a wash" {
   day = day_of(240, [cassis, vanilla, pistachio, lemon]) else panic("it should fit")
   expect day.slots.map(slot => slot.start) == [480, 520, 550, 620]
   expect day.slots.map(slot => slot.cleaning) == [:rinse, :nothing, :wash, :wash]
-  expect day.spare_minutes() == 30
+  expect day.hours.closes - day.end() == 30
 }
 
 test "the closing wash has to fit too" {

@@ -1,5 +1,5 @@
-// Whether a batch's flavor and maker fit on its piece of ribbon. CSS can't tell when words are cut
-// off, so this estimates it from the sizes in ribbons.css, and errs toward no.
+// Whether a label fits on its piece of ribbon. CSS can't tell when words are cut off,
+// so this estimates it from the sizes in ribbons.css, and errs toward no.
 
 // How long a ribbon is at least, in rem. Paper is narrow.
 pub table Layout | rem: F64 {
@@ -8,14 +8,12 @@ pub table Layout | rem: F64 {
   wide           | 62.0
 }
 
-const most_lines = 4
-
-// `share` is how much of the ribbon's length the batch has. It's none if no layout has room.
-pub fn narrowest_fit(flavor: Str, maker: Str, share: F64) -> Layout? {
-  Layout.all.first_where(layout => fits([flavor, maker], layout.rem * share))
+// `share` is how much of the ribbon's length the piece has. It's none if no layout has room.
+pub fn narrowest_fit(names: [Str], most_lines: Int, share: F64) -> Layout? {
+  Layout.all.first_where(layout => fits(names, most_lines, layout.rem * share))
 }
 
-fn fits(names: [Str], piece_rem: F64) -> Bool {
+fn fits(names: [Str], most_lines: Int, piece_rem: F64) -> Bool {
   if piece_rem <= 2.2 { return false }
 
   // The type shrinks with a small piece, down to a limit.

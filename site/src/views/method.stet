@@ -18,6 +18,13 @@ pub view Method(times: CleaningTimes) {
         "to the earliest."
       </p>
       <p>
+        <b>"Makers’ hours. "</b>
+        "A batch is frozen wholly within its maker’s hours, and its cleaning follows at once, even "
+        "if they’ve left. Of the orders that keep everyone’s hours, a day gets the one with least "
+        "cleaning, and then the earliest end. That cleaning is split as usual, whoever’s hours "
+        "forced it. Waiting for a maker is charged to nobody, and never replaces a wash or a rinse."
+      </p>
+      <p>
         <b>"Rounds. "</b>
         "The maker who has been charged least gets their favorite batch that fits, and sits out "
         "if none does. A tie goes to whoever is listed first. The days are then rearranged to "
@@ -28,7 +35,8 @@ pub view Method(times: CleaningTimes) {
         <b>"Pins. "</b>
         "Pinning a batch to the day that it’s already on moves nothing. Nor does taking that pin "
         "out, unless the rounds have been played since. Any other change but a new name plays them "
-        "afresh. Every pinned batch then gets its day first, and counts toward its maker’s share."
+        "afresh. Every pinned batch then gets its day first, and counts toward its maker’s share. "
+        "A pin is refused if it wouldn’t fit around the makers’ hours."
       </p>
     </div>
   </section>

@@ -101,7 +101,7 @@
 .gap, .spare { top: 14%; height: 72%; text-align: center; }
 .gap { background: var(--rinse); }
 .gap.wash { background: var(--wash); }
-.gap:focus-visible { z-index: 1; }
+.gap:focus-visible, .wait:focus-visible { z-index: 1; }
 .gap b { display: block; }
 .spare { border: 1px dashed var(--gray-edge); color: var(--muted-foreground); }
 
@@ -113,7 +113,7 @@
   }
 }
 
-/* A piece that's too small for its words still has its tooltip, and a batch has its caption. */
+/* A piece that's too small for its words still has its tooltip, and a batch or a wait has its caption. */
 @container (max-width: 2.2rem) or (max-height: 0.8rem) {
   .piece > :not(.tack, .numeral) { opacity: 0; }
 }
@@ -148,7 +148,7 @@
 @container day (min-width: 55.5rem) { .fits-medium { display: none; } }
 @container day (min-width: 69.5rem) { .fits-wide { display: none; } }
 
-/* On a phone, the ribbons hang down the page, and a short batch is stretched to hold its label. */
+/* On a phone, the ribbons hang down the page, and a short batch or wait is stretched to hold its label. */
 @media screen and (max-width: 46rem) {
   .ribbons { display: grid; grid-template-columns: 1fr 1fr; gap: 0.5rem 1rem; }
   .axis, .scoop::after, .numeral, .captions { display: none; }
@@ -156,11 +156,12 @@
   .ribbon { height: auto; margin-top: 0.4rem; }
   .piece { position: relative; inset: auto; width: 100%; height: calc(var(--length) * 1.15px); }
 
-  .scoop {
+  .scoop { box-shadow: inset 0 -1px var(--background); }
+
+  .scoop, .wait {
     height: auto;
     min-height: calc(var(--length) * 1.15px);
     container-type: inline-size;
-    box-shadow: inset 0 -1px var(--background);
     overflow-wrap: anywhere;
   }
 }

@@ -4,10 +4,10 @@ import ../rules/schedule { Schedule }
 import ../rules/timetable { Slot, Timetable }
 import ../rules/week { Week }
 import ../words/phrases { clock, clock_range }
-import ../words/steps { allergen_list, cleaning_name, payers, residue }
+import ../words/steps { allergen_list, cleaning_name, payers, residue, wait_name }
 import ./carrying { Carried }
 import ./dialogs
-import ./labels { narrowest_fit }
+import ./labels { Layout, narrowest_fit }
 import ./swatch { Swatch }
 
 const most_ticks = 12
@@ -46,16 +46,29 @@ pub view Ribbons(week: Week, schedule: Schedule) {
   </div>
 }
 
-// The style sheet hides a batch's number and caption wherever its label fits.
+// The style sheet hides a piece's number and caption wherever its label fits.
+fn class_for(layout: Layout?) -> HtmlName {
+  if layout is some(narrowest) { "fits-{narrowest.name}" } else { "never-fits" }
+}
+
 fn fit_class(slot: Slot, week: Week, span: Int) -> HtmlName {
   share = F64(slot.request.batch.minutes) / F64(span)
-  layout = narrowest_fit(slot.flavor().name, week.makers[slot.request.maker].name, share)
-  if layout is some(narrowest) { "fits-{narrowest.name}" } else { "never-fits" }
+  class_for(narrowest_fit([slot.flavor().name, week.makers[slot.request.maker].name], 4, share))
+}
+
+// A wait is drawn lower than a batch, so it has room for a line less.
+fn wait_fit_class(slot: Slot, week: Week, span: Int) -> HtmlName {
+  class_for(narrowest_fit([wait_name(slot, week)], 3, F64(slot.wait) / F64(span)))
 }
 
 view Captions(week: Week, day: Timetable, span: Int) {
   <ul class="captions">
     for at, slot in day.slots key slot.request.batch.id {
+      if slot.wait > 0 {
+        <li class={wait_fit_class(slot, week, span)}>
+          "{wait_name(slot, week)}, {clock(slot.wait_start())}"
+        </li>
+      }
       <li class={fit_class(slot, week, span)}>
         <b>"{at + 1} "</b>
         <Swatch color={slot.flavor().color}/>
@@ -73,12 +86,13 @@ view Ribbon(week: Week, day: Timetable, span: Int) {
 
       // In an early round, a batch that was later pinned in place may still be on another day.
       is_pinned = maker.batches[slot.request.rank].pin == day.hours.day
+      if slot.wait > 0 { <Wait slot={slot} week={week}/> }
       <Scoop slot={slot} maker={maker.name} is_pinned={is_pinned}>
         <span class="numeral {fit_class(slot, week, span)}">"{at + 1}"</span>
       </Scoop>
       if slot.cleaning != :nothing { <Gap week={week} day={day} at={at}/> }
     }
-    spare = day.spare_minutes()
+    spare = day.hours.closes - day.end()
     if spare > 0 {
       <div
         class="piece spare"
@@ -115,6 +129,23 @@ view Scoop(slot: Slot, maker: Str, is_pinned: Bool, children: view()) {
     children()
     if is_pinned { <i class="tack"><Icon name={icons.pin}/></i> }
   </button>
+}
+
+view Wait(slot: Slot, week: Week) {
+  summary =
+    "{wait_name(slot, week)}, {clock_range(slot.wait_start(), slot.start)}. Charged to nobody."
+
+  <div
+    class="piece spare wait"
+    style.--start={slot.wait_start()}
+    style.--length={slot.wait}
+    role="img"
+    tabindex="0"
+    aria-label={summary}
+    data-tip={summary}
+  >
+    <span>{wait_name(slot, week)}</span>
+  </div>
 }
 
 view Gap(week: Week, day: Timetable, at: Size) {

@@ -1,6 +1,6 @@
 import test_tabs { BrowserTab, css, open_tab }
 import ../pages { flavors_on, open_week, small_week }
-import ../rules/examples { lemon, pistachio, vanilla, week_of }
+import ../rules/examples { ann_and_bo, lemon, limited, oclock, only, pistachio, vanilla, week_of }
 import ../rules/flavor { Flavor }
 import ../rules/week { Minutes, Week }
 
@@ -110,4 +110,50 @@ test "whatever has a tooltip can take the focus" {
   tab = open_week(small_week())
   expect tab.count(css(".gap[data-tip]")) == 4
   expect tab.count(css("[data-tip]:not(button, [tabindex='0'], .spare, .bar span)")) == 0
+}
+
+fn pieces_drawn(tab: BrowserTab) -> Text {
+  track = tab.bounding_box(css(".ribbon"))
+  drawn = tab.bounding_boxes(css(".piece")).map(box => {
+    [box.x - track.x, box.width].map(pixels => (pixels * 240.0 / track.width).to_fixed(0)).join("+")
+  })
+
+  drawn.join(" ")
+}
+
+test "a wait is drawn in its place as free time, and isn't in the day's minutes" {
+  tab = open_week(ann_and_bo([only(:monday, oclock(10, 0), oclock(12, 0))], []))
+  tab.set_printing(each(false, true))
+  expect pieces_drawn(tab) == "0+50 50+40 90+30 120+40 160+40 200+40"
+  expect tab.texts(css(".spare")) == ["30-minute wait for Ann", "40 min free"]
+  expect tab.name_of(css(".wait")) == "30-minute wait for Ann, 9:30–10:00. Charged to nobody."
+  expect tab.texts(css(".day header p")) == ["170 of 240 min"]
+}
+
+test "a day can begin with a wait" {
+  tab = open_week(ann_and_bo([only(:monday, oclock(9, 50), oclock(15, 0))], []))
+  expect pieces_drawn(tab) == "0+110 110+40 150+50 200+40"
+  expect tab.texts(css(".spare")) == ["110-minute wait for Ann"]
+}
+
+test "whatever its length, a wait says whom it's for, on a phone and in print too" {
+  set_time_limit(5m)
+  (width, is_printing) = each((1280, false), (760, false), (390, false), (a4_width, true))
+  for minutes in [1, 10, 45, 70, 110, 200] {
+    var entered =
+      limited(long_monday([[sorbet("Fig", 90)]]), [[only(:monday, 6 * 60 + minutes, 20 * 60)]])
+    entered.makers[0].name = "Midnight Churn Cooperative"
+    tab = open_week(entered)
+    tab.resize(width, 900)
+    tab.set_printing(is_printing)
+    (wait, label) = (tab.bounding_box(css(".wait")), css(".wait span"))
+    is_whole = wait.width > 36.0
+      and not tab.overflows_horizontally(label)
+      and tab.bounding_box(label).height < wait.height - if width == 390 { 0.0 } else { 2.6 }
+    words = "{minutes}-minute wait for Midnight Churn Cooperative"
+    expect (is_whole and tab.texts(label) == [words])
+      or tab.texts(css(".captions li")).has("{words}, 6:00")
+    if width == 390 { expect wait.y < tab.bounding_box(css(".scoop")).y }
+    tab.close()
+  }
 }

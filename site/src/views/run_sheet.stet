@@ -6,7 +6,7 @@ import ../rules/plan { Plan }
 import ../rules/timetable { Timetable }
 import ../rules/week { Week }
 import ../words/phrases { clock_range }
-import ../words/steps { allergen_list, cleaning_name, payers }
+import ../words/steps { allergen_list, cleaning_name, payers, wait_name }
 import ./dialogs
 
 data Step { time: Text, job: Text, charged_to: Text, is_cleaning: Bool }
@@ -15,6 +15,15 @@ pub Step is fields.Fields
 fn steps_of(day: Timetable, week: Week) -> List<Step> {
   var rows = List<Step>()
   for at, slot in day.slots {
+    if slot.wait > 0 {
+      rows.push(Step {
+        time: clock_range(slot.wait_start(), slot.start),
+        job: wait_name(slot, week),
+        charged_to: "Nobody",
+        is_cleaning: false,
+      })
+    }
+
     rows.push(Step {
       time: clock_range(slot.start, slot.cleaning_start()),
       job: "{slot.flavor().name} ({allergen_list(slot.flavor())})",

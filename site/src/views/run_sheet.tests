@@ -1,5 +1,6 @@
 import test_tabs
 import ../pages { open_week, small_week, table_lines }
+import ../rules/examples { ann_and_bo, oclock, only }
 
 test "the run sheet lists every step of the finished plan, even during a replay" with test_tabs {
   tab = open_week(small_week())
@@ -16,5 +17,18 @@ test "the run sheet lists every step of the finished plan, even during a replay"
     "11:20–12:00 | Closing wash | Cy 40 min",
     "8:00–8:30 | Lemon (no allergens) | Ann 30 min",
     "8:30–9:10 | Closing wash | Ann 40 min",
+  ]
+}
+
+test "a wait has a line of its own" with test_tabs {
+  tab = open_week(ann_and_bo([only(:monday, oclock(10, 0), oclock(12, 0))], []))
+  tab.click("More")
+  tab.click("Show the run sheet")
+  expect table_lines(tab, ".run-sheet", 3, " | ") == [
+    "8:00–8:50 | Pistachio (milk and pistachio) | Bo 50 min",
+    "8:50–9:30 | Full wash for pistachio | Bo 40 min",
+    "9:30–10:00 | 30-minute wait for Ann | Nobody",
+    "10:00–10:40 | Vanilla (milk) | Ann 40 min",
+    "10:40–11:20 | Closing wash | Ann 40 min",
   ]
 }

@@ -1,4 +1,4 @@
-// Words for each step of a day: a batch, or the cleaning after it.
+// Words for each step of a day: a batch, the wait before it, or the cleaning after it.
 import ../rules/flavor { Flavor }
 import ../rules/timetable { Slot, Timetable }
 import ../rules/week { Week }
@@ -6,6 +6,10 @@ import ./phrases { listed }
 
 pub fn allergen_list(flavor: Flavor) -> Text {
   if flavor.allergens.is_empty() { "no allergens" } else { listed(flavor.allergens) }
+}
+
+pub fn wait_name(slot: Slot, week: Week) -> Text {
+  "{slot.wait}-minute wait for {week.makers[slot.request.maker].name}"
 }
 
 // What the cleaning after the slot at this position has to remove. It's none at closing time.
