@@ -60,7 +60,7 @@
   font: 700 1.35rem var(--font-heading);
 }
 
-@media screen and (max-width: 60rem) {
+@media (max-width: 60rem) {
   .findings { grid-template-columns: 1fr; }
 }
 

@@ -20,3 +20,13 @@ test "the bars are to scale, and stay with their makers when the table is sorted
     tab.bounding_boxes(css(".bar span")).map(box => (box.width * 160.0 / full_width).to_fixed(0))
   expect drawn.join(" ") == "40 15 10 45 40 50 30 80"
 }
+
+// A4 is 794 pixels wide, and 717 between Chromium's margins.
+test "printed on A4, with any margins, the bars have a third of the page" {
+  tab = open_week(small_week())
+  tab.set_printing(true)
+  for width in [680, 717, 740, 794] {
+    tab.resize(width, 1100)
+    expect tab.bounding_boxes(css(".bar")).all(bar => bar.width > F64(width) / 3.0)
+  }
+}
