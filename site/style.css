@@ -70,6 +70,12 @@
 dialog h2 { font: 700 1.6rem var(--font-heading); overflow-wrap: anywhere; }
 .pair { display: grid; grid-template-columns: 1fr 1fr; align-items: end; gap: 1rem; }
 
+/* On a phone, a time needs nearly all of its field to show AM or PM. */
+@media (max-width: 30rem) {
+  input[type="time"] { padding-inline: 0.3rem; }
+  input[type="time"]::-webkit-calendar-picker-indicator { margin: 0; padding: 0; }
+}
+
 @media screen {
   :root { scrollbar-gutter: stable; }
   :root:has(:modal) { overflow: hidden; }
