@@ -128,6 +128,9 @@
   text-align: center;
 }
 
+/* This covers a wait's label wherever that would be cut off. */
+.stand-in { position: absolute; inset: 0; align-content: center; background: var(--background); }
+
 .captions {
   --swatch-size: 0.7rem;
   grid-column: 2;
@@ -151,7 +154,7 @@
 /* On a phone, the ribbons hang down the page, and a short batch or wait is stretched to hold its label. */
 @media screen and (max-width: 46rem) {
   .ribbons { display: grid; grid-template-columns: 1fr 1fr; gap: 0.5rem 1rem; }
-  .axis, .scoop::after, .numeral, .captions { display: none; }
+  .axis, .scoop::after, .numeral, .stand-in, .captions { display: none; }
   .day { display: block; }
   .ribbon { height: auto; margin-top: 0.4rem; }
   .piece { position: relative; inset: auto; width: 100%; height: calc(var(--length) * 1.15px); }

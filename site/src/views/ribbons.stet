@@ -86,7 +86,7 @@ view Ribbon(week: Week, day: Timetable, span: Int) {
 
       // In an early round, a batch that was later pinned in place may still be on another day.
       is_pinned = maker.batches[slot.request.rank].pin == day.hours.day
-      if slot.wait > 0 { <Wait slot={slot} week={week}/> }
+      if slot.wait > 0 { <Wait slot={slot} week={week} span={span}/> }
       <Scoop slot={slot} maker={maker.name} is_pinned={is_pinned}>
         <span class="numeral {fit_class(slot, week, span)}">"{at + 1}"</span>
       </Scoop>
@@ -131,7 +131,7 @@ view Scoop(slot: Slot, maker: Str, is_pinned: Bool, children: view()) {
   </button>
 }
 
-view Wait(slot: Slot, week: Week) {
+view Wait(slot: Slot, week: Week, span: Int) {
   summary =
     "{wait_name(slot, week)}, {clock_range(slot.wait_start(), slot.start)}. Charged to nobody."
 
@@ -145,6 +145,7 @@ view Wait(slot: Slot, week: Week) {
     data-tip={summary}
   >
     <span>{wait_name(slot, week)}</span>
+    <div class="stand-in {wait_fit_class(slot, week, span)}">"wait"</div>
   </div>
 }
 
