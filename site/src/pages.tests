@@ -57,7 +57,7 @@ pub fn plan_shown(tab: BrowserTab) -> List<Text> {
 
 // These two fill in a maker's form, which has to be open.
 pub fn enter_stretch(tab: BrowserTab, day: Str, from: Str, until: Str) {
-  tab.type(role(:field, day), "Only from … until …")
+  tab.type(role(:field, day), "One stretch")
   tab.type("{day} from", from)
   tab.type("{day} until", until)
 }

@@ -7,7 +7,7 @@ import ./time_fields { Mistake, from_field, to_field }
 pub table Choice | label: Str {
   any_time       | "Any time"
   away           | "Can’t come"
-  stretch        | "Only from … until …"
+  stretch        | "One stretch"
 }
 
 pub data LimitDraft { key day: Weekday, choice: Choice, from: TimeOfDay?, until: TimeOfDay? }

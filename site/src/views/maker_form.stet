@@ -64,6 +64,8 @@ pub view MakerForm(week: Week, existing: Maker?) {
         Mistake(mistake) => mistake.message
         PinRefusal(refusal) => why_refused(refusal)
       }
+
+      Window.scroll_into_view("maker-problem")
     }
   }
 
@@ -92,7 +94,9 @@ pub view MakerForm(week: Week, existing: Maker?) {
           "List first, so that ties go their way"
         </label>
       }
-      if @problem is some(problem) { <p class="alert warning" role="alert">{problem}</p> }
+      if @problem is some(problem) {
+        <p id="maker-problem" class="alert warning" role="alert">{problem}</p>
+      }
       <footer>
         if existing is some(maker) {
           <button type="button" class="ghost danger" on.click={remove(maker.id)}>

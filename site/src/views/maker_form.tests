@@ -155,3 +155,16 @@ test "two tabs can change a maker's hours at once, even the two ends of one stre
   for tab in [second, first] { tab.click("Save") }
   expect limits_shown(second, "Ann")[0] == "Mon 8:45–11:30"
 }
+
+test "the reason comes into view, however long the form is" {
+  tab = open_week(week_of(List.filled(7, 90), [[]]))
+  tab.resize(390, 600)
+  tab.click("Edit Ann")
+  for day in ["Monday", "Tuesday", "Wednesday", "Thursday"] {
+    enter_stretch(tab, day, "10:00", "10:00")
+  }
+
+  tab.press_in("Name", "enter")
+  (reason, form) = (tab.bounding_box(css("form .alert")), tab.bounding_box(css("dialog")))
+  expect reason.y >= form.y and reason.y + reason.height <= form.y + form.height + 1.0
+}
