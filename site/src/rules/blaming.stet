@@ -17,7 +17,10 @@ pub fn Packing.makers_in_the_way(self, day: Size, newcomer: read Request? = none
   var order = copy @orders[day], opening = copy @problem.days[day], blamed = List<Size>()
   sequencer = @problem.sequencer
   if newcomer is some(request) { sequencer.place(edit order, @position_of(request), opening) }
-  for maker in 0..@problem.week.makers.size {
+
+  // If several makers would each do, the newcomer's own is the one to name, so they go last.
+  makers: List<Size> = List.filled_by(@problem.week.makers.size, maker => maker)
+  for maker in makers.sorted_by(it => it == newcomer?.maker) {
     own = order.filter(batch => @problem.requests[batch].maker == maker)
     if not opening.limits(own) { continue }
     freer = opening.freeing(own)

@@ -51,3 +51,12 @@ test "the nearest fit is among the days where the batch could run alone" {
       .ends_with("This batch needs 50 minutes, and the nearest fit, Monday, is 30 short.")
   }
 }
+
+// Ann's hour can't hold two batches, and Bo's 40 minutes split the day so that it can't either.
+test "if its own maker's hours are enough to keep a batch out, a note names them" {
+  entered = limited(week_of([160], [[(vanilla, 40), (vanilla, 40)], [(vanilla, 40)]]), [
+    [only(:monday, oclock(8, 0), oclock(9, 0))],
+    [only(:monday, oclock(8, 50), oclock(9, 30))],
+  ])
+  expect first_note(entered).ends_with("has the minutes, but Ann’s hours are in the way.")
+}
