@@ -1,5 +1,7 @@
 import test_tabs { css, open_tab }
-import ./pages { open_week, pin, plan_shown, scoop, small_week }
+import ./pages {
+  enter_away, enter_stretch, limits_shown, open_week, pin, plan_shown, scoop, small_week,
+}
 
 with test_tabs
 
@@ -49,4 +51,34 @@ test "two tabs keep each other's work" {
   second.click("Pin to Monday")
   expect first.count(css(".tack")) == 2 and second.count(css(".tack")) == 2
   expect first.is_disabled("Undo")
+}
+
+test "the sample's makers keep their limits through a reload, in another tab, and into next week" {
+  set_time_limit(3m)
+  (first, second) = (open_tab("/"), open_tab("/"))
+  first.click("Edit Plain Jane")
+  for day in ["Tuesday", "Wednesday", "Friday"] { enter_away(first, day) }
+  first.click("Save")
+  first.click("Edit Sol Sorbet")
+  for day in ["Tuesday", "Wednesday", "Thursday", "Friday"] {
+    enter_stretch(first, day, "11:00", "14:00")
+  }
+
+  first.click("Save")
+  held = plan_shown(first)
+  expect first.texts(css(".day:has([aria-label*='by Plain Jane']) h2")) == ["Thursday"]
+  first.reload()
+  expect plan_shown(first) == held and plan_shown(second) == held
+
+  first.click("More")
+  first.click("Start next week, with the same makers")
+  first.click("Start next week")
+  expect first.count(css(".wish")) == 0
+  expect limits_shown(first, "Plain Jane") == ["Tue can’t come", "Wed can’t come", "Fri can’t come"]
+  expect limits_shown(first, "Sol Sorbet") == [
+    "Tue 11:00–14:00",
+    "Wed 11:00–14:00",
+    "Thu 11:00–14:00",
+    "Fri 11:00–14:00 (outside the freezer’s hours)",
+  ]
 }

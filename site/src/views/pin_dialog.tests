@@ -1,5 +1,6 @@
 import test_tabs { BrowserTab, css, open_tab }
 import ../pages { flavors_on, ledger_lines, open_week, plan_shown, scoop, small_week }
+import ../rules/examples { ann_and_bo, away, limited, oclock, only, pistachio, vanilla, week_of }
 
 with test_tabs
 
@@ -113,4 +114,39 @@ test "the focus follows any batch that's pinned to any day, or unpinned" {
       expect_focus_to_follow(tab, flavor, "Unpin from {day}", round)
     }
   }
+}
+
+test "a pin can take the hour that two makers share, and then the other's is refused" {
+  hour = only(:monday, oclock(8, 0), oclock(9, 0))
+  tab = open_week(ann_and_bo([hour], [hour]))
+  expect tab.texts(css(".day header p")) == ["80 of 240 min"]
+  expect tab.has_text(
+    css(".left-out li p"),
+    "has the minutes, but Ann’s and Bo’s hours are in the way.",
+  )
+  tab.click("Pin Pistachio")
+  expect tab.texts(css("dialog li p")) == ["Bo gains Pistachio. Ann loses Vanilla."]
+  tab.click("Pin to Monday")
+  expect ledger_lines(tab) == ["Ann 0 0 0", "Bo 50 40 90"]
+
+  before = plan_shown(tab)
+  tab.click("Pin Vanilla")
+  expect tab.is_disabled("Pin to Monday")
+  expect tab.texts(css("dialog li p"))
+    == ["It won’t fit. Monday’s pins and their cleaning wouldn’t fit around Ann’s and Bo’s hours."]
+  tab.press("escape")
+  expect plan_shown(tab) == before
+}
+
+test "a batch can't be pinned to a day that its maker can't come, by dialog or by dragging" {
+  two_days = week_of([90, 90], [[(vanilla, 40)], [(pistachio, 50)]])
+  tab = open_week(limited(two_days, [[], [away(:monday)]]))
+  before = (plan_shown(tab), tab.stored(:local, "week"))
+  reason = "Pistachio can’t be pinned to Monday if Bo can’t come that day."
+  tab.click(scoop("Pistachio"))
+  expect tab.is_disabled("Pin to Monday") and tab.is_visible("It won’t fit. {reason}")
+  tab.press("escape")
+  tab.drag(scoop("Pistachio"), css("[data-day=monday]"))
+  expect tab.has_text(css(".toast"), "{reason} The plan is unchanged.")
+  expect (plan_shown(tab), tab.stored(:local, "week")) == before
 }
