@@ -183,17 +183,16 @@ fn Sequencer.rating(self, order: [Size], day: Opening) -> (Int, Int, Int) {
 }
 
 // The hours may not be in the way of the shortest order, so this starts from that if it's better.
+// If even that is too long for the day, there's no use in going on.
 fn Sequencer.estimate_within(self, order: [Size], day: Opening, tries: Size) -> Order {
   claim every batch: Size { result.count_of(batch) == order.count_of(batch) }
 
-  var best: Order = order, least = @rating(order, day), dice = Dice()
-  for attempt in 0..=tries {
-    other = if attempt == 0 {
-      @estimate(order, tries)
-    } else {
-      @stirred_within(best, day, edit dice)
-    }
-
+  shortest = @estimate(order, tries)
+  var best: Order = if @rating(shortest, day) <= @rating(order, day) { shortest } else { order }
+  if @length(shortest) > day.hours.minutes() { return best }
+  var least = @rating(best, day), dice = Dice()
+  for _ in 0..tries {
+    other = @stirred_within(best, day, edit dice)
     rating = @rating(other, day)
     if rating <= least { (best, least) = (other, rating) }
   }

@@ -187,8 +187,10 @@ pub fn Packing.fit_in(self, request: Request, shuffles: Size = most_shuffles) ->
   are_few = @orders.sum(order => order.size) < most_searched_exactly
   if are_few { return @fit_by_dealing(request) }
 
-  // Around the makers' hours, each shuffle takes twice as long.
-  @fit_by_shuffling(request, if @has_limits() { shuffles / 2 } else { shuffles })
+  // Around the makers' hours a shuffle takes twice as long, and longer if the days are few and
+  // full.
+  eighths = if @has_limits() { min(@orders.size, 4) } else { 8 }
+  @fit_by_shuffling(request, shuffles * eighths / 8)
 }
 
 // Whether the hours of anyone who has a batch cut into an open day.
