@@ -1,14 +1,54 @@
 // Why a day can't hold its batches: too few minutes, or someone's hours.
 part of packing
 
+spec fn Packing.has_just(self, day: Size, order: List<Request>) -> Bool {
+  every request: Request { order.count_of(request) == @times_on(day, request) }
+}
+
+// No order of the day's batches takes less time, unless there are too many to search.
+pub spec fn Packing.takes_at_least(self, minutes: Int, day: Size) -> Bool {
+  every other: List<Request> {
+    if @has_just(day, other) and other.size <= most_pins_searched_exactly {
+      minutes <= time_taken(other, @week().times)
+    }
+  }
+}
+
+// The hours of someone with a batch on the day cut into it, and no order keeps everyone's, unless
+// there are too many to search.
+pub spec fn Packing.has_a_clash(self, day: Size) -> Bool {
+  hours = @week().open_days.get(day) else return false
+  is_cut_into = any request: Request {
+    @times_on(day, request) > 0 and Window(request.limits, hours).cuts_into(hours)
+  }
+
+  is_cut_into and every other: List<Request> {
+    if @has_just(day, other) and other.size <= most_searched_exactly {
+      end_time(other, hours.opens, hours, @week().times) is none
+    }
+  }
+}
+
 // How long the day's pins would take if their makers could come at any time. It's for a day that
 // has been through `search_harder`, which has found that already unless someone's hours cut in.
 pub fn Packing.least_minutes(self, day: Size) -> Int {
+  proved require @is_sequenced() and @is_searched_hard(day) and not @keeps_hours(day)
+  claim @takes_at_least(result, day)
+  claim result > @week().open_days[day].minutes() or @has_a_clash(day)
+
   (sequencer, order) = (@problem.sequencer, @orders[day])
-  if not @problem.days[day].limits(order) { return @length(order) }
-  @length(
+  if not @problem.days[day].limits(order) {
+    minutes = @length(order)
+    proof sequencer.running_freely(order, @week().open_days[day].opens, @problem.days[day])
+    proof @taking_least(day, order)
+    return minutes
+  }
+
+  shortest =
     sequencer.shortest(order, most_searched: most_pins_searched_exactly, tries: tries_for_pins)
-  )
+  proof @taking_least(day, shortest)
+  proof @clashing(day)
+  @length(shortest)
 }
 
 // The makers whose hours keep this day from holding its batches, and any `newcomer`. Each is let

@@ -17,17 +17,27 @@ fn Score.beats(self, other: Score?) -> Bool {
 
 // However the other stage goes on, this one can go on in the same way and do as well.
 fn Stage.is_as_good_as(self, other: Stage) -> Bool {
-  (@left, @next, @freezing) == (other.left, other.next, other.freezing)
+  (@left, @next) == (other.left, other.next)
     and @ready <= other.ready
     and (@busy, @allergens) <= (other.busy, other.allergens)
 }
 
-// `costs` is from `best_endings`, which ignores the hours, so no ending can cost less.
-data Puzzle { batches: Order, day: read Opening, costs: List<Int> }
+// `endings` ignores the hours, so no way to finish can cost less than it says.
+data Puzzle { batches: Order, day: read Opening, endings: Endings }
+
+spec fn Sequencer.can_search(self, stage: Stage, puzzle: Puzzle) -> Bool {
+  count = puzzle.batches.size
+  stage.next < count <= most_searched_exactly
+    and stage.left < (1 << count)
+    and is_in(stage.left, stage.next)
+    and @is_sound(stage, puzzle.batches)
+    and @is_filled(puzzle.batches, puzzle.endings.costs, puzzle.endings.seconds, 1 << count, 0)
+}
 
 // It's none if no order keeps everyone's hours.
 fn Sequencer.search_within(self, batches: [Size], day: Opening) -> Order? {
   require 0 < batches.size <= most_searched_exactly
+  claim @knows(batches)
   claim if result is some(order) { is_permutation(order, batches) }
   claim every other: Order {
     if is_permutation(other, batches) and @keeps_hours(other, day) {
@@ -35,18 +45,57 @@ fn Sequencer.search_within(self, batches: [Size], day: Opening) -> Order? {
     }
   }
 
-  puzzle = Puzzle { batches, day, costs: @best_endings(batches).costs }
-  (all, freezing) = ((1 << batches.size) - 1, batches.sum(batch => @freezing[batch]))
+  puzzle = Puzzle { batches, day, endings: @best_endings(batches) }
+  (all, freezing) = ((1 << batches.size) - 1, @freezing_of(batches))
   var tried = List.filled(all + 1, List<Stage>()), best: Score? = none, found: Order? = none
   for next in 0..batches.size {
+    invariant @are_settled(tried, batches, day, best)
+    invariant if found is some(order) {
+      is_permutation(order, batches)
+        and best is some(score)
+        and score.busy == @takes(order)
+        and @ends(order, day.hours.opens, day) == some(score.end)
+    } else {
+      best is none
+    }
+
+    // No order that begins with an earlier batch is better.
+    invariant every other: Order {
+      every first in 0..next {
+        if is_permutation(other, batches)
+            and other.first() == batches[first]
+            and @ends(other, day.hours.opens, day) is some(end) {
+          is_no_worse(best, @takes(other), end)
+        }
+      }
+    }
+
     stage = Stage { left: all, next, freezing, ready: day.hours.opens, busy: 0, allergens: 0 }
+    proof @beginning(stage, batches)
     if @finish(stage, puzzle, edit tried, edit best) is some(order) { found = order }
+  }
+
+  prove every other: Order {
+    if is_permutation(other, batches) {
+      any first in 0..batches.size { other.first() == batches[first] }
+    }
+  } by {
+    prove other.size > 0 and batches.has(other[0])
   }
 
   found
 }
 
+fn Sequencer.freezing_of(self, batches: [Size]) -> Int {
+  claim result == batches.sum(batch => @freezing.get(batch) else 0) and @knows(batches)
+
+  var minutes = 0
+  for batch in batches { minutes += @freezing[batch] }
+  minutes
+}
+
 // Returns the rest of the order, if there's one that beats `best`, which then has its score.
+// `tried` has the stages that have been seen through, by the batches that they have left.
 fn Sequencer.finish(
   self,
   stage: Stage,
@@ -54,23 +103,57 @@ fn Sequencer.finish(
   edit tried: List<List<Stage>>,
   edit best: Score?,
 ) -> Order? {
+  spec batches = puzzle.batches
+  spec day = puzzle.day
+  proved require @can_search(stage, puzzle) and @are_settled(tried, batches, day, best)
+  claim @is_settled(stage, batches, day, best) and @are_settled(tried, batches, day, best)
+  claim has_not_worsened(best, old best)
+  claim if result is some(order) {
+    @scores(order, best, stage, batches, day)
+  } else {
+    best == old best
+  }
+
   hope = try @best_hope(stage, puzzle)
   if not hope.beats(best) { return none }
   (batch, rest) = (puzzle.batches[stage.next], without(stage.left, stage.next))
   if rest == 0 {
+    proof @improving(tried, batches, day, best, hope)
     best = hope
     return [batch]
   }
 
-  if tried[stage.left].any(earlier => earlier.is_as_good_as(stage)) { return none }
-  var found: Order? = none
-  for second in 0..puzzle.batches.size {
-    if not is_in(rest, second) { continue }
-    if @finish(@going_on(stage, second, puzzle), puzzle, edit tried, edit best) is some(ending) {
-      found = [batch] + ending
-    }
+  for earlier in tried[stage.left] {
+    if not earlier.is_as_good_as(stage) { continue }
+    proof @dominating(earlier, stage, batches, day, best)
+    return none
   }
 
+  proof removing(stage.left, stage.next)
+  var found: Order? = none
+  for second in 0..puzzle.batches.size {
+    invariant @is_settled_up_to(second, stage, batches, day, best)
+    invariant @are_settled(tried, batches, day, best) and has_not_worsened(best, old best)
+    invariant if found is some(order) {
+      @scores(order, best, stage, batches, day)
+    } else {
+      best == old best
+    }
+
+    if not is_in(rest, second) { continue }
+    later = @going_on(stage, second, puzzle)
+    prove @leads_to(stage, later, batches, day)
+    proof @staying_sound(stage, later, batches, day)
+    spec before = best
+    if @finish(later, puzzle, edit tried, edit best) is some(ending) {
+      proof @prefixing(stage, later, ending, best, batches, day)
+      found = [batch] + ending
+    }
+
+    proof @settling_one(stage, later, batches, day, before, best)
+  }
+
+  proof @settling_all(stage, batches, day, best)
   tried[stage.left].push(stage)
   found
 }
@@ -91,12 +174,51 @@ fn Sequencer.going_on(self, stage: Stage, second: Bit, puzzle: Puzzle) -> Stage 
 
 // No way to finish scores better than this. It's none if it's too late for a batch, or for the day.
 fn Sequencer.best_hope(self, stage: Stage, puzzle: Puzzle) -> Score? {
+  spec batches = puzzle.batches
+  spec day = puzzle.day
+  proved require @can_search(stage, puzzle)
+  claim @is_settled(stage, batches, day, result)
+
+  // The next batch ends within its maker's hours, and if it's the last, the score is its own.
+  claim if result is not none {
+    window = day.window(batches[stage.next])
+    max(stage.ready, window.from) + (@freezing.get(batches[stage.next]) else 0) <= window.until
+  }
+
+  claim if result is not none and without(stage.left, stage.next) == 0 {
+    @scores([batches[stage.next]], result, stage, batches, day)
+  }
+
   start = max(stage.ready, puzzle.day.windows[puzzle.batches[stage.next]].from)
-  cost = puzzle.costs[stage.left * puzzle.batches.size + stage.next]
+  cost = puzzle.endings.costs[stage.left * puzzle.batches.size + stage.next]
+  proof @reading(
+    batches,
+    puzzle.endings.costs,
+    puzzle.endings.seconds,
+    1 << batches.size,
+    0,
+    stage.left,
+    stage.next,
+  )
   to_come = stage.freezing + cost / cost_of_a_minute + @closing_wash
+  proof @bounding(stage, start, to_come, batches, day)
+  proof removing(stage.left, stage.next)
+  spec is_last = without(stage.left, stage.next) == 0
+  prove if is_last {
+    stage.goes_on_with([batches[stage.next]], batches)
+      and to_come == (@freezing.get(batches[stage.next]) else 0) + @closing_wash
+  } by {
+    @finishing(stage, batches)
+  }
+
   var end = start + to_come
   for bit, batch in puzzle.batches {
+    invariant @is_bounded(stage, to_come, end, batches, day)
+    invariant if is_last { end == start + to_come }
+    invariant if bit > stage.next { @has_time_for(batches[stage.next], start, end, day) }
+
     if not is_in(stage.left, bit) { continue }
+    proof @looking_ahead(stage, bit, start, batches, day)
     window = puzzle.day.windows[batch]
     frozen = max(start, window.from) + @freezing[batch]
     if frozen > window.until { return none }

@@ -32,9 +32,13 @@ spec fn Opening.window(self, batch: Size) -> Window {
   @windows.get(batch) else Window { from: @hours.opens, until: @hours.closes }
 }
 
+pub spec fn Opening.cuts_any(self, order: [Size]) -> Bool {
+  any batch in order { @window(batch).cuts_into(@hours) }
+}
+
 // Whether any of these batches can't have the whole day.
 pub fn Opening.limits(self, order: [Size]) -> Bool {
-  claim result == any batch in order { @window(batch).cuts_into(@hours) }
+  claim result == @cuts_any(order)
 
   @has_limits and order.any(batch => @windows[batch].cuts_into(@hours))
 }
@@ -61,7 +65,7 @@ pub spec fn Sequencer.keeps_hours(self, order: [Size], day: Opening) -> Bool {
 
 // If `other` keeps everyone's hours, so does `order`, with less cleaning, or as much and no later
 // end.
-spec fn Sequencer.is_as_good(self, order: [Size], other: [Size], day: Opening) -> Bool {
+pub spec fn Sequencer.is_as_good(self, order: [Size], other: [Size], day: Opening) -> Bool {
   other_end = @ends(other, day.hours.opens, day) else return true
   end = @ends(order, day.hours.opens, day) else return false
   @takes(order) < @takes(other) or (@takes(order) == @takes(other) and end <= other_end)
@@ -84,6 +88,10 @@ pub fn Sequencer.run(self, order: [Size], day: Opening) -> Run {
 
   var clock: Int = day.hours.opens, overrun = 0
   for at, batch in order {
+    invariant overrun >= 0
+    invariant @ends(order, day.hours.opens, day)
+      == if overrun == 0 { @ends(order[at..], clock, day) } else { none }
+
     window = day.windows[batch]
     frozen = max(clock, window.from) + @freezing[batch]
     overrun += max(frozen - window.until, 0)
@@ -167,10 +175,15 @@ pub fn Sequencer.best_order(
   claim every batch: Size { result.count_of(batch) == order.count_of(batch) }
   claim result.size == order.size and @knows(result)
   claim if order.size <= most_searched_exactly { @is_best_order(result, day) }
-  claim if order.size <= most_searched and not day.limits(order) { @is_shortest(result) }
+  claim if order.size <= most_searched and not day.cuts_any(order) { @is_shortest(result) }
 
   if not day.limits(order) {
-    return @shortest(order, most_searched: most_searched, tries: tries)
+    shortest = @shortest(order, most_searched: most_searched, tries: tries)
+    prove if order.size <= most_searched { @is_best_order(shortest, day) } by {
+      @shortest_is_best(shortest, day)
+    }
+
+    return shortest
   }
 
   if order.size > most_searched_exactly { return @estimate_within(order, day, tries) }
@@ -178,6 +191,8 @@ pub fn Sequencer.best_order(
 }
 
 fn Sequencer.rating(self, order: [Size], day: Opening) -> (Int, Int, Int) {
+  claim @knows(order)
+
   run = @run(order, day)
   (run.overrun, @length(order), run.end)
 }
@@ -185,7 +200,7 @@ fn Sequencer.rating(self, order: [Size], day: Opening) -> (Int, Int, Int) {
 // The hours may not be in the way of the shortest order, so this starts from that if it's better.
 // If even that is too long for the day, there's no use in going on.
 fn Sequencer.estimate_within(self, order: [Size], day: Opening, tries: Size) -> Order {
-  claim every batch: Size { result.count_of(batch) == order.count_of(batch) }
+  claim is_permutation(result, order) and @knows(result)
 
   shortest = @estimate(order, tries)
   var best: Order = if @rating(shortest, day) <= @rating(order, day) { shortest } else { order }

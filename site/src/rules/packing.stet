@@ -6,9 +6,9 @@ import ./schedule { Schedule }
 import ./sequencing {
   Opening, Order, Sequencer, most_pins_searched_exactly, most_searched_exactly, tries_for_pins,
 }
-import ./timetable { Timetable, time_taken }
+import ./timetable { Timetable, end_time, time_taken }
 import ./week { Request, Week }
-import ./windows { can_run_alone }
+import ./windows { Window, can_run_alone }
 
 part shuffling
 part blaming
@@ -63,14 +63,16 @@ pub spec fn Packing.is_sequenced(self) -> Bool {
   }
 }
 
-// No order of the day's batches would leave more time, unless there are too many to search.
-pub spec fn Packing.leaves_most_spare(self, day: Size) -> Bool {
-  day < @orders.size and every other: List<Request> {
-    is_same_batches = every request: Request { other.count_of(request) == @times_on(day, request) }
-    if is_same_batches and other.size <= most_pins_searched_exactly {
-      @problem.sequencer.takes(@orders[day]) <= time_taken(other, @week().times)
-    }
-  }
+pub spec fn Packing.keeps_hours(self, day: Size) -> Bool {
+  day < @orders.size and @problem.sequencer.keeps_hours(@orders[day], @problem.days[day])
+}
+
+// The day is in its shortest order, unless someone's hours cut in or it's too long even for pins.
+pub spec fn Packing.is_searched_hard(self, day: Size) -> Bool {
+  day < @orders.size
+    and (@orders[day].size > most_pins_searched_exactly
+      or @problem.days[day].cuts_any(@orders[day])
+      or @problem.sequencer.is_shortest(@orders[day]))
 }
 
 spec fn Packing.moves_no_pin_of(self, before: Packing) -> Bool {
@@ -118,7 +120,20 @@ fn Packing.fit_of(self, order: [Size], day: Size) -> Fit {
 
 fn Packing.fit(self, day: Size) -> Fit { @fit_of(@orders[day], day) }
 
-pub fn Packing.overruns(self, day: Size) -> Bool { @fit(day).overrun > 0 }
+pub fn Packing.overruns(self, day: Size) -> Bool {
+  claim day < @orders.size and result == not @keeps_hours(day)
+
+  fit = @fit(day)
+  prove if not @problem.days[day].has_limits { (fit.overrun > 0) == not @keeps_hours(day) } by {
+    @problem.sequencer.running_freely(
+      @orders[day],
+      @week().open_days[day].opens,
+      @problem.days[day],
+    )
+  }
+
+  fit.overrun > 0
+}
 
 fn Packing.is_overbooked(self) -> Bool {
   for day in 0..@orders.size {
@@ -326,7 +341,7 @@ pub fn Packing.add(edit self, day: Size, request: Request) {
 }
 
 pub fn Packing.search_harder(edit self, day: Size) {
-  claim @leaves_most_spare(day)
+  claim @is_searched_hard(day)
   claim @week() == old @week()
   claim if old @is_sequenced() { @is_sequenced() }
   claim every request: Request { @times_placed(request) == (old self).times_placed(request) }
@@ -342,7 +357,6 @@ pub fn Packing.search_harder(edit self, day: Size) {
     most_searched: most_pins_searched_exactly,
     tries: tries_for_pins,
   )
-  proof @leaving_most_spare(day)
 }
 
 // Moves and swaps unpinned batches between days, until no one trade would help.
@@ -474,7 +488,7 @@ pub fn Packing.schedule(self) -> Schedule {
     proof @problem.counting(order, requests)
     timetable = Timetable(week.open_days[day], week.times, requests)
     days.push(timetable else panic("a day was overbooked"))
-    proof @problem.laying_out(order, days[day])
+    proof @problem.laying_out(order, day, days[day])
   }
 
   Schedule(days, week.makers.size)

@@ -265,6 +265,7 @@ fn pack_pins(week: Week) -> Packing fails PinRefusal {
       fail PinRefusal.overbooked(hours.day, needed, hours.minutes())
     }
 
+    prove pins_clash(position, week)
     names = packing.makers_in_the_way(position).map(maker => week.makers[maker].name)
     fail PinRefusal.clash(hours.day, names)
   }

@@ -1,7 +1,7 @@
 // Finds the order of one day's batches that needs the least cleaning.
 import ./dice { Dice }
 import ./flavor { Flavor, cleaning_between }
-import ./timetable { time_taken }
+import ./timetable { end_time, time_taken }
 import ./week { CleaningTimes, Hours, Request }
 import ./windows { Window }
 
@@ -9,6 +9,8 @@ part keeping_hours
 part branching
 part proofs/lengths
 part proofs/search
+part proofs/hours
+part proofs/stages
 
 // The exact search doubles in cost with each batch, so a longer day gets an estimate.
 pub const most_searched_exactly = 10
@@ -37,6 +39,10 @@ fn changeover(first: Flavor, next: Flavor, times: CleaningTimes) -> Changeover {
 
 // The search compares each pair of flavors many times, so their changeovers are worked out once.
 pub type Sequencer { freezing: List<Int>, changeovers: List<List<Changeover>>, closing_wash: Int }
+  claim @closing_wash >= 0 and every minutes in @freezing { minutes >= 0 }
+  claim every row in @changeovers {
+    every step in row { step.minutes >= 0 }
+  }
   // The allergens of a whole day count for less than a minute.
   claim every row in @changeovers {
     every step in row {
