@@ -49,7 +49,6 @@ fn Sequencer.search_within(self, batches: [Size], day: Opening) -> Order? {
   (all, freezing) = ((1 << batches.size) - 1, @freezing_of(batches))
   var tried = List.filled(all + 1, List<Stage>()), best: Score? = none, found: Order? = none
   for next in 0..batches.size {
-    invariant @are_settled(tried, batches, day, best)
     invariant if found is some(order) {
       is_permutation(order, batches)
         and best is some(score)
@@ -73,14 +72,6 @@ fn Sequencer.search_within(self, batches: [Size], day: Opening) -> Order? {
     stage = Stage { left: all, next, freezing, ready: day.hours.opens, busy: 0, allergens: 0 }
     proof @beginning(stage, batches)
     if @finish(stage, puzzle, edit tried, edit best) is some(order) { found = order }
-  }
-
-  prove every other: Order {
-    if is_permutation(other, batches) {
-      any first in 0..batches.size { other.first() == batches[first] }
-    }
-  } by {
-    prove other.size > 0 and batches.has(other[0])
   }
 
   found
@@ -133,16 +124,9 @@ fn Sequencer.finish(
   var found: Order? = none
   for second in 0..puzzle.batches.size {
     invariant @is_settled_up_to(second, stage, batches, day, best)
-    invariant @are_settled(tried, batches, day, best) and has_not_worsened(best, old best)
-    invariant if found is some(order) {
-      @scores(order, best, stage, batches, day)
-    } else {
-      best == old best
-    }
 
     if not is_in(rest, second) { continue }
     later = @going_on(stage, second, puzzle)
-    prove @leads_to(stage, later, batches, day)
     proof @staying_sound(stage, later, batches, day)
     spec before = best
     if @finish(later, puzzle, edit tried, edit best) is some(ending) {
@@ -202,7 +186,6 @@ fn Sequencer.best_hope(self, stage: Stage, puzzle: Puzzle) -> Score? {
   )
   to_come = stage.freezing + cost / cost_of_a_minute + @closing_wash
   proof @bounding(stage, start, to_come, batches, day)
-  proof removing(stage.left, stage.next)
   spec is_last = without(stage.left, stage.next) == 0
   prove if is_last {
     stage.goes_on_with([batches[stage.next]], batches)

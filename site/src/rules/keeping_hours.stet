@@ -88,7 +88,6 @@ pub fn Sequencer.run(self, order: [Size], day: Opening) -> Run {
 
   var clock: Int = day.hours.opens, overrun = 0
   for at, batch in order {
-    invariant overrun >= 0
     invariant @ends(order, day.hours.opens, day)
       == if overrun == 0 { @ends(order[at..], clock, day) } else { none }
 

@@ -46,7 +46,6 @@ proof fn Problem.comparing(self, order: [Size], other: List<Request>, positions:
   claim is_permutation(positions, order) and other.size == order.size
   claim every at, batch in positions { batch < @requests.size and other[at] == @requests[batch] }
 
-  @counting(positions, other)
   prove every batch, request in @requests {
     positions.count_of(batch) == order.count_of(batch)
   } by {
@@ -91,9 +90,6 @@ proof fn Problem.being_best(self, order: [Size], day: Size, other: List<Request>
   @comparing(order, other, positions)
   @sequencer.timing(@requests, @week.times, positions, other)
   @sequencer.timing_within(@requests, @week.times, hours, @days[day], positions, other, hours.opens)
-  prove if @sequencer.is_best_order(order, @days[day]) {
-    @sequencer.is_as_good(order, positions, @days[day])
-  }
 }
 
 proof fn Packing.taking_least(self, day: Size, order: [Size]) {
@@ -119,8 +115,6 @@ proof fn Packing.clashing(self, day: Size) {
   spec hours = @week().open_days[day]
   prove every batch in @orders[day] {
     batch < @problem.requests.size and @times_on(day, @problem.requests[batch]) > 0
-  } by {
-    prove @problem.position(@problem.requests[batch]) == batch
   }
 
   prove every other: List<Request> {

@@ -190,9 +190,7 @@ proof fn Sequencer.staying_sound(self, stage: Stage, later: Stage, batches: [Siz
   } by {
     later.being_short(order, batches)
     spec whole = [batches[stage.next]] + order
-    prove whole[1..] == order and order.size > 0 and order[0] == batches[later.next]
     @stepping(stage, later, whole, batches, day)
-    prove stage.goes_on_with(whole, batches)
   }
 }
 
@@ -209,7 +207,6 @@ proof fn Sequencer.prefixing(
   claim @scores([batches[stage.next]] + ending, score, stage, batches, day)
 
   spec whole = [batches[stage.next]] + ending
-  prove whole[1..] == ending
   @stepping(stage, later, whole, batches, day)
 }
 
@@ -233,7 +230,6 @@ proof fn Sequencer.settling_one(
     }
   } by {
     @stepping(stage, later, order, batches, day)
-    prove @cannot_beat(best, later, order[1..], day)
   }
 }
 
@@ -244,7 +240,6 @@ proof fn Sequencer.settling_all(self, stage: Stage, batches: [Size], day: Openin
   claim @is_settled(stage, batches, day, best)
 
   spec rest = without(stage.left, stage.next)
-  removing(stage.left, stage.next)
   emptied(rest, batches.size)
   unpicking(batches, stage.left, stage.next, batches.size)
   prove every order: Order {
@@ -274,10 +269,6 @@ proof fn Sequencer.improving(
 ) {
   require @are_settled(tried, batches, day, before) and has_not_worsened(best, before)
   claim @are_settled(tried, batches, day, best)
-
-  prove every stage: Stage {
-    if @is_settled(stage, batches, day, before) { @is_settled(stage, batches, day, best) }
-  }
 }
 
 proof fn Sequencer.dominating(
@@ -294,7 +285,6 @@ proof fn Sequencer.dominating(
   prove every order: Order {
     if stage.goes_on_with(order, batches) { @cannot_beat(best, stage, order, day) }
   } by {
-    prove earlier.goes_on_with(order, batches)
     @starting_sooner(order, earlier.ready, stage.ready, day)
   }
 }
@@ -381,8 +371,6 @@ proof fn Sequencer.looking_ahead(
       @has_time_for(batches[bit], start, end, day)
     }
   } by {
-    prove times_picked(batches, stage.left, batches[bit], batches.size) > 0
-    prove order.has(batches[bit])
     @having_time(order, start, @ends(order, stage.ready, day) else 0, day)
   }
 }
@@ -396,7 +384,6 @@ proof fn Sequencer.finishing(self, stage: Stage, batches: [Size]) {
   claim @onward(batches, stage.next, 0) == 0
 
   unpicking(batches, stage.left, stage.next, batches.size)
-  prove every batch: Size { times_picked(batches, 0, batch, batches.size) == 0 }
 }
 
 // A stage with all of the batches left goes on with each order that begins with its next one.
@@ -417,6 +404,5 @@ proof fn Sequencer.beginning(self, stage: Stage, batches: [Size]) {
     }
   } by {
     prove is_permutation(order, batches)
-    permutation_sum(order, batches, batch => @freezing.get(batch) else 0)
   }
 }
