@@ -51,10 +51,10 @@ pub fn Packing.least_minutes(self, day: Size) -> Int {
   @length(shortest)
 }
 
-// The makers whose hours keep this day from holding its batches, and any `newcomer`. Each is let
-// off if it wouldn't fit even without their limits, so nobody is named needlessly.
-pub fn Packing.makers_in_the_way(self, day: Size, newcomer: read Request? = none) -> List<Size> {
-  var order = copy @orders[day], opening = copy @problem.days[day], blamed = List<Size>()
+// Names the makers whose hours keep this day from holding its batches, and any `newcomer`. Each is
+// let off if it wouldn't fit even without their limits, so nobody is named needlessly.
+pub fn Packing.makers_in_the_way(self, day: Size, newcomer: read Request? = none) -> List<Text> {
+  var order = copy @orders[day], opening = copy @problem.days[day], blamed = List<Text>()
   sequencer = @problem.sequencer
   if newcomer is some(request) { sequencer.place(edit order, @position_of(request), opening) }
 
@@ -66,7 +66,7 @@ pub fn Packing.makers_in_the_way(self, day: Size, newcomer: read Request? = none
     freer = opening.freeing(own)
     is_let_off =
       freer.limits(order) and sequencer.run(sequencer.best_order(order, freer), freer).overrun > 0
-    if is_let_off { opening = freer } else { blamed.push(maker) }
+    if is_let_off { opening = freer } else { blamed.push(@problem.week.makers[maker].name) }
   }
 
   blamed

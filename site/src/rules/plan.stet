@@ -7,8 +7,10 @@ import ./week { Request, Week, Weekday }
 import ./windows { Window, can_run_alone }
 
 // The day that comes closest to holding a batch. `needed` counts the cleaning that it would add.
-// If the day has those minutes, `in_the_way` has the makers whose hours keep the batch out.
-pub data NearMiss { day: Weekday, needed: Int, spare: Int, in_the_way: List<Size> = [] }
+// If the day has those minutes, `in_the_way` names the makers whose hours keep the batch out. It
+// doesn't hold their positions, since a List<Size> in the page's state slows the search's own
+// lists.
+pub data NearMiss { day: Weekday, needed: Int, spare: Int, in_the_way: List<Text> = [] }
 
 // If there's no `near_miss`, no open day could hold the batch even alone.
 pub data LeftOut { request: Request, turn: MissedTurn, near_miss: NearMiss? }
@@ -266,8 +268,7 @@ fn pack_pins(week: Week) -> Packing fails PinRefusal {
     }
 
     prove pins_clash(position, week)
-    names = packing.makers_in_the_way(position).map(maker => week.makers[maker].name)
-    fail PinRefusal.clash(hours.day, names)
+    fail PinRefusal.clash(hours.day, packing.makers_in_the_way(position))
   }
 
   packing
@@ -308,7 +309,7 @@ fn nearest_fit(request: Request, packing: Packing, week: Week) -> NearMiss? {
   }
 
   (at, needed, spare) = try misses.min_by(miss => miss.1 - miss.2)
-  in_the_way: List<Size> = if needed > spare {
+  in_the_way: List<Text> = if needed > spare {
     []
   } else {
     packing.makers_in_the_way(at, newcomer: request)

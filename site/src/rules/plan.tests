@@ -772,9 +772,8 @@ test "around the makers' hours, each note has the nearest fit, and what's in its
     expect miss.needed - miss.spare == minutes_short(note.request, day)
     expect miss.in_the_way.is_empty() == (miss.needed > miss.spare)
     if miss.in_the_way.is_empty() { continue }
-    names = miss.in_the_way.map(maker => plan.week.makers[maker].name)
     expect_just_these_in_the_way(
-      names,
+      miss.in_the_way,
       batches_on(day) + [note.request.batch],
       day.hours,
       plan.week,

@@ -38,9 +38,8 @@ pub fn why_left_out(note: LeftOut, plan: Plan) -> Text {
     }
     :own_hours => "{name}’s hours couldn’t hold it, even alone."
     :hours_in_the_way(miss) => {
-      names = miss.in_the_way.map(maker => plan.week.makers[maker].name)
       "{its_turn(note, plan)} The nearest fit, {miss.day.label}, has the minutes, "
-        + "but {whose(names)} hours are in the way."
+        + "but {whose(miss.in_the_way)} hours are in the way."
     }
     :too_few_minutes(miss) => "{its_turn(note, plan)} {shortfall(miss, note.request.batch.minutes)}"
   }
