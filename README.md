@@ -18,12 +18,13 @@ Should a note's nearest fit skip the days that are too short for the batch alone
 It opens on six invented makers. **Start with your own** clears them.
 
 - **Enter the requests** under the graphic, each with its minutes, color and allergens, and drag them into order of preference. **Hours and cleaning** sets the open days.
-- **Say when a maker can come** in their form. Each open day is any time, can't come, or one stretch, of which only the part within the freezer's hours counts. Their card shows these limits, which outlast a closed day and **Start next week**.
+- **Say when a maker can come** in their form. Each open day is any time, can't come, or one stretch, of which only the part within the freezer's hours counts. Their card shows these limits, which outlast a closed day and **Start next week**. A closed day's limit can't be changed until it reopens.
 - **Pin a batch** by clicking it, which previews who would gain or lose on each day, or by dragging it onto a day. If only the cleaning would change, it names the makers whose shares would fall and rise most. After the dialog, the focus is on that batch, or on its Pin button if it's left out.
 - A batch that's too narrow for its flavor and maker gets a number, and a caption under its ribbon, in print too. On a phone it's stretched to hold them instead, so it isn't to scale.
+- A wait is drawn as free time, says whom it's for, and has a line in the run sheet. A short one gets a caption, or is stretched, as a batch is.
 - **Watch the rounds** replays how the time was awarded.
 - While a dialog is open, messages are hidden, except that the latest refusal or a failed save shows below it.
-- With two tabs open, each follows the other, even in an open form. If both change one field, the later save wins.
+- With two tabs open, each follows the other, even in an open form. If both change one field, the later save wins. A maker's day is one field, unless both tabs keep its stretch.
 - The menu has a run sheet to print, and starts the next week. Before it clears or replaces a week it asks, and says how many makers and batches would go, unless none would or the week is the untouched sample. Bringing back the sample counts them all, even in a week that began as the sample.
 - Changes can be undone until the page is reloaded, or another tab makes one.
 
@@ -36,15 +37,15 @@ The brief leaves these choices to the builder.
 - **Makers' hours.** A batch is frozen wholly within its maker's hours, and as early as its order allows. Its cleaning follows at once, even if they've left, and is split as usual. The freezer may then wait for the next maker, which is free time, is charged to nobody, and replaces no cleaning.
 - **Rounds.** The maker who has been charged least gets their favorite batch that fits with everyone's hours kept, and sits out if none does. Ties go to the maker who's listed first. Later batches can change the cleaning, so a turn goes by the charges when its round begins.
 - **Sequencing.** Of the orders that keep everyone's hours, a day of up to ten batches gets the one with least cleaning, then the earliest end, then the fewest allergens washed out. A longer day gets an estimate. Batches are moved and swapped between days while that helps. If that finds no room and fewer than ten are placed, every arrangement is tried. After the week's tenth batch, the whole week is shuffled for a while instead, which can miss a tight fit. The three batches with the best claim on a round get the longest search.
-- **Pins.** A pin holds a batch to a day. Pinning a batch to the day that it's on changes only the pin, and is never refused. Taking that pin out moves nothing either, unless the rounds have been played since, and nor does renaming a maker or a flavor. Every other change plays the rounds afresh, with all pins placed first and counted toward their makers' shares. A pin is refused if it can't fit, if its maker can't come that day, or if no order of that day's pins keeps everyone's hours, and so is an edit that would break one. The refusal names the makers whose hours are in the way.
-- **Notes.** A note says if a batch's maker can't come on any open day, or if their hours couldn't hold it even alone. Otherwise it gives the nearest fit among the days where it could run alone. If that day would hold it but for the makers' hours, it says whose, and gives no shortfall.
+- **Pins.** A pin holds a batch to a day. Pinning a batch to the day that it's on changes only the pin, and is never refused. Taking that pin out moves nothing either, unless the rounds have been played since, and nor does renaming a maker or a flavor. Every other change plays the rounds afresh, with all pins placed first and counted toward their makers' shares. A pin is refused if it can't fit, if its maker can't come that day, or if no order of that day's pins keeps everyone's hours, and so is an edit that would break one. The refusal names makers whose hours are enough to be in the way, and none that it needn't. If the pins are too long for the day anyway, it gives the minutes instead.
+- **Notes.** A note says if a batch's maker can't come on any open day, or if their hours couldn't hold it even alone. Otherwise it gives the nearest fit among the days where it could run alone. If that day would hold it but for the makers' hours, it says whose, and gives no shortfall. The nearest fit and its shortfall go by minutes alone. If every note blames makers' hours, the headline doesn't blame the freezer's.
 - **Saving.** Only the week is saved, with a mark on each pin that was put in place since the rounds were played. They're played again without those pins, which gives the same plan, so the replay can show such a batch on another day at first. If a save has been edited so that they don't end with it on its day, they're played with all pins first.
 
 ## Limits
 
-The owner has accepted these.
+The owner has accepted these, apart from the figures for makers' hours, which are new.
 
-- **The search for room can miss a tight fit.** About one crowded week in thirteen, at the sample's size, leaves out a batch that could fit. The page doesn't respond while it searches, so the search is to get no slower. The figures are under "What's only tested".
+- **The search for room can miss a tight fit.** About one crowded week in thirteen, at the sample's size, leaves out a batch that could fit. The page doesn't respond while it searches, so the search is to get no slower. Where makers' hours cut in, it shuffles for half as many steps or fewer, to stay within a second. The figures are under "What's only tested".
 - **A day with over sixteen pins has an estimated order,** and there's no limit on pins. So a pin that could fit, an edit, or even an unpinning might be refused, though no test has found one. Pinning a batch where it is and **Unpin all** always work.
 - **Where a pinned maker's hours cut into a day, refusals are exact only up to ten pins.** Past that, the same goes as past sixteen.
 - **A nut that goes last pays the same share of the closing wash as the sorbets before it,** since any day ends with one. So of two nuts on a day, the first may pay for a whole wash, and the other for a small part of one.
@@ -54,29 +55,33 @@ The owner has accepted these.
 
 These hold for every input, whenever planning finishes. That it always does, without a panic, is only tested. The claims are in site/src/rules, and those on `Plan` in plan.stet are the place to start.
 
-- **A plan is for the week that was entered.** Its days, hours, cleaning times and batches are that week's, in every round of the replay too, apart from the pins that came after the rounds. Each batch is either frozen once or has one note (plan.stet).
+- **A plan is for the week that was entered.** Its days, hours, cleaning times, makers' limits and batches are that week's, in every round of the replay too, apart from the pins that came after the rounds. Each batch is either frozen once or has one note (plan.stet).
 - **A batch never follows one that has an allergen it lacks without a full wash between them,** however many batches come in between. A day's last batch is followed by a wash, there are no other washes, and each gets its full time (timetable.stet).
+- **No batch is frozen when its maker can't be there, pinned or not, in any round of the replay** (plan.stet). Each starts as early as its order allows, and its cleaning follows at once and in full, whatever wait comes next (timetable.stet).
 - **The minutes charged to makers add up exactly to freezing plus cleaning.** Each maker is charged for just their own batches and their own shares of cleaning (schedule.stet).
 - **A cleaning is charged to just the batches that caused it,** in shares that differ by a minute at most (shares.stet, timetable.stet). So nobody pays toward a wash between two batches unless they froze an allergen that the second one lacks.
-- **A day's batches and cleaning don't overlap, and are within its hours** (timetable.stet). The hours are checked each time that a day is laid out, and it's proved that no day gets past that check. That the search never proposes one that's too long is only tested.
+- **A day's batches and cleaning don't overlap, and are within its hours** (timetable.stet). The freezer's hours and the makers' are checked each time that a day is laid out, and it's proved that no day gets past that check. That the search never proposes one that breaks them is only tested.
 - **A pinned batch is frozen on its day, however it was pinned, and a pin or an edit that's refused leaves the plan exactly as it was** (plan.stet).
 - **Pinning a batch where it is, or taking such a pin out before the rounds are next played, is never refused, and changes no time, charge, note or round** (plan.stet). That a reload or a new name gives the same plan, and that every other change plays the rounds afresh, is only tested.
-- **A pin is refused only if its day is closed, or no order of that day's pins fits,** for up to sixteen pins on a day (plan.stet).
-- **Each day of up to ten batches in a finished plan is in its shortest order** (plan.stet, sequencing.stet). That says nothing of how batches are divided among the days.
+- **A pin is refused only if its day is closed, a pinned maker can't come, or no order of that day's pins fits** (plan.stet). The last holds for up to sixteen pins on a day, or ten if a pinned maker's hours cut into it. Whose hours are named when no order fits is only tested.
+- **Each day of up to ten batches in a finished plan has the least cleaning of any order that keeps everyone's hours, and of those the earliest end** (plan.stet, timetable.stet). Further ties are only tested. That says nothing of how batches are divided among the days.
 - **A turn goes to the maker who has used least,** or the first listed if they tie, among those with a batch that fits, and to their favorite such batch (turns.stet). Each round records the charges that the one before left (rounds.stet). That each round's winner is picked by that rule and those charges is only tested, and so is finding what fits. A planner that found no room for any unpinned batch would meet every claim.
 
 The proofs begin with the week that's passed to the planner, so the forms, clicks and saves that make it are only tested. An open form's allergens are proved to merge with another tab's without losing either's change (merging.stet), but that the form does so is only tested. Which colors need a rinse, and who gets a cleaning's odd minutes, are only tested too.
 
 ## What's only tested
 
-model.tests has the rules again, written the slow way, with none of the planner's functions. Crowded weeks, with varied days, hours and cleaning times, are compared with it for:
+model.tests has the rules again, written the slow way, with none of the planner's functions. Crowded weeks, with varied days, hours and cleaning times, and with and without makers' limits, are compared with it for:
 
 - each batch's start, its cleaning, and who pays how much, after every round;
 - each day's length and each refused pin, against every order of up to ten batches;
+- with limits, each day's order down to its ties, each note's nearest fit, and whose hours a note or a refusal names;
 - each turn, including ties and a maker's own choices, and the round that each note names;
 - each "it doesn't fit". For a week's first ten batches that's against every arrangement, and after those, against slotting the batch into a day as it stands.
 
 **Larger weeks can miss room.** None of 100 crowded weeks of thirteen batches does, against every arrangement. Of 150 weeks of 18 to 30 batches that are made to fit to the minute, one does, and a test keeps that count. A much slower search, run once outside the project, found room in 15 of 200 crowded weeks of 25 batches.
+
+With limits, none of 100 weeks of thirteen batches misses room either. Of 30 weeks of up to 25 batches that fit, but whose makers can come only ten minutes either side of their batches, four do. None of 40 days whose 11 to 20 pins only just fit their makers' hours is refused.
 
 Runs of pins, unpinnings, new names and other edits are compared with a model of when the rounds are played afresh, and each plan is saved and read back.
 
@@ -84,9 +89,11 @@ Days of 11 to 16 batches are compared with the exact search, and days that are f
 
 Examples check the rinses, the headline, the notes' words, and who gains or loses.
 
-Nothing that the page draws is proved. Page tests read back the ribbons, bars, totals and run sheet of a week that was planned by hand, and try the forms, dragging, Undo, and two tabs at once. They check that a pin does what its preview said, where the focus goes, that the menu asks first, that no message covers a dialog, and that each batch has a whole label or a caption. Whether a label fits is estimated for Helvetica and Arial.
+Nothing that the page draws is proved. Page tests read back the ribbons, waits, bars, totals and run sheet of a week that was planned by hand, and try the forms, dragging, Undo, and two tabs at once. They check that a pin does what its preview said, where the focus goes, that the menu asks first, that no message covers a dialog, that each batch and wait has a whole label or a caption, and that the bars are long enough on A4. Whether a label fits is estimated for Helvetica and Arial. That a time field shows all of AM or PM at 390 pixels was only checked by eye.
 
 In Chromium, the sample is planned in about 0.15 s, and a pin's preview, which plans it once for each day that the batch could move to, takes up to 0.6 s. With 100 batches competing for the same hours, those are about 0.6 s and 2.5 s. With 100 crowded into seven days, they're about 1 s and 7 s.
+
+With limits for everyone, none of some 200 weeks of 25 batches took over 0.7 s to load, and the sample's previews took about 1 s. With 100 batches, loading and a preview take about 1 s and 2 s over four days, and 4 s and 15 s over seven. No test checks these times.
 
 ## The code
 
