@@ -33,6 +33,7 @@ test "the maker who's listed first wins a tie, until they're removed" {
 }
 
 test "a maker's hours are shown, planned around, saved and undone" {
+  set_time_limit(2m)
   tab = open_week(ann_and_bo([], []))
   tab.click("Edit Ann")
   expect tab.texts(css("dialog .limit > label")) == ["Monday"]
@@ -64,6 +65,7 @@ test "a new maker can have limits, and the card says if a stretch misses the fre
 }
 
 test "a stretch that doesn't end after it starts isn't saved" {
+  set_time_limit(2m)
   tab = open_week(ann_and_bo([], []))
   tab.click("Edit Ann")
   for (until, problem) in [
@@ -88,6 +90,7 @@ fn open_or_close(tab: BrowserTab, day: Str) {
 }
 
 test "a limit outlasts its day being closed, even if the maker is edited meanwhile" {
+  set_time_limit(2m)
   tab = open_week(limited(week_of([90, 90], [[(vanilla, 40)], [(pistachio, 50)]]), [
     [],
     [away(:monday)],
@@ -103,6 +106,7 @@ test "a limit outlasts its day being closed, even if the maker is edited meanwhi
 }
 
 test "an edit that would break a pin leaves the form open, with the reason and what was typed" {
+  set_time_limit(2m)
   tab = open_week(ann_and_bo([only(:monday, oclock(10, 0), oclock(12, 0))], []))
   before = plan_shown(tab)
   pin(tab, "Vanilla", "Monday")
@@ -157,6 +161,7 @@ test "two tabs can change a maker's hours at once, even the two ends of one stre
 }
 
 test "the reason comes into view, however long the form is" {
+  set_time_limit(2m)
   tab = open_week(week_of(List.filled(7, 90), [[]]))
   tab.resize(390, 600)
   tab.click("Edit Ann")

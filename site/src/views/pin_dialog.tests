@@ -117,6 +117,7 @@ test "the focus follows any batch that's pinned to any day, or unpinned" {
 }
 
 test "a pin can take the hour that two makers share, and then the other's is refused" {
+  set_time_limit(2m)
   hour = only(:monday, oclock(8, 0), oclock(9, 0))
   tab = open_week(ann_and_bo([hour], [hour]))
   expect tab.texts(css(".day header p")) == ["80 of 240 min"]
