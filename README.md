@@ -11,7 +11,7 @@ It's written in Stet, whose pages are experimental, and has been tried only in C
 
 ## An open question
 
-Should a note's nearest fit skip the days that are too short for the batch alone, even in a week where no maker's hours cut into an open day? The ticket on makers' hours says to skip them, but also that weeks without limits keep their plans. For now those weeks keep their notes too, so they may still name such a day.
+Who should pay a closing wash when no batch since the last wash lists an allergen, as on a day of only sorbets? The ticket lets such batches off, but that leaves nobody to pay, and SPEC.md says that the charges add up exactly to freezing plus cleaning. So there alone they still split it, as they did before. To let them off there too, the day would have to go without that wash, or someone else be charged for it, or the charges fall short.
 
 ## Using it
 
@@ -33,22 +33,22 @@ It opens on six invented makers. **Start with your own** clears them.
 The brief leaves these choices to the builder.
 
 - **Cleaning.** A full wash comes before any batch that lacks an allergen of the one before, and after each day's last batch. A color is rinsed out unless it's white or cream, or the next is the same or darker. Allergens are compared by name, so each nut is its own.
-- **Shared washes.** A cleaning is split evenly among the batches that haven't been cleaned up after, and that would each have needed it alone. So two pistachio batches share a wash, and the vanilla before them pays only if the next batch has no milk. The closing wash is split among the batches since the last wash.
+- **Shared washes.** A cleaning is split evenly among the batches that haven't been cleaned up after, and that would each have needed it alone. So two pistachio batches share a wash, and the vanilla before them pays only if the next batch has no milk. The closing wash is split among the batches since the last wash that list an allergen, or among them all if none does. Only a batch's allergens count for that, and a sorbet still pays for a rinse that its color causes. Odd minutes go to the earliest of those that pay.
 - **Makers' hours.** A batch is frozen wholly within its maker's hours, and as early as its order allows. Its cleaning follows at once, even if they've left, and is split as usual. The freezer may then wait for the next maker, which is free time, is charged to nobody, and replaces no cleaning.
 - **Rounds.** The maker who has been charged least gets their favorite batch that fits with everyone's hours kept, and sits out if none does. Ties go to the maker who's listed first. Later batches can change the cleaning, so a turn goes by the charges when its round begins.
 - **Sequencing.** Of the orders that keep everyone's hours, a day of up to ten batches gets the one with least cleaning, then the earliest end, then the fewest allergens washed out. A longer day gets an estimate. Batches are moved and swapped between days while that helps. If that finds no room and fewer than ten are placed, every arrangement is tried. After the week's tenth batch, the whole week is shuffled for a while instead, which can miss a tight fit. The three batches with the best claim on a round get the longest search.
 - **Pins.** A pin holds a batch to a day. Pinning a batch to the day that it's on changes only the pin, and is never refused. Taking that pin out moves nothing either, unless the rounds have been played since, and nor does renaming a maker or a flavor. Every other change plays the rounds afresh, with all pins placed first and counted toward their makers' shares. A pin is refused if it can't fit, if its maker can't come that day, or if no order of that day's pins keeps everyone's hours, and so is an edit that would break one. The refusal names makers whose hours are enough to be in the way, and none that it needn't. If the pins are too long for the day anyway, it gives the minutes instead.
-- **Notes.** A note says if a batch's maker can't come on any open day, or if their hours couldn't hold it even alone. Otherwise it gives the nearest fit among the days where it could run alone. If that day would hold it but for the makers' hours, it says whose, and gives no shortfall. The nearest fit and its shortfall go by minutes alone. If every note blames makers' hours, the headline doesn't blame the freezer's.
-- **Saving.** Only the week is saved, with a mark on each pin that was put in place since the rounds were played. They're played again without those pins, which gives the same plan, so the replay can show such a batch on another day at first. If a save has been edited so that they don't end with it on its day, they're played with all pins first.
+- **Notes.** A note says if a batch's maker can't come on any open day, or if their hours couldn't hold it even alone. Otherwise it gives the nearest fit among the days where it could run alone, whether or not anyone has limits. If that day would hold it but for the makers' hours, it says whose, and gives no shortfall. The nearest fit and its shortfall go by minutes alone. If every note blames makers' hours, the headline doesn't blame the freezer's.
+- **Saving.** Only the week is saved, with a mark on each pin that was put in place since the rounds were played. They're played again without those pins, which gives the same plan, so the replay can show such a batch on another day at first. If they don't end with it on its day, because the save was edited or is from before sorbets were let off the closing wash, they're played with all pins first.
 
 ## Limits
 
-The owner has accepted these, apart from the figures for makers' hours, which are new.
+The owner has accepted these, and the figures for makers' hours.
 
 - **The search for room can miss a tight fit.** About one crowded week in thirteen, at the sample's size, leaves out a batch that could fit. The page doesn't respond while it searches, so the search is to get no slower. Where makers' hours cut in, it shuffles for half as many steps or fewer, to stay within a second. The figures are under "What's only tested".
 - **A day with over sixteen pins has an estimated order,** and there's no limit on pins. So a pin that could fit, an edit, or even an unpinning might be refused, though no test has found one. Pinning a batch where it is and **Unpin all** always work.
 - **Where a pinned maker's hours cut into a day, refusals are exact only up to ten pins.** Past that, the same goes as past sixteen.
-- **A nut that goes last pays the same share of the closing wash as the sorbets before it,** since any day ends with one. So of two nuts on a day, the first may pay for a whole wash, and the other for a small part of one.
+- **A nut that goes last pays the same share of the closing wash as the plain milk flavors before it,** since they'd need that wash too. So of two nuts on a day, the first may pay for a whole wash, and the other for a small part of one.
 - **There's no backup.** The week's only copy is in the browser, which can lose the last minute's changes if it's killed.
 
 ## What's proved
