@@ -209,7 +209,7 @@ pub fn Packing.fit_in(self, request: Request, shuffles: Size = most_shuffles) ->
 }
 
 // Whether the hours of anyone who has a batch cut into an open day.
-pub fn Packing.has_limits(self) -> Bool { @problem.days.any(day => day.has_limits) }
+fn Packing.has_limits(self) -> Bool { @problem.days.any(day => day.has_limits) }
 
 // A day that's full still takes the batch if it can trade its way back within its hours.
 fn Packing.fit_by_trading(self, request: Request) -> Packing? {

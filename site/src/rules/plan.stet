@@ -303,8 +303,7 @@ fn explain(request: Request, rounds: Rounds, week: Week) -> LeftOut {
 fn nearest_fit(request: Request, packing: Packing, week: Week) -> NearMiss? {
   var misses = List<(Size, Int, Int)>()
   for at, hours in week.open_days {
-    // A week without limits keeps the notes that it had, which can name a day that's too short.
-    if packing.has_limits() and not can_run_alone(request, hours, week) { continue }
+    if not can_run_alone(request, hours, week) { continue }
     misses.push((at, packing.minutes_added(at, request), packing.spare(at)))
   }
 

@@ -112,7 +112,10 @@ test "each batch is frozen once, on its pinned day, or else has a true note" (
 
   for note in plan.left_out {
     expect not plan.schedule.days.any(day => could_slip_in(note.request, day, plan.week))
-    miss = note.near_miss else panic("there are open days")
+    could_run_alone =
+      plan.week.open_days.any(hours => model.keeps_hours([note.request.batch], hours, plan.week))
+    expect (note.near_miss is not none) == could_run_alone
+    miss = note.near_miss else continue
     expect miss.needed > miss.spare
     nearest = plan.schedule.days[Int(miss.day)]
     expect miss.spare == nearest.hours.minutes() - nearest.busy_minutes()
@@ -756,15 +759,10 @@ fn minutes_short(request: Request, day: timetable.Timetable) -> Int {
   minutes - day.hours.minutes()
 }
 
-test "around the makers' hours, each note has the nearest fit, and what's in its way" (seed: u32) {
-  set_time_limit(3m)
-  plan = limited_plan(seed, 8)
-  is_limited = plan.week.requests().any(
-    request => plan.week.open_days.any(hours => Window(request.limits, hours).cuts_into(hours))
-  )
+fn expect_nearest_fits(plan: Plan) {
   for note in plan.left_out {
     days = plan.schedule.days.filter(
-      day => not is_limited or model.keeps_hours([note.request.batch], day.hours, plan.week)
+      day => model.keeps_hours([note.request.batch], day.hours, plan.week)
     )
     nearest = days.min_by(day => minutes_short(note.request, day))
     expect note.near_miss?.day == nearest?.hours.day
@@ -779,4 +777,15 @@ test "around the makers' hours, each note has the nearest fit, and what's in its
       plan.week,
     )
   }
+}
+
+test "around the makers' hours, each note has the nearest fit, and what's in its way" (seed: u32) {
+  set_time_limit(3m)
+  expect_nearest_fits(limited_plan(seed, 8))
+}
+
+// With so few batches, some days are too short for a long one.
+test "without limits too, the nearest fit is a day where the batch could run alone" (seed: u32) {
+  set_time_limit(2m)
+  expect_nearest_fits(crowded_plan(seed, 3 + Int(seed) % 6))
 }

@@ -7,6 +7,6 @@ test "each batch that's left out has a note" with test_tabs {
   expect tab.texts(css(".left-out small")) == ["Bo, choice 2"]
   expect tab.texts(css(".left-out li p")) == [
     "It didn’t fit in round 4, when Bo had used 40 minutes. "
-      + "This batch needs 45 minutes, and the nearest fit, Tuesday, is 40 short.",
+      + "This batch needs 45 minutes, and the nearest fit, Monday, is 45 short.",
   ]
 }

@@ -1,5 +1,6 @@
 import ../rules/examples {
-  ann_and_bo, away, lemon, limited, oclock, only, peanut, pistachio, vanilla, week_of,
+  ann_and_bo, away, flavors_by_day, lemon, limited, oclock, only, peanut, pistachio, vanilla,
+  week_of,
 }
 import ../rules/week { Week }
 
@@ -50,6 +51,14 @@ test "the nearest fit is among the days where the batch could run alone" {
     expect first_note(limited(two_days, List.filled(absent, [away(:tuesday)])))
       .ends_with("This batch needs 50 minutes, and the nearest fit, Monday, is 30 short.")
   }
+}
+
+// Tuesday is only 20 minutes short, but no rearranging could make room there.
+test "that goes for a week without limits too" {
+  entered = week_of([90, 70], [[(vanilla, 40)], [(pistachio, 50)]])
+  expect flavors_by_day(Plan(entered).schedule) == ["Vanilla", ""]
+  expect first_note(entered)
+    .ends_with("This batch needs 50 minutes, and the nearest fit, Monday, is 40 short.")
 }
 
 // Ann's hour can't hold two batches, and Bo's 40 minutes split the day so that it can't either.
