@@ -81,7 +81,7 @@ model.tests has the rules again, written the slow way, with none of the planner'
 
 **Larger weeks can miss room.** None of 100 crowded weeks of thirteen batches does, against every arrangement. Of 150 weeks of 18 to 30 batches that are made to fit to the minute, one does, and a test keeps that count. A much slower search, run once outside the project, found room in 15 of 200 crowded weeks of 25 batches.
 
-With limits, none of 100 weeks of thirteen batches misses room either. Of 30 weeks of up to 25 batches that fit, but whose makers can come only ten minutes either side of their batches, four do. None of 40 days whose 11 to 20 pins only just fit their makers' hours is refused.
+With limits, none of 100 weeks of thirteen batches misses room either. Of 30 weeks of up to 25 batches that fit, but whose makers can come only ten minutes either side of their batches, six do. It was four before sorbets were let off the closing wash, which changed those weeks and their turns. Over 1,000 such weeks, counted once, it was 191 then and is 179 now. None of 40 days whose 11 to 20 pins only just fit their makers' hours is refused.
 
 Runs of pins, unpinnings, new names and other edits are compared with a model of when the rounds are played afresh, and each plan is saved and read back.
 

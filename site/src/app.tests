@@ -5,7 +5,7 @@ with test_tabs
 
 test "the page opens on the sample week" {
   tab = open_tab("/")
-  expect tab.texts(css("h1")) == ["Washing out almond costs Nonna Verde 40 minutes"]
+  expect tab.texts(css("h1")) == ["Washing out almond and hazelnut costs Nonna Verde 80 minutes"]
   expect tab.texts(css(".day h2")) == ["Tuesday", "Wednesday", "Thursday", "Friday"]
   expect tab.count(css(".scoop")) == 23
 }

@@ -24,10 +24,11 @@ test "a pin in place holds the plan that an earlier pin made, through Undo, Redo
   sample = plan_shown(tab)
   pin(tab, "Amarena Cherry", "Wednesday")
   expect tab.texts(css(".left-out strong")) == ["Almond Granita", "Cookie Dough"]
-  expect tab.texts(css(".ledger td:last-child")) == ["169", "253", "196", "198", "202", "212"]
-  expect tab.texts(css("[data-day=friday] [aria-label*='Jane, 8:50–'] strong")) == ["Banana"]
+  expect tab.texts(css(".ledger td:last-child")) == ["197", "249", "165", "174", "234", "211"]
+  expect tab.texts(css("[data-day=friday] [aria-label*='Churn, 8:40–'] strong"))
+    == ["Dark Chocolate"]
   held = plan_shown(tab)
-  pin(tab, "Banana", "Friday")
+  pin(tab, "Dark Chocolate", "Friday")
   expect plan_shown(tab) == held
 
   for _ in 0..2 { tab.click("Undo") }

@@ -30,8 +30,10 @@ pub fn bills(order: [Batch], times: CleaningTimes) -> List<List<(Int, Int)>> {
     }
 
     traces = if cleaning == :wash { unwashed } else { unrinsed }
-    var bill =
-      traces.filter(it => cleaning_after(it.flavor, next) == cleaning).map(it => (it.id, 0))
+    var payers = traces.filter(it => cleaning_after(it.flavor, next) == cleaning)
+    with_allergens = payers.filter(it => it.flavor.allergens.size > 0)
+    if next is none and with_allergens.size > 0 { payers = with_allergens }
+    var bill = payers.map(it => (it.id, 0))
     for minute in 0..minutes_of(cleaning, times) { bill[minute % bill.size].1 += 1 }
     all.push(bill)
     unrinsed.clear()

@@ -9,10 +9,10 @@ test "the sample asks for more than fits, so that there's something to settle" {
 test "the sample has room for Banana, though it takes many moves to make it" {
   plan = Plan(sample_week())
   expect plan.left_out.map(note => note.request.batch.flavor.name)
-    == ["Amarena Cherry", "Butter Pecan"]
+    == ["Amarena Cherry", "Cookie Dough"]
 }
 
-expect Plan(sample_week()).schedule.accounts.map(it => it.total()) == [206, 261, 178, 219, 226, 165]
+expect Plan(sample_week()).schedule.accounts.map(it => it.total()) == [230, 269, 168, 175, 195, 218]
 
 test "Plain Jane can keep to Thursday, and Sol Sorbet to after 11:00, in every round" {
   janes = sample_week().open_days.filter(it => it.day != :thursday).map(it => away(it.day))

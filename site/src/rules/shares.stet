@@ -16,13 +16,28 @@ spec fn would_need(order: [Request], from: Int, to: Int) -> Cleaning {
   cleaning_between(order[from].batch.flavor, order[to].batch.flavor)
 }
 
-// A batch is a cause of the cleaning after the one at `last` if it would have needed that cleaning
-// even by itself, and hasn't been cleaned up after already.
-spec fn is_cause(order: [Request], batch: Int, last: Int) -> Bool {
+// The cleaning after the batch at `last` is due for this one too, if it would have needed that
+// cleaning even by itself, and hasn't been cleaned up after already.
+spec fn is_due_for(order: [Request], batch: Int, last: Int) -> Bool {
   cleaning = would_need(order, last, last + 1)
   would_need(order, batch, last + 1) == cleaning and every between in batch..last {
     Int(would_need(order, between, between + 1)) < Int(cleaning)
   }
+}
+
+spec fn lists_allergens(order: [Request], batch: Int) -> Bool {
+  order.get(batch) is some(request) and not request.batch.flavor.allergens.is_empty()
+}
+
+// A batch that lists no allergens is let off the closing wash, unless that leaves nobody to pay.
+spec fn is_let_off(order: [Request], batch: Int, last: Int) -> Bool {
+  last + 1 == order.size and not lists_allergens(order, batch) and any other in 0..=last {
+    is_due_for(order, other, last) and lists_allergens(order, other)
+  }
+}
+
+spec fn is_cause(order: [Request], batch: Int, last: Int) -> Bool {
+  is_due_for(order, batch, last) and not is_let_off(order, batch, last)
 }
 
 // Each cause of the cleaning has one share, in its own maker's name, and no other batch has any.
@@ -51,15 +66,33 @@ fn first_cause(order: [Request], last: Size) -> Size {
   claim result <= last
   claim every batch in 0..=last { is_cause(order, batch, last) == (batch >= result) }
 
+  first = first_due(order, last)
+  if last + 1 < order.size { return first }
+
+  // Between two washes, the batches that list no allergens can only come first.
+  for batch in first..=last {
+    if not order[batch].batch.flavor.allergens.is_empty() { return batch }
+  }
+
+  // The closing wash still has to be charged, so a run of nothing but sorbets shares it.
+  first
+}
+
+// The cleaning after the batch at `last` is due for the batches from this position to that one.
+fn first_due(order: [Request], last: Size) -> Size {
+  require last < order.size
+  claim result <= last
+  claim every batch in 0..=last { is_due_for(order, batch, last) == (batch >= result) }
+
   cleaning = cleaning_needed(order, last, last + 1)
   for earlier in reverse 0..last {
-    // Every batch that has been passed is a cause.
-    invariant every batch in earlier..=last { is_cause(order, batch, last) }
+    // It's due for every batch that has been passed.
+    invariant every batch in earlier..=last { is_due_for(order, batch, last) }
 
     prove every batch in 0..=earlier {
-      if is_cause(order, batch, last) { is_cause(order, earlier, last) }
+      if is_due_for(order, batch, last) { is_due_for(order, earlier, last) }
     } by {
-      causes_are_consecutive(order, batch, earlier, last)
+      is_due_from_then_on(order, batch, earlier, last)
     }
 
     was_cleaned = cleaning_needed(order, earlier, earlier + 1).covers(cleaning)
@@ -70,12 +103,12 @@ fn first_cause(order: [Request], last: Size) -> Size {
 }
 
 // This is why the search can stop at the first batch that's blameless.
-proof fn causes_are_consecutive(order: [Request], cause: Int, later: Int, last: Int) {
-  require 0 <= cause <= later <= last < order.size and is_cause(order, cause, last)
-  claim is_cause(order, later, last)
+proof fn is_due_from_then_on(order: [Request], earlier: Int, later: Int, last: Int) {
+  require 0 <= earlier <= later <= last < order.size and is_due_for(order, earlier, last)
+  claim is_due_for(order, later, last)
 
-  if cause < later {
-    causes_are_consecutive(order, cause, later - 1, last)
+  if earlier < later {
+    is_due_from_then_on(order, earlier, later - 1, last)
     needs_no_more(order, later, last)
   }
 }

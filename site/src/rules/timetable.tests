@@ -40,7 +40,24 @@ test "a rinse doesn't let a batch off the next wash" {
 }
 
 test "the closing wash is shared, to the minute, by the batches since the last one" {
-  expect bills([peanut, lemon, vanilla, chocolate]) == [[(0, 40)], [(1, 14), (2, 13), (3, 13)]]
+  expect bills([peanut, vanilla, vanilla, chocolate]) == [[(0, 40)], [(1, 14), (2, 13), (3, 13)]]
+}
+
+test "a batch with no allergens is let off the closing wash, and its odd minutes, but not a rinse" {
+  expect bills([peanut, lemon, vanilla, chocolate]) == [[(0, 40)], [(2, 20), (3, 20)]]
+  expect bills([lemon, cassis, vanilla, vanilla, chocolate])
+    == [[(1, 10)], [(2, 14), (3, 13), (4, 13)]]
+}
+
+test "only its allergens count, whatever it's called" {
+  almond_sorbet = Flavor { ..lemon, allergens: ["almond"] }
+  vegan_vanilla = Flavor { ..vanilla, allergens: [] }
+  expect bills([vegan_vanilla, almond_sorbet]) == [[(1, 40)]]
+}
+
+test "if no batch since the last wash has an allergen, they share the closing wash after all" {
+  expect bills([lemon, lemon, cassis]) == [[(0, 14), (1, 13), (2, 13)]]
+  expect bills([peanut, lemon, cassis]) == [[(0, 40)], [(1, 20), (2, 20)]]
 }
 
 test "a rinse is charged to the batches whose color would show" {

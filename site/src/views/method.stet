@@ -14,8 +14,10 @@ pub view Method(times: CleaningTimes) {
       <p>
         <b>"Who pays. "</b>
         "A cleaning is split evenly among the batches whose traces the next batch can’t have. "
-        "The closing wash is split among all those frozen since the last wash. Odd minutes go "
-        "to the earliest."
+        "The closing wash is split among those frozen since the last wash that list an allergen. "
+        "A batch that lists none pays nothing toward it, unless none of them lists one, and then "
+        "they all share it. It still pays for a rinse that its color causes. Odd minutes go to "
+        "the earliest that pay."
       </p>
       <p>
         <b>"Makers’ hours. "</b>

@@ -39,18 +39,18 @@ test "a day that can't hold the pin isn't offered, and says why" {
   expect tab.texts(css("main")) == before
 }
 
-test "promising Sweet Cream its Friday costs nobody a batch" {
+test "promising Vanilla Bean its Friday costs nobody a batch" {
   set_time_limit(2m)
   tab = open_tab("/")
   before = plan_shown(tab)
-  tab.click(scoop("Sweet Cream"))
+  tab.click(scoop("Vanilla Bean"))
   expect tab.texts(css("dialog li p"))[3] == "Nobody gains or loses."
   tab.click("Pin to Friday")
   expect plan_shown(tab) == before
   for batch in [
-    "Sweet Cream by Plain Jane, 8:00–8:40, pinned",
-    "Matcha by Kōri Kōri, 8:40–9:25",
-    "Sicilian Pistachio by Nonna Verde, 9:25–10:20",
+    "Vanilla Bean by Plain Jane, 8:00–8:50, pinned",
+    "Garden Mint by Plain Jane, 8:50–9:30",
+    "Peanut Butter Cup by Midnight Churn, 9:30–10:20",
   ] {
     expect tab.is_visible(batch)
   }
@@ -61,21 +61,21 @@ test "promising Sweet Cream its Friday costs nobody a batch" {
   tab.type("Name", "Jane")
   tab.click("Save")
   expect plan_shown(tab) == before.map(text => text.replace("Plain Jane", "Jane"))
-  expect tab.texts(css(".scoop:has(.tack) strong")) == ["Sweet Cream"]
+  expect tab.texts(css(".scoop:has(.tack) strong")) == ["Vanilla Bean"]
 }
 
 test "a pin that only changes the cleaning says who pays" {
   set_time_limit(2m)
   tab = open_tab("/")
   cleaning = css(".ledger td:nth-child(3)")
-  expect tab.texts(cleaning)[0] == "66" and tab.texts(cleaning)[2] == "18"
-  tab.click(scoop("Sweet Cream"))
+  expect tab.texts(cleaning)[0] == "90" and tab.texts(cleaning)[4] == "30"
+  tab.click(scoop("Vanilla Bean"))
   promise = "Everyone keeps their batches. "
-    + "Nonna Verde pays 11 minutes less for cleaning, and Sol Sorbet 8 more."
+    + "Nonna Verde pays 27 minutes less for cleaning, and Kōri Kōri 33 more."
   expect tab.texts(css("dialog li p"))[1] == promise
   tab.click("Pin to Wednesday")
-  expect tab.has_text(css(".toast"), "Sweet Cream is pinned to Wednesday. {promise}")
-  expect tab.texts(cleaning)[0] == "55" and tab.texts(cleaning)[2] == "26"
+  expect tab.has_text(css(".toast"), "Vanilla Bean is pinned to Wednesday. {promise}")
+  expect tab.texts(cleaning)[0] == "63" and tab.texts(cleaning)[4] == "63"
 }
 
 test "pinning by keyboard keeps her place" {

@@ -59,11 +59,12 @@ test "the keyboard can find who paid for a wash in an earlier round" {
 
 test "a pin in place doesn't show on the day that its batch had in an early round" {
   tab = open_tab("/")
-  tab.type("Round", "1")
-  pin(tab, "Sicilian Pistachio", "Friday")
-  expect tab.is_focused("Sicilian Pistachio by Nonna Verde, 9:25–10:20, pinned")
-  tab.type("Round", "1")
-  expect flavors_on(tab, "tuesday") == ["Sicilian Pistachio"] and tab.count(css(".tack")) == 0
+  tab.type("Round", "2")
+  pin(tab, "Vanilla Bean", "Friday")
+  expect tab.is_focused("Vanilla Bean by Plain Jane, 8:00–8:50, pinned")
+  tab.type("Round", "2")
+  expect flavors_on(tab, "tuesday") == ["Vanilla Bean", "Sicilian Pistachio"]
+    and tab.count(css(".tack")) == 0
   tab.click("Skip to the end")
   expect tab.count(css("[data-day=friday] .tack")) == 1
 }

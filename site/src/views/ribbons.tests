@@ -35,7 +35,7 @@ test "the ribbons are drawn to scale, on one clock, in each flavor's color" {
 }
 
 test "a shared wash lists each maker once, with all of their shares" {
-  tab = open_week(week_of([200], [[(lemon, 30), (pistachio, 30)], [(vanilla, 30)]]))
+  tab = open_week(week_of([200], [[(vanilla, 30), (pistachio, 30)], [(vanilla, 30)]]))
   expect tab.name_of(css(".wash")) == "Closing wash. Charged to Ann 27 min, Bo 13 min."
 }
 

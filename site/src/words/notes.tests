@@ -13,7 +13,7 @@ expect first_note(week_of([60, 99], [[(lemon, 60)]]))
 
 test "a note counts the wash that a batch would add, and says who got the last round" {
   expect first_note(week_of([150], [[(pistachio, 40), (peanut, 20)], [(lemon, 10), (lemon, 10)]]))
-    == "The last round went to Bo, who had then used 30 minutes to Ann’s 60. "
+    == "The last round went to Bo, who had then used 10 minutes to Ann’s 80. "
       + "This batch needs 20 minutes plus 40 of cleaning, and the nearest fit, Monday, is 10 short."
 }
 

@@ -11,9 +11,9 @@ expect outcome_of([100], "Pistachio", :monday)
 
 expect outcome_of([100], "Lemon", :monday) == "Nobody gains or loses."
 
-// Lemon leaves a wash that was shared 14, 13 and 13, and has one to itself.
+// Lemon leaves a wash that it was let off, and has to pay for the one on a day to itself.
 expect outcome_of([200, 70], "Lemon", :tuesday)
-  == "Everyone keeps their batches. Ann pays 26 minutes more for cleaning."
+  == "Everyone keeps their batches. Ann pays 40 minutes more for cleaning."
 
 // These are how many more minutes Ann, Bo, Cy and Di pay. The shifts come in reverse.
 fn who_pays_for(changes: [Int]) -> Text {
