@@ -39,7 +39,7 @@ The brief leaves these choices to the builder.
 - **Sequencing.** Of the orders that keep everyone's hours, a day of up to ten batches gets the one with least cleaning, then the earliest end, then the fewest allergens washed out. A longer day gets an estimate. Batches are moved and swapped between days while that helps. If that finds no room and fewer than ten are placed, every arrangement is tried. After the week's tenth batch, the whole week is shuffled for a while instead, which can miss a tight fit. The three batches with the best claim on a round get the longest search.
 - **Pins.** A pin holds a batch to a day. Pinning a batch to the day that it's on changes only the pin, and is never refused. Taking that pin out moves nothing either, unless the rounds have been played since, and nor does renaming a maker or a flavor. Every other change plays the rounds afresh, with all pins placed first and counted toward their makers' shares. A pin is refused if it can't fit, if its maker can't come that day, or if no order of that day's pins keeps everyone's hours, and so is an edit that would break one. The refusal names makers whose hours are enough to be in the way, and none that it needn't. If the pins are too long for the day anyway, it gives the minutes instead.
 - **Notes.** A note says if a batch's maker can't come on any open day, or if their hours couldn't hold it even alone. Otherwise it gives the nearest fit among the days where it could run alone, whether or not anyone has limits. If that day would hold it but for the makers' hours, it says whose, and gives no shortfall. The nearest fit and its shortfall go by minutes alone. If every note blames makers' hours, the headline doesn't blame the freezer's.
-- **Saving.** Only the week is saved, with a mark on each pin that was put in place since the rounds were played. They're played again without those pins, which gives the same plan, so the replay can show such a batch on another day at first. If they don't end with it on its day, because the save was edited or is from before sorbets were let off the closing wash, they're played with all pins first.
+- **Saving.** Only the week is saved, with a mark on each pin that was put in place since the rounds were played. They're played again without those pins, which gives the same plan, so the replay can show such a batch on another day at first. If they don't end with it on its day, because the save was edited or is from before sorbets were let off the closing wash, they're played with all pins first. Pins that were accepted before get a longer search than new ones, so that a tight day doesn't make a save unreadable.
 
 ## Limits
 

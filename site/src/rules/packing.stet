@@ -14,6 +14,8 @@ part shuffling
 part blaming
 part proofs/positions
 
+const most_fresh_searches = 20
+
 type Problem { week: Week, requests: List<Request>, sequencer: Sequencer, days: List<Opening> }
   claim every request in @requests { @week.lists(request) }
   claim every request: Request { @requests.count_of(request) == Int(@week.lists(request)) }
@@ -357,6 +359,30 @@ pub fn Packing.search_harder(edit self, day: Size) {
     most_searched: most_pins_searched_exactly,
     tries: tries_for_pins,
   )
+}
+
+// An estimate can get stuck short of an order that fits, so this starts it from other places. It
+// changes nothing unless it finds one.
+pub fn Packing.search_again(edit self, day: Size) {
+  claim @keeps_hours(day) or identical(self, old self)
+  claim @week() == old @week()
+  claim if old @is_sequenced() { @is_sequenced() }
+  claim every request: Request { @times_placed(request) == (old self).times_placed(request) }
+  claim every any_day: Size {
+    every request: Request {
+      @times_on(any_day, request) == (old self).times_on(any_day, request)
+    }
+  }
+
+  order = copy @orders[day]
+  for cut in 0..min(order.size, most_fresh_searches) {
+    var attempt = copy self
+    attempt.orders[day] = order[cut..] + order[..cut]
+    attempt.search_harder(day)
+    if attempt.overruns(day) { continue }
+    self = attempt
+    return
+  }
 }
 
 // Moves and swaps unpinned batches between days, until no one trade would help.

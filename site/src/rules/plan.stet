@@ -125,14 +125,15 @@ pub fn Plan.new(take week: Week) -> Plan fails PinRefusal {
   claim if fails PinRefusal(refusal) { refusal.is_true_of((old week).with_pins_first()) }
 
   if week.as_played() != week and play_as_before(week) is some(plan) { return plan }
-  play_afresh(week)
+  play_afresh(week, is_accepted: true)
 }
 
-// It's none if the rounds don't put a batch where it's pinned, as in a save that's been edited.
+// It's none if the rounds don't put a batch where it's pinned, as in a save that's been edited, or
+// that's from when cleaning was shared differently.
 fn play_as_before(week: Week) -> Plan? {
   claim if result is some(plan) { plan.week == week }
 
-  plan = play_afresh(week.as_played()) catch _ { return none }
+  plan = play_afresh(week.as_played(), is_accepted: true) catch _ { return none }
   prove identical(plan.week.as_played(), week.as_played())
   are_pins_kept = week.requests().all(request => {
     request.batch.pin is not some(day) or plan.schedule.runs(request.as_played(), day)
@@ -141,12 +142,14 @@ fn play_as_before(week: Week) -> Plan? {
   if are_pins_kept { Plan { ..plan, week } } else { none }
 }
 
-fn play_afresh(entered: Week) -> Plan fails PinRefusal {
+// If the week was accepted before, its pins are known to fit, and a refusal would lose it. So they
+// get a longer search than a new pin or an edit has time for.
+fn play_afresh(entered: Week, is_accepted: Bool = false) -> Plan fails PinRefusal {
   claim if succeeds { result.week == entered.with_pins_first() }
   claim if fails PinRefusal(refusal) { refusal.is_true_of(entered.with_pins_first()) }
 
   week = entered.with_pins_first()
-  packing = pack_pins(week)
+  packing = pack_pins(week, is_accepted)
   rounds = play_rounds(packing, week.requests().filter(request => request.batch.pin is none))
   left_out = rounds.waiting.map(request => explain(request, rounds, week))
   prove left_out.map(note => note.request) == rounds.waiting
@@ -226,11 +229,11 @@ pub fn plan_without_pins(take week: Week) -> Plan {
 }
 
 pub fn pins_fit(week: Week) -> Bool {
-  _ = pack_pins(week) catch _ { return false }
+  _ = pack_pins(week, is_accepted: false) catch _ { return false }
   true
 }
 
-fn pack_pins(week: Week) -> Packing fails PinRefusal {
+fn pack_pins(week: Week, is_accepted: Bool) -> Packing fails PinRefusal {
   claim if fails PinRefusal(refusal) { refusal.is_true_of(week) }
   claim if succeeds {
     result.week() == week and result.keeps_pins() and result.is_sequenced()
@@ -260,6 +263,7 @@ fn pack_pins(week: Week) -> Packing fails PinRefusal {
     invariant has_the_pins_among(requests, packing, week)
 
     if packing.overruns(position) { packing.search_harder(position) }
+    if is_accepted and packing.overruns(position) { packing.search_again(position) }
     if not packing.overruns(position) { continue }
     needed = packing.least_minutes(position)
     prove pins_take_at_least(needed, position, week)

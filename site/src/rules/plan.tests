@@ -475,6 +475,7 @@ test "a day that's just full with thirteen pins can be reordered, or lose one" {
   for request in full.requests() { expect plan.with_pin(request.batch.id, none) succeeds }
   full.makers[0].batches.reverse()
   full.makers[full.makers.size - 1].batches.reverse()
+  expect pins_fit(full)
   expect Plan(full) succeeds
 }
 
