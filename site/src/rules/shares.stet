@@ -123,6 +123,26 @@ proof fn needs_no_more(order: [Request], batch: Int, last: Int) {
   if batch < last { needs_no_more(order, batch + 1, last) }
 }
 
+// If the batch at `soiling` leaves an allergen for the closing wash, it's among those that pay, and
+// they all have one.
+pub proof fn closing_wash_spares_sorbets(shares: [Share], order: [Request], soiling: Int) {
+  spec last = order.size - 1
+
+  require go_to_the_causes(shares, order, last)
+  require 0 <= soiling <= last and not order[soiling].batch.flavor.allergens.is_empty()
+  require every between in soiling..last {
+    cleaning_between(order[between].batch.flavor, order[between + 1].batch.flavor) != :wash
+  }
+
+  claim 0 <= order.size - shares.size <= soiling
+  claim every batch in (order.size - shares.size)..=last {
+    not order[batch].batch.flavor.allergens.is_empty()
+  }
+
+  prove is_due_for(order, soiling, last) and lists_allergens(order, soiling)
+  prove is_cause(order, soiling, last)
+}
+
 // The minutes that don't divide evenly go to the earliest batches, one each.
 fn split_evenly(minutes: Size, causes: [Request]) -> List<Share> {
   require not causes.is_empty()

@@ -2,7 +2,7 @@
 // the waits that it needs, so that no mistake in a search can make a day unsafe or too long, or
 // call a maker in when they can't come.
 import ./flavor { Cleaning, Flavor, cleaning_between }
-import ./shares { Share, cleaning_needed, go_to_the_causes, share_out }
+import ./shares { Share, cleaning_needed, closing_wash_spares_sorbets, go_to_the_causes, share_out }
 import ./week { CleaningTimes, Hours, Request }
 import ./windows { Window, can_be_there }
 
@@ -224,4 +224,29 @@ pub proof fn nobody_pays_for_anothers_allergen(day: Timetable, at: Size, payer: 
   spec cause = day.slots[at + 1 - day.slots[at].shares.size + payer].request
   prove cause.maker == day.slots[at].shares[payer].maker
   prove cleaning_between(cause.batch.flavor, day.slots[at + 1].request.batch.flavor) == :wash
+}
+
+// The sorbet makers' grievance: a batch with no allergens has no share of the closing wash if any
+// batch since the last wash has one. That batch does have a share. The shares are those of the
+// day's last batches, in order.
+pub proof fn no_sorbet_pays_to_close_after_an_allergen(day: Timetable, soiling: Size, payer: Size) {
+  spec last = day.slots.size - 1
+
+  require soiling <= last and not day.slots[soiling].request.batch.flavor.allergens.is_empty()
+  require every between in soiling..last { day.slots[between].cleaning != :wash }
+  require payer < day.slots[last].shares.size
+
+  spec first = day.slots.size - day.slots[last].shares.size
+  claim 0 <= first <= soiling
+  claim day.slots[last].shares[payer].batch_id == day.slots[first + payer].request.batch.id
+  claim not day.slots[first + payer].request.batch.flavor.allergens.is_empty()
+
+  prove every between in soiling..last {
+    cleaning_between(day.order()[between].batch.flavor, day.order()[between + 1].batch.flavor)
+      != :wash
+  } by {
+    prove day.slots[between].cleaning != :wash
+  }
+
+  proof closing_wash_spares_sorbets(day.slots[last].shares, day.order(), soiling)
 }
