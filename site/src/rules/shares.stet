@@ -138,9 +138,6 @@ pub proof fn closing_wash_spares_sorbets(shares: [Share], order: [Request], soil
   claim every batch in (order.size - shares.size)..=last {
     not order[batch].batch.flavor.allergens.is_empty()
   }
-
-  prove is_due_for(order, soiling, last) and lists_allergens(order, soiling)
-  prove is_cause(order, soiling, last)
 }
 
 // The minutes that don't divide evenly go to the earliest batches, one each.

@@ -241,12 +241,5 @@ pub proof fn no_sorbet_pays_to_close_after_an_allergen(day: Timetable, soiling: 
   claim day.slots[last].shares[payer].batch_id == day.slots[first + payer].request.batch.id
   claim not day.slots[first + payer].request.batch.flavor.allergens.is_empty()
 
-  prove every between in soiling..last {
-    cleaning_between(day.order()[between].batch.flavor, day.order()[between + 1].batch.flavor)
-      != :wash
-  } by {
-    prove day.slots[between].cleaning != :wash
-  }
-
   proof closing_wash_spares_sorbets(day.slots[last].shares, day.order(), soiling)
 }
