@@ -43,7 +43,7 @@ The brief leaves these choices to the builder.
 
 ## Limits
 
-The owner has accepted these, and the figures for makers' hours.
+The owner has accepted these, and the figures for makers' hours. One of those has since gone from four weeks in 30 to six, as "What's only tested" explains.
 
 - **The search for room can miss a tight fit.** About one crowded week in thirteen, at the sample's size, leaves out a batch that could fit. The page doesn't respond while it searches, so the search is to get no slower. Where makers' hours cut in, it shuffles for half as many steps or fewer, to stay within a second. The figures are under "What's only tested".
 - **A day with over sixteen pins has an estimated order,** and there's no limit on pins. So a pin that could fit, an edit, or even an unpinning might be refused, though no test has found one. Pinning a batch where it is and **Unpin all** always work.
@@ -60,6 +60,7 @@ These hold for every input, whenever planning finishes. That it always does, wit
 - **No batch is frozen when its maker can't be there, pinned or not, in any round of the replay** (plan.stet). Each starts as early as its order allows, and its cleaning follows at once and in full, whatever wait comes next (timetable.stet).
 - **The minutes charged to makers add up exactly to freezing plus cleaning.** Each maker is charged for just their own batches and their own shares of cleaning (schedule.stet).
 - **A cleaning is charged to just the batches that caused it,** in shares that differ by a minute at most (shares.stet, timetable.stet). So nobody pays toward a wash between two batches unless they froze an allergen that the second one lacks.
+- **A batch that lists no allergens pays nothing toward a closing wash if any batch since the last wash lists one,** and each of those that do has a share (timetable.stet). If none does, they all share it (shares.stet).
 - **A day's batches and cleaning don't overlap, and are within its hours** (timetable.stet). The freezer's hours and the makers' are checked each time that a day is laid out, and it's proved that no day gets past that check. That the search never proposes one that breaks them is only tested.
 - **A pinned batch is frozen on its day, however it was pinned, and a pin or an edit that's refused leaves the plan exactly as it was** (plan.stet).
 - **Pinning a batch where it is, or taking such a pin out before the rounds are next played, is never refused, and changes no time, charge, note or round** (plan.stet). That a reload or a new name gives the same plan, and that every other change plays the rounds afresh, is only tested.
@@ -67,7 +68,7 @@ These hold for every input, whenever planning finishes. That it always does, wit
 - **Each day of up to ten batches in a finished plan has the least cleaning of any order that keeps everyone's hours, and of those the earliest end** (plan.stet, timetable.stet). Further ties are only tested. That says nothing of how batches are divided among the days.
 - **A turn goes to the maker who has used least,** or the first listed if they tie, among those with a batch that fits, and to their favorite such batch (turns.stet). Each round records the charges that the one before left (rounds.stet). That each round's winner is picked by that rule and those charges is only tested, and so is finding what fits. A planner that found no room for any unpinned batch would meet every claim.
 
-The proofs begin with the week that's passed to the planner, so the forms, clicks and saves that make it are only tested. An open form's allergens are proved to merge with another tab's without losing either's change (merging.stet), but that the form does so is only tested. Which colors need a rinse, and who gets a cleaning's odd minutes, are only tested too.
+The proofs begin with the week that's passed to the planner, so the forms, clicks and saves that make it are only tested. An open form's allergens are proved to merge with another tab's without losing either's change (merging.stet), but that the form does so is only tested. Which colors need a rinse, who gets a cleaning's odd minutes, and which day a note names are only tested too.
 
 ## What's only tested
 
@@ -75,7 +76,8 @@ model.tests has the rules again, written the slow way, with none of the planner'
 
 - each batch's start, its cleaning, and who pays how much, after every round;
 - each day's length and each refused pin, against every order of up to ten batches;
-- with limits, each day's order down to its ties, each note's nearest fit, and whose hours a note or a refusal names;
+- each note's nearest fit;
+- with limits, each day's order down to its ties, and whose hours a note or a refusal names;
 - each turn, including ties and a maker's own choices, and the round that each note names;
 - each "it doesn't fit". For a week's first ten batches that's against every arrangement, and after those, against slotting the batch into a day as it stands.
 
@@ -85,15 +87,17 @@ With limits, none of 100 weeks of thirteen batches misses room either. Of 30 wee
 
 Runs of pins, unpinnings, new names and other edits are compared with a model of when the rounds are played afresh, and each plan is saved and read back.
 
+Three saves from before sorbets were let off, with pins in place that the rounds no longer reach, open with their pins. That every such save does isn't proved, since a long day's order is an estimate. In a trial of some 9,400 long weeks with limits, each pinned in full by the old rule, 32 needed the longer search, and none was lost.
+
 Days of 11 to 16 batches are compared with the exact search, and days that are full with 17 to 26 pins are reordered, and lose each batch in turn.
 
 Examples check the rinses, the headline, the notes' words, and who gains or loses.
 
-Nothing that the page draws is proved. Page tests read back the ribbons, waits, bars, totals and run sheet of a week that was planned by hand, and try the forms, dragging, Undo, and two tabs at once. They check that a pin does what its preview said, where the focus goes, that the menu asks first, that no message covers a dialog, that each batch and wait has a whole label or a caption, and that the bars are long enough on A4. Whether a label fits is estimated for Helvetica and Arial. That a time field shows all of AM or PM at 390 pixels was only checked by eye.
+Nothing that the page draws is proved. Page tests read back the ribbons, waits, bars, totals and run sheet of a week that was planned by hand, and try the forms, dragging, Undo, and two tabs at once. They follow a sorbet's shares through the totals, the replay, a note, a preview and the run sheet. They check that a pin does what its preview said, where the focus goes, that the menu asks first, that no message covers a dialog, that each batch and wait has a whole label or a caption, and that the bars are long enough on A4. Whether a label fits is estimated for Helvetica and Arial. That a time field shows all of AM or PM at 390 pixels was only checked by eye.
 
 In Chromium, the sample is planned in about 0.15 s, and a pin's preview, which plans it once for each day that the batch could move to, takes up to 0.6 s. With 100 batches competing for the same hours, those are about 0.6 s and 2.5 s. With 100 crowded into seven days, they're about 1 s and 7 s.
 
-With limits for everyone, none of some 200 weeks of 25 batches took over 0.7 s to load, and the sample's previews took about 1 s. With 100 batches, loading and a preview take about 1 s and 2 s over four days, and 4 s and 15 s over seven. No test checks these times.
+With limits for everyone, none of some 200 weeks of 25 batches took over 0.7 s to load, and the sample's previews took about 1 s. With 100 batches, loading and a preview take about 1 s and 2 s over four days, and 4 s and 15 s over seven. No test checks these times. They're from before sorbets were let off, but planning's counted work is about the same, and less for the sample.
 
 ## The code
 

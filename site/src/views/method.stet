@@ -15,9 +15,9 @@ pub view Method(times: CleaningTimes) {
         <b>"Who pays. "</b>
         "A cleaning is split evenly among the batches whose traces the next batch can’t have. "
         "The closing wash is split among those frozen since the last wash that list an allergen. "
-        "A batch that lists none pays nothing toward it, unless none of them lists one, and then "
-        "they all share it. It still pays for a rinse that its color causes. Odd minutes go to "
-        "the earliest that pay."
+        "A batch that lists none pays nothing toward it, but still pays for a rinse that its color "
+        "causes. If only such batches have run since the last wash, they share the closing wash, "
+        "since there’s nobody else to charge. Odd minutes go to the earliest that pay."
       </p>
       <p>
         <b>"Makers’ hours. "</b>
