@@ -46,29 +46,31 @@ The brief leaves these choices to the builder.
 The owner has accepted these, and the figures for makers' hours. One of those has since gone from four weeks in 30 to six, as "What's only tested" explains.
 
 - **The search for room can miss a tight fit.** About one crowded week in thirteen, at the sample's size, leaves out a batch that could fit. The page doesn't respond while it searches, so the search is to get no slower. Where makers' hours cut in, it shuffles for half as many steps or fewer, to stay within a second. The figures are under "What's only tested".
-- **A day with over sixteen pins has an estimated order,** and there's no limit on pins. So a pin that could fit, an edit, or even an unpinning might be refused, though no test has found one. Pinning a batch where it is and **Unpin all** always work.
+- **A day with over sixteen pins has an estimated order,** and there's no limit on pins. So that day can wrongly refuse an edit, an unpinning, or a pin on any day. Since this was accepted, it has been seen with 20 pins around makers' hours (REVIEWS.md). Pinning a batch where it is and **Unpin all** always work.
 - **Where a pinned maker's hours cut into a day, refusals are exact only up to ten pins.** Past that, the same goes as past sixteen.
 - **A nut that goes last pays the same share of the closing wash as the plain milk flavors before it,** since they'd need that wash too. So of two nuts on a day, the first may pay for a whole wash, and the other for a small part of one.
 - **There's no backup.** The week's only copy is in the browser, which can lose the last minute's changes if it's killed.
 
 ## What's proved
 
-These hold for every input, whenever planning finishes. That it always does, without a panic, is only tested. The claims are in site/src/rules, and those on `Plan` in plan.stet are the place to start.
+These hold for every week that reaches the planner, whenever planning finishes. That it always finishes, without a panic, is only tested. So are the forms, clicks and saves that make the week, and all that the page draws or says of the plan. In particular, the washes go by the allergens that were saved, and REVIEWS.md has a way to save a wrong one.
+
+The claims are in site/src/rules, and those on `Plan` in plan.stet are the place to start.
 
 - **A plan is for the week that was entered.** Its days, hours, cleaning times, makers' limits and batches are that week's, in every round of the replay too, apart from the pins that came after the rounds. Each batch is either frozen once or has one note (plan.stet).
 - **A batch never follows one that has an allergen it lacks without a full wash between them,** however many batches come in between. A day's last batch is followed by a wash, there are no other washes, and each gets its full time (timetable.stet).
 - **No batch is frozen when its maker can't be there, pinned or not, in any round of the replay** (plan.stet). Each starts as early as its order allows, and its cleaning follows at once and in full, whatever wait comes next (timetable.stet).
 - **The minutes charged to makers add up exactly to freezing plus cleaning.** Each maker is charged for just their own batches and their own shares of cleaning (schedule.stet).
-- **A cleaning is charged to just the batches that caused it,** in shares that differ by a minute at most (shares.stet, timetable.stet). So nobody pays toward a wash between two batches unless they froze an allergen that the second one lacks.
+- **A cleaning is charged to just the batches that caused it,** as "Shared washes" describes, and those batches pay the same to within a minute (shares.stet, timetable.stet). So nobody pays toward a wash between two batches unless they froze an allergen that the second one lacks.
 - **A batch that lists no allergens pays nothing toward a closing wash if any batch since the last wash lists one,** and each of those that do has a share (timetable.stet). If none does, they all share it (shares.stet).
-- **A day's batches and cleaning don't overlap, and are within its hours** (timetable.stet). The freezer's hours and the makers' are checked each time that a day is laid out, and it's proved that no day gets past that check. That the search never proposes one that breaks them is only tested.
-- **A pinned batch is frozen on its day, however it was pinned, and a pin or an edit that's refused leaves the plan exactly as it was** (plan.stet).
+- **A day's batches and cleaning don't overlap, and are within its hours** (timetable.stet). Each day is checked against the freezer's hours and the makers' as it's laid out, so one that breaks them never gets into a plan. It would stop the planning instead, and that this never happens is only tested.
+- **In the finished plan, a pinned batch is frozen on its day, however it was pinned. A pin or an edit that's refused leaves the plan exactly as it was** (plan.stet).
 - **Pinning a batch where it is, or taking such a pin out before the rounds are next played, is never refused, and changes no time, charge, note or round** (plan.stet). That a reload or a new name gives the same plan, and that every other change plays the rounds afresh, is only tested.
-- **A pin is refused only if its day is closed, a pinned maker can't come, or no order of that day's pins fits** (plan.stet). The last holds for up to sixteen pins on a day, or ten if a pinned maker's hours cut into it. Whose hours are named when no order fits is only tested.
+- **A pin or an edit is refused only if some day couldn't then hold its pins:** it's closed, a pinned maker can't come, or no order of them fits (plan.stet). The last is proved only while every day has at most sixteen pins, or ten if a pinned maker's hours cut into it. One day with more can wrongly refuse a change anywhere in the week. Whose hours are named when no order fits is only tested.
 - **Each day of up to ten batches in a finished plan has the least cleaning of any order that keeps everyone's hours, and of those the earliest end** (plan.stet, timetable.stet). Further ties are only tested. That says nothing of how batches are divided among the days.
-- **A turn goes to the maker who has used least,** or the first listed if they tie, among those with a batch that fits, and to their favorite such batch (turns.stet). Each round records the charges that the one before left (rounds.stet). That each round's winner is picked by that rule and those charges is only tested, and so is finding what fits. A planner that found no room for any unpinned batch would meet every claim.
+- **Given the charges and which batches fit, the rule for a turn picks the maker who has used least,** or the first listed if they tie, and their favorite batch that fits (turns.stet). Each round records the charges that the one before left (rounds.stet). That the rounds follow this rule with those charges is only tested, and so is finding what fits. So nothing proves that a batch with room gets a place, and sometimes it doesn't (see "Limits").
 
-The proofs begin with the week that's passed to the planner, so the forms, clicks and saves that make it are only tested. An open form's allergens are proved to merge with another tab's without losing either's change (merging.stet), but that the form does so is only tested. Which colors need a rinse, who gets a cleaning's odd minutes, and which day a note names are only tested too.
+The rule that merges an open form's allergens with another tab's is proved to lose neither's change (merging.stet), and that the form uses it is tested. Which colors need a rinse, who gets a cleaning's odd minutes, and which day a note names are only tested.
 
 ## What's only tested
 
