@@ -2,6 +2,7 @@
 import json
 import test_tabs { BrowserTab, css, open_tab, role }
 import ./rules/examples { cassis, chocolate, lemon, peanut, pistachio, vanilla, week_of }
+import ./rules/flavor { Flavor }
 import ./rules/week { Week }
 
 // This is small enough to plan by hand. Monday has 240 minutes, and Tuesday has 75.
@@ -21,6 +22,14 @@ pub fn small_week() -> Week {
   )
 }
 
+// Monday is open from 8:00 to 12:00. Custard follows Peanut Butter with a rinse, so Ann is charged
+// 70 and Bo 60.
+pub fn two_batch_week() -> Week {
+  peanut_butter = Flavor { name: "Peanut Butter", color: :tan, allergens: ["milk"] }
+  custard = Flavor { name: "Custard", color: :cream, allergens: ["milk", "egg"] }
+  week_of([240], [[(peanut_butter, 40)], [(custard, 40)]])
+}
+
 pub fn open_week(week: Week) -> BrowserTab {
   tab = open_tab("/")
   tab.store(:local, "week", json.encode(week))
@@ -34,6 +43,8 @@ pub fn flavors_on(tab: BrowserTab, day: Str) -> List<Text> {
 
 // Each maker's name, and their minutes of freezing, of cleaning and in all.
 pub fn ledger_lines(tab: BrowserTab) -> List<Text> { table_lines(tab, ".ledger", 4, " ") }
+
+pub fn totals(tab: BrowserTab) -> List<Text> { tab.texts(css(".ledger td:last-child")) }
 
 pub fn table_lines(tab: BrowserTab, section: Str, columns: Size, separator: Str) -> List<Text> {
   cells = tab.texts(css("{section} tbody td"))

@@ -1,5 +1,5 @@
-import test_tabs { css, role }
-import ../pages { flavors_on, open_week, scoop, small_week }
+import test_tabs { BrowserTab, css, role }
+import ../pages { flavors_on, open_week, scoop, small_week, totals, two_batch_week }
 import ../words/phrases { listed }
 
 with test_tabs
@@ -92,4 +92,46 @@ test "a suggestion is taken if it's picked, by the arrow keys or a click" {
   tab.click(role(:option, "walnut"))
   tab.press_in("Flavor", "enter")
   expect tab.texts(css(".wish small"))[1] == "30 min · pistachio and walnut"
+}
+
+fn click_in_allergens(tab: BrowserTab) {
+  tab.click("Edit Peanut Butter")
+  tab.click(css("#allergens"))
+}
+
+// Enter may have saved the form already.
+fn press_enter_and_save(tab: BrowserTab) {
+  tab.press("enter")
+  if tab.count(css("dialog")) > 0 { tab.click("Save") }
+}
+
+test "Enter after pasted allergens adds no other, so the wash isn't lost" {
+  tab = open_week(two_batch_week())
+  click_in_allergens(tab)
+  tab.paste(css("#allergens"), "peanut, soy")
+  press_enter_and_save(tab)
+  expect tab.texts(css(".wish small"))[0] == "40 min · milk, peanut and soy"
+  expect tab.count(css(".gap.wash")) == 2 and totals(tab) == ["80", "80"]
+}
+
+test "nor does Enter after a comma" {
+  tab = open_week(two_batch_week())
+  click_in_allergens(tab)
+  tab.type(css("#allergens"), "peanut,")
+  press_enter_and_save(tab)
+  expect tab.texts(css(".wish small"))[0] == "40 min · milk and peanut"
+  expect totals(tab) == ["80", "80"]
+}
+
+test "Enter in the empty field adds nothing, and doesn't bring back what was erased" {
+  tab = open_week(two_batch_week())
+  click_in_allergens(tab)
+  press_enter_and_save(tab)
+  expect tab.texts(css(".wish small"))[0] == "40 min · milk" and totals(tab) == ["70", "60"]
+
+  click_in_allergens(tab)
+  for _ in 0..5 { tab.press("backspace") }
+  expect tab.value(css("#allergens")) == ""
+  press_enter_and_save(tab)
+  expect tab.texts(css(".wish small"))[0] == "40 min · no allergens" and totals(tab) == ["50", "80"]
 }
