@@ -1,3 +1,4 @@
+import random
 import test_tabs { BrowserTab, css, role }
 import ../pages { flavors_on, open_week, scoop, small_week, totals, two_batch_week }
 import ../words/phrases { listed }
@@ -134,4 +135,62 @@ test "Enter in the empty field adds nothing, and doesn't bring back what was era
   expect tab.value(css("#allergens")) == ""
   press_enter_and_save(tab)
   expect tab.texts(css(".wish small"))[0] == "40 min · no allergens" and totals(tab) == ["50", "80"]
+}
+
+type Gesture =
+  | enter
+  | typing(ending: Text)
+  | pasting
+  | clicking
+  | arrowing
+  | erasing
+  | removing
+  | leaving
+
+const gestures: List<Gesture> = [
+  :enter, :typing("enter"), :typing(","), :typing("tab"), :pasting, :clicking, :arrowing, :erasing,
+  :removing, :leaving,
+]
+
+// Makes the gesture, and has `meant` follow what she meant by it. `name` isn't on the batch yet.
+fn Gesture.make(self, tab: BrowserTab, name: Text, edit meant: List<Text>) {
+  field = css("#allergens")
+  tab.click(field)
+  match self {
+    :enter => tab.press("enter")
+    :typing(ending) => {
+      tab.type(field, name)
+      tab.press(ending)
+    }
+    :pasting => tab.paste(field, "{name}, ")
+    :clicking => tab.click(role(:option, name))
+    :arrowing => {
+      tab.press("up")
+      while tab.texts(css("[role=option][aria-selected=true]")) != [name] { tab.press("down") }
+      tab.press("enter")
+    }
+    :erasing => for _ in 0..=(meant.pop() else "").size { tab.press("backspace") }
+    :removing => if meant.pop() is some(last) { tab.click("Remove: {last}") }
+    :leaving => tab.focus("Flavor")
+  }
+
+  if self is :typing(_) | :pasting | :clicking | :arrowing { meant.push(name) }
+}
+
+test "a batch lists just the allergens that she entered or left on it, whatever she presses" {
+  set_time_limit(4m)
+  var rng = random.new(each(1, 2, 3)), meant: List<Text> = ["milk"]
+  tab = open_week(two_batch_week())
+  for gesture in rng.sample(gestures, gestures.size) {
+    tab.click("Edit Peanut Butter")
+    for next in [gestures[rng.below(gestures.size)], gesture] {
+      if tab.count(css("dialog")) == 0 { tab.click("Edit Peanut Butter") }
+      unused = common_allergens.filter(name => not meant.has(name))
+      next.make(tab, unused[rng.below(unused.size)], edit meant)
+    }
+
+    press_enter_and_save(tab)
+    expected = if meant.is_empty() { "no allergens" } else { listed(meant) }
+    expect tab.texts(css(".wish small"))[0] == "40 min · {expected}"
+  }
 }
