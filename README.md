@@ -18,6 +18,7 @@ Who should pay a closing wash when no batch since the last wash lists an allerge
 It opens on six invented makers. **Start with your own** clears them.
 
 - **Enter the requests** under the graphic, each with its minutes, color and allergens, and drag them into order of preference. **Hours and cleaning** sets the open days.
+- **An allergen is added** only if it's typed or pasted, clicked in the list, or reached by the arrow keys and entered. The list starts with what's been typed, or else with "Nothing to add", so that's all that Enter takes.
 - **Say when a maker can come** in their form. Each open day is any time, can't come, or one stretch, of which only the part within the freezer's hours counts. Their card shows these limits, which outlast a closed day and **Start next week**. A closed day's limit can't be changed until it reopens.
 - **Pin a batch** by clicking it, which previews who would gain or lose on each day, or by dragging it onto a day. If only the cleaning would change, it names the makers whose shares would fall and rise most. After the dialog, the focus is on that batch, or on its Pin button if it's left out.
 - A batch that's too narrow for its flavor and maker gets a number, and a caption under its ribbon, in print too. On a phone it's stretched to hold them instead, so it isn't to scale.
@@ -53,7 +54,7 @@ The owner has accepted these, and the figures for makers' hours. One of those ha
 
 ## What's proved
 
-These hold for every week that reaches the planner, whenever planning finishes. That it always finishes, without a panic, is only tested. So are the forms, clicks and saves that make the week, and all that the page draws or says of the plan. In particular, the washes go by the allergens that were saved, and REVIEWS.md has a way to save a wrong one.
+These hold for every week that reaches the planner, whenever planning finishes. That it always finishes, without a panic, is only tested. So are the forms, clicks and saves that make the week, and all that the page draws or says of the plan. In particular, the washes go by the allergens that were saved, and it's only tested that those are the ones that she entered.
 
 The claims are in site/src/rules, and those on `Plan` in plan.stet are the place to start.
 

@@ -84,8 +84,18 @@ view AllergenField(edit allergens: List<Text>) {
   live in_use = creamery.current.week.requests().flat_map(it => it.batch.flavor.allergens)
   live matches = tidy_allergens(common_allergens + @in_use).filter(name => name.contains(@search))
 
-  // Enter takes the first one that isn't chosen yet, so that can only be what was typed.
-  live offered = if @allergens.has(@search) { [] } else { tidy_allergens([@search] + @matches) }
+  // Enter takes the first one that isn't chosen yet, so that can only be what was typed, even if
+  // that's nothing.
+  live typed = combobox.Option {
+    value: @search,
+    label: if @search.is_empty() { "Nothing to add" } else { @search },
+  }
+
+  live offered: List<combobox.Option> = if @allergens.has(@search) {
+    []
+  } else {
+    [@typed] + options(@matches.filter(name => name != @search))
+  }
 
   <div class="allergens">
     <label for="allergens">"Allergens"</label>
@@ -93,7 +103,7 @@ view AllergenField(edit allergens: List<Text>) {
       id="allergens"
       allows_custom={true}
       chosen={options(@allergens)}
-      options={options(@offered)}
+      options={@offered}
       on.search={@search = unicode.lower(unicode.trim(value))}
       on.change={@allergens = tidy_allergens(value.map(option => option.value))}
     />
