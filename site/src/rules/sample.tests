@@ -1,5 +1,6 @@
-import ./examples { away, limited, oclock, only }
+import ./examples { away, limited, oclock, only, vanilla }
 import ./plan { Plan }
+import ./week { Limit, Weekday }
 
 test "the sample asks for more than fits, so that there's something to settle" {
   expect sample_week().is_consistent()
@@ -29,4 +30,35 @@ test "Plain Jane can keep to Thursday, and Sol Sorbet to after 11:00, in every r
       }
     }
   }
+}
+
+fn sample_with_dee(limit_on: fn(Weekday) -> Limit?, batches: Size, minutes: Minutes) -> Week {
+  var entered = sample_week()
+  dee = entered.add_maker("Dee")
+  entered.makers[6].limits = entered.open_days.filter_map(hours => limit_on(hours.day))
+  for _ in 0..batches { entered.add_batch(dee, vanilla, minutes) }
+  entered
+}
+
+fn expect_the_samples_plan(entered: Week) {
+  (plan, sample) = (Plan(entered), Plan(sample_week()))
+  expect plan.schedule.slots().map(slot => (slot.request.batch.id, slot.start))
+    == sample.schedule.slots().map(slot => (slot.request.batch.id, slot.start))
+  expect plan.schedule.accounts[..6].map(it => it.total()) == [230, 269, 168, 175, 195, 218]
+}
+
+test "a maker who's away all week costs nobody a batch" {
+  expect_the_samples_plan(sample_with_dee(day => away(day), each(1, 2, 3), 40))
+}
+
+test "nor does one whose hours are too short, or whose batches are too long for any day" {
+  expect_the_samples_plan(sample_with_dee(day => only(day, oclock(8, 0), oclock(8, 30)), 2, 40))
+  expect_the_samples_plan(sample_with_dee(_ => none, 2, 400))
+}
+
+test "nor do Plain Jane's first two choices, if they're too long for any day" {
+  var entered = sample_week()
+  for _ in 0..2 { entered.add_batch(entered.makers[1].id, vanilla, 400) }
+  entered.makers[1].batches.sort_by(batch => batch.minutes != 400)
+  expect_the_samples_plan(entered)
 }
