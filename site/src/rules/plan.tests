@@ -790,3 +790,48 @@ test "without limits too, the nearest fit is a day where the batch could run alo
   set_time_limit(2m)
   expect_nearest_fits(crowded_plan(seed, 3 + Int(seed) % 6))
 }
+
+// Lists a few more batches anywhere. Each is too long for every day, or is for a new maker who
+// can't come, or not for long enough.
+fn with_hopeless_batches(take entered: Week, seed: u32) -> Week {
+  var rng = random.stream(seed, 7)
+  dee = entered.add_maker("Dee")
+  var newcomer = entered.makers.remove(entered.makers.size - 1)
+  for hours in entered.open_days {
+    too_short = only(hours.day, hours.opens, hours.opens + rng.between(1, 19))
+    newcomer.limits.push(if rng.chance(0.5) { away(hours.day) } else { too_short })
+  }
+
+  entered.makers.insert(rng.below(entered.makers.size + 1), newcomer)
+  longest = entered.open_days.map(hours => hours.minutes()).max() else 0
+  for _ in 0..rng.between(1, 6) {
+    id = entered.makers[rng.below(entered.makers.size)].id
+    entered.add_batch(id, peanut, if id == dee { 40 } else { longest - entered.times.wash + 1 })
+    entered.change_maker(id, maker => {
+      last = maker.batches.remove(maker.batches.size - 1)
+      maker.batches.insert(rng.below(maker.batches.size + 1), last)
+    })
+  }
+
+  entered
+}
+
+test "a batch that can never run has a note, and the rest is as if it weren't listed" {
+  set_time_limit(4m)
+  for seed in u32(0)..60 {
+    start = if seed % 2 == 0 { crowded_plan(seed, 22) } else { limited_plan(seed, 22) }
+    entered = with_hopeless_batches(start.week.with_pins_first(), seed)
+    hopeless = entered.requests()
+      .map(request => request.batch)
+      .filter(batch => not entered.open_days.any(day => model.keeps_hours([batch], day, entered)))
+    var without = copy entered, facts = told(Plan(entered))
+    for batch in hopeless {
+      without.remove_batch(batch.id)
+      facts.remove(
+        facts.find_where(it => it.starts_with("{batch.id} misses")) else panic("no note")
+      )
+    }
+
+    expect not hopeless.is_empty() and facts == told(Plan(without))
+  }
+}
