@@ -37,10 +37,11 @@ The brief leaves these choices to the builder.
 - **Shared washes.** A cleaning is split evenly among the batches that haven't been cleaned up after, and that would each have needed it alone. So two pistachio batches share a wash, and the vanilla before them pays only if the next batch has no milk. The closing wash is split among the batches since the last wash that list an allergen, or among them all if none does. Only a batch's allergens count for that, and a sorbet still pays for a rinse that its color causes. Odd minutes go to the earliest of those that pay.
 - **Makers' hours.** A batch is frozen wholly within its maker's hours, and as early as its order allows. Its cleaning follows at once, even if they've left, and is split as usual. The freezer may then wait for the next maker, which is free time, is charged to nobody, and replaces no cleaning.
 - **Rounds.** The maker who has been charged least gets their favorite batch that fits with everyone's hours kept, and sits out if none does. Ties go to the maker who's listed first. Later batches can change the cleaning, so a turn goes by the charges when its round begins.
+- **A batch that couldn't run even alone on any open day** gets its note, and takes no other part, whether its maker can't come, their hours are too short, or it's too long. The others get the same rounds, days, times and charges as if it weren't listed. Adding one is still an edit, which plays the rounds afresh.
 - **Sequencing.** Of the orders that keep everyone's hours, a day of up to ten batches gets the one with least cleaning, then the earliest end, then the fewest allergens washed out. A longer day gets an estimate. Batches are moved and swapped between days while that helps. If that finds no room and fewer than ten are placed, every arrangement is tried. After the week's tenth batch, the whole week is shuffled for a while instead, which can miss a tight fit. The three batches with the best claim on a round get the longest search.
 - **Pins.** A pin holds a batch to a day. Pinning a batch to the day that it's on changes only the pin, and is never refused. Taking that pin out moves nothing either, unless the rounds have been played since, and nor does renaming a maker or a flavor. Every other change plays the rounds afresh, with all pins placed first and counted toward their makers' shares. A pin is refused if it can't fit, if its maker can't come that day, or if no order of that day's pins keeps everyone's hours, and so is an edit that would break one. The refusal names makers whose hours are enough to be in the way, and none that it needn't. If the pins are too long for the day anyway, it gives the minutes instead.
 - **Notes.** A note says if a batch's maker can't come on any open day, or if their hours couldn't hold it even alone. Otherwise it gives the nearest fit among the days where it could run alone, whether or not anyone has limits. If that day would hold it but for the makers' hours, it says whose, and gives no shortfall. The nearest fit and its shortfall go by minutes alone. If every note blames makers' hours, the headline doesn't blame the freezer's.
-- **Saving.** Only the week is saved, with a mark on each pin that was put in place since the rounds were played. They're played again without those pins, which gives the same plan, so the replay can show such a batch on another day at first. If they don't end with it on its day, because the save was edited or is from before sorbets were let off the closing wash, they're played with all pins first. Pins that were accepted before get a longer search than new ones, so that a tight day doesn't make a save unreadable.
+- **Saving.** Only the week is saved, with a mark on each pin that was put in place since the rounds were played. They're played again without those pins, which gives the same plan, so the replay can show such a batch on another day at first. If they don't end with it on its day, because the save was edited or the rounds have changed since, they're played with all pins first. Pins that were accepted before get a longer search than new ones, so that a tight day doesn't make a save unreadable.
 
 ## Limits
 
@@ -88,9 +89,11 @@ model.tests has the rules again, written the slow way, with none of the planner'
 
 With limits, none of 100 weeks of thirteen batches misses room either. Of 30 weeks of up to 25 batches that fit, but whose makers can come only ten minutes either side of their batches, six do. It was four before sorbets were let off the closing wash, which changed those weeks and their turns. Over 1,000 such weeks, counted once, it was 191 then and is 179 now. None of 40 days whose 11 to 20 pins only just fit their makers' hours is refused.
 
+Sixty crowded weeks are planned with and without batches that can never run, and every round, time, charge and other note is compared. It's proved only that the search is given no such batch, unless it's pinned (packing.stet).
+
 Runs of pins, unpinnings, new names and other edits are compared with a model of when the rounds are played afresh, and each plan is saved and read back.
 
-Three saves from before sorbets were let off, with pins in place that the rounds no longer reach, open with their pins. That every such save does isn't proved, since a long day's order is an estimate. In a trial of some 9,400 long weeks with limits, each pinned in full by the old rule, 32 needed the longer search, and none was lost.
+Four saves from earlier versions, with pins in place that the rounds no longer reach, open with their pins. That every such save does isn't proved, since a long day's order is an estimate. In a trial of some 9,400 long weeks with limits, each pinned in full by the old rule, 32 needed the longer search, and none was lost. Nor was any of some 8,700 that were pinned while a batch that can never run still changed the plan.
 
 Days of 11 to 16 batches are compared with the exact search, and days that are full with 17 to 26 pins are reordered, and lose each batch in turn.
 

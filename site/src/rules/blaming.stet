@@ -39,6 +39,7 @@ pub fn Packing.least_minutes(self, day: Size) -> Int {
   (sequencer, order) = (@problem.sequencer, @orders[day])
   if not @problem.days[day].limits(order) {
     minutes = @length(order)
+    prove sequencer.knows(order)
     proof sequencer.running_freely(order, @week().open_days[day].opens, @problem.days[day])
     proof @taking_least(day, order)
     return minutes

@@ -8,7 +8,7 @@ import ./sequencing {
 }
 import ./timetable { Timetable, end_time, time_taken }
 import ./week { Request, Week }
-import ./windows { Window, can_run_alone }
+import ./windows { Window, can_ever_run, can_run_alone }
 
 part shuffling
 part blaming
@@ -16,9 +16,17 @@ part proofs/positions
 
 const most_fresh_searches = 20
 
+// The search isn't told of a batch that can never run, since even its maker's limits would change
+// how the others are searched for. If it's pinned, it's needed to say why that's refused.
+fn is_in_play(request: Request, week: Week) -> Bool {
+  request.batch.pin is not none or can_ever_run(request, week)
+}
+
 type Problem { week: Week, requests: List<Request>, sequencer: Sequencer, days: List<Opening> }
   claim every request in @requests { @week.lists(request) }
-  claim every request: Request { @requests.count_of(request) == Int(@week.lists(request)) }
+  claim every request: Request {
+    @requests.count_of(request) == Int(@week.lists(request) and is_in_play(request, @week))
+  }
   claim @sequencer.is_for(@requests, @week.times)
   claim @days.size == @week.open_days.size
   claim every at, day in @days { day.is_for(@requests, @week.open_days[at]) }
@@ -94,7 +102,7 @@ pub fn Packing.new(week: Week) -> Packing {
     every request: Request { result.times_on(day, request) == 0 }
   }
 
-  requests = week.requests()
+  requests = week.requests().filter(request => is_in_play(request, week))
   sequencer = Sequencer(requests, week.times)
   days = week.open_days.map(hours => Opening(requests, hours))
   Packing {
@@ -148,7 +156,7 @@ fn Packing.is_overbooked(self) -> Bool {
 fn Packing.position_of(self, request: Request) -> Size {
   claim result == @problem.position(request) and result < @problem.requests.size
 
-  @problem.requests.find(request) else panic("the request is from another week")
+  @problem.requests.find(request) else panic("the request isn't in play")
 }
 
 fn Problem.has_pin(self, batch: Size) -> Bool { @requests.get(batch)?.batch.pin is not none }
@@ -185,8 +193,10 @@ fn Packing.days_to_try(self, request: Request) -> List<Size> {
   choices.sorted().map(choice => choice.3)
 }
 
-// The packing with one more batch, or none if no room can be found. With no `shuffles` to spend,
-// it only tries trading.
+pub fn Packing.is_open_to(self, request: Request) -> Bool { is_in_play(request, @problem.week) }
+
+// The packing with one more batch that it's open to, or none if no room can be found. With no
+// `shuffles` to spend, it only tries trading.
 pub fn Packing.fit_in(self, request: Request, shuffles: Size = most_shuffles) -> Packing? {
   require request.batch.pin is none
   claim if result is some(fuller) { fuller.week() == @week() }
@@ -286,11 +296,9 @@ fn Packing.pins_by_day(self) -> List<Order> {
   pins
 }
 
-// Whether no day could hold this batch alone, or the week would be too long with it, even with the
-// fewest washes and no rinses.
+// Whether the week would be too long with this batch, even with the fewest washes and no rinses.
 fn Packing.is_hopeless(self, request: Request) -> Bool {
   week = @problem.week
-  if not week.open_days.any(hours => can_run_alone(request, hours, week)) { return true }
   usable = week.open_days.map(hours => max(hours.minutes() - week.times.wash, 0))
   batches =
     @orders.flat_map(order => order).map(at => @problem.requests[at].batch) + [request.batch]

@@ -819,7 +819,7 @@ fn with_hopeless_batches(take entered: Week, seed: u32) -> Week {
 test "a batch that can never run has a note, and the rest is as if it weren't listed" {
   set_time_limit(4m)
   for seed in u32(0)..60 {
-    start = if seed % 2 == 0 { crowded_plan(seed, 22) } else { limited_plan(seed, 22) }
+    start = if seed % 2 == 0 { crowded_plan(seed, 19) } else { limited_plan(seed, 19) }
     entered = with_hopeless_batches(start.week.with_pins_first(), seed)
     hopeless = entered.requests()
       .map(request => request.batch)

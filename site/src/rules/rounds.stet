@@ -69,8 +69,11 @@ fn Rounds.play_one(edit self) -> Bool {
 
   used = copy @schedule.accounts
 
+  // A batch that can never run takes no place in the queue, where it would shorten others'
+  // searches.
+  var queue = @waiting.filter(request => @packing.is_open_to(request))
+
   // Looking for room is slow, and in this order nobody after the winner has to be tried.
-  var queue = copy @waiting
   queue.sort_with((first, second) => goes_before(first, second, used))
   award = next_award(
     queue,

@@ -1,4 +1,4 @@
-import ./examples { ann_and_bo, away, id_of, only }
+import ./examples { ann_and_bo, away, id_of, only, vanilla }
 import ./random_weeks { crowded_week, with_limits }
 import ./sample { sample_week }
 
@@ -74,6 +74,16 @@ test "so are 23 on one day that only just fit, and the week can be saved and ope
   renamed.makers[0].name = "Ann"
   plan.revise(renamed)
   expect plan.week == renamed and opened(renamed) == plan
+}
+
+// These were Tuesday's batches while Dee's could still change the others' plan.
+test "a week that was saved with a batch that can never run opens with its pins" {
+  var saved = sample_week()
+  dee = saved.add_maker("Dee")
+  saved.add_batch(dee, vanilla, 40)
+  saved.makers[6].limits = saved.open_days.map(hours => away(hours.day))
+  plan = opened(with_pins_in_place(saved, [[14, 8, 10, 29, 28, 30, 31]]))
+  expect plan.week.pinned().size == 7
 }
 
 test "a week that was saved before makers had limits has none" {

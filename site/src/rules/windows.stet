@@ -49,3 +49,7 @@ pub fn Window.holds(self, freezing: Int, wash: Int, hours: Hours) -> Bool {
 pub fn can_run_alone(request: Request, hours: Hours, week: Week) -> Bool {
   Window(request.limits, hours).holds(request.batch.minutes, week.times.wash, hours)
 }
+
+pub fn can_ever_run(request: Request, week: Week) -> Bool {
+  week.open_days.any(hours => can_run_alone(request, hours, week))
+}

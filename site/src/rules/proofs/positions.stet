@@ -1,7 +1,7 @@
 // The search knows a request by its position. What it proves of those holds of the requests too.
 part of packing
 
-// A request from another week is past the end.
+// A request that's from another week, or isn't in play, is past the end.
 spec fn Problem.position(self, request: Request) -> Size {
   opaque
 
