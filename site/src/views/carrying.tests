@@ -1,4 +1,4 @@
-import test_tabs { BrowserTab, css }
+import test_tabs { BrowserTab, css, open_tab }
 import ../pages { flavors_on, open_week, plan_shown, scoop, small_week }
 
 with test_tabs
@@ -52,4 +52,33 @@ test "a short drag pins a batch where it is, and isn't also a click" {
 
   // Had the pin been placed first, Bo would have had no round for his vanilla.
   expect plan_shown(tab) == before and tab.has_text(css(".replay"), "5 rounds")
+}
+
+// The pointer is then in the middle of the window, where a test's wheel would put it anyway.
+fn carry_meyer_lemon_along_tuesday() -> BrowserTab {
+  tab = open_tab("/")
+  tab.resize(1280, 720)
+  tab.point_at(scoop("Meyer Lemon"), 5.0, 30.0)
+  tab.pointer_down()
+  tab.point_at(scoop("Meyer Lemon"), 20.0, 30.0)
+  tab.point_at(css(".cover"), 632.5, 360.0)
+  expect tab.texts(css(".carried")) == ["Pin Meyer Lemon to Tuesday"]
+  tab
+}
+
+test "the label and the outline follow the day that's scrolled under a still pointer" {
+  tab = carry_meyer_lemon_along_tuesday()
+  tab.scroll_by(css(".cover"), 0.0, 180.0)
+  expect tab.texts(css(".carried")) == ["Pin Meyer Lemon to Thursday"]
+  expect tab.texts(css(".aimed-at h2")) == ["Thursday"]
+  tab.pointer_up()
+  expect tab.texts(css("[data-day=thursday] .scoop:has(.tack) strong")) == ["Meyer Lemon"]
+}
+
+test "if she scrolls past the last day, letting go cancels, as the label says" {
+  tab = carry_meyer_lemon_along_tuesday()
+  tab.scroll_by(css(".cover"), 0.0, 400.0)
+  expect tab.texts(css(".carried")) == ["Let go to cancel"] and tab.count(css(".aimed-at")) == 0
+  tab.pointer_up()
+  expect tab.count(css(".tack")) == 0 and tab.is_disabled("Undo")
 }
