@@ -1,5 +1,8 @@
+import json
+import random
 import test_tabs { BrowserTab, css, open_tab }
 import ../pages { flavors_on, open_week, plan_shown, scoop, small_week }
+import ../rules/week { Hours, Weekday }
 
 with test_tabs
 
@@ -81,4 +84,43 @@ test "if she scrolls past the last day, letting go cancels, as the label says" {
   expect tab.texts(css(".carried")) == ["Let go to cancel"] and tab.count(css(".aimed-at")) == 0
   tab.pointer_up()
   expect tab.count(css(".tack")) == 0 and tab.is_disabled("Undo")
+}
+
+type Upset = moving | scrolling | resizing | another_tab
+
+test "whatever moves under the pointer, the label names the day there, and letting go does that" {
+  set_time_limit(3m)
+  var rng = random.new(each(0..4))
+  var roomy = small_week()
+  tab = carry("Cassis", css("h1"))
+  tab.point_at(css(".cover"), 632.5, 450.0)
+  var y = 450.0, named: Text? = none
+  for _ in 0..12 {
+    match Upset.all[rng.below(Upset.all.size)] {
+      :moving => {
+        y = F64(rng.between(200, 600))
+        tab.point_at(css(".cover"), 632.5, y)
+      }
+      :scrolling => {
+        y = 450.0
+        tab.point_at(css(".cover"), tab.bounding_box(css(".cover")).width / 2.0, y)
+        tab.scroll_by(css(".cover"), 0.0, F64(rng.between(-150, 150)))
+      }
+      :resizing => tab.resize(rng.between(760, 1280), 900)
+      :another_tab => {
+        days = rng.sample(Weekday.all, 4).sorted_by(day => Int(day))
+        roomy.open_days = days.map(day => Hours { day, opens: 480, closes: 720 })
+        tab.store(:local, "week", json.encode(roomy))
+      }
+    }
+
+    under = tab.bounding_boxes(css(".day")).find_where(box => box.y <= y <= box.y + box.height)
+    named = under.map(at => tab.texts(css(".day h2"))[at])
+    expect tab.texts(css(".aimed-at h2")).first() == named
+    expect tab.texts(css(".carried"))
+      == [if named is some(day) { "Pin Cassis to {day}" } else { "Let go to cancel" }]
+  }
+
+  tab.pointer_up()
+  expect tab.texts(css(".day:has(.tack) h2")).first() == named
 }
