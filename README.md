@@ -20,7 +20,7 @@ It opens on six invented makers. **Start with your own** clears them.
 - **Enter the requests** under the graphic, each with its minutes, color and allergens, and drag them into order of preference. **Hours and cleaning** sets the open days.
 - **An allergen is added** only if it's typed or pasted, clicked in the list, or reached by the arrow keys and entered. The list starts with what's been typed, or else with "Nothing to add", so that's all that Enter takes.
 - **Say when a maker can come** in their form. Each open day is any time, can't come, or one stretch, of which only the part within the freezer's hours counts. Their card shows these limits, which outlast a closed day and **Start next week**. A closed day's limit can't be changed until it reopens.
-- **Pin a batch** by clicking it, which previews who would gain or lose on each day, or by dragging it onto a day. If only the cleaning would change, it names the makers whose shares would fall and rise most. After the dialog, the focus is on that batch, or on its Pin button if it's left out.
+- **Pin a batch** by clicking it, which previews who would gain or lose on each day, or by dragging it onto a day. A drag's label and outline follow the day under the pointer, even as the page scrolls, and letting go does what the label says. If only the cleaning would change, it names the makers whose shares would fall and rise most. After the dialog, the focus is on that batch, or on its Pin button if it's left out.
 - A batch that's too narrow for its flavor and maker gets a number, and a caption under its ribbon, in print too. On a phone it's stretched to hold them instead, so it isn't to scale.
 - A wait is drawn as free time, says whom it's for, and has a line in the run sheet. A short one gets a caption, or is stretched, as a batch is.
 - **Watch the rounds** replays how the time was awarded.

@@ -15,6 +15,16 @@ live drag = dragging.drag<Batch>(
   on.cancel: let_go(),
 )
 
+// A scroll or a new plan can move the days under a pointer that's still.
+task follow_the_days {
+  run while @held is not none
+
+  loop {
+    _ = await Window.next_frame()
+    @target = day_under_pointer()
+  }
+}
+
 pub fn press(batch: Batch, handle: EventHandle) { @drag.begin(batch, handle) }
 
 pub fn call_off() {
@@ -32,8 +42,9 @@ fn day_under_pointer() -> Weekday? {
   none
 }
 
+// It goes by the label, even if the days have moved since that was drawn.
 fn put_down() {
-  if @held is some(batch) and day_under_pointer() is some(day) { creamery.set_pin(batch.id, day) }
+  if @held is some(batch) and @target is some(day) { creamery.set_pin(batch.id, day) }
   let_go()
 }
 
