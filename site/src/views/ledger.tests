@@ -1,5 +1,5 @@
-import test_tabs { css }
-import ../pages { ledger_lines, open_week, small_week }
+import test_tabs { BrowserTab, css }
+import ../pages { ledger_lines, open_week, small_week, totals, two_batch_week }
 
 with test_tabs
 
@@ -28,5 +28,20 @@ test "printed on A4, with any margins, the bars have a third of the page" {
   for width in [680, 717, 740, 794] {
     tab.resize(width, 1100)
     expect tab.bounding_boxes(css(".bar")).all(bar => bar.width > F64(width) / 3.0)
+  }
+}
+
+fn open_with_names(first: Str, second: Str) -> BrowserTab {
+  var named = two_batch_week()
+  (named.makers[0].name, named.makers[1].name) = (first, second)
+  open_week(named)
+}
+
+test "two makers whose names begin alike can be told apart" {
+  tab = open_with_names("Hudson Valley Creamery", "Hudson Valley Gelato")
+  for width in [1280, 800, 390] {
+    tab.resize(width, 800)
+    expect tab.texts(css(".maker b")) == ["Hudson Valley Creamery", "Hudson Valley Gelato"]
+    expect not tab.overflows_horizontally(css(".maker b")) and totals(tab) == ["70", "60"]
   }
 }
