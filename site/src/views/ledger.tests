@@ -1,3 +1,4 @@
+import random
 import test_tabs { BrowserTab, css }
 import ../pages { ledger_lines, open_week, small_week, totals, two_batch_week }
 
@@ -43,5 +44,23 @@ test "two makers whose names begin alike can be told apart" {
     tab.resize(width, 800)
     expect tab.texts(css(".maker b")) == ["Hudson Valley Creamery", "Hudson Valley Gelato"]
     expect not tab.overflows_horizontally(css(".maker b")) and totals(tab) == ["70", "60"]
+  }
+}
+
+test "any name shows in full at any width, clear of bars that start in line and share one scale" {
+  set_time_limit(3m)
+  var rng = random.new(1)
+  words = List.filled_by(6, _ => "M" + "m".repeat(rng.below(16)))
+  tab = open_with_names(each("W".repeat(40), words.join(" ")), "Bo")
+  for width in [1280, 800, 390, 320] + List.filled_by(8, _ => rng.between(320, 1600)) {
+    tab.resize(width, 800)
+    expect not tab.overflows_horizontally(css("html, .ledger, .ledger td, .maker, .maker b"))
+    bars = tab.bounding_boxes(css(".bar"))
+    figures = tab.bounding_boxes(css(".ledger td + td"))
+    for name in tab.bounding_boxes(css(".maker b")) {
+      expect not (bars + figures).any(box => box.overlaps(name))
+    }
+
+    expect (bars[0].x, bars[0].width) == (bars[1].x, bars[1].width) and bars[0].width > 0.0
   }
 }
