@@ -23,6 +23,7 @@ It opens on six invented makers. **Start with your own** clears them.
 - **Pin a batch** by clicking it, which previews who would gain or lose on each day, or by dragging it onto a day. A drag's label and outline follow the day under the pointer, even as the page scrolls, and letting go does what the label says. If only the cleaning would change, it names the makers whose shares would fall and rise most. After the dialog, the focus is on that batch, or on its Pin button if it's left out.
 - A batch that's too narrow for its flavor and maker gets a number, and a caption under its ribbon, in print too. On a phone it's stretched to hold them instead, so it isn't to scale.
 - A wait is drawn as free time, says whom it's for, and has a line in the run sheet. A short one gets a caption, or is stretched, as a batch is.
+- The totals show each maker's name in full, wrapping if need be. The bars start in line, and share one scale.
 - **Watch the rounds** replays how the time was awarded.
 - While a dialog is open, messages are hidden, except that the latest refusal or a failed save shows below it.
 - With two tabs open, each follows the other, even in an open form. If both change one field, the later save wins. A maker's day is one field, unless both tabs keep its stretch.

@@ -46,6 +46,7 @@
   margin: 0.8rem 0 0;
   color: var(--muted-foreground);
   font: clamp(1.05rem, 2.5vw, 1.2rem) / 1.35 var(--font-heading);
+  overflow-wrap: anywhere;
 }
 
 .hint { margin-block: 0; color: var(--muted-foreground); font-size: 0.85rem; }

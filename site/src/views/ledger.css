@@ -1,5 +1,5 @@
 .maker { display: grid; grid-template-columns: 7.5rem 1fr; align-items: center; gap: 0.2rem 0.5rem; }
-.maker b { overflow: hidden; text-overflow: ellipsis; }
+.maker b { overflow-wrap: anywhere; white-space: normal; }
 .bar { display: flex; height: 1.35rem; }
 
 .bar span {

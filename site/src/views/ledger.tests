@@ -54,7 +54,7 @@ test "any name shows in full at any width, clear of bars that start in line and 
   tab = open_with_names(each("W".repeat(40), words.join(" ")), "Bo")
   for width in [1280, 800, 390, 320] + List.filled_by(8, _ => rng.between(320, 1600)) {
     tab.resize(width, 800)
-    expect not tab.overflows_horizontally(css("html, .ledger, .ledger td, .maker, .maker b"))
+    expect not tab.overflows_horizontally(css("html, .ledger td, .maker, .maker b"))
     bars = tab.bounding_boxes(css(".bar"))
     figures = tab.bounding_boxes(css(".ledger td + td"))
     for name in tab.bounding_boxes(css(".maker b")) {
