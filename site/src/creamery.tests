@@ -1,3 +1,4 @@
+import json
 import test_tabs { css, open_tab }
 import ./pages {
   enter_away, enter_stretch, limits_shown, open_week, pin, plan_shown, scoop, small_week,
@@ -82,4 +83,20 @@ test "the sample's makers keep their limits through a reload, in another tab, an
     "Thu 11:00–14:00",
     "Fri 11:00–14:00 (outside the freezer’s hours)",
   ]
+}
+
+// A browser tells a window of another's save only once it has stopped planning.
+test "a save doesn't erase one that the window hasn't heard of yet" {
+  tab = open_week(small_week())
+  tab.click("Add a maker")
+  tab.type("Name", "Di")
+  var theirs = small_week()
+  theirs.makers[1].batches[0].flavor.allergens.push("peanut")
+  tab.store(:local, "week", json.encode(theirs), is_heard: false)
+  tab.click("Save")
+  for _ in 0..2 {
+    expect tab.texts(css(".wish-list h3")) == ["Ann", "Bo", "Cy", "Di"]
+    expect tab.texts(css(".wish small"))[2] == "40 min · milk and peanut"
+    tab.reload()
+  }
 }
