@@ -1,8 +1,10 @@
 import json
-import test_tabs { css, open_tab }
+import random
+import test_tabs { BrowserTab, css, open_tab }
 import ./pages {
   enter_away, enter_stretch, limits_shown, open_week, pin, plan_shown, scoop, small_week,
 }
+import ./rules/changes { Change, Entries }
 
 with test_tabs
 
@@ -98,5 +100,77 @@ test "a save doesn't erase one that the window hasn't heard of yet" {
     expect tab.texts(css(".wish-list h3")) == ["Ann", "Bo", "Cy", "Di"]
     expect tab.texts(css(".wish small"))[2] == "40 min · milk and peanut"
     tab.reload()
+  }
+}
+
+fn stored_week(tab: BrowserTab) -> Week {
+  read_week(tab.stored(:local, "week") else panic("it's saved")) else panic("it can't be read")
+}
+
+// Takes every step of the change but the last, and returns the button for that.
+fn begin(tab: BrowserTab, change: Change, entries: Entries) -> Text {
+  if change is :add_allergen | :set_minutes | :rename_flavor { tab.click("Edit Vanilla") }
+  if change is :open_day | :set_wash { tab.click("Hours and cleaning") }
+  match change {
+    :add_allergen => tab.type(css("#allergens"), entries.allergen)
+    :set_minutes => tab.type("Minutes in the freezer", "{entries.minutes}")
+    :rename_flavor => tab.type("Flavor", entries.name)
+    :add_batch => {
+      tab.click("Add a batch for Bo")
+      tab.type("Flavor", entries.name)
+    }
+    :remove_batch => {
+      tab.click("Edit Pistachio")
+      return "Remove"
+    }
+    :reorder => {
+      handle = css(".wish-list li:has([aria-label*=Chocolate]) > button")
+      tab.press_in(handle, "space")
+      tab.press("up")
+      return handle
+    }
+    :add_maker => {
+      tab.click("Add a maker")
+      tab.type("Name", entries.name)
+    }
+    :limit_maker => {
+      tab.click("Edit Cy")
+      enter_away(tab, "Tuesday")
+    }
+    :open_day => tab.click("Open on Sunday")
+    :set_wash => tab.type("Minutes for a full wash", "{entries.minutes}")
+    :pin => {
+      tab.click(scoop("Peanut"))
+      return "Pin to Monday"
+    }
+    :unpin_all => return "Unpin all"
+    :undo => {
+      tab.click("Edit Cassis")
+      tab.type("Minutes in the freezer", "20")
+      tab.click("Save")
+      return "Undo"
+    }
+  }
+
+  "Save"
+}
+
+test "whatever two windows change at once, the week is as if one had waited for the other" {
+  set_time_limit(3m)
+  ours = Change.all[each(0..Change.all.size)]
+  var rng = random.new(Int(ours)), start = small_week()
+  start.makers[0].batches[1].pin = :tuesday
+  tab = open_week(start)
+  for theirs in rng.sample(Change.all, 2) {
+    tab.store(:local, "week", json.encode(start))
+    button = begin(tab, ours, :second)
+    var expected = stored_week(tab)
+    theirs.apply(edit expected, :first)
+    tab.store(:local, "week", json.encode(expected), is_heard: false)
+    tab.press_in(button, "space")
+    ours.apply(edit expected, :second)
+    expect (theirs, stored_week(tab).with_pins_first()) == (theirs, expected)
+    expect tab.texts(css(".wish b")) == expected.requests().map(it => it.batch.flavor.name)
+    expect tab.count(css("dialog, [data-kind=warning]")) == 0
   }
 }
