@@ -1,9 +1,18 @@
 // Brings another tab's change into a form that's open, so that saving the form doesn't undo it.
 // `was` is what had been saved before, `ours` is in the form, and `theirs` is what's saved now.
+import ./flavor { Flavor }
 
 // A field that hasn't been changed here follows the other tab.
 pub fn merged<T: Equal + Copy>(was: T, ours: T, theirs: T) -> T {
   if ours == was { theirs } else { ours }
+}
+
+pub fn merged_flavor(was: Flavor, ours: Flavor, theirs: Flavor) -> Flavor {
+  Flavor {
+    name: merged(was.name, ours.name, theirs.name),
+    color: merged(was.color, ours.color, theirs.color),
+    allergens: merged_allergens(was.allergens, ours.allergens, theirs.allergens),
+  }
 }
 
 pub fn merged_allergens(was: [Text], ours: [Text], theirs: [Text]) -> List<Text> {

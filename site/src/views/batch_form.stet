@@ -4,7 +4,7 @@ import widgets/combobox
 import widgets/dialog
 import ../creamery
 import ../rules/flavor { Color, Flavor, common_allergens, tidy_allergens }
-import ../rules/merging { merged, merged_allergens }
+import ../rules/merging { merged, merged_flavor }
 import ../rules/week { Batch, Maker, Minutes }
 import ../words/pins { why_refused }
 import ./dialogs
@@ -22,11 +22,7 @@ pub view BatchForm(maker: Maker, existing: Batch?) {
 
     (some(was), some(now)) = (replace(edit @last_seen, existing), existing) else return
     @minutes = merged(some(was.minutes), @minutes, some(now.minutes))
-    @draft = Flavor {
-      name: merged(was.flavor.name, @draft.name, now.flavor.name),
-      color: merged(was.flavor.color, @draft.color, now.flavor.color),
-      allergens: merged_allergens(was.flavor.allergens, @draft.allergens, now.flavor.allergens),
-    }
+    @draft = merged_flavor(was.flavor, @draft, now.flavor)
   }
 
   fn save() {
