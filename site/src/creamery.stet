@@ -3,7 +3,7 @@ import storage
 import extra/undo
 import widgets/toasts
 import ./rules/fresh_start { FreshStart }
-import ./rules/plan { PinRefusal, Plan }
+import ./rules/plan { PinRefusal, plan_again }
 import ./rules/sample { sample_week }
 import ./rules/saving { read_week }
 import ./rules/week { Week, Weekday }
@@ -17,11 +17,6 @@ var history = undo.History<Week>.new(max_steps: 200)
 pub live can_undo = @history.can_undo()
 pub live can_redo = @history.can_redo()
 pub live is_save_unreadable = @saved.is_unreadable
-
-// This is for a week whose pins are known to fit.
-fn plan_again(week: Week) -> Plan {
-  Plan(week) catch _ { panic("a week that was accepted before has been refused") }
-}
 
 // Another tab has saved, and Undo here would erase its work.
 fn reload() {
@@ -55,7 +50,7 @@ pub fn try_change(make_change: fn(edit Week)) fails PinRefusal {
   var week = copy before
   make_change(edit week)
   if week == before { return }
-  @current.revise(week)
+  @current = @current.accept_edit(week).plan()
   save_change_from(before)
 }
 

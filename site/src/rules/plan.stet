@@ -142,17 +142,44 @@ fn play_as_before(week: Week) -> Plan? {
   if are_pins_kept { Plan { ..plan, week } } else { none }
 }
 
+fn play_afresh(entered: Week, is_accepted: Bool) -> Plan fails PinRefusal {
+  claim if succeeds { result.week == entered.with_pins_first() }
+  claim if fails PinRefusal(refusal) { refusal.is_true_of(entered.with_pins_first()) }
+
+  place_pins(entered, is_accepted).play()
+}
+
+// A week whose pins have been found to fit, before its first round.
+pub type PinsPlaced { week: Week, packing: Packing }
+  claim identical(@week.as_played(), @week) and @packing.week() == @week
+  claim @packing.keeps_pins() and @packing.is_sequenced()
+  claim every request: Request {
+    @packing.times_placed(request) == Int(@week.lists(request) and request.batch.pin is not none)
+  }
+
 // If the week was accepted before, its pins are known to fit, and a refusal would lose it. So they
 // get a longer search than a new pin or an edit has time for.
-fn play_afresh(entered: Week, is_accepted: Bool = false) -> Plan fails PinRefusal {
+fn place_pins(entered: Week, is_accepted: Bool = false) -> PinsPlaced fails PinRefusal {
   claim if succeeds { result.week == entered.with_pins_first() }
   claim if fails PinRefusal(refusal) { refusal.is_true_of(entered.with_pins_first()) }
 
   week = entered.with_pins_first()
-  packing = pack_pins(week, is_accepted)
-  rounds = play_rounds(packing, week.requests().filter(request => request.batch.pin is none))
+  PinsPlaced { packing: pack_pins(week, is_accepted), week }
+}
+
+fn PinsPlaced.play(self) -> Plan {
+  claim result.week == @week
+
+  week = @week
+  rounds = play_rounds(@packing, week.requests().filter(request => request.batch.pin is none))
   left_out = rounds.waiting.map(request => explain(request, rounds, week))
   prove left_out.map(note => note.request) == rounds.waiting
+  proof rounds.pins_alone.keeping_hours(week)
+  proof rounds.schedule.keeping_hours(week)
+  prove every round in rounds.played { round.schedule.keeps_makers_hours(week) } by {
+    round.schedule.keeping_hours(week)
+  }
+
   Plan {
     week,
     pins_alone: rounds.pins_alone,
@@ -162,19 +189,54 @@ fn play_afresh(entered: Week, is_accepted: Bool = false) -> Plan fails PinRefusa
   }
 }
 
+// A change that has been accepted. So its week can be saved before the rounds are played, which
+// can take seconds.
+pub type Revision =
+  | planned(Plan)
+  | as_before(Week)  // Its rounds have been played before, perhaps under other names.
+  | afresh(PinsPlaced)
+
+pub fn Revision.week(self) -> Week {
+  match self {
+    :planned(plan) => plan.week
+    :as_before(week) => week
+    :afresh(pins) => pins.week
+  }
+}
+
+pub fn Revision.plan(self) -> Plan {
+  claim result.week == @week() or result.week == @week().with_pins_first()
+
+  match self {
+    :planned(plan) => plan
+    :as_before(week) => plan_again(week)
+    :afresh(pins) => pins.play()
+  }
+}
+
+// This is for a week whose pins are known to fit.
+pub fn plan_again(week: Week) -> Plan {
+  Plan(week) catch _ { panic("a week that was accepted before has been refused") }
+}
+
 // Every edit goes through here, since a shorter day or a longer batch can break a pin just as a new
-// pin can. All but a new name play the rounds afresh.
-pub fn Plan.revise(edit self, week: Week) fails PinRefusal {
-  // An edit that breaks a pin is refused with the plan left intact.
-  claim if fails {
-    identical(self, old self)
-  } else {
-    @week == week or @week == week.with_pins_first()
+// pin can. All but a new name play the rounds afresh. It only reads the plan, so an edit that's
+// refused leaves that intact.
+pub fn Plan.accept_edit(self, week: Week) -> Revision fails PinRefusal {
+  claim if succeeds {
+    result.week() == week or result.week() == week.with_pins_first()
   }
 
   claim if fails PinRefusal(refusal) { refusal.is_true_of(week.with_pins_first()) }
 
-  self = if week.without_names() == @week.without_names() { Plan(week) } else { play_afresh(week) }
+  if week.without_names() == @week.without_names() { :as_before(week) } else { accept_afresh(week) }
+}
+
+pub fn accept_afresh(week: Week) -> Revision fails PinRefusal {
+  claim if succeeds { result.week() == week.with_pins_first() }
+  claim if fails PinRefusal(refusal) { refusal.is_true_of(week.with_pins_first()) }
+
+  :afresh(place_pins(week))
 }
 
 spec fn Plan.is_there_already(self, request: Request, pin: Weekday?) -> Bool {
@@ -202,16 +264,20 @@ pub fn Plan.with_pin(self, batch_id: Int, pin: Weekday?) -> Plan fails PinRefusa
       and refusal.is_true_of(@week.with_pin(request, pin).with_pins_first())
   }
 
-  request = @week.request(batch_id) else return self
-  if request.batch.pin == pin { return self }
+  @accept_pin(batch_id, pin).plan()
+}
+
+pub fn Plan.accept_pin(self, batch_id: Int, pin: Weekday?) -> Revision fails PinRefusal {
+  request = @week.request(batch_id) else return :planned(self)
+  if request.batch.pin == pin { return :planned(self) }
   var week = @week.with_pin(request, pin)
   played = request.as_played()
   stays = played.batch.pin is none and (pin is not some(day) or @schedule.runs(played, day))
-  if not stays { return play_afresh(week) }
+  if not stays { return accept_afresh(week) }
   week.makers[request.maker].batches[request.rank].is_pinned_in_place = pin is not none
 
   prove identical(week.as_played(), @week.as_played())
-  Plan { ..self, week }
+  :planned(Plan { ..self, week })
 }
 
 // The schedule as it stood when this many rounds had been played.

@@ -12,6 +12,8 @@ import ./saving { read_week }
 import ./sequencing { Sequencer }
 import ./week { Batch, CleaningTimes, Hours, Limit }
 
+fn Plan.revise(edit self, entered: Week) { self = @accept_edit(entered).plan() }
+
 fn winners(plan: Plan) -> Text {
   plan.rounds.map(round => plan.week.makers[round.winner.maker].name).join(" ")
 }

@@ -72,7 +72,7 @@ test "so are 23 on one day that only just fit, and the week can be saved and ope
 
   var renamed = copy plan.week
   renamed.makers[0].name = "Ann"
-  plan.revise(renamed)
+  plan = plan.accept_edit(renamed).plan()
   expect plan.week == renamed and opened(renamed) == plan
 }
 

@@ -42,6 +42,11 @@ pub spec fn Schedule.keeps_makers_hours(self, week: Week) -> Bool {
   }
 }
 
+pub proof fn Schedule.keeping_hours(self, week: Week) {
+  require @is_for(week)
+  claim @keeps_makers_hours(week)
+}
+
 // Every pinned batch is frozen on the day that it's pinned to.
 pub spec fn Schedule.keeps_pins(self, week: Week) -> Bool {
   opaque
