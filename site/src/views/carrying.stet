@@ -9,7 +9,7 @@ pub var held: Batch? = none
 pub var target: Weekday? = none
 
 live drag = dragging.drag<Batch>(
-  on.lift: @held = value,
+  on.lift: (@held, @target) = (value, day_under_pointer()),
   on.follow: @target = day_under_pointer(),
   on.drop: put_down(),
   on.cancel: let_go(),
