@@ -49,7 +49,7 @@ view Page() {
           }
         </p>
       }
-      <Graphic plan={creamery.current}/>
+      <Graphic plan={creamery.current} unpinned={creamery.unpinned}/>
       <Requests plan={creamery.current}/>
       <Method times={creamery.current.week.times}/>
     </main>

@@ -5,6 +5,8 @@ import ./pages {
   enter_away, enter_stretch, limits_shown, open_week, pin, plan_shown, scoop, small_week,
 }
 import ./rules/changes { Change, Entries }
+import ./rules/examples { away }
+import ./rules/week { Batch }
 
 with test_tabs
 
@@ -173,4 +175,77 @@ test "whatever two windows change at once, the week is as if one had waited for 
     expect tab.texts(css(".wish b")) == expected.requests().map(it => it.batch.flavor.name)
     expect tab.count(css("dialog, [data-kind=warning]")) == 0
   }
+}
+
+const conflict = "Another window has changed the week, so your change wasn’t kept."
+
+fn warnings(tab: BrowserTab) -> Text { tab.texts(css(".toast[data-kind=warning]")).join(" ") }
+
+// Makes the change in a tab that hasn't heard of `theirs`, and expects that to stay as it's saved.
+fn expect_it_to_give_way(change: Change, theirs: Week) -> BrowserTab {
+  tab = open_week(small_week())
+  button = begin(tab, change, :second)
+  tab.store(:local, "week", json.encode(theirs), is_heard: false)
+  tab.press_in(button, "space")
+  expect stored_week(tab) == theirs
+  expect tab.texts(css(".wish b")) == theirs.requests().map(it => it.batch.flavor.name)
+  tab
+}
+
+test "if two windows' changes together would break a pin, the later one's window says so" {
+  set_time_limit(2m)
+  var absent = small_week()
+  absent.makers[2].limits = [away(:monday)]
+  expect warnings(expect_it_to_give_way(:pin, absent))
+    .contains("Peanut can’t be pinned to Monday if Cy can’t come that day.")
+}
+
+test "and if that's a form, it stays open" {
+  var pinned = small_week()
+  pinned.makers[2].batches[0] = Batch { ..pinned.makers[2].batches[0], minutes: 20, pin: :tuesday }
+  tab = expect_it_to_give_way(:limit_maker, pinned)
+  expect tab.texts(css("form .alert"))
+    == ["Peanut can’t be pinned to Tuesday if Cy can’t come that day."]
+}
+
+test "a window says so if what it changes has just been removed" {
+  set_time_limit(3m)
+  var emptied = small_week()
+  emptied.makers.truncate(1)
+  change = each(Change.add_allergen, Change.add_batch, Change.reorder, Change.pin, Change.undo)
+  expect warnings(expect_it_to_give_way(change, emptied)).contains(conflict)
+}
+
+test "or if that has gone before she saves" {
+  tab = open_week(small_week())
+  tab.click("Edit Vanilla")
+  tab.store(:local, "week", json.encode(Week {}))
+  expect warnings(tab).contains("Another window has removed what you had open.")
+}
+
+test "her own removal gets no such message" {
+  tab = open_week(small_week())
+  tab.click(begin(tab, :remove_batch, :first))
+  expect warnings(tab) == "" and tab.count(css(".wish")) == 5
+}
+
+test "Undo takes back just her own half of two changes that were both kept" {
+  tab = open_week(small_week())
+  pin(tab, "Vanilla", "Monday")
+  button = begin(tab, :add_maker, :second)
+  var theirs = stored_week(tab)
+  Change.rename_flavor.apply(edit theirs, :first)
+  tab.store(:local, "week", json.encode(theirs), is_heard: false)
+  tab.click(button)
+  tab.click("Undo")
+  expect stored_week(tab) == theirs and tab.is_disabled("Undo")
+}
+
+test "while storage is full, each change still builds on the last" {
+  tab = open_week(small_week())
+  tab.set_storage_full(true)
+  for entries in Entries.all { tab.press_in(begin(tab, :add_maker, entries), "space") }
+  expect tab.texts(css(".wish-list h3")) == ["Ann", "Bo", "Cy", "Di", "Ed"]
+  tab.press_in("Undo", "space")
+  expect tab.texts(css(".wish-list h3")) == ["Ann", "Bo", "Cy", "Di"]
 }

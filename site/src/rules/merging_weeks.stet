@@ -2,13 +2,32 @@
 // `theirs` is what's saved now, and `ours` is what the later change made of `was`.
 import unicode
 import ./merging { merged, merged_flavor }
+import ./plan { PinRefusal, Revision, accept_afresh }
 import ./week { Batch, CleaningTimes, Hours, Limit, Maker, Stretch, Week, Weekday }
 
 // The two can't both be kept, as when one removes a batch that the other changes.
 pub data Conflict {}
 
+// The rounds are played afresh, unless ours only changes names, or both have the same rounds and
+// differ in which pins came after them.
+pub fn accept_both(was: Week, ours: Week, theirs: Week) -> Revision fails Conflict | PinRefusal {
+  var week = merged_week(was, ours, theirs), pins = theirs.pinned()
+  if have_the_same_rounds(ours, theirs) { pins += ours.pinned() }
+  for request in pins {
+    week.change_batch(request.batch.id, batch => if batch.pin == request.batch.pin {
+      batch.is_pinned_in_place = request.batch.is_pinned_in_place
+    })
+  }
+
+  if have_the_same_rounds(week, theirs) { :as_before(week) } else { accept_afresh(week) }
+}
+
+fn have_the_same_rounds(first: Week, second: Week) -> Bool {
+  first.as_played().without_names() == second.as_played().without_names()
+}
+
 // If both changed one field, ours wins. No pin is left in place.
-pub fn merged_week(was: Week, ours: Week, theirs: Week) -> Week fails Conflict {
+fn merged_week(was: Week, ours: Week, theirs: Week) -> Week fails Conflict {
   (base, other) = (was.with_pins_first(), theirs.with_pins_first())
   own = renumbered(ours.with_pins_first(), was, max(was.next_id, theirs.next_id))
   rinse = merged(was.times.rinse, ours.times.rinse, theirs.times.rinse)

@@ -1,5 +1,6 @@
 import ./changes { Change }
 import ./examples { away, id_of, limited, only }
+import ./plan { Plan }
 import ./sample { sample_week }
 import ../pages { small_week }
 
@@ -92,4 +93,33 @@ test "so are two changes that a form would refuse together" {
     it => it.makers[0].limits = [only(:monday, 600, 720)],
     it => it.makers[0].limits = [only(:monday, 480, 600)],
   )
+}
+
+fn in_place(plan: Plan, flavor: Str) -> Plan {
+  id = id_of(plan.week, flavor)
+  plan.with_pin(id, plan.schedule.find(id)?.0)
+}
+
+test "a pin in place stays so beside another, or beside a new name, but not beside an edit" {
+  was = Plan(start())
+  pinned = in_place(was, "Peanut")
+  expect accept_both(was.week, in_place(was, "Vanilla").week, pinned.week).plan()
+    == in_place(pinned, "Vanilla")
+
+  renamed = after(it => it.makers[0].name = "Annie")
+  expected = in_place(Plan(renamed), "Peanut")
+  expect accept_both(was.week, renamed, pinned.week).plan() == expected
+  expect accept_both(was.week, pinned.week, renamed).plan() == expected
+
+  edited = after(it => it.times.rinse = 9)
+  afresh = Plan(Week { ..pinned.week.with_pins_first(), times: edited.times })
+  expect accept_both(was.week, edited, pinned.week).plan() == afresh
+  expect accept_both(was.week, pinned.week, edited).plan() == afresh
+}
+
+test "two changes that together break a pin are refused" {
+  pinned = in_place(Plan(start()), "Peanut").week
+  absent = after(it => it.makers[2].limits = [away(:monday)])
+  expect accept_both(start(), pinned, absent) fails PinRefusal.away(:monday, "Cy", "Peanut")
+  expect accept_both(start(), absent, pinned) fails PinRefusal.away(:monday, "Cy", "Peanut")
 }

@@ -28,7 +28,7 @@ pub view BatchForm(maker: Maker, existing: Batch?) {
   fn save() {
     length = @minutes else return
     entered = Flavor { ..@draft, name: unicode.trim(@draft.name) }
-    creamery.try_change(week => match existing {
+    is_kept = await creamery.try_change(week => match existing {
       none => _ = week.add_batch(maker.id, entered, length)
       some(batch) => week.change_batch(batch.id, it => (it.flavor, it.minutes) = (entered, length))
     }) catch refusal {
@@ -36,17 +36,17 @@ pub view BatchForm(maker: Maker, existing: Batch?) {
       return
     }
 
-    dialogs.close()
+    if is_kept { dialogs.close() }
   }
 
   fn remove(batch_id: Int) {
-    if creamery.change(week => week.remove_batch(batch_id)) {
+    if await creamery.change(week => week.remove_batch(batch_id)) {
       dialogs.close_and_focus("add-batch-{maker.id}")
     }
   }
 
   <dialog.AlertDialog aria-label="Batch" on.close={dialogs.close()}>
-    <form on.submit={save()}>
+    <form on.submit={await save()}>
       <h2>
         if existing is none { "A new batch for {maker.name}" } else { "A batch for {maker.name}" }
       </h2>
@@ -61,7 +61,9 @@ pub view BatchForm(maker: Maker, existing: Batch?) {
       if @problem is some(problem) { <p class="alert warning" role="alert">{problem}</p> }
       <footer>
         if existing is some(batch) {
-          <button type="button" class="ghost danger" on.click={remove(batch.id)}>"Remove"</button>
+          <button type="button" class="ghost danger" on.click={await remove(batch.id)}>
+            "Remove"
+          </button>
         }
         <button type="button" class="end" on.click={dialogs.close()}>"Cancel"</button>
         <button class="primary" disabled={unicode.trim(@draft.name).is_empty()}>"Save"</button>

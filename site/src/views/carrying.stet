@@ -44,7 +44,14 @@ fn day_under_pointer() -> Weekday? {
 
 // It goes by the label, even if the days have moved since that was drawn.
 fn put_down() {
-  if @held is some(batch) and @target is some(day) { creamery.set_pin(batch.id, day) }
+  if @held is some(batch) and @target is some(day) { pin(batch.id, day) } else { let_go() }
+}
+
+// The batch is held until it's pinned, so that it doesn't seem to go back.
+action pin(batch_id: Int, day: Weekday) {
+  queue if running
+
+  await creamery.set_pin(batch_id, day)
   let_go()
 }
 

@@ -46,7 +46,12 @@ fn Dialog.has_lost_its_subject(self, week: Week) -> Bool {
 task close_if_removed {
   restart on creamery.current.week
 
-  if @open is some(dialog) and dialog.has_lost_its_subject(creamery.current.week) { close() }
+  dialog = copy (@open else return)
+  if not dialog.has_lost_its_subject(creamery.current.week) { return }
+  close()
+  if dialog is not :start_over(_) {
+    creamery.warn("Another window has removed what you had open.")
+  }
 }
 
 pub view Dialogs() {
@@ -55,7 +60,7 @@ pub view Dialogs() {
   match @open {
     none => {}
     some(:pin(batch_id)) => if week.request(batch_id) is some(request) {
-      <PinDialog plan={creamery.current} request={request}/>
+      <PinDialog key={batch_id} plan={creamery.current} request={request}/>
     }
     some(:new_batch(maker_id)) => if week.maker(maker_id) is some(maker) {
       <BatchForm key={maker_id} maker={maker} existing={none}/>

@@ -7,7 +7,7 @@ import ./pin_effects { PinEffects }
 import ./replay { Replay }
 import ./ribbons { Legend, Ribbons }
 
-pub view Graphic(plan: Plan) {
+pub view Graphic(plan: Plan, unpinned: Plan?) {
   <hgroup class="story">
     <h1>{headline(plan)}</h1>
     <p class="standfirst">{standfirst(plan)}</p>
@@ -20,7 +20,7 @@ pub view Graphic(plan: Plan) {
     <Ribbons week={plan.week} schedule={replay.schedule}/>
   }
   if not plan.rounds.is_empty() { <Replay/> }
-  if not plan.week.pinned().is_empty() { <PinEffects plan={plan}/> }
+  if unpinned is some(other) { <PinEffects plan={plan} unpinned={other}/> }
   if not plan.week.requests().is_empty() {
     <div class="findings">
       <Ledger week={plan.week} schedule={replay.schedule}/>

@@ -68,12 +68,12 @@ pub view HoursForm(week: Week) {
     (some(rinse_minutes), some(wash_minutes)) = (@rinse, @wash) else return
     times = cleaning_times(rinse_minutes, wash_minutes)
     open_days = @days.filter(draft => draft.is_open).map(draft => draft.hours())
-    creamery.try_change(it => (it.open_days, it.times) = (open_days, times))
-    dialogs.close()
+    is_kept = await creamery.try_change(it => (it.open_days, it.times) = (open_days, times))
+    if is_kept { dialogs.close() }
   }
 
   fn submit() {
-    save() catch failure {
+    await save() catch failure {
       @problem = match failure {
         Mistake(mistake) => mistake.message
         PinRefusal(refusal) => why_refused(refusal)
@@ -82,7 +82,7 @@ pub view HoursForm(week: Week) {
   }
 
   <dialog.AlertDialog aria-label="The freezer’s hours" on.close={dialogs.close()}>
-    <form on.submit={submit()}>
+    <form on.submit={await submit()}>
       <h2>"The freezer’s hours"</h2>
       <div class="days">
         for at, draft in @days key draft.day { <DayFields draft={edit @days[at]}/> }

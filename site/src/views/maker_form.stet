@@ -49,17 +49,17 @@ pub view MakerForm(week: Week, existing: Maker?) {
 
   fn save() {
     limits = limits_from(@days, existing, week)
-    creamery.try_change(it => {
+    is_kept = await creamery.try_change(it => {
       id = existing?.id else it.add_maker(@typed)
       it.change_maker(id, maker => (maker.name, maker.limits) = (@typed, limits))
       if @moves_to_front { it.makers.sort_by(maker => maker.id != id) }
     })
 
-    dialogs.close()
+    if is_kept { dialogs.close() }
   }
 
   fn submit() {
-    save() catch failure {
+    await save() catch failure {
       @problem = match failure {
         Mistake(mistake) => mistake.message
         PinRefusal(refusal) => why_refused(refusal)
@@ -70,11 +70,11 @@ pub view MakerForm(week: Week, existing: Maker?) {
   }
 
   fn remove(id: Int) {
-    if creamery.change(it => it.remove_maker(id)) { dialogs.close_and_focus("add-maker") }
+    if await creamery.change(it => it.remove_maker(id)) { dialogs.close_and_focus("add-maker") }
   }
 
   <dialog.AlertDialog aria-label="Maker" on.close={dialogs.close()}>
-    <form on.submit={submit()}>
+    <form on.submit={await submit()}>
       <h2>{existing?.name else "A new maker"}</h2>
       <label>"Name" <input autofocus value={edit @name}/></label>
       if @is_taken {
@@ -99,7 +99,7 @@ pub view MakerForm(week: Week, existing: Maker?) {
       }
       <footer>
         if existing is some(maker) {
-          <button type="button" class="ghost danger" on.click={remove(maker.id)}>
+          <button type="button" class="ghost danger" on.click={await remove(maker.id)}>
             "Remove, with their batches"
           </button>
         }

@@ -10,14 +10,20 @@ import ../words/steps { allergen_list }
 import ./dialogs
 import ./swatch { Swatch }
 
-data Preview { is_possible: Bool, text: Text }
+// On the day that the batch is pinned to already, the choice is to unpin it.
+data Preview { key day: Weekday, pin: Weekday?, is_possible: Bool, text: Text }
 
-fn preview_pin(plan: Plan, batch_id: Int, pin: Weekday?) -> Preview {
-  after = plan.with_pin(batch_id, pin) catch refusal {
-    return Preview { is_possible: false, text: "It won’t fit. {why_refused(refusal)}" }
+fn preview_pin(plan: Plan, batch: Batch, day: Weekday) -> Preview {
+  pin: Weekday? = if batch.pin == day { none } else { day }
+  after = plan.with_pin(batch.id, pin) catch refusal {
+    return Preview { day, pin, is_possible: false, text: "It won’t fit. {why_refused(refusal)}" }
   }
 
-  Preview { is_possible: true, text: outcome(plan, after) }
+  Preview { day, pin, is_possible: true, text: outcome(plan, after) }
+}
+
+fn preview_pins(plan: Plan, batch: Batch) -> List<Preview> {
+  plan.week.open_days.map(hours => preview_pin(plan, batch, hours.day))
 }
 
 fn whereabouts(plan: Plan, batch_id: Int) -> Text {
@@ -26,6 +32,20 @@ fn whereabouts(plan: Plan, batch_id: Int) -> Text {
 }
 
 pub view PinDialog(plan: Plan, request: Request) {
+  var previews = preview_pins(plan, request.batch)
+  var place = whereabouts(plan, request.batch.id)
+  var last_seen = plan.week
+
+  // New words move the buttons, so a click that was made during the previews is let in first.
+  task follow_other_tabs {
+    restart on plan.week
+
+    if replace(edit @last_seen, plan.week) == plan.week { return }
+    latest = (preview_pins(plan, request.batch), whereabouts(plan, request.batch.id))
+    await creamery.take_a_breath()
+    (@previews, @place) = latest
+  }
+
   batch = request.batch
 
   // End starts a scroll in Chromium that can outlast the dialog, and make the next click miss.
@@ -39,10 +59,10 @@ pub view PinDialog(plan: Plan, request: Request) {
     <p class="about">
       "Choice {request.rank + 1} for {plan.week.makers[request.maker].name} takes "
       "{in_minutes(batch.minutes)}, and contains {allergen_list(batch.flavor)}. "
-      {whereabouts(plan, batch.id)}
+      {@place}
     </p>
     <ul>
-      for hours in plan.week.open_days { <Choice plan={plan} batch={batch} day={hours.day}/> }
+      for preview in @previews { <Choice batch_id={batch.id} preview={preview}/> }
     </ul>
     <footer class="row">
       <button class="end" autofocus on.click={dialogs.close()}>"Close"</button>
@@ -50,24 +70,24 @@ pub view PinDialog(plan: Plan, request: Request) {
   </dialog.Dialog>
 }
 
-// On the day that the batch is pinned to already, the choice is to unpin it.
-view Choice(plan: Plan, batch: Batch, day: Weekday) {
-  live pin: Weekday? = if batch.pin == day { none } else { day }
-  live preview = preview_pin(plan, batch.id, @pin)
-
+view Choice(batch_id: Int, preview: Preview) {
   fn choose() {
-    creamery.set_pin(batch.id, @pin)
-    dialogs.close_and_focus(dialogs.pin_button_id(batch.id))
+    await creamery.set_pin(batch_id, preview.pin)
+    dialogs.close_and_focus(dialogs.pin_button_id(batch_id))
   }
 
   <li>
-    <button class.primary={@pin is none} disabled={not @preview.is_possible} on.click={choose()}>
-      if @pin is none {
-        <Icon name={icons.pin_off}/>"Unpin from {day.label}"
+    <button
+      class.primary={preview.pin is none}
+      disabled={not preview.is_possible}
+      on.click={await choose()}
+    >
+      if preview.pin is none {
+        <Icon name={icons.pin_off}/>"Unpin from {preview.day.label}"
       } else {
-        <Icon name={icons.pin}/>"Pin to {day.label}"
+        <Icon name={icons.pin}/>"Pin to {preview.day.label}"
       }
     </button>
-    <p class.danger={not @preview.is_possible}>{@preview.text}</p>
+    <p class.danger={not preview.is_possible}>{preview.text}</p>
   </li>
 }

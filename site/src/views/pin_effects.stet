@@ -1,20 +1,20 @@
 // Who gains and who loses by all the pins together, compared with a plan that has none.
 import icons { Icon }
 import ../creamery
-import ../rules/plan { Plan, plan_without_pins }
+import ../rules/plan { Plan }
 import ../rules/shifts { shifts_between }
 import ../words/phrases { listed, signed }
 import ../words/pins { batch_changes }
 
-pub view PinEffects(plan: Plan) {
-  live shifts = shifts_between(plan_without_pins(plan.week), plan)
+pub view PinEffects(plan: Plan, unpinned: Plan) {
+  live shifts = shifts_between(unpinned, plan)
   live names = plan.week.pinned().map(request => request.batch.flavor.name)
 
   <section class="pin-effects">
     <header>
       <h2>"Who gains and who loses"</h2>
       <p>"With {listed(@names)} pinned, compared with no pins"</p>
-      <button class="small screen-only" on.click={creamery.change(week => week.unpin_all())}>
+      <button class="small screen-only" on.click={await creamery.change(week => week.unpin_all())}>
         <Icon name={icons.pin_off}/>"Unpin all"
       </button>
     </header>

@@ -41,11 +41,28 @@ pub view Requests(plan: Plan) {
   </section>
 }
 
+fn after_moves(take batches: List<Batch>, moves: [sortable.Move<Int>]) -> List<Batch> {
+  for move in moves { move.apply(edit batches, batch => batch.id) }
+  batches
+}
+
 view WishList(plan: Plan, maker: Maker) {
+  // A row that has been dropped stays there while that's saved.
+  var unsaved = List<sortable.Move<Int>>()
+  live batches = after_moves(maker.batches, @unsaved)
+
   fn reorder(move: sortable.Move<Int>) {
-    creamery.change(
-      week => week.change_maker(maker.id, it => move.apply(edit it.batches, batch => batch.id))
+    @unsaved.push(move)
+    save_move(move)
+  }
+
+  action save_move(move: sortable.Move<Int>) {
+    queue if running
+
+    await creamery.change(
+      week => week.change_maker(maker.id, it => it.batches = after_moves(it.batches, [move]))
     )
+    _ = @unsaved.remove(0)
   }
 
   <article class="wish-list">
@@ -59,7 +76,7 @@ view WishList(plan: Plan, maker: Maker) {
       </ul>
     }
     <Sortable
-      items={maker.batches}
+      items={@batches}
       id={batch => batch.id}
       name={batch => batch.flavor.name}
       label="Batches for {maker.name}"

@@ -5,9 +5,11 @@ import ../rules/fresh_start { FreshStart, Loss }
 import ../words/phrases { in_batches, listed }
 import ./dialogs
 
-pub fn offer(start: FreshStart) {
+pub action offer(start: FreshStart) {
+  queue if running
+
   if start.loss(creamery.current.week) is none {
-    creamery.start_over(start)
+    await creamery.start_over(start)
   } else {
     dialogs.show(:start_over(start))
   }
@@ -23,7 +25,7 @@ fn what_would_go(loss: Loss) -> Text {
 // This isn't dialog.confirm, whose words couldn't follow another tab's changes.
 pub view StartOverDialog(start: FreshStart, loss: Loss) {
   fn agree() {
-    creamery.start_over(start)
+    await creamery.start_over(start)
     dialogs.close()
   }
 
@@ -32,7 +34,7 @@ pub view StartOverDialog(start: FreshStart, loss: Loss) {
     aria-describedby="what-would-go"
     on.close={dialogs.close()}
   >
-    <form on.submit={agree()}>
+    <form on.submit={await agree()}>
       <h2>"{start.command}?"</h2>
       <p id="what-would-go">{what_would_go(loss)}</p>
       <footer>
