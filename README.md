@@ -9,9 +9,7 @@ It's written in Stet, whose pages are experimental, and has been tried only in C
     stet prove          # proves the claims
     stet release        # writes the site to site/dist
 
-## An open question
-
-Who should pay a closing wash when no batch since the last wash lists an allergen, as on a day of only sorbets? The ticket lets such batches off, but that leaves nobody to pay, and SPEC.md says that the charges add up exactly to freezing plus cleaning. So there alone they still split it, as they did before. To let them off there too, the day would have to go without that wash, or someone else be charged for it, or the charges fall short.
+`stet test --scripts` also races two real windows. For more such races, which take a few minutes, run `stet build` and then `SITE=site/tmp/site slow/more_windows.mjs`.
 
 ## Using it
 
@@ -26,9 +24,10 @@ It opens on six invented makers. **Start with your own** clears them.
 - The totals show each maker's name in full, wrapping if need be. The bars start in line, and share one scale.
 - **Watch the rounds** replays how the time was awarded.
 - While a dialog is open, messages are hidden, except that the latest refusal or a failed save shows below it.
-- With two tabs open, each follows the other, even in an open form. If both change one field, the later save wins. A maker's day is one field, unless both tabs keep its stretch.
+- With two tabs or windows open, each follows the other, even in an open form. Both keep their changes, however long the planning takes, and that goes for pins and Undo too. If both change one field, the later save wins. A maker's day is one field, unless both tabs keep its stretch, and so is the order of a list.
+- If two windows' changes can't both be kept, the first stands, and the later one's window says so. That's when together they'd break a pin or a form's rule, or one changes what the other removes or replaces. A dialog also says so if it closes because another window has removed its batch or maker.
 - The menu has a run sheet to print, and starts the next week. Before it clears or replaces a week it asks, and says how many makers and batches would go, unless none would or the week is the untouched sample. Bringing back the sample counts them all, even in a week that began as the sample.
-- Changes can be undone until the page is reloaded, or another tab makes one.
+- Changes can be undone until the page is reloaded, or shows one that another tab has made.
 
 ## The method
 
@@ -42,17 +41,23 @@ The brief leaves these choices to the builder.
 - **Sequencing.** Of the orders that keep everyone's hours, a day of up to ten batches gets the one with least cleaning, then the earliest end, then the fewest allergens washed out. A longer day gets an estimate. Batches are moved and swapped between days while that helps. If that finds no room and fewer than ten are placed, every arrangement is tried. After the week's tenth batch, the whole week is shuffled for a while instead, which can miss a tight fit. The three batches with the best claim on a round get the longest search.
 - **Pins.** A pin holds a batch to a day. Pinning a batch to the day that it's on changes only the pin, and is never refused. Taking that pin out moves nothing either, unless the rounds have been played since, and nor does renaming a maker or a flavor. Every other change plays the rounds afresh, with all pins placed first and counted toward their makers' shares. A pin is refused if it can't fit, if its maker can't come that day, or if no order of that day's pins keeps everyone's hours, and so is an edit that would break one. The refusal names makers whose hours are enough to be in the way, and none that it needn't. If the pins are too long for the day anyway, it gives the minutes instead.
 - **Notes.** A note says if a batch's maker can't come on any open day, or if their hours couldn't hold it even alone. Otherwise it gives the nearest fit among the days where it could run alone, whether or not anyone has limits. If that day would hold it but for the makers' hours, it says whose, and gives no shortfall. The nearest fit and its shortfall go by minutes alone. If every note blames makers' hours, the headline doesn't blame the freezer's.
-- **Saving.** Only the week is saved, with a mark on each pin that was put in place since the rounds were played. They're played again without those pins, which gives the same plan, so the replay can show such a batch on another day at first. If they don't end with it on its day, because the save was edited or the rounds have changed since, they're played with all pins first. Pins that were accepted before get a longer search than new ones, so that a tight day doesn't make a save unreadable.
+- **Saving.** A change is saved as soon as its pins are found to fit, on top of the newest week, and the rounds are played after that. Only the week is saved, with a mark on each pin that was put in place since the rounds were played. They're played again without those pins, which gives the same plan, so the replay can show such a batch on another day at first. If they don't end with it on its day, because the save was edited or the rounds have changed since, they're played with all pins first. Pins that were accepted before get a longer search than new ones, so that a tight day doesn't make a save unreadable.
 
 ## Limits
 
-The owner has accepted these, and the figures for makers' hours. One of those has since gone from four weeks in 30 to six, as "What's only tested" explains.
+The owner has accepted these, and the figures under "What's only tested".
 
-- **The search for room can miss a tight fit.** About one crowded week in thirteen, at the sample's size, leaves out a batch that could fit. The page doesn't respond while it searches, so the search is to get no slower. Where makers' hours cut in, it shuffles for half as many steps or fewer, to stay within a second. The figures are under "What's only tested".
-- **A day with over sixteen pins has an estimated order,** and there's no limit on pins. So that day can wrongly refuse an edit, an unpinning, or a pin on any day. Since this was accepted, it has been seen with 20 pins around makers' hours (REVIEWS.md). Pinning a batch where it is and **Unpin all** always work.
+- **The search for room can miss a tight fit.** About one crowded week in thirteen, at the sample's size, leaves out a batch that could fit, so longer hours can even cost a maker a batch. The page doesn't respond while it searches, so the search is to get no slower. Where makers' hours cut in, it shuffles for half as many steps or fewer, to stay within a second. The figures are under "What's only tested".
+- **A day with over sixteen pins has an estimated order,** and there's no limit on pins. So that day can wrongly refuse an edit, an unpinning, or a pin on any day. It has been seen with 20 pins around makers' hours (REVIEWS.md). Pinning a batch where it is and **Unpin all** always work.
 - **Where a pinned maker's hours cut into a day, refusals are exact only up to ten pins.** Past that, the same goes as past sixteen.
 - **A nut that goes last pays the same share of the closing wash as the plain milk flavors before it,** since they'd need that wash too. So of two nuts on a day, the first may pay for a whole wash, and the other for a small part of one.
+- **A sorbet can still pay a whole closing wash,** if no batch since the last wash lists an allergen. Someone has to, for the charges to add up.
 - **There's no backup.** The week's only copy is in the browser, which can lose the last minute's changes if it's killed.
+
+Two windows have limits of their own.
+
+- **Two saves within a few milliseconds can still lose one, without a word,** since the browser has no lock on its storage. A save's time is when its window takes it in and has checked its pins. So a click that's made while a window is busy counts from when it's free, both for this and for which save is the later.
+- **A form that's open when another window brings back the sample, or undoes that,** can follow into the other week's batch or maker, since the two weeks use the same ids. It shows that batch's or maker's name, with what she had entered.
 
 ## What's proved
 
@@ -67,13 +72,13 @@ The claims are in site/src/rules, and those on `Plan` in plan.stet are the place
 - **A cleaning is charged to just the batches that caused it,** as "Shared washes" describes, and those batches pay the same to within a minute (shares.stet, timetable.stet). So nobody pays toward a wash between two batches unless they froze an allergen that the second one lacks.
 - **A batch that lists no allergens pays nothing toward a closing wash if any batch since the last wash lists one,** and each of those that do has a share (timetable.stet). If none does, they all share it (shares.stet).
 - **A day's batches and cleaning don't overlap, and are within its hours** (timetable.stet). Each day is checked against the freezer's hours and the makers' as it's laid out, so one that breaks them never gets into a plan. It would stop the planning instead, and that this never happens is only tested.
-- **In the finished plan, a pinned batch is frozen on its day, however it was pinned. A pin or an edit that's refused leaves the plan exactly as it was** (plan.stet).
+- **In the finished plan, a pinned batch is frozen on its day, however it was pinned. A pin or an edit that's refused leaves the plan exactly as it was,** since judging it only reads the plan (plan.stet).
 - **Pinning a batch where it is, or taking such a pin out before the rounds are next played, is never refused, and changes no time, charge, note or round** (plan.stet). That a reload or a new name gives the same plan, and that every other change plays the rounds afresh, is only tested.
 - **A pin or an edit is refused only if some day couldn't then hold its pins:** it's closed, a pinned maker can't come, or no order of them fits (plan.stet). The last is proved only while every day has at most sixteen pins, or ten if a pinned maker's hours cut into it. One day with more can wrongly refuse a change anywhere in the week. Whose hours are named when no order fits is only tested.
 - **Each day of up to ten batches in a finished plan has the least cleaning of any order that keeps everyone's hours, and of those the earliest end** (plan.stet, timetable.stet). Further ties are only tested. That says nothing of how batches are divided among the days.
 - **Given the charges and which batches fit, the rule for a turn picks the maker who has used least,** or the first listed if they tie, and their favorite batch that fits (turns.stet). Each round records the charges that the one before left (rounds.stet). That the rounds follow this rule with those charges is only tested, and so is finding what fits. So nothing proves that a batch with room gets a place, and sometimes it doesn't (see "Limits").
 
-The rule that merges an open form's allergens with another tab's is proved to lose neither's change (merging.stet), and that the form uses it is tested. Which colors need a rinse, who gets a cleaning's odd minutes, and which day a note names are only tested.
+The rule that merges an open form's allergens with another tab's is proved to lose neither's change (merging.stet), and that forms and saves use it is tested. Which colors need a rinse, who gets a cleaning's odd minutes, and which day a note names are only tested.
 
 ## What's only tested
 
@@ -88,7 +93,7 @@ model.tests has the rules again, written the slow way, with none of the planner'
 
 **Larger weeks can miss room.** None of 100 crowded weeks of thirteen batches does, against every arrangement. Of 150 weeks of 18 to 30 batches that are made to fit to the minute, one does, and a test keeps that count. A much slower search, run once outside the project, found room in 15 of 200 crowded weeks of 25 batches.
 
-With limits, none of 100 weeks of thirteen batches misses room either. Of 30 weeks of up to 25 batches that fit, but whose makers can come only ten minutes either side of their batches, six do. It was four before sorbets were let off the closing wash, which changed those weeks and their turns. Over 1,000 such weeks, counted once, it was 191 then and is 179 now. None of 40 days whose 11 to 20 pins only just fit their makers' hours is refused.
+With limits, none of 100 weeks of thirteen batches misses room either. Of 30 weeks of up to 25 batches that fit, but whose makers can come only ten minutes either side of their batches, six do. Over 1,000 such weeks, counted once, it was 179. None of 40 days whose 11 to 20 pins only just fit their makers' hours is refused.
 
 Sixty crowded weeks are planned with and without batches that can never run, and every round, time, charge and other note is compared. It's proved only that the search is given no such batch, unless it's pinned (packing.stet).
 
@@ -98,9 +103,11 @@ Four saves from earlier versions, with pins in place that the rounds no longer r
 
 Days of 11 to 16 batches are compared with the exact search, and days that are full with 17 to 26 pins are reordered, and lose each batch in turn.
 
+Every pair of thirteen kinds of change is merged as two windows would, and compared with making them in turn. On the page, each kind is made by a tab that hasn't heard of another's save. Scripts race real windows on a week of 100 batches.
+
 Examples check the rinses, the headline, the notes' words, and who gains or loses.
 
-Nothing that the page draws is proved. Page tests read back the ribbons, waits, bars, totals and run sheet of a week that was planned by hand, and try the forms, dragging, Undo, and two tabs at once. They follow a sorbet's shares through the totals, the replay, a note, a preview and the run sheet. They check that a pin does what its preview said, where the focus goes, that the menu asks first, that no message covers a dialog, that each batch and wait has a whole label or a caption, and that the bars are long enough on A4. Whether a label fits is estimated for Helvetica and Arial. That a time field shows all of AM or PM at 390 pixels was only checked by eye.
+Nothing that the page draws is proved. Page tests read back the ribbons, waits, bars, totals and run sheet of a week that was planned by hand, and try the forms, dragging, Undo, and two tabs at once. They draw runs of keys and clicks in Allergens, of scrolls and other upsets during a drag, and of names and widths in the totals. They follow a sorbet's shares through the totals, the replay, a note, a preview and the run sheet. They check that a pin does what its preview said, where the focus goes, that the menu asks first, that no message covers a dialog, that each batch and wait has a whole label or a caption, and that the bars are long enough on A4. Whether a label fits is estimated for Helvetica and Arial. That a time field shows all of AM or PM at 390 pixels was only checked by eye.
 
 In Chromium, the sample is planned in about 0.15 s, and a pin's preview, which plans it once for each day that the batch could move to, takes up to 0.6 s. With 100 batches competing for the same hours, those are about 0.6 s and 2.5 s. With 100 crowded into seven days, they're about 1 s and 7 s.
 
