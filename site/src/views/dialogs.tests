@@ -188,3 +188,14 @@ test "nor does the message that a save has failed" {
   expect not tab.bounding_box(css("#notices [role=alert]"))
     .overlaps(tab.bounding_box(css("dialog")))
 }
+
+// The sample's first batch has the same id as Ann's Pistachio, and its first maker has Ann's.
+test "a dialog doesn't carry on with another week's batch or maker that has the same id" {
+  set_time_limit(3m)
+  (first, second) = (open_week(small_week()), open_tab("/"))
+  first.click(each("Edit Pistachio", scoop("Pistachio"), "Add a batch for Ann", "Edit Ann"))
+  second.click("More")
+  for _ in 0..2 { second.click("Bring back the sample") }
+  expect first.count(css("dialog")) == 0
+  expect first.has_text(css(".toast"), "Another window has removed what you had open.")
+}
