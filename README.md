@@ -25,7 +25,7 @@ It opens on six invented makers. **Start with your own** clears them.
 - **Watch the rounds** replays how the time was awarded.
 - While a dialog is open, messages are hidden, except that the latest refusal or a failed save shows below it.
 - With two tabs or windows open, each follows the other, even in an open form. Both keep their changes, however long the planning takes, and that goes for pins and Undo too. If both change one field, the later save wins. A maker's day is one field, unless both tabs keep its stretch, and so is the order of a list.
-- If two windows' changes can't both be kept, the first stands, and the later one's window says so. That's when together they'd break a pin or a form's rule, or one changes what the other removes or replaces. A dialog also says so if it closes because another window has removed its batch or maker.
+- If two windows' changes can't both be kept, the first stands, and the later one's window says so. That's when together they'd break a pin or a form's rule, or one changes what the other removes or replaces. A dialog also says so if it closes because another window has removed or replaced its batch or maker. A maker counts as replaced if their name and their flavors both change at once.
 - The menu has a run sheet to print, and starts the next week. Before it clears or replaces a week it asks, and says how many makers and batches would go, unless none would or the week is the untouched sample. Bringing back the sample counts them all, even in a week that began as the sample.
 - Changes can be undone until the page is reloaded, or shows one that another tab has made.
 
@@ -54,10 +54,7 @@ The owner has accepted these, and the figures under "What's only tested".
 - **A sorbet can still pay a whole closing wash,** if no batch since the last wash lists an allergen. Someone has to, for the charges to add up.
 - **There's no backup.** The week's only copy is in the browser, which can lose the last minute's changes if it's killed.
 
-Two windows have limits of their own.
-
-- **Two saves within a few milliseconds can still lose one, without a word,** since the browser has no lock on its storage. A save's time is when its window takes it in and has checked its pins. So a click that's made while a window is busy counts from when it's free, both for this and for which save is the later.
-- **A form that's open when another window brings back the sample, or undoes that,** can follow into the other week's batch or maker, since the two weeks use the same ids. It shows that batch's or maker's name, with what she had entered.
+**Two windows' saves within a few milliseconds can still lose one, without a word,** since the browser has no lock on its storage. A save's time is when its window takes it in and has checked its pins. So a click that's made while a window is busy counts from when it's free, both for this and for which save is the later.
 
 ## What's proved
 

@@ -1,7 +1,7 @@
 // Makes a change on top of another that was saved first. `was` is the week that both started from,
 // `theirs` is what's saved now, and `ours` is what the later change made of `was`.
 import unicode
-import ./merging { merged, merged_flavor }
+import ./merging { is_someone_else, merged, merged_flavor }
 import ./plan { PinRefusal, Revision, accept_afresh }
 import ./week { Batch, CleaningTimes, Hours, Limit, Maker, Stretch, Week, Weekday }
 
@@ -98,11 +98,7 @@ fn merged_order(was: [Int], ours: [Int], theirs: [Int]) -> List<Int> {
 
 fn merged_maker(was: Maker, ours: Maker, theirs: Maker) -> Maker fails Conflict {
   if ours == was or theirs == was { return merged(was, ours, theirs) }
-
-  // No form changes both of these. So this is another maker with the same id, such as the sample's.
-  if [ours, theirs].any(it => it.name != was.name and it.batches != was.batches) {
-    fail Conflict {}
-  }
+  if is_someone_else(was, ours) or is_someone_else(was, theirs) { fail Conflict {} }
 
   Maker {
     id: was.id,

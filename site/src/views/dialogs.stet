@@ -1,7 +1,8 @@
 // Which dialog is open, if any.
 import ../creamery
 import ../rules/fresh_start { FreshStart }
-import ../rules/week { Week }
+import ../rules/merging { is_someone_else }
+import ../rules/week { Maker, Week }
 import ./batch_form { BatchForm }
 import ./hours_form { HoursForm }
 import ./maker_form { MakerForm }
@@ -20,6 +21,7 @@ pub type Dialog =
   | start_over(FreshStart)
 
 var open: Dialog? = none
+var last_seen = creamery.current.week
 
 pub fn show(dialog: Dialog) { @open = dialog }
 pub fn close() { @open = none }
@@ -33,21 +35,31 @@ pub fn close_and_focus(id: Str) {
 // A batch's pin dialog opens from its ribbon, or else from its note, so just one button has this.
 pub fn pin_button_id(batch_id: Int) -> HtmlName { "pin-{batch_id}" }
 
-fn Dialog.has_lost_its_subject(self, week: Week) -> Bool {
+fn maker_of(batch_id: Int, week: Week) -> Maker? {
+  week.request(batch_id).map(request => week.makers[request.maker])
+}
+
+fn has_gone(was: Maker?, now: Maker?) -> Bool {
+  maker = now else return true
+  was is some(before) and is_someone_else(before, maker)
+}
+
+fn Dialog.has_lost_its_subject(self, was: Week, week: Week) -> Bool {
   match self {
-    :pin(id) | :batch(id) => week.request(id) is none
-    :new_batch(id) | :maker(id) => week.maker(id) is none
+    :pin(id) | :batch(id) => has_gone(maker_of(id, was), maker_of(id, week))
+    :new_batch(id) | :maker(id) => has_gone(was.maker(id), week.maker(id))
     :start_over(start) => start.loss(week) is none
     :new_maker | :hours | :run_sheet => false
   }
 }
 
-// Another tab can remove what a dialog is about, and later give its id to something else.
+// Another tab can remove what a dialog is about, and give its id to something else.
 task close_if_removed {
   restart on creamery.current.week
 
+  was = replace(edit @last_seen, creamery.current.week)
   dialog = copy (@open else return)
-  if not dialog.has_lost_its_subject(creamery.current.week) { return }
+  if not dialog.has_lost_its_subject(was, creamery.current.week) { return }
   close()
   if dialog is not :start_over(_) {
     creamery.warn("Another window has removed what you had open.")
