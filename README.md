@@ -92,7 +92,7 @@ model.tests has the rules again, written the slow way, with none of the planner'
 
 With limits, none of 100 weeks of thirteen batches misses room either. Of 30 weeks of up to 25 batches that fit, but whose makers can come only ten minutes either side of their batches, six do. Over 1,000 such weeks, counted once, it was 179. None of 40 days whose 11 to 20 pins only just fit their makers' hours is refused.
 
-Sixty crowded weeks are planned with and without batches that can never run, and every round, time, charge and other note is compared. It's proved only that the search is given no such batch, unless it's pinned (packing.stet).
+Sixty crowded weeks are planned with and without batches that can never run, and every round, time, charge and other note is compared. All that's proved of this is that the search's list leaves out each unpinned batch that was found unable to run (packing.stet).
 
 Runs of pins, unpinnings, new names and other edits are compared with a model of when the rounds are played afresh, and each plan is saved and read back.
 
