@@ -2,7 +2,8 @@ import json
 import random
 import test_tabs { BrowserTab, css, open_tab }
 import ./pages {
-  enter_away, enter_stretch, limits_shown, open_week, pin, plan_shown, scoop, small_week,
+  enter_away, enter_stretch, flavors_on, limits_shown, open_week, pin, plan_shown, scoop,
+  small_week, totals, two_day_week,
 }
 import ./rules/changes { Change, Entries }
 import ./rules/examples { away }
@@ -21,6 +22,15 @@ test "a change can be undone and redone, and that's saved too" {
   tab.press("ctrl+z")
   tab.reload()
   expect tab.count(css(".tack")) == 0
+}
+
+test "Ctrl+Z takes a pin out, and Ctrl+Shift+Z puts it back" {
+  tab = open_week(two_day_week())
+  pin(tab, "Pistachio", "Tuesday")
+  tab.press("ctrl+z")
+  expect tab.count(css(".tack")) == 0 and flavors_on(tab, "monday") == ["Vanilla", "Pistachio"]
+  tab.press("ctrl+shift+z")
+  expect tab.texts(css("[data-day=tuesday] .scoop:has(.tack) strong")) == ["Pistachio"]
 }
 
 test "a pin in place holds the plan that an earlier pin made, through Undo, Redo and a refusal" {
@@ -103,6 +113,21 @@ test "a save doesn't erase one that the window hasn't heard of yet" {
     expect tab.texts(css(".wish small"))[2] == "40 min · milk and peanut"
     tab.reload()
   }
+}
+
+test "a pin that's saved on top of another window's change says so, in place of who gains" {
+  tab = open_week(two_day_week())
+  tab.click(scoop("Pistachio"))
+  var theirs = two_day_week()
+  theirs.makers[0].batches[0].flavor.allergens.push("soy")
+  tab.store(:local, "week", json.encode(theirs), is_heard: false)
+  tab.click("Pin to Tuesday")
+  expect tab.has_text(
+    css(".toast"),
+    "Pistachio is pinned to Tuesday. The plan has another new change in it too.",
+  )
+  expect tab.texts(css(".wish small"))[0] == "40 min · milk and soy"
+  expect flavors_on(tab, "monday") == ["Vanilla"] and totals(tab) == ["80", "90"]
 }
 
 fn stored_week(tab: BrowserTab) -> Week {

@@ -30,6 +30,10 @@ pub fn two_batch_week() -> Week {
   week_of([240], [[(peanut_butter, 40)], [(custard, 40)]])
 }
 
+// Monday and Tuesday are open from 8:00 to 12:00. Ann's Vanilla and Bo's Pistachio both run on
+// Monday, so Ann is charged 60 and Bo 70.
+pub fn two_day_week() -> Week { week_of([240, 240], [[(vanilla, 40)], [(pistachio, 50)]]) }
+
 pub fn open_week(week: Week) -> BrowserTab {
   tab = open_tab("/")
   tab.store(:local, "week", json.encode(week))

@@ -1,6 +1,6 @@
 import random
 import test_tabs { BrowserTab, css, role }
-import ../pages { flavors_on, open_week, scoop, small_week, totals, two_batch_week }
+import ../pages { flavors_on, open_week, scoop, small_week, totals, two_batch_week, two_day_week }
 import ../words/phrases { listed }
 
 with test_tabs
@@ -93,6 +93,21 @@ test "a suggestion is taken if it's picked, by the arrow keys or a click" {
   tab.click(role(:option, "walnut"))
   tab.press_in("Flavor", "enter")
   expect tab.texts(css(".wish small"))[1] == "30 min · pistachio and walnut"
+}
+
+test "another batch's allergen is suggested, after what's been typed" {
+  tab = open_week(two_day_week())
+  tab.click("Edit Vanilla")
+  tab.type(css("#allergens"), "Lupin")
+  tab.click("Save")
+  tab.click("Edit Pistachio")
+  tab.type(css("#allergens"), "lup")
+  expect tab.texts(role(:option)) == ["lup", "lupin"]
+  tab.press("down")
+  tab.press("enter")
+  tab.click("Save")
+  expect tab.texts(css(".wish small"))[1] == "50 min · milk, pistachio and lupin"
+  expect totals(tab) == ["60", "70"]
 }
 
 fn click_in_allergens(tab: BrowserTab) {

@@ -1,5 +1,6 @@
+import json
 import test_tabs { BrowserTab, css }
-import ../pages { open_week, scoop, small_week }
+import ../pages { open_week, scoop, small_week, two_day_week }
 
 with test_tabs
 
@@ -22,6 +23,13 @@ test "new hours and cleaning times make a new plan" {
   expect tab.has_text(css(".method"), "a 5-minute rinse")
   expect tab.texts(css(".balance"))
     == ["225 freezing + 45 cleaning = 270 minutes charged, of 285 open."]
+}
+
+test "a closed day's times read 8:00 and 14:00" {
+  tab = open_week(two_day_week())
+  tab.click("Hours and cleaning")
+  expect not tab.is_checked("Open on Friday")
+  expect (tab.value("Friday opens"), tab.value("Friday closes")) == ("08:00", "14:00")
 }
 
 test "mistakes are explained, and nothing is saved" {
@@ -50,4 +58,30 @@ test "a day can't shrink or close from under its pins" {
   expect problem_on_saving(tab) == "A batch is pinned to Tuesday, so that day has to stay open."
   tab.click("Cancel")
   expect tab.texts(css("main")) == before
+}
+
+// She has Monday close at 13:00, but before she saves that, another window closes Monday.
+fn lengthen_monday_as_it_closes(is_heard: Bool) -> BrowserTab {
+  tab = open_week(two_day_week())
+  tab.click("Hours and cleaning")
+  tab.type("Monday closes", "13:00")
+  var theirs = two_day_week()
+  theirs.close_day(:monday)
+  tab.store(:local, "week", json.encode(theirs), is_heard: is_heard)
+  tab
+}
+
+test "a day that another window closes shows as closed in the form, though its times were changed" {
+  tab = lengthen_monday_as_it_closes(is_heard: true)
+  expect not tab.is_checked("Open on Monday")
+  tab.click("Save")
+  expect tab.texts(css(".day h2")) == ["Tuesday"]
+  expect tab.texts(css(".day header p")) == ["130 of 240 min"]
+}
+
+test "a day's new times reopen it, if they're saved before she hears that it was closed" {
+  tab = lengthen_monday_as_it_closes(is_heard: false)
+  tab.click("Save")
+  expect tab.texts(css(".day h2")) == ["Monday", "Tuesday"]
+  expect tab.texts(css(".day header p")) == ["130 of 300 min", "0 of 240 min"]
 }

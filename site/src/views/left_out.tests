@@ -1,5 +1,5 @@
-import test_tabs { css, open_tab }
-import ../pages { enter_away, open_week, small_week, totals }
+import test_tabs { BrowserTab, css, open_tab }
+import ../pages { enter_away, flavors_on, open_week, small_week, totals, two_day_week }
 
 test "each batch that's left out has a note" with test_tabs {
   tab = open_week(small_week())
@@ -9,6 +9,30 @@ test "each batch that's left out has a note" with test_tabs {
     "It didn’t fit in round 4, when Bo had used 40 minutes. "
       + "This batch needs 45 minutes, and the nearest fit, Monday, is 45 short.",
   ]
+}
+
+fn set_vanillas_minutes(tab: BrowserTab, minutes: Int) {
+  tab.click("Edit Vanilla")
+  tab.type("Minutes in the freezer", "{minutes}")
+  tab.click("Save")
+}
+
+test "a batch that's a minute too long for any day is left out, and can't be pinned"
+    with test_tabs {
+  tab = open_week(two_day_week())
+  set_vanillas_minutes(tab, 201)
+  expect tab.texts(css(".left-out li p"))
+    == ["With the closing wash it takes 241 minutes, which is longer than any day."]
+  expect totals(tab) == ["0", "90"]
+  tab.click("Pin Vanilla")
+  expect tab.is_disabled("Pin to Monday")
+  expect tab.texts(css("dialog li p"))[0]
+    == "It won’t fit. Monday’s pins would need 241 minutes with cleaning, and it has 240."
+  tab.click("Close")
+
+  set_vanillas_minutes(tab, 200)
+  expect flavors_on(tab, "monday") == ["Vanilla"] and flavors_on(tab, "tuesday") == ["Pistachio"]
+  expect tab.texts(css(".day header p"))[0] == "240 of 240 min" and totals(tab) == ["240", "90"]
 }
 
 test "a maker who's away all week gets her notes, and the rest is the sample's" with test_tabs {

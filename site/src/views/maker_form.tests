@@ -1,7 +1,7 @@
 import test_tabs { BrowserTab, css, open_tab, role }
 import ../pages {
   enter_away, enter_stretch, flavors_on, ledger_lines, limits_shown, open_week, pin, plan_shown,
-  small_week,
+  small_week, two_day_week,
 }
 import ../rules/examples {
   ann_and_bo, away, lemon, limited, oclock, only, pistachio, vanilla, week_of,
@@ -51,6 +51,13 @@ test "a maker's hours are shown, planned around, saved and undone" {
   tab.type(role(:field, "Monday"), "Any time")
   tab.click("Save")
   expect limits_shown(tab, "Ann") == [] and flavors_on(tab, "monday") == ["Vanilla", "Pistachio"]
+}
+
+test "a new stretch starts as the freezer's hours" {
+  tab = open_week(two_day_week())
+  tab.click("Edit Ann")
+  tab.type(role(:field, "Monday"), "One stretch")
+  expect (tab.value("Monday from"), tab.value("Monday until")) == ("08:00", "12:00")
 }
 
 test "a new maker can have limits, and the card says if a stretch misses the freezer's hours" {

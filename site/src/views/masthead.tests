@@ -1,5 +1,5 @@
 import test_tabs { BrowserTab, css, open_tab, role }
-import ../pages { ledger_lines, open_week, small_week }
+import ../pages { ledger_lines, open_week, small_week, two_day_week }
 import ../rules/examples { id_of, lemon, week_of }
 import ../rules/sample { sample_week }
 import ../rules/week { Week }
@@ -23,6 +23,15 @@ test "next week keeps the makers, and Undo brings the batches back" {
   expect tab.is_visible("The freezer is free, and nobody has asked for it yet")
   tab.click("Undo")
   expect tab.count(css(".wish")) == 6
+}
+
+test "next week begins by saying what has gone, and what to do" {
+  tab = open_week(two_day_week())
+  choose(tab, next_week)
+  tab.click("Start next week")
+  expect tab.has_text(css(".toast"), "The batches are cleared. Undo brings back what was here.")
+  expect tab.texts(css(".standfirst"))
+    == ["Enter each maker’s batches below, favorite first, and the week will draw itself."]
 }
 
 test "a manager goes from the sample to her own first batch, and back" {

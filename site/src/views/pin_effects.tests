@@ -1,5 +1,5 @@
 import test_tabs { css }
-import ../pages { ledger_lines, open_week, scoop, small_week }
+import ../pages { ledger_lines, open_week, pin, scoop, small_week, totals, two_day_week }
 
 test "gains and losses are measured from the plan with no pins" with test_tabs {
   tab = open_week(small_week())
@@ -15,4 +15,14 @@ test "gains and losses are measured from the plan with no pins" with test_tabs {
 
   tab.click("Unpin all")
   expect tab.count(css(".pin-effects, .tack")) == 0
+}
+
+test "a pin that costs nobody anything is still named, and unpinning it says so" with test_tabs {
+  tab = open_week(two_day_week())
+  pin(tab, "Pistachio", "Tuesday")
+  expect totals(tab) == ["60", "70"]
+  expect tab.is_visible("With Pistachio pinned, compared with no pins")
+  tab.click(scoop("Pistachio"))
+  tab.click("Unpin from Tuesday")
+  expect tab.has_text(css(".toast"), "Pistachio is unpinned. Nobody gains or loses.")
 }

@@ -1,5 +1,5 @@
 import test_tabs { css, open_tab, wait }
-import ../pages { flavors_on, ledger_lines, open_week, pin, small_week }
+import ../pages { flavors_on, ledger_lines, open_week, pin, small_week, totals, two_day_week }
 
 with test_tabs
 
@@ -12,6 +12,14 @@ test "the slider shows the days and the charges as they stood after a round" {
   expect tab.has_text(css(".replay p"), "Bo has used least, 40 minutes, and gets Cassis.")
   tab.click("Skip to the end")
   expect tab.count(css(".scoop")) == 5 and tab.value("Round") == "5"
+}
+
+test "before the first round, only the pins are drawn and charged" {
+  tab = open_week(two_day_week())
+  pin(tab, "Pistachio", "Tuesday")
+  tab.type("Round", "0")
+  expect tab.texts(css(".scoop strong")) == ["Pistachio"] and totals(tab) == ["0", "90"]
+  expect tab.texts(css(".replay p")) == ["Before round 1, only pinned batches have a place."]
 }
 
 test "the rounds play, pause and go on to the finished plan" {

@@ -1,5 +1,5 @@
 import test_tabs { BrowserTab, css, open_tab }
-import ../pages { flavors_on, open_week, small_week }
+import ../pages { flavors_on, open_week, small_week, two_day_week }
 import ../rules/examples { ann_and_bo, lemon, limited, oclock, only, pistachio, vanilla, week_of }
 import ../rules/flavor { Flavor }
 import ../rules/week { Minutes, Week }
@@ -32,6 +32,16 @@ test "the ribbons are drawn to scale, on one clock, in each flavor's color" {
 
   expect drawn.join(" ") == "0+15 15+10 25+40 65+50 115+40 155+45 200+40 120+30 150+40 190+5"
   expect tab.attribute("Pistachio by Ann, 9:05–9:55", "style")?.contains("#b3c96d") == true
+}
+
+test "over a long day, the clock marks every second hour" {
+  tab = open_week(two_day_week())
+  tab.click("Hours and cleaning")
+  tab.type("Monday opens", "05:30")
+  tab.type("Monday closes", "21:00")
+  tab.click("Save")
+  expect tab.texts(css(".axis span"))
+    == ["5:00", "7:00", "9:00", "11:00", "13:00", "15:00", "17:00", "19:00", "21:00"]
 }
 
 test "a shared wash lists each maker once, with all of their shares" {
