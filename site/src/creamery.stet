@@ -4,7 +4,8 @@ import extra/undo
 import widgets/toasts
 import ./rules/fresh_start { FreshStart }
 import ./rules/merging_weeks { Conflict, accept_both }
-import ./rules/plan { PinRefusal, Plan, Revision, plan_again, plan_without_pins }
+import ./rules/plan { Plan, Revision, plan_again, plan_without_pins }
+import ./rules/refusals { PinRefusal }
 import ./rules/sample { sample_week }
 import ./rules/saving { read_week }
 import ./rules/week { Week, Weekday }

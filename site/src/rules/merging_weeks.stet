@@ -2,7 +2,8 @@
 // `theirs` is what's saved now, and `ours` is what the later change made of `was`.
 import unicode
 import ./merging { is_someone_else, merged, merged_flavor }
-import ./plan { PinRefusal, Revision, accept_afresh }
+import ./plan { Revision, accept_afresh }
+import ./refusals { PinRefusal }
 import ./week { Batch, CleaningTimes, Hours, Limit, Maker, Stretch, Week, Weekday }
 
 // The two can't both be kept, as when one removes a batch that the other changes.

@@ -1,90 +1,13 @@
 // A week's plan, with the story of how it came about.
-import ./packing { Packing }
+import ./nearest_fit { NearMiss, nearest_fit }
+import ./pinning { PinsPlaced }
+import ./refusals { PinRefusal }
 import ./rounds { MissedTurn, Round, Rounds, charges_carry_over, play_rounds }
 import ./schedule { Schedule }
-import ./timetable { end_time, time_taken }
 import ./week { Request, Week, Weekday }
-import ./windows { Window, can_run_alone }
-
-// The day that comes closest to holding a batch. `needed` counts the cleaning that it would add.
-// If the day has those minutes, `in_the_way` names the makers whose hours keep the batch out. It
-// doesn't hold their positions, since a List<Size> in the page's state slows the search's own
-// lists.
-pub data NearMiss { day: Weekday, needed: Int, spare: Int, in_the_way: List<Text> = [] }
 
 // If there's no `near_miss`, no open day could hold the batch even alone.
 pub data LeftOut { request: Request, turn: MissedTurn, near_miss: NearMiss? }
-
-// Why a day can't hold the batches that are pinned to it.
-pub type PinRefusal =
-  | closed(day: Weekday)
-  | away(day: Weekday, maker: Text, flavor: Text)
-  | overbooked(day: Weekday, needed: Int, available: Int)
-  | clash(day: Weekday, makers: List<Text>)
-
-// A pin is refused only if its day is closed, its maker can't come, or no order of that day's pins
-// would fit. With more than sixteen on the day, `needed` is an estimate, and with more than ten, so
-// is a clash with the makers' hours.
-pub spec fn PinRefusal.is_true_of(self, week: Week) -> Bool {
-  opaque
-
-  match self {
-    :closed(day) => {
-      (every hours in week.open_days { hours.day != day })
-        and any request: Request { week.lists(request) and request.batch.pin == day }
-    }
-    :overbooked(day, needed, available) => any at, hours in week.open_days {
-      hours.day == day
-        and available == hours.closes - hours.opens
-        and needed > available
-        and pins_take_at_least(needed, at, week)
-    }
-    :away(day, maker, flavor) => any at, hours in week.open_days {
-      hours.day == day and any request: Request {
-        is_pinned_to(at, request, week)
-          and week.makers[request.maker].name == maker
-          and request.batch.flavor.name == flavor
-          and Window(request.limits, hours).is_empty()
-      }
-    }
-    :clash(day, _) => any at, hours in week.open_days { hours.day == day and pins_clash(at, week) }
-  }
-}
-
-spec fn is_pinned_to(day: Size, request: Request, week: Week) -> Bool {
-  week.lists(request) and week.pinned_day(request) == day
-}
-
-// The hours of someone who has a pin cut into the day, and no order of its pins keeps everyone's.
-spec fn pins_clash(day: Size, week: Week) -> Bool {
-  opaque
-
-  hours = week.open_days.get(day) else return false
-  (any request: Request {
-    is_pinned_to(day, request, week) and Window(request.limits, hours).cuts_into(hours)
-  })
-    and every order: List<Request> {
-      has_the_pins = every request: Request {
-        order.count_of(request) == Int(is_pinned_to(day, request, week))
-      }
-
-      if has_the_pins and order.size <= 10 {
-        end_time(order, hours.opens, hours, week.times) is none
-      }
-    }
-}
-
-spec fn pins_take_at_least(minutes: Int, day: Size, week: Week) -> Bool {
-  opaque
-
-  every order: List<Request> {
-    has_the_pins = every request: Request {
-      order.count_of(request) == Int(week.lists(request) and week.pinned_day(request) == day)
-    }
-
-    if has_the_pins and order.size <= 16 { minutes <= time_taken(order, week.times) }
-  }
-}
 
 // Its rounds, schedules and notes have each batch as it was played. So look in `week` for a pin.
 pub type Plan {
@@ -125,7 +48,7 @@ pub fn Plan.new(take week: Week) -> Plan fails PinRefusal {
   claim if fails PinRefusal(refusal) { refusal.is_true_of((old week).with_pins_first()) }
 
   if week.as_played() != week and play_as_before(week) is some(plan) { return plan }
-  play_afresh(week, is_accepted: true)
+  play(PinsPlaced(week, search: :longer))
 }
 
 // It's none if the rounds don't put a batch where it's pinned, as in a save that's been edited, or
@@ -133,7 +56,7 @@ pub fn Plan.new(take week: Week) -> Plan fails PinRefusal {
 fn play_as_before(week: Week) -> Plan? {
   claim if result is some(plan) { plan.week == week }
 
-  plan = play_afresh(week.as_played(), is_accepted: true) catch _ { return none }
+  plan = play(PinsPlaced(week.as_played(), search: :longer)) catch _ { return none }
   prove identical(plan.week.as_played(), week.as_played())
   are_pins_kept = week.requests().all(request => {
     request.batch.pin is not some(day) or plan.schedule.runs(request.as_played(), day)
@@ -142,36 +65,11 @@ fn play_as_before(week: Week) -> Plan? {
   if are_pins_kept { Plan { ..plan, week } } else { none }
 }
 
-fn play_afresh(entered: Week, is_accepted: Bool) -> Plan fails PinRefusal {
-  claim if succeeds { result.week == entered.with_pins_first() }
-  claim if fails PinRefusal(refusal) { refusal.is_true_of(entered.with_pins_first()) }
+fn play(pins: PinsPlaced) -> Plan {
+  claim result.week == pins.week
 
-  place_pins(entered, is_accepted).play()
-}
-
-// A week whose pins have been found to fit, before its first round.
-pub type PinsPlaced { week: Week, packing: Packing }
-  claim identical(@week.as_played(), @week) and @packing.week() == @week
-  claim @packing.keeps_pins() and @packing.is_sequenced()
-  claim every request: Request {
-    @packing.times_placed(request) == Int(@week.lists(request) and request.batch.pin is not none)
-  }
-
-// If the week was accepted before, its pins are known to fit, and a refusal would lose it. So they
-// get a longer search than a new pin or an edit has time for.
-fn place_pins(entered: Week, is_accepted: Bool = false) -> PinsPlaced fails PinRefusal {
-  claim if succeeds { result.week == entered.with_pins_first() }
-  claim if fails PinRefusal(refusal) { refusal.is_true_of(entered.with_pins_first()) }
-
-  week = entered.with_pins_first()
-  PinsPlaced { packing: pack_pins(week, is_accepted), week }
-}
-
-fn PinsPlaced.play(self) -> Plan {
-  claim result.week == @week
-
-  week = @week
-  rounds = play_rounds(@packing, week.requests().filter(request => request.batch.pin is none))
+  week = pins.week
+  rounds = play_rounds(pins.packing, week.requests().filter(request => request.batch.pin is none))
   left_out = rounds.waiting.map(request => explain(request, rounds, week))
   prove left_out.map(note => note.request) == rounds.waiting
   proof rounds.pins_alone.keeping_hours(week)
@@ -210,7 +108,7 @@ pub fn Revision.plan(self) -> Plan {
   match self {
     :planned(plan) => plan
     :as_before(week) => plan_again(week)
-    :afresh(pins) => pins.play()
+    :afresh(pins) => play(pins)
   }
 }
 
@@ -236,7 +134,7 @@ pub fn accept_afresh(week: Week) -> Revision fails PinRefusal {
   claim if succeeds { result.week() == week.with_pins_first() }
   claim if fails PinRefusal(refusal) { refusal.is_true_of(week.with_pins_first()) }
 
-  :afresh(place_pins(week))
+  :afresh(PinsPlaced(week))
 }
 
 spec fn Plan.is_there_already(self, request: Request, pin: Weekday?) -> Bool {
@@ -294,95 +192,9 @@ pub fn plan_without_pins(take week: Week) -> Plan {
   Plan(week) catch _ { panic("only a pin can be refused") }
 }
 
-pub fn pins_fit(week: Week) -> Bool {
-  _ = pack_pins(week, is_accepted: false) catch _ { return false }
-  true
-}
-
-fn pack_pins(week: Week, is_accepted: Bool) -> Packing fails PinRefusal {
-  claim if fails PinRefusal(refusal) { refusal.is_true_of(week) }
-  claim if succeeds {
-    result.week() == week and result.keeps_pins() and result.is_sequenced()
-  }
-
-  claim if succeeds {
-    every request: Request {
-      result.times_placed(request) == Int(week.lists(request) and request.batch.pin is not none)
-    }
-  }
-
-  var packing = Packing(week)
-  requests = week.requests()
-  for at, request in requests {
-    invariant has_the_pins_among(requests[..at], packing, week)
-
-    day = request.batch.pin else continue
-    position = week.pinned_day(request) else fail PinRefusal.closed(day)
-    if Window(request.limits, week.open_days[position]).is_empty() {
-      fail PinRefusal.away(day, week.makers[request.maker].name, request.batch.flavor.name)
-    }
-
-    packing.add(position, request)
-  }
-
-  for position, hours in week.open_days {
-    invariant has_the_pins_among(requests, packing, week)
-
-    if packing.overruns(position) { packing.search_harder(position) }
-    if is_accepted and packing.overruns(position) { packing.search_again(position) }
-    if not packing.overruns(position) { continue }
-    needed = packing.least_minutes(position)
-    prove pins_take_at_least(needed, position, week)
-    if needed > hours.minutes() {
-      fail PinRefusal.overbooked(hours.day, needed, hours.minutes())
-    }
-
-    prove pins_clash(position, week)
-    fail PinRefusal.clash(hours.day, packing.makers_in_the_way(position))
-  }
-
-  packing
-}
-
-// Just the pinned ones of these requests are packed, each on its own day.
-spec fn has_the_pins_among(requests: [Request], packing: Packing, week: Week) -> Bool {
-  packing.week() == week
-    and packing.is_sequenced()
-    and every request in requests {
-      request.batch.pin is none or week.pinned_day(request) is not none
-    }
-    and every request: Request {
-      packing.times_placed(request)
-        == if request.batch.pin is none { 0 } else { requests.count_of(request) }
-    }
-    and every day: Size {
-      every request: Request {
-        packing.times_on(day, request)
-          == if week.pinned_day(request) == day { requests.count_of(request) } else { 0 }
-      }
-    }
-}
-
 fn explain(request: Request, rounds: Rounds, week: Week) -> LeftOut {
   claim result.request == request
 
   turn = rounds.missed_turns.get(request.batch.id) else panic("the last round notes every batch")
   LeftOut { request, turn, near_miss: nearest_fit(request, rounds.packing, week) }
-}
-
-fn nearest_fit(request: Request, packing: Packing, week: Week) -> NearMiss? {
-  var misses = List<(Size, Int, Int)>()
-  for at, hours in week.open_days {
-    if not can_run_alone(request, hours, week) { continue }
-    misses.push((at, packing.minutes_added(at, request), packing.spare(at)))
-  }
-
-  (at, needed, spare) = try misses.min_by(miss => miss.1 - miss.2)
-  in_the_way: List<Text> = if needed > spare {
-    []
-  } else {
-    packing.makers_in_the_way(at, newcomer: request)
-  }
-
-  NearMiss { day: week.open_days[at].day, needed, spare, in_the_way }
 }

@@ -6,11 +6,13 @@ import ./examples {
 }
 import ./flavor { Flavor }
 import ./model
+import ./pinning { pins_fit }
 import ./random_weeks { crowded_week, made_to_measure, with_limits }
 import ./sample { sample_week }
 import ./saving { read_week }
 import ./sequencing { Sequencer }
 import ./week { Batch, CleaningTimes, Hours, Limit }
+import ./timetable
 
 fn Plan.revise(edit self, entered: Week) { self = @accept_edit(entered).plan() }
 

@@ -1,5 +1,6 @@
 import json
-import ./plan { Plan, pins_fit }
+import ./pinning { pins_fit }
+import ./plan { Plan }
 import ./week { Week }
 
 // Saved text may have been changed by hand, so this returns only a week that can be planned.

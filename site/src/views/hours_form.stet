@@ -3,7 +3,7 @@ import time { TimeOfDay }
 import widgets/dialog
 import ../creamery
 import ../rules/merging { merged }
-import ../rules/plan { PinRefusal }
+import ../rules/refusals { PinRefusal }
 import ../rules/week { CleaningTimes, Hours, Minutes, Week, Weekday }
 import ../words/pins { why_refused }
 import ./dialogs

@@ -3,7 +3,7 @@ import unicode
 import widgets/dialog
 import ../creamery
 import ../rules/merging { merged }
-import ../rules/plan { PinRefusal }
+import ../rules/refusals { PinRefusal }
 import ../rules/week { Limit, Maker, Week, Weekday }
 import ../words/pins { why_refused }
 import ./dialogs

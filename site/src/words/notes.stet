@@ -1,5 +1,6 @@
 // The note that explains why a batch was left out.
-import ../rules/plan { LeftOut, NearMiss, Plan }
+import ../rules/nearest_fit { NearMiss }
+import ../rules/plan { LeftOut, Plan }
 import ../rules/week { Week }
 import ../rules/windows { Window }
 import ./phrases { in_minutes, whose }

@@ -1,5 +1,6 @@
 // Words for what a pin does, or why it's refused.
-import ../rules/plan { PinRefusal, Plan }
+import ../rules/plan { Plan }
+import ../rules/refusals { PinRefusal }
 import ../rules/shifts { Shift, shifts_between }
 import ../rules/week { Maker }
 import ./phrases { in_minutes, listed, whose }
