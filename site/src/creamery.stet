@@ -4,7 +4,7 @@ import extra/undo
 import widgets/toasts
 import ./rules/fresh_start { FreshStart }
 import ./rules/merging_weeks { Conflict, accept_both }
-import ./rules/plan { Plan, Revision, plan_again, plan_without_pins }
+import ./rules/plan { Plan, Revision, plan_without_pins }
 import ./rules/refusals { PinRefusal }
 import ./rules/sample { sample_week }
 import ./rules/saving { read_week }
@@ -13,7 +13,7 @@ import ./words/pins { outcome, why_refused }
 
 live saved = storage.slot("week", sample_week(), from_text: read_week, on.outside_change: hear())
 
-pub var current = plan_again(@saved.value)
+pub var current = Revision.as_before(@saved.value).plan()
 
 // What the plan would be with no pins, if it has any. As a live value it would hold up drawing.
 pub var unpinned = without_pins(@current)
@@ -46,7 +46,7 @@ task follow_other_tabs {
   restart on @news
 
   week = copy (@news else return)
-  plan = plan_again(week)
+  plan = Revision.as_before(week).plan()
   plans = (plan, without_pins(plan))
   await take_a_breath()
   (@current, @unpinned) = plans

@@ -1,5 +1,6 @@
 // Flavors and weeks for the tests to share. A rinse takes 10 minutes in them, and a wash 40.
 import ./flavor { Color, Flavor }
+import ./plan { Plan }
 import ./schedule { Schedule }
 import ./week { ClockTime, Hours, Limit, Minutes, Stretch, Week, Weekday }
 
@@ -50,6 +51,13 @@ pub fn id_of(week: Week, name: Str) -> Int {
   found = week.requests().first_where(request => request.batch.flavor.name == name)
   found?.batch.id else panic("no such batch")
 }
+
+// These two take both steps of a change, as the page does.
+pub fn with_pin(plan: Plan, batch_id: Int, pin: Weekday?) -> Plan {
+  plan.accept_pin(batch_id, pin).plan()
+}
+
+pub fn revise(edit plan: Plan, entered: Week) { plan = plan.accept_edit(entered).plan() }
 
 // A flavor for a test to generate. With so few allergens, flavors often share them.
 pub data Recipe { color: Color, has_milk: Bool, has_egg: Bool, has_pecan: Bool, size: BatchSize }

@@ -2,7 +2,8 @@
 // `theirs` is what's saved now, and `ours` is what the later change made of `was`.
 import unicode
 import ./merging { is_someone_else, merged, merged_flavor }
-import ./plan { Revision, accept_afresh }
+import ./pinning { PinsPlaced }
+import ./plan { Revision }
 import ./refusals { PinRefusal }
 import ./week { Batch, CleaningTimes, Hours, Limit, Maker, Stretch, Week, Weekday }
 
@@ -20,7 +21,7 @@ pub fn accept_both(was: Week, ours: Week, theirs: Week) -> Revision fails Confli
     })
   }
 
-  if have_the_same_rounds(week, theirs) { :as_before(week) } else { accept_afresh(week) }
+  if have_the_same_rounds(week, theirs) { :as_before(week) } else { :afresh(PinsPlaced(week)) }
 }
 
 fn have_the_same_rounds(first: Week, second: Week) -> Bool {

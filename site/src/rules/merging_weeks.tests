@@ -1,5 +1,5 @@
 import ./changes { Change }
-import ./examples { away, id_of, limited, only }
+import ./examples { away, id_of, limited, only, with_pin }
 import ./plan { Plan }
 import ./sample { sample_week }
 import ../pages { small_week }
@@ -97,7 +97,7 @@ test "so are two changes that a form would refuse together" {
 
 fn in_place(plan: Plan, flavor: Str) -> Plan {
   id = id_of(plan.week, flavor)
-  plan.with_pin(id, plan.schedule.find(id)?.0)
+  with_pin(plan, id, plan.schedule.find(id)?.0)
 }
 
 test "a pin in place stays so beside another, or beside a new name, but not beside an edit" {

@@ -2,7 +2,7 @@ import json
 import random
 import ./examples {
   Recipe, ann_and_bo, away, chocolate, flavors_by_day, id_of, lemon, limited, oclock, only, peanut,
-  pistachio, vanilla, week_of,
+  pistachio, revise, vanilla, week_of, with_pin,
 }
 import ./flavor { Flavor }
 import ./model
@@ -13,8 +13,6 @@ import ./saving { read_week }
 import ./sequencing { Sequencer }
 import ./week { Batch, CleaningTimes, Hours, Limit }
 import ./timetable
-
-fn Plan.revise(edit self, entered: Week) { self = @accept_edit(entered).plan() }
 
 fn winners(plan: Plan) -> Text {
   plan.rounds.map(round => plan.week.makers[round.winner.maker].name).join(" ")
@@ -61,7 +59,7 @@ test "with no open days, everything is left out" {
 test "a pin is placed first, and counts toward its maker's share" {
   before = Plan(week_of([100], [[(lemon, 30), (pistachio, 30)], [(vanilla, 30)]]))
   expect flavors_by_day(before.schedule) == ["Lemon Vanilla"]
-  after = before.with_pin(id_of(before.week, "Pistachio"), :monday)
+  after = with_pin(before, id_of(before.week, "Pistachio"), :monday)
   expect flavors_by_day(after.pins_alone) == ["Pistachio"]
   expect flavors_by_day(after.schedule) == ["Vanilla Pistachio"]
   expect plan_without_pins(after.week) == before
@@ -69,11 +67,11 @@ test "a pin is placed first, and counts toward its maker's share" {
 
 test "a pin is refused if its wash doesn't fit, or its day is closed" {
   free = Plan(week_of([139], [[(peanut, 30)], [(pistachio, 30), (vanilla, 69)]]))
-  plan = free.with_pin(id_of(free.week, "Peanut"), :monday)
+  plan = with_pin(free, id_of(free.week, "Peanut"), :monday)
   second = id_of(plan.week, "Pistachio")
-  expect plan.with_pin(second, :monday) fails PinRefusal.overbooked(:monday, 140, 139)
-  expect plan.with_pin(second, :sunday) fails PinRefusal.closed(:sunday)
-  exact_fit = plan.with_pin(id_of(plan.week, "Vanilla"), :monday)
+  expect with_pin(plan, second, :monday) fails PinRefusal.overbooked(:monday, 140, 139)
+  expect with_pin(plan, second, :sunday) fails PinRefusal.closed(:sunday)
+  exact_fit = with_pin(plan, id_of(plan.week, "Vanilla"), :monday)
   expect flavors_by_day(exact_fit.schedule) == ["Vanilla Peanut"]
 }
 
@@ -87,10 +85,10 @@ fn plan_for(wishes: [Wish], day_lengths: [u8]) -> Plan {
     var entered = copy plan.week
     (flavor, minutes) = wish.recipe.batch()
     id = entered.add_batch(entered.makers[wish.maker].id, flavor, minutes)
-    plan.revise(entered)
+    revise(edit plan, entered)
     if at % 2 == 0 and wish.pin is some(day) {
       entered.set_pin(id, Weekday.all[day])
-      plan.revise(entered) catch _ {}
+      revise(edit plan, entered) catch _ {}
     }
   }
 
@@ -187,7 +185,7 @@ fn with_a_few_pins(seed: u32, week_with_days: fn(Size) -> Week) -> Plan {
   var plan = Plan(week_with_days(rng.between(1, 4)))
   for request in rng.sample(plan.week.requests(), rng.below(4)) {
     day = plan.week.open_days[rng.below(plan.week.open_days.size)].day
-    plan = plan.with_pin(request.batch.id, day) catch _ { continue }
+    plan = with_pin(plan, request.batch.id, day) catch _ { continue }
   }
 
   plan
@@ -285,7 +283,7 @@ fn expect_pin_to_be_judged_right(edit plan: Plan, batch_id: Int, day: Weekday) {
   entered.set_pin(batch_id, day)
   pins = entered.makers.flat_map(maker => maker.batches).filter(batch => batch.pin == day)
   open = entered.open_days.first_where(hours => hours.day == day).map(it => it.closes - it.opens)
-  plan.revise(entered) catch refusal {
+  revise(edit plan, entered) catch refusal {
     expect plan == before
     match refusal {
       :closed(named) => expect named == day and open is none
@@ -361,13 +359,13 @@ fn expect_pins_in_place_to_move_nothing(start: Plan, seed: u32) {
   frozen = frozen_ids(start.schedule)
   for id in rng.sample(frozen, frozen.size) {
     day = start.schedule.find(id)?.0
-    plan = plan.with_pin(id, day)
+    plan = with_pin(plan, id, day)
     expect plan.week.request(id)?.batch.pin == day
     expect told(plan) == told(start) and Plan(plan.week) == plan
   }
 
   for id in rng.sample(frozen, frozen.size) {
-    plan = plan.with_pin(id, start.week.request(id)?.batch.pin)
+    plan = with_pin(plan, id, start.week.request(id)?.batch.pin)
     expect told(plan) == told(start) and Plan(plan.week) == plan
   }
 
@@ -421,7 +419,7 @@ test "the rounds are played afresh for just the changes that call for it" (seed:
       }
 
       next.set_pin(batch.id, pin)
-      plan = plan.with_pin(batch.id, pin) catch _ {
+      plan = with_pin(plan, batch.id, pin) catch _ {
         expect not moves_nothing and not pins_fit(next)
         continue
       }
@@ -431,7 +429,7 @@ test "the rounds are played afresh for just the changes that call for it" (seed:
       var edited = copy plan.week
       change.apply(edit edited, batch.id)
       change.apply(edit next, batch.id)
-      plan.revise(edited) catch _ {
+      revise(edit plan, edited) catch _ {
         expect not moves_nothing and not pins_fit(next)
         continue
       }
@@ -476,7 +474,7 @@ test "a day that's just full with thirteen pins can be reordered, or lose one" {
   set_time_limit(2m)
   var full = full_of_pins(each(22, 103), 13)
   plan = Plan(full)
-  for request in full.requests() { expect plan.with_pin(request.batch.id, none) succeeds }
+  for request in full.requests() { expect with_pin(plan, request.batch.id, none) succeeds }
   full.makers[0].batches.reverse()
   full.makers[full.makers.size - 1].batches.reverse()
   expect pins_fit(full)
@@ -485,7 +483,7 @@ test "a day that's just full with thirteen pins can be reordered, or lose one" {
 
 test "a day that's just full with 22 pins can lose one" {
   plan = Plan(full_of_pins(8, 22))
-  for request in plan.week.requests() { expect plan.with_pin(request.batch.id, none) succeeds }
+  for request in plan.week.requests() { expect with_pin(plan, request.batch.id, none) succeeds }
 }
 
 test "a day that's just full with 17 to 26 pins can be reordered, or lose any batch" {
@@ -695,25 +693,25 @@ test "of two makers who share one hour, only one can be pinned" {
   hour = on_monday(oclock(8, 0), oclock(9, 0))
   free = Plan(ann_and_bo(hour, hour))
   expect flavors_by_day(free.schedule) == ["Vanilla"]
-  plan = free.with_pin(id_of(free.week, "Pistachio"), :monday)
+  plan = with_pin(free, id_of(free.week, "Pistachio"), :monday)
   expect plan.schedule.accounts.map(account => account.total()) == [0, 90]
-  expect plan.with_pin(id_of(plan.week, "Vanilla"), :monday) fails PinRefusal.clash(:monday, [
+  expect with_pin(plan, id_of(plan.week, "Vanilla"), :monday) fails PinRefusal.clash(:monday, [
     "Ann", "Bo",
   ])
 }
 
 test "an edit can't take a maker's hours from under a pin that's in place" {
   free = Plan(ann_and_bo(on_monday(oclock(10, 0), oclock(12, 0)), []))
-  var plan = free.with_pin(id_of(free.week, "Vanilla"), :monday)
+  var plan = with_pin(free, id_of(free.week, "Vanilla"), :monday)
   expect told(plan) == told(free)
-  expect plan.revise(limited(plan.week, [[away(:monday)]])) fails PinRefusal.away(
+  expect revise(edit plan, limited(plan.week, [[away(:monday)]])) fails PinRefusal.away(
     :monday,
     "Ann",
     "Vanilla",
   )
   var shorter = copy plan.week
   shorter.open_days[0].closes = oclock(11, 19)
-  expect plan.revise(shorter) fails PinRefusal.clash(:monday, ["Ann"])
+  expect revise(edit plan, shorter) fails PinRefusal.clash(:monday, ["Ann"])
   shorter.open_days[0].closes = oclock(11, 20)
   expect summary(shorter) == "Pistachio 8:00, Vanilla 10:00; 80 90"
 }
@@ -737,9 +735,9 @@ test "and pinning batches where they are still moves nothing" (seed: u32) {
 
 test "a change to a maker's limits plays the rounds afresh, even for a day that's closed" {
   free = Plan(ann_and_bo([], []))
-  var plan = free.with_pin(id_of(free.week, "Pistachio"), :monday)
+  var plan = with_pin(free, id_of(free.week, "Pistachio"), :monday)
   expect winners(plan) == "Ann Bo"
-  plan.revise(limited(plan.week, [[away(:sunday)]]))
+  revise(edit plan, limited(plan.week, [[away(:sunday)]]))
   expect winners(plan) == "Ann"
 }
 

@@ -1,4 +1,4 @@
-import ./examples { ann_and_bo, away, id_of, only, vanilla }
+import ./examples { ann_and_bo, away, id_of, only, vanilla, with_pin }
 import ./random_weeks { crowded_week, with_limits }
 import ./sample { sample_week }
 
@@ -67,7 +67,7 @@ test "so are 23 on one day that only just fit, and the week can be saved and ope
   var plan = opened(saved)
   last_day = copy plan.schedule.days[plan.schedule.days.size - 1]
   for slot in last_day.slots {
-    plan = plan.with_pin(slot.request.batch.id, last_day.hours.day)
+    plan = with_pin(plan, slot.request.batch.id, last_day.hours.day)
   }
 
   var renamed = copy plan.week

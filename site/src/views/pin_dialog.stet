@@ -15,7 +15,7 @@ data Preview { key day: Weekday, pin: Weekday?, is_possible: Bool, text: Text }
 
 fn preview_pin(plan: Plan, batch: Batch, day: Weekday) -> Preview {
   pin: Weekday? = if batch.pin == day { none } else { day }
-  after = plan.with_pin(batch.id, pin) catch refusal {
+  after = plan.accept_pin(batch.id, pin).plan() catch refusal {
     return Preview { day, pin, is_possible: false, text: "It won’t fit. {why_refused(refusal)}" }
   }
 

@@ -1,9 +1,9 @@
-import ../rules/examples { id_of, lemon, pistachio, vanilla, week_of }
+import ../rules/examples { id_of, lemon, pistachio, vanilla, week_of, with_pin }
 import ../rules/week { Weekday }
 
 fn outcome_of(day_lengths: [Int], flavor: Str, day: Weekday) -> Text {
   before = Plan(week_of(day_lengths, [[(lemon, 30)], [(vanilla, 25), (pistachio, 50)]]))
-  outcome(before, before.with_pin(id_of(before.week, flavor), day))
+  outcome(before, with_pin(before, id_of(before.week, flavor), day))
 }
 
 expect outcome_of([100], "Pistachio", :monday)
