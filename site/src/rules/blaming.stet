@@ -19,7 +19,7 @@ pub spec fn Packing.takes_at_least(self, minutes: Int, day: Size) -> Bool {
 pub spec fn Packing.has_a_clash(self, day: Size) -> Bool {
   hours = @week().open_days.get(day) else return false
   is_cut_into = any request: Request {
-    @times_on(day, request) > 0 and Window(request.limits, hours).cuts_into(hours)
+    @times_on(day, request) > 0 and Availability(request.limits, hours).cuts_into(hours)
   }
 
   is_cut_into and every other: List<Request> {

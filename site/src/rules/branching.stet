@@ -150,7 +150,7 @@ fn Sequencer.going_on(self, stage: Stage, second: Bit, puzzle: Puzzle) -> Stage 
     left: without(stage.left, stage.next),
     next: second,
     freezing: stage.freezing - @freezing[batch],
-    ready: max(stage.ready, puzzle.day.windows[batch].from) + minutes,
+    ready: max(stage.ready, puzzle.day.availability[batch].from) + minutes,
     busy: stage.busy + minutes,
     allergens: stage.allergens + step.cost - step.minutes * cost_of_a_minute,
   }
@@ -165,15 +165,16 @@ fn Sequencer.best_hope(self, stage: Stage, puzzle: Puzzle) -> Score? {
 
   // The next batch ends within its maker's hours, and if it's the last, the score is its own.
   claim if result is not none {
-    window = day.window(batches[stage.next])
-    max(stage.ready, window.from) + (@freezing.get(batches[stage.next]) else 0) <= window.until
+    available = day.available(batches[stage.next])
+    max(stage.ready, available.from) + (@freezing.get(batches[stage.next]) else 0)
+      <= available.until
   }
 
   claim if result is not none and without(stage.left, stage.next) == 0 {
     @scores([batches[stage.next]], result, stage, batches, day)
   }
 
-  start = max(stage.ready, puzzle.day.windows[puzzle.batches[stage.next]].from)
+  start = max(stage.ready, puzzle.day.availability[puzzle.batches[stage.next]].from)
   cost = puzzle.endings.costs[stage.left * puzzle.batches.size + stage.next]
   proof @reading(
     batches,
@@ -202,9 +203,9 @@ fn Sequencer.best_hope(self, stage: Stage, puzzle: Puzzle) -> Score? {
 
     if not is_in(stage.left, bit) { continue }
     proof @looking_ahead(stage, bit, start, batches, day)
-    window = puzzle.day.windows[batch]
-    frozen = max(start, window.from) + @freezing[batch]
-    if frozen > window.until { return none }
+    available = puzzle.day.availability[batch]
+    frozen = max(start, available.from) + @freezing[batch]
+    if frozen > available.until { return none }
     end = max(end, frozen + @closing_wash)
   }
 

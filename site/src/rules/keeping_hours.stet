@@ -1,60 +1,60 @@
 // Orders a day's batches around their makers' hours.
 part of sequencing
 
-// An open day, with a window for each of the week's requests.
-pub type Opening { hours: Hours, windows: List<Window>, pub readonly has_limits: Bool }
-  claim @has_limits == any window in @windows { window.cuts_into(@hours) }
-  claim every window in @windows {
-    @hours.opens <= window.from and window.until <= @hours.closes
+// An open day, with the availability of each request's maker.
+pub type Opening { hours: Hours, availability: List<Availability>, pub readonly has_limits: Bool }
+  claim @has_limits == any available in @availability { available.cuts_into(@hours) }
+  claim every available in @availability {
+    @hours.opens <= available.from and available.until <= @hours.closes
   }
 
 pub spec fn Opening.is_for(self, requests: [Request], hours: Hours) -> Bool {
   @hours == hours
-    and @windows.size == requests.size
-    and every at, request in requests { @windows[at] == Window(request.limits, hours) }
+    and @availability.size == requests.size
+    and every at, request in requests { @availability[at] == Availability(request.limits, hours) }
 }
 
 pub fn Opening.new(requests: [Request], hours: Hours) -> Opening {
   claim result.is_for(requests, hours)
 
-  windows = requests.map(request => Window(request.limits, hours))
-  Opening { hours, has_limits: windows.any(window => window.cuts_into(hours)), windows }
+  availability = requests.map(request => Availability(request.limits, hours))
+  Opening { hours, has_limits: availability.any(it => it.cuts_into(hours)), availability }
 }
 
 // The same day, if these batches could run at any time.
 pub fn Opening.freeing(self, batches: [Size]) -> Opening {
-  var windows = copy @windows
-  for batch in batches { windows[batch] = Window([], @hours) }
-  Opening { hours: @hours, has_limits: windows.any(window => window.cuts_into(@hours)), windows }
+  var availability = copy @availability
+  for batch in batches { availability[batch] = Availability([], @hours) }
+  Opening { hours: @hours, has_limits: availability.any(it => it.cuts_into(@hours)), availability }
 }
 
-spec fn Opening.window(self, batch: Size) -> Window {
-  @windows.get(batch) else Window { from: @hours.opens, until: @hours.closes }
+spec fn Opening.available(self, batch: Size) -> Availability {
+  @availability.get(batch) else Availability { from: @hours.opens, until: @hours.closes }
 }
 
 pub spec fn Opening.cuts_any(self, order: [Size]) -> Bool {
-  any batch in order { @window(batch).cuts_into(@hours) }
+  any batch in order { @available(batch).cuts_into(@hours) }
 }
 
 // Whether any of these batches can't have the whole day.
 pub fn Opening.limits(self, order: [Size]) -> Bool {
   claim result == @cuts_any(order)
 
-  @has_limits and order.any(batch => @windows[batch].cuts_into(@hours))
+  @has_limits and order.any(batch => @availability[batch].cuts_into(@hours))
 }
 
 // Whether its maker's hours keep the batch off this day, whatever else is on it.
 pub fn Sequencer.is_shut_out(self, batch: Size, day: Opening) -> Bool {
   if not day.has_limits { return false }
-  window = day.windows[batch]
-  window.cuts_into(day.hours) and not window.holds(@freezing[batch], @closing_wash, day.hours)
+  available = day.availability[batch]
+  available.cuts_into(day.hours) and not available.holds(@freezing[batch], @closing_wash, day.hours)
 }
 
 // This is `end_time`, for positions.
 pub spec fn Sequencer.ends(self, order: [Size], ready: Int, day: Opening) -> Int? {
   first = order.first() else return if ready <= day.hours.closes { some(ready) } else { none }
-  frozen = max(ready, day.window(first).from) + (@freezing.get(first) else 0)
-  if frozen > day.window(first).until { return none }
+  frozen = max(ready, day.available(first).from) + (@freezing.get(first) else 0)
+  if frozen > day.available(first).until { return none }
   cleaning = if order.size > 1 { @step(first, order[1]).minutes } else { @closing_wash }
   @ends(order[1..], frozen + cleaning, day)
 }
@@ -91,10 +91,10 @@ pub fn Sequencer.run(self, order: [Size], day: Opening) -> Run {
     invariant @ends(order, day.hours.opens, day)
       == if overrun == 0 { @ends(order[at..], clock, day) } else { none }
 
-    window = day.windows[batch]
-    frozen = max(clock, window.from) + @freezing[batch]
-    overrun += max(frozen - window.until, 0)
-    clock = min(frozen, window.until) + @cleaning_after(batch, order.get(at + 1))
+    available = day.availability[batch]
+    frozen = max(clock, available.from) + @freezing[batch]
+    overrun += max(frozen - available.until, 0)
+    clock = min(frozen, available.until) + @cleaning_after(batch, order.get(at + 1))
   }
 
   Run { overrun: overrun + max(clock - day.hours.closes, 0), end: clock }
@@ -119,16 +119,16 @@ pub fn Sequencer.best_placing(self, order: [Size], batch: Size, day: Opening) ->
   for at in reverse 0..order.size {
     remainders.push(rest)
     next = order[at]
-    window = day.windows[next]
-    start = min(window.until, rest.latest - rest.cleaning) - @freezing[next]
+    available = day.availability[next]
+    start = min(available.until, rest.latest - rest.cleaning) - @freezing[next]
     rest = Remainder {
-      latest: max(start, window.from),
-      overrun: rest.overrun + max(window.from - start, 0),
+      latest: max(start, available.from),
+      overrun: rest.overrun + max(available.from - start, 0),
       cleaning: if at == 0 { 0 } else { @changeovers[order[at - 1]][next].minutes },
     }
   }
 
-  (own, freezing, onward) = (day.windows[batch], @freezing[batch], @changeovers[batch])
+  (own, freezing, onward) = (day.availability[batch], @freezing[batch], @changeovers[batch])
   var clock: Int = day.hours.opens, so_far = 0, before = 0
   var best = Size(0), least_overrun = 0, least_added = 0
   for at in 0..=order.size {
@@ -141,10 +141,10 @@ pub fn Sequencer.best_placing(self, order: [Size], batch: Size, day: Opening) ->
 
     if at == order.size { break }
     next = order[at]
-    window = day.windows[next]
-    frozen = max(clock + rest.cleaning, window.from) + @freezing[next]
-    so_far += max(frozen - window.until, 0)
-    clock = min(frozen, window.until)
+    available = day.availability[next]
+    frozen = max(clock + rest.cleaning, available.from) + @freezing[next]
+    so_far += max(frozen - available.until, 0)
+    clock = min(frozen, available.until)
     before = @changeovers[next][batch].minutes
     rest = remainders[order.size - 1 - at]
   }
@@ -242,7 +242,7 @@ pub fn Sequencer.sets_that_fit(self, batches: [Size], day: Opening) -> List<Int>
   for set in 1..(1 << count) {
     for last, batch in batches {
       if not is_in(set, last) { continue }
-      (rest, window) = (without(set, last), day.windows[batch])
+      (rest, available) = (without(set, last), day.availability[batch])
       var ready: Int = if rest == 0 { day.hours.opens } else { deadline }
       for previous, other in batches {
         frozen = soonest[rest * count + previous]
@@ -251,8 +251,8 @@ pub fn Sequencer.sets_that_fit(self, batches: [Size], day: Opening) -> List<Int>
         }
       }
 
-      end = max(ready, window.from) + @freezing[batch]
-      if end > min(window.until, deadline) { continue }
+      end = max(ready, available.from) + @freezing[batch]
+      if end > min(available.until, deadline) { continue }
       soonest[set * count + last] = end
       if sets.last() != set { sets.push(set) }
     }

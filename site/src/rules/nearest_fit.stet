@@ -1,7 +1,7 @@
 // How close a batch that's left out came to having a place.
 import ./packing { Packing }
 import ./week { Request, Week, Weekday }
-import ./windows { can_run_alone }
+import ./availability { can_run_alone }
 
 // The day that comes closest to holding a batch. `needed` counts the cleaning that it would add.
 // If the day has those minutes, `in_the_way` names the makers whose hours keep the batch out. It

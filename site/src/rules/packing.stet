@@ -8,7 +8,7 @@ import ./sequencing {
 }
 import ./timetable { Timetable, end_time, time_taken }
 import ./week { Request, Week }
-import ./windows { Window, can_ever_run, can_run_alone }
+import ./availability { Availability, can_ever_run, can_run_alone }
 
 part shuffling
 part blaming

@@ -2,7 +2,7 @@
 import ./packing { Packing }
 import ./refusals { PinRefusal, pins_clash, pins_take_at_least }
 import ./week { Request, Week }
-import ./windows { Window }
+import ./availability { Availability }
 
 // How long to look for an order of a day's pins. A new pin or an edit has time for the usual
 // search. A saved week gets the longer one, since a refusal would lose it.
@@ -28,7 +28,7 @@ pub fn PinsPlaced.new(entered: Week, search: PinSearch = :usual) -> PinsPlaced f
 
     day = request.batch.pin else continue
     position = week.pinned_day(request) else fail PinRefusal.closed(day)
-    if Window(request.limits, week.open_days[position]).is_empty() {
+    if Availability(request.limits, week.open_days[position]).is_empty() {
       fail PinRefusal.away(day, week.makers[request.maker].name, request.batch.flavor.name)
     }
 

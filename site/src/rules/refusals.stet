@@ -1,7 +1,7 @@
 // Why a pin or an edit is refused, and what has to be true of the week for that to be fair.
 import ./timetable { end_time, time_taken }
 import ./week { Request, Week, Weekday }
-import ./windows { Window }
+import ./availability { Availability }
 
 // Why a day can't hold the batches that are pinned to it.
 pub type PinRefusal =
@@ -32,7 +32,7 @@ pub spec fn PinRefusal.is_true_of(self, week: Week) -> Bool {
         is_pinned_to(at, request, week)
           and week.makers[request.maker].name == maker
           and request.batch.flavor.name == flavor
-          and Window(request.limits, hours).is_empty()
+          and Availability(request.limits, hours).is_empty()
       }
     }
     :clash(day, _) => any at, hours in week.open_days { hours.day == day and pins_clash(at, week) }
@@ -49,7 +49,7 @@ pub spec fn pins_clash(day: Size, week: Week) -> Bool {
 
   hours = week.open_days.get(day) else return false
   (any request: Request {
-    is_pinned_to(day, request, week) and Window(request.limits, hours).cuts_into(hours)
+    is_pinned_to(day, request, week) and Availability(request.limits, hours).cuts_into(hours)
   })
     and every order: List<Request> {
       has_the_pins = every request: Request {

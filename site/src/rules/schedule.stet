@@ -2,7 +2,7 @@
 import ./shares { Share }
 import ./timetable { Slot, Timetable }
 import ./week { Request, Week, Weekday }
-import ./windows { can_be_there }
+import ./availability { can_be_there }
 
 pub data Account { freezing: Int = 0, cleaning: Int = 0 }
 

@@ -3,7 +3,7 @@ import ./dice { Dice }
 import ./flavor { Flavor, cleaning_between }
 import ./timetable { end_time, time_taken }
 import ./week { CleaningTimes, Hours, Request }
-import ./windows { Window }
+import ./availability { Availability }
 
 part keeping_hours
 part branching

@@ -55,7 +55,7 @@ fn limited_day(seed: Int, batch_count: Size) -> (week.Week, Order) {
   entered = with_limits(crowded_week(seed, batch_count, 1), seed)
   (requests, hours) = (entered.requests(), entered.open_days[0])
   all: Order = List.filled_by(requests.size, at => at)
-  (entered, all.filter(at => windows.can_run_alone(requests[at], hours, entered)))
+  (entered, all.filter(at => availability.can_run_alone(requests[at], hours, entered)))
 }
 
 // Returns whether any order keeps the hours.

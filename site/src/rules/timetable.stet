@@ -4,7 +4,7 @@
 import ./flavor { Cleaning, Flavor, cleaning_between }
 import ./shares { Share, cleaning_needed, closing_wash_spares_sorbets, go_to_the_causes, share_out }
 import ./week { CleaningTimes, Hours, Request }
-import ./windows { Window, can_be_there }
+import ./availability { Availability, can_be_there }
 
 // A batch, with the minutes that the freezer waits for its maker, and the cleaning that comes
 // after.
@@ -57,7 +57,7 @@ pub type Timetable {
   // Each starts as early as its order allows, so a wait ends as its maker arrives.
   claim if @slots.first() is some(first) { first.start - first.wait == @hours.opens }
   claim every slot in @slots {
-    slot.wait == 0 or slot.start == Window(slot.request.limits, @hours).from
+    slot.wait == 0 or slot.start == Availability(slot.request.limits, @hours).from
   }
   // There's no more cleaning than the flavors call for, so nobody pays for a needless one.
   claim every i in 1..@slots.size {
@@ -112,9 +112,9 @@ pub spec fn end_time(order: [Request], ready: Int, hours: Hours, times: Cleaning
   claim if result is some(end) { ready <= end <= hours.closes }
 
   first = order.first() else return if ready <= hours.closes { some(ready) } else { none }
-  window = Window(first.limits, hours)
-  frozen = max(ready, window.from) + first.batch.minutes
-  if frozen > window.until { return none }
+  available = Availability(first.limits, hours)
+  frozen = max(ready, available.from) + first.batch.minutes
+  if frozen > available.until { return none }
   cleaning: Cleaning = if order.size == 1 {
     :wash
   } else {
@@ -175,11 +175,11 @@ pub fn Timetable.new(hours: Hours, times: CleaningTimes, order: [Request]) -> Ti
     cleaning = cleaning_needed(order, at, at + 1)
     cleaning_minutes = times.minutes_for(cleaning)
     shares = share_out(cleaning_minutes, order, at)
-    window = Window(request.limits, hours)
-    start = max(clock, window.from)
+    available = Availability(request.limits, hours)
+    start = max(clock, available.from)
     slot = Slot { request, wait: start - clock, start, cleaning, cleaning_minutes, shares }
     clock = slot.end()
-    if slot.cleaning_start() > window.until or clock > hours.closes { return none }
+    if slot.cleaning_start() > available.until or clock > hours.closes { return none }
     slots.push(slot)
   }
 

@@ -2,7 +2,7 @@
 import ../rules/nearest_fit { NearMiss }
 import ../rules/plan { LeftOut, Plan }
 import ../rules/week { Week }
-import ../rules/windows { Window }
+import ../rules/availability { Availability }
 import ./phrases { in_minutes, whose }
 
 type Obstacle =
@@ -15,7 +15,7 @@ type Obstacle =
 
 fn obstacle_to(note: LeftOut, week: Week) -> Obstacle {
   if week.open_days.is_empty() { return :no_open_days }
-  if week.open_days.all(hours => Window(note.request.limits, hours).is_empty()) {
+  if week.open_days.all(hours => Availability(note.request.limits, hours).is_empty()) {
     return :maker_away
   }
 

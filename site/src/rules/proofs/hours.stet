@@ -22,7 +22,7 @@ spec fn Sequencer.ready_after(self, order: [Size], ready: Int, day: Opening) -> 
   require order.size > 0
 
   cleaning = if order.size > 1 { @step(order[0], order[1]).minutes } else { @closing_wash }
-  max(ready, day.window(order[0]).from) + (@freezing.get(order[0]) else 0) + cleaning
+  max(ready, day.available(order[0]).from) + (@freezing.get(order[0]) else 0) + cleaning
 }
 
 // An order that keeps the hours has time for all of its work, and for each batch by itself.
@@ -30,8 +30,8 @@ proof fn Sequencer.having_time(self, order: [Size], ready: Int, end: Int, day: O
   require @ends(order, ready, day) == some(end)
   claim ready + @takes(order) <= end <= day.hours.closes
   claim every batch in order {
-    frozen = max(ready, day.window(batch).from) + (@freezing.get(batch) else 0)
-    frozen <= day.window(batch).until and frozen + @closing_wash <= end
+    frozen = max(ready, day.available(batch).from) + (@freezing.get(batch) else 0)
+    frozen <= day.available(batch).until and frozen + @closing_wash <= end
   }
 
   if order.size > 0 {
@@ -66,7 +66,7 @@ proof fn Sequencer.shortest_is_best(self, order: [Size], day: Opening) {
   }
 }
 
-// The sequencer's tables and the day's windows agree with a timetable.
+// The sequencer's tables and the day's opening agree with a timetable.
 pub proof fn Sequencer.timing_within(
   self,
   all: [Request],

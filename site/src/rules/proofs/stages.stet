@@ -129,14 +129,14 @@ spec fn Sequencer.leads_to(
 
   batch = batches[stage.next]
   (freezing, cleaning) = (@freezing.get(batch) else 0, @step(batch, batches[later.next]).minutes)
-  frozen = max(stage.ready, day.window(batch).from) + freezing
+  frozen = max(stage.ready, day.available(batch).from) + freezing
   is_in(stage.left, stage.next)
     and later.left == without(stage.left, stage.next)
     and is_in(later.left, later.next)
     and later.freezing == stage.freezing - freezing
     and later.busy == stage.busy + freezing + cleaning
     and later.ready == frozen + cleaning
-    and frozen <= day.window(batch).until
+    and frozen <= day.available(batch).until
 }
 
 proof fn Sequencer.stepping(
@@ -305,8 +305,8 @@ proof fn Sequencer.taking_at_least(self, stage: Stage, order: [Size], batches: [
 // Each batch that's left has to be frozen at `start` or later, and then the day needs its last
 // wash.
 spec fn Sequencer.has_time_for(self, batch: Size, start: Int, end: Int, day: Opening) -> Bool {
-  frozen = max(start, day.window(batch).from) + (@freezing.get(batch) else 0)
-  frozen <= day.window(batch).until and frozen + @closing_wash <= end
+  frozen = max(start, day.available(batch).from) + (@freezing.get(batch) else 0)
+  frozen <= day.available(batch).until and frozen + @closing_wash <= end
 }
 
 // Whatever way there is to finish takes `to_come` or more, and ends at `end` or later.
@@ -336,7 +336,7 @@ proof fn Sequencer.bounding(
   day: Opening,
 ) {
   require stage.next < batches.size <= most_searched_exactly and @is_sound(stage, batches)
-  require start == max(stage.ready, day.window(batches[stage.next]).from)
+  require start == max(stage.ready, day.available(batches[stage.next]).from)
 
   spec cost = @onward(batches, stage.next, without(stage.left, stage.next))
 
@@ -365,7 +365,7 @@ proof fn Sequencer.looking_ahead(
   require stage.next < batches.size <= most_searched_exactly
     and bit < batches.size
     and is_in(stage.left, bit)
-  require start == max(stage.ready, day.window(batches[stage.next]).from)
+  require start == max(stage.ready, day.available(batches[stage.next]).from)
   claim every order: Order {
     if stage.goes_on_with(order, batches) and @ends(order, stage.ready, day) is some(end) {
       @has_time_for(batches[bit], start, end, day)

@@ -3,17 +3,18 @@ import ./examples { ann_and_bo, away, oclock, only }
 const monday = Hours { day: :monday, opens: 8 * 60, closes: 12 * 60 }
 
 test "only the part of a stretch within the freezer's hours counts" {
-  early = Window([only(:monday, oclock(7, 0), oclock(8, 50))], monday)
-  expect early == Window { from: oclock(8, 0), until: oclock(8, 50) } and early.cuts_into(monday)
-  expect not Window([only(:monday, oclock(8, 0), oclock(15, 0))], monday).cuts_into(monday)
-  expect not Window([away(:tuesday)], monday).cuts_into(monday)
+  early = Availability([only(:monday, oclock(7, 0), oclock(8, 50))], monday)
+  expect early == Availability { from: oclock(8, 0), until: oclock(8, 50) }
+    and early.cuts_into(monday)
+  expect not Availability([only(:monday, oclock(8, 0), oclock(15, 0))], monday).cuts_into(monday)
+  expect not Availability([away(:tuesday)], monday).cuts_into(monday)
 }
 
 test "with no such part, the maker can't come" {
-  expect Window([away(:monday)], monday).is_empty()
-  expect Window([only(:monday, oclock(7, 0), oclock(8, 0))], monday).is_empty()
-  expect Window([only(:monday, oclock(12, 0), oclock(15, 0))], monday).is_empty()
-  expect not Window([only(:monday, oclock(11, 59), oclock(15, 0))], monday).is_empty()
+  expect Availability([away(:monday)], monday).is_empty()
+  expect Availability([only(:monday, oclock(7, 0), oclock(8, 0))], monday).is_empty()
+  expect Availability([only(:monday, oclock(12, 0), oclock(15, 0))], monday).is_empty()
+  expect not Availability([only(:monday, oclock(11, 59), oclock(15, 0))], monday).is_empty()
 }
 
 fn can_run_pistachio(from: ClockTime, until: ClockTime) -> Bool {

@@ -2,7 +2,7 @@
 import ./week { ClockTime, Hours, Limit, Request, Week, Weekday }
 
 // The part of a day's hours in which a maker can come. It's empty unless `from` is before `until`.
-pub data Window { from: ClockTime, until: ClockTime }
+pub data Availability { from: ClockTime, until: ClockTime }
 
 // Someone with these limits can be there for the whole of this time.
 pub spec fn can_be_there(limits: [Limit], day: Weekday, start: Int, end: Int) -> Bool {
@@ -13,7 +13,7 @@ pub spec fn can_be_there(limits: [Limit], day: Weekday, start: Int, end: Int) ->
   }
 }
 
-pub fn Window.new(limits: [Limit], hours: Hours) -> Window {
+pub fn Availability.new(limits: [Limit], hours: Hours) -> Availability {
   claim hours.opens <= result.from and result.until <= hours.closes
   claim every start: Int {
     every end: Int {
@@ -24,30 +24,32 @@ pub fn Window.new(limits: [Limit], hours: Hours) -> Window {
     }
   }
 
-  var window = Window { from: hours.opens, until: hours.closes }
+  var available = Availability { from: hours.opens, until: hours.closes }
   for limit in limits {
     if limit.day != hours.day { continue }
-    stretch = limit.stretch else return Window { from: hours.opens, until: hours.opens }
-    window = Window {
-      from: max(window.from, stretch.from),
-      until: min(window.until, stretch.until),
+    stretch = limit.stretch else return Availability { from: hours.opens, until: hours.opens }
+    available = Availability {
+      from: max(available.from, stretch.from),
+      until: min(available.until, stretch.until),
     }
   }
 
-  window
+  available
 }
 
-pub fn Window.is_empty(self) -> Bool { @until <= @from }
+pub fn Availability.is_empty(self) -> Bool { @until <= @from }
 
-pub fn Window.cuts_into(self, hours: Hours) -> Bool { @from > hours.opens or @until < hours.closes }
+pub fn Availability.cuts_into(self, hours: Hours) -> Bool {
+  @from > hours.opens or @until < hours.closes
+}
 
 // The closing wash has to end by closing time, but the maker needn't stay for it.
-pub fn Window.holds(self, freezing: Int, wash: Int, hours: Hours) -> Bool {
+pub fn Availability.holds(self, freezing: Int, wash: Int, hours: Hours) -> Bool {
   @from + freezing <= min(@until, hours.closes - wash)
 }
 
 pub fn can_run_alone(request: Request, hours: Hours, week: Week) -> Bool {
-  Window(request.limits, hours).holds(request.batch.minutes, week.times.wash, hours)
+  Availability(request.limits, hours).holds(request.batch.minutes, week.times.wash, hours)
 }
 
 pub fn can_ever_run(request: Request, week: Week) -> Bool {
