@@ -37,7 +37,7 @@ pub fn Packing.least_minutes(self, day: Size) -> Int {
   claim result > @week().open_days[day].minutes() or @has_a_clash(day)
 
   (sequencer, order) = (@problem.sequencer, @orders[day])
-  if not @problem.days[day].limits(order) {
+  if not @problem.days[day].has_limits_on(order) {
     minutes = @length(order)
     prove sequencer.knows(order)
     proof sequencer.running_freely(order, @week().open_days[day].opens, @problem.days[day])
@@ -57,16 +57,18 @@ pub fn Packing.least_minutes(self, day: Size) -> Int {
 pub fn Packing.makers_in_the_way(self, day: Size, newcomer: read Request? = none) -> List<Text> {
   var order = copy @orders[day], opening = copy @problem.days[day], blamed = List<Text>()
   sequencer = @problem.sequencer
-  if newcomer is some(request) { sequencer.place(edit order, @position_of(request), opening) }
+  if newcomer is some(request) {
+    sequencer.insert_within(edit order, @position_of(request), opening)
+  }
 
   // If several makers would each do, the newcomer's own is the one to name, so they go last.
   makers: List<Size> = List.filled_by(@problem.week.makers.size, maker => maker)
   for maker in makers.sorted_by(it => it == newcomer?.maker) {
     own = order.filter(batch => @problem.requests[batch].maker == maker)
-    if not opening.limits(own) { continue }
+    if not opening.has_limits_on(own) { continue }
     freer = opening.freeing(own)
-    is_let_off =
-      freer.limits(order) and sequencer.run(sequencer.best_order(order, freer), freer).overrun > 0
+    is_let_off = freer.has_limits_on(order)
+      and sequencer.run(sequencer.best_order(order, freer), freer).overrun > 0
     if is_let_off { opening = freer } else { blamed.push(@problem.week.makers[maker].name) }
   }
 

@@ -79,7 +79,8 @@ pub fn fewest_washes(take flavors: List<Flavor>) -> Size {
   apart.size
 }
 
-// Taking a batch out from between two others never calls for more cleaning than there was.
+// Taking a batch out from between two others never calls for more cleaning than there was. No
+// other proof calls this. It's why model.tests may give up on a day that's already too long.
 pub proof fn no_batch_stands_in_for_cleaning(first: Flavor, middle: Flavor, last: Flavor) {
   spec before = cleaning_between(first, middle)
   spec after = cleaning_between(middle, last)

@@ -1,4 +1,7 @@
-// Orders a day's batches around their makers' hours.
+// Orders a day's batches around their makers' hours. Each function whose name ends in `_within` has
+// a plain twin in sequencing.stet, which counts only minutes. The plain one is kept because it
+// needn't follow the clock, so it's much quicker on a day that nobody's hours cut into. It also
+// gives the minutes that a note or a refusal names. `best_order` chooses between the two kinds.
 part of sequencing
 
 // An open day, with the availability of each request's maker.
@@ -37,7 +40,7 @@ pub spec fn Opening.cuts_any(self, order: [Size]) -> Bool {
 }
 
 // Whether any of these batches can't have the whole day.
-pub fn Opening.limits(self, order: [Size]) -> Bool {
+pub fn Opening.has_limits_on(self, order: [Size]) -> Bool {
   claim result == @cuts_any(order)
 
   @has_limits and order.any(batch => @availability[batch].cuts_into(@hours))
@@ -101,14 +104,19 @@ pub fn Sequencer.run(self, order: [Size], day: Opening) -> Run {
 }
 
 // A place for one more batch, how much longer it makes the day's work, and the day's overrun then.
-pub data Placing { at: Size, minutes: Int, overrun: Int }
+pub data InsertionWithin { at: Size, minutes: Int, overrun: Int }
 
 // The batches from some place on. They overrun by this much, and by more if they begin after
 // `latest`. `cleaning` is what comes before them.
 data Remainder { latest: Int, overrun: Int, cleaning: Int }
 
 // Finds where the batch leaves the least overrun, and then adds the least cleaning.
-pub fn Sequencer.best_placing(self, order: [Size], batch: Size, day: Opening) -> Placing {
+pub fn Sequencer.best_insertion_within(
+  self,
+  order: [Size],
+  batch: Size,
+  day: Opening,
+) -> InsertionWithin {
   var rest = Remainder {
     latest: day.hours.closes,
     overrun: 0,
@@ -149,16 +157,17 @@ pub fn Sequencer.best_placing(self, order: [Size], batch: Size, day: Opening) ->
     rest = remainders[order.size - 1 - at]
   }
 
-  Placing { at: best, minutes: freezing + least_added, overrun: least_overrun }
+  InsertionWithin { at: best, minutes: freezing + least_added, overrun: least_overrun }
 }
 
-pub fn Sequencer.place(self, edit order: Order, batch: Size, day: Opening) {
+// Puts the batch in its best place. It takes the quick way if the day has no limits.
+pub fn Sequencer.insert_within(self, edit order: Order, batch: Size, day: Opening) {
   claim every other: Size {
     order.count_of(other) == (old order).count_of(other) + Int(other == batch)
   }
 
   if not day.has_limits { return @insert(edit order, batch) }
-  order.insert(@best_placing(order, batch, day).at, batch)
+  order.insert(@best_insertion_within(order, batch, day).at, batch)
 }
 
 // The same batches in the best order that can be found. If `order` keeps everyone's hours, so does
@@ -176,7 +185,7 @@ pub fn Sequencer.best_order(
   claim if order.size <= most_searched_exactly { @is_best_order(result, day) }
   claim if order.size <= most_searched and not day.cuts_any(order) { @is_shortest(result) }
 
-  if not day.limits(order) {
+  if not day.has_limits_on(order) {
     shortest = @shortest(order, most_searched: most_searched, tries: tries)
     prove if order.size <= most_searched { @is_best_order(shortest, day) } by {
       @shortest_is_best(shortest, day)
@@ -226,7 +235,7 @@ fn Sequencer.stirred_within(self, order: [Size], day: Opening, edit dice: Dice) 
       rest.count_of(other) + taken[at..].count_of(other) == order.count_of(other)
     }
 
-    @place(edit rest, batch, day)
+    @insert_within(edit rest, batch, day)
   }
 
   rest

@@ -169,7 +169,7 @@ fn Packing.order_with(self, day: Size, request: Request) -> Order {
   }
 
   var order = copy @orders[day]
-  @problem.sequencer.place(edit order, @position_of(request), @problem.days[day])
+  @problem.sequencer.insert_within(edit order, @position_of(request), @problem.days[day])
   @problem.sequencer.best_order(order, @problem.days[day])
 }
 
@@ -177,7 +177,7 @@ fn Packing.order_with(self, day: Size, request: Request) -> Order {
 // makers could come at any time.
 pub fn Packing.minutes_added(self, day: Size, request: Request) -> Int {
   var order = @order_with(day, request)
-  if @problem.days[day].limits(order) { order = @problem.sequencer.shortest(order) }
+  if @problem.days[day].has_limits_on(order) { order = @problem.sequencer.shortest(order) }
   @length(order) - @length(@orders[day])
 }
 
@@ -446,8 +446,8 @@ fn Packing.fit_after(self, day: Size, own: Offer, other: Offer) -> Fit {
   batch = other.gives else return @fit_of(own.keeps, day)
   (spare, opening) = (@capacity(day) - own.length, @problem.days[day])
   if opening.has_limits {
-    placing = @problem.sequencer.best_placing(own.keeps, batch, opening)
-    return Fit { spare: spare - placing.minutes, overrun: placing.overrun }
+    insertion = @problem.sequencer.best_insertion_within(own.keeps, batch, opening)
+    return Fit { spare: spare - insertion.minutes, overrun: insertion.overrun }
   }
 
   added = @problem.sequencer.best_insertion(own.keeps, batch).minutes
@@ -463,7 +463,7 @@ fn Packing.accept(edit self, day: Size, own: Offer, other: Offer) {
 
   @orders[day] = own.keeps
   if other.gives is some(batch) {
-    @problem.sequencer.place(edit @orders[day], batch, @problem.days[day])
+    @problem.sequencer.insert_within(edit @orders[day], batch, @problem.days[day])
   }
 }
 

@@ -1,4 +1,5 @@
-// Finds the order of one day's batches that needs the least cleaning.
+// Finds the order of one day's batches that needs the least cleaning. This file goes by minutes
+// alone, and keeping_hours.stet has the twins of its functions that keep the makers' hours.
 import ./dice { Dice }
 import ./flavor { Flavor, cleaning_between }
 import ./timetable { end_time, time_taken }

@@ -104,7 +104,7 @@ test "a batch is slotted in where it leaves the least overrun, and then the leas
     (sequencer.run(longer, day).overrun, sequencer.length(longer) - sequencer.length(order))
   })
 
-  placing = sequencer.best_placing(order, 7, day)
-  expect (placing.overrun, placing.minutes) == results[placing.at]
-  expect results.all(other => results[placing.at] <= other)
+  insertion = sequencer.best_insertion_within(order, 7, day)
+  expect (insertion.overrun, insertion.minutes) == results[insertion.at]
+  expect results.all(other => results[insertion.at] <= other)
 }

@@ -1,5 +1,5 @@
 // Who pays for a cleaning. It's split evenly among the batches whose traces it has to remove.
-import ./flavor { Cleaning, cleaning_between, no_batch_stands_in_for_cleaning }
+import ./flavor { Cleaning, cleaning_between }
 import ./week { Request }
 
 pub data Share { maker: Size, batch_id: Int, minutes: Int }
