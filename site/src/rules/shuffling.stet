@@ -57,15 +57,6 @@ fn Packing.trade_at_random(
   true
 }
 
-// The day gives up nothing if there's a pin at this position, or no batch.
-fn Packing.offer(self, day: Size, at: Size) -> Offer {
-  claim day < @orders.size and result.is_from(@orders[day], @problem)
-
-  var keeps = copy @orders[day], gives: Size? = none
-  if keeps.get(at) is some(batch) and not @problem.has_pin(batch) { gives = keeps.remove(at) }
-  Offer { gives, length: @length(keeps), keeps }
-}
-
 // The spare minutes of two days, less their overrun. So time past closing counts twice.
 fn comfort(first: Fit, second: Fit) -> Int {
   first.spare + second.spare - first.overrun - second.overrun
