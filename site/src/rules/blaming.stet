@@ -29,10 +29,10 @@ pub spec fn Packing.has_a_clash(self, day: Size) -> Bool {
   }
 }
 
-// How long the day's pins would take if their makers could come at any time. It's for a day that
-// has been through `search_harder`, which has found that already unless someone's hours cut in.
+// How long the day's pins would take if their makers could come at any time. It comes after
+// `reorder_thoroughly`, which has found that already unless someone's hours cut in.
 pub fn Packing.least_minutes(self, day: Size) -> Int {
-  proved require @is_sequenced() and @is_searched_hard(day) and not @keeps_hours(day)
+  proved require @is_sequenced() and @is_ordered_thoroughly(day) and not @keeps_hours(day)
   claim @takes_at_least(result, day)
   claim result > @week().open_days[day].minutes() or @has_a_clash(day)
 

@@ -20,7 +20,7 @@ part proofs/positions
 
 // The search isn't told of a batch that can never run, since even its maker's limits would change
 // how the others are searched for. If it's pinned, it's needed to say why that's refused.
-fn is_in_play(request: Request, week: Week) -> Bool {
+pub fn is_in_play(request: Request, week: Week) -> Bool {
   request.batch.pin is not none or can_ever_run(request, week)
 }
 
@@ -37,7 +37,7 @@ type Problem { week: Week, requests: List<Request>, sequencer: Sequencer, days: 
 pub type Packing { problem: Frozen<Problem>, orders: List<Order> }
   claim @orders.size == @problem.week.open_days.size
 
-pub spec fn Packing.week(self) -> Week { @problem.week }
+pub fn Packing.week(self) -> read Week { @problem.week }
 
 pub spec fn Packing.times_on(self, day: Int, request: Request) -> Int {
   if 0 <= day < @orders.size { @orders[day].count_of(@problem.position(request)) } else { 0 }
@@ -137,10 +137,8 @@ fn Packing.days_to_try(self, request: Request) -> List<Size> {
   choices.sorted().map(choice => choice.3)
 }
 
-pub fn Packing.is_open_to(self, request: Request) -> Bool { is_in_play(request, @problem.week) }
-
-// The packing with one more batch that it's open to, or none if no room can be found. With no
-// `shuffles` to spend, it only tries trading.
+// The packing with one more batch, which has to be in play, or none if no room can be found. With
+// no `shuffles` to spend, it only tries trading.
 pub fn Packing.fit_in(self, request: Request, shuffles: Size = most_shuffles) -> Packing? {
   require request.batch.pin is none
   claim if result is some(fuller) { fuller.week() == @week() }
@@ -152,20 +150,16 @@ pub fn Packing.fit_in(self, request: Request, shuffles: Size = most_shuffles) ->
     }
   }
 
-  if @is_hopeless(request) { return none }
+  if @is_too_full_for(request) { return none }
   if @fit_by_trading(request) is some(fuller) { return fuller }
   if shuffles == 0 { return none }
   are_few = @orders.sum(order => order.size) < most_searched_exactly
   if are_few { return @fit_by_dealing(request) }
-
-  // Around the makers' hours a shuffle takes twice as long, and longer if the days are few and
-  // full.
-  eighths = if @has_limits() { min(@orders.size, 4) } else { 8 }
-  @fit_by_shuffling(request, shuffles * eighths / 8)
+  @fit_by_shuffling(request, @shuffles_in_the_time_of(shuffles))
 }
 
 // Whether the week would be too long with this batch, even with the fewest washes and no rinses.
-fn Packing.is_hopeless(self, request: Request) -> Bool {
+fn Packing.is_too_full_for(self, request: Request) -> Bool {
   week = @problem.week
   usable = week.open_days.map(hours => max(hours.minutes() - week.times.wash, 0))
   batches =

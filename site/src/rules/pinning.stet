@@ -38,8 +38,11 @@ pub fn PinsPlaced.new(entered: Week, search: PinSearch = :usual) -> PinsPlaced f
   for position, hours in week.open_days {
     invariant has_the_pins_among(requests, packing, week)
 
-    if packing.overruns(position) { packing.search_harder(position) }
-    if search == :longer and packing.overruns(position) { packing.search_again(position) }
+    if packing.overruns(position) { packing.reorder_thoroughly(position) }
+    if search == :longer and packing.overruns(position) {
+      packing.reorder_from_other_starts(position)
+    }
+
     if not packing.overruns(position) { continue }
     needed = packing.least_minutes(position)
     prove pins_take_at_least(needed, position, week)

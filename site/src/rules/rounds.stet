@@ -1,5 +1,5 @@
 // Awards the freezer one batch at a time, until nothing more fits.
-import ./packing { Packing, most_shuffles }
+import ./packing { Packing, is_in_play, most_shuffles }
 import ./schedule { Account, Schedule }
 import ./turns { goes_before, next_award }
 import ./week { Request }
@@ -71,7 +71,7 @@ fn Rounds.play_one(edit self) -> Bool {
 
   // A batch that can never run takes no place in the queue, where it would shorten others'
   // searches.
-  var queue = @waiting.filter(request => @packing.is_open_to(request))
+  var queue = @waiting.filter(request => is_in_play(request, @packing.week()))
 
   // Looking for room is slow, and in this order nobody after the winner has to be tried.
   queue.sort_with((first, second) => goes_before(first, second, used))

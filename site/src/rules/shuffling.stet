@@ -4,6 +4,13 @@ part of packing
 
 pub const most_shuffles = 80_000
 
+// Around the makers' hours a shuffle takes twice as long, so there's time for half as many. It
+// takes longer still if the days are few and full, so each day short of four cuts a quarter more.
+fn Packing.shuffles_in_the_time_of(self, plain_shuffles: Size) -> Size {
+  if not @has_limits() { return plain_shuffles }
+  plain_shuffles * min(@orders.size, 4) / 4 / 2
+}
+
 fn Packing.fit_by_shuffling(self, request: Request, shuffles: Size) -> Packing? {
   claim if result is some(fuller) { fuller.moves_no_pin_of(self) }
   claim if result is some(fuller) and @is_sequenced() { fuller.is_sequenced() }
@@ -39,7 +46,7 @@ fn Packing.trade_at_random(
   claim every batch: Size { times_in(@orders, batch) == times_in(old @orders, batch) }
 
   (first, second) = (dice.below(@orders.size), dice.below(@orders.size))
-  ours = @offer(first, dice.below(@orders[first].size + 1))
+  ours = @offer_at(first, dice.below(@orders[first].size + 1))
   if first == second {
     if ours.gives is none { return true }
     @accept(first, ours, ours)
@@ -47,7 +54,7 @@ fn Packing.trade_at_random(
     return true
   }
 
-  theirs = @offer(second, dice.below(@orders[second].size + 1))
+  theirs = @offer_at(second, dice.below(@orders[second].size + 1))
   if not @can_take(first, theirs) or not @can_take(second, ours) { return false }
   (our_fit, their_fit) = (@fit_after(first, ours, theirs), @fit_after(second, theirs, ours))
   if comfort(fits[first], fits[second]) - comfort(our_fit, their_fit) > tolerance { return false }

@@ -44,7 +44,7 @@ fn Packing.trade(edit self, first: Size, second: Size) -> Bool {
   claim every batch: Size { times_in(@orders, batch) == times_in(old @orders, batch) }
 
   before = merit(@fit(first), @fit(second))
-  (first_offers, second_offers) = (@offers(first), @offers(second))
+  (first_offers, second_offers) = (@every_offer(first), @every_offer(second))
   for ours in first_offers {
     for theirs in second_offers {
       if not @can_take(first, theirs) or not @can_take(second, ours) { continue }
@@ -78,7 +78,8 @@ spec fn Offer.is_from(self, order: [Size], problem: Problem) -> Bool {
   }
 }
 
-fn Packing.offers(self, day: Size) -> List<Offer> {
+// Nothing, and then each unpinned batch in turn. Trading weighs them all.
+fn Packing.every_offer(self, day: Size) -> List<Offer> {
   claim day < @orders.size and every offer in result { offer.is_from(@orders[day], @problem) }
 
   order = @orders[day]
@@ -93,8 +94,9 @@ fn Packing.offers(self, day: Size) -> List<Offer> {
   offers
 }
 
-// The day gives up nothing if there's a pin at this position, or no batch.
-fn Packing.offer(self, day: Size, at: Size) -> Offer {
+// Just the batch at this position, or nothing if there's a pin there, or no batch. Shuffling picks
+// one at random, and has no time to list the rest.
+fn Packing.offer_at(self, day: Size, at: Size) -> Offer {
   claim day < @orders.size and result.is_from(@orders[day], @problem)
 
   var keeps = copy @orders[day], gives: Size? = none
