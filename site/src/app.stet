@@ -3,8 +3,11 @@ import page
 import widgets/shortcuts
 import widgets/toasts
 import widgets/tooltips
-import ./creamery { Direction }
 import ./rules/sample { sample_week }
+import ./state/commands
+import ./state/creamery
+import ./state/history { Direction }
+import ./state/stored_week
 import ./views/carrying
 import ./views/dialogs { Dialogs }
 import ./views/graphic { Graphic }
@@ -24,7 +27,7 @@ fn jump_to_either_end(event: KeyEvent) {
 
 view Page() {
   var listener = shortcuts.Listener()
-  live commands = [
+  live keys = [
     shortcuts.Command { id: Direction.back, label: "Undo", keys: "mod+z" },
     shortcuts.Command { id: Direction.forward, label: "Redo", keys: "mod+shift+z" },
   ]
@@ -34,12 +37,12 @@ view Page() {
     on.keydown.escape={carrying.call_off()}
     on.keydown={
       jump_to_either_end(event)
-      if @listener.press(event, @commands) is some(way) { creamery.step_through_history(way) }
+      if @listener.press(event, @keys) is some(way) { commands.step_through_history(way) }
     }
   >
     <Masthead/>
     <main>
-      if creamery.is_save_unreadable {
+      if stored_week.is_unreadable {
         <p class="alert warning" role="alert">
           "The saved week couldn’t be read, so this is "
           if creamery.current.week == sample_week() {

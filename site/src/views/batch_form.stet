@@ -2,19 +2,20 @@
 import unicode
 import widgets/combobox
 import widgets/dialog
-import ../creamery
 import ../rules/flavor { Color, Flavor, common_allergens, tidy_allergens }
 import ../rules/merging { merged, merged_flavor }
 import ../rules/week { Batch, Maker, Minutes }
-import ../words/pins { why_refused }
+import ../state/commands
+import ../state/creamery
 import ./dialogs
+import ./submitting { submission }
 import ./swatch { Swatch }
 
 pub view BatchForm(maker: Maker, existing: Batch?) {
   // A new batch starts with milk, since most have it and it's the easiest to forget.
   var draft = existing?.flavor else Flavor { name: "", color: :cream, allergens: ["milk"] }
   var minutes: Minutes? = existing?.minutes else 40
-  var problem: Text? = none
+  live form = submission()
   var last_seen = existing
 
   task follow_other_tabs {
@@ -28,19 +29,14 @@ pub view BatchForm(maker: Maker, existing: Batch?) {
   fn save() {
     length = @minutes else return
     entered = Flavor { ..@draft, name: unicode.trim(@draft.name) }
-    is_kept = await creamery.try_change(week => match existing {
+    await @form.submit(week => match existing {
       none => _ = week.add_batch(maker.id, entered, length)
       some(batch) => week.change_batch(batch.id, it => (it.flavor, it.minutes) = (entered, length))
-    }) catch refusal {
-      @problem = why_refused(refusal)
-      return
-    }
-
-    if is_kept { dialogs.close() }
+    })
   }
 
   fn remove(batch_id: Int) {
-    if await creamery.change(week => week.remove_batch(batch_id)) {
+    if await commands.change(week => week.remove_batch(batch_id)) {
       dialogs.close_and_focus("add-batch-{maker.id}")
     }
   }
@@ -58,7 +54,7 @@ pub view BatchForm(maker: Maker, existing: Batch?) {
       </div>
       <AllergenField allergens={edit @draft.allergens}/>
       <ColorField color={edit @draft.color}/>
-      if @problem is some(problem) { <p class="alert warning" role="alert">{problem}</p> }
+      if @form.problem is some(problem) { <p class="alert warning" role="alert">{problem}</p> }
       <footer>
         if existing is some(batch) {
           <button type="button" class="ghost danger" on.click={await remove(batch.id)}>

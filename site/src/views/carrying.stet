@@ -1,8 +1,8 @@
 // Dragging a batch onto a day pins it there.
 import page
 import extra/sortable/dragging
-import ../creamery
 import ../rules/week { Batch, Weekday }
+import ../state/commands
 import ./swatch { Swatch }
 
 pub var held: Batch? = none
@@ -51,7 +51,7 @@ fn put_down() {
 action pin(batch_id: Int, day: Weekday) {
   queue if running
 
-  await creamery.set_pin(batch_id, day)
+  await commands.set_pin(batch_id, day)
   let_go()
 }
 

@@ -1,8 +1,9 @@
 // Which dialog is open, if any.
-import ../creamery
 import ../rules/fresh_start { FreshStart }
 import ../rules/merging { is_someone_else }
 import ../rules/week { Maker, Week }
+import ../state/creamery
+import ../state/messages
 import ./batch_form { BatchForm }
 import ./hours_form { HoursForm }
 import ./maker_form { MakerForm }
@@ -61,9 +62,7 @@ task close_if_removed {
   dialog = copy (@open else return)
   if not dialog.has_lost_its_subject(was, creamery.current.week) { return }
   close()
-  if dialog is not :start_over(_) {
-    creamery.warn("Another window has removed what you had open.")
-  }
+  if dialog is not :start_over(_) { messages.report_removal() }
 }
 
 pub view Dialogs() {

@@ -1,12 +1,10 @@
 // The form for the freezer's open days, and how long its cleaning takes.
 import time { TimeOfDay }
 import widgets/dialog
-import ../creamery
 import ../rules/merging { merged }
-import ../rules/refusals { PinRefusal }
 import ../rules/week { CleaningTimes, Hours, Minutes, Week, Weekday }
-import ../words/pins { why_refused }
 import ./dialogs
+import ./submitting { submission }
 import ./time_fields { Mistake, from_field, to_field }
 
 data DayDraft { key day: Weekday, is_open: Bool, opens: TimeOfDay?, closes: TimeOfDay? }
@@ -50,7 +48,7 @@ pub view HoursForm(week: Week) {
   var days = Weekday.all.map(day => draft_of(week, day))
   var wash: Minutes? = week.times.wash
   var rinse: Minutes? = week.times.rinse
-  var problem: Text? = none
+  live form = submission()
   var last_seen = week
 
   task follow_other_tabs {
@@ -66,23 +64,14 @@ pub view HoursForm(week: Week) {
 
   fn save() {
     (some(rinse_minutes), some(wash_minutes)) = (@rinse, @wash) else return
-    times = cleaning_times(rinse_minutes, wash_minutes)
-    open_days = @days.filter(draft => draft.is_open).map(draft => draft.hours())
-    is_kept = await creamery.try_change(it => (it.open_days, it.times) = (open_days, times))
-    if is_kept { dialogs.close() }
-  }
-
-  fn submit() {
-    await save() catch failure {
-      @problem = match failure {
-        Mistake(mistake) => mistake.message
-        PinRefusal(refusal) => why_refused(refusal)
-      }
-    }
+    await @form.submit(it => {
+      it.times = cleaning_times(rinse_minutes, wash_minutes)
+      it.open_days = @days.filter(draft => draft.is_open).map(draft => draft.hours())
+    })
   }
 
   <dialog.AlertDialog aria-label="The freezer’s hours" on.close={dialogs.close()}>
-    <form on.submit={await submit()}>
+    <form on.submit={await save()}>
       <h2>"The freezer’s hours"</h2>
       <div class="days">
         for at, draft in @days key draft.day { <DayFields draft={edit @days[at]}/> }
@@ -95,7 +84,7 @@ pub view HoursForm(week: Week) {
           "Minutes for a color rinse" <input required inputmode="numeric" value={edit @rinse}/>
         </label>
       </div>
-      if @problem is some(problem) { <p class="alert warning" role="alert">{problem}</p> }
+      if @form.problem is some(problem) { <p class="alert warning" role="alert">{problem}</p> }
       <footer>
         <button type="button" class="end" on.click={dialogs.close()}>"Cancel"</button>
         <button class="primary">"Save"</button>

@@ -1,13 +1,12 @@
 // The form that adds a maker, or changes one.
 import unicode
 import widgets/dialog
-import ../creamery
 import ../rules/merging { merged }
-import ../rules/refusals { PinRefusal }
 import ../rules/week { Limit, Maker, Week, Weekday }
-import ../words/pins { why_refused }
+import ../state/commands
 import ./dialogs
 import ./limit_fields { LimitDraft, LimitFields }
+import ./submitting { submission }
 import ./time_fields { Mistake }
 
 fn drafts_of(maker: Maker?, week: Week) -> List<LimitDraft> {
@@ -30,7 +29,7 @@ pub view MakerForm(week: Week, existing: Maker?) {
   var name = existing?.name else ""
   var days = drafts_of(existing, week)
   var moves_to_front = false
-  var problem: Text? = none
+  live form = submission(on.problem: Window.scroll_into_view("maker-problem"))
   var last_seen = (existing, week)
   live typed: Text = unicode.trim(@name)
   live is_taken = week.makers.any(other => {
@@ -48,33 +47,20 @@ pub view MakerForm(week: Week, existing: Maker?) {
   }
 
   fn save() {
-    limits = limits_from(@days, existing, week)
-    is_kept = await creamery.try_change(it => {
+    await @form.submit(it => {
+      limits = limits_from(@days, existing, week)
       id = existing?.id else it.add_maker(@typed)
       it.change_maker(id, maker => (maker.name, maker.limits) = (@typed, limits))
       if @moves_to_front { it.makers.sort_by(maker => maker.id != id) }
     })
-
-    if is_kept { dialogs.close() }
-  }
-
-  fn submit() {
-    await save() catch failure {
-      @problem = match failure {
-        Mistake(mistake) => mistake.message
-        PinRefusal(refusal) => why_refused(refusal)
-      }
-
-      Window.scroll_into_view("maker-problem")
-    }
   }
 
   fn remove(id: Int) {
-    if await creamery.change(it => it.remove_maker(id)) { dialogs.close_and_focus("add-maker") }
+    if await commands.change(it => it.remove_maker(id)) { dialogs.close_and_focus("add-maker") }
   }
 
   <dialog.AlertDialog aria-label="Maker" on.close={dialogs.close()}>
-    <form on.submit={await submit()}>
+    <form on.submit={await save()}>
       <h2>{existing?.name else "A new maker"}</h2>
       <label>"Name" <input autofocus value={edit @name}/></label>
       if @is_taken {
@@ -94,7 +80,7 @@ pub view MakerForm(week: Week, existing: Maker?) {
           "List first, so that ties go their way"
         </label>
       }
-      if @problem is some(problem) {
+      if @form.problem is some(problem) {
         <p id="maker-problem" class="alert warning" role="alert">{problem}</p>
       }
       <footer>

@@ -1,6 +1,8 @@
 import icons { Icon }
 import widgets/menus
-import ../creamery
+import ../state/commands
+import ../state/creamery
+import ../state/history
 import ./dialogs
 import ./starting_over
 
@@ -15,8 +17,8 @@ pub view Masthead() {
         class="ghost icon"
         aria-label="Undo"
         data-tip="Undo"
-        disabled={not creamery.can_undo}
-        on.click={creamery.step_through_history(:back)}
+        disabled={not history.can_undo}
+        on.click={commands.step_through_history(:back)}
       >
         <Icon name={icons.undo_2}/>
       </button>
@@ -24,8 +26,8 @@ pub view Masthead() {
         class="ghost icon"
         aria-label="Redo"
         data-tip="Redo"
-        disabled={not creamery.can_redo}
-        on.click={creamery.step_through_history(:forward)}
+        disabled={not history.can_redo}
+        on.click={commands.step_through_history(:forward)}
       >
         <Icon name={icons.redo_2}/>
       </button>

@@ -1,9 +1,10 @@
 // Shows what pinning a batch to each day would do, before the manager commits to it.
 import icons { Icon }
 import widgets/dialog
-import ../creamery
 import ../rules/plan { Plan }
 import ../rules/week { Batch, Request, Weekday }
+import ../state/breathing { take_a_breath }
+import ../state/commands
 import ../words/phrases { clock_range, in_minutes }
 import ../words/pins { outcome, why_refused }
 import ../words/steps { allergen_list }
@@ -42,7 +43,7 @@ pub view PinDialog(plan: Plan, request: Request) {
 
     if replace(edit @last_seen, plan.week) == plan.week { return }
     latest = (preview_pins(plan, request.batch), whereabouts(plan, request.batch.id))
-    await creamery.take_a_breath()
+    await take_a_breath()
     (@previews, @place) = latest
   }
 
@@ -72,7 +73,7 @@ pub view PinDialog(plan: Plan, request: Request) {
 
 view Choice(batch_id: Int, preview: Preview) {
   fn choose() {
-    await creamery.set_pin(batch_id, preview.pin)
+    await commands.set_pin(batch_id, preview.pin)
     dialogs.close_and_focus(dialogs.pin_button_id(batch_id))
   }
 

@@ -1,8 +1,8 @@
 // Who gains and who loses by all the pins together, compared with a plan that has none.
 import icons { Icon }
-import ../creamery
 import ../rules/plan { Plan }
 import ../rules/shifts { shifts_between }
+import ../state/commands
 import ../words/phrases { listed, signed }
 import ../words/pins { batch_changes }
 
@@ -14,7 +14,7 @@ pub view PinEffects(plan: Plan, unpinned: Plan) {
     <header>
       <h2>"Who gains and who loses"</h2>
       <p>"With {listed(@names)} pinned, compared with no pins"</p>
-      <button class="small screen-only" on.click={await creamery.change(week => week.unpin_all())}>
+      <button class="small screen-only" on.click={await commands.change(week => week.unpin_all())}>
         <Icon name={icons.pin_off}/>"Unpin all"
       </button>
     </header>

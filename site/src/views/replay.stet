@@ -1,7 +1,7 @@
 // Steps back through the rounds, so that a maker can see how the plan came about.
 import icons { Icon }
-import ../creamery
 import ../rules/plan { Plan }
+import ../state/creamery
 import ../words/phrases { in_minutes }
 
 const time_per_round = 1.4s

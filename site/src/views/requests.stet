@@ -1,10 +1,10 @@
 // Each maker's batches, in order of preference.
 import icons { Icon }
 import extra/sortable { Sortable }
-import ../creamery
 import ../rules/plan { Plan }
 import ../rules/sample { sample_week }
 import ../rules/week { Batch, Maker, Weekday }
+import ../state/commands
 import ../words/limits { limit_in_words }
 import ../words/steps { allergen_list }
 import ./dialogs
@@ -59,7 +59,7 @@ view WishList(plan: Plan, maker: Maker) {
   action save_move(move: sortable.Move<Int>) {
     queue if running
 
-    await creamery.change(
+    await commands.change(
       week => week.change_maker(maker.id, it => it.batches = after_moves(it.batches, [move]))
     )
     _ = @unsaved.remove(0)

@@ -1,7 +1,8 @@
 // Undo doesn't outlast a reload, so the page asks before it throws the manager's work away.
 import widgets/dialog
-import ../creamery
 import ../rules/fresh_start { FreshStart, Loss }
+import ../state/commands
+import ../state/creamery
 import ../words/phrases { in_batches, listed }
 import ./dialogs
 
@@ -9,7 +10,7 @@ pub action offer(start: FreshStart) {
   queue if running
 
   if start.loss(creamery.current.week) is none {
-    await creamery.start_over(start)
+    await commands.start_over(start)
   } else {
     dialogs.show(:start_over(start))
   }
@@ -25,7 +26,7 @@ fn what_would_go(loss: Loss) -> Text {
 // This isn't dialog.confirm, whose words couldn't follow another tab's changes.
 pub view StartOverDialog(start: FreshStart, loss: Loss) {
   fn agree() {
-    await creamery.start_over(start)
+    await commands.start_over(start)
     dialogs.close()
   }
 

@@ -1,13 +1,14 @@
 import json
 import random
 import test_tabs { BrowserTab, css, open_tab }
-import ./pages {
+import ../pages {
   enter_away, enter_stretch, flavors_on, limits_shown, open_week, pin, plan_shown, scoop,
   small_week, totals, two_day_week,
 }
-import ./rules/changes { Change, Entries }
-import ./rules/examples { away }
-import ./rules/week { Batch }
+import ../rules/changes { Change, Entries }
+import ../rules/examples { away }
+import ../rules/saving { read_week }
+import ../rules/week { Batch }
 
 with test_tabs
 
