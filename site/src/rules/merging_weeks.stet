@@ -1,11 +1,10 @@
 // Makes a change on top of another that was saved first. `was` is the week that both started from,
 // `theirs` is what's saved now, and `ours` is what the later change made of `was`.
-import unicode
 import ./merging { is_someone_else, merged, merged_flavor }
 import ./pinning { PinsPlaced }
 import ./plan { Revision }
 import ./refusals { PinRefusal }
-import ./week { Batch, CleaningTimes, Hours, Limit, Maker, Stretch, Week, Weekday }
+import ./week { Batch, CleaningTimes, Hours, Limit, Maker, Stretch, Week, Weekday, repeats_a_name }
 
 // The two can't both be kept, as when one removes a batch that the other changes.
 pub data Conflict {}
@@ -34,18 +33,16 @@ fn merged_week(was: Week, ours: Week, theirs: Week) -> Week fails Conflict {
   own = renumbered(ours.with_pins_first(), was, max(was.next_id, theirs.next_id))
   rinse = merged(was.times.rinse, ours.times.rinse, theirs.times.rinse)
   wash = merged(was.times.wash, ours.times.wash, theirs.times.wash)
-  if rinse > wash { fail Conflict {} }
   week = Week {
     makers: merged_list(base.makers, own.makers, other.makers, it => it.id, merged_maker),
     open_days: Weekday.all.filter_map(
       day => merged_hours(was.hours_on(day), ours.hours_on(day), theirs.hours_on(day))
     ),
-    times: CleaningTimes { rinse, wash },
+    times: CleaningTimes.checked(rinse, wash) else fail Conflict {},
     next_id: own.next_id,
   }
 
-  names = Set.of(week.makers.map(maker => unicode.name_key(maker.name)))
-  if names.size < week.makers.size or not week.is_consistent() { fail Conflict {} }
+  if repeats_a_name(week.makers.map(it => it.name)) or not week.is_consistent() { fail Conflict {} }
   week
 }
 
@@ -129,14 +126,13 @@ fn merged_limit(was: Limit?, ours: Limit?, theirs: Limit?) -> Limit? fails Confl
     (was?.stretch, ours?.stretch, theirs?.stretch) else return merged(was, ours, theirs)
   from = merged(before.from, own.from, other.from)
   until = merged(before.until, own.until, other.until)
-  if from >= until { fail Conflict {} }
-  ours.map(limit => Limit { ..limit, stretch: Stretch { from, until } })
+  stretch = Stretch.checked(from, until) else fail Conflict {}
+  ours.map(limit => Limit { ..limit, stretch })
 }
 
 fn merged_hours(was: Hours?, ours: Hours?, theirs: Hours?) -> Hours? fails Conflict {
   (some(before), some(own), some(other)) = (was, ours, theirs) else return merged(was, ours, theirs)
   opens = merged(before.opens, own.opens, other.opens)
   closes = merged(before.closes, own.closes, other.closes)
-  if opens >= closes { fail Conflict {} }
-  Hours { day: own.day, opens, closes }
+  Hours.checked(own.day, opens, closes) else fail Conflict {}
 }

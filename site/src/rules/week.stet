@@ -1,5 +1,6 @@
 // All that the manager enters: the makers, their batches, and the freezer's hours.
 import json { Json }
+import unicode
 import ./flavor { Cleaning, Flavor }
 
 const minutes_a_day = 24 * 60
@@ -52,6 +53,23 @@ pub Week is Json
 // A batch, with its maker's position in the week, its own position in that maker's list, and that
 // maker's limits.
 pub data Request { maker: Size, rank: Size, batch: Batch, limits: List<Limit> }
+
+// The forms and the merging of two windows' saves both go by these four rules.
+pub fn Hours.checked(day: Weekday, opens: ClockTime, closes: ClockTime) -> Hours? {
+  if opens < closes { Hours { day, opens, closes } } else { none }
+}
+
+pub fn Stretch.checked(from: ClockTime, until: ClockTime) -> Stretch? {
+  if from < until { Stretch { from, until } } else { none }
+}
+
+pub fn CleaningTimes.checked(rinse: Minutes, wash: Minutes) -> CleaningTimes? {
+  if rinse <= wash { CleaningTimes { rinse, wash } } else { none }
+}
+
+pub fn repeats_a_name(names: [Text]) -> Bool {
+  Set.of(names.map(name => unicode.name_key(name))).size < names.size
+}
 
 pub fn Hours.minutes(self) -> Int { @closes - @opens }
 

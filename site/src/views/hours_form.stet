@@ -29,19 +29,8 @@ fn DayDraft.follow(edit self, was: DayDraft, now: DayDraft) {
 fn DayDraft.hours(self) -> Hours {
   (some(opens), some(closes)) = (from_field(@opens), from_field(@closes))
     else fail Mistake { message: "{@day.label} needs both of its times." }
-  if opens >= closes {
-    fail Mistake { message: "{@day.label} has to open before it closes." }
-  }
-
-  Hours { day: @day, opens, closes }
-}
-
-fn cleaning_times(rinse: Minutes, wash: Minutes) -> CleaningTimes {
-  if rinse > wash {
-    fail Mistake { message: "A rinse can’t take longer than a full wash." }
-  }
-
-  CleaningTimes { rinse, wash }
+  Hours.checked(@day, opens, closes)
+    else fail Mistake { message: "{@day.label} has to open before it closes." }
 }
 
 pub view HoursForm(week: Week) {
@@ -65,7 +54,8 @@ pub view HoursForm(week: Week) {
   fn save() {
     (some(rinse_minutes), some(wash_minutes)) = (@rinse, @wash) else return
     await @form.submit(it => {
-      it.times = cleaning_times(rinse_minutes, wash_minutes)
+      it.times = CleaningTimes.checked(rinse_minutes, wash_minutes)
+        else fail Mistake { message: "A rinse can’t take longer than a full wash." }
       it.open_days = @days.filter(draft => draft.is_open).map(draft => draft.hours())
     })
   }

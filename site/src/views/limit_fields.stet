@@ -46,11 +46,9 @@ pub fn LimitDraft.limit(self) -> Limit? fails Mistake {
   if @choice == :away { return Limit { day: @day, stretch: none } }
   (some(from), some(until)) = (from_field(@from), from_field(@until))
     else fail Mistake { message: "{@day.label} needs both of its times." }
-  if from >= until {
-    fail Mistake { message: "{@day.label}’s stretch has to end after it starts." }
-  }
-
-  Limit { day: @day, stretch: Stretch { from, until } }
+  stretch = Stretch.checked(from, until)
+    else fail Mistake { message: "{@day.label}’s stretch has to end after it starts." }
+  Limit { day: @day, stretch }
 }
 
 pub view LimitFields(edit draft: LimitDraft) {

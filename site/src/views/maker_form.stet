@@ -2,7 +2,7 @@
 import unicode
 import widgets/dialog
 import ../rules/merging { merged }
-import ../rules/week { Limit, Maker, Week, Weekday }
+import ../rules/week { Limit, Maker, Week, Weekday, repeats_a_name }
 import ../state/commands
 import ./dialogs
 import ./limit_fields { LimitDraft, LimitFields }
@@ -32,9 +32,7 @@ pub view MakerForm(week: Week, existing: Maker?) {
   live form = submission(on.problem: Window.scroll_into_view("maker-problem"))
   var last_seen = (existing, week)
   live typed: Text = unicode.trim(@name)
-  live is_taken = week.makers.any(other => {
-    other.id != existing?.id and unicode.name_key(other.name) == unicode.name_key(@typed)
-  })
+  live is_taken = week.makers.any(it => it.id != existing?.id and repeats_a_name([it.name, @typed]))
 
   task follow_other_tabs {
     restart on existing, week
