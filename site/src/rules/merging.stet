@@ -1,9 +1,19 @@
-// Brings another tab's change into a form that's open, so that saving the form doesn't undo it.
-// `was` is what had been saved before, `ours` is in the form, and `theirs` is what's saved now.
+// How one window's change is kept beside another's, field by field. `was` is what both started
+// from, `theirs` has been saved since, and `ours` is the later one. It's done at two moments.
+//
+// - While a form is open, drafts.stet takes in each save that its window hears of. That can't fail,
+//   since the manager sees the result, and any mistake in it is shown when she presses Save.
+// - At a save, merging_weeks.stet takes in any that the window hadn't heard of. Nobody sees the
+//   result first, so if it breaks a rule, that's a conflict, and the later change isn't kept.
+//
+// They give the same fields, unless the other window opens or closes a day. In a form, a day's tick
+// and its two times are three fields, so a day that has been closed stays closed, and her times or
+// her limit for it are dropped. At a save that day is one field, so her times reopen it, and a
+// limit is kept even on a closed day.
 import ./flavor { Flavor }
 import ./week { Maker }
 
-// A field that hasn't been changed here follows the other tab.
+// A field that hasn't been changed here follows the other window.
 pub fn merged<T: Equal + Copy>(was: T, ours: T, theirs: T) -> T {
   if ours == was { theirs } else { ours }
 }

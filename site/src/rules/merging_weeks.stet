@@ -1,5 +1,6 @@
 // Makes a change on top of another that was saved first. `was` is the week that both started from,
 // `theirs` is what's saved now, and `ours` is what the later change made of `was`.
+// merging.stet says how this differs from what an open form does.
 import ./merging { is_someone_else, merged, merged_flavor }
 import ./pinning { PinsPlaced }
 import ./plan { Revision }

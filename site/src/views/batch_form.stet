@@ -2,33 +2,27 @@
 import unicode
 import widgets/combobox
 import widgets/dialog
+import ../rules/drafts { BatchDraft }
 import ../rules/flavor { Color, Flavor, common_allergens, tidy_allergens }
-import ../rules/merging { merged, merged_flavor }
-import ../rules/week { Batch, Maker, Minutes }
+import ../rules/week { Batch, Maker }
 import ../state/commands
 import ../state/creamery
 import ./dialogs
+import ./following
 import ./submitting { submission }
 import ./swatch { Swatch }
 
 pub view BatchForm(maker: Maker, existing: Batch?) {
-  // A new batch starts with milk, since most have it and it's the easiest to forget.
-  var draft = existing?.flavor else Flavor { name: "", color: :cream, allergens: ["milk"] }
-  var minutes: Minutes? = existing?.minutes else 40
+  var draft = BatchDraft(existing)
+  live follower = following.changes_to(
+    existing,
+    on.change: @draft.follow(BatchDraft(value), BatchDraft(existing)),
+  )
   live form = submission()
-  var last_seen = existing
-
-  task follow_other_tabs {
-    restart on existing
-
-    (some(was), some(now)) = (replace(edit @last_seen, existing), existing) else return
-    @minutes = merged(some(was.minutes), @minutes, some(now.minutes))
-    @draft = merged_flavor(was.flavor, @draft, now.flavor)
-  }
 
   fn save() {
-    length = @minutes else return
-    entered = Flavor { ..@draft, name: unicode.trim(@draft.name) }
+    length = @draft.minutes else return
+    entered = Flavor { ..@draft.flavor, name: unicode.trim(@draft.flavor.name) }
     await @form.submit(week => match existing {
       none => _ = week.add_batch(maker.id, entered, length)
       some(batch) => week.change_batch(batch.id, it => (it.flavor, it.minutes) = (entered, length))
@@ -47,13 +41,13 @@ pub view BatchForm(maker: Maker, existing: Batch?) {
         if existing is none { "A new batch for {maker.name}" } else { "A batch for {maker.name}" }
       </h2>
       <div class="pair">
-        <label>"Flavor" <input autofocus value={edit @draft.name}/></label>
+        <label>"Flavor" <input autofocus value={edit @draft.flavor.name}/></label>
         <label>
-          "Minutes in the freezer" <input required inputmode="numeric" value={edit @minutes}/>
+          "Minutes in the freezer" <input required inputmode="numeric" value={edit @draft.minutes}/>
         </label>
       </div>
-      <AllergenField allergens={edit @draft.allergens}/>
-      <ColorField color={edit @draft.color}/>
+      <AllergenField allergens={edit @draft.flavor.allergens}/>
+      <ColorField color={edit @draft.flavor.color}/>
       if @form.problem is some(problem) { <p class="alert warning" role="alert">{problem}</p> }
       <footer>
         if existing is some(batch) {
@@ -62,7 +56,9 @@ pub view BatchForm(maker: Maker, existing: Batch?) {
           </button>
         }
         <button type="button" class="end" on.click={dialogs.close()}>"Cancel"</button>
-        <button class="primary" disabled={unicode.trim(@draft.name).is_empty()}>"Save"</button>
+        <button class="primary" disabled={unicode.trim(@draft.flavor.name).is_empty()}>
+          "Save"
+        </button>
       </footer>
     </form>
   </dialog.AlertDialog>

@@ -5,6 +5,7 @@ import ../rules/week { Maker, Week }
 import ../state/creamery
 import ../state/messages
 import ./batch_form { BatchForm }
+import ./following
 import ./hours_form { HoursForm }
 import ./maker_form { MakerForm }
 import ./pin_dialog { PinDialog }
@@ -22,7 +23,7 @@ pub type Dialog =
   | start_over(FreshStart)
 
 var open: Dialog? = none
-var last_seen = creamery.current.week
+live follower = following.changes_to(creamery.current.week, on.change: close_if_removed(value))
 
 pub fn show(dialog: Dialog) { @open = dialog }
 pub fn close() { @open = none }
@@ -54,11 +55,8 @@ fn Dialog.has_lost_its_subject(self, was: Week, week: Week) -> Bool {
   }
 }
 
-// Another tab can remove what a dialog is about, and give its id to something else.
-task close_if_removed {
-  restart on creamery.current.week
-
-  was = replace(edit @last_seen, creamery.current.week)
+// Another window can remove what a dialog is about, and give its id to something else.
+fn close_if_removed(was: Week) {
   dialog = copy (@open else return)
   if not dialog.has_lost_its_subject(was, creamery.current.week) { return }
   close()

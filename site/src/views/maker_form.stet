@@ -1,52 +1,28 @@
 // The form that adds a maker, or changes one.
 import unicode
 import widgets/dialog
-import ../rules/merging { merged }
-import ../rules/week { Limit, Maker, Week, Weekday, repeats_a_name }
+import ../rules/drafts { MakerDraft }
+import ../rules/week { Maker, Week, repeats_a_name }
 import ../state/commands
 import ./dialogs
-import ./limit_fields { LimitDraft, LimitFields }
+import ./following
+import ./limit_fields { LimitFields }
 import ./submitting { submission }
-import ./time_fields { Mistake }
-
-fn drafts_of(maker: Maker?, week: Week) -> List<LimitDraft> {
-  Weekday.all.map(day => LimitDraft(maker?.limits else [], day, week))
-}
-
-// A day that's closed isn't in the form, and keeps the limit that it had.
-fn limits_from(drafts: [LimitDraft], maker: Maker?, week: Week) -> List<Limit> fails Mistake {
-  saved = drafts_of(maker, week)
-  var limits = List<Limit>()
-  for at, draft in drafts {
-    entry = if week.hours_on(draft.day) is none { saved[at] } else { draft }
-    if entry.limit() is some(limit) { limits.push(limit) }
-  }
-
-  limits
-}
 
 pub view MakerForm(week: Week, existing: Maker?) {
-  var name = existing?.name else ""
-  var days = drafts_of(existing, week)
+  var draft = MakerDraft(existing, week)
   var moves_to_front = false
+  live follower = following.changes_to(
+    (existing, week),
+    on.change: @draft.follow(MakerDraft(value.0, value.1), MakerDraft(existing, week)),
+  )
   live form = submission(on.problem: Window.scroll_into_view("maker-problem"))
-  var last_seen = (existing, week)
-  live typed: Text = unicode.trim(@name)
+  live typed: Text = unicode.trim(@draft.name)
   live is_taken = week.makers.any(it => it.id != existing?.id and repeats_a_name([it.name, @typed]))
-
-  task follow_other_tabs {
-    restart on existing, week
-
-    (old_maker, old_week) = replace(edit @last_seen, (existing, week))
-    (before, after) = (drafts_of(old_maker, old_week), drafts_of(existing, week))
-    for at, edit draft in @days { draft.follow(before[at], after[at]) }
-    (some(was), some(now)) = (old_maker, existing) else return
-    @name = merged(was.name, @name, now.name)
-  }
 
   fn save() {
     await @form.submit(it => {
-      limits = limits_from(@days, existing, week)
+      limits = @draft.limits(existing, week)
       id = existing?.id else it.add_maker(@typed)
       it.change_maker(id, maker => (maker.name, maker.limits) = (@typed, limits))
       if @moves_to_front { it.makers.sort_by(maker => maker.id != id) }
@@ -60,15 +36,15 @@ pub view MakerForm(week: Week, existing: Maker?) {
   <dialog.AlertDialog aria-label="Maker" on.close={dialogs.close()}>
     <form on.submit={await save()}>
       <h2>{existing?.name else "A new maker"}</h2>
-      <label>"Name" <input autofocus value={edit @name}/></label>
+      <label>"Name" <input autofocus value={edit @draft.name}/></label>
       if @is_taken {
         <p class="alert warning" role="alert">"Another maker has that name."</p>
       }
       if not week.open_days.is_empty() {
         <fieldset>
           <legend>"When they can come"</legend>
-          for at, draft in @days key draft.day {
-            if week.hours_on(draft.day) is not none { <LimitFields draft={edit @days[at]}/> }
+          for at, entry in @draft.days key entry.day {
+            if week.hours_on(entry.day) is not none { <LimitFields draft={edit @draft.days[at]}/> }
           }
         </fieldset>
       }

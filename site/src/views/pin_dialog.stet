@@ -9,6 +9,7 @@ import ../words/phrases { clock_range, in_minutes }
 import ../words/pins { outcome, why_refused }
 import ../words/steps { allergen_list }
 import ./dialogs
+import ./following
 import ./swatch { Swatch }
 
 // On the day that the batch is pinned to already, the choice is to unpin it.
@@ -35,13 +36,12 @@ fn whereabouts(plan: Plan, batch_id: Int) -> Text {
 pub view PinDialog(plan: Plan, request: Request) {
   var previews = preview_pins(plan, request.batch)
   var place = whereabouts(plan, request.batch.id)
-  var last_seen = plan.week
+  live follower = following.changes_to(plan.week, on.change: preview_again())
 
   // New words move the buttons, so a click that was made during the previews is let in first.
-  task follow_other_tabs {
-    restart on plan.week
+  action preview_again() {
+    restart if running
 
-    if replace(edit @last_seen, plan.week) == plan.week { return }
     latest = (preview_pins(plan, request.batch), whereabouts(plan, request.batch.id))
     await take_a_breath()
     (@previews, @place) = latest

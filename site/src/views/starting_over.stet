@@ -23,7 +23,7 @@ fn what_would_go(loss: Loss) -> Text {
   "{listed(parts)} would go."
 }
 
-// This isn't dialog.confirm, whose words couldn't follow another tab's changes.
+// This isn't dialog.confirm, whose words couldn't follow another window's changes.
 pub view StartOverDialog(start: FreshStart, loss: Loss) {
   fn agree() {
     await commands.start_over(start)

@@ -1,4 +1,5 @@
 // What each form does when Save is pressed.
+import ../rules/drafts { Mistake }
 import ../rules/merging_weeks { Conflict }
 import ../rules/refusals { PinRefusal }
 import ../rules/week { Week }
@@ -6,7 +7,6 @@ import ../state/commands
 import ../state/messages
 import ../words/pins { why_refused }
 import ./dialogs
-import ./time_fields { Mistake }
 
 // A form closes once its change is kept. A mistake or a refusal is its `problem` to show, while a
 // conflict with another window is a message, as it is elsewhere.
