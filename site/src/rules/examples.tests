@@ -36,6 +36,8 @@ pub fn only(day: Weekday, from: ClockTime, until: ClockTime) -> Limit {
 
 pub fn away(day: Weekday) -> Limit { Limit { day, stretch: none } }
 
+pub fn on_monday(from: ClockTime, until: ClockTime) -> List<Limit> { [only(:monday, from, until)] }
+
 // Gives the first makers these limits.
 pub fn limited(take week: Week, limits: [List<Limit>]) -> Week {
   for maker, own in limits { week.makers[maker].limits = own }

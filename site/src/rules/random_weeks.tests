@@ -1,8 +1,10 @@
 // Crowded weeks, with any days, hours and cleaning times. They come from a seed, because generated
 // values lean small, and a week with room to spare has nothing to settle.
 import random
+import ./examples { away, only, peanut }
 import ./flavor { Color, Flavor }
 import ./model
+import ./plan { Plan }
 import ./week { CleaningTimes, Hours, Limit, Stretch, Week, Weekday }
 
 fn random_flavor(edit rng: random.Rng) -> Flavor {
@@ -70,4 +72,71 @@ pub fn with_limits(take week: Week, seed: Int) -> Week {
   }
 
   week
+}
+
+// Every batch is pinned to Monday, which closes as soon as they're done.
+pub fn full_of_pins(seed: Int, count: Size) -> Week {
+  var full = crowded_week(seed, count, 0)
+  for request in full.requests() {
+    full.change_batch(request.batch.id, batch => (batch.pin, batch.minutes) = (:monday, 15))
+  }
+
+  full.set_hours(Hours { day: :monday, opens: 0, closes: 1439 })
+  full.set_hours(Hours {
+    day: :monday,
+    opens: 0,
+    closes: Plan(full).schedule.days[0].busy_minutes(),
+  })
+
+  full
+}
+
+// Just the batches that a crowded week's plan had room for. Each maker can then come only around
+// the times that it gave them, so the whole week is known to fit.
+pub fn fitted_around(crowded: Week, margin: Int) -> Week {
+  plan = Plan(crowded)
+  var entered = copy plan.week
+  for note in plan.left_out { entered.remove_batch(note.request.batch.id) }
+  for day in plan.schedule.days {
+    for maker in 0..entered.makers.size {
+      own = day.slots.filter(slot => slot.request.maker == maker)
+      entered.makers[maker].limits.push(match (own.first(), own.last()) {
+        (some(first), some(last)) => {
+          only(
+            day.hours.day,
+            max(first.start - margin, 0),
+            min(last.cleaning_start() + margin, 1439),
+          )
+        }
+        else => away(day.hours.day)
+      })
+    }
+  }
+
+  entered
+}
+
+// Lists a few more batches anywhere. Each is too long for every day, or is for a new maker who
+// can't come, or not for long enough.
+pub fn with_batches_that_never_run(take entered: Week, seed: u32) -> Week {
+  var rng = random.stream(seed, 7)
+  dee = entered.add_maker("Dee")
+  var newcomer = entered.makers.remove(entered.makers.size - 1)
+  for hours in entered.open_days {
+    too_short = only(hours.day, hours.opens, hours.opens + rng.between(1, 19))
+    newcomer.limits.push(if rng.chance(0.5) { away(hours.day) } else { too_short })
+  }
+
+  entered.makers.insert(rng.below(entered.makers.size + 1), newcomer)
+  longest = entered.open_days.map(hours => hours.minutes()).max() else 0
+  for _ in 0..rng.between(1, 6) {
+    id = entered.makers[rng.below(entered.makers.size)].id
+    entered.add_batch(id, peanut, if id == dee { 40 } else { longest - entered.times.wash + 1 })
+    entered.change_maker(id, maker => {
+      last = maker.batches.remove(maker.batches.size - 1)
+      maker.batches.insert(rng.below(maker.batches.size + 1), last)
+    })
+  }
+
+  entered
 }
