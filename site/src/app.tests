@@ -28,8 +28,7 @@ test "a save that's damaged while the page is open doesn't make her own week the
 
 test "the page fits a phone and a tablet" {
   tab = open_tab("/")
-  tab.click("Pin Amarena Cherry")
-  tab.click("Pin to Friday")
+  pages.pin(tab, "Amarena Cherry", "Friday")
   for width in [360, 760] {
     tab.resize(width, 800)
     expect not tab.overflows_horizontally(css("html"))

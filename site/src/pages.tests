@@ -50,7 +50,14 @@ pub fn ledger_lines(tab: BrowserTab) -> List<Text> { table_lines(tab, ".ledger",
 
 pub fn totals(tab: BrowserTab) -> List<Text> { tab.texts(css(".ledger td:last-child")) }
 
-pub fn table_lines(tab: BrowserTab, section: Str, columns: Size, separator: Str) -> List<Text> {
+// Opens the run sheet, and reads it.
+pub fn run_sheet_lines(tab: BrowserTab) -> List<Text> {
+  tab.click("More")
+  tab.click("Show the run sheet")
+  table_lines(tab, ".run-sheet", 3, " | ")
+}
+
+fn table_lines(tab: BrowserTab, section: Str, columns: Size, separator: Str) -> List<Text> {
   cells = tab.texts(css("{section} tbody td"))
   var lines = List<Text>()
   for row in cells.chunks(columns) { lines.push(row.join(separator)) }
@@ -59,9 +66,13 @@ pub fn table_lines(tab: BrowserTab, section: Str, columns: Size, separator: Str)
 
 pub fn scoop(flavor: Str) -> Text { css(".scoop[aria-label^='{flavor} by']") }
 
+// The button that opens a batch's pin dialog: its scoop, or else the one beside its note.
+pub fn control_for(tab: BrowserTab, flavor: Str) -> Text {
+  if tab.count(scoop(flavor)) == 0 { "Pin {flavor}" } else { scoop(flavor) }
+}
+
 pub fn pin(tab: BrowserTab, flavor: Str, day: Str) {
-  is_left_out = tab.count(scoop(flavor)) == 0
-  tab.click(if is_left_out { "Pin {flavor}" } else { scoop(flavor) })
+  tab.click(control_for(tab, flavor))
   tab.click("Pin to {day}")
 }
 

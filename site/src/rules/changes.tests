@@ -2,6 +2,7 @@
 import ./examples { away, id_of }
 import ./flavor { Flavor }
 import ./week { Hours, Minutes, Week }
+import ../pages { small_week }
 
 pub type Change =
   | add_allergen
@@ -25,7 +26,7 @@ pub table Entries | name: Str | allergen: Str | minutes: Minutes {
 }
 
 // It may have been renamed, so it goes by its id.
-const vanilla = 5
+const vanilla = id_of(small_week(), "Vanilla")
 
 // These are for the small week in pages.tests. Undo takes back a change to Cassis's minutes.
 pub fn Change.apply(self, edit week: Week, entries: Entries) {

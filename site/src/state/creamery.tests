@@ -40,7 +40,7 @@ test "a pin in place holds the plan that an earlier pin made, through Undo, Redo
   sample = plan_shown(tab)
   pin(tab, "Amarena Cherry", "Wednesday")
   expect tab.texts(css(".left-out strong")) == ["Almond Granita", "Cookie Dough"]
-  expect tab.texts(css(".ledger td:last-child")) == ["197", "249", "165", "174", "234", "211"]
+  expect totals(tab) == ["197", "249", "165", "174", "234", "211"]
   expect tab.texts(css("[data-day=friday] [aria-label*='Churn, 8:40–'] strong"))
     == ["Dark Chocolate"]
   held = plan_shown(tab)

@@ -1,6 +1,6 @@
 import random
 import test_tabs { BrowserTab, css, role }
-import ../pages { flavors_on, open_week, scoop, small_week, totals, two_batch_week, two_day_week }
+import ../pages { flavors_on, open_week, pin, small_week, totals, two_batch_week, two_day_week }
 import ../words/phrases { listed }
 
 with test_tabs
@@ -45,8 +45,7 @@ test "bad minutes aren't saved, and a canceled form leaves nothing behind" {
 
 test "a pinned batch can't outgrow its day, but can be removed" {
   tab = open_week(small_week())
-  tab.click(scoop("Lemon"))
-  tab.click("Pin to Tuesday")
+  pin(tab, "Lemon", "Tuesday")
   tab.click("Edit Lemon")
   tab.type("Minutes in the freezer", "36")
   tab.click("Save")

@@ -1,6 +1,6 @@
 import json
 import test_tabs { BrowserTab, css }
-import ../pages { open_week, scoop, small_week, two_day_week }
+import ../pages { open_week, pin, small_week, two_day_week }
 
 with test_tabs
 
@@ -47,8 +47,7 @@ test "mistakes are explained, and nothing is saved" {
 
 test "a day can't shrink or close from under its pins" {
   tab = open_week(small_week())
-  tab.click(scoop("Lemon"))
-  tab.click("Pin to Tuesday")
+  pin(tab, "Lemon", "Tuesday")
   before = tab.texts(css("main"))
   tab.click("Hours and cleaning")
   tab.type("Tuesday closes", "09:09")

@@ -1,6 +1,8 @@
 import json
 import test_tabs { BrowserTab, css, open_tab }
-import ../pages { flavors_on, ledger_lines, open_week, plan_shown, scoop, small_week, two_day_week }
+import ../pages {
+  control_for, flavors_on, ledger_lines, open_week, plan_shown, scoop, small_week, two_day_week,
+}
 import ../rules/examples { ann_and_bo, away, limited, oclock, only, pistachio, vanilla, week_of }
 
 with test_tabs
@@ -96,10 +98,6 @@ test "pinning by keyboard keeps her place" {
   tab.press("enter")
   tab.press_in("Unpin from Wednesday", "enter")
   expect tab.is_focused("Pin Amarena Cherry")
-}
-
-fn control_for(tab: BrowserTab, flavor: Str) -> Text {
-  if tab.count(scoop(flavor)) == 1 { scoop(flavor) } else { "Pin {flavor}" }
 }
 
 fn expect_focus_to_follow(tab: BrowserTab, flavor: Str, choice: Str, round: Int?) {

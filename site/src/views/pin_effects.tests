@@ -3,10 +3,8 @@ import ../pages { ledger_lines, open_week, pin, scoop, small_week, totals, two_d
 
 test "gains and losses are measured from the plan with no pins" with test_tabs {
   tab = open_week(small_week())
-  tab.click("Pin Chocolate")
-  tab.click("Pin to Monday")
-  tab.click(scoop("Peanut"))
-  tab.click("Pin to Monday")
+  pin(tab, "Chocolate", "Monday")
+  pin(tab, "Peanut", "Monday")
   expect ledger_lines(tab) == ["Ann 50 40 90", "Bo 60 50 110", "Cy 45 40 85"]
   expect tab.texts(css(".pin-effects li p"))
     == ["Bo gains Chocolate but loses Vanilla", "Ann loses Lemon"]

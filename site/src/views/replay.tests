@@ -38,8 +38,7 @@ test "the rounds play, pause and go on to the finished plan" {
 test "a change during a replay ends it, and shows the whole new plan" {
   tab = open_week(small_week())
   tab.click("Watch the rounds")
-  tab.click("Pin Chocolate")
-  tab.click("Pin to Monday")
+  pin(tab, "Chocolate", "Monday")
   wait(2s)
   expect tab.count(css(".scoop")) == 4 and tab.is_visible("Watch the rounds")
 }

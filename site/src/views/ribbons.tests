@@ -9,6 +9,16 @@ with test_tabs
 // In pixels, between Chromium's margins.
 const a4_width = 717
 
+// Each piece's start and length in minutes, if Monday is open for the 240 that the clock spans.
+fn pieces_drawn(tab: BrowserTab) -> Text {
+  track = tab.bounding_box(css("[data-day=monday] .ribbon"))
+  drawn = tab.bounding_boxes(css(".piece")).map(box => {
+    [box.x - track.x, box.width].map(pixels => (pixels * 240.0 / track.width).to_fixed(0)).join("+")
+  })
+
+  drawn.join(" ")
+}
+
 test "the ribbons show each batch and cleaning, and who pays" {
   tab = open_week(small_week())
   expect flavors_on(tab, "monday") == ["Cassis", "Vanilla", "Pistachio", "Peanut"]
@@ -25,12 +35,7 @@ test "the ribbons are drawn to scale, on one clock, in each flavor's color" {
   late_tuesday.set_hours(week.Hours { day: :tuesday, opens: 600, closes: 675 })
   tab = open_week(late_tuesday)
   tab.resize(1280, 900)
-  track = tab.bounding_box(css("[data-day=monday] .ribbon"))
-  drawn = tab.bounding_boxes(css(".piece")).map(box => {
-    [box.x - track.x, box.width].map(pixels => (pixels * 240.0 / track.width).to_fixed(0)).join("+")
-  })
-
-  expect drawn.join(" ") == "0+15 15+10 25+40 65+50 115+40 155+45 200+40 120+30 150+40 190+5"
+  expect pieces_drawn(tab) == "0+15 15+10 25+40 65+50 115+40 155+45 200+40 120+30 150+40 190+5"
   expect tab.attribute("Pistachio by Ann, 9:05–9:55", "style")?.contains("#b3c96d") == true
 }
 
@@ -120,15 +125,6 @@ test "whatever has a tooltip can take the focus" {
   tab = open_week(small_week())
   expect tab.count(css(".gap[data-tip]")) == 4
   expect tab.count(css("[data-tip]:not(button, [tabindex='0'], .spare, .bar span)")) == 0
-}
-
-fn pieces_drawn(tab: BrowserTab) -> Text {
-  track = tab.bounding_box(css(".ribbon"))
-  drawn = tab.bounding_boxes(css(".piece")).map(box => {
-    [box.x - track.x, box.width].map(pixels => (pixels * 240.0 / track.width).to_fixed(0)).join("+")
-  })
-
-  drawn.join(" ")
 }
 
 test "a wait is drawn in its place as free time, and isn't in the day's minutes" {

@@ -1,6 +1,6 @@
 // A sorbet's share of the closing wash, wherever the page shows it.
 import test_tabs { BrowserTab, css }
-import ../pages { flavors_on, ledger_lines, open_week, table_lines }
+import ../pages { flavors_on, ledger_lines, open_week, run_sheet_lines }
 import ../rules/examples { lemon, vanilla, week_of }
 import ../rules/flavor { Flavor }
 import ../rules/week { Minutes, Week }
@@ -21,12 +21,6 @@ fn open_beside_vanilla(others: [(Flavor, Minutes)]) -> BrowserTab {
   var wishes: List<List<(Flavor, Minutes)>> = [[(vanilla, 40)]]
   for other in others { wishes.push([other]) }
   open_week(monday_of(240, wishes))
-}
-
-fn run_sheet_lines(tab: BrowserTab) -> List<Text> {
-  tab.click("More")
-  tab.click("Show the run sheet")
-  table_lines(tab, ".run-sheet", 3, " | ")
 }
 
 test "a sorbet pays nothing toward the closing wash, and isn't named beside it" {
