@@ -22,5 +22,5 @@ const savesApartBy = (delay) => async (first, second) => {
 
 await inTwoWindows({
   "a peanut and a new maker are both kept, 1 s apart": savesApartBy(1000),
-  "and 0.3 s apart": savesApartBy(300),
+  "a peanut and a new maker are both kept, 0.3 s apart": savesApartBy(300),
 });

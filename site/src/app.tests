@@ -50,7 +50,7 @@ test "the End key in a dialog doesn't spoil the click that follows it" {
   }
 }
 
-test "nor does End or Home on the page, which go all the way" {
+test "End and Home go all the way along the page, and don't spoil the click that follows" {
   set_time_limit(4m)
   tab = pages.open_week(pages.small_week())
   for key in ["end", "home", "end", "home"] {
@@ -64,7 +64,7 @@ test "nor does End or Home on the page, which go all the way" {
   }
 }
 
-test "the slider and the menu keep those keys" {
+test "the slider and the menu keep Home and End for themselves" {
   tab = pages.open_week(pages.small_week())
   tab.press_in("Round", "home")
   expect tab.value("Round") == "0"

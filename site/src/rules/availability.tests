@@ -10,7 +10,7 @@ test "only the part of a stretch within the freezer's hours counts" {
   expect not Availability([away(:tuesday)], monday).cuts_into(monday)
 }
 
-test "with no such part, the maker can't come" {
+test "a maker can't come if no part of their stretch is within the freezer's hours" {
   expect Availability([away(:monday)], monday).is_empty()
   expect Availability([only(:monday, oclock(7, 0), oclock(8, 0))], monday).is_empty()
   expect Availability([only(:monday, oclock(12, 0), oclock(15, 0))], monday).is_empty()

@@ -38,7 +38,10 @@ test "any two changes give the week that they would in turn, so the later wins a
   }
 }
 
-test "so does a change on top of any run of others" (firsts: List<Change>, second: Change) {
+test "a change on top of any run of others gives the week that they would in turn" (
+  firsts: List<Change>,
+  second: Change,
+) {
   expect_both_to_be_kept(
     it => for first in Set.of(firsts) { first.apply(edit it, :first) },
     it => second.apply(edit it, :second),
@@ -85,7 +88,7 @@ test "a change to what the other removes or replaces is a conflict" {
   expect_a_conflict(it => it.makers[0].batches[0].minutes = 9, it => it = sample_week())
 }
 
-test "so are two changes that a form would refuse together" {
+test "two changes that a form would refuse together are a conflict" {
   expect_a_conflict(it => _ = it.add_maker("Di"), it => it.makers[0].name = "DI")
   expect_a_conflict(it => it.times.rinse = 30, it => it.times.wash = 20)
   expect_a_conflict(it => it.open_days[0].opens = 600, it => it.open_days[0].closes = 600)

@@ -51,12 +51,12 @@ test "a maker who's away all week costs nobody a batch" {
   expect_the_samples_plan(sample_with_dee(day => away(day), each(1, 2, 3), 40))
 }
 
-test "nor does one whose hours are too short, or whose batches are too long for any day" {
+test "a maker whose hours are too short, or whose batches are too long, costs nobody a batch" {
   expect_the_samples_plan(sample_with_dee(day => only(day, oclock(8, 0), oclock(8, 30)), 2, 40))
   expect_the_samples_plan(sample_with_dee(_ => none, 2, 400))
 }
 
-test "nor do Plain Jane's first two choices, if they're too long for any day" {
+test "Plain Jane's first two choices cost nobody a batch if they're too long for any day" {
   var entered = sample_week()
   for _ in 0..2 { entered.add_batch(entered.makers[1].id, vanilla, 400) }
   entered.makers[1].batches.sort_by(batch => batch.minutes != 400)

@@ -48,9 +48,9 @@ test "pins in place are kept, and placed first, if the rounds have changed since
   expect opened(saved) == Plan(saved.with_pins_first())
 }
 
-// Each of these weeks had such a first day then. A pin's usual search can't fit it around the
-// makers' hours.
-test "so are 23 on one day that only just fit, and the week can be saved and opened again" {
+// Each of these weeks had such a first day while sorbets shared the closing wash. A pin's usual
+// search can't fit it around the makers' hours.
+test "a save with 23 pins in place that only just fit one day opens, and can be saved again" {
   set_time_limit(2m)
   (crowded, ids) = each(
     (

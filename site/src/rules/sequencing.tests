@@ -36,7 +36,7 @@ test "no order is shorter than the one that's found" (recipes: List<Recipe>, tim
   expect sequencer.length(order) == least
 }
 
-test "nor is one with six to ten batches" (seed: u32) {
+test "no order of six to ten batches is shorter than the one that's found" (seed: u32) {
   week = crowded_week(seed, 6 + Int(seed) % 5, 0)
   (requests, sequencer) = (week.requests(), Sequencer(week.requests(), week.times))
   entered: Order = List.filled_by(requests.size, at => at)
@@ -81,7 +81,7 @@ test "a day gets the best order that keeps everyone's hours, down to its ties" {
   expect 500 < fitted < 950
 }
 
-test "so does a day of ten batches" {
+test "a day of ten batches gets the best order that keeps everyone's hours" {
   set_time_limit(4m)
   var fitted = 0
   for seed in 0..60 {

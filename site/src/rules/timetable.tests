@@ -49,7 +49,7 @@ test "a batch with no allergens is let off the closing wash, and its odd minutes
     == [[(1, 10)], [(2, 14), (3, 13), (4, 13)]]
 }
 
-test "only its allergens count, whatever it's called" {
+test "a batch is let off the closing wash by its allergens, whatever it's called" {
   almond_sorbet = Flavor { ..lemon, allergens: ["almond"] }
   vegan_vanilla = Flavor { ..vanilla, allergens: [] }
   expect bills([vegan_vanilla, almond_sorbet]) == [[(1, 40)]]

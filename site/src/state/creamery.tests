@@ -60,7 +60,7 @@ test "a pin in place holds the plan that an earlier pin made, through Undo, Redo
   expect plan_shown(tab) == held and tab.count(css(".tack")) == 2
 }
 
-test "two tabs keep each other's work" {
+test "two windows keep each other's work" {
   first = open_week(small_week())
   second = open_tab("/")
   second.click(scoop("Pistachio"))
@@ -70,7 +70,7 @@ test "two tabs keep each other's work" {
   expect first.is_disabled("Undo")
 }
 
-test "the sample's makers keep their limits through a reload, in another tab, and into next week" {
+test "the sample's makers keep their limits through a reload, another window and next week" {
   set_time_limit(3m)
   (first, second) = (open_tab("/"), open_tab("/"))
   first.click("Edit Plain Jane")
@@ -207,7 +207,8 @@ const conflict = "Another window has changed the week, so your change wasn’t k
 
 fn warnings(tab: BrowserTab) -> Text { tab.texts(css(".toast[data-kind=warning]")).join(" ") }
 
-// Makes the change in a tab that hasn't heard of `theirs`, and expects that to stay as it's saved.
+// Makes the change in a window that hasn't heard of `theirs`, and expects that to stay as it's
+// saved.
 fn expect_it_to_give_way(change: Change, theirs: Week) -> BrowserTab {
   tab = open_week(small_week())
   button = begin(tab, change, :second)
@@ -226,7 +227,7 @@ test "if two windows' changes together would break a pin, the later one's window
     .contains("Peanut can’t be pinned to Monday if Cy can’t come that day.")
 }
 
-test "and if that's a form, it stays open" {
+test "a form stays open if its change and another window's would together break a pin" {
   var pinned = small_week()
   pinned.makers[2].batches[0] = Batch { ..pinned.makers[2].batches[0], minutes: 20, pin: :tuesday }
   tab = expect_it_to_give_way(:limit_maker, pinned)
@@ -242,14 +243,14 @@ test "a window says so if what it changes has just been removed" {
   expect warnings(expect_it_to_give_way(change, emptied)).contains(conflict)
 }
 
-test "or if that has gone before she saves" {
+test "a window says so if what it has open is removed before she saves" {
   tab = open_week(small_week())
   tab.click("Edit Vanilla")
   tab.store(:local, "week", json.encode(Week {}))
   expect warnings(tab).contains("Another window has removed what you had open.")
 }
 
-test "her own removal gets no such message" {
+test "her own removal isn't blamed on another window" {
   tab = open_week(small_week())
   tab.click(begin(tab, :remove_batch, :first))
   expect warnings(tab) == "" and tab.count(css(".wish")) == 5

@@ -129,7 +129,7 @@ test "Enter after pasted allergens adds no other, so the wash isn't lost" {
   expect tab.count(css(".gap.wash")) == 2 and totals(tab) == ["80", "80"]
 }
 
-test "nor does Enter after a comma" {
+test "Enter after a comma adds no other allergen" {
   tab = open_week(two_batch_week())
   click_in_allergens(tab)
   tab.type(css("#allergens"), "peanut,")

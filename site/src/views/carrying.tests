@@ -86,7 +86,7 @@ test "if she scrolls past the last day, letting go cancels, as the label says" {
   expect tab.count(css(".tack")) == 0 and tab.is_disabled("Undo")
 }
 
-type Upset = moving | scrolling | resizing | another_tab
+type Upset = moving | scrolling | resizing | another_window
 
 test "whatever moves under the pointer, the label names the day there, and letting go does that" {
   set_time_limit(3m)
@@ -107,7 +107,7 @@ test "whatever moves under the pointer, the label names the day there, and letti
         tab.scroll_by(css(".cover"), 0.0, F64(rng.between(-150, 150)))
       }
       :resizing => tab.resize(rng.between(760, 1280), 900)
-      :another_tab => {
+      :another_window => {
         days = rng.sample(Weekday.all, 4).sorted_by(day => Int(day))
         roomy.open_days = days.map(day => Hours { day, opens: 480, closes: 720 })
         tab.store(:local, "week", json.encode(roomy))

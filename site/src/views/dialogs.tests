@@ -4,7 +4,7 @@ import ../pages { open_week, pin, scoop, small_week }
 
 with test_tabs
 
-test "a form that was left open keeps an allergen that another tab has added" {
+test "a form that was left open keeps an allergen that another window has added" {
   (first, second) = (open_week(small_week()), open_tab("/"))
   first.click("Edit Vanilla")
   second.click("Edit Vanilla")
@@ -24,7 +24,7 @@ fn enter(tab: BrowserTab, entry: Entry) {
   }
 }
 
-// Two tabs have the form open at once, and make each pair of different entries.
+// Two windows have the form open at once, and make each pair of different entries.
 fn expect_both_entries_to_be_kept(form: Str, entries: [Entry]) {
   (first, second) = (open_week(small_week()), open_tab("/"))
   for ours in entries {
@@ -48,7 +48,7 @@ fn expect_both_entries_to_be_kept(form: Str, entries: [Entry]) {
   }
 }
 
-test "two tabs can change a batch at once" {
+test "two windows can change a batch at once" {
   set_time_limit(5m)
   expect_both_entries_to_be_kept("Edit Vanilla", [
     :typing("Flavor", "Custard"),
@@ -59,7 +59,7 @@ test "two tabs can change a batch at once" {
   ])
 }
 
-test "two tabs can change the hours at once" {
+test "two windows can change the hours at once" {
   set_time_limit(5m)
   expect_both_entries_to_be_kept("Hours and cleaning", [
     :click("Open on Sunday"),
@@ -70,7 +70,7 @@ test "two tabs can change the hours at once" {
   ])
 }
 
-test "two tabs can change a maker at once" {
+test "two windows can change a maker at once" {
   set_time_limit(3m)
   expect_both_entries_to_be_kept("Edit Bo", [
     :typing("Name", "Bob"),
@@ -179,7 +179,7 @@ test "no pile of messages covers any dialog, and the latest refusal can still be
   }
 }
 
-test "nor does the message that a save has failed" {
+test "the message that a save has failed doesn't cover a dialog" {
   tab = open_week(small_week())
   tab.set_storage_full(true)
   pin(tab, "Vanilla", "Monday")

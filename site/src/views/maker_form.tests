@@ -144,7 +144,7 @@ test "an edit that would break a pin leaves the form open, with the reason and w
   expect ledger_lines(tab) == ["Ann 40 40 80", "Bo 50 40 90"]
 }
 
-test "two tabs can change a maker's hours at once, even the two ends of one stretch" {
+test "two windows can change a maker's hours at once, even the two ends of one stretch" {
   set_time_limit(2m)
   first = open_week(limited(small_week(), [[only(:monday, oclock(9, 0), oclock(11, 0))]]))
   second = open_tab("/")
@@ -167,7 +167,7 @@ test "two tabs can change a maker's hours at once, even the two ends of one stre
   expect limits_shown(second, "Ann")[0] == "Mon 8:45–11:30"
 }
 
-test "the reason comes into view, however long the form is" {
+test "the reason for not saving comes into view, however long the form is" {
   set_time_limit(2m)
   tab = open_week(week_of(List.filled(7, 90), [[]]))
   tab.resize(390, 600)

@@ -122,7 +122,7 @@ test "each way to start over says what would go, and can be canceled or undone" 
   expect tab.stored(:local, "week") == saved
 }
 
-test "none asks about the untouched sample, or if nothing would go" {
+test "starting over doesn't ask about the untouched sample, or if nothing would go" {
   set_time_limit(2m)
   (entered, command, makers, batches) = each(
     (sample_week(), next_week, 6, 0),
@@ -139,7 +139,7 @@ test "none asks about the untouched sample, or if nothing would go" {
   expect (tab.count(css(".wish-list")), tab.count(css(".wish"))) == (makers, batches)
 }
 
-test "the question follows another tab's changes" {
+test "the question before starting over follows another window's changes" {
   (first, second) = (open_week(small_week()), open_tab("/"))
   choose(first, no_makers)
   second.click("Add a batch for Cy")

@@ -35,7 +35,7 @@ test "a sorbet pays nothing toward the closing wash, and isn't named beside it" 
   ]
 }
 
-test "it pays its share for just as long as it lists an allergen" {
+test "a sorbet pays its share of a wash for just as long as it lists an allergen" {
   tab = open_beside_vanilla([(lychee, 30)])
   tab.click("Edit Lychee")
   tab.type(css("#allergens"), "milk")
@@ -45,13 +45,13 @@ test "it pays its share for just as long as it lists an allergen" {
   expect ledger_lines(tab) == ["Ann 40 40 80", "Sol 30 0 30"]
 }
 
-test "it still pays for the rinse that its color causes" {
+test "a sorbet still pays for the rinse that its color causes" {
   tab = open_beside_vanilla([(Flavor { ..lemon, name: "Raspberry", color: :red }, 30)])
   expect ledger_lines(tab) == ["Ann 40 40 80", "Sol 30 10 40"]
   expect run_sheet_lines(tab)[1] == "8:30–8:40 | Rinse for color | Sol 10 min"
 }
 
-test "the others split the wash, with the odd minute to the earliest, in the replay too" {
+test "a sorbet's neighbors split the wash, with the odd minute to the earliest, in the replay too" {
   custard = Flavor { name: "Custard", color: :cream, allergens: ["milk", "egg"] }
   pecan = Flavor { name: "Butter Pecan", color: :tan, allergens: ["milk", "egg", "pecan"] }
   tab = open_beside_vanilla([(lychee, 30), (custard, 40), (pecan, 45)])
@@ -68,7 +68,7 @@ test "a granita with almond in it pays for a wash like anyone else" {
   expect ledger_lines(tab) == ["Ann 40 40 80", "Sol 30 0 30", "Bo 40 40 80"]
 }
 
-test "the new shares decide a turn, its note and a pin's preview" {
+test "a sorbet's lower charge decides a turn, its note and a pin's preview" {
   sweet_cream = Flavor { ..vanilla, name: "Sweet Cream", color: :white }
   pear = Flavor { ..lemon, name: "Pear" }
   tab = open_week(monday_of(180, [[(vanilla, 40), (sweet_cream, 50)], [(lychee, 50), (pear, 50)]]))

@@ -54,7 +54,7 @@ test "the nearest fit is among the days where the batch could run alone" {
 }
 
 // Tuesday is only 20 minutes short, but no rearranging could make room there.
-test "that goes for a week without limits too" {
+test "in a week without limits, a day that's too short for the batch isn't its nearest fit" {
   entered = week_of([90, 70], [[(vanilla, 40)], [(pistachio, 50)]])
   expect flavors_by_day(Plan(entered).schedule) == ["Vanilla", ""]
   expect first_note(entered)
