@@ -93,3 +93,11 @@ pub fn enter_away(tab: BrowserTab, day: Str) { tab.type(role(:field, day), "Canâ
 pub fn limits_shown(tab: BrowserTab, maker: Str) -> List<Text> {
   tab.texts(css("[aria-label='When {maker} can come'] li"))
 }
+
+// A day that's opened closes at 9:30.
+pub fn open_or_close(tab: BrowserTab, day: Str) {
+  tab.click("Hours and cleaning")
+  tab.click("Open on {day}")
+  if tab.is_checked("Open on {day}") { tab.type("{day} closes", "09:30") }
+  tab.click("Save")
+}

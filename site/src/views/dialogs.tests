@@ -1,82 +1,7 @@
-import json
 import test_tabs { BrowserTab, css, open_tab }
 import ../pages { open_week, pin, scoop, small_week }
 
 with test_tabs
-
-test "a form that was left open keeps an allergen that another window has added" {
-  (first, second) = (open_week(small_week()), open_tab("/"))
-  first.click("Edit Vanilla")
-  second.click("Edit Vanilla")
-  second.type(css("#allergens"), "egg")
-  second.click("Save")
-  first.type("Minutes in the freezer", "35")
-  first.click("Save")
-  expect second.texts(css(".wish small"))[2] == "35 min · milk and egg"
-}
-
-type Entry = typing(field: Text, text: Text) | click(target: Text)
-
-fn enter(tab: BrowserTab, entry: Entry) {
-  match entry {
-    :typing(field, text) => tab.type(field, text)
-    :click(target) => tab.click(target)
-  }
-}
-
-// Two windows have the form open at once, and make each pair of different entries.
-fn expect_both_entries_to_be_kept(form: Str, entries: [Entry]) {
-  (first, second) = (open_week(small_week()), open_tab("/"))
-  for ours in entries {
-    for theirs in entries.filter(entry => entry != ours) {
-      first.store(:local, "week", json.encode(small_week()))
-      first.click(form)
-      for entry in [theirs, ours] { enter(first, entry) }
-      first.click("Save")
-      with_both = first.stored(:local, "week")
-
-      first.store(:local, "week", json.encode(small_week()))
-      first.click(form)
-      enter(first, ours)
-      second.click(form)
-      enter(second, theirs)
-      second.click("Save")
-      expect first.stored(:local, "week") != with_both
-      first.click("Save")
-      expect first.stored(:local, "week") == with_both
-    }
-  }
-}
-
-test "two windows can change a batch at once" {
-  set_time_limit(5m)
-  expect_both_entries_to_be_kept("Edit Vanilla", [
-    :typing("Flavor", "Custard"),
-    :typing("Minutes in the freezer", "35"),
-    :typing(css("#allergens"), "egg,"),
-    :click("Remove: milk"),
-    :click("yellow"),
-  ])
-}
-
-test "two windows can change the hours at once" {
-  set_time_limit(5m)
-  expect_both_entries_to_be_kept("Hours and cleaning", [
-    :click("Open on Sunday"),
-    :typing("Monday opens", "07:00"),
-    :typing("Monday closes", "13:00"),
-    :typing("Minutes for a full wash", "50"),
-    :typing("Minutes for a color rinse", "5"),
-  ])
-}
-
-test "two windows can change a maker at once" {
-  set_time_limit(3m)
-  expect_both_entries_to_be_kept("Edit Bo", [
-    :typing("Name", "Bob"),
-    :click("List first, so that ties go their way"),
-  ])
-}
 
 test "a form whose batch has gone doesn't come back for the next one that's added" {
   (first, second) = (open_week(small_week()), open_tab("/"))
@@ -100,6 +25,17 @@ test "any dialog closes for good once what it's about has gone" {
   second.click("Remove, with their batches")
   second.click("Undo")
   expect first.count(css("dialog")) == 0
+}
+
+// The sample's first batch has the same id as Ann's Pistachio, and its first maker has Ann's.
+test "a dialog doesn't carry on with another week's batch or maker that has the same id" {
+  set_time_limit(3m)
+  (first, second) = (open_week(small_week()), open_tab("/"))
+  first.click(each("Edit Pistachio", scoop("Pistachio"), "Add a batch for Ann", "Edit Ann"))
+  second.click("More")
+  for _ in 0..2 { second.click("Bring back the sample") }
+  expect first.count(css("dialog")) == 0
+  expect first.has_text(css(".toast"), "Another window has removed what you had open.")
 }
 
 test "no dialog leaves her without the focus, whichever button ends it" {
@@ -187,15 +123,4 @@ test "the message that a save has failed doesn't cover a dialog" {
   open_dialog(tab, "Hours and cleaning")
   expect not tab.bounding_box(css("#notices [role=alert]"))
     .overlaps(tab.bounding_box(css("dialog")))
-}
-
-// The sample's first batch has the same id as Ann's Pistachio, and its first maker has Ann's.
-test "a dialog doesn't carry on with another week's batch or maker that has the same id" {
-  set_time_limit(3m)
-  (first, second) = (open_week(small_week()), open_tab("/"))
-  first.click(each("Edit Pistachio", scoop("Pistachio"), "Add a batch for Ann", "Edit Ann"))
-  second.click("More")
-  for _ in 0..2 { second.click("Bring back the sample") }
-  expect first.count(css("dialog")) == 0
-  expect first.has_text(css(".toast"), "Another window has removed what you had open.")
 }

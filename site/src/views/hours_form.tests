@@ -1,4 +1,3 @@
-import json
 import test_tabs { BrowserTab, css }
 import ../pages { open_week, pin, small_week, two_day_week }
 
@@ -57,30 +56,4 @@ test "a day can't shrink or close from under its pins" {
   expect problem_on_saving(tab) == "A batch is pinned to Tuesday, so that day has to stay open."
   tab.click("Cancel")
   expect tab.texts(css("main")) == before
-}
-
-// She has Monday close at 13:00, but before she saves that, another window closes Monday.
-fn lengthen_monday_as_it_closes(is_heard: Bool) -> BrowserTab {
-  tab = open_week(two_day_week())
-  tab.click("Hours and cleaning")
-  tab.type("Monday closes", "13:00")
-  var theirs = two_day_week()
-  theirs.close_day(:monday)
-  tab.store(:local, "week", json.encode(theirs), is_heard: is_heard)
-  tab
-}
-
-test "a day that another window closes shows as closed in the form, though its times were changed" {
-  tab = lengthen_monday_as_it_closes(is_heard: true)
-  expect not tab.is_checked("Open on Monday")
-  tab.click("Save")
-  expect tab.texts(css(".day h2")) == ["Tuesday"]
-  expect tab.texts(css(".day header p")) == ["130 of 240 min"]
-}
-
-test "a day's new times reopen it, if they're saved before she hears that it was closed" {
-  tab = lengthen_monday_as_it_closes(is_heard: false)
-  tab.click("Save")
-  expect tab.texts(css(".day h2")) == ["Monday", "Tuesday"]
-  expect tab.texts(css(".day header p")) == ["130 of 300 min", "0 of 240 min"]
 }

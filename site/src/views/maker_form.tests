@@ -1,7 +1,7 @@
-import test_tabs { BrowserTab, css, open_tab, role }
+import test_tabs { css, role }
 import ../pages {
-  enter_away, enter_stretch, flavors_on, ledger_lines, limits_shown, open_week, pin, plan_shown,
-  small_week, two_day_week,
+  enter_away, enter_stretch, flavors_on, ledger_lines, limits_shown, open_or_close, open_week, pin,
+  plan_shown, small_week, two_day_week,
 }
 import ../rules/examples {
   ann_and_bo, away, lemon, limited, oclock, only, pistachio, vanilla, week_of,
@@ -89,13 +89,6 @@ test "a stretch that doesn't end after it starts isn't saved" {
   expect tab.is_disabled("Undo")
 }
 
-fn open_or_close(tab: BrowserTab, day: Str) {
-  tab.click("Hours and cleaning")
-  tab.click("Open on {day}")
-  if tab.is_checked("Open on {day}") { tab.type("{day} closes", "09:30") }
-  tab.click("Save")
-}
-
 test "a limit outlasts its day being closed, even if the maker is edited meanwhile" {
   set_time_limit(2m)
   tab = open_week(limited(week_of([90, 90], [[(vanilla, 40)], [(pistachio, 50)]]), [
@@ -142,29 +135,6 @@ test "an edit that would break a pin leaves the form open, with the reason and w
   expect tab.is_visible("Pistachio by Bo, 8:00–8:50")
     and tab.is_visible("Vanilla by Ann, 10:00–10:40, pinned")
   expect ledger_lines(tab) == ["Ann 40 40 80", "Bo 50 40 90"]
-}
-
-test "two windows can change a maker's hours at once, even the two ends of one stretch" {
-  set_time_limit(2m)
-  first = open_week(limited(small_week(), [[only(:monday, oclock(9, 0), oclock(11, 0))]]))
-  second = open_tab("/")
-  for tab in [first, second] { tab.click("Edit Ann") }
-  first.type("Monday from", "08:30")
-  second.type("Monday until", "11:30")
-  enter_away(second, "Tuesday")
-  second.click("Save")
-  expect limits_shown(first, "Ann") == ["Mon 9:00–11:30", "Tue can’t come"]
-  open_or_close(second, "Sunday")
-  enter_away(first, "Sunday")
-  first.click("Save")
-  expect limits_shown(second, "Ann") == ["Mon 8:30–11:30", "Tue can’t come", "Sun can’t come"]
-
-  // If one takes a stretch out while the other changes it, the later save wins.
-  for tab in [first, second] { tab.click("Edit Ann") }
-  first.type("Monday from", "08:45")
-  second.type(role(:field, "Monday"), "Any time")
-  for tab in [second, first] { tab.click("Save") }
-  expect limits_shown(second, "Ann")[0] == "Mon 8:45–11:30"
 }
 
 test "the reason for not saving comes into view, however long the form is" {

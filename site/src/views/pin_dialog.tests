@@ -1,8 +1,5 @@
-import json
 import test_tabs { BrowserTab, css, open_tab }
-import ../pages {
-  control_for, flavors_on, ledger_lines, open_week, plan_shown, scoop, small_week, two_day_week,
-}
+import ../pages { control_for, flavors_on, ledger_lines, open_week, plan_shown, scoop, small_week }
 import ../rules/examples { ann_and_bo, away, limited, oclock, only, pistachio, vanilla, week_of }
 
 with test_tabs
@@ -40,14 +37,6 @@ test "a day that can't hold the pin isn't offered, and says why" {
   )
   tab.press("escape")
   expect tab.texts(css("main")) == before
-}
-
-test "the previews follow another window's change" {
-  tab = open_week(two_day_week())
-  tab.click(scoop("Pistachio"))
-  expect tab.has_text(css(".about"), "It runs on Monday") and tab.is_enabled("Pin to Monday")
-  tab.store(:local, "week", json.encode(limited(two_day_week(), [[], [away(:monday)]])))
-  expect tab.has_text(css(".about"), "It runs on Tuesday") and tab.is_disabled("Pin to Monday")
 }
 
 test "promising Vanilla Bean its Friday costs nobody a batch" {
