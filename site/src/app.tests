@@ -10,6 +10,45 @@ test "the page opens on the sample week" {
   expect tab.count(css(".scoop")) == 23
 }
 
+test "README.md's small week runs as it's shown" {
+  set_time_limit(2m)
+  tab = open_tab("/")
+  tab.click("Start with your own")
+  tab.click("Hours and cleaning")
+  for day in ["Monday", "Wednesday", "Thursday", "Friday"] { tab.click("Open on {day}") }
+  for day in ["Monday", "Tuesday"] { tab.type("{day} closes", "12:00") }
+  tab.click("Save")
+  for name in ["Ann", "Bo"] {
+    tab.click("Add a maker")
+    tab.type("Name", name)
+    tab.click("Save")
+  }
+
+  tab.click("Add a batch for Ann")
+  tab.type("Flavor", "Vanilla")
+  tab.click("Save")
+  tab.click("Add a batch for Bo")
+  tab.type("Flavor", "Pistachio")
+  tab.type("Minutes in the freezer", "50")
+  tab.click("green")
+  tab.type(css("#allergens"), "pistachio")
+  tab.click("Save")
+  expect tab.texts(css("h1")) == ["Everything fits, with no washdown until the day is done"]
+  expect pages.flavors_on(tab, "monday") == ["Vanilla", "Pistachio"]
+  expect tab.is_visible("Vanilla by Ann, 8:00–8:40")
+    and tab.is_visible("Pistachio by Bo, 8:40–9:30")
+  expect pages.totals(tab) == ["60", "70"]
+
+  pages.pin(tab, "Pistachio", "Tuesday")
+  expect tab.has_text(css(".toast"), "Pistachio is pinned to Tuesday. Nobody gains or loses.")
+  expect pages.flavors_on(tab, "tuesday") == ["Vanilla", "Pistachio"]
+  tab.click(pages.scoop("Vanilla"))
+  expect tab.texts(css("dialog li p"))[0]
+    == "Everyone keeps their batches. Ann pays 20 minutes more for cleaning."
+  tab.click("Pin to Monday")
+  expect pages.totals(tab) == ["80", "90"]
+}
+
 test "a damaged save is reported" {
   tab = open_tab("/")
   expect tab.count(css(".alert")) == 0
